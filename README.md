@@ -1,0 +1,3 @@
+# legs
+
+Finds the fastest route and the likely time for each leg of an orienteering course.
