@@ -1,0 +1,30 @@
+import ./map_file
+
+fn three_by_two() -> Terrain { map_file.parse("cell 5\nground\n...\n..~") }
+
+test "a course lists its controls in order" {
+  course = parse("0 0 ; the start\n\n2 1\n 1\t0\n0 0\n", three_by_two())
+  expect course.controls.map(cell => (cell.x, cell.y)) == [(0, 0), (2, 1), (1, 0), (0, 0)]
+  expect List.filled_by(4, index => course.label(index)) == ["S", "1", "2", "F"]
+}
+
+test "a control that's off the map is refused" {
+  expect parse("0 0\n{each("3 0", "0 2", "-1 0", "0 -1")}", three_by_two()) fails Mistake {
+    line: 2,
+    message: "the map only has columns 0 to 2 and rows 0 to 1",
+  }
+}
+
+test "a line that isn't two whole numbers is refused" {
+  expect parse(
+    "0 0\n{each("1", "1 1 1", "1.5 1", "a b", "1 99999999999999999999")}",
+    three_by_two(),
+  ) fails Mistake { line: 2, message: "expected a column and a row, as in '120 45'" }
+}
+
+test "a course with no leg is refused" {
+  expect parse(each("", "1 1"), three_by_two()) fails Mistake {
+    line: none,
+    message: "a course needs at least a start and a finish",
+  }
+}
