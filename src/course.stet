@@ -32,3 +32,9 @@ fn parse_control(line: Line, terrain: Terrain) -> Cell {
 
   control
 }
+
+pub fn Course.format(self) -> Text {
+  var text = "; column row\n"
+  for index, control in @controls { text.add("{control.x} {control.y} ; {@label(index)}\n") }
+  text
+}

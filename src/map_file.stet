@@ -1,4 +1,4 @@
-// Reads a map. README.md describes the format.
+// Reads and writes maps. README.md describes the format.
 import ./grid { Grid }
 import ./lines { Line, Mistake }
 import ./terrain { CellSize, Elevation, Ground, Terrain }
@@ -74,4 +74,21 @@ fn parse_elevation(word: Str) -> Elevation? { Elevation.of(try word.to_f32()) }
 
 fn wrong_width(row: Line, found: Int, width: Int) -> Mistake {
   row.mistake("expected {width.with_noun("cell", "cells")}, but found {found}")
+}
+
+// Elevations are written to the nearest centimeter.
+pub fn format(terrain: Terrain) -> Text {
+  var text = "cell {terrain.cell_size}\nground\n"
+  for row in terrain.ground.values.chunks(terrain.ground.width) {
+    for ground in row { text.push_char(Char(ground.symbol)) }
+    text.add("\n")
+  }
+
+  text.add("elevations\n")
+  for row in terrain.elevations.values.chunks(terrain.elevations.width) {
+    text.add(row.map(elevation => elevation.to_fixed(2)).join(" "))
+    text.add("\n")
+  }
+
+  text
 }
