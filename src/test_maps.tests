@@ -1,0 +1,60 @@
+// Generated maps for other modules' tests, and a search of them that knows nothing about sweeps.
+import random
+import ./grid { Cell, Grid }
+import ./terrain { Elevation, Ground, Terrain }
+
+// Wide enough for diagonals of three blocks.
+pub type Side = Int where 1 <= it <= 40
+
+// At 40%, the ground is a maze with many pockets that are cut off.
+pub table Obstacles | percent: Int {
+  absent            | 0
+  few               | 10
+  many              | 30
+  maze              | 40
+}
+
+// Sheer ground mixes the slowest cells that a map can have with the quickest.
+pub table Relief | cell_size: F32 | meters: Int {
+  level          | 5.0            | 0
+  hilly          | 5.0            | 3
+  sheer          | 0.1            | 10_000
+}
+
+pub data Recipe { width: Side, height: Side, obstacles: Obstacles, relief: Relief, seed: u32 }
+
+pub fn Recipe.terrain(self) -> Terrain {
+  var rng = random.new(@seed)
+  ground = grid.filled_by(@width, @height, _ => {
+    is_obstacle = rng.below(100) < @obstacles.percent
+    rng.choice(Ground.all.filter(kind => kind.is_passable() != is_obstacle)) else panic("no ground")
+  })
+
+  elevations = grid.filled_by(@width, @height, _ => {
+    Elevation(if rng.below(8) == 0 { F32(rng.below(@relief.meters + 1)) } else { 0.0 })
+  })
+
+  Terrain { cell_size: @relief.cell_size, ground, elevations }
+}
+
+// Any cell, passable or not. Each `number` gives another.
+pub fn Recipe.cell(self, number: Int) -> Cell {
+  var rng = random.stream(@seed, number + 1)
+  Cell { x: rng.below(@width), y: rng.below(@height) }
+}
+
+// Which cells can be walked to from `source`, by a flood fill.
+pub fn connected_to(terrain: Terrain, source: Cell) -> Grid<Bool> {
+  var is_found = grid.filled_by(terrain.ground.width, terrain.ground.height, _ => false)
+  var waiting: List<Cell> = [source]
+  while waiting.pop() is some(cell) {
+    if terrain.ground.get(cell) is none | some(:water) | some(:cliff) { continue }
+    if is_found.at(cell) { continue }
+    is_found.set(cell, true)
+    for (east, south) in [(1, 0), (-1, 0), (0, 1), (0, -1)] {
+      waiting.push(Cell { x: cell.x + east, y: cell.y + south })
+    }
+  }
+
+  is_found
+}
