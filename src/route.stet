@@ -1,0 +1,110 @@
+// Traces a route back down the arrival times, from where it ends to where they start.
+//
+// In each cell the route runs straight against the times' gradient until it meets a side, and then
+// it enters the cell behind that side. So it can take any bearing, and yet each piece of it lies in
+// one passable cell.
+import ./grid { Cell, Grid }
+import ./terrain { Terrain }
+
+// A place on the map, in cell widths from its northwest corner.
+pub data Point { x: F64, y: F64 }
+
+pub fn center_of(cell: Cell) -> Point { Point { x: F64(cell.x) + 0.5, y: F64(cell.y) + 0.5 } }
+
+pub fn Point.distance_to(self, other: Point) -> F64 { (other.x - @x).hypot(other.y - @y) }
+
+// The route crosses `cells[i]` in a straight line from `points[i]` to `points[i + 1]`.
+pub data Route { cells: List<Cell>, points: List<Point> }
+
+// In cell widths.
+pub fn Route.length(self) -> F64 {
+  var total = 0.0
+  for i in 1..@points.size { total += @points[i - 1].distance_to(@points[i]) }
+  total
+}
+
+// Whether these cells lead from `from` to `to` over passable ground. Each has to share a whole side
+// with the last, so they can't jump a gap or slip between two obstacles that touch at a corner.
+pub spec fn is_walk(terrain: Terrain, cells: [Cell], from: Cell, to: Cell) -> Bool {
+  cells.size > 0
+    and cells[0] == from
+    and cells[cells.size - 1] == to
+    and every cell in cells { is_open(terrain, cell) }
+    and every i in 1..cells.size { share_a_side(cells[i - 1], cells[i]) }
+}
+
+pub spec fn is_open(terrain: Terrain, cell: Cell) -> Bool {
+  terrain.ground.has(cell) and terrain.ground.at(cell) is not :water | :cliff
+}
+
+pub spec fn share_a_side(a: Cell, b: Cell) -> Bool {
+  (a.x == b.x and (a.y - b.y == 1 or b.y - a.y == 1))
+    or (a.y == b.y and (a.x - b.x == 1 or b.x - a.x == 1))
+}
+
+// `times` are the arrival times from `from`, and `to` has to have been reached.
+pub fn trace_route(terrain: Terrain, times: Grid<F32>, from: Cell, to: Cell) -> Route {
+  require terrain.is_passable(to), times.at(to).is_finite()
+  claim is_walk(terrain, result.cells, from, to)
+
+  var cell = to, point = center_of(to)
+  var cells: List<Cell> = [cell], points: List<Point> = [point]
+  while cell != from {
+    invariant is_walk(terrain, cells, to, cell)
+
+    (cell, point) = step_back(terrain, times, cell, point)
+    cells.push(cell)
+    points.push(point)
+  }
+
+  points.push(center_of(from))
+  Route { cells: cells.reversed(), points: points.reversed() }
+}
+
+// Follows the gradient from `point` to a side of `cell`. Returns the cell behind that side, which
+// was reached earlier, and where the route meets it.
+fn step_back(terrain: Terrain, times: Grid<F32>, cell: Cell, point: Point) -> (Cell, Point) {
+  claim is_open(terrain, result.0) and share_a_side(result.0, cell)
+
+  [west, east, north, south] = cell.neighbors()
+  across = descent(terrain, times, cell, west, east, point.x - F64(cell.x))
+  down = descent(terrain, times, cell, north, south, point.y - F64(cell.y))
+  exit = match (across, down) {
+    (some(a), some(b)) => if a.until_side <= b.until_side { a } else { b }
+    (some(only), none) | (none, some(only)) => only
+    (none, none) => panic("each cell but the source has an earlier neighbor")
+  }
+
+  x = point.x + exit.until_side * (across?.velocity else 0.0)
+  y = point.y + exit.until_side * (down?.velocity else 0.0)
+  (exit.into, Point { x, y })
+}
+
+// The route's motion along one axis. It meets the side of `into` once it has moved by `velocity`
+// times `until_side`.
+data Descent { into: Cell, velocity: F64, until_side: F64 }
+
+// `offset` is how far the route is across the cell, from 0 beside `lower` to 1 beside `upper`.
+// Returns none if neither of those neighbors was reached before the cell.
+fn descent(
+  terrain: Terrain,
+  times: Grid<F32>,
+  cell: Cell,
+  lower: Cell,
+  upper: Cell,
+  offset: F64,
+) -> Descent? {
+  var steepest: Descent? = none, steepest_drop = 0.0
+  for (into, sign, distance) in [(lower, -1.0, offset), (upper, 1.0, 1.0 - offset)] {
+    if not terrain.is_passable(into) { continue }
+
+    drop = F64(times.at(cell)) - F64(times.at(into))
+    if drop > steepest_drop {
+      // Rounding can leave the route a hair beyond a side, and it mustn't then move backward.
+      steepest = Descent { into, velocity: sign * drop, until_side: max(distance, 0.0) / drop }
+      steepest_drop = drop
+    }
+  }
+
+  steepest
+}
