@@ -2,11 +2,17 @@
 import cli
 import io
 import system
+import ./course { Course }
+import ./legs
+import ./lines { Mistake }
 import ./map_file
+import ./report
 import ./sample
+import ./terrain { Terrain }
 
 // Finds the fastest route and the likely time for each leg of an orienteering course.
 type Command =
+  | plan(map: cli.File, course: cli.File)  // report each leg's fastest route and time
   | sample(map: cli.File, course: cli.File, SampleOptions)  // make up a map and a course
 
 data SampleOptions {
@@ -18,6 +24,39 @@ type SampleSize = Int where 1 <= it <= 10_000
 
 Command is cli.Cli
 SampleOptions is cli.Cli
+
+// The exit codes other than 0.
+const bad_news = 1  // The command did its work, and found something wrong.
+const trouble = 2   // It couldn't do its work.
+
+type BadFile { name: Text, mistake: Mistake }
+
+BadFile is Shown {
+  fn text(self) -> LogLine {
+    message = system.unquoted_line(@mistake.message)
+    match @mistake.line {
+      some(line) => "{@name}, line {line}: {message}"
+      none => "{@name}: {message}"
+    }
+  }
+}
+
+// A byte that isn't UTF-8 does no harm in a comment, and anywhere else is reported with its line.
+fn parse_file<T: Owned>(file: cli.File, parse: fn(Str) -> T fails Mistake) -> T {
+  text = io.read(file.path()).utf8_lossy()
+  parse(text) catch mistake { fail BadFile { name: file.text(), mistake } }
+}
+
+fn read_inputs(map: cli.File, controls: cli.File) -> (Terrain, Course) {
+  terrain = parse_file(map, map_file.parse)
+  (terrain, parse_file(controls, text => course.parse(text, terrain)))
+}
+
+fn plan(terrain: Terrain, course: Course) -> u8 {
+  planned = legs.plan(terrain, course)
+  io.write_stdout(report.format(course, planned, terrain.cell_size))
+  if planned.all(leg => leg is :runnable(_)) { 0 } else { bad_news }
+}
 
 // Never replaces a file, since the same two names given to another command are a setter's own work.
 fn save_sample(map_path: Path, course_path: Path, options: SampleOptions) -> u8 {
@@ -33,11 +72,15 @@ fn save_sample(map_path: Path, course_path: Path, options: SampleOptions) -> u8 
 
 fn run(command: Command) -> u8 {
   match command {
+    :plan(map, controls) => {
+      (terrain, course) = read_inputs(map, controls)
+      plan(terrain, course)
+    }
     :sample(map, course, options) => save_sample(map.path(), course.path(), options)
   }
 }
 
 fn main() -> u8 {
   command = cli.read<Command>("legs") catch e { return cli.report(e) }
-  run(command) catch e { io.report(2, "legs: {e}") }
+  run(command) catch e { io.report(trouble, "legs: {e}") }
 }

@@ -25,3 +25,72 @@ test "sample writes nothing if either name is taken" with scenarios {
     expect read_file("new") is none
   })
 }
+
+// Level forest takes 10 s a cell. There's an island in the southeast corner.
+const island_map = """
+  cell 30
+  ground
+  ..,*...
+  .####~~
+  =====~.
+  """
+
+fn plan_on_island_map(course: Str) -> CommandResult {
+  write_file("map", island_map)
+  write_file("course", course)
+  run_command("plan map course")
+}
+
+test "plan reports each leg and the total" with scenarios {
+  with_tool(() => {
+    expect plan_on_island_map("6 0\n0 0\n0 2\n0 2\n4 2\n") == CommandResult {
+      stdout: """
+        leg    straight  route  time
+        S-1       180 m  180 m  1:38
+        1-2        60 m   60 m  0:18
+        2-3         0 m    0 m  0:00
+        3-F       120 m  120 m  0:30
+        total     360 m  360 m  2:25
+
+        """,
+    }
+  })
+}
+
+test "plan says why a control can't be reached, and gives no total" with scenarios {
+  with_tool(() => {
+    expect plan_on_island_map("6 2\n6 0\n6 1\n0 0\n1 0\n") == CommandResult {
+      exit_code: 1,
+      stdout: """
+        leg  straight  route         time
+        S-1      60 m      -  unreachable
+        1-2      30 m      -  unreachable
+        2-3     182 m      -  unreachable
+        3-F      30 m   30 m         0:10
+
+        1 can't be reached from S: impassable ground blocks every way
+        2 can't be reached from 1: 2 is on impassable ground
+        3 can't be reached from 2: 2 is on impassable ground
+
+        """,
+    }
+  })
+}
+
+fn refused(message: Str) -> CommandResult {
+  CommandResult { exit_code: 2, stderr: "legs: {message}\n" }
+}
+
+test "plan names the file and the line of a mistake" with scenarios {
+  with_tool(() => {
+    expect plan_on_island_map("0 0\n7 0\n")
+      == refused("\"course\", line 2: the map only has columns 0 to 6 and rows 0 to 2")
+    expect plan_on_island_map("0 0\n")
+      == refused("\"course\": a course needs at least a start and a finish")
+    expect run_command("plan nothing course") == refused("\"nothing\": no such file or folder")
+
+    write_file("latin1", concat(["cell 5 ; h", [u8(0xf6)], "jd\nground\n.", [u8(0xf6)]]))
+    expect run_command("plan latin1 course")
+      == refused("\"latin1\", line 3: column 1 isn't one of the symbols = _ . , * ~ #")
+  })
+}
