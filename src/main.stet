@@ -3,6 +3,7 @@ import cli
 import io
 import system
 import ./course { Course }
+import ./cross_check
 import ./legs
 import ./lines { Mistake }
 import ./map_file
@@ -13,6 +14,7 @@ import ./terrain { Terrain }
 // Finds the fastest route and the likely time for each leg of an orienteering course.
 type Command =
   | plan(map: cli.File, course: cli.File)  // report each leg's fastest route and time
+  | check(map: cli.File, course: cli.File)  // compare the vector sweeps with the plain ones
   | sample(map: cli.File, course: cli.File, SampleOptions)  // make up a map and a course
 
 data SampleOptions {
@@ -58,6 +60,16 @@ fn plan(terrain: Terrain, course: Course) -> u8 {
   if planned.all(leg => leg is :runnable(_)) { 0 } else { bad_news }
 }
 
+fn check(terrain: Terrain, course: Course) -> u8 {
+  differing = cross_check.count_differences(terrain.crossing_times(), course.controls)
+  compared = terrain.ground.values.size * course.controls.size
+  io.write_stdout(
+    "{differing.with_commas()} of {compared.with_commas()} times differ from the plain version's\n"
+  )
+
+  if differing == 0 { 0 } else { bad_news }
+}
+
 // Never replaces a file, since the same two names given to another command are a setter's own work.
 fn save_sample(map_path: Path, course_path: Path, options: SampleOptions) -> u8 {
   for path in [map_path, course_path] {
@@ -75,6 +87,10 @@ fn run(command: Command) -> u8 {
     :plan(map, controls) => {
       (terrain, course) = read_inputs(map, controls)
       plan(terrain, course)
+    }
+    :check(map, controls) => {
+      (terrain, course) = read_inputs(map, controls)
+      check(terrain, course)
     }
     :sample(map, course, options) => save_sample(map.path(), course.path(), options)
   }

@@ -94,3 +94,12 @@ test "plan names the file and the line of a mistake" with scenarios {
       == refused("\"latin1\", line 3: column 1 isn't one of the symbols = _ . , * ~ #")
   })
 }
+
+test "check compares every cell's time from every control" with scenarios {
+  with_tool(() => {
+    write_file("map", island_map)
+    write_file("course", "0 0\n6 2\n1 1\n")
+    expect run_command("check map course")
+      == CommandResult { stdout: "0 of 63 times differ from the plain version's\n" }
+  })
+}
