@@ -8,3 +8,13 @@ test "a leg has a route exactly when a flood fill joins its controls" (recipe: R
     expect (leg is :runnable(_)) == is_joined
   }
 }
+
+test "a second route never doubles back, and loses no more than a fifth" (recipe: Recipe) {
+  controls = List.filled_by(20, number => recipe.cell(number))
+  for leg in plan(recipe.terrain(), Course { controls }) {
+    :runnable(choices) = leg else continue
+    second = choices.second else continue
+    expect second.route.cells.all(cell => second.route.cells.count(other => other == cell) == 1)
+    expect 0.0 <= second.loss <= 0.2 * choices.seconds
+  }
+}

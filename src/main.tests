@@ -45,15 +45,24 @@ test "plan reports each leg and the total" with scenarios {
   with_tool(() => {
     expect plan_on_island_map("6 0\n0 0\n0 2\n0 2\n4 2\n") == CommandResult {
       stdout: """
-        leg    straight  route  time
-        S-1       180 m  180 m  1:38
-        1-2        60 m   60 m  0:18
-        2-3         0 m    0 m  0:00
-        3-F       120 m  120 m  0:30
+        leg    straight  route  time  next best
+        S-1       180 m  180 m  1:38  none
+        1-2        60 m   60 m  0:18  none
+        2-3         0 m    0 m  0:00  none
+        3-F       120 m  120 m  0:30  none
         total     360 m  360 m  2:25
 
         """,
     }
+  })
+}
+
+test "plan says how much the next best route loses" with scenarios {
+  with_tool(() => {
+    write_file("map", "cell 30\nground\n.....\n.~~~.\n.~~~.\n.~~~.\n..,..")
+    write_file("course", "0 2\n4 2")
+    expect run_command("plan map course").stdout.lines()[1].words().list()[5..]
+      == ["1:20", "+0:10", "(13%)"]
   })
 }
 
@@ -62,11 +71,11 @@ test "plan says why a control can't be reached, and gives no total" with scenari
     expect plan_on_island_map("6 2\n6 0\n6 1\n0 0\n1 0\n") == CommandResult {
       exit_code: 1,
       stdout: """
-        leg  straight  route         time
+        leg  straight  route         time  next best
         S-1      60 m      -  unreachable
         1-2      30 m      -  unreachable
         2-3     182 m      -  unreachable
-        3-F      30 m   30 m         0:10
+        3-F      30 m   30 m         0:10  none
 
         1 can't be reached from S: impassable ground blocks every way
         2 can't be reached from 1: 2 is on impassable ground

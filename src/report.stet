@@ -1,12 +1,12 @@
 // Words a course's legs as a table.
 import unicode
 import ./course { Course }
-import ./legs { Leg }
+import ./legs { Choices, Leg }
 import ./route { center_of }
 import ./terrain { CellSize }
 
 pub fn format(course: Course, legs: [Leg], cell_size: CellSize) -> Text {
-  var rows: List<List<Text>> = [["leg", "straight", "route", "time"]]
+  var rows: List<List<Text>> = [["leg", "straight", "route", "time", "next best"]]
   var straight_total = 0.0, route_total = 0.0, seconds_total = 0.0, problems = ""
   for i, leg in legs {
     (from, to) = (course.label(i), course.label(i + 1))
@@ -16,10 +16,11 @@ pub fn format(course: Course, legs: [Leg], cell_size: CellSize) -> Text {
     var row: List<Text> = ["{from}-{to}", meters(straight, cell_size)]
     unreachable = "{to} can't be reached from {from}"
     match leg {
-      :runnable(fastest) => {
-        row.append([meters(fastest.route.length(), cell_size), clock_time(fastest.seconds)])
-        route_total += fastest.route.length()
-        seconds_total += fastest.seconds
+      :runnable(choices) => {
+        length = choices.fastest.length()
+        row.append([meters(length, cell_size), clock_time(choices.seconds), next_best(choices)])
+        route_total += length
+        seconds_total += choices.seconds
       }
       :starts_on_impassable => problems.add("{unreachable}: {from} is on impassable ground\n")
       :ends_on_impassable => problems.add("{unreachable}: {to} is on impassable ground\n")
@@ -36,8 +37,13 @@ pub fn format(course: Course, legs: [Leg], cell_size: CellSize) -> Text {
     rows.push(["total", lengths[0], lengths[1], clock_time(seconds_total)])
   }
 
-  table = unicode.format_table(rows, [:left, :right, :right, :right])
+  table = unicode.format_table(rows, [:left, :right, :right, :right, :left])
   if problems.is_empty() { table } else { "{table}\n{problems}" }
+}
+
+fn next_best(choices: Choices) -> Text {
+  second = choices.second else return "none"
+  "+{clock_time(second.loss)} ({(100.0 * second.loss / choices.seconds).to_fixed(0)}%)"
 }
 
 fn meters(cell_widths: F64, cell_size: CellSize) -> Text {

@@ -61,6 +61,14 @@ pub fn trace_route(terrain: Terrain, times: Grid<F32>, from: Cell, to: Cell) -> 
   Route { cells: cells.reversed(), points: points.reversed() }
 }
 
+// Runs along `first`, and then backward along `second`, which ends in the same cell.
+pub fn meet(first: Route, second: Route) -> Route {
+  Route {
+    cells: first.cells + second.cells.reversed()[1..],
+    points: first.points[..first.points.size - 1] + second.points.reversed()[1..],
+  }
+}
+
 // Follows the gradient from `point` to a side of `cell`. Returns the cell behind that side, which
 // was reached earlier, and where the route meets it.
 fn step_back(terrain: Terrain, times: Grid<F32>, cell: Cell, point: Point) -> (Cell, Point) {
