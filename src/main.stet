@@ -7,15 +7,22 @@ import ./cross_check
 import ./legs
 import ./lines { Mistake }
 import ./map_file
+import ./picture
+import ./png_file
 import ./report
 import ./sample
 import ./terrain { Terrain }
 
 // Finds the fastest route and the likely time for each leg of an orienteering course.
 type Command =
-  | plan(map: cli.File, course: cli.File)  // report each leg's fastest route and time
+  // draw each leg's fastest route, and report its time
+  | plan(map: cli.File, course: cli.File, PlanOptions)
   | check(map: cli.File, course: cli.File)  // compare the vector sweeps with the plain ones
   | sample(map: cli.File, course: cli.File, SampleOptions)  // make up a map and a course
+
+data PlanOptions {
+  out: cli.File?,  // where to save the picture, in place of routes.png
+}
 
 data SampleOptions {
   size: SampleSize = 708,  // the map's width and height, in cells
@@ -25,6 +32,7 @@ data SampleOptions {
 type SampleSize = Int where 1 <= it <= 10_000
 
 Command is cli.Cli
+PlanOptions is cli.Cli { out as "-o --out PNG" }
 SampleOptions is cli.Cli
 
 // The exit codes other than 0.
@@ -54,13 +62,21 @@ fn read_inputs(map: cli.File, controls: cli.File) -> (Terrain, Course) {
   (terrain, parse_file(controls, text => course.parse(text, terrain)))
 }
 
-fn plan(terrain: Terrain, course: Course) -> u8 {
+fn plan(map: cli.File, controls: cli.File, options: PlanOptions) -> u8 {
+  out: Path = if options.out is some(file) { file.path() } else { "routes.png" }
+  if io.is_same_file(out, map.path()) or io.is_same_file(out, controls.path()) {
+    return cli.report(cli.invalid("legs", "the picture would replace the map or the course"))
+  }
+
+  (terrain, course) = read_inputs(map, controls)
   planned = legs.plan(terrain, course)
+  io.save(out, png_file.encode(picture.draw(terrain, course, planned)))
   io.write_stdout(report.format(course, planned, terrain.cell_size))
   if planned.all(leg => leg is :runnable(_)) { 0 } else { bad_news }
 }
 
-fn check(terrain: Terrain, course: Course) -> u8 {
+fn check(map: cli.File, controls: cli.File) -> u8 {
+  (terrain, course) = read_inputs(map, controls)
   differing = cross_check.count_differences(terrain.crossing_times(), course.controls)
   compared = terrain.ground.values.size * course.controls.size
   io.write_stdout(
@@ -84,14 +100,8 @@ fn save_sample(map_path: Path, course_path: Path, options: SampleOptions) -> u8 
 
 fn run(command: Command) -> u8 {
   match command {
-    :plan(map, controls) => {
-      (terrain, course) = read_inputs(map, controls)
-      plan(terrain, course)
-    }
-    :check(map, controls) => {
-      (terrain, course) = read_inputs(map, controls)
-      check(terrain, course)
-    }
+    :plan(map, course, options) => plan(map, course, options)
+    :check(map, course) => check(map, course)
     :sample(map, course, options) => save_sample(map.path(), course.path(), options)
   }
 }

@@ -104,6 +104,26 @@ test "plan names the file and the line of a mistake" with scenarios {
   })
 }
 
+test "plan saves its picture as routes.png, or where it's told to" with scenarios {
+  with_tool(() => {
+    expect plan_on_island_map("0 0\n6 2\n").exit_code == 1
+    saved = scenarios.read_file_bytes("routes.png") else panic("no picture")
+    expect saved[1..4] == "PNG".bytes
+    expect run_command("plan map course -o other.png").exit_code == 1
+    expect scenarios.read_file_bytes("other.png") == saved
+  })
+}
+
+test "plan never saves its picture over an input" with scenarios {
+  with_tool(() => {
+    write_file("map", island_map)
+    write_file("course", "0 0\n1 0\n")
+    outcome = run_command("plan map course -o {each("map", "./course")}")
+    expect outcome.exit_code == 2 and outcome.stderr.contains("would replace the map or the course")
+    expect read_file("map") == island_map and read_file("course") == "0 0\n1 0\n"
+  })
+}
+
 test "check compares every cell's time from every control" with scenarios {
   with_tool(() => {
     write_file("map", island_map)
