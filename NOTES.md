@@ -13,3 +13,16 @@
    the way is.
 5. Marsh, thicket and steep ground slow a runner, equally in every direction.
 6. A mistake in a map or a course is reported with its line, and is never guessed at.
+
+## Other rules
+- A control on water or a cliff isn't a mistake in the course. Both of its legs are unreachable.
+- Two controls in a row may share a cell. That leg takes no time.
+- A slope is measured only toward passable neighbors, so the foot of a cliff counts as level.
+- A next best route has to pass a point that's over a tenth of the fastest route's length, and over
+  two cells, away from it, and never doubles back. It's looked for at five points along the leg, so
+  a choice that lies wholly in the first or last fifth is missed.
+- Lengths are measured on the level. The total is rounded once, so it may differ from the sum of the
+  rounded legs.
+- A leg that can't be run is drawn as a dashed purple line. Contours are 5 m apart.
+- `plan` replaces an old picture, but never its own map or course. `sample` replaces nothing, and
+  makes maps up to 10,000 cells wide. Its controls may be cut off, as on an island.
