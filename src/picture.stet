@@ -1,5 +1,4 @@
 // Draws the map, the course and its routes, in the colors of an orienteering map.
-import arrays
 import math { tau }
 import parallel
 import ./canvas { Pen, whole_part }
@@ -112,14 +111,18 @@ fn View.elevation_under(self, pixel: Cell) -> F64 {
   (last_x, last_y) = (@terrain.ground.width - 1, @terrain.ground.height - 1)
   x = ((F64(pixel.x - margin) + 0.5) / F64(@scale) - 0.5).clamp(0.0, F64(last_x))
   y = ((F64(pixel.y - margin) + 0.5) / F64(@scale) - 0.5).clamp(0.0, F64(last_y))
-  (west, north) = (whole_part(x), whole_part(y))
-  [upper, lower] = arrays.map([north, min(north + 1, last_y)], row => {
-    left = F64(@terrain.elevations.at(Cell { x: west, y: row }))
-    right = F64(@terrain.elevations.at(Cell { x: min(west + 1, last_x), y: row }))
-    left + (x - F64(west)) * (right - left)
-  })
-
+  north = whole_part(y)
+  (upper, lower) = (@elevation_along(north, x), @elevation_along(min(north + 1, last_y), x))
   upper + (y - F64(north)) * (lower - upper)
+}
+
+// `x` is in cell widths from the center of the row's first cell.
+fn View.elevation_along(self, row: Int, x: F64) -> F64 {
+  west = whole_part(x)
+  east = min(west + 1, @terrain.ground.width - 1)
+  left = F64(@terrain.elevations.at(Cell { x: west, y: row }))
+  right = F64(@terrain.elevations.at(Cell { x: east, y: row }))
+  left + (x - F64(west)) * (right - left)
 }
 
 // A route may graze an obstacle, and the pen's width mustn't make it seem to cross.
