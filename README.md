@@ -57,7 +57,9 @@ sample map by 1 to 6% against cells a fifth as wide, and most where a route foll
 ## What's proved, and what's tested
 **Proved:** the cells of each route that's planned, fastest or next best, lead from the leg's first
 control to its second. None of them is water, a cliff or off the map, and each shares a whole side
-with the one before, so a route never jumps a gap or slips through a corner.
+with the one before, so a route never jumps a gap or slips through a corner. A leg is left
+without a route only if one of its controls is on impassable ground or the sweeps found no time for
+it. That they find one whenever there's a way is only tested.
 
 **Checked as it runs:** tracing never gets stuck. The program would stop with an error if it did.
 

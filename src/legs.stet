@@ -2,7 +2,7 @@
 import parallel
 import ./course { Course }
 import ./grid { Cell }
-import ./route { Route, is_walk }
+import ./route { Route, is_open, is_walk }
 import ./second_route { Alternative, Ends }
 import ./sweep { Solver }
 import ./terrain { Terrain }
@@ -52,6 +52,11 @@ spec fn keeps_to_passable_ground(terrain: Terrain, leg: Leg, from: Cell, to: Cel
 
 fn plan_leg(terrain: Terrain, ends: Ends) -> Leg {
   claim keeps_to_passable_ground(terrain, result, ends.from, ends.to)
+
+  // A leg between passable controls gets a route if the sweeps reached its end.
+  claim (result is :ends_on_impassable) == not is_open(terrain, ends.to)
+  claim if result is :starts_on_impassable { not is_open(terrain, ends.from) }
+  claim if result is :cut_off { not ends.outward.at(ends.to).is_finite() }
 
   if not terrain.is_passable(ends.to) { return :ends_on_impassable }
   if not terrain.is_passable(ends.from) { return :starts_on_impassable }
