@@ -2,177 +2,181 @@
 //
 // A sweep toward a corner gives each cell the new times of its two neighbors on the diagonal
 // before, and the old times of the two on the diagonal after. That's so whether it goes row by row,
-// as plain_sweep does, or diagonal by diagonal. With the same arithmetic in the same order, the
-// times are then the same to the last bit.
+// as plain_sweep does, or diagonal by diagonal in each of a number of tiles. With the same
+// arithmetic, the times are then the same to the last bit.
 //
 // Updating a cell again does nothing unless a neighbor has changed since. So a sweep passes over
-// blocks that aren't marked as stale, which makes the later rounds cheap and changes no time.
+// tiles that aren't marked as stale, which makes the later rounds cheap and changes no time.
 import masks
-import ./diagonals { Layout, diagonal_of, lanes }
+import ./blocks { Block, Layout, Place, lanes, locate }
 import ./grid { Cell, Grid }
+import ./tiles { Batch, Direction, Slant, Tile, max_batch }
+import ./times { Times }
 
-// A map's crossing times, stored along each family of diagonals. One serves any number of sources.
-pub type Solver { layout: Layout, upright: List<F32>, flipped: List<F32> }
+// A map's crossing times. One serves any number of sources.
+pub type Solver { layout: Layout, crossings: List<Block> }
 
 // `crossing_times` has the seconds to cross each cell, and is infinite on impassable ground.
 pub fn Solver.new(crossing_times: Grid<F32>) -> Solver {
   layout = Layout(crossing_times.width, crossing_times.height)
-  upright = layout.arrange(cell => crossing_times.at(cell))
-  flipped = layout.arrange(cell => crossing_times.at(layout.flip(cell)))
-  Solver { layout, upright, flipped }
+  var crossings = List.filled(layout.count() + 1, blocks.blank)
+  for y in 0..layout.height {
+    for x in 0..layout.width {
+      (place, diagonal, lane) = locate(Cell { x, y })
+      crossings[layout.index_of(place)][diagonal][lane] = crossing_times.at(Cell { x, y })
+    }
+  }
+
+  Solver { layout, crossings }
 }
+
+// The seconds to cross a cell. It's infinite on impassable ground, and off the map.
+pub fn Solver.crossing_time(self, cell: Cell) -> F32 {
+  (place, diagonal, lane) = locate(cell)
+  @crossings[@layout.index_of(place)][diagonal][lane]
+}
+
+// A round has one sweep toward each corner of the map, in this order.
+table Sweep | slant: Slant | direction: Direction {
+  southeast | :rising      | :forward
+  northwest | :rising      | :backward
+  southwest | :falling     | :backward
+  northeast | :falling     | :forward
+}
+
+fn Sweep.next(self) -> Sweep { Sweep.all[(Int(self) + 1) % Sweep.all.size] }
 
 // The seconds that it takes to reach each cell from `source`, or infinity if there's no way there.
 pub fn Solver.arrival_times(self, source: Cell) -> Grid<F32> {
   require 0 <= source.x < @layout.width, 0 <= source.y < @layout.height
 
-  var upright = Field(@layout), flipped = Field(@layout)
-  if @upright[@layout.index_of(source)].is_finite() {
-    upright.lower(@layout, source, 0.0)
-    flipped.lower(@layout, @layout.flip(source), 0.0)
+  var times = Times(@layout), stale = Stale(@layout), batch = Batch {}
+  if @crossing_time(source).is_finite() {
+    (place, diagonal, lane) = locate(source)
+    slot = times.slot_to_edit(place)
+    times.blocks[slot][diagonal][lane] = 0.0
+    for neighbor in source.neighbors() { stale.now[stale.index_of(locate(neighbor).0)] = 1 }
   }
 
   // With no tolerance and no limit on rounds, a cell that's left infinite really is cut off.
-  loop {
-    upright.sweep(@layout, @upright, :forward)   // toward the southeast
-    upright.sweep(@layout, @upright, :backward)  // toward the northwest
-    upright_changed = upright.copy_changes(@layout, edit flipped)
-
-    flipped.sweep(@layout, @flipped, :backward)  // toward the southwest
-    flipped.sweep(@layout, @flipped, :forward)   // toward the northeast
-    flipped_changed = flipped.copy_changes(@layout, edit upright)
-
-    if not upright_changed and not flipped_changed { return @layout.to_grid(upright.times) }
-  }
-}
-
-type Direction = forward | backward
-
-// The arrival times so far, stored along one family of diagonals.
-type Field {
-  times: List<F32>,
-
-  // Where some cell's neighbor has changed since the cell was last updated.
-  stale_diagonals: List<Bool>,
-  stale_blocks: List<Bool>,
-
-  // What the other family's field hasn't been given yet. A block has a bit for each lane.
-  changed_diagonals: List<Bool>,
-  changed_lanes: List<u16>,
-}
-
-fn Field.new(layout: Layout) -> Field {
-  Field {
-    times: layout.blank(),
-    stale_diagonals: List.filled(layout.diagonals.size, false),
-    stale_blocks: List.filled(layout.block_count, false),
-    changed_diagonals: List.filled(layout.diagonals.size, false),
-    changed_lanes: List.filled(layout.block_count, u16(0)),
-  }
-}
-
-simd fn Field.sweep(edit self, layout: Layout, crossing_times: [F32], direction: Direction) {
-  last = layout.diagonals.size - 2
-  for step in 1..=last {
-    number = if direction is :forward { step } else { last + 1 - step }
-    if replace(edit @stale_diagonals[number], false) {
-      @update_diagonal(layout, crossing_times, number)
-    }
-  }
-}
-
-inline fn Field.update_diagonal(edit self, layout: Layout, crossing_times: [F32], number: Int) {
-  own = layout.diagonals[number]
-  (before, after) = (layout.diagonals[number - 1].origin, layout.diagonals[number + 1].origin)
-  for block in own.first_block..own.end_block {
-    if not replace(edit @stale_blocks[block], false) { continue }
-
-    x = block * lanes - own.origin
-    changed = update_block(edit @times, crossing_times, own.origin + x, before + x, after + x)
-    if changed != 0 {
-      @changed_lanes[block] |= changed
-      @changed_diagonals[number] = true
-      @mark_neighbors(layout, number, x + changed.trailing_zeros(), x + changed.bit_width() - 1)
-    }
-  }
-}
-
-// Updates the block at `at`, and returns a bit for each lane whose time it lowered. `before` and
-// `after` are where the same columns start on the two diagonals beside it.
-inline fn update_block(
-  edit times: [F32],
-  crossing_times: [F32],
-  at: Size,
-  before: Size,
-  after: Size,
-) -> u16 {
-  require at + lanes <= times.size, at + lanes <= crossing_times.size
-  require before >= 1, before + lanes <= times.size, after + lanes < times.size
-
-  var previous = [F32(0); lanes], next = [F32(0); lanes]
-  for k in 0..lanes {
-    across = lesser(times[before + k - 1], times[after + k + 1])
-    down = lesser(times[before + k], times[after + k])
-    previous[k] = times[at + k]
-    next[k] = lesser(arrival(across, down, crossing_times[at + k]), previous[k])
+  var sweep = Sweep.southeast
+  while @run(sweep, edit times, edit stale, edit batch) {
+    swap(edit stale.now, edit stale.next)
+    sweep = sweep.next()
   }
 
-  for k in 0..lanes { times[at + k] = next[k] }
-  masks.bitmask_x16(k => next[k] < previous[k])
+  times.to_grid()
 }
 
-// Godunov's upwind rule, which plain_sweep.arrival explains. Keep the operations in the same order.
-inline fn arrival(across: F32, down: F32, crossing: F32) -> F32 {
-  early = lesser(across, down)
-  gap = greater(across, down) - early
-  slanted = 0.5 * (gap + (2.0 * crossing * crossing - gap * gap).sqrt())
-  delay = if gap < crossing { slanted } else { crossing }
-  greater(early + delay, early * (1.0 + F32.epsilon()))
-}
+// Makes one sweep. Returns false if no tile was stale.
+//
+// A tile has to wait for the one before it in its strip, and for two in the strip before, of which
+// one is a level farther on. So the tiles go in waves, and a tile's wave is level + 2 * strip.
+simd fn Solver.run(
+  self,
+  sweep: Sweep,
+  edit times: Times,
+  edit stale: Stale,
+  edit batch: Batch,
+) -> Bool {
+  (strips, levels) = (@layout.strips, @layout.levels)
+  last_wave = levels - 1 + 2 * (strips - 1)
+  var was_stale = false
+  for step in 0..=last_wave {
+    wave = if sweep.direction is :forward { step } else { last_wave - step }
+    end = min(wave / 2 + 1, strips)
+    for first in max(wave - levels + 2, 0) / 2..end by 64 {
+      at = stale.index_of(Place { strip: first, level: wave - 2 * first })
+      flags = stale.now[at..at + 64]
+      var found = masks.bitmask_x64(k => flags[k] != 0)
+      found &= u64.max_value() >> (64 - min(end - first, 64))
+      while found != 0 {
+        was_stale = true
 
-// These are one instruction each, where min and max take several to allow for NaN. No time is NaN.
-inline fn lesser(a: F32, b: F32) -> F32 {
-  if a < b { a } else { b }
-}
+        // Two batches of the same size are quicker than a full one and a small one.
+        left = found.count_ones()
+        count = if left <= max_batch { left } else { min(left / 2, max_batch) }
+        for n in 0..count {
+          strip = first + masks.first_set_bit(found)
+          batch.tiles[n].place = Place { strip, level: wave - 2 * strip }
+          found = masks.clear_first_set_bit(found)
+        }
 
-inline fn greater(a: F32, b: F32) -> F32 {
-  if a > b { a } else { b }
-}
-
-// Brings the other family's field up to date. Returns false if there was nothing to copy.
-fn Field.copy_changes(edit self, layout: Layout, edit other: Field) -> Bool {
-  var has_changed = false
-  for number, own in layout.diagonals {
-    if not replace(edit @changed_diagonals[number], false) { continue }
-
-    has_changed = true
-    for block in own.first_block..own.end_block {
-      var changed = u64(replace(edit @changed_lanes[block], 0))
-      while changed != 0 {
-        index = block * lanes + masks.first_set_bit(changed)
-        x = index - own.origin
-        other.lower(layout, layout.flip(Cell { x, y: number - 1 - x }), @times[index])
-        changed = masks.clear_first_set_bit(changed)
+        batch.sweep(count, edit times, @crossings, sweep.slant, sweep.direction)
+        for tile in batch.tiles[..count] { stale.record(@layout, tile, sweep) }
       }
     }
   }
 
-  has_changed
+  was_stale
 }
 
-inline fn Field.lower(edit self, layout: Layout, cell: Cell, time: F32) {
-  @times[layout.index_of(cell)] = time
-  @mark_neighbors(layout, diagonal_of(cell), cell.x, cell.x)
+// The tiles in which some cell's neighbor has changed since the cell was last updated. Each has a
+// 1, and those of a wave are side by side. There's room to mark the places just off the map too.
+type Stale {
+  now: List<u8>,   // for this sweep
+  next: List<u8>,  // for the next, by the tiles of its own slant
+  wave_size: Size,
 }
 
-// Marks as stale the neighbors of a diagonal's cells in columns `first..=last`, which share a
-// block.
-inline fn Field.mark_neighbors(edit self, layout: Layout, number: Int, first: Int, last: Int) {
-  (before, after) = (layout.diagonals[number - 1].origin, layout.diagonals[number + 1].origin)
-  @stale_diagonals[number - 1] = true
-  @stale_diagonals[number + 1] = true
-  @stale_blocks[(before + first - 1) / lanes] = true
-  @stale_blocks[(before + last) / lanes] = true
-  @stale_blocks[(after + first) / lanes] = true
-  @stale_blocks[(after + last + 1) / lanes] = true
+fn Stale.new(layout: Layout) -> Stale {
+  wave_size = min(layout.strips, layout.levels / 2) + 3
+  size = (layout.levels + 2 * layout.strips + 4) * wave_size + layout.strips + 64
+  Stale { now: List.filled(size, u8(0)), next: List.filled(size, u8(0)), wave_size }
+}
+
+inline fn Stale.index_of(self, place: Place) -> Int {
+  (place.level + 2 * place.strip + 3) * @wave_size + place.strip + 1
+}
+
+// Records that a tile has been updated, and marks the tiles that have a neighbor of a cell whose
+// time was lowered. Those that this sweep has still to come to needn't wait for the next.
+inline fn Stale.record(edit self, layout: Layout, tile: Tile, sweep: Sweep) {
+  at = @index_of(tile.place)
+  @now[at] = 0
+  all = tile.lowered_lanes()
+  if all == 0 { return }
+
+  (level, strip) = (@wave_size, 2 * @wave_size + 1)
+  (first, last) = (tile.lowered[0], tile.lowered[lanes - 1])
+  if sweep.direction is :forward {
+    mark_after(edit @now, at, level, strip, all, last)
+  } else {
+    mark_before(edit @now, at, level, strip, all, first)
+  }
+
+  if sweep.next().slant == sweep.slant {
+    @next[at] = 1
+    if sweep.direction is :forward {
+      mark_before(edit @next, at, level, strip, all, first)
+    } else {
+      mark_after(edit @next, at, level, strip, all, last)
+    }
+  } else {
+    middle = @index_of(tiles.across(layout, tile.place))
+    @next[middle] = 1
+    @next[middle - level] |= u8(all & 0x00ff != 0)
+    @next[middle + level] |= u8(all & 0xff00 != 0)
+    if sweep.direction is :forward {
+      @next[middle - strip] |= u8(all & west_lane != 0)
+    } else {
+      @next[middle + strip] |= u8(all & east_lane != 0)
+    }
+  }
+}
+
+const west_lane: u16 = 1
+const east_lane: u16 = 1 << (lanes - 1)
+
+// `level` and `strip` are how far it is to the flag for the next of each.
+inline fn mark_after(edit flags: [u8], at: Int, level: Int, strip: Int, all: u16, last: u16) {
+  flags[at + level] |= u8(last != 0)
+  flags[at + strip] |= u8(last & east_lane != 0)
+  flags[at + strip - level] |= u8(all & east_lane != 0)
+}
+
+inline fn mark_before(edit flags: [u8], at: Int, level: Int, strip: Int, all: u16, first: u16) {
+  flags[at - level] |= u8(first != 0)
+  flags[at - strip] |= u8(first & west_lane != 0)
+  flags[at - strip + level] |= u8(all & west_lane != 0)
 }

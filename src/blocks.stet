@@ -1,0 +1,104 @@
+// Stores a map in blocks of short diagonals, each of which is one vector.
+//
+// The map is cut into strips that are `lanes` columns wide. A cell in a strip's column k is in lane
+// k of the strip's diagonal y + k, so diagonals rise to the east. A block is `lanes` diagonals in a
+// row, and so covers a parallelogram of the map. Lanes that are off the map hold infinity.
+//
+// Two of the four sweeps need diagonals that fall to the east. Those are picked out of the same
+// blocks as they're needed, since a second copy of the map wouldn't fit in the processor's cache.
+import ./grid { Cell }
+
+// That's two AVX2 vectors of F32s, or one of AVX-512.
+pub const lanes = 16
+
+pub type Vector = [F32; lanes]
+pub type Block = [Vector; lanes]
+
+pub const blank: Block = [[F32.infinity(); lanes]; lanes]
+
+// Where a block is. Its level counts the blocks to the north of it in its strip.
+pub data Place { strip: Int, level: Int }
+
+pub inline fn Place.moved(self, strips: Int, levels: Int) -> Place {
+  Place { strip: @strip + strips, level: @level + levels }
+}
+
+pub inline fn Place.cell(self, diagonal: Int, lane: Int) -> Cell {
+  Cell { x: @strip * lanes + lane, y: @level * lanes + diagonal - lane }
+}
+
+// Returns a cell's block, its diagonal in that block, and its lane.
+pub inline fn locate(cell: Cell) -> (Place, Int, Int) {
+  lane = cell.x.floor_mod(lanes)
+  diagonal = cell.y + lane
+  place = Place { strip: cell.x.floor_div(lanes), level: diagonal.floor_div(lanes) }
+  (place, diagonal.floor_mod(lanes), lane)
+}
+
+pub data Layout { width: Size, height: Size, strips: Size, levels: Size }
+
+pub fn Layout.new(width: Size, height: Size) -> Layout {
+  levels = (height + lanes - 1).ceil_div(lanes)
+  Layout { width, height, strips: width.ceil_div(lanes), levels }
+}
+
+// The number of blocks on the map. One more follows them, which stands for every place off the map.
+pub inline fn Layout.count(self) -> Int { @strips * @levels }
+
+pub inline fn Layout.index_of(self, place: Place) -> Int {
+  is_on_map = 0 <= place.strip < @strips and 0 <= place.level < @levels
+  if is_on_map { place.level * @strips + place.strip } else { @count() }
+}
+
+// Slides each lane along a column of vectors by its own number, so that lane k of the result's
+// vector i is from `vector_at(i + k)`. It takes a round of blends for each bit of k.
+pub inline fn shear<count>(vector_at: fn(Int) -> Vector) -> [Vector; count] {
+  var work = [[F32(0); lanes]; 2 * lanes]
+  for i in 0..count + 7 {
+    work[i] = blend(k => k & 8 != 0, vector_at(i + 8), vector_at(i))
+  }
+
+  for i in 0..count + 3 { work[i] = blend(k => k & 4 != 0, work[i + 4], work[i]) }
+  for i in 0..count + 1 { work[i] = blend(k => k & 2 != 0, work[i + 2], work[i]) }
+
+  var sheared = [[F32(0); lanes]; count]
+  for i in 0..count { sheared[i] = blend(k => k & 1 != 0, work[i + 1], work[i]) }
+  sheared
+}
+
+// Undoes `shear` for half a block. Lane k of the result's vector i is from `vector_at(i - k)` if
+// that's from 0 to 7, and is otherwise of no use.
+pub inline fn unshear(vector_at: fn(Int) -> Vector) -> [Vector; 23] {
+  var work = [[F32(0); lanes]; 23]
+  for i in 0..8 { work[i] = vector_at(i) }
+  delay(edit work, 8, 1)
+  delay(edit work, 9, 2)
+  delay(edit work, 11, 4)
+  delay(edit work, 15, 8)
+  work
+}
+
+// In the first `count` vectors, moves the lanes whose numbers have this bit later by that many.
+inline fn delay(edit work: [Vector; 23], count: Int, bit: Int) {
+  for i in 0..bit { work[count + i] = work[count + i - bit] }
+  for i in reverse bit..count { work[i] = blend(k => k & bit != 0, work[i - bit], work[i]) }
+}
+
+pub inline fn blend(is_first: fn(Int) -> Bool, first: Vector, second: Vector) -> Vector {
+  vector_of(k => if is_first(k) { first[k] } else { second[k] })
+}
+
+pub inline fn vector_of(lane: fn(Int) -> F32) -> Vector {
+  var vector = [F32(0); lanes]
+  for k in 0..lanes { vector[k] = lane(k) }
+  vector
+}
+
+// These are one instruction each, where min and max take several to allow for NaN.
+pub inline fn lesser(a: F32, b: F32) -> F32 {
+  if a < b { a } else { b }
+}
+
+pub inline fn greater(a: F32, b: F32) -> F32 {
+  if a > b { a } else { b }
+}

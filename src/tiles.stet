@@ -1,0 +1,209 @@
+// Sweeps a few tiles of the map at once. A tile is a block's worth of diagonals, of either slant.
+//
+// Each diagonal has to wait some 60 cycles for the one before it. So the tiles of a batch, none of
+// which touches another, take turns.
+import masks
+import ./blocks { Block, Layout, Place, Vector, blend, greater, lanes, lesser, shear, vector_of }
+import ./times { Times }
+
+// Which way the diagonals slant, from west to east. A rising tile is a block. A falling tile is
+// what a block would be if the map were upside down, so its level counts from the south.
+pub type Slant = rising | falling
+
+// Forward is toward the east, and the tile's last diagonal.
+pub type Direction = forward | backward
+
+pub const max_batch = 8
+
+pub data Tile {
+  place: Place = Place { strip: 0, level: 0 },
+
+  // Where its own times and crossing times are, in the lists that `update` is given.
+  times_at: Int = 0,
+  crossings_at: Int = 0,
+
+  // The diagonals just before its first and just after its last.
+  before: Vector = [0.0; lanes],
+  after: Vector = [0.0; lanes],
+
+  // For each diagonal, the times just beyond its two ends.
+  west: [F32; lanes] = [0.0; lanes],
+  east: [F32; lanes] = [0.0; lanes],
+
+  // For each diagonal, a bit for each lane whose time was lowered.
+  lowered: [u16; lanes] = [0; lanes],
+}
+
+// The lanes in which any time was lowered.
+pub inline fn Tile.lowered_lanes(self) -> u16 {
+  var all: u16 = 0
+  for i in 0..lanes { all |= @lowered[i] }
+  all
+}
+
+// Room for a batch. Rising tiles are updated where they lie, and falling ones are copied here.
+pub data Batch {
+  tiles: [Tile; max_batch] = [Tile {}; max_batch],
+  times: [Block; max_batch] = [blocks.blank; max_batch],
+  crossings: [Block; max_batch] = [blocks.blank; max_batch],
+}
+
+// Updates each cell of the batch's first `count` tiles, whose places have been set.
+pub inline fn Batch.sweep(
+  edit self,
+  count: Int,
+  edit times: Times,
+  crossings: [Block],
+  slant: Slant,
+  direction: Direction,
+) {
+  match slant {
+    :rising => {
+      open_rising(edit @tiles[..count], edit times)
+      update(edit @tiles[..count], edit times.blocks, crossings, direction)
+    }
+    :falling => {
+      @copy_falling(count, times, crossings)
+      update(edit @tiles[..count], edit @times, @crossings, direction)
+      @put_back_falling(count, edit times)
+    }
+  }
+}
+
+simd fn open_rising(edit tiles: [Tile], edit times: Times) {
+  for edit tile in tiles {
+    place = tile.place
+    tile.times_at = times.slot_to_edit(place)
+    tile.crossings_at = times.layout.index_of(place)
+    tile.before = times.block(place.moved(0, -1))[lanes - 1]
+    tile.after = times.block(place.moved(0, 1))[0]
+
+    west = times.block(place.moved(-1, 1))
+    east = times.block(place.moved(1, -1))
+    tile.west[0] = times.block(place.moved(-1, 0))[lanes - 1][lanes - 1]
+    tile.east[lanes - 1] = times.block(place.moved(1, 0))[0][0]
+    for i in 1..lanes {
+      tile.west[i] = west[i - 1][lanes - 1]
+      tile.east[i - 1] = east[i][0]
+    }
+  }
+}
+
+// A tile of one slant lies across three of the other, in its own strip. This is the middle one.
+pub inline fn across(layout: Layout, place: Place) -> Place {
+  Place { strip: place.strip, level: layout.levels - 1 - place.level }
+}
+
+// Number the 48 diagonals of the three blocks from 0. Then lane k of a falling tile's diagonal i is
+// in number 16 - i + 2k. So its even diagonals come from the even ones, and its odd from the odd.
+simd fn Batch.copy_falling(edit self, count: Int, times: Times, crossings: [Block]) {
+  require 0 <= count <= max_batch
+
+  layout = times.layout
+  for n in 0..count {
+    edit tile = @tiles[n]
+    (tile.times_at, tile.crossings_at) = (n, n)
+    middle = across(layout, tile.place)
+    (north, south) = (middle.moved(0, -1), middle.moved(0, 1))
+
+    source = Three {
+      north: times.block(north),
+      middle: times.block(middle),
+      south: times.block(south),
+    }
+
+    even = shear<9>(i => source.diagonal(2 * i))
+    tile.after = even[0]
+    for i in 0..8 { @times[n][14 - 2 * i] = even[i + 1] }
+    odd = shear<9>(i => source.diagonal(2 * i + 1))
+    tile.before = odd[8]
+    for i in 0..8 { @times[n][15 - 2 * i] = odd[i] }
+
+    ground = Three {
+      north: crossings[layout.index_of(north)],
+      middle: crossings[layout.index_of(middle)],
+      south: crossings[layout.index_of(south)],
+    }
+
+    even_ground = shear<8>(i => ground.diagonal(2 * i + 2))
+    for i in 0..8 { @crossings[n][14 - 2 * i] = even_ground[i] }
+    odd_ground = shear<8>(i => ground.diagonal(2 * i + 1))
+    for i in 0..8 { @crossings[n][15 - 2 * i] = odd_ground[i] }
+
+    west = times.block(middle.moved(-1, 0))
+    east = times.block(middle.moved(1, 0))
+    for i in 0..lanes {
+      tile.west[i] = west[lanes - 1 - i][lanes - 1]
+      tile.east[i] = east[lanes - 1 - i][0]
+    }
+  }
+}
+
+data Three { north: read Block, middle: read Block, south: read Block }
+
+inline fn Three.diagonal(self, number: Int) -> Vector {
+  i = number % lanes
+  if number < lanes { @north[i] } else if number < 2 * lanes { @middle[i] } else { @south[i] }
+}
+
+simd fn Batch.put_back_falling(self, count: Int, edit times: Times) {
+  require 0 <= count <= max_batch
+
+  for n in 0..count {
+    if @tiles[n].lowered_lanes() == 0 { continue }
+
+    middle = across(times.layout, @tiles[n].place)
+    slots = [
+      times.slot_to_edit(middle.moved(0, -1)),
+      times.slot_to_edit(middle),
+      times.slot_to_edit(middle.moved(0, 1)),
+    ]
+
+    edit stored = times.blocks[..]
+    for first in 1..=2 {
+      spread = blocks.unshear(i => @times[n][lanes - first - 2 * i])
+      for i in 0..23 {
+        number = first + 2 * i
+        edit diagonal = stored[slots[number / lanes]][number % lanes]
+        diagonal = blend(k => k <= i and i < k + 8, spread[i], diagonal)
+      }
+    }
+  }
+}
+
+simd fn update(edit tiles: [Tile], edit times: [Block], crossings: [Block], direction: Direction) {
+  match direction {
+    :forward => for i in 0..lanes { update_diagonal(edit tiles, edit times, crossings, i) }
+    :backward => for i in reverse 0..lanes { update_diagonal(edit tiles, edit times, crossings, i) }
+  }
+}
+
+inline fn update_diagonal(edit tiles: [Tile], edit times: [Block], crossings: [Block], i: Int) {
+  for edit tile in tiles {
+    edit own = times[tile.times_at]
+    crossing = crossings[tile.crossings_at][i]
+    before = if i == 0 { tile.before } else { own[i - 1] }
+    after = if i == lanes - 1 { tile.after } else { own[i + 1] }
+    (west_end, east_end) = (tile.west[i], tile.east[i])
+    west = vector_of(k => if k == 0 { west_end } else { before[k - 1] })
+    east = vector_of(k => if k == lanes - 1 { east_end } else { after[k + 1] })
+
+    previous = copy own[i]
+    next = vector_of(k => {
+      arrival(lesser(west[k], east[k]), lesser(before[k], after[k]), crossing[k])
+    })
+
+    own[i] = vector_of(k => lesser(next[k], previous[k]))
+    tile.lowered[i] = masks.bitmask_x16(k => next[k] < previous[k])
+  }
+}
+
+// Godunov's upwind rule, which plain_sweep.arrival explains. Keep the roundings the same. Doubling
+// and halving are exact, so they can be fused with the next step.
+inline fn arrival(across: F32, down: F32, crossing: F32) -> F32 {
+  early = lesser(across, down)
+  gap = greater(across, down) - early
+  root = (crossing * crossing).mul_add(2.0, -(gap * gap)).sqrt()
+  time = if gap < crossing { (gap + root).mul_add(0.5, early) } else { early + crossing }
+  greater(time, early * (1.0 + F32.epsilon()))
+}
