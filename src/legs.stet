@@ -2,10 +2,12 @@
 import parallel
 import ./course { Course }
 import ./grid { Cell }
+import ./reach
 import ./route { Route, is_open, is_walk }
-import ./second_route { Alternative, Ends }
+import ./second_route { Alternative, Ends, HorizonTooNear }
 import ./sweep { Solver }
 import ./terrain { Terrain }
+import ./times { Times }
 
 pub data Choices { fastest: Route, seconds: F64, second: Alternative? }
 
@@ -26,16 +28,9 @@ pub fn plan(terrain: Terrain, course: Course) -> List<Leg> {
   var legs = List<Leg>()
   while legs.size < course.controls.size - 1 {
     controls = course.controls[legs.size..].first_items(batch_size + 1)
-    times = parallel.map(controls, control => solver.arrival_times(control))
+    times = parallel.filled_by(controls.size, i => reach.times_from(solver, controls, i))
     batch = parallel.filled_by(controls.size - 1, i => {
-      ends = Ends {
-        from: controls[i],
-        to: controls[i + 1],
-        outward: times[i],
-        inward: times[i + 1],
-      }
-
-      plan_leg(terrain, ends)
+      plan_leg(terrain, solver, controls[i], controls[i + 1], times[i], times[i + 1])
     })
 
     legs.append(batch)
@@ -50,18 +45,49 @@ spec fn keeps_to_passable_ground(terrain: Terrain, leg: Leg, from: Cell, to: Cel
     and if choices.second is some(second) { is_walk(terrain, second.route.cells, from, to) }
 }
 
-fn plan_leg(terrain: Terrain, ends: Ends) -> Leg {
-  claim keeps_to_passable_ground(terrain, result, ends.from, ends.to)
+// Sweeps the whole map, in the rare case that the times it's given don't go far enough.
+fn plan_leg(
+  terrain: Terrain,
+  solver: Solver,
+  from: Cell,
+  to: Cell,
+  outward: Times,
+  inward: Times,
+) -> Leg {
+  claim keeps_to_passable_ground(terrain, result, from, to)
 
-  // A leg between passable controls gets a route if the sweeps reached its end.
-  claim (result is :ends_on_impassable) == not is_open(terrain, ends.to)
-  claim if result is :starts_on_impassable { not is_open(terrain, ends.from) }
-  claim if result is :cut_off { not ends.outward.at(ends.to).is_finite() }
+  slowest = solver.slowest
+  try_leg(terrain, Ends { from, to, outward, inward, slowest }) catch _ {
+    (all_outward, all_inward) = (solver.arrival_times(from), solver.arrival_times(to))
+    try_leg(terrain, Ends { from, to, outward: all_outward, inward: all_inward, slowest }) catch _ {
+      panic("nothing is beyond an infinite horizon")
+    }
+  }
+}
+
+fn try_leg(terrain: Terrain, ends: Ends) -> Leg {
+  claim if succeeds {
+    keeps_to_passable_ground(terrain, result, ends.from, ends.to)
+  }
+
+  // A leg between passable controls gets a route, unless sweeps with no horizon didn't reach its
+  // end.
+  claim if succeeds {
+    (result is :ends_on_impassable) == not is_open(terrain, ends.to)
+  }
+
+  claim if succeeds and result is :starts_on_impassable { not is_open(terrain, ends.from) }
+  claim if succeeds and result is :cut_off {
+    not ends.outward.at(ends.to).is_finite() and not ends.outward.horizon.is_finite()
+  }
 
   if not terrain.is_passable(ends.to) { return :ends_on_impassable }
   if not terrain.is_passable(ends.from) { return :starts_on_impassable }
   seconds = ends.outward.at(ends.to)
-  if not seconds.is_finite() { return :cut_off }
+  if not seconds.is_finite() {
+    if ends.outward.horizon.is_finite() { fail HorizonTooNear {} }
+    return :cut_off
+  }
 
   fastest = route.trace_route(terrain, ends.outward, ends.from, ends.to)
   :runnable(Choices { fastest, seconds, second: second_route.find(terrain, ends, fastest) })

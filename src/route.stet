@@ -3,8 +3,9 @@
 // In each cell the route runs straight against the times' gradient until it meets a side, and then
 // it enters the cell behind that side. So it can take any bearing, and yet each piece of it lies in
 // one passable cell.
-import ./grid { Cell, Grid }
+import ./grid { Cell }
 import ./terrain { Terrain }
+import ./times { Times }
 
 // A place on the map, in cell widths from its northwest corner.
 pub data Point { x: F64, y: F64 }
@@ -43,7 +44,7 @@ pub spec fn share_a_side(a: Cell, b: Cell) -> Bool {
 }
 
 // `times` are the arrival times from `from`, and `to` has to have been reached.
-pub fn trace_route(terrain: Terrain, times: Grid<F32>, from: Cell, to: Cell) -> Route {
+pub fn trace_route(terrain: Terrain, times: Times, from: Cell, to: Cell) -> Route {
   require terrain.is_passable(to), times.at(to).is_finite()
   claim is_walk(terrain, result.cells, from, to)
 
@@ -71,7 +72,7 @@ pub fn meet(first: Route, second: Route) -> Route {
 
 // Follows the gradient from `point` to a side of `cell`. Returns the cell behind that side, which
 // was reached earlier, and where the route meets it.
-fn step_back(terrain: Terrain, times: Grid<F32>, cell: Cell, point: Point) -> (Cell, Point) {
+fn step_back(terrain: Terrain, times: Times, cell: Cell, point: Point) -> (Cell, Point) {
   claim is_open(terrain, result.0) and share_a_side(result.0, cell)
 
   [west, east, north, south] = cell.neighbors()
@@ -96,7 +97,7 @@ data Descent { into: Cell, velocity: F64, until_side: F64 }
 // Returns none if neither of those neighbors was reached before the cell.
 fn descent(
   terrain: Terrain,
-  times: Grid<F32>,
+  times: Times,
   cell: Cell,
   lower: Cell,
   upper: Cell,

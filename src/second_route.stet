@@ -3,9 +3,12 @@
 // Add a cell's times from the leg's two ends, and you have the time of the best route through that
 // cell. A route choice is a valley in that sum. So this cuts across the leg in a few places, and
 // looks along each cut for a dip that's well away from the fastest route.
-import ./grid { Cell, Grid }
+import masks
+import ./blocks { Vector, greater, lanes, vector_of }
+import ./grid { Cell }
 import ./route { Route, center_of, is_walk }
 import ./terrain { Terrain }
+import ./times { Edges, Times }
 
 // Nobody would pick a route that loses more than this share of the fastest time.
 const max_loss = 0.2
@@ -18,8 +21,15 @@ const min_spacing = 2.0
 // Where the leg is cut, as shares of the way from one end to the other.
 const stages = [0.2, 0.35, 0.5, 0.65, 0.8]
 
-// A leg's two ends, with the arrival times from each.
-pub data Ends { from: Cell, to: Cell, outward: read Grid<F32>, inward: read Grid<F32> }
+// A leg's two ends, with the arrival times from each, and the longest that any cell takes to cross.
+pub data Ends { from: Cell, to: Cell, outward: read Times, inward: read Times, slowest: F32 }
+
+// The times from a leg's ends stop too soon to be sure of the answer.
+pub data HorizonTooNear {}
+
+// How far the times from each end nearly always have to go, for a leg that takes this long. On the
+// outermost cuts, the worst waypoint is 0.9 of the leg's time from the farther end.
+pub fn likely_horizon(seconds: F32, slowest: F32) -> F32 { 0.92 * seconds + 3.0 * slowest }
 
 // `loss` is how many seconds longer it takes than the fastest route.
 pub data Alternative { route: Route, loss: F64 }
@@ -28,14 +38,15 @@ pub data Alternative { route: Route, loss: F64 }
 data Waypoint { cell: Cell, loss: F64 }
 
 pub fn find(terrain: Terrain, ends: Ends, fastest: Route) -> Alternative? {
-  claim if result is some(found) { is_walk(terrain, found.route.cells, ends.from, ends.to) }
+  claim if succeeds and result is some(found) {
+    is_walk(terrain, found.route.cells, ends.from, ends.to)
+  }
+
+  if ends.from == ends.to { return none }
 
   seconds = F64(ends.outward.at(ends.to))
   spacing = max(spacing_share * fastest.length(), min_spacing)
-  waypoints = stages.flat_map(stage => {
-    dips(cut(ends, (2.0 * stage - 1.0) * seconds, max_loss * seconds), spacing)
-  })
-
+  waypoints = cuts(ends, seconds).flat_map(cut => dips(cut, spacing))
   for waypoint in waypoints.sorted_by(waypoint => waypoint.loss) {
     if fastest.cells.any(cell => is_within(cell, waypoint.cell, spacing)) { continue }
 
@@ -53,33 +64,92 @@ pub fn find(terrain: Terrain, ends: Ends, fastest: Route) -> Alternative? {
   none
 }
 
-// The line of cells that are `lead` seconds farther from the leg's start than from its end, best
-// first, as far as a loss of `limit`.
-fn cut(ends: Ends, lead: F64, limit: F64) -> List<Waypoint> {
-  var found = List<(Cell, F64)>()
-  for y in 0..ends.outward.height {
-    for x in 0..ends.outward.width {
-      cell = Cell { x, y }
-      if ends.lead_at(cell) is some(here)
-          and here <= lead
-          and cell.neighbors()
-            .any(neighbor => ends.lead_at(neighbor) is some(next) and next > lead) {
-        found.push((cell, F64(ends.outward.at(cell)) + ends.inward.at(cell)))
+// The waypoints at each stage, best first, as far as the greatest loss that's allowed.
+fn cuts(ends: Ends, seconds: F64) -> List<List<Waypoint>> {
+  leads = stages.map(stage => (2.0 * stage - 1.0) * seconds)
+  sure_total = ends.sure_total(leads.map(lead => lead.abs()).max() else panic("there are stages"))
+  var found = leads.map(_ => List<(F64, Int, Int)>())
+  for cell in ends.cells_near_cuts(leads.map(lead => F32(lead)), F32(sure_total)) {
+    here = ends.lead_at(cell) else continue
+    ahead = cell.neighbors().filter_map(neighbor => ends.lead_at(neighbor)).max() else continue
+    total = F64(ends.outward.at(cell)) + ends.inward.at(cell)
+    for stage, lead in leads {
+      if here <= lead < ahead { found[stage].push((total, cell.y, cell.x)) }
+    }
+  }
+
+  limit = max_loss * seconds
+  found.map(cut => {
+    // Losses are measured against the cut's own best, so that the sweeps' errors mostly cancel.
+    best = cut.min()?.0 else F64.infinity()
+    if best + limit > sure_total { fail HorizonTooNear {} }
+
+    near = cut.filter(((total, _, _)) => total - best <= limit).sorted()
+    near.map(((total, y, x)) => Waypoint { cell: Cell { x, y }, loss: total - best })
+  })
+}
+
+// A cut is the line of cells that are `lead` seconds farther from the leg's start than from its
+// end: each has at most that lead, and a neighbor with more. If such a cell's two times add up to
+// no more than the result, it and all its neighbors are within both horizons. That's because
+// neighbors' times differ by at most `slowest`. A little is taken off for rounding.
+fn Ends.sure_total(self, lead: F64) -> F64 {
+  outward = 0.9999 * F64(@outward.horizon) - @slowest
+  inward = 0.9999 * F64(@inward.horizon) - 2.0 * @slowest
+  2.0 * min(outward, inward) - lead
+}
+
+// Every cell that's on one of the cuts and within `most_total`, and a few others. Rounding to an
+// F32 can turn a difference into a tie, so each test here accepts ties.
+simd fn Ends.cells_near_cuts(self, leads: [F32], most_total: F32) -> List<Cell> {
+  var found = List<Cell>(), outward_edges = Edges {}, inward_edges = Edges {}
+  for place in @outward.places {
+    if @inward.slot_of(place) == 0 { continue }
+
+    (outward, inward) = (@outward.block(place), @inward.block(place))
+    var are_near = [u16(0); lanes]
+    for i in 0..lanes {
+      are_near[i] = masks.bitmask_x16(k => outward[i][k] + inward[i][k] <= most_total)
+    }
+
+    if are_near == [0; lanes] { continue }
+
+    outward_edges.load(@outward, place)
+    inward_edges.load(@inward, place)
+    for i in 0..lanes {
+      here = vector_of(k => outward[i][k] - inward[i][k])
+      ahead =
+        greatest_lead(here, outward_edges.neighbors(outward, i), inward_edges.neighbors(inward, i))
+      var are_on_cut: u16 = 0
+      for lead in leads {
+        are_on_cut |= masks.bitmask_x16(k => (here[k] <= lead) & (lead <= ahead[k]))
+      }
+
+      var left = u64(are_on_cut & are_near[i])
+      while left != 0 {
+        found.push(place.cell(i, masks.first_set_bit(left)))
+        left = masks.clear_first_set_bit(left)
       }
     }
   }
 
-  // Losses are measured against the cut's own best, so that the sweeps' errors mostly cancel.
-  found.sort_by(((_, total)) => total)
-  (_, best) = found.first() else return []
-  waypoints = found.map(((cell, total)) => Waypoint { cell, loss: total - best })
-  waypoints.filter(waypoint => waypoint.loss <= limit)
+  found
 }
 
-// Returns none for a cell that can't be reached.
+// An impassable neighbor's lead is NaN, which `greater` passes over when it comes first.
+inline fn greatest_lead(here: Vector, outward: [Vector; 4], inward: [Vector; 4]) -> Vector {
+  var lead = here
+  for side in 0..4 {
+    lead = vector_of(k => greater(outward[side][k] - inward[side][k], lead[k]))
+  }
+
+  lead
+}
+
+// Returns none for a cell that can't be reached, or is beyond a horizon.
 fn Ends.lead_at(self, cell: Cell) -> F64? {
-  outward = try @outward.get(cell)
-  if outward.is_finite() { F64(outward) - @inward.at(cell) } else { none }
+  lead = F64(@outward.at(cell)) - @inward.at(cell)
+  if lead.is_finite() { lead } else { none }
 }
 
 // The waypoints of a cut that have no better one nearby.

@@ -12,7 +12,8 @@ fn second_on(ground: fn(Cell) -> Ground) -> Alternative? {
   solver = Solver(terrain.crossing_times())
   (from, to) = (Cell { x: 0, y: 30 }, Cell { x: 80, y: 30 })
   (outward, inward) = (solver.arrival_times(from), solver.arrival_times(to))
-  find(terrain, Ends { from, to, outward, inward }, route.trace_route(terrain, outward, from, to))
+  ends = Ends { from, to, outward, inward, slowest: solver.slowest }
+  find(terrain, ends, route.trace_route(terrain, outward, from, to))
 }
 
 // A wall across the middle of the leg, which reaches this many rows to each side of it.

@@ -7,6 +7,9 @@
 //
 // Updating a cell again does nothing unless a neighbor has changed since. So a sweep passes over
 // tiles that aren't marked as stale, which makes the later rounds cheap and changes no time.
+//
+// Nor does it change the earlier times to leave the later ones unfinished. So a time beyond the
+// caller's horizon marks nothing, and the sweeps never visit most of a large map.
 import masks
 import ./blocks { Block, Layout, Place, lanes, locate }
 import ./grid { Cell, Grid }
@@ -14,7 +17,11 @@ import ./tiles { Batch, Direction, Slant, Tile, max_batch }
 import ./times { Times }
 
 // A map's crossing times. One serves any number of sources.
-pub type Solver { layout: Layout, crossings: List<Block> }
+pub type Solver {
+  layout: Layout,
+  crossings: List<Block>,
+  pub readonly slowest: F32,  // the longest that any passable cell takes to cross
+}
 
 // `crossing_times` has the seconds to cross each cell, and is infinite on impassable ground.
 pub fn Solver.new(crossing_times: Grid<F32>) -> Solver {
@@ -27,7 +34,8 @@ pub fn Solver.new(crossing_times: Grid<F32>) -> Solver {
     }
   }
 
-  Solver { layout, crossings }
+  slowest = crossing_times.values.filter(time => time.is_finite()).max() else 0.0
+  Solver { layout, crossings, slowest }
 }
 
 // The seconds to cross a cell. It's infinite on impassable ground, and off the map.
@@ -47,10 +55,15 @@ table Sweep | slant: Slant | direction: Direction {
 fn Sweep.next(self) -> Sweep { Sweep.all[(Int(self) + 1) % Sweep.all.size] }
 
 // The seconds that it takes to reach each cell from `source`, or infinity if there's no way there.
-pub fn Solver.arrival_times(self, source: Cell) -> Grid<F32> {
+pub fn Solver.arrival_times(self, source: Cell) -> Times {
+  @times_within(source, F32.infinity(), _ => F32.infinity())
+}
+
+// The same, but only as far as `horizon` seconds. After each sweep, `needed` may bring that nearer.
+pub fn Solver.times_within(self, source: Cell, horizon: F32, needed: fn(Times) -> F32) -> Times {
   require 0 <= source.x < @layout.width, 0 <= source.y < @layout.height
 
-  var times = Times(@layout), stale = Stale(@layout), batch = Batch {}
+  var times = Times(@layout, horizon), stale = Stale(@layout), batch = Batch {}
   if @crossing_time(source).is_finite() {
     (place, diagonal, lane) = locate(source)
     slot = times.slot_to_edit(place)
@@ -58,14 +71,15 @@ pub fn Solver.arrival_times(self, source: Cell) -> Grid<F32> {
     for neighbor in source.neighbors() { stale.now[stale.index_of(locate(neighbor).0)] = 1 }
   }
 
-  // With no tolerance and no limit on rounds, a cell that's left infinite really is cut off.
+  // With no tolerance and no limit on rounds, each cell that's within the horizon gets its time.
   var sweep = Sweep.southeast
   while @run(sweep, edit times, edit stale, edit batch) {
     swap(edit stale.now, edit stale.next)
     sweep = sweep.next()
+    times.horizon = min(times.horizon, needed(times))
   }
 
-  times.to_grid()
+  times
 }
 
 // Makes one sweep. Returns false if no tile was stale.

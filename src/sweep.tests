@@ -4,7 +4,7 @@ import ./terrain
 import ./test_maps { Recipe }
 
 fn matches_plain(crossing_times: Grid<F32>, source: Cell) -> Bool {
-  Solver(crossing_times).arrival_times(source).values.map(time => time.bits())
+  Solver(crossing_times).arrival_times(source).to_grid().values.map(time => time.bits())
     == plain_sweep.arrival_times(crossing_times, source).values.map(time => time.bits())
 }
 
@@ -26,10 +26,20 @@ test "they match on a sample map, from each control" {
   }
 }
 
+test "stopping at a horizon changes no time within it" (recipe: Recipe, shrinks: Bool) {
+  crossing_times = recipe.terrain().crossing_times()
+  plain = plain_sweep.arrival_times(crossing_times, recipe.cell(0))
+  horizon = plain.at(recipe.cell(1))
+  first_horizon = if shrinks { F32.infinity() } else { horizon }
+  times = Solver(crossing_times).times_within(recipe.cell(0), first_horizon, _ => horizon)
+  expect times.to_grid().values
+    == plain.values.map(time => if time < horizon { time } else { F32.infinity() })
+}
+
 test "a cell has a time exactly when there's a way to it" (recipe: Recipe) {
   terrain = recipe.terrain()
   times = Solver(terrain.crossing_times()).arrival_times(recipe.cell(0))
-  expect times.values.map(time => time.is_finite())
+  expect times.to_grid().values.map(time => time.is_finite())
     == test_maps.connected_to(terrain, recipe.cell(0)).values
 }
 
@@ -53,9 +63,9 @@ test "turning the map a quarter turn changes the times only by rounding" (recipe
     elevations: quarter_turn(upright.elevations),
   }
 
-  expected = quarter_turn(Solver(upright.crossing_times()).arrival_times(source))
+  expected = quarter_turn(Solver(upright.crossing_times()).arrival_times(source).to_grid())
   turned_source = Cell { x: recipe.height - 1 - source.y, y: source.x }
-  for index, time in Solver(turned.crossing_times()).arrival_times(turned_source).values {
+  for index, time in Solver(turned.crossing_times()).arrival_times(turned_source).to_grid().values {
     other = expected.values[index]
     expect time == other or time.is_near(other, 1e-5 * min(time, other))
   }

@@ -4,7 +4,7 @@
 // which touches another, take turns.
 import masks
 import ./blocks { Block, Layout, Place, Vector, blend, greater, lanes, lesser, shear, vector_of }
-import ./times { Times }
+import ./times { Edges, Times }
 
 // Which way the diagonals slant, from west to east. A rising tile is a block. A falling tile is
 // what a block would be if the map were upside down, so its level counts from the south.
@@ -15,6 +15,11 @@ pub type Direction = forward | backward
 
 pub const max_batch = 8
 
+// A time is never less than those it was worked out from, so cutting off the later ones can't
+// change it. That fails by one last bit if several roundings all tie, and this allows for 8,000 of
+// those.
+const cutoff_margin: F32 = 1.001
+
 pub data Tile {
   place: Place = Place { strip: 0, level: 0 },
 
@@ -22,15 +27,9 @@ pub data Tile {
   times_at: Int = 0,
   crossings_at: Int = 0,
 
-  // The diagonals just before its first and just after its last.
-  before: Vector = [0.0; lanes],
-  after: Vector = [0.0; lanes],
+  edges: Edges = Edges {},
 
-  // For each diagonal, the times just beyond its two ends.
-  west: [F32; lanes] = [0.0; lanes],
-  east: [F32; lanes] = [0.0; lanes],
-
-  // For each diagonal, a bit for each lane whose time was lowered.
+  // For each diagonal, a bit for each lane whose time was lowered, to less than the cutoff.
   lowered: [u16; lanes] = [0; lanes],
 }
 
@@ -57,14 +56,15 @@ pub inline fn Batch.sweep(
   slant: Slant,
   direction: Direction,
 ) {
+  cutoff = times.horizon * cutoff_margin
   match slant {
     :rising => {
       open_rising(edit @tiles[..count], edit times)
-      update(edit @tiles[..count], edit times.blocks, crossings, direction)
+      update(edit @tiles[..count], edit times.blocks, crossings, cutoff, direction)
     }
     :falling => {
       @copy_falling(count, times, crossings)
-      update(edit @tiles[..count], edit @times, @crossings, direction)
+      update(edit @tiles[..count], edit @times, @crossings, cutoff, direction)
       @put_back_falling(count, edit times)
     }
   }
@@ -75,17 +75,7 @@ simd fn open_rising(edit tiles: [Tile], edit times: Times) {
     place = tile.place
     tile.times_at = times.slot_to_edit(place)
     tile.crossings_at = times.layout.index_of(place)
-    tile.before = times.block(place.moved(0, -1))[lanes - 1]
-    tile.after = times.block(place.moved(0, 1))[0]
-
-    west = times.block(place.moved(-1, 1))
-    east = times.block(place.moved(1, -1))
-    tile.west[0] = times.block(place.moved(-1, 0))[lanes - 1][lanes - 1]
-    tile.east[lanes - 1] = times.block(place.moved(1, 0))[0][0]
-    for i in 1..lanes {
-      tile.west[i] = west[i - 1][lanes - 1]
-      tile.east[i - 1] = east[i][0]
-    }
+    tile.edges.load(times, place)
   }
 }
 
@@ -113,10 +103,10 @@ simd fn Batch.copy_falling(edit self, count: Int, times: Times, crossings: [Bloc
     }
 
     even = shear<9>(i => source.diagonal(2 * i))
-    tile.after = even[0]
+    tile.edges.after = even[0]
     for i in 0..8 { @times[n][14 - 2 * i] = even[i + 1] }
     odd = shear<9>(i => source.diagonal(2 * i + 1))
-    tile.before = odd[8]
+    tile.edges.before = odd[8]
     for i in 0..8 { @times[n][15 - 2 * i] = odd[i] }
 
     ground = Three {
@@ -133,8 +123,8 @@ simd fn Batch.copy_falling(edit self, count: Int, times: Times, crossings: [Bloc
     west = times.block(middle.moved(-1, 0))
     east = times.block(middle.moved(1, 0))
     for i in 0..lanes {
-      tile.west[i] = west[lanes - 1 - i][lanes - 1]
-      tile.east[i] = east[lanes - 1 - i][0]
+      tile.edges.west[i] = west[lanes - 1 - i][lanes - 1]
+      tile.edges.east[i] = east[lanes - 1 - i][0]
     }
   }
 }
@@ -171,30 +161,41 @@ simd fn Batch.put_back_falling(self, count: Int, edit times: Times) {
   }
 }
 
-simd fn update(edit tiles: [Tile], edit times: [Block], crossings: [Block], direction: Direction) {
+simd fn update(
+  edit tiles: [Tile],
+  edit times: [Block],
+  crossings: [Block],
+  cutoff: F32,
+  direction: Direction,
+) {
   match direction {
-    :forward => for i in 0..lanes { update_diagonal(edit tiles, edit times, crossings, i) }
-    :backward => for i in reverse 0..lanes { update_diagonal(edit tiles, edit times, crossings, i) }
+    :forward => for i in 0..lanes {
+      update_diagonal(edit tiles, edit times, crossings, cutoff, i)
+    }
+    :backward => for i in reverse 0..lanes {
+      update_diagonal(edit tiles, edit times, crossings, cutoff, i)
+    }
   }
 }
 
-inline fn update_diagonal(edit tiles: [Tile], edit times: [Block], crossings: [Block], i: Int) {
+inline fn update_diagonal(
+  edit tiles: [Tile],
+  edit times: [Block],
+  crossings: [Block],
+  cutoff: F32,
+  i: Int,
+) {
   for edit tile in tiles {
     edit own = times[tile.times_at]
     crossing = crossings[tile.crossings_at][i]
-    before = if i == 0 { tile.before } else { own[i - 1] }
-    after = if i == lanes - 1 { tile.after } else { own[i + 1] }
-    (west_end, east_end) = (tile.west[i], tile.east[i])
-    west = vector_of(k => if k == 0 { west_end } else { before[k - 1] })
-    east = vector_of(k => if k == lanes - 1 { east_end } else { after[k + 1] })
-
+    [west, east, north, south] = tile.edges.neighbors(own, i)
     previous = copy own[i]
     next = vector_of(k => {
-      arrival(lesser(west[k], east[k]), lesser(before[k], after[k]), crossing[k])
+      arrival(lesser(west[k], east[k]), lesser(north[k], south[k]), crossing[k])
     })
 
     own[i] = vector_of(k => lesser(next[k], previous[k]))
-    tile.lowered[i] = masks.bitmask_x16(k => next[k] < previous[k])
+    tile.lowered[i] = masks.bitmask_x16(k => next[k] < lesser(previous[k], cutoff))
   }
 }
 

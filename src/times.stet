@@ -1,20 +1,24 @@
 // The arrival times from one source. Only the blocks that the sweeps have come to take any room.
-import ./blocks { Block, Layout, Place, blank, locate }
+import ./blocks { Block, Layout, Place, Vector, blank, lanes, locate, vector_of }
 import ./grid { Cell, Grid }
 
 pub data Times {
   layout: Layout,
 
+  // The sweeps only worked out the times that are less than this.
+  horizon: F32,
+
   // Where each of the layout's blocks is in `blocks`. The first of those always stays blank, and is
   // shared by all the places that have no times yet.
   slots: List<u32>,
   blocks: List<Block>,
+  places: List<Place>,  // those that have blocks of their own
 }
 
-pub fn Times.new(layout: Layout) -> Times {
+pub fn Times.new(layout: Layout, horizon: F32) -> Times {
   var blocks: List<Block> = [blank]
   blocks.reserve(layout.count() + 1)
-  Times { layout, slots: List.filled(layout.count() + 1, u32(0)), blocks }
+  Times { layout, horizon, slots: List.filled(layout.count() + 1, u32(0)), blocks, places: [] }
 }
 
 pub inline fn Times.slot_of(self, place: Place) -> Int { @slots[@layout.index_of(place)] }
@@ -27,17 +31,59 @@ pub inline fn Times.slot_to_edit(edit self, place: Place) -> Int {
   if @slots[index] == 0 {
     @slots[index] = u32(@blocks.size)
     @blocks.push(blank)
+    @places.push(place)
   }
 
   @slots[index]
 }
 
-// In seconds. It's infinite if there's no way to the cell.
+// In seconds. It's infinite if the cell is beyond the horizon, or there's no way to it.
 pub fn Times.at(self, cell: Cell) -> F32 {
+  time = @at_most(cell)
+  if time < @horizon { time } else { F32.infinity() }
+}
+
+// The best time that the sweeps have seen for a cell, which beyond the horizon may be too long.
+pub inline fn Times.at_most(self, cell: Cell) -> F32 {
   (place, diagonal, lane) = locate(cell)
   @block(place)[diagonal][lane]
 }
 
 pub fn Times.to_grid(self) -> Grid<F32> {
   grid.filled_by(@layout.width, @layout.height, cell => @at(cell))
+}
+
+// The times around a block.
+pub data Edges {
+  // The diagonals just before its first and just after its last.
+  before: Vector = [0.0; lanes],
+  after: Vector = [0.0; lanes],
+
+  // For each diagonal, the times just beyond its two ends.
+  west: [F32; lanes] = [0.0; lanes],
+  east: [F32; lanes] = [0.0; lanes],
+}
+
+pub inline fn Edges.load(edit self, times: Times, place: Place) {
+  @before = times.block(place.moved(0, -1))[lanes - 1]
+  @after = times.block(place.moved(0, 1))[0]
+
+  west = times.block(place.moved(-1, 1))
+  east = times.block(place.moved(1, -1))
+  @west[0] = times.block(place.moved(-1, 0))[lanes - 1][lanes - 1]
+  @east[lanes - 1] = times.block(place.moved(1, 0))[0][0]
+  for i in 1..lanes {
+    @west[i] = west[i - 1][lanes - 1]
+    @east[i - 1] = east[i][0]
+  }
+}
+
+// The times to the west, east, north and south of each cell on a block's diagonal i.
+pub inline fn Edges.neighbors(self, block: Block, i: Int) -> [Vector; 4] {
+  before = if i == 0 { @before } else { block[i - 1] }
+  after = if i == lanes - 1 { @after } else { block[i + 1] }
+  (west_end, east_end) = (@west[i], @east[i])
+  west = vector_of(k => if k == 0 { west_end } else { before[k - 1] })
+  east = vector_of(k => if k == lanes - 1 { east_end } else { after[k + 1] })
+  [west, east, before, after]
 }
