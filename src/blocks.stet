@@ -42,13 +42,19 @@ pub fn Layout.new(width: Size, height: Size) -> Layout {
   Layout { width, height, strips: width.ceil_div(lanes), levels }
 }
 
-// The number of blocks on the map. One more follows them, which stands for every place off the map.
-pub inline fn Layout.count(self) -> Int { @strips * @levels }
-
+// Blocks are numbered level by level. There's a border of blank ones, so that the map's edges are
+// no special case. One strip of it serves both the east and the west.
 pub inline fn Layout.index_of(self, place: Place) -> Int {
-  is_on_map = 0 <= place.strip < @strips and 0 <= place.level < @levels
-  if is_on_map { place.level * @strips + place.strip } else { @count() }
+  (place.level + 1) * @level_size() + place.strip + 1
 }
+
+pub inline fn Layout.nearest(self, place: Place) -> Place {
+  Place { ..place, level: place.level.clamp(-1, @levels) }
+}
+
+pub inline fn Layout.level_size(self) -> Int { @strips + 1 }
+
+pub inline fn Layout.count(self) -> Int { (@levels + 2) * @level_size() + 1 }
 
 // Slides each lane along a column of vectors by its own number, so that lane k of the result's
 // vector i is from `vector_at(i + k)`. It takes a round of blends for each bit of k.

@@ -69,7 +69,10 @@ fn cuts(ends: Ends, seconds: F64) -> List<List<Waypoint>> {
   leads = stages.map(stage => (2.0 * stage - 1.0) * seconds)
   sure_total = ends.sure_total(leads.map(lead => lead.abs()).max() else panic("there are stages"))
   var found = leads.map(_ => List<(F64, Int, Int)>())
-  for cell in ends.cells_near_cuts(leads.map(lead => F32(lead)), F32(sure_total)) {
+  for cell in ends.cells_near_cuts(
+    leads.map(lead => F32(lead)),
+    min(F32(sure_total), F32.max_value()),
+  ) {
     here = ends.lead_at(cell) else continue
     ahead = cell.neighbors().filter_map(neighbor => ends.lead_at(neighbor)).max() else continue
     total = F64(ends.outward.at(cell)) + ends.inward.at(cell)

@@ -26,7 +26,7 @@ pub type Solver {
 // `crossing_times` has the seconds to cross each cell, and is infinite on impassable ground.
 pub fn Solver.new(crossing_times: Grid<F32>) -> Solver {
   layout = Layout(crossing_times.width, crossing_times.height)
-  var crossings = List.filled(layout.count() + 1, blocks.blank)
+  var crossings = List.filled(layout.count(), blocks.blank)
   for y in 0..layout.height {
     for x in 0..layout.width {
       (place, diagonal, lane) = locate(Cell { x, y })
@@ -169,14 +169,25 @@ inline fn Stale.record(edit self, layout: Layout, tile: Tile, sweep: Sweep) {
   } else {
     middle = @index_of(tiles.across(layout, tile.place))
     @next[middle] = 1
-    @next[middle - level] |= u8(all & 0x00ff != 0)
-    @next[middle + level] |= u8(all & 0xff00 != 0)
+    @next[middle - level] |= u8(tile.has_lowered(beside_lower_level))
+    @next[middle + level] |= u8(tile.has_lowered(beside_higher_level))
     if sweep.direction is :forward {
       @next[middle - strip] |= u8(all & west_lane != 0)
     } else {
       @next[middle + strip] |= u8(all & east_lane != 0)
     }
   }
+}
+
+// Lane k of a tile's diagonal i is on diagonal 2k - i of the middle tile across it. These are the
+// cells that are in or beside the other two.
+const beside_lower_level = cells_where((i, k) => 2 * k - i <= 0)
+const beside_higher_level = cells_where((i, k) => 2 * k - i >= lanes - 1)
+
+fn cells_where(is_wanted: fn(Int, Int) -> Bool) -> [u16; lanes] {
+  var cells = [u16(0); lanes]
+  for i in 0..lanes { cells[i] = masks.bitmask_x16(k => is_wanted(i, k)) }
+  cells
 }
 
 const west_lane: u16 = 1

@@ -27,6 +27,10 @@ pub data Tile {
   times_at: Int = 0,
   crossings_at: Int = 0,
 
+  // The blocks to fetch into the cache while it's updated, which its strip will need next.
+  coming_times: Int = 0,
+  coming_crossings: Int = 0,
+
   edges: Edges = Edges {},
 
   // For each diagonal, a bit for each lane whose time was lowered, to less than the cutoff.
@@ -38,6 +42,12 @@ pub inline fn Tile.lowered_lanes(self) -> u16 {
   var all: u16 = 0
   for i in 0..lanes { all |= @lowered[i] }
   all
+}
+
+pub inline fn Tile.has_lowered(self, cells: [u16; lanes]) -> Bool {
+  var any: u16 = 0
+  for i in 0..lanes { any |= @lowered[i] & cells[i] }
+  any != 0
 }
 
 // Room for a batch. Rising tiles are updated where they lie, and falling ones are copied here.
@@ -57,24 +67,42 @@ pub inline fn Batch.sweep(
   direction: Direction,
 ) {
   cutoff = times.horizon * cutoff_margin
+  onward = if direction is :forward { 1 } else { -1 }
   match slant {
     :rising => {
-      open_rising(edit @tiles[..count], edit times)
-      update(edit @tiles[..count], edit times.blocks, crossings, cutoff, direction)
+      open_rising(edit @tiles[..count], edit times, onward)
+      update(
+        edit @tiles[..count],
+        edit times.blocks,
+        crossings,
+        cutoff,
+        direction,
+        (stored, tile, i) => { tile.fetch_coming(stored, crossings, i) },
+      )
     }
     :falling => {
-      @copy_falling(count, times, crossings)
-      update(edit @tiles[..count], edit @times, @crossings, cutoff, direction)
+      @copy_falling(count, times, crossings, onward)
+      update(edit @tiles[..count], edit @times, @crossings, cutoff, direction, (_, tile, i) => {
+        tile.fetch_coming(times.blocks, crossings, i)
+      })
+
       @put_back_falling(count, edit times)
     }
   }
 }
 
-simd fn open_rising(edit tiles: [Tile], edit times: Times) {
+inline fn Tile.fetch_coming(self, times: [Block], crossings: [Block], diagonal: Int) {
+  times[@coming_times].prefetch(diagonal)
+  crossings[@coming_crossings].prefetch(diagonal)
+}
+
+simd fn open_rising(edit tiles: [Tile], edit times: Times, onward: Int) {
   for edit tile in tiles {
     place = tile.place
     tile.times_at = times.slot_to_edit(place)
     tile.crossings_at = times.layout.index_of(place)
+    tile.coming_times = times.slot_of(times.layout.nearest(place.moved(0, 2 * onward)))
+    tile.coming_crossings = times.layout.index_of(place.moved(0, onward))
     tile.edges.load(times, place)
   }
 }
@@ -86,7 +114,7 @@ pub inline fn across(layout: Layout, place: Place) -> Place {
 
 // Number the 48 diagonals of the three blocks from 0. Then lane k of a falling tile's diagonal i is
 // in number 16 - i + 2k. So its even diagonals come from the even ones, and its odd from the odd.
-simd fn Batch.copy_falling(edit self, count: Int, times: Times, crossings: [Block]) {
+simd fn Batch.copy_falling(edit self, count: Int, times: Times, crossings: [Block], onward: Int) {
   require 0 <= count <= max_batch
 
   layout = times.layout
@@ -95,6 +123,8 @@ simd fn Batch.copy_falling(edit self, count: Int, times: Times, crossings: [Bloc
     (tile.times_at, tile.crossings_at) = (n, n)
     middle = across(layout, tile.place)
     (north, south) = (middle.moved(0, -1), middle.moved(0, 1))
+    tile.coming_times = times.slot_of(layout.nearest(middle.moved(0, -3 * onward)))
+    tile.coming_crossings = layout.index_of(layout.nearest(middle.moved(0, -2 * onward)))
 
     source = Three {
       north: times.block(north),
@@ -143,37 +173,42 @@ simd fn Batch.put_back_falling(self, count: Int, edit times: Times) {
     if @tiles[n].lowered_lanes() == 0 { continue }
 
     middle = across(times.layout, @tiles[n].place)
-    slots = [
-      times.slot_to_edit(middle.moved(0, -1)),
-      times.slot_to_edit(middle),
-      times.slot_to_edit(middle.moved(0, 1)),
-    ]
+    var slots = [0; 3]
+    for third in 0..3 {
+      slots[third] = times.slot_to_edit(middle.moved(0, third - 1))
+    }
 
     edit stored = times.blocks[..]
     for first in 1..=2 {
       spread = blocks.unshear(i => @times[n][lanes - first - 2 * i])
-      for i in 0..23 {
-        number = first + 2 * i
-        edit diagonal = stored[slots[number / lanes]][number % lanes]
-        diagonal = blend(k => k <= i and i < k + 8, spread[i], diagonal)
+      for third in 0..3 {
+        edit block = stored[slots[third]]
+        for i in 0..23 {
+          number = first + 2 * i
+          if number / lanes == third {
+            edit diagonal = block[number % lanes]
+            diagonal = blend(k => k <= i and i < k + 8, spread[i], diagonal)
+          }
+        }
       }
     }
   }
 }
 
-simd fn update(
+inline fn update(
   edit tiles: [Tile],
   edit times: [Block],
   crossings: [Block],
   cutoff: F32,
   direction: Direction,
+  meanwhile: fn([Block], Tile, Int),
 ) {
   match direction {
     :forward => for i in 0..lanes {
-      update_diagonal(edit tiles, edit times, crossings, cutoff, i)
+      update_diagonal(edit tiles, edit times, crossings, cutoff, i, meanwhile)
     }
     :backward => for i in reverse 0..lanes {
-      update_diagonal(edit tiles, edit times, crossings, cutoff, i)
+      update_diagonal(edit tiles, edit times, crossings, cutoff, i, meanwhile)
     }
   }
 }
@@ -184,8 +219,10 @@ inline fn update_diagonal(
   crossings: [Block],
   cutoff: F32,
   i: Int,
+  meanwhile: fn([Block], Tile, Int),
 ) {
   for edit tile in tiles {
+    meanwhile(times, tile, i)
     edit own = times[tile.times_at]
     crossing = crossings[tile.crossings_at][i]
     [west, east, north, south] = tile.edges.neighbors(own, i)

@@ -17,8 +17,8 @@ pub data Times {
 
 pub fn Times.new(layout: Layout, horizon: F32) -> Times {
   var blocks: List<Block> = [blank]
-  blocks.reserve(layout.count() + 1)
-  Times { layout, horizon, slots: List.filled(layout.count() + 1, u32(0)), blocks, places: [] }
+  blocks.reserve(layout.count())
+  Times { layout, horizon, slots: List.filled(layout.count(), u32(0)), blocks, places: [] }
 }
 
 pub inline fn Times.slot_of(self, place: Place) -> Int { @slots[@layout.index_of(place)] }
