@@ -65,28 +65,32 @@ fn plan_leg(
   }
 }
 
+spec fn never_reached(times: Times, cell: Cell) -> Bool {
+  not times.horizon.is_finite() and not times.at(cell).is_finite()
+}
+
 fn try_leg(terrain: Terrain, ends: Ends) -> Leg {
   claim if succeeds {
     keeps_to_passable_ground(terrain, result, ends.from, ends.to)
   }
 
-  // A leg between passable controls gets a route, unless sweeps with no horizon didn't reach its
-  // end.
+  // A leg between passable controls gets a route, unless sweeps with no horizon from one of them
+  // never reached the other.
   claim if succeeds {
     (result is :ends_on_impassable) == not is_open(terrain, ends.to)
   }
 
   claim if succeeds and result is :starts_on_impassable { not is_open(terrain, ends.from) }
   claim if succeeds and result is :cut_off {
-    not ends.outward.at(ends.to).is_finite() and not ends.outward.horizon.is_finite()
+    never_reached(ends.outward, ends.to) or never_reached(ends.inward, ends.from)
   }
 
   if not terrain.is_passable(ends.to) { return :ends_on_impassable }
   if not terrain.is_passable(ends.from) { return :starts_on_impassable }
   seconds = ends.outward.at(ends.to)
   if not seconds.is_finite() {
-    if ends.outward.horizon.is_finite() { fail HorizonTooNear {} }
-    return :cut_off
+    if ends.outward.rules_out(ends.to) or ends.inward.rules_out(ends.from) { return :cut_off }
+    fail HorizonTooNear {}
   }
 
   fastest = route.trace_route(terrain, ends.outward, ends.from, ends.to)

@@ -5,37 +5,59 @@ import ./second_route { likely_horizon }
 import ./sweep { Solver }
 import ./times { Times }
 
+// The controls on either side of a source, where there's a leg to plan.
+data Targets { previous: Cell?, next: Cell? }
+
 // The times from a control, as far as the legs on both sides of it are likely to need.
 pub fn times_from(solver: Solver, controls: [Cell], index: Int) -> Times {
   source = controls[index]
-  (previous, next) = (passable(solver, controls, index - 1), passable(solver, controls, index + 1))
-  if passable(solver, controls, index) is none { return solver.times_within(source, 0.0, _ => 0.0) }
+  if passable(solver, source) is none { return solver.times_within(source, 0.0, _ => 0.0) }
 
-  guess = horizon_for(solver, previous, next, control => guess_time(solver, source, control))
-  for factor in [F32(1), 2.0, 6.0] {
-    times = solver.times_within(source, factor * guess, so_far => {
-      horizon_for(solver, previous, next, control => so_far.at_most(control))
-    })
-
-    needed = horizon_for(solver, previous, next, control => times.at_most(control))
-    if needed <= times.horizon { return times }
+  var targets = Targets {
+    previous: passable(solver, controls.get(index - 1)),
+    next: passable(solver, controls.get(index + 1)),
   }
 
-  solver.times_within(source, F32.infinity(), so_far => {
-    horizon_for(solver, previous, next, control => so_far.at_most(control))
-  })
+  // Sweeps can't be taken up again with a farther horizon, so each try starts over.
+  guess = targets.horizon(solver, target => guess_time(solver, source, target))
+  for attempt, factor in [F32(1), 2.0, 6.0] {
+    times = targets.sweep_from(solver, source, factor * guess)
+    if attempt > 0 {
+      // Rather than search the whole map for a control on an island, leave it to that control's own
+      // times to show that there's no way.
+      if is_stranded(solver, targets.previous, times) { targets.previous = none }
+      if is_stranded(solver, targets.next, times) { targets.next = none }
+    }
+
+    if targets.horizon(solver, target => times.at_most(target)) <= times.horizon { return times }
+  }
+
+  targets.sweep_from(solver, source, F32.infinity())
 }
 
-fn passable(solver: Solver, controls: [Cell], index: Int) -> Cell? {
-  control = try controls.get(index)
-  if solver.crossing_time(control).is_finite() { control } else { none }
+fn passable(solver: Solver, control: read Cell?) -> Cell? {
+  cell = try control
+  if solver.crossing_time(cell).is_finite() { cell } else { none }
+}
+
+fn Targets.sweep_from(self, solver: Solver, source: Cell, horizon: F32) -> Times {
+  solver.times_within(source, horizon, so_far => @horizon(solver, target => so_far.at_most(target)))
 }
 
 // The next control has to be within the horizon, since its route is traced from these times.
-fn horizon_for(solver: Solver, previous: Cell?, next: Cell?, time_to: fn(Cell) -> F32) -> F32 {
-  back = if previous is some(control) { time_to(control) } else { 0.0 }
-  ahead = if next is some(control) { time_to(control) } else { 0.0 }
+fn Targets.horizon(self, solver: Solver, time_to: fn(Cell) -> F32) -> F32 {
+  back = @previous.map(time_to) else 0.0
+  ahead = @next.map(time_to) else 0.0
   max(likely_horizon(max(back, ahead), solver.slowest), 1.001 * ahead)
+}
+
+// Whether `times` missed a target, and sweeps from it run out of ground in half as long.
+fn is_stranded(solver: Solver, target: Cell?, times: Times) -> Bool {
+  cell = target else return false
+  if times.at_most(cell).is_finite() { return false }
+
+  horizon = times.horizon / 2.0
+  solver.times_within(cell, horizon, _ => horizon).latest() + solver.slowest < horizon
 }
 
 // The time to run in a straight line, if obstacles were like the rest of that line.

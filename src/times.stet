@@ -49,6 +49,25 @@ pub inline fn Times.at_most(self, cell: Cell) -> F32 {
   @block(place)[diagonal][lane]
 }
 
+// Whether these times show that there's no way to a cell.
+pub fn Times.rules_out(self, cell: Cell) -> Bool {
+  not @horizon.is_finite() and not @at(cell).is_finite()
+}
+
+// The longest time that's within the horizon.
+pub fn Times.latest(self) -> F32 {
+  var latest = F32(0)
+  for block in @blocks {
+    for diagonal in block {
+      for time in diagonal {
+        if latest < time < @horizon { latest = time }
+      }
+    }
+  }
+
+  latest
+}
+
 pub fn Times.to_grid(self) -> Grid<F32> {
   grid.filled_by(@layout.width, @layout.height, cell => @at(cell))
 }
