@@ -1,7 +1,8 @@
 // Reads and writes maps. README.md describes the format.
-import ./grid { Grid }
+import ./elevations { Elevation, Elevations, Row }
+import ./grid { Cell, Grid }
 import ./lines { Line, Mistake }
-import ./terrain { CellSize, Elevation, Ground, Terrain }
+import ./terrain { CellSize, Ground, Terrain }
 
 pub fn parse(text: Str) -> Terrain {
   all = lines.significant(text)
@@ -14,13 +15,13 @@ pub fn parse(text: Str) -> Terrain {
   rows = all[2..]
   ground_end = rows.find_where(line => line.text == "elevations") else rows.size
   ground = parse_ground(heading, rows[..ground_end])
-  elevations = if ground_end == rows.size {
-    grid.filled_by(ground.width, ground.height, _ => Elevation(0.0))
+  heights = if ground_end == rows.size {
+    elevations.filled_by(ground.width, ground.height, _ => Elevation(0.0))
   } else {
     parse_elevations(rows[ground_end], rows[ground_end + 1..], ground.width, ground.height)
   }
 
-  Terrain { cell_size, ground, elevations }
+  Terrain { cell_size, ground, elevations: heights }
 }
 
 fn parse_cell_size(line: Line) -> CellSize {
@@ -50,24 +51,25 @@ fn parse_ground(heading: Line, rows: [Line]) -> Grid<Ground> {
   Grid { width, height: rows.size, values }
 }
 
-fn parse_elevations(heading: Line, rows: [Line], width: Size, height: Size) -> Grid<Elevation> {
+fn parse_elevations(heading: Line, rows: [Line], width: Size, height: Size) -> Elevations {
   if rows.size != height {
     fail heading.mistake("expected {height.with_noun("row", "rows")}, but found {rows.size}")
   }
 
-  var values = List<Elevation>()
-  for row in rows {
+  parsed = rows.map(row => {
     words = row.text.words().list()
     if words.size != width { fail wrong_width(row, words.size, width) }
-    for x, word in words {
-      elevation = parse_elevation(word)
-        else fail row.mistake("column {x} isn't an elevation from -10000 to 10000 meters")
+    meters = List.filled_by(width, x => {
+      F32(
+        parse_elevation(words[x])
+          else fail row.mistake("column {x} isn't an elevation from -10000 to 10000 meters")
+      )
+    })
 
-      values.push(elevation)
-    }
-  }
+    Row.of(meters) else panic("each is in range")
+  })
 
-  Grid { width, height, values }
+  Elevations(width, parsed)
 }
 
 fn parse_elevation(word: Str) -> Elevation? { Elevation.of(try word.to_f32()) }
@@ -85,7 +87,8 @@ pub fn format(terrain: Terrain) -> Text {
   }
 
   text.add("elevations\n")
-  for row in terrain.elevations.values.chunks(terrain.elevations.width) {
+  for y in 0..terrain.ground.height {
+    row = List.filled_by(terrain.ground.width, x => terrain.elevations.at(Cell { x, y }))
     text.add(row.map(elevation => elevation.to_fixed(2)).join(" "))
     text.add("\n")
   }

@@ -10,20 +10,25 @@ const small_map = """
   -5   6.5 7 8
   """
 
+fn elevations_of(terrain: Terrain) -> List<F32> {
+  (width, height) = (terrain.ground.width, terrain.ground.height)
+  grid.filled_by(width, height, cell => F32(terrain.elevations.at(cell))).values
+}
+
 test "a map is read row by row from the north" {
   terrain = parse(small_map)
   expect terrain.cell_size == 2.5
   expect (terrain.ground.width, terrain.ground.height) == (4, 2)
   expect terrain.ground.values
     == [:path, :field, :forest, :marsh, :cliff, :water, :thicket, :forest]
-  expect terrain.elevations.values == [1.0, 2.0, 3.0, 4.0, -5.0, 6.5, 7.0, 8.0]
+  expect elevations_of(terrain) == [1.0, 2.0, 3.0, 4.0, -5.0, 6.5, 7.0, 8.0]
 }
 
 test "a map that was saved on Windows reads the same" {
   expect parse("\u{feff}" + small_map.replace("\n", "\r\n")) == parse(small_map)
 }
 
-expect parse("cell 1\nground\n..").elevations.values == [0.0, 0.0]
+expect elevations_of(parse("cell 1\nground\n..")) == [0.0, 0.0]
 
 // The line and the message that a map is refused with.
 fn refusal(text: Str) -> Text {

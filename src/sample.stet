@@ -2,8 +2,9 @@
 import math { tau }
 import shading
 import ./course { Course }
+import ./elevations { Elevation }
 import ./grid { Cell }
-import ./terrain { Elevation, Ground, Terrain }
+import ./terrain { Ground, Terrain }
 
 const cell_size: F32 = 4.0
 const leg_count = 12
@@ -23,7 +24,7 @@ pub fn make_terrain(size: Size, seed: u16) -> Terrain {
   Terrain {
     cell_size,
     ground: grid.filled_by(size, size, cell => ground_at(cell, seed)),
-    elevations: grid.filled_by(size, size, cell => elevation_at(cell, seed)),
+    elevations: elevations.filled_by(size, size, cell => elevation_at(cell, seed)),
   }
 }
 

@@ -1,12 +1,13 @@
+import ./elevations { Elevation }
 import ./sweep { Solver }
-import ./terrain { Elevation, Ground }
+import ./terrain { Ground }
 
 // The second route from west to east along row 30 of a level map, whose forest takes 1 s a cell.
 fn second_on(ground: fn(Cell) -> Ground) -> Alternative? {
   terrain = Terrain {
     cell_size: 3.0,
     ground: grid.filled_by(81, 61, ground),
-    elevations: grid.filled_by(81, 61, _ => Elevation(0.0)),
+    elevations: elevations.filled_by(81, 61, _ => Elevation(0.0)),
   }
 
   solver = Solver(terrain.crossing_times())

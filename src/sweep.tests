@@ -1,3 +1,4 @@
+import ./elevations
 import ./plain_sweep
 import ./sample
 import ./terrain
@@ -60,7 +61,9 @@ test "turning the map a quarter turn changes the times only by rounding" (recipe
   turned = terrain.Terrain {
     cell_size: upright.cell_size,
     ground: quarter_turn(upright.ground),
-    elevations: quarter_turn(upright.elevations),
+    elevations: elevations.filled_by(recipe.height, recipe.width, cell => {
+      upright.elevations.at(Cell { x: cell.y, y: recipe.height - 1 - cell.x })
+    }),
   }
 
   expected = quarter_turn(Solver(upright.crossing_times()).arrival_times(source).to_grid())

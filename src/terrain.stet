@@ -1,4 +1,5 @@
 // The ground, and how long it takes to run across.
+import ./elevations { Elevations }
 import ./grid { Cell, Grid }
 
 // `speed` is in meters a second, on the level.
@@ -14,13 +15,12 @@ pub table Ground | symbol: u8 | speed: F32 {
 
 pub fn Ground.is_passable(self) -> Bool { self is not :water | :cliff }
 
-// Both are in meters. These ranges hold any real map, and keep the squares that the sweeps take
-// well inside an F32.
+// In meters. This range holds any real map, and keeps the squares that the sweeps take well inside
+// an F32.
 pub type CellSize = F32 where 0.1 <= it <= 1000.0
-pub type Elevation = F32 where -10_000.0 <= it <= 10_000.0
 
-pub data Terrain { cell_size: CellSize, ground: Grid<Ground>, elevations: Grid<Elevation> }
-  where ground.width == elevations.width and ground.height == elevations.height
+pub data Terrain { cell_size: CellSize, ground: Grid<Ground>, elevations: Elevations }
+  where ground.width == elevations.width and ground.height == elevations.height()
 
 // Everything off the map is impassable.
 pub fn Terrain.is_passable(self, cell: Cell) -> Bool {

@@ -3,7 +3,7 @@ fn middle_time(ground: fn(Cell) -> Ground, elevation: fn(Cell) -> Int) -> F32 {
   terrain = Terrain {
     cell_size: 12.0,
     ground: grid.filled_by(3, 3, ground),
-    elevations: grid.filled_by(3, 3, cell => Elevation(F32(elevation(cell)))),
+    elevations: elevations.filled_by(3, 3, cell => elevations.Elevation(F32(elevation(cell)))),
   }
 
   terrain.crossing_times().at(Cell { x: 1, y: 1 })

@@ -1,7 +1,8 @@
 // Generated maps for other modules' tests, and a search of them that knows nothing about sweeps.
 import random
+import ./elevations { Elevation }
 import ./grid { Cell, Grid }
-import ./terrain { Elevation, Ground, Terrain }
+import ./terrain { Ground, Terrain }
 
 // Wide enough for diagonals of three blocks.
 pub type Side = Int where 1 <= it <= 40
@@ -30,11 +31,11 @@ pub fn Recipe.terrain(self) -> Terrain {
     rng.choice(Ground.all.filter(kind => kind.is_passable() != is_obstacle)) else panic("no ground")
   })
 
-  elevations = grid.filled_by(@width, @height, _ => {
+  heights = elevations.filled_by(@width, @height, _ => {
     Elevation(if rng.below(8) == 0 { F32(rng.below(@relief.meters + 1)) } else { 0.0 })
   })
 
-  Terrain { cell_size: @relief.cell_size, ground, elevations }
+  Terrain { cell_size: @relief.cell_size, ground, elevations: heights }
 }
 
 // Any cell, passable or not. Each `number` gives another.
