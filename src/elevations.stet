@@ -13,29 +13,41 @@ pub type Row { values: Values }
 type Values = centimeters(lowest: i32, above: List<u16>) | meters(List<F32>)
 
 // Returns none unless each of the numbers is an Elevation.
-pub simd fn Row.of(meters: [F32]) -> Row? {
-  var lowest = i32.max_value(), highest = i32.min_value(), invalid: u32 = 0, inexact: u32 = 0
-  for elevation in meters {
-    centimeters = to_centimeters(elevation)
-    lowest = min(lowest, centimeters)
-    highest = max(highest, centimeters)
-    invalid |= u32(not (elevation.abs() <= 10_000.0))
-    inexact |= u32(to_meters(centimeters) != elevation)
+pub fn Row.of(meters: [F32]) -> Row? {
+  if not meters.all(elevation => Elevation.of(elevation) is not none) { return none }
+
+  centimeters =
+    meters.map(elevation => i32((100.0 * elevation).round().to_int_clamped(-limit, limit)))
+  for x, elevation in meters {
+    if to_meters(centimeters[x]) != elevation { return Row { values: :meters(meters.list()) } }
   }
 
-  if invalid != 0 { return none }
-  if inexact != 0 or Int(highest) - lowest > 0xffff {
-    return Row { values: :meters(meters.list()) }
-  }
-
-  var above = List.filled(meters.size, u16(0))
-  for i in 0..meters.size { above[i] = u16.wrap(to_centimeters(meters[i]) -% lowest) }
-  Row { values: :centimeters(lowest, above) }
+  compact(centimeters, 1) else Row { values: :meters(meters.list()) }
 }
 
-// Adding 1.5 * 2^23 leaves the nearest whole number in an F32's low bits.
-inline fn to_centimeters(meters: F32) -> i32 {
-  i32.wrap(meters.mul_add(100.0, 12_582_912.0).bits() -% 0x4b40_0000)
+// The same for numbers of up to seven digits, whose last `decimals` come after the point.
+pub fn Row.of_decimals(numbers: [i32], decimals: Int) -> Row? {
+  if decimals <= 2 and compact(numbers, i32(10.pow(2 - decimals))) is some(row) { return row }
+
+  // Both sides of the division are exact, so it rounds just as reading the number would.
+  divisor = F32(10.pow(decimals))
+  Row.of(numbers.map(number => F32(number) / divisor))
+}
+
+const limit = 1_000_000  // an Elevation's, in centimeters
+
+// The numbers count steps of `step` centimeters. Returns none if they're out of range or too far
+// apart.
+simd fn compact(numbers: [i32], step: i32) -> Row? {
+  var least = i32.max_value(), most = i32.min_value()
+  for number in numbers { (least, most) = (min(least, number), max(most, number)) }
+
+  (lowest, highest) = (Int(least) * step, Int(most) * step)
+  if not (-limit <= lowest <= highest <= min(lowest + 0xffff, limit)) { return none }
+
+  var above = List.filled(numbers.size, u16(0))
+  for x, number in numbers { above[x] = u16.wrap(number -% least) *% u16(step) }
+  Row { values: :centimeters(i32(lowest), above) }
 }
 
 // Divides by 100, by way of a hundredth that's split into two F32s.
@@ -62,6 +74,11 @@ pub fn filled_by(width: Size, height: Size, value_at: fn(Cell) -> Elevation) -> 
   })
 
   Elevations { width, rows }
+}
+
+pub fn level(width: Size, height: Size) -> Elevations {
+  row = Row.of(List.filled(width, F32(0))) else panic("0 is in range")
+  Elevations { width, rows: List.filled(height, row) }
 }
 
 pub fn Elevations.height(self) -> Size { @rows.size }

@@ -1,5 +1,6 @@
 // legs: plans the legs of an orienteering course. Only this module touches files and the terminal.
 import cli
+import cores
 import io
 import system
 import ./course { Course }
@@ -7,6 +8,7 @@ import ./cross_check
 import ./legs
 import ./lines { Mistake }
 import ./map_file
+import ./map_reader
 import ./picture
 import ./png_file
 import ./report
@@ -57,8 +59,26 @@ fn parse_file<T: Owned>(file: cli.File, parse: fn(Str) -> T fails Mistake) -> T 
   parse(text) catch mistake { fail BadFile { name: file.text(), mistake } }
 }
 
+// Returns none for a map that's small, isn't in a regular file or has a mistake.
+fn read_large_map(path: Path) -> Terrain? {
+  stat = try io.stat(path)
+  if stat.kind is not :file or stat.size <= map_reader.best_piece_size { return none }
+
+  cores.use_huge_pages()
+  file = io.open(path)
+  file.fail_if_changed(() => {
+    map_reader.read(
+      file.size(),
+      map_reader.best_piece_size,
+      (at, edit into) => file.read_at(at, edit into),
+    )
+  })
+}
+
 fn read_inputs(map: cli.File, controls: cli.File) -> (Terrain, Course) {
-  terrain = parse_file(map, map_file.parse)
+  // If anything goes wrong, reading it the plain way will either work or say what's wrong.
+  large = read_large_map(map.path()) catch _ { none }
+  terrain = large else parse_file(map, map_file.parse)
   (terrain, parse_file(controls, text => course.parse(text, terrain)))
 }
 

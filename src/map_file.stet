@@ -16,7 +16,7 @@ pub fn parse(text: Str) -> Terrain {
   ground_end = rows.find_where(line => line.text == "elevations") else rows.size
   ground = parse_ground(heading, rows[..ground_end])
   heights = if ground_end == rows.size {
-    elevations.filled_by(ground.width, ground.height, _ => Elevation(0.0))
+    elevations.level(ground.width, ground.height)
   } else {
     parse_elevations(rows[ground_end], rows[ground_end + 1..], ground.width, ground.height)
   }
@@ -24,7 +24,7 @@ pub fn parse(text: Str) -> Terrain {
   Terrain { cell_size, ground, elevations: heights }
 }
 
-fn parse_cell_size(line: Line) -> CellSize {
+pub fn parse_cell_size(line: Line) -> CellSize {
   ["cell", word] = line.text.words().list()
     else fail line.mistake("expected a cell's width in meters, as in 'cell 5'")
 
