@@ -4,11 +4,12 @@ import ./grid { Cell, Grid }
 import ./plain_sweep
 import ./reach
 import ./sweep { Solver }
+import ./terrain { Terrain }
 import ./times { Times }
 
 // How many arrival times differ in any bit, over every cell and each of the sources.
-pub fn count_differences(crossing_times: Grid<F32>, sources: [Cell]) -> Int {
-  solver = Solver(crossing_times)
+pub fn count_differences(terrain: Terrain, sources: [Cell]) -> Int {
+  (solver, crossing_times) = (Solver.on(terrain), terrain.crossing_times())
   counts = parallel.filled_by(sources.size, i => {
     plain = plain_sweep.arrival_times(crossing_times, sources[i])
     differences(solver.arrival_times(sources[i]), reach.times_from(solver, sources, i), plain)

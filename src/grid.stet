@@ -38,6 +38,8 @@ pub fn Grid.get<T: Copy>(self, cell: Cell) -> T? {
   if @has(cell) { @at(cell) } else { none }
 }
 
+pub fn Grid.row(self, y: Int) -> [T] { @values[y * @width..(y + 1) * @width] }
+
 pub fn Grid.set(edit self, cell: Cell, take value: T) {
   require @has(cell)
 

@@ -24,7 +24,7 @@ pub fn plan(terrain: Terrain, course: Course) -> List<Leg> {
     keeps_to_passable_ground(terrain, leg, course.controls[i], course.controls[i + 1])
   }
 
-  solver = Solver(terrain.crossing_times())
+  solver = Solver.on(terrain)
   var legs = List<Leg>()
   while legs.size < course.controls.size - 1 {
     controls = course.controls[legs.size..].first_items(batch_size + 1)
@@ -56,7 +56,7 @@ fn plan_leg(
 ) -> Leg {
   claim keeps_to_passable_ground(terrain, result, from, to)
 
-  slowest = solver.slowest
+  slowest = solver.crossings.slowest
   try_leg(terrain, Ends { from, to, outward, inward, slowest }) catch _ {
     (all_outward, all_inward) = (solver.arrival_times(from), solver.arrival_times(to))
     try_leg(terrain, Ends { from, to, outward: all_outward, inward: all_inward, slowest }) catch _ {

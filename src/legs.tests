@@ -39,7 +39,7 @@ test "so are a sample's, whose sweeps stop well short of the map's edges" {
 test "whatever the horizons, a leg is planned the same" (recipe: Recipe, outward: u8, inward: u8) {
   (terrain, from, to) = (recipe.terrain(), recipe.cell(0), recipe.cell(1))
   solver = Solver(terrain.crossing_times())
-  step = (solver.arrival_times(from).at(to) + solver.slowest) / 100.0
+  step = (solver.arrival_times(from).at(to) + solver.crossings.slowest) / 100.0
   near_outward = solver.times_within(from, F32(Int(outward) + 1) * step, _ => F32.infinity())
   near_inward = solver.times_within(to, F32(Int(inward) + 1) * step, _ => F32.infinity())
   expect plan_leg(terrain, solver, from, to, near_outward, near_inward)

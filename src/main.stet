@@ -97,7 +97,7 @@ fn plan(map: cli.File, controls: cli.File, options: PlanOptions) -> u8 {
 
 fn check(map: cli.File, controls: cli.File) -> u8 {
   (terrain, course) = read_inputs(map, controls)
-  differing = cross_check.count_differences(terrain.crossing_times(), course.controls)
+  differing = cross_check.count_differences(terrain, course.controls)
   compared = terrain.ground.values.size * course.controls.size
   io.write_stdout(
     "{differing.with_commas()} of {compared.with_commas()} times differ from the plain version's\n"

@@ -37,7 +37,7 @@ pub fn times_from(solver: Solver, controls: [Cell], index: Int) -> Times {
 
 fn passable(solver: Solver, control: read Cell?) -> Cell? {
   cell = try control
-  if solver.crossing_time(cell).is_finite() { cell } else { none }
+  if solver.crossings.at(cell).is_finite() { cell } else { none }
 }
 
 fn Targets.sweep_from(self, solver: Solver, source: Cell, horizon: F32) -> Times {
@@ -48,7 +48,7 @@ fn Targets.sweep_from(self, solver: Solver, source: Cell, horizon: F32) -> Times
 fn Targets.horizon(self, solver: Solver, time_to: fn(Cell) -> F32) -> F32 {
   back = @previous.map(time_to) else 0.0
   ahead = @next.map(time_to) else 0.0
-  max(likely_horizon(max(back, ahead), solver.slowest), 1.001 * ahead)
+  max(likely_horizon(max(back, ahead), solver.crossings.slowest), 1.001 * ahead)
 }
 
 // Whether `times` missed a target, and sweeps from it run out of ground in half as long.
@@ -57,7 +57,7 @@ fn is_stranded(solver: Solver, target: Cell?, times: Times) -> Bool {
   if times.at_most(cell).is_finite() { return false }
 
   horizon = times.horizon / 2.0
-  solver.times_within(cell, horizon, _ => horizon).latest() + solver.slowest < horizon
+  solver.times_within(cell, horizon, _ => horizon).latest() + solver.crossings.slowest < horizon
 }
 
 // The time to run in a straight line, if obstacles were like the rest of that line.
@@ -66,7 +66,7 @@ fn guess_time(solver: Solver, from: Cell, to: Cell) -> F32 {
   steps = max(max(east.abs(), south.abs()), 1)
   var total = F32(0), count = 0
   for step in 0..=steps {
-    time = solver.crossing_time(Cell {
+    time = solver.crossings.at(Cell {
       x: from.x + east * step / steps,
       y: from.y + south * step / steps,
     })

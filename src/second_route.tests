@@ -13,7 +13,7 @@ fn second_on(ground: fn(Cell) -> Ground) -> Alternative? {
   solver = Solver(terrain.crossing_times())
   (from, to) = (Cell { x: 0, y: 30 }, Cell { x: 80, y: 30 })
   (outward, inward) = (solver.arrival_times(from), solver.arrival_times(to))
-  ends = Ends { from, to, outward, inward, slowest: solver.slowest }
+  ends = Ends { from, to, outward, inward, slowest: solver.crossings.slowest }
   find(terrain, ends, route.trace_route(terrain, outward, from, to))
 }
 

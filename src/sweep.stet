@@ -11,38 +11,22 @@
 // Nor does it change the earlier times to leave the later ones unfinished. So a time beyond the
 // caller's horizon marks nothing, and the sweeps never visit most of a large map.
 import masks
-import ./blocks { Block, Layout, Place, lanes, locate }
+import ./blocks { Layout, Place, lanes, locate }
+import ./crossings { Crossings }
 import ./grid { Cell, Grid }
+import ./terrain { Terrain }
 import ./tiles { Batch, Direction, Slant, Tile, max_batch }
 import ./times { Times }
 
-// A map's crossing times. One serves any number of sources.
-pub type Solver {
-  layout: Layout,
-  crossings: List<Block>,
-  pub readonly slowest: F32,  // the longest that any passable cell takes to cross
-}
+// One serves any number of sources.
+pub data Solver { crossings: Crossings }
 
 // `crossing_times` has the seconds to cross each cell, and is infinite on impassable ground.
 pub fn Solver.new(crossing_times: Grid<F32>) -> Solver {
-  layout = Layout(crossing_times.width, crossing_times.height)
-  var crossings = List.filled(layout.count(), blocks.blank)
-  for y in 0..layout.height {
-    for x in 0..layout.width {
-      (place, diagonal, lane) = locate(Cell { x, y })
-      crossings[layout.index_of(place)][diagonal][lane] = crossing_times.at(Cell { x, y })
-    }
-  }
-
-  slowest = crossing_times.values.filter(time => time.is_finite()).max() else 0.0
-  Solver { layout, crossings, slowest }
+  Solver { crossings: crossings.of_grid(crossing_times) }
 }
 
-// The seconds to cross a cell. It's infinite on impassable ground, and off the map.
-pub fn Solver.crossing_time(self, cell: Cell) -> F32 {
-  (place, diagonal, lane) = locate(cell)
-  @crossings[@layout.index_of(place)][diagonal][lane]
-}
+pub fn Solver.on(terrain: Terrain) -> Solver { Solver { crossings: crossings.of_terrain(terrain) } }
 
 // A round has one sweep toward each corner of the map, in this order.
 table Sweep | slant: Slant | direction: Direction {
@@ -61,10 +45,10 @@ pub fn Solver.arrival_times(self, source: Cell) -> Times {
 
 // The same, but only as far as `horizon` seconds. After each sweep, `needed` may bring that nearer.
 pub fn Solver.times_within(self, source: Cell, horizon: F32, needed: fn(Times) -> F32) -> Times {
-  require 0 <= source.x < @layout.width, 0 <= source.y < @layout.height
+  require 0 <= source.x < @crossings.layout.width, 0 <= source.y < @crossings.layout.height
 
-  var times = Times(@layout, horizon), stale = Stale(@layout), batch = Batch {}
-  if @crossing_time(source).is_finite() {
+  var times = Times(@crossings.layout, horizon), stale = Stale(@crossings.layout), batch = Batch {}
+  if @crossings.at(source).is_finite() {
     (place, diagonal, lane) = locate(source)
     slot = times.slot_to_edit(place)
     times.blocks[slot][diagonal][lane] = 0.0
@@ -93,7 +77,7 @@ simd fn Solver.run(
   edit stale: Stale,
   edit batch: Batch,
 ) -> Bool {
-  (strips, levels) = (@layout.strips, @layout.levels)
+  (strips, levels) = (@crossings.layout.strips, @crossings.layout.levels)
   last_wave = levels - 1 + 2 * (strips - 1)
   var was_stale = false
   for step in 0..=last_wave {
@@ -116,8 +100,8 @@ simd fn Solver.run(
           found = masks.clear_first_set_bit(found)
         }
 
-        batch.sweep(count, edit times, @crossings, sweep.slant, sweep.direction)
-        for tile in batch.tiles[..count] { stale.record(@layout, tile, sweep) }
+        batch.sweep(count, edit times, @crossings.blocks, sweep.slant, sweep.direction)
+        for tile in batch.tiles[..count] { stale.record(@crossings.layout, tile, sweep) }
       }
     }
   }

@@ -28,7 +28,7 @@ pub fn Terrain.is_passable(self, cell: Cell) -> Bool {
 }
 
 // The seconds that it takes to run one cell's width at each cell, in any direction. It's infinite
-// on impassable ground.
+// on impassable ground. This is the plain version, which crossings.of_terrain has to match.
 pub fn Terrain.crossing_times(self) -> Grid<F32> {
   grid.filled_by(@ground.width, @ground.height, cell => {
     if not @is_passable(cell) { return F32.infinity() }
@@ -37,7 +37,7 @@ pub fn Terrain.crossing_times(self) -> Grid<F32> {
 }
 
 // How many times as long it takes to cross a slope as level ground.
-fn slowdown(slope: F32) -> F32 { 1.0 + 2.0 * slope + 8.0 * slope * slope }
+pub inline fn slowdown(slope: F32) -> F32 { 1.0 + 2.0 * slope + 8.0 * slope * slope }
 
 // The rise for each meter, in the steepest direction.
 fn Terrain.slope(self, cell: Cell) -> F32 {

@@ -1,0 +1,154 @@
+// The seconds that it takes to cross each cell, stored in blocks for the sweeps.
+import parallel
+import ./blocks { Block, Layout, Vector, blank, greater, lanes, locate, shear, vector_of }
+import ./grid { Cell, Grid }
+import ./terrain { Ground, Terrain }
+
+pub data Crossings {
+  layout: Layout,
+  blocks: List<Block>,
+  slowest: F32,  // the longest that any passable cell takes
+}
+
+// It's infinite on impassable ground, and just off the map.
+pub fn Crossings.at(self, cell: Cell) -> F32 {
+  (place, diagonal, lane) = locate(cell)
+  @blocks[@layout.index_of(place)][diagonal][lane]
+}
+
+pub fn of_grid(crossing_times: Grid<F32>) -> Crossings {
+  layout = Layout(crossing_times.width, crossing_times.height)
+  var stored = List.filled(layout.count(), blank)
+  for y in 0..layout.height {
+    for x in 0..layout.width {
+      (place, diagonal, lane) = locate(Cell { x, y })
+      stored[layout.index_of(place)][diagonal][lane] = crossing_times.at(Cell { x, y })
+    }
+  }
+
+  slowest = crossing_times.values.filter(time => time.is_finite()).max() else 0.0
+  Crossings { layout, blocks: stored, slowest }
+}
+
+// A level's blocks reach up into the rows of the level before, so each job repeats one level's
+// work.
+const levels_per_job = 8
+
+// The same as `of_grid(terrain.crossing_times())`, but with vectors and on all cores.
+pub fn of_terrain(terrain: Terrain) -> Crossings {
+  layout = Layout(terrain.ground.width, terrain.ground.height)
+  var stored = List.filled(layout.count(), [[F32(0); lanes]; lanes])
+  job_size = levels_per_job * layout.level_size()
+  var slowest = List.filled(stored.size.ceil_div(job_size), F32(0))
+  parallel.each_index(slowest.size, job => {
+    first_level = job * levels_per_job - 1
+    slowest[job] = fill_levels(edit stored.chunk_up_to(job, job_size), terrain, layout, first_level)
+  })
+
+  Crossings { layout, blocks: stored, slowest: slowest.max() else panic("there's always a block") }
+}
+
+// Fills the blocks of some levels, border and all, and returns the slowest passable cell's time.
+simd fn fill_levels(
+  edit stored: [Block],
+  terrain: Terrain,
+  layout: Layout,
+  first_level: Int,
+) -> F32 {
+  // The times of the latest 32 rows. Row y is at y % 32.
+  var recent = List.filled(2 * lanes * layout.strips, [F32(0); lanes])
+  var y = (first_level - 1) * lanes + 1
+  var north = Survey(layout), here = Survey(layout), south = Survey(layout)
+  here.load(terrain, y - 1)
+  south.load(terrain, y)
+
+  var slowest = [F32(0); lanes]
+  for number in 0..stored.size.ceil_div(layout.level_size()) {
+    edit level = stored.chunk_up_to(number, layout.level_size())
+    last_y = (first_level + number) * lanes + lanes - 1
+    while y <= last_y {
+      swap(edit north, edit here)
+      swap(edit here, edit south)
+      south.load(terrain, y + 1)
+      edit row = recent.chunk(y.floor_mod(2 * lanes), layout.strips)
+      for strip in 0..layout.strips {
+        times = crossing_times(north, here, south, strip * lanes, terrain.cell_size)
+        row[strip] = times
+        slowest = vector_of(k => {
+          if times[k] < F32.infinity() { greater(times[k], slowest[k]) } else { slowest[k] }
+        })
+      }
+
+      y += 1
+    }
+
+    level[0] = blank
+    for strip in 0..level.size - 1 {
+      upward = shear<16>(i => recent[(last_y - i).floor_mod(2 * lanes) * layout.strips + strip])
+      edit block = level[strip + 1]
+      for i in 0..lanes { block[lanes - 1 - i] = upward[i] }
+    }
+  }
+
+  slowest.max() else panic("a vector has lanes")
+}
+
+// What's needed of one row of the map. It's padded to whole vectors with impassable cells.
+type Survey {
+  level_times: List<F32>,  // what each cell would take if it were level
+  elevations: List<F32>,   // NaN where it's impassable, and with another vector at each end
+}
+
+fn Survey.new(layout: Layout) -> Survey {
+  Survey {
+    level_times: List.filled(layout.strips * lanes, F32.infinity()),
+    elevations: List.filled((layout.strips + 2) * lanes, F32.nan()),
+  }
+}
+
+simd fn Survey.load(edit self, terrain: Terrain, y: Int) {
+  if y < 0 or y >= terrain.ground.height {
+    @level_times.fill(F32.infinity())
+    @elevations.fill(F32.nan())
+    return
+  }
+
+  var by_kind = [F32.infinity(); 8]
+  for i, kind in Ground.all {
+    if kind.is_passable() { by_kind[i] = terrain.cell_size / kind.speed }
+  }
+
+  ground = terrain.ground.row(y)
+  edit level_times = @level_times[..ground.size]
+  edit elevations = @elevations[lanes..lanes + ground.size]
+  terrain.elevations.copy_row(y, edit elevations)
+  for x, kind in ground {
+    level_times[x] = by_kind[Int(kind)]
+    elevations[x] = if by_kind[Int(kind)] < F32.infinity() { elevations[x] } else { F32.nan() }
+  }
+}
+
+// Follows Terrain.crossing_times, for a vector of cells from column x. Keep the roundings the same.
+inline fn crossing_times(
+  north: Survey,
+  here: Survey,
+  south: Survey,
+  x: Int,
+  cell_size: F32,
+) -> Vector {
+  level_times = here.level_times[x..x + lanes]
+  own = here.elevations[x + lanes - 1..x + 2 * lanes + 1]
+  above = north.elevations[x + lanes..x + 2 * lanes]
+  below = south.elevations[x + lanes..x + 2 * lanes]
+  vector_of(k => {
+    across = mean_rise(own[k + 1], own[k], own[k + 2])
+    down = mean_rise(own[k + 1], above[k], below[k])
+    level_times[k] * terrain.slowdown((across * across + down * down).sqrt() / cell_size)
+  })
+}
+
+inline fn mean_rise(own: F32, first: F32, second: F32) -> F32 {
+  (first_rise, second_rise) = ((first - own).abs(), (second - own).abs())
+  both = first_rise + second_rise
+  if both.is_nan() { greater(first_rise, greater(second_rise, 0.0)) } else { 0.5 * both }
+}
