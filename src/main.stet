@@ -10,7 +10,7 @@ import ./lines { Mistake }
 import ./map_file
 import ./map_reader
 import ./picture
-import ./png_file
+import ./png_file { Png }
 import ./report
 import ./sample
 import ./terrain { Terrain }
@@ -82,6 +82,13 @@ fn read_inputs(map: cli.File, controls: cli.File) -> (Terrain, Course) {
   (terrain, parse_file(controls, text => course.parse(text, terrain)))
 }
 
+// A device can't be saved to in pieces.
+fn save_picture(path: Path, png: Png) {
+  io.save_with(path, add => png.write(add)) catch io.Error { reason: :invalid, .. } {
+    io.save(path, png.bytes())
+  }
+}
+
 fn plan(map: cli.File, controls: cli.File, options: PlanOptions) -> u8 {
   out: Path = if options.out is some(file) { file.path() } else { "routes.png" }
   if io.is_same_file(out, map.path()) or io.is_same_file(out, controls.path()) {
@@ -90,7 +97,14 @@ fn plan(map: cli.File, controls: cli.File, options: PlanOptions) -> u8 {
 
   (terrain, course) = read_inputs(map, controls)
   planned = legs.plan(terrain, course)
-  io.save(out, png_file.encode(picture.draw(terrain, course, planned)))
+  pixels = picture.draw(terrain, course, planned)
+  png = png_file.encode(pixels.width, pixels.height, (first, edit rows) => {
+    for i, pixel in pixels.values[first * pixels.width..].first_items(rows.size / 3) {
+      rows[3 * i..3 * i + 3].copy_from(pixel)
+    }
+  })
+
+  save_picture(out, png)
   io.write_stdout(report.format(course, planned, terrain.cell_size))
   if planned.all(leg => leg is :runnable(_)) { 0 } else { bad_news }
 }

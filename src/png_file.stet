@@ -1,105 +1,68 @@
-// Writes a picture as a PNG file.
+// Writes a picture as a PNG file. It's drawn and compressed in bands, on all cores, and so is never
+// all in memory.
 import crc
-import cursor/low_bits { Writer }
-import ./grid { Grid }
+import parallel
+import ./deflate { Part, margin }
 
 // Red, green and blue.
 pub type Pixel = [u8; 3]
 
-pub fn encode(pixels: Grid<Pixel>) -> List<u8> {
-  var header = List<u8>()
-  header.put_be32(u32(pixels.width))
-  header.put_be32(u32(pixels.height))
-  header.extend([8, 2, 0, 0, 0])  // 8 bits a channel, RGB, and no interlacing
+const band_height = 16
+const max_chunk_size = 1 << 20
 
-  var file: List<u8> = [0x89, 'P', 'N', 'G', '\r', '\n', 0x1a, '\n']
-  add_chunk(edit file, "IHDR", header)
-  for piece in compress(filtered(pixels)).chunks(1 << 20) { add_chunk(edit file, "IDAT", piece) }
-  add_chunk(edit file, "IEND", [])
+pub type Png { width: Size, height: Size, bands: List<Part> }
+
+// `draw` is given the number of a row, and fills in the pixels of some whole rows from there on.
+pub fn encode(width: Size, height: Size, draw: pure fn(Int, edit [u8])) -> Png {
+  bands = parallel.filled_by(height.ceil_div(band_height), band => {
+    first = band * band_height
+    var pixels = List.filled(3 * width * min(band_height, height - first), u8(0))
+    draw(first, edit pixels)
+    compress_rows(pixels, 3 * width)
+  })
+
+  Png { width, height, bands }
+}
+
+pub fn Png.bytes(self) -> List<u8> {
+  var file = List<u8>()
+  @write(piece => file.extend(piece))
   file
 }
 
-fn add_chunk(edit file: List<u8>, kind: Str, contents: [u8]) {
-  file.put_be32(u32(contents.size))
-  file.extend(kind)
-  file.extend(contents)
-  file.put_be32(crc.crc32(crc.crc32(0, kind), contents))
+// Passes the file to `add` in pieces.
+pub fn Png.write<E>(self, add: fn([u8]) fails E) {
+  var header = List<u8>()
+  header.put_be32(u32(@width))
+  header.put_be32(u32(@height))
+  header.extend([8, 2, 0, 0, 0])  // 8 bits a channel, RGB, and no interlacing
+
+  add([0x89, 'P', 'N', 'G', '\r', '\n', 0x1a, '\n'])
+  add_chunk("IHDR", header, add)
+  deflate.join(@bands, max_chunk_size, piece => add_chunk("IDAT", piece, add))
+  add_chunk("IEND", [], add)
+}
+
+fn add_chunk<E>(kind: Str, contents: [u8], add: fn([u8]) fails E) {
+  add(u32(contents.size).be_bytes())
+  add(kind)
+  add(contents)
+  add(crc.crc32(crc.crc32(0, kind), contents).be_bytes())
 }
 
 // PNG's Sub filter stores each byte's difference from the pixel to its left, so that a stretch of
 // one color becomes a run of zeros.
-fn filtered(pixels: Grid<Pixel>) -> List<u8> {
-  var bytes = List<u8>()
-  for row in pixels.values.chunks(pixels.width) {
-    bytes.push(1)
-    var left: Pixel = [0; 3]
-    for pixel in row {
-      for channel in 0..3 { bytes.push(pixel[channel] -% left[channel]) }
-      left = pixel
-    }
+simd fn compress_rows(pixels: [u8], row_size: Size) -> Part {
+  require row_size >= 3
+
+  var part = Part(), filtered = List.filled(1 + row_size + 2 * margin, u8(0))
+  for row in pixels.chunks(row_size) {
+    edit out = filtered[margin + 1..margin + 1 + row.size]
+    out[..3].copy_from(row[..3])
+    for i in 3..row.size { out[i] = row[i] -% row[i - 3] }
+    filtered[margin] = 1
+    part.add(edit filtered)
   }
 
-  bytes
-}
-
-// DEFLATE can repeat up to 258 bytes, but that one length has a code that follows no pattern.
-const min_repeat = 3
-const max_repeat = 257
-
-// A zlib stream of one block with DEFLATE's fixed codes, whose only matches are runs of one byte.
-fn compress(bytes: [u8]) -> List<u8> {
-  var bits = Writer.append_to([0x78, 0x01]), at = 0
-  bits.put(0b011, 3)  // the last block, with fixed codes
-  while at < bytes.size {
-    byte = bytes[at]
-    put_symbol(edit bits, byte)
-    at += 1
-
-    ahead = bytes[at..].first_items(max_repeat)
-    repeats = ahead.find_where(next => next != byte) else ahead.size
-    if repeats >= min_repeat {
-      put_repeat(edit bits, repeats)
-      at += repeats
-    }
-  }
-
-  put_symbol(edit bits, 256)  // the end of the block
-  var stream = bits.finish()
-  stream.put_be32(adler32(bytes))
-  stream
-}
-
-// Repeats the last byte (RFC 1951, section 3.2.5).
-fn put_repeat(edit bits: Writer, count: Int) {
-  excess = count - min_repeat
-  extra_bits = max(u64(excess).bit_width() - 3, 0)
-  put_symbol(edit bits, 257 + 4 * extra_bits + (excess >> extra_bits))
-  bits.put(excess, extra_bits)
-  bits.put(0, 5)  // a distance of 1
-}
-
-// The fixed Huffman codes, which are written from their highest bit (RFC 1951, section 3.2.6).
-fn put_symbol(edit bits: Writer, symbol: Int) {
-  (code, size) = match symbol {
-    0..=143 => (0x30 + symbol, 8)
-    144..=255 => (0x190 + symbol - 144, 9)
-    256..=279 => (symbol - 256, 7)
-    else => (0xc0 + symbol - 280, 8)
-  }
-
-  bits.put(Int(u32(code).reverse_bits() >> (32 - size)), size)
-}
-
-fn adler32(bytes: [u8]) -> u32 {
-  var low = 1, high = 0
-  for block in bytes.chunks(4096) {
-    for byte in block {
-      low += byte
-      high += low
-    }
-
-    (low, high) = (low % 65_521, high % 65_521)
-  }
-
-  u32(high * 65_536 + low)
+  part.finish()
 }

@@ -1,20 +1,33 @@
 import codec
+import ./grid { Grid }
+import ./plain_png
 
-expect adler32("Wikipedia") == 0x11e6_0398
+fn encoded(pixels: Grid<Pixel>) -> List<u8> {
+  draw = pixels.values.flat_map(pixel => pixel.list())
+  png = encode(pixels.width, pixels.height, (first, edit rows) => {
+    rows.copy_from(draw[3 * pixels.width * first..].first_items(rows.size))
+  })
 
-// The expected bytes were checked with another zlib.
-test "runs of each size of code are compressed" {
-  bytes =
-    concat(["abbccc", "d".repeat(4), "e".repeat(12), "f".repeat(130), List.filled(600, u8(200))])
-  expect codec.hex(compress(bytes))
-    == "78014b4c4a4a4e4e4e018254249036e0e0c4880727463c3841030000f8291145"
+  png.bytes()
 }
 
 test "a small picture makes a whole file" {
   pixels = Grid<Pixel> { width: 2, height: 1, values: [[255, 0, 0], [0, 0, 255]] }
-  expect codec.hex(encode(pixels))
+  expect codec.hex(encoded(pixels))
     == "89504e470d0a1a0a"
       + "0000000d49484452000000020000000108020000007b40e8dd"
       + "0000000f49444154780163fccfc0c0c8f01f00070a0201806f3bc1"
       + "0000000049454e44ae426082"
+}
+
+test "a picture of several bands makes the plain version's file" (width: u8, height: u8) {
+  pixels = grid.filled_by(2 + Int(width), 1 + height % 50, cell => {
+    if cell.x < width and (cell.x + cell.y) % 11 < 3 {
+      [u8(cell.x), u8(cell.y), 7]
+    } else {
+      [u8(255); 3]
+    }
+  })
+
+  expect encoded(pixels) == plain_png.encode(pixels)
 }
