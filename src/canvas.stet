@@ -1,62 +1,172 @@
-// Draws smooth lines, circles and numbers on a grid of pixels.
+// Works out which pixels a smooth line covers, and the lines that make circles and numbers.
+import masks
 import math { tau }
-import ./grid { Cell, Grid }
+import ./grid { Cell }
 import ./png_file { Pixel }
 import ./route { Point }
 
 // Sizes are in pixels. A pen with a `dash` draws that far, and then leaves a gap half as long.
 pub data Pen { color: Pixel, width: F64, dash: F64? = none }
 
-// `amount` is from 0 for all `under` to 1 for all `over`.
-pub fn blend(under: Pixel, over: Pixel, amount: F64) -> Pixel {
-  var mixed = under
-  for channel in 0..3 {
-    level = F64(under[channel]) + amount * (F64(over[channel]) - F64(under[channel]))
-    mixed[channel] = u8((level + 0.5).to_int_clamped(0, 255))
-  }
-
-  mixed
+// One channel of a blend. `amount` is from 0 for all `under` to 1 for all `over`.
+pub inline fn blend(under: F64, over: F64, amount: F64) -> F64 {
+  (under + amount * (over - under) + 0.5).floor()
 }
 
+// The ink that a line leaves. Each pixel has one dot at most, and they're in order of their rows.
+pub data Stroke { color: Pixel, dots: List<Dot> }
+pub data Dot { x: i32, y: i32, amount: F64 }
+
 // Draws a line through the points, on those pixels that `may_ink` allows.
-pub fn stroke(edit pixels: Grid<Pixel>, pen: Pen, points: [Point], may_ink: fn(Cell) -> Bool) {
-  // Each pixel is blended once, or overlapping dabs would give the line ragged edges.
-  var coverage = Map<Cell, F64>(), traveled = 0.0
+pub fn stroke(pen: Pen, points: [Point], may_ink: fn(Cell) -> Bool) -> Stroke {
+  var dots = cover(dabs_along(points, pen.dash), pen.width / 2.0)
+  dots.retain(dot => may_ink(Cell { x: dot.x, y: dot.y }))
+  Stroke { color: pen.color, dots }
+}
+
+// Inks some whole rows of a picture, from the row `first` on.
+pub fn Stroke.paint(self, edit rows: [u8], first: Int, width: Int) {
+  end = first + rows.size / (3 * width)
+  if @dots.is_empty() or @dots[0].y >= end { return }
+
+  for dot in @dots[@dots.partition_point(dot => dot.y < first)..] {
+    if dot.y >= end { break }
+    if dot.x < 0 or dot.x >= width { continue }
+
+    edit pixel = rows.chunk((dot.y - first) * width + dot.x, 3)
+    for channel in 0..3 {
+      level = blend(F64(pixel[channel]), F64(@color[channel]), dot.amount)
+      pixel[channel] = u8(level.to_int_clamped(0, 255))
+    }
+  }
+}
+
+// Where the pen touches down, which is at least twice in each pixel's width.
+fn dabs_along(points: [Point], dash: F64?) -> List<Point> {
+  var dabs = List<Point>(), traveled = 0.0
   for i in 1..points.size {
     (from, to) = (points[i - 1], points[i])
     length = from.distance_to(to)
-    dabs = 1 + whole_part(2.0 * length)
-    for step in 0..=dabs {
-      share = F64(step) / F64(dabs)
-      if pen.dash is some(dash) and (traveled + share * length).floor_mod(1.5 * dash) > dash {
+    steps = 1 + whole_part(2.0 * length)
+    for step in 0..=steps {
+      share = F64(step) / F64(steps)
+      if dash is some(drawn) and (traveled + share * length).floor_mod(1.5 * drawn) > drawn {
         continue
       }
 
-      center = Point { x: from.x + share * (to.x - from.x), y: from.y + share * (to.y - from.y) }
-      dab(edit coverage, center, pen.width / 2.0)
+      dab = Point { x: from.x + share * (to.x - from.x), y: from.y + share * (to.y - from.y) }
+      if dabs.last() != dab { dabs.push(dab) }
     }
 
     traveled += length
   }
 
-  for pixel, amount in coverage {
-    if pixels.has(pixel) and may_ink(pixel) {
-      pixels.set(pixel, blend(pixels.at(pixel), pen.color, amount))
+  dabs
+}
+
+// The pixels that a dab can reach. These ranges include their ends.
+data Square { center: Point, left: Int, right: Int, top: Int, bottom: Int }
+
+// The part of a row that any dab can reach. Pixel x has the place `origin + x` in a list of them
+// all.
+data Span { left: Int = Int.max_value(), right: Int = Int.min_value(), origin: Int = 0 }
+
+const row_size = 8
+const columns: [F64; row_size] = [0.0, 1.0, 2.0, 3.0, 4.0, 5.0, 6.0, 7.0]
+
+// Each pixel gets the ink of its nearest dab alone, or the line would have ragged edges.
+simd fn cover(dabs: [Point], radius: F64) -> List<Dot> {
+  require 2.0 * radius <= F64(row_size - 2)
+
+  squares = dabs.map(dab => Square {
+    center: dab,
+    left: whole_part(dab.x - radius),
+    right: whole_part(dab.x + radius),
+    top: whole_part(dab.y - radius),
+    bottom: whole_part(dab.y + radius),
+  })
+
+  top = squares.min_by(square => square.top)?.top else return []
+  bottom = squares.max_by(square => square.bottom)?.bottom else return []
+  var spans = List.filled(bottom - top + 1, Span {}), size = 0
+  for square in squares {
+    for edit span in spans[square.top - top..square.bottom + 1 - top] {
+      (span.left, span.right) = (min(span.left, square.left), max(span.right, square.right))
+    }
+  }
+
+  for edit span in spans {
+    if span.left > span.right { continue }
+    span.origin = size - span.left
+    size += span.right - span.left + 1
+  }
+
+  // The squares of distances are quick to find, and leave few dabs that could be the nearest.
+  var nearest = List.filled(size + row_size, (radius + 0.5001) * (radius + 0.5001))
+  for_each_row(squares, (square, y, squared) => {
+    at = spans[y - top].origin + square.left
+    edit row = nearest[at..at + row_size]
+    var least = [0.0; row_size]
+    for k in 0..row_size {
+      least[k] = if squared[k] < row[k] { squared[k] } else { row[k] }
+    }
+
+    for k in 0..row_size { row[k] = least[k] }
+  })
+
+  var amounts = List.filled(size, 0.0)
+  for_each_row(squares, (square, y, squared) => {
+    at = spans[y - top].origin + square.left
+    row = nearest[at..at + row_size]
+    var close: u64 = 0
+    for k in 0..row_size {
+      close |= if squared[k] <= row[k] * (1.0 + 1e-12) { u64(1) << k } else { 0 }
+    }
+
+    while close != 0 {
+      k = masks.first_set_bit(close)
+      distance = square.center.distance_to(route.center_of(Cell { x: square.left + k, y }))
+      amount = radius + 0.5 - distance
+      if amount > amounts[at + k] { amounts[at + k] = amount }
+      close = masks.clear_first_set_bit(close)
+    }
+  })
+
+  var dots = List<Dot>()
+  for row, span in spans {
+    for x in span.left..=span.right {
+      amount = amounts[span.origin + x]
+      if amount > 0.0 {
+        dots.push(Dot { x: i32(x), y: i32(top + row), amount: min(amount, 1.0) })
+      }
+    }
+  }
+
+  dots
+}
+
+// Gives `visit` the squared distances from each dab to each row of its square, and then infinities.
+inline fn for_each_row(squares: [Square], visit: fn(Square, Int, [F64; row_size])) {
+  for square in squares {
+    (first, last) = (F64(square.left) + 0.5, F64(square.right - square.left))
+    var across = [0.0; row_size]
+    for k in 0..row_size {
+      east = first + columns[k] - square.center.x
+      across[k] = if columns[k] <= last { east * east } else { F64.infinity() }
+    }
+
+    for y in square.top..=square.bottom {
+      south = F64(y) + 0.5 - square.center.y
+      var squared = [0.0; row_size]
+      for k in 0..row_size { squared[k] = across[k] + south * south }
+      visit(square, y, squared)
     }
   }
 }
 
-fn dab(edit coverage: Map<Cell, F64>, center: Point, radius: F64) {
-  for y in whole_part(center.y - radius)..=whole_part(center.y + radius) {
-    for x in whole_part(center.x - radius)..=whole_part(center.x + radius) {
-      pixel = Cell { x, y }
-      amount = min(radius + 0.5 - center.distance_to(route.center_of(pixel)), 1.0)
-      if amount > (coverage.get(pixel) else 0.0) { coverage[pixel] = amount }
-    }
-  }
+pub inline fn whole_part(number: F64) -> Int {
+  number.floor().to_int() else panic("a place is finite")
 }
-
-pub fn whole_part(number: F64) -> Int { number.floor().to_int() else panic("a place is finite") }
 
 // The outline of a regular polygon, with a corner at `bearing` radians clockwise from east.
 pub fn polygon(center: Point, radius: F64, corners: Int, bearing: F64) -> List<Point> {

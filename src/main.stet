@@ -97,13 +97,12 @@ fn plan(map: cli.File, controls: cli.File, options: PlanOptions) -> u8 {
 
   (terrain, course) = read_inputs(map, controls)
   planned = legs.plan(terrain, course)
-  pixels = picture.draw(terrain, course, planned)
-  png = png_file.encode(pixels.width, pixels.height, (first, edit rows) => {
-    for i, pixel in pixels.values[first * pixels.width..].first_items(rows.size / 3) {
-      rows[3 * i..3 * i + 3].copy_from(pixel)
-    }
-  })
-
+  drawing = picture.draw(terrain, course, planned)
+  png = png_file.encode(
+    drawing.width,
+    drawing.height,
+    (first, edit rows) => drawing.paint(first, edit rows),
+  )
   save_picture(out, png)
   io.write_stdout(report.format(course, planned, terrain.cell_size))
   if planned.all(leg => leg is :runnable(_)) { 0 } else { bad_news }

@@ -1,9 +1,9 @@
 // Draws the map, the course and its routes, in the colors of an orienteering map.
 import math { tau }
 import parallel
-import ./canvas { Pen, whole_part }
+import ./canvas { Pen, Stroke, whole_part }
 import ./course { Course }
-import ./grid { Cell, Grid }
+import ./grid { Cell }
 import ./legs { Leg }
 import ./png_file { Pixel }
 import ./route { Point, Route, center_of }
@@ -38,25 +38,45 @@ table color_of(ground: Ground) -> Pixel {
 // `scale` is how many pixels wide a cell is.
 data View { terrain: read Terrain, scale: Int }
 
-pub fn draw(terrain: Terrain, course: Course, legs: [Leg]) -> Grid<Pixel> {
+// Everything that's needed to draw any rows of the picture.
+pub type Picture {
+  pub readonly width: Size,
+  pub readonly height: Size,
+  view: View,
+  strokes: List<Stroke>,
+}
+
+pub fn draw(terrain: Terrain, course: Course, legs: [Leg]) -> Picture {
   longest = max(terrain.ground.width, terrain.ground.height)
   view = View { terrain, scale: min(wanted_side.ceil_div(longest), max_scale) }
-  var pixels = view.draw_map()
-  for i, leg in legs {
-    view.draw_straight_line(edit pixels, course.controls[i], course.controls[i + 1], leg)
-    if leg is :runnable(choices) and choices.second is some(second) {
-      view.draw_route(edit pixels, second.route, Pen { color: navy, width: 2.5, dash: 9.0 })
+
+  // The fastest routes go over all the other lines, and the controls over those.
+  layers = parallel.filled_by(2 * legs.size + course.controls.size, i => {
+    if i < legs.size {
+      view.lesser_lines(course.controls[i], course.controls[i + 1], legs[i])
+    } else if i < 2 * legs.size {
+      :runnable(choices) = legs[i - legs.size] else return []
+      [view.route_line(choices.fastest, Pen { color: red, width: 3.0 })]
+    } else {
+      view.control_lines(course, i - 2 * legs.size)
     }
+  })
+
+  var strokes = List<Stroke>()
+  for layer in take layers { strokes.append(layer) }
+
+  width = terrain.ground.width * view.scale + 2 * margin
+  height = terrain.ground.height * view.scale + 2 * margin
+  Picture { width, height, view, strokes }
+}
+
+// Fills in some whole rows of pixels, from the row `first` on.
+pub fn Picture.paint(self, first: Int, edit rows: [u8]) {
+  for i in 0..rows.size / 3 {
+    rows.chunk(i, 3).copy_from(@view.map_color(Cell { x: i % @width, y: first + i / @width }))
   }
 
-  for leg in legs {
-    if leg is :runnable(choices) {
-      view.draw_route(edit pixels, choices.fastest, Pen { color: red, width: 3.0 })
-    }
-  }
-
-  for index in 0..course.controls.size { view.draw_control(edit pixels, course, index) }
-  pixels
+  for stroke in @strokes { stroke.paint(edit rows, first, @width) }
 }
 
 fn View.place(self, point: Point) -> Point {
@@ -67,19 +87,20 @@ fn View.cell_under(self, pixel: Cell) -> Cell {
   Cell { x: (pixel.x - margin).floor_div(@scale), y: (pixel.y - margin).floor_div(@scale) }
 }
 
-fn View.draw_map(self) -> Grid<Pixel> {
-  width = @terrain.ground.width * @scale + 2 * margin
-  height = @terrain.ground.height * @scale + 2 * margin
-  values = parallel.filled_by(width * height, i => @map_color(Cell { x: i % width, y: i / width }))
-  Grid { width, height, values }
-}
-
 fn View.map_color(self, pixel: Cell) -> Pixel {
   ground = @terrain.ground.get(@cell_under(pixel)) else return paper
   if not ground.is_passable() { return color_of(ground) }
 
   is_stripe = ground is :marsh and pixel.y % 5 == 0
-  canvas.blend(color_of(if is_stripe { :water } else { ground }), brown, @contour_ink(pixel))
+  under = color_of(if is_stripe { :water } else { ground })
+  ink = @contour_ink(pixel)
+  var mixed = under
+  for channel in 0..3 {
+    level = canvas.blend(F64(under[channel]), F64(brown[channel]), ink)
+    mixed[channel] = u8(level.to_int_clamped(0, 255))
+  }
+
+  mixed
 }
 
 // How much of a pixel a contour line covers. Every fifth line is heavier.
@@ -126,15 +147,25 @@ fn View.elevation_along(self, row: Int, x: F64) -> F64 {
 }
 
 // A route may graze an obstacle, and the pen's width mustn't make it seem to cross.
-fn View.draw_route(self, edit pixels: Grid<Pixel>, route: Route, pen: Pen) {
+fn View.route_line(self, route: Route, pen: Pen) -> Stroke {
   points = route.points.map(point => @place(point))
-  canvas.stroke(edit pixels, pen, points, pixel => @terrain.is_passable(@cell_under(pixel)))
+  canvas.stroke(pen, points, pixel => @terrain.is_passable(@cell_under(pixel)))
+}
+
+fn View.lesser_lines(self, from: Cell, to: Cell, leg: Leg) -> List<Stroke> {
+  var strokes = List<Stroke>()
+  if @straight_line(from, to, leg) is some(line) { strokes.push(line) }
+  if leg is :runnable(choices) and choices.second is some(second) {
+    strokes.push(@route_line(second.route, Pen { color: navy, width: 2.5, dash: 9.0 }))
+  }
+
+  strokes
 }
 
 // Joins two controls' circles, with a dashed line if the leg can't be run.
-fn View.draw_straight_line(self, edit pixels: Grid<Pixel>, from: Cell, to: Cell, leg: Leg) {
+fn View.straight_line(self, from: Cell, to: Cell, leg: Leg) -> Stroke? {
   (start, end) = (@place(center_of(from)), @place(center_of(to)))
-  if start.distance_to(end) <= 2.0 * control_radius { return }
+  if start.distance_to(end) <= 2.0 * control_radius { return none }
 
   heading = bearing(from, to)
   line = [
@@ -142,11 +173,11 @@ fn View.draw_straight_line(self, edit pixels: Grid<Pixel>, from: Cell, to: Cell,
     canvas.toward(end, heading, -control_radius),
   ]
   pen = Pen { color: purple, width: 1.3, dash: if leg is :runnable(_) { none } else { 8.0 } }
-  canvas.stroke(edit pixels, pen, line, _ => true)
+  canvas.stroke(pen, line, _ => true)
 }
 
 // The start is a triangle that points along the first leg, and the finish is two circles.
-fn View.draw_control(self, edit pixels: Grid<Pixel>, course: Course, index: Int) {
+fn View.control_lines(self, course: Course, index: Int) -> List<Stroke> {
   control = course.controls[index]
   center = @place(center_of(control))
   var lines = List<List<Point>>()
@@ -165,9 +196,8 @@ fn View.draw_control(self, edit pixels: Grid<Pixel>, course: Course, index: Int)
   }
 
   // A white outline keeps them clear against any ground.
-  for pen in [Pen { color: white, width: 5.5 }, Pen { color: purple, width: 2.6 }] {
-    for line in lines { canvas.stroke(edit pixels, pen, line, _ => true) }
-  }
+  pens = [Pen { color: white, width: 5.5 }, Pen { color: purple, width: 2.6 }]
+  pens.flat_map(pen => lines.map(line => canvas.stroke(pen, line, _ => true)))
 }
 
 // The bearing that halves the wider angle between a control's two legs.

@@ -1,0 +1,179 @@
+// Draws the picture the slow and obvious way, a pixel at a time.
+import math { tau }
+import ./canvas { Pen, whole_part }
+import ./course { Course }
+import ./grid { Cell, Grid }
+import ./legs { Leg }
+import ./plain_canvas
+import ./png_file { Pixel }
+import ./route { Point, Route, center_of }
+import ./terrain { Ground, Terrain }
+
+// These are in pixels. The margin leaves room for a control's circle and number at the map's edge.
+const wanted_side = 1400
+const max_scale = 40
+const margin = 56
+const control_radius = 15.0
+const number_height = 18.0
+
+const contour_meters = 5.0
+
+const paper: Pixel = [228, 226, 220]
+const white: Pixel = [255, 255, 255]
+const brown: Pixel = [190, 110, 50]
+const purple: Pixel = [165, 40, 190]
+const red: Pixel = [225, 25, 30]
+const navy: Pixel = [20, 45, 150]
+
+table color_of(ground: Ground) -> Pixel {
+  :path    => [125, 105, 85]
+  :field   => [255, 221, 150]
+  :forest  => white
+  :marsh   => [220, 241, 250]
+  :thicket => [140, 205, 135]
+  :water   => [60, 170, 230]
+  :cliff   => [20, 20, 20]
+}
+
+// `scale` is how many pixels wide a cell is.
+data View { terrain: read Terrain, scale: Int }
+
+pub fn draw(terrain: Terrain, course: Course, legs: [Leg]) -> Grid<Pixel> {
+  longest = max(terrain.ground.width, terrain.ground.height)
+  view = View { terrain, scale: min(wanted_side.ceil_div(longest), max_scale) }
+  var pixels = view.draw_map()
+  for i, leg in legs {
+    view.draw_straight_line(edit pixels, course.controls[i], course.controls[i + 1], leg)
+    if leg is :runnable(choices) and choices.second is some(second) {
+      view.draw_route(edit pixels, second.route, Pen { color: navy, width: 2.5, dash: 9.0 })
+    }
+  }
+
+  for leg in legs {
+    if leg is :runnable(choices) {
+      view.draw_route(edit pixels, choices.fastest, Pen { color: red, width: 3.0 })
+    }
+  }
+
+  for index in 0..course.controls.size { view.draw_control(edit pixels, course, index) }
+  pixels
+}
+
+fn View.place(self, point: Point) -> Point {
+  Point { x: F64(margin) + point.x * F64(@scale), y: F64(margin) + point.y * F64(@scale) }
+}
+
+fn View.cell_under(self, pixel: Cell) -> Cell {
+  Cell { x: (pixel.x - margin).floor_div(@scale), y: (pixel.y - margin).floor_div(@scale) }
+}
+
+fn View.draw_map(self) -> Grid<Pixel> {
+  width = @terrain.ground.width * @scale + 2 * margin
+  height = @terrain.ground.height * @scale + 2 * margin
+  values = List.filled_by(width * height, i => @map_color(Cell { x: i % width, y: i / width }))
+  Grid { width, height, values }
+}
+
+fn View.map_color(self, pixel: Cell) -> Pixel {
+  ground = @terrain.ground.get(@cell_under(pixel)) else return paper
+  if not ground.is_passable() { return color_of(ground) }
+
+  is_stripe = ground is :marsh and pixel.y % 5 == 0
+  plain_canvas.blend(color_of(if is_stripe { :water } else { ground }), brown, @contour_ink(pixel))
+}
+
+// How much of a pixel a contour line covers. Every fifth line is heavier.
+fn View.contour_ink(self, pixel: Cell) -> F64 {
+  here = @elevation_under(pixel)
+  across = @elevation_under(Cell { x: pixel.x + 1, y: pixel.y }) - here
+  down = @elevation_under(Cell { x: pixel.x, y: pixel.y + 1 }) - here
+  rise = (across * across + down * down).sqrt()
+  if rise == 0.0 { return 0.0 }
+
+  level = whole_part(here / contour_meters + 0.5)
+  meters = F64(level) * contour_meters
+  reach = if level % 5 == 0 { 1.4 } else { 0.9 }
+  ink = min(reach - (here - meters).abs() / rise, 1.0)
+
+  // The ground has to reach the contour's height, and not just be heading for it.
+  if ink > 0.0
+      and pixel.neighbors()
+        .any(next => (@elevation_under(next) - meters) * (here - meters) <= 0.0) {
+    0.6 * ink
+  } else {
+    0.0
+  }
+}
+
+// Interpolates between the centers of the four nearest cells. Beyond the outermost centers, the
+// ground is taken to go on as it is there.
+fn View.elevation_under(self, pixel: Cell) -> F64 {
+  (last_x, last_y) = (@terrain.ground.width - 1, @terrain.ground.height - 1)
+  x = ((F64(pixel.x - margin) + 0.5) / F64(@scale) - 0.5).clamp(0.0, F64(last_x))
+  y = ((F64(pixel.y - margin) + 0.5) / F64(@scale) - 0.5).clamp(0.0, F64(last_y))
+  north = whole_part(y)
+  (upper, lower) = (@elevation_along(north, x), @elevation_along(min(north + 1, last_y), x))
+  upper + (y - F64(north)) * (lower - upper)
+}
+
+// `x` is in cell widths from the center of the row's first cell.
+fn View.elevation_along(self, row: Int, x: F64) -> F64 {
+  west = whole_part(x)
+  east = min(west + 1, @terrain.ground.width - 1)
+  left = F64(@terrain.elevations.at(Cell { x: west, y: row }))
+  right = F64(@terrain.elevations.at(Cell { x: east, y: row }))
+  left + (x - F64(west)) * (right - left)
+}
+
+// A route may graze an obstacle, and the pen's width mustn't make it seem to cross.
+fn View.draw_route(self, edit pixels: Grid<Pixel>, route: Route, pen: Pen) {
+  points = route.points.map(point => @place(point))
+  plain_canvas.stroke(edit pixels, pen, points, pixel => @terrain.is_passable(@cell_under(pixel)))
+}
+
+// Joins two controls' circles, with a dashed line if the leg can't be run.
+fn View.draw_straight_line(self, edit pixels: Grid<Pixel>, from: Cell, to: Cell, leg: Leg) {
+  (start, end) = (@place(center_of(from)), @place(center_of(to)))
+  if start.distance_to(end) <= 2.0 * control_radius { return }
+
+  heading = bearing(from, to)
+  line = [
+    canvas.toward(start, heading, control_radius),
+    canvas.toward(end, heading, -control_radius),
+  ]
+  pen = Pen { color: purple, width: 1.3, dash: if leg is :runnable(_) { none } else { 8.0 } }
+  plain_canvas.stroke(edit pixels, pen, line, _ => true)
+}
+
+// The start is a triangle that points along the first leg, and the finish is two circles.
+fn View.draw_control(self, edit pixels: Grid<Pixel>, course: Course, index: Int) {
+  control = course.controls[index]
+  center = @place(center_of(control))
+  var lines = List<List<Point>>()
+  if index == 0 {
+    lines.push(
+      canvas.polygon(center, 1.25 * control_radius, 3, bearing(control, course.controls[1]))
+    )
+  } else if index == course.controls.size - 1 {
+    lines.push(canvas.circle(center, 1.15 * control_radius))
+    lines.push(canvas.circle(center, 0.75 * control_radius))
+  } else {
+    side = open_side(control, course.controls[index - 1], course.controls[index + 1])
+    beside = canvas.toward(center, side, control_radius + 1.3 * number_height)
+    lines.push(canvas.circle(center, control_radius))
+    lines.append(canvas.number_lines(index, beside, number_height))
+  }
+
+  // A white outline keeps them clear against any ground.
+  for pen in [Pen { color: white, width: 5.5 }, Pen { color: purple, width: 2.6 }] {
+    for line in lines { plain_canvas.stroke(edit pixels, pen, line, _ => true) }
+  }
+}
+
+// The bearing that halves the wider angle between a control's two legs.
+fn open_side(control: Cell, previous: Cell, next: Cell) -> F64 {
+  (back, ahead) = (bearing(control, previous), bearing(control, next))
+  (back + ahead) / 2.0 + if (back - ahead).abs() < tau / 2.0 { tau / 2.0 } else { 0.0 }
+}
+
+fn bearing(from: Cell, to: Cell) -> F64 { F64(to.y - from.y).atan2(F64(to.x - from.x)) }
