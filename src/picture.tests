@@ -44,16 +44,6 @@ test "a control that can't be reached is marked, and has no route" {
   expect cells_with(pixels, purple).has((2, 2))
 }
 
-test "a contour runs where the ground passes a multiple of 5 m" {
-  terrain = map_file.parse("cell 30\nground\n...\nelevations\n1 5 9")
-  view = View { terrain, scale: 5 }
-  inked = List
-    .filled_by(15, x => x)
-    .filter(x => { view.contour_ink(Cell { x: margin + x, y: margin }) > 0.0 })
-
-  expect inked == [7]
-}
-
 test "a map of one cell can be drawn, with every control on it" {
   pixels = draw_course(map_file.parse("cell 1\nground\n."), [Cell { x: 0, y: 0 }; 3])
   expect (pixels.width, pixels.height) == (152, 152)

@@ -177,3 +177,7 @@ fn open_side(control: Cell, previous: Cell, next: Cell) -> F64 {
 }
 
 fn bearing(from: Cell, to: Cell) -> F64 { F64(to.y - from.y).atan2(F64(to.x - from.x)) }
+
+pub fn map_color(terrain: Terrain, scale: Int, pixel: Cell) -> Pixel {
+  View { terrain, scale }.map_color(pixel)
+}
