@@ -1,5 +1,5 @@
 // Plans each leg of a course.
-import parallel
+import ./agenda
 import ./course { Course }
 import ./grid { Cell }
 import ./reach
@@ -13,30 +13,26 @@ pub data Choices { fastest: Route, seconds: F64, second: Alternative? }
 
 pub type Leg = runnable(Choices) | starts_on_impassable | ends_on_impassable | cut_off
 
-// A control's times serve the legs on both sides of it. They're only kept for this many legs at
-// once, so that a long course takes no more memory than a short one.
-const batch_size = 15
-
 // Leg i runs from control i to the next.
 pub fn plan(terrain: Terrain, course: Course) -> List<Leg> {
-  claim result.size == course.controls.size - 1
-  claim every i, leg in result {
+  tested claim result.size == course.controls.size - 1
+  tested claim every i, leg in result {
     keeps_to_passable_ground(terrain, leg, course.controls[i], course.controls[i + 1])
   }
 
-  solver = Solver.on(terrain)
-  var legs = List<Leg>()
-  while legs.size < course.controls.size - 1 {
-    controls = course.controls[legs.size..].first_items(batch_size + 1)
-    times = parallel.filled_by(controls.size, i => reach.times_from(solver, controls, i))
-    batch = parallel.filled_by(controls.size - 1, i => {
-      plan_leg(terrain, solver, controls[i], controls[i + 1], times[i], times[i + 1])
-    })
-
-    legs.append(batch)
-  }
-
-  legs
+  (solver, controls) = (Solver.on(terrain), course.controls[..])
+  agenda.run(
+    controls.size,
+    sweep: control => reach.times_from(solver, controls, control),
+    plan: (i, outward, inward) => plan_leg(
+      terrain,
+      solver,
+      controls[i],
+      controls[i + 1],
+      outward,
+      inward,
+    ),
+  )
 }
 
 spec fn keeps_to_passable_ground(terrain: Terrain, leg: Leg, from: Cell, to: Cell) -> Bool {
