@@ -15,7 +15,7 @@ import ./blocks { Layout, Place, lanes, locate }
 import ./crossings { Crossings }
 import ./grid { Cell, Grid }
 import ./terrain { Terrain }
-import ./tiles { Batch, Direction, Slant, Tile, max_batch }
+import ./tiles { Batch, Cells, Direction, Slant, Tile, max_batch }
 import ./times { Times }
 
 // One serves any number of sources.
@@ -132,29 +132,26 @@ inline fn Stale.index_of(self, place: Place) -> Int {
 inline fn Stale.record(edit self, layout: Layout, tile: Tile, sweep: Sweep) {
   at = @index_of(tile.place)
   @now[at] = 0
-  all = tile.lowered_lanes()
-  if all == 0 { return }
-
   (level, strip) = (@wave_size, 2 * @wave_size + 1)
-  (first, last) = (tile.lowered[0], tile.lowered[lanes - 1])
   if sweep.direction is :forward {
-    mark_after(edit @now, at, level, strip, all, last)
+    mark_after(edit @now, at, level, strip, tile.lowered)
   } else {
-    mark_before(edit @now, at, level, strip, all, first)
+    mark_before(edit @now, at, level, strip, tile.lowered)
   }
 
+  all = tiles.lanes_of(tile.overtaking)
   if sweep.next().slant == sweep.slant {
-    @next[at] = 1
+    @next[at] |= u8(all != 0)
     if sweep.direction is :forward {
-      mark_before(edit @next, at, level, strip, all, first)
+      mark_before(edit @next, at, level, strip, tile.overtaking)
     } else {
-      mark_after(edit @next, at, level, strip, all, last)
+      mark_after(edit @next, at, level, strip, tile.overtaking)
     }
   } else {
     middle = @index_of(tiles.across(layout, tile.place))
-    @next[middle] = 1
-    @next[middle - level] |= u8(tile.has_lowered(beside_lower_level))
-    @next[middle + level] |= u8(tile.has_lowered(beside_higher_level))
+    @next[middle] |= u8(tiles.overlap(tile.overtaking, beside_middle))
+    @next[middle - level] |= u8(tiles.overlap(tile.overtaking, beside_lower_level))
+    @next[middle + level] |= u8(tiles.overlap(tile.overtaking, beside_higher_level))
     if sweep.direction is :forward {
       @next[middle - strip] |= u8(all & west_lane != 0)
     } else {
@@ -164,11 +161,12 @@ inline fn Stale.record(edit self, layout: Layout, tile: Tile, sweep: Sweep) {
 }
 
 // Lane k of a tile's diagonal i is on diagonal 2k - i of the middle tile across it. These are the
-// cells that are in or beside the other two.
+// cells that are in or beside each of the three.
 const beside_lower_level = cells_where((i, k) => 2 * k - i <= 0)
+const beside_middle = cells_where((i, k) => -1 <= 2 * k - i <= lanes)
 const beside_higher_level = cells_where((i, k) => 2 * k - i >= lanes - 1)
 
-fn cells_where(is_wanted: fn(Int, Int) -> Bool) -> [u16; lanes] {
+fn cells_where(is_wanted: fn(Int, Int) -> Bool) -> Cells {
   var cells = [u16(0); lanes]
   for i in 0..lanes { cells[i] = masks.bitmask_x16(k => is_wanted(i, k)) }
   cells
@@ -178,14 +176,14 @@ const west_lane: u16 = 1
 const east_lane: u16 = 1 << (lanes - 1)
 
 // `level` and `strip` are how far it is to the flag for the next of each.
-inline fn mark_after(edit flags: [u8], at: Int, level: Int, strip: Int, all: u16, last: u16) {
-  flags[at + level] |= u8(last != 0)
-  flags[at + strip] |= u8(last & east_lane != 0)
-  flags[at + strip - level] |= u8(all & east_lane != 0)
+inline fn mark_after(edit flags: [u8], at: Int, level: Int, strip: Int, cells: Cells) {
+  flags[at + level] |= u8(cells[lanes - 1] != 0)
+  flags[at + strip] |= u8(cells[lanes - 1] & east_lane != 0)
+  flags[at + strip - level] |= u8(tiles.lanes_of(cells) & east_lane != 0)
 }
 
-inline fn mark_before(edit flags: [u8], at: Int, level: Int, strip: Int, all: u16, first: u16) {
-  flags[at - level] |= u8(first != 0)
-  flags[at - strip] |= u8(first & west_lane != 0)
-  flags[at - strip + level] |= u8(all & west_lane != 0)
+inline fn mark_before(edit flags: [u8], at: Int, level: Int, strip: Int, cells: Cells) {
+  flags[at - level] |= u8(cells[0] != 0)
+  flags[at - strip] |= u8(cells[0] & west_lane != 0)
+  flags[at - strip + level] |= u8(tiles.lanes_of(cells) & west_lane != 0)
 }

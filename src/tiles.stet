@@ -34,19 +34,26 @@ pub data Tile {
   edges: Edges = Edges {},
 
   // For each diagonal, a bit for each lane whose time was lowered, to less than the cutoff.
-  lowered: [u16; lanes] = [0; lanes],
+  lowered: Cells = [0; lanes],
+
+  // Those of them that are now no later than a neighbor that the sweep has passed. A time can't
+  // lower an earlier one, so the others leave nothing for the next sweep to do.
+  overtaking: Cells = [0; lanes],
 }
 
-// The lanes in which any time was lowered.
-pub inline fn Tile.lowered_lanes(self) -> u16 {
+// Some of a tile's cells, with a bit for each lane of each diagonal.
+pub type Cells = [u16; lanes]
+
+// The lanes that have any of the cells.
+pub inline fn lanes_of(cells: Cells) -> u16 {
   var all: u16 = 0
-  for i in 0..lanes { all |= @lowered[i] }
+  for i in 0..lanes { all |= cells[i] }
   all
 }
 
-pub inline fn Tile.has_lowered(self, cells: [u16; lanes]) -> Bool {
+pub inline fn overlap(first: Cells, second: Cells) -> Bool {
   var any: u16 = 0
-  for i in 0..lanes { any |= @lowered[i] & cells[i] }
+  for i in 0..lanes { any |= first[i] & second[i] }
   any != 0
 }
 
@@ -170,7 +177,7 @@ simd fn Batch.put_back_falling(self, count: Int, edit times: Times) {
   require 0 <= count <= max_batch
 
   for n in 0..count {
-    if @tiles[n].lowered_lanes() == 0 { continue }
+    if lanes_of(@tiles[n].lowered) == 0 { continue }
 
     middle = across(times.layout, @tiles[n].place)
     var slots = [0; 3]
@@ -205,10 +212,10 @@ inline fn update(
 ) {
   match direction {
     :forward => for i in 0..lanes {
-      update_diagonal(edit tiles, edit times, crossings, cutoff, i, meanwhile)
+      update_diagonal(edit tiles, edit times, crossings, cutoff, direction, i, meanwhile)
     }
     :backward => for i in reverse 0..lanes {
-      update_diagonal(edit tiles, edit times, crossings, cutoff, i, meanwhile)
+      update_diagonal(edit tiles, edit times, crossings, cutoff, direction, i, meanwhile)
     }
   }
 }
@@ -218,6 +225,7 @@ inline fn update_diagonal(
   edit times: [Block],
   crossings: [Block],
   cutoff: F32,
+  direction: Direction,
   i: Int,
   meanwhile: fn([Block], Tile, Int),
 ) {
@@ -233,6 +241,15 @@ inline fn update_diagonal(
 
     own[i] = vector_of(k => lesser(next[k], previous[k]))
     tile.lowered[i] = masks.bitmask_x16(k => next[k] < lesser(previous[k], cutoff))
+    tile.overtaking[i] = masks.bitmask_x16(k => {
+      passed = if direction is :forward {
+        greater(west[k], north[k])
+      } else {
+        greater(east[k], south[k])
+      }
+
+      (next[k] < lesser(previous[k], cutoff)) & (next[k] <= passed)
+    })
   }
 }
 
