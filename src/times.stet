@@ -1,5 +1,5 @@
 // The arrival times from one source. Only the blocks that the sweeps have come to take any room.
-import ./blocks { Block, Layout, Place, Vector, blank, lanes, locate, vector_of }
+import ./blocks { Block, Layout, Place, Vector, blank, greater, lanes, locate, vector_of }
 import ./grid { Cell, Grid }
 
 pub data Times {
@@ -55,17 +55,16 @@ pub fn Times.rules_out(self, cell: Cell) -> Bool {
 }
 
 // The longest time that's within the horizon.
-pub fn Times.latest(self) -> F32 {
-  var latest = F32(0)
+pub simd fn Times.latest(self) -> F32 {
+  var latest = [F32(0); lanes]
   for block in @blocks {
-    for diagonal in block {
-      for time in diagonal {
-        if latest < time < @horizon { latest = time }
-      }
+    for times in block {
+      latest =
+        vector_of(k => if times[k] < @horizon { greater(times[k], latest[k]) } else { latest[k] })
     }
   }
 
-  latest
+  latest.max() else panic("a vector has lanes")
 }
 
 pub fn Times.to_grid(self) -> Grid<F32> {
