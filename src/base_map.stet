@@ -11,6 +11,7 @@ pub const margin = 56
 const contour_meters = 5.0
 
 const paper: Pixel = [228, 226, 220]
+const paper_strip = paper.repeat(margin)
 const brown: Pixel = [190, 110, 50]
 
 table color_of(ground: Ground) -> Pixel {
@@ -77,7 +78,10 @@ pub fn View.paint(self, first: Int, edit rows: [u8]) {
 }
 
 fn fill_paper(edit pixels: [u8]) {
-  for i in 0..pixels.size / 3 { pixels.chunk(i, 3).copy_from(paper) }
+  for at in 0..pixels.size by paper_strip.size {
+    edit part = pixels[at..].first_items(paper_strip.size)
+    part.copy_from(paper_strip[..part.size])
+  }
 }
 
 fn View.stretch(self, cells: [Ground], edit pixels: [Ground]) {

@@ -1,33 +1,35 @@
 // The seconds that it takes to cross each cell, stored in blocks for the sweeps.
 import parallel
-import ./blocks { Block, Layout, Vector, blank, greater, lanes, locate, shear, vector_of }
+import ./blocks { Layout, Vector, blank, greater, lanes, locate, shear, vector_of }
 import ./grid { Cell, Grid }
 import ./terrain { Ground, Terrain }
 
 pub data Crossings {
   layout: Layout,
-  blocks: List<Block>,
+
+  // Each block's diagonals. As a list of blocks, its zeros would all be written before it's filled.
+  diagonals: List<Vector>,
   slowest: F32,  // the longest that any passable cell takes
 }
 
 // It's infinite on impassable ground, and just off the map.
 pub fn Crossings.at(self, cell: Cell) -> F32 {
   (place, diagonal, lane) = locate(cell)
-  @blocks[@layout.index_of(place)][diagonal][lane]
+  @diagonals[@layout.index_of(place) * lanes + diagonal][lane]
 }
 
 pub fn of_grid(crossing_times: Grid<F32>) -> Crossings {
   layout = Layout(crossing_times.width, crossing_times.height)
-  var stored = List.filled(layout.count(), blank)
+  var stored = List.filled(layout.count() * lanes, blank[0])
   for y in 0..layout.height {
     for x in 0..layout.width {
       (place, diagonal, lane) = locate(Cell { x, y })
-      stored[layout.index_of(place)][diagonal][lane] = crossing_times.at(Cell { x, y })
+      stored[layout.index_of(place) * lanes + diagonal][lane] = crossing_times.at(Cell { x, y })
     }
   }
 
   slowest = crossing_times.values.filter(time => time.is_finite()).max() else 0.0
-  Crossings { layout, blocks: stored, slowest }
+  Crossings { layout, diagonals: stored, slowest }
 }
 
 // A level's blocks reach up into the rows of the level before, so each job repeats one level's
@@ -37,20 +39,24 @@ const levels_per_job = 8
 // The same as `of_grid(terrain.crossing_times())`, but with vectors and on all cores.
 pub fn of_terrain(terrain: Terrain) -> Crossings {
   layout = Layout(terrain.ground.width, terrain.ground.height)
-  var stored = List.filled(layout.count(), [[F32(0); lanes]; lanes])
-  job_size = levels_per_job * layout.level_size()
+  var stored = List.filled(layout.count() * lanes, [F32(0); lanes])
+  job_size = levels_per_job * layout.level_size() * lanes
   var slowest = List.filled(stored.size.ceil_div(job_size), F32(0))
   parallel.each_index(slowest.size, job => {
     first_level = job * levels_per_job - 1
     slowest[job] = fill_levels(edit stored.chunk_up_to(job, job_size), terrain, layout, first_level)
   })
 
-  Crossings { layout, blocks: stored, slowest: slowest.max() else panic("there's always a block") }
+  Crossings {
+    layout,
+    diagonals: stored,
+    slowest: slowest.max() else panic("there's always a block"),
+  }
 }
 
 // Fills the blocks of some levels, border and all, and returns the slowest passable cell's time.
 simd fn fill_levels(
-  edit stored: [Block],
+  edit stored: [Vector],
   terrain: Terrain,
   layout: Layout,
   first_level: Int,
@@ -63,8 +69,8 @@ simd fn fill_levels(
   south.load(terrain, y)
 
   var slowest = [F32(0); lanes]
-  for number in 0..stored.size.ceil_div(layout.level_size()) {
-    edit level = stored.chunk_up_to(number, layout.level_size())
+  for number in 0..stored.size.ceil_div(layout.level_size() * lanes) {
+    edit level = stored.chunk_up_to(number, layout.level_size() * lanes)
     last_y = (first_level + number) * lanes + lanes - 1
     while y <= last_y {
       swap(edit north, edit here)
@@ -82,10 +88,10 @@ simd fn fill_levels(
       y += 1
     }
 
-    level[0] = blank
-    for strip in 0..level.size - 1 {
+    level[..lanes].copy_from(blank)
+    for strip in 0..level.size / lanes - 1 {
       upward = shear<16>(i => recent[(last_y - i).floor_mod(2 * lanes) * layout.strips + strip])
-      edit block = level[strip + 1]
+      edit block = level.chunk(strip + 1, lanes)
       for i in 0..lanes { block[lanes - 1 - i] = upward[i] }
     }
   }

@@ -9,7 +9,7 @@ pub const margin = 128
 const min_repeat = 3
 const max_repeat = 257
 
-data Code { bits: u32, size: Int where 0 <= it <= 18 }
+data Code { bits: u32, size: u8 where it <= 18 }
 
 const literal_codes = table_of(byte => symbol_code(byte))
 
@@ -29,8 +29,8 @@ fn repeat_code(count: Int) -> Code {
   excess = count - min_repeat
   extra_size = max(u64(excess).bit_width() - 3, 0)
   symbol = symbol_code(257 + 4 * extra_size + (excess >> extra_size))
-  extra = u32(excess % (1 << extra_size))
-  Code { bits: symbol.bits | (extra << symbol.size), size: symbol.size + extra_size + 5 }
+  extra = u32(excess & ((1 << extra_size) - 1))
+  Code { bits: symbol.bits | (extra << symbol.size), size: u8(extra_size + 5) + symbol.size }
 }
 
 // The fixed Huffman codes, which are written from their highest bit (RFC 1951, section 3.2.6).
@@ -42,7 +42,7 @@ fn symbol_code(symbol: Int) -> Code {
     else => (0xc0 + symbol - 280, 8)
   }
 
-  Code { bits: u32(code).reverse_bits() >> (32 - size), size }
+  Code { bits: u32(code).reverse_bits() >> (32 - size), size: u8(size) }
 }
 
 // A place in a stream of bits, with the bits of the byte that's under way.
@@ -110,18 +110,21 @@ simd fn put_runs(padded: [u8], edit out: [u8], start: Cursor) -> Cursor {
       covered_from = at + offset
     }
 
+    var run_start = covered_from - at
     while literals != 0 {
       offset = masks.first_set_bit(literals)
-      repeat = repeat_codes[at + offset - covered_from]
+      repeat = repeat_codes[offset - run_start]
       literal = literal_codes[window[3 + offset]]
       cursor.put(
         edit out,
         u64(repeat.bits) | (u64(literal.bits) << repeat.size),
-        repeat.size + literal.size,
+        Int(repeat.size) + literal.size,
       )
-      covered_from = at + offset + 1
+      run_start = offset + 1
       literals = masks.clear_first_set_bit(literals)
     }
+
+    covered_from = at + run_start
   }
 
   put_long_run(padded[end - 1], end - covered_from, edit out, cursor)

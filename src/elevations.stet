@@ -90,7 +90,12 @@ pub fn Elevations.at(self, cell: Cell) -> Elevation {
   }
 }
 
+// Callers go from north to south, so this starts to fetch the next row.
 pub simd fn Elevations.copy_row(self, y: Int, edit into: [F32]) {
+  if @rows.get(y + 1)?.values is some(:centimeters(_, next)) {
+    for x in 0..next.size by 32 { next.prefetch(x) }
+  }
+
   match @rows[y].values {
     :centimeters(lowest, above) => {
       edit out = into[..above.size]

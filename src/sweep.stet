@@ -100,7 +100,7 @@ simd fn Solver.run(
           found = masks.clear_first_set_bit(found)
         }
 
-        batch.sweep(count, edit times, @crossings.blocks, sweep.slant, sweep.direction)
+        batch.sweep(count, edit times, @crossings.diagonals, sweep.slant, sweep.direction)
         for tile in batch.tiles[..count] { stale.record(@crossings.layout, tile, sweep) }
       }
     }

@@ -25,11 +25,11 @@ pub data Tile {
 
   // Where its own times and crossing times are, in the lists that `update` is given.
   times_at: Int = 0,
-  crossings_at: Int = 0,
+  crossings_at: Size = 0,
 
   // The blocks to fetch into the cache while it's updated, which its strip will need next.
   coming_times: Int = 0,
-  coming_crossings: Int = 0,
+  coming_crossings: Size = 0,
 
   edges: Edges = Edges {},
 
@@ -61,7 +61,7 @@ pub inline fn overlap(first: Cells, second: Cells) -> Bool {
 pub data Batch {
   tiles: [Tile; max_batch] = [Tile {}; max_batch],
   times: [Block; max_batch] = [blocks.blank; max_batch],
-  crossings: [Block; max_batch] = [blocks.blank; max_batch],
+  crossings: [Vector; max_batch * lanes] = [[0.0; lanes]; max_batch * lanes],
 }
 
 // Updates each cell of the batch's first `count` tiles, whose places have been set.
@@ -69,7 +69,7 @@ pub inline fn Batch.sweep(
   edit self,
   count: Int,
   edit times: Times,
-  crossings: [Block],
+  crossings: [Vector],
   slant: Slant,
   direction: Direction,
 ) {
@@ -98,18 +98,18 @@ pub inline fn Batch.sweep(
   }
 }
 
-inline fn Tile.fetch_coming(self, times: [Block], crossings: [Block], diagonal: Int) {
+inline fn Tile.fetch_coming(self, times: [Block], crossings: [Vector], diagonal: Int) {
   times[@coming_times].prefetch(diagonal)
-  crossings[@coming_crossings].prefetch(diagonal)
+  crossings.prefetch(@coming_crossings + diagonal)
 }
 
 simd fn open_rising(edit tiles: [Tile], edit times: Times, onward: Int) {
   for edit tile in tiles {
     place = tile.place
     tile.times_at = times.slot_to_edit(place)
-    tile.crossings_at = times.layout.index_of(place)
+    tile.crossings_at = lanes * times.layout.index_of(place)
     tile.coming_times = times.slot_of(times.layout.nearest(place.moved(0, 2 * onward)))
-    tile.coming_crossings = times.layout.index_of(place.moved(0, onward))
+    tile.coming_crossings = lanes * times.layout.index_of(place.moved(0, onward))
     tile.edges.load(times, place)
   }
 }
@@ -121,17 +121,17 @@ pub inline fn across(layout: Layout, place: Place) -> Place {
 
 // Number the 48 diagonals of the three blocks from 0. Then lane k of a falling tile's diagonal i is
 // in number 16 - i + 2k. So its even diagonals come from the even ones, and its odd from the odd.
-simd fn Batch.copy_falling(edit self, count: Int, times: Times, crossings: [Block], onward: Int) {
+simd fn Batch.copy_falling(edit self, count: Int, times: Times, crossings: [Vector], onward: Int) {
   require 0 <= count <= max_batch
 
   layout = times.layout
   for n in 0..count {
     edit tile = @tiles[n]
-    (tile.times_at, tile.crossings_at) = (n, n)
+    (tile.times_at, tile.crossings_at) = (n, lanes * n)
     middle = across(layout, tile.place)
     (north, south) = (middle.moved(0, -1), middle.moved(0, 1))
     tile.coming_times = times.slot_of(layout.nearest(middle.moved(0, -3 * onward)))
-    tile.coming_crossings = layout.index_of(layout.nearest(middle.moved(0, -2 * onward)))
+    tile.coming_crossings = lanes * layout.index_of(layout.nearest(middle.moved(0, -2 * onward)))
 
     source = Three {
       north: times.block(north),
@@ -147,15 +147,15 @@ simd fn Batch.copy_falling(edit self, count: Int, times: Times, crossings: [Bloc
     for i in 0..8 { @times[n][15 - 2 * i] = odd[i] }
 
     ground = Three {
-      north: crossings[layout.index_of(north)],
-      middle: crossings[layout.index_of(middle)],
-      south: crossings[layout.index_of(south)],
+      north: crossings.chunk(layout.index_of(north), lanes),
+      middle: crossings.chunk(layout.index_of(middle), lanes),
+      south: crossings.chunk(layout.index_of(south), lanes),
     }
 
     even_ground = shear<8>(i => ground.diagonal(2 * i + 2))
-    for i in 0..8 { @crossings[n][14 - 2 * i] = even_ground[i] }
+    for i in 0..8 { @crossings[lanes * n + 14 - 2 * i] = even_ground[i] }
     odd_ground = shear<8>(i => ground.diagonal(2 * i + 1))
-    for i in 0..8 { @crossings[n][15 - 2 * i] = odd_ground[i] }
+    for i in 0..8 { @crossings[lanes * n + 15 - 2 * i] = odd_ground[i] }
 
     west = times.block(middle.moved(-1, 0))
     east = times.block(middle.moved(1, 0))
@@ -166,7 +166,7 @@ simd fn Batch.copy_falling(edit self, count: Int, times: Times, crossings: [Bloc
   }
 }
 
-data Three { north: read Block, middle: read Block, south: read Block }
+data Three { north: [Vector], middle: [Vector], south: [Vector] }
 
 inline fn Three.diagonal(self, number: Int) -> Vector {
   i = number % lanes
@@ -205,7 +205,7 @@ simd fn Batch.put_back_falling(self, count: Int, edit times: Times) {
 inline fn update(
   edit tiles: [Tile],
   edit times: [Block],
-  crossings: [Block],
+  crossings: [Vector],
   cutoff: F32,
   direction: Direction,
   meanwhile: fn([Block], Tile, Int),
@@ -223,7 +223,7 @@ inline fn update(
 inline fn update_diagonal(
   edit tiles: [Tile],
   edit times: [Block],
-  crossings: [Block],
+  crossings: [Vector],
   cutoff: F32,
   direction: Direction,
   i: Int,
@@ -232,7 +232,7 @@ inline fn update_diagonal(
   for edit tile in tiles {
     meanwhile(times, tile, i)
     edit own = times[tile.times_at]
-    crossing = crossings[tile.crossings_at][i]
+    crossing = crossings[tile.crossings_at + i]
     [west, east, north, south] = tile.edges.neighbors(own, i)
     previous = copy own[i]
     next = vector_of(k => {
