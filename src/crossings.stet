@@ -1,6 +1,6 @@
 // The seconds that it takes to cross each cell, stored in blocks for the sweeps.
 import parallel
-import ./blocks { Layout, Vector, blank, greater, lanes, locate, shear, vector_of }
+import ./blocks { Layout, Place, Vector, blank, greater, lanes, locate, shear, vector_of }
 import ./grid { Cell, Grid }
 import ./terrain { Ground, Terrain }
 
@@ -12,10 +12,15 @@ pub data Crossings {
   slowest: F32,  // the longest that any passable cell takes
 }
 
+pub inline fn Crossings.block(self, place: Place) -> [Vector] {
+  start = lanes * @layout.index_of(place)
+  @diagonals[start..start + lanes]
+}
+
 // It's infinite on impassable ground, and just off the map.
 pub fn Crossings.at(self, cell: Cell) -> F32 {
   (place, diagonal, lane) = locate(cell)
-  @diagonals[@layout.index_of(place) * lanes + diagonal][lane]
+  @block(place)[diagonal][lane]
 }
 
 pub fn of_grid(crossing_times: Grid<F32>) -> Crossings {

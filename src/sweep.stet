@@ -15,8 +15,11 @@ import ./blocks { Layout, Place, lanes, locate }
 import ./crossings { Crossings }
 import ./grid { Cell, Grid }
 import ./terrain { Terrain }
-import ./tiles { Batch, Cells, Direction, Slant, Tile, max_batch }
+import ./tiles { Cells, Direction, Slant, Tile }
 import ./times { Times }
+
+// Enough tiles to keep the vector units busy, and few enough for the first-level cache.
+const max_batch = 8
 
 // One serves any number of sources.
 pub data Solver { crossings: Crossings }
@@ -47,7 +50,9 @@ pub fn Solver.arrival_times(self, source: Cell) -> Times {
 pub fn Solver.times_within(self, source: Cell, horizon: F32, needed: fn(Times) -> F32) -> Times {
   require 0 <= source.x < @crossings.layout.width, 0 <= source.y < @crossings.layout.height
 
-  var times = Times(@crossings.layout, horizon), stale = Stale(@crossings.layout), batch = Batch {}
+  var times = Times(@crossings.layout, horizon)
+  var stale = Stale(@crossings.layout)
+  var batch = [Tile {}; max_batch]
   if @crossings.at(source).is_finite() {
     (place, diagonal, lane) = locate(source)
     slot = times.slot_to_edit(place)
@@ -75,7 +80,7 @@ simd fn Solver.run(
   sweep: Sweep,
   edit times: Times,
   edit stale: Stale,
-  edit batch: Batch,
+  edit batch: [Tile; max_batch],
 ) -> Bool {
   (strips, levels) = (@crossings.layout.strips, @crossings.layout.levels)
   last_wave = levels - 1 + 2 * (strips - 1)
@@ -96,12 +101,12 @@ simd fn Solver.run(
         count = if left <= max_batch { left } else { min(left / 2, max_batch) }
         for n in 0..count {
           strip = first + masks.first_set_bit(found)
-          batch.tiles[n].place = Place { strip, level: wave - 2 * strip }
+          batch[n].place = Place { strip, level: wave - 2 * strip }
           found = masks.clear_first_set_bit(found)
         }
 
-        batch.sweep(count, edit times, @crossings.diagonals, sweep.slant, sweep.direction)
-        for tile in batch.tiles[..count] { stale.record(@crossings.layout, tile, sweep) }
+        tiles.sweep(edit batch[..count], edit times, @crossings, sweep.slant, sweep.direction)
+        for tile in batch[..count] { stale.record(@crossings.layout, tile, sweep) }
       }
     }
   }
@@ -134,24 +139,24 @@ inline fn Stale.record(edit self, layout: Layout, tile: Tile, sweep: Sweep) {
   @now[at] = 0
   (level, strip) = (@wave_size, 2 * @wave_size + 1)
   if sweep.direction is :forward {
-    mark_after(edit @now, at, level, strip, tile.lowered)
+    mark_after(edit @now, at, level, strip, tile.changes.lowered)
   } else {
-    mark_before(edit @now, at, level, strip, tile.lowered)
+    mark_before(edit @now, at, level, strip, tile.changes.lowered)
   }
 
-  all = tiles.lanes_of(tile.overtaking)
+  all = tiles.lanes_of(tile.changes.overtaking)
   if sweep.next().slant == sweep.slant {
     @next[at] |= u8(all != 0)
     if sweep.direction is :forward {
-      mark_before(edit @next, at, level, strip, tile.overtaking)
+      mark_before(edit @next, at, level, strip, tile.changes.overtaking)
     } else {
-      mark_after(edit @next, at, level, strip, tile.overtaking)
+      mark_after(edit @next, at, level, strip, tile.changes.overtaking)
     }
   } else {
     middle = @index_of(tiles.across(layout, tile.place))
-    @next[middle] |= u8(tiles.overlap(tile.overtaking, beside_middle))
-    @next[middle - level] |= u8(tiles.overlap(tile.overtaking, beside_lower_level))
-    @next[middle + level] |= u8(tiles.overlap(tile.overtaking, beside_higher_level))
+    @next[middle] |= u8(tiles.overlap(tile.changes.overtaking, beside_middle))
+    @next[middle - level] |= u8(tiles.overlap(tile.changes.overtaking, beside_lower_level))
+    @next[middle + level] |= u8(tiles.overlap(tile.changes.overtaking, beside_higher_level))
     if sweep.direction is :forward {
       @next[middle - strip] |= u8(all & west_lane != 0)
     } else {

@@ -1,9 +1,13 @@
-// Sweeps a few tiles of the map at once. A tile is a block's worth of diagonals, of either slant.
+// Sweeps a batch of the map's tiles at once. A tile is a block's worth of diagonals, of either
+// slant.
 //
 // Each diagonal has to wait some 60 cycles for the one before it. So the tiles of a batch, none of
 // which touches another, take turns.
 import masks
-import ./blocks { Block, Layout, Place, Vector, blend, greater, lanes, lesser, shear, vector_of }
+import ./blocks {
+  Block, Layout, Place, Vector, blank, blend, greater, lanes, lesser, shear, vector_of,
+}
+import ./crossings { Crossings }
 import ./times { Edges, Times }
 
 // Which way the diagonals slant, from west to east. A rising tile is a block. A falling tile is
@@ -13,33 +17,10 @@ pub type Slant = rising | falling
 // Forward is toward the east, and the tile's last diagonal.
 pub type Direction = forward | backward
 
-pub const max_batch = 8
-
 // A time is never less than those it was worked out from, so cutting off the later ones can't
 // change it. That fails by one last bit if several roundings all tie, and this allows for 8,000 of
 // those.
 const cutoff_margin: F32 = 1.001
-
-pub data Tile {
-  place: Place = Place { strip: 0, level: 0 },
-
-  // Where its own times and crossing times are, in the lists that `update` is given.
-  times_at: Int = 0,
-  crossings_at: Size = 0,
-
-  // The blocks to fetch into the cache while it's updated, which its strip will need next.
-  coming_times: Int = 0,
-  coming_crossings: Size = 0,
-
-  edges: Edges = Edges {},
-
-  // For each diagonal, a bit for each lane whose time was lowered, to less than the cutoff.
-  lowered: Cells = [0; lanes],
-
-  // Those of them that are now no later than a neighbor that the sweep has passed. A time can't
-  // lower an earlier one, so the others leave nothing for the next sweep to do.
-  overtaking: Cells = [0; lanes],
-}
 
 // Some of a tile's cells, with a bit for each lane of each diagonal.
 pub type Cells = [u16; lanes]
@@ -57,81 +38,159 @@ pub inline fn overlap(first: Cells, second: Cells) -> Bool {
   any != 0
 }
 
-// Room for a batch. Rising tiles are updated where they lie, and falling ones are copied here.
-pub data Batch {
-  tiles: [Tile; max_batch] = [Tile {}; max_batch],
-  times: [Block; max_batch] = [blocks.blank; max_batch],
-  crossings: [Vector; max_batch * lanes] = [[0.0; lanes]; max_batch * lanes],
+pub data Changes {
+  // The cells whose times were lowered, to less than the cutoff.
+  lowered: Cells = [0; lanes],
+
+  // Those of them that are now no later than a neighbor that the sweep has passed. A time can't
+  // lower an earlier one, so the others leave nothing for the next sweep to do.
+  overtaking: Cells = [0; lanes],
 }
 
-// Updates each cell of the batch's first `count` tiles, whose places have been set.
-pub inline fn Batch.sweep(
-  edit self,
-  count: Int,
-  edit times: Times,
-  crossings: [Vector],
-  slant: Slant,
-  direction: Direction,
-) {
-  cutoff = times.horizon * cutoff_margin
-  onward = if direction is :forward { 1 } else { -1 }
-  match slant {
-    :rising => {
-      open_rising(edit @tiles[..count], edit times, onward)
-      update(
-        edit @tiles[..count],
-        edit times.blocks,
-        crossings,
-        cutoff,
-        direction,
-        (stored, tile, i) => { tile.fetch_coming(stored, crossings, i) },
-      )
-    }
-    :falling => {
-      @copy_falling(count, times, crossings, onward)
-      update(edit @tiles[..count], edit @times, @crossings, cutoff, direction, (_, tile, i) => {
-        tile.fetch_coming(times.blocks, crossings, i)
-      })
+pub data Tile {
+  place: Place = Place { strip: 0, level: 0 },
+  edges: Edges = Edges {},
+  changes: Changes = Changes {},
 
-      @put_back_falling(count, edit times)
-    }
-  }
+  // A rising tile is updated where it lies, and a falling one is copied here.
+  stored: Stored = Stored {},
+  times: Block = blank,
+  crossings: Block = blank,
+
+  // What its strip will need next, which is fetched into the cache while it's updated.
+  coming: Stored = Stored {},
 }
 
-inline fn Tile.fetch_coming(self, times: [Block], crossings: [Vector], diagonal: Int) {
-  times[@coming_times].prefetch(diagonal)
-  crossings.prefetch(@coming_crossings + diagonal)
-}
-
-simd fn open_rising(edit tiles: [Tile], edit times: Times, onward: Int) {
-  for edit tile in tiles {
-    place = tile.place
-    tile.times_at = times.slot_to_edit(place)
-    tile.crossings_at = lanes * times.layout.index_of(place)
-    tile.coming_times = times.slot_of(times.layout.nearest(place.moved(0, 2 * onward)))
-    tile.coming_crossings = lanes * times.layout.index_of(place.moved(0, onward))
-    tile.edges.load(times, place)
-  }
-}
+// Where a block is among the times' blocks, and where it starts among the crossing times'
+// diagonals.
+pub data Stored { times: u32 = 0, crossings: Size = 0 }
 
 // A tile of one slant lies across three of the other, in its own strip. This is the middle one.
 pub inline fn across(layout: Layout, place: Place) -> Place {
   Place { strip: place.strip, level: layout.levels - 1 - place.level }
 }
 
+// Updates each cell of some tiles, whose places have been set.
+pub inline fn sweep(
+  edit batch: [Tile],
+  edit times: Times,
+  crossings: Crossings,
+  slant: Slant,
+  direction: Direction,
+) {
+  (cutoff, all_crossings) = (times.horizon * cutoff_margin, crossings.diagonals[..])
+  onward = if direction is :forward { 1 } else { -1 }
+  match slant {
+    :rising => {
+      open_rising(edit batch, edit times, onward)
+      edit all_times = times.blocks[..]
+      take_turns(edit batch, direction, (edit tile, way, i) => {
+        tile.coming.fetch(all_times, all_crossings, i)
+        crossing = all_crossings[tile.stored.crossings + i]
+        update(
+          edit all_times[tile.stored.times],
+          tile.edges,
+          crossing,
+          cutoff,
+          way,
+          i,
+          edit tile.changes,
+        )
+      })
+    }
+    :falling => {
+      copy_falling(edit batch, times, crossings, onward)
+      all_times = times.blocks[..]
+      take_turns(edit batch, direction, (edit tile, way, i) => {
+        tile.coming.fetch(all_times, all_crossings, i)
+        update(edit tile.times, tile.edges, tile.crossings[i], cutoff, way, i, edit tile.changes)
+      })
+
+      put_back_falling(batch, edit times)
+    }
+  }
+}
+
+// Calls `visit` for each diagonal of each tile. It's given the direction as a constant.
+inline fn take_turns(
+  edit batch: [Tile],
+  direction: Direction,
+  visit: fn(edit Tile, Direction, Int),
+) {
+  match direction {
+    :forward => for i in 0..lanes {
+      for edit tile in batch { visit(edit tile, :forward, i) }
+    }
+    :backward => for i in reverse 0..lanes {
+      for edit tile in batch { visit(edit tile, :backward, i) }
+    }
+  }
+}
+
+inline fn Stored.fetch(self, times: [Block], crossings: [Vector], diagonal: Int) {
+  times[@times].prefetch(diagonal)
+  crossings.prefetch(@crossings + diagonal)
+}
+
+inline fn stored_at(times: Times, for_times: Place, for_crossings: Place) -> Stored {
+  layout = times.layout
+  Stored {
+    times: times.slots[layout.index_of(layout.nearest(for_times))],
+    crossings: lanes * layout.index_of(layout.nearest(for_crossings)),
+  }
+}
+
+// Updates a tile's diagonal i.
+inline fn update(
+  edit times: Block,
+  edges: Edges,
+  crossings: Vector,
+  cutoff: F32,
+  direction: Direction,
+  i: Int,
+  edit changes: Changes,
+) {
+  [west, east, north, south] = edges.neighbors(times, i)
+  previous = copy times[i]
+  next = vector_of(k => arrival(lesser(west[k], east[k]), lesser(north[k], south[k]), crossings[k]))
+  times[i] = vector_of(k => lesser(next[k], previous[k]))
+
+  to_beat = vector_of(k => lesser(previous[k], cutoff))
+  passed = vector_of(k => {
+    if direction is :forward { greater(west[k], north[k]) } else { greater(east[k], south[k]) }
+  })
+
+  changes.lowered[i] = masks.bitmask_x16(k => next[k] < to_beat[k])
+  changes.overtaking[i] = masks.bitmask_x16(k => (next[k] < to_beat[k]) & (next[k] <= passed[k]))
+}
+
+// Godunov's upwind rule, which plain_sweep.arrival explains. Keep the roundings the same. Doubling
+// and halving are exact, so they can be fused with the next step.
+inline fn arrival(sideways: F32, upward: F32, crossing: F32) -> F32 {
+  early = lesser(sideways, upward)
+  gap = greater(sideways, upward) - early
+  root = (crossing * crossing).mul_add(2.0, -(gap * gap)).sqrt()
+  time = if gap < crossing { (gap + root).mul_add(0.5, early) } else { early + crossing }
+  greater(time, early * (1.0 + F32.epsilon()))
+}
+
+simd fn open_rising(edit batch: [Tile], edit times: Times, onward: Int) {
+  for edit tile in batch {
+    place = tile.place
+    _ = times.slot_to_edit(place)
+    tile.stored = stored_at(times, place, place)
+    tile.coming = stored_at(times, place.moved(0, 2 * onward), place.moved(0, onward))
+    tile.edges.load(times, place)
+  }
+}
+
 // Number the 48 diagonals of the three blocks from 0. Then lane k of a falling tile's diagonal i is
 // in number 16 - i + 2k. So its even diagonals come from the even ones, and its odd from the odd.
-simd fn Batch.copy_falling(edit self, count: Int, times: Times, crossings: [Vector], onward: Int) {
-  require 0 <= count <= max_batch
-
-  layout = times.layout
-  for n in 0..count {
-    edit tile = @tiles[n]
-    (tile.times_at, tile.crossings_at) = (n, lanes * n)
-    middle = across(layout, tile.place)
+simd fn copy_falling(edit batch: [Tile], times: Times, crossings: Crossings, onward: Int) {
+  for edit tile in batch {
+    middle = across(times.layout, tile.place)
     (north, south) = (middle.moved(0, -1), middle.moved(0, 1))
-    tile.coming_times = times.slot_of(layout.nearest(middle.moved(0, -3 * onward)))
-    tile.coming_crossings = lanes * layout.index_of(layout.nearest(middle.moved(0, -2 * onward)))
+    tile.coming = stored_at(times, middle.moved(0, -3 * onward), middle.moved(0, -2 * onward))
 
     source = Three {
       north: times.block(north),
@@ -141,21 +200,21 @@ simd fn Batch.copy_falling(edit self, count: Int, times: Times, crossings: [Vect
 
     even = shear<9>(i => source.diagonal(2 * i))
     tile.edges.after = even[0]
-    for i in 0..8 { @times[n][14 - 2 * i] = even[i + 1] }
+    for i in 0..8 { tile.times[14 - 2 * i] = even[i + 1] }
     odd = shear<9>(i => source.diagonal(2 * i + 1))
     tile.edges.before = odd[8]
-    for i in 0..8 { @times[n][15 - 2 * i] = odd[i] }
+    for i in 0..8 { tile.times[15 - 2 * i] = odd[i] }
 
     ground = Three {
-      north: crossings.chunk(layout.index_of(north), lanes),
-      middle: crossings.chunk(layout.index_of(middle), lanes),
-      south: crossings.chunk(layout.index_of(south), lanes),
+      north: crossings.block(north),
+      middle: crossings.block(middle),
+      south: crossings.block(south),
     }
 
     even_ground = shear<8>(i => ground.diagonal(2 * i + 2))
-    for i in 0..8 { @crossings[lanes * n + 14 - 2 * i] = even_ground[i] }
+    for i in 0..8 { tile.crossings[14 - 2 * i] = even_ground[i] }
     odd_ground = shear<8>(i => ground.diagonal(2 * i + 1))
-    for i in 0..8 { @crossings[lanes * n + 15 - 2 * i] = odd_ground[i] }
+    for i in 0..8 { tile.crossings[15 - 2 * i] = odd_ground[i] }
 
     west = times.block(middle.moved(-1, 0))
     east = times.block(middle.moved(1, 0))
@@ -173,13 +232,11 @@ inline fn Three.diagonal(self, number: Int) -> Vector {
   if number < lanes { @north[i] } else if number < 2 * lanes { @middle[i] } else { @south[i] }
 }
 
-simd fn Batch.put_back_falling(self, count: Int, edit times: Times) {
-  require 0 <= count <= max_batch
+simd fn put_back_falling(batch: [Tile], edit times: Times) {
+  for tile in batch {
+    if lanes_of(tile.changes.lowered) == 0 { continue }
 
-  for n in 0..count {
-    if lanes_of(@tiles[n].lowered) == 0 { continue }
-
-    middle = across(times.layout, @tiles[n].place)
+    middle = across(times.layout, tile.place)
     var slots = [0; 3]
     for third in 0..3 {
       slots[third] = times.slot_to_edit(middle.moved(0, third - 1))
@@ -187,7 +244,7 @@ simd fn Batch.put_back_falling(self, count: Int, edit times: Times) {
 
     edit stored = times.blocks[..]
     for first in 1..=2 {
-      spread = blocks.unshear(i => @times[n][lanes - first - 2 * i])
+      spread = blocks.unshear(i => tile.times[lanes - first - 2 * i])
       for third in 0..3 {
         edit block = stored[slots[third]]
         for i in 0..23 {
@@ -200,65 +257,4 @@ simd fn Batch.put_back_falling(self, count: Int, edit times: Times) {
       }
     }
   }
-}
-
-inline fn update(
-  edit tiles: [Tile],
-  edit times: [Block],
-  crossings: [Vector],
-  cutoff: F32,
-  direction: Direction,
-  meanwhile: fn([Block], Tile, Int),
-) {
-  match direction {
-    :forward => for i in 0..lanes {
-      update_diagonal(edit tiles, edit times, crossings, cutoff, direction, i, meanwhile)
-    }
-    :backward => for i in reverse 0..lanes {
-      update_diagonal(edit tiles, edit times, crossings, cutoff, direction, i, meanwhile)
-    }
-  }
-}
-
-inline fn update_diagonal(
-  edit tiles: [Tile],
-  edit times: [Block],
-  crossings: [Vector],
-  cutoff: F32,
-  direction: Direction,
-  i: Int,
-  meanwhile: fn([Block], Tile, Int),
-) {
-  for edit tile in tiles {
-    meanwhile(times, tile, i)
-    edit own = times[tile.times_at]
-    crossing = crossings[tile.crossings_at + i]
-    [west, east, north, south] = tile.edges.neighbors(own, i)
-    previous = copy own[i]
-    next = vector_of(k => {
-      arrival(lesser(west[k], east[k]), lesser(north[k], south[k]), crossing[k])
-    })
-
-    own[i] = vector_of(k => lesser(next[k], previous[k]))
-    tile.lowered[i] = masks.bitmask_x16(k => next[k] < lesser(previous[k], cutoff))
-    tile.overtaking[i] = masks.bitmask_x16(k => {
-      passed = if direction is :forward {
-        greater(west[k], north[k])
-      } else {
-        greater(east[k], south[k])
-      }
-
-      (next[k] < lesser(previous[k], cutoff)) & (next[k] <= passed)
-    })
-  }
-}
-
-// Godunov's upwind rule, which plain_sweep.arrival explains. Keep the roundings the same. Doubling
-// and halving are exact, so they can be fused with the next step.
-inline fn arrival(across: F32, down: F32, crossing: F32) -> F32 {
-  early = lesser(across, down)
-  gap = greater(across, down) - early
-  root = (crossing * crossing).mul_add(2.0, -(gap * gap)).sqrt()
-  time = if gap < crossing { (gap + root).mul_add(0.5, early) } else { early + crossing }
-  greater(time, early * (1.0 + F32.epsilon()))
 }
