@@ -81,9 +81,6 @@ pub fn Part.add(edit self, edit padded: [u8]) {
   @end = put_runs(padded, edit @out, @end)
 }
 
-// Gives back the room that wasn't needed.
-pub fn Part.finish(self) -> Part { Part { ..self, out: @out.first_items(@end.at + 8).list() } }
-
 simd fn put_runs(padded: [u8], edit out: [u8], start: Cursor) -> Cursor {
   require padded.size > 2 * margin
 
@@ -148,29 +145,37 @@ fn put_long_run(byte: u8, count: Int, edit out: [u8], start: Cursor) -> Cursor {
   cursor
 }
 
-// Passes the whole stream to `add`, in pieces of `size` bytes and then whatever is left.
-pub fn join<E>(parts: [Part], size: Size, add: fn([u8]) fails E) {
+// A whole stream, as far as it has been put together and not yet passed on.
+pub type Stream { out: List<u8>, end: Cursor, checksum: Adler }
+
+pub fn Stream.new() -> Stream {
+  var out = List.filled(16, u8(0)), end = Cursor {}
+  end.put(edit out, 0x0178, 16)
+  end.put(edit out, 0b011, 3)  // the last block, with fixed codes
+  Stream { out, end, checksum: Adler {} }
+}
+
+// Passes on as many pieces of `size` bytes as are then ready.
+pub fn Stream.add<E>(edit self, part: Part, size: Size, pass_on: fn([u8]) fails E) {
   require size > 0
 
-  largest = parts.map(part => part.out.size).max() else 0
-  room = min(size, parts.sum(part => part.out.size)) + largest + 32
-  var out = List.filled(room, u8(0)), cursor = Cursor {}, checksum = Adler {}
-  cursor.put(edit out, 0x0178, 16)
-  cursor.put(edit out, 0b011, 3)  // the last block, with fixed codes
-  for part in parts {
-    cursor = put_part(part, edit out, cursor)
-    checksum = checksum.then(part.checksum)
-    while cursor.at >= size {
-      add(out[..size])
-      cursor.at -= size
-      out.copy_items(size, 0, cursor.at)
-    }
+  @out.grow_to(@end.at + part.end.at + 16, 0)
+  @end = put_part(part, edit @out, @end)
+  @checksum = @checksum.then(part.checksum)
+  while @end.at >= size {
+    pass_on(@out[..size])
+    @end.at -= size
+    @out.copy_items(size, 0, @end.at)
   }
+}
 
-  cursor.put_code(edit out, symbol_code(256))  // the end of the block
-  cursor.put(edit out, 0, (8 - cursor.count) % 8)
-  out.store_be32(cursor.at, checksum.value())
-  for piece in out[..cursor.at + 4].chunks(size) { add(piece) }
+pub fn Stream.finish<E>(edit self, size: Size, pass_on: fn([u8]) fails E) {
+  require size > 0
+
+  @end.put_code(edit @out, symbol_code(256))  // the end of the block
+  @end.put(edit @out, 0, (8 - @end.count) % 8)
+  @out.store_be32(@end.at, @checksum.value())
+  for piece in @out[..@end.at + 4].chunks(size) { pass_on(piece) }
 }
 
 simd fn put_part(part: Part, edit out: [u8], start: Cursor) -> Cursor {

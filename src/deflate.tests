@@ -4,12 +4,14 @@ import ./plain_png
 fn part_of(bytes: [u8]) -> Part {
   var part = Part(), padded = concat([[u8(0); margin], bytes, [u8(0); margin]])
   part.add(edit padded)
-  part.finish()
+  part
 }
 
 fn joined(parts: [Part], size: Size) -> List<u8> {
   var pieces = List<List<u8>>()
-  join(parts, size, piece => pieces.push(piece.list()))
+  var stream = Stream()
+  for part in parts { stream.add(part, size, piece => pieces.push(piece.list())) }
+  stream.finish(size, piece => pieces.push(piece.list()))
   expect pieces[..pieces.size - 1].all(piece => piece.size == size)
   pieces.flatten()
 }

@@ -1,6 +1,7 @@
 // legs: plans the legs of an orienteering course. Only this module touches files and the terminal.
 import cli
 import cores
+import file_changes
 import io
 import system
 import ./course { Course }
@@ -9,8 +10,7 @@ import ./legs
 import ./lines { Mistake }
 import ./map_file
 import ./map_reader
-import ./picture
-import ./png_file { Png }
+import ./picture { Picture }
 import ./report
 import ./sample
 import ./terrain { Terrain }
@@ -82,10 +82,12 @@ fn read_inputs(map: cli.File, controls: cli.File) -> (Terrain, Course) {
   (terrain, parse_file(controls, text => course.parse(text, terrain)))
 }
 
-// A device can't be saved to in pieces.
-fn save_picture(path: Path, png: Png) {
-  io.save_with(path, add => png.write(add)) catch io.Error { reason: :invalid, .. } {
-    io.save(path, png.bytes())
+// Saves it all or nothing, as io.save does. Only that can write to a device, and only all at once.
+fn save_picture(path: Path, drawing: Picture) {
+  file_changes.save_by_writer(path, (edit writer) => {
+    writer = drawing.encode(writer.take(), (edit file, bytes) => file.add(bytes))
+  }) catch io.Error { reason: :invalid, .. } {
+    io.save(path, drawing.encode(List<u8>(), (edit file, bytes) => file.extend(bytes)))
   }
 }
 
@@ -97,13 +99,7 @@ fn plan(map: cli.File, controls: cli.File, options: PlanOptions) -> u8 {
 
   (terrain, course) = read_inputs(map, controls)
   planned = legs.plan(terrain, course)
-  drawing = picture.draw(terrain, course, planned)
-  png = png_file.encode(
-    drawing.width,
-    drawing.height,
-    (first, edit rows) => drawing.paint(first, edit rows),
-  )
-  save_picture(out, png)
+  save_picture(out, picture.draw(terrain, course, planned))
   io.write_stdout(report.format(course, planned, terrain.cell_size))
   if planned.all(leg => leg is :runnable(_)) { 0 } else { bad_news }
 }

@@ -51,6 +51,15 @@ pub fn draw(terrain: Terrain, course: Course, legs: [Leg]) -> Picture {
   Picture { width: view.width(), height: view.height(), view, strokes }
 }
 
+// Adds a PNG file to `output`, in pieces.
+pub fn Picture.encode<O: Owned, E: Copy>(
+  self,
+  take output: O,
+  add: concurrent fn(edit O, [u8]) fails E,
+) -> O {
+  png_file.encode(@width, @height, (first, edit rows) => @paint(first, edit rows), output, add)
+}
+
 // Fills in some whole rows of pixels, from the row `first` on.
 pub fn Picture.paint(self, first: Int, edit rows: [u8]) {
   @view.paint(first, edit rows)

@@ -1,8 +1,8 @@
 // Writes a picture as a PNG file. It's drawn and compressed in bands, on all cores, and so is never
 // all in memory.
+import cores
 import crc
-import parallel
-import ./deflate { Part, margin }
+import ./deflate { Part, Stream, margin }
 
 // Red, green and blue.
 pub type Pixel = [u8; 3]
@@ -10,38 +10,46 @@ pub type Pixel = [u8; 3]
 const band_height = 16
 const max_chunk_size = 1 << 20
 
-pub type Png { width: Size, height: Size, bands: List<Part> }
+// Adds the file to `output` in pieces, while later bands are still being drawn, and returns
+// `output`. `draw` is given the number of a row, and fills in the pixels of some whole rows from
+// there on.
+pub fn encode<O: Owned, E: Copy>(
+  width: Size,
+  height: Size,
+  draw: concurrent fn(Int, edit [u8]),
+  take output: O,
+  add: concurrent fn(edit O, [u8]) fails E,
+) -> O {
+  var header = List<u8>(), start = output
+  header.put_be32(u32(width))
+  header.put_be32(u32(height))
+  header.extend([8, 2, 0, 0, 0])  // 8 bits a channel, RGB, and no interlacing
+  add(edit start, [0x89, 'P', 'N', 'G', '\r', '\n', 0x1a, '\n'])
+  add_chunk("IHDR", header, bytes => add(edit start, bytes))
 
-// `draw` is given the number of a row, and fills in the pixels of some whole rows from there on.
-pub fn encode(width: Size, height: Size, draw: pure fn(Int, edit [u8])) -> Png {
-  bands = parallel.filled_by(height.ceil_div(band_height), band => {
-    first = band * band_height
-    var pixels = List.filled(3 * width * min(band_height, height - first), u8(0))
-    draw(first, edit pixels)
-    compress_rows(pixels, 3 * width)
+  var progress = cores.fold(
+    List.filled_by(height.ceil_div(band_height), band => band * band_height),
+    :in_order,
+    Progress { stream: Stream(), output: start },
+    first => {
+      var pixels = List.filled(3 * width * min(band_height, height - first), u8(0))
+      draw(first, edit pixels)
+      compress_rows(pixels, 3 * width)
+    },
+    (edit so_far, take band) => so_far.stream.add(band, max_chunk_size, piece => {
+      add_chunk("IDAT", piece, bytes => add(edit so_far.output, bytes))
+    }),
+  )
+
+  progress.stream.finish(max_chunk_size, piece => {
+    add_chunk("IDAT", piece, bytes => add(edit progress.output, bytes))
   })
 
-  Png { width, height, bands }
+  add_chunk("IEND", [], bytes => add(edit progress.output, bytes))
+  take progress.output
 }
 
-pub fn Png.bytes(self) -> List<u8> {
-  var file = List<u8>()
-  @write(piece => file.extend(piece))
-  file
-}
-
-// Passes the file to `add` in pieces.
-pub fn Png.write<E>(self, add: fn([u8]) fails E) {
-  var header = List<u8>()
-  header.put_be32(u32(@width))
-  header.put_be32(u32(@height))
-  header.extend([8, 2, 0, 0, 0])  // 8 bits a channel, RGB, and no interlacing
-
-  add([0x89, 'P', 'N', 'G', '\r', '\n', 0x1a, '\n'])
-  add_chunk("IHDR", header, add)
-  deflate.join(@bands, max_chunk_size, piece => add_chunk("IDAT", piece, add))
-  add_chunk("IEND", [], add)
-}
+type Progress<O> { stream: Stream, output: O }
 
 fn add_chunk<E>(kind: Str, contents: [u8], add: fn([u8]) fails E) {
   add(u32(contents.size).be_bytes())
@@ -64,5 +72,5 @@ simd fn compress_rows(pixels: [u8], row_size: Size) -> Part {
     part.add(edit filtered)
   }
 
-  part.finish()
+  part
 }

@@ -4,11 +4,13 @@ import ./plain_png
 
 fn encoded(pixels: Grid<Pixel>) -> List<u8> {
   draw = pixels.values.flat_map(pixel => pixel.list())
-  png = encode(pixels.width, pixels.height, (first, edit rows) => {
-    rows.copy_from(draw[3 * pixels.width * first..].first_items(rows.size))
-  })
-
-  png.bytes()
+  encode(
+    pixels.width,
+    pixels.height,
+    (first, edit rows) => rows.copy_from(draw[3 * pixels.width * first..].first_items(rows.size)),
+    List<u8>(),
+    (edit file, bytes) => file.extend(bytes),
+  )
 }
 
 test "a small picture makes a whole file" {
