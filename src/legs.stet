@@ -15,6 +15,7 @@ pub type Leg = runnable(Choices) | starts_on_impassable | ends_on_impassable | c
 
 // Leg i runs from control i to the next.
 pub fn plan(terrain: Terrain, course: Course) -> List<Leg> {
+  // plan_leg proves this of each leg. That the agenda hands them back in order is only tested.
   tested claim result.size == course.controls.size - 1
   tested claim every i, leg in result {
     keeps_to_passable_ground(terrain, leg, course.controls[i], course.controls[i + 1])
@@ -24,14 +25,9 @@ pub fn plan(terrain: Terrain, course: Course) -> List<Leg> {
   agenda.run(
     controls.size,
     sweep: control => reach.times_from(solver, controls, control),
-    plan: (i, outward, inward) => plan_leg(
-      terrain,
-      solver,
-      controls[i],
-      controls[i + 1],
-      outward,
-      inward,
-    ),
+    plan: (i, outward, inward) => {
+      plan_leg(terrain, solver, controls[i], controls[i + 1], outward, inward)
+    },
   )
 }
 
@@ -51,6 +47,8 @@ fn plan_leg(
   inward: Times,
 ) -> Leg {
   claim keeps_to_passable_ground(terrain, result, from, to)
+  claim (result is :ends_on_impassable) == not is_open(terrain, to)
+  claim if result is :starts_on_impassable { not is_open(terrain, from) }
 
   slowest = solver.crossings.slowest
   try_leg(terrain, Ends { from, to, outward, inward, slowest }) catch _ {
