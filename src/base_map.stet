@@ -186,7 +186,7 @@ fn interpolate(cells: [F32], columns: [(Int, F64)], edit out: [F64]) {
   }
 }
 
-// Stores the columns of the pixels that a contour may cover, which are about one in five, and
+// Stores the columns of the pixels that a contour may cover, and
 // returns their count.
 simd fn find_contours(relief: Relief, ground: [Ground], edit columns: [u32]) -> Size {
   var count = 0

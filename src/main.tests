@@ -132,3 +132,17 @@ test "check compares every cell's time from every control" with scenarios {
       == CommandResult { stdout: "0 of 63 times differ from the plain version's\n" }
   })
 }
+
+test "a map that's large enough to be read in pieces is planned and refused like any other"
+    with scenarios {
+  with_tool(() => {
+    expected = plan_on_island_map("6 0\n0 0\n")
+    padding = "; {"-".repeat(map_reader.best_piece_size)}\n"
+    write_file("map", padding + island_map)
+    expect run_command("plan map course") == expected
+
+    write_file("map", "{padding}{island_map}\n..")
+    expect run_command("plan map course")
+      == refused("\"map\", line 7: expected 7 cells, but found 2")
+  })
+}

@@ -70,7 +70,7 @@ simd fn find_words(text: [u8], start: Size, end: Size, edit words: [u64]) -> Siz
 simd fn decode(words: [u64], decimals: Int, allows_minus: Bool, edit numbers: [i32]) -> Bool {
   require 0 <= decimals <= 5, numbers.size == words.size
 
-  // Most maps have no minus signs, and get a loop of their own that's a sixth shorter.
+  // Most maps have no minus signs, and get a shorter loop of their own.
   if allows_minus {
     decode_each(words, decimals, true, edit numbers)
   } else {

@@ -74,7 +74,7 @@ const rough_length = 12
 const rough_reach = 16
 
 // Sweeps a rough map that's made of evenly spaced cells from around the leg. An obstacle is only
-// slow there, since a thin one mustn't pass for a wall. About one guess in twenty is too short.
+// slow there, since a thin one mustn't pass for a wall.
 fn guess_time(solver: Solver, from: Cell, to: Cell) -> F32 {
   layout = solver.crossings.layout
   (east, south) = (F32(to.x - from.x) / F32(rough_length), F32(to.y - from.y) / F32(rough_length))

@@ -11,3 +11,6 @@ grep -q '^total ' report
 
 "$PROGRAM" check map course > compared
 echo "0 of 6,516,432 times differ from the plain version's" | diff - compared
+
+# The picture is saved in pieces, and a device has to be written another way.
+"$PROGRAM" plan map course -o /dev/null | diff - report
