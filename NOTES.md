@@ -13,6 +13,8 @@
    the way is.
 5. Marsh, thicket and steep ground slow a runner, equally in every direction.
 6. A mistake in a map or a course is reported with its line, and is never guessed at.
+7. Where the sweeps stop short of the whole map, every route, time and next best route is what it
+   would have been if they hadn't.
 
 ## Other rules
 - A control on water or a cliff isn't a mistake in the course. Both of its legs are unreachable.

@@ -8,7 +8,7 @@ the leg offers a real choice of routes.
     tmp/legs plan tmp/demo.map tmp/demo.course      # prints the legs, and draws routes.png
     tmp/legs check tmp/demo.map tmp/demo.course     # compares the vector sweeps with plain ones
 
-`plan` takes about 0.3 s for that map on four cores, and its report begins:
+`plan` takes about 0.03 s for that map on four cores, and its report begins:
 
     leg    straight    route   time  next best
     S-1       819 m   1235 m   9:31  none
@@ -50,23 +50,47 @@ Ground that rises s meters in each meter takes 1 + 2s + 8s² times as long, in a
 
 ## How it works
 Arrival times solve the eikonal equation by fast sweeping. A round is four sweeps, and rounds go on
-until one changes nothing. The map is stored along its diagonals, and each diagonal is updated 16
-cells at a time (src/sweep.stet). The method is first-order, so times run a little long: on the
-sample map by 1 to 6% against cells a fifth as wide, and most where a route follows a narrow path.
+until one changes nothing. Each diagonal is updated 16 cells at a time (src/tiles.stet), and only
+where a neighbor has changed (src/sweep.stet). A time never depends on a later one, so `plan` stops
+the sweeps from each control at a horizon, about as far off as its legs take to run
+(src/reach.stet). A leg whose horizons turn out too near is swept again over the whole map, so they
+change no answer.
+
+The method is first-order, so times run a little long: on the sample map by 1 to 6% against cells a
+fifth as wide, and most where a route follows a narrow path.
+
+## Speed
+These are for `plan` on four cores with AVX-512, from reading the files to saving the picture. AVX2
+takes about a quarter longer.
+
+| Map | Course | Time | Memory |
+|-|-|-|-|
+| 708 × 708 sample | its own 12 legs | 0.03 s | 35 MB |
+| 2,000 × 2,000 sample | 30 legs of 100 m to 1.5 km (test/long_course.sh) | 0.08 to 0.12 s | 75 MB |
+| 5,000 × 5,000 sample | its own 12 legs | 1.2 s | 420 MB |
+| 707 × 707 maze | corner to corner (test/maze.py) | 0.14 s | 40 MB |
+
+The horizons have to allow for the slowest passable cell on the map. So one wild elevation, such as
+a spike of 700 m, makes every control sweep the whole map, and the 30 legs then take 1.6 s. A map is
+read fastest if all the elevations in a row have the same number of decimals.
 
 ## What's proved, and what's tested
-**Proved:** the cells of each route that's planned, fastest or next best, lead from the leg's first
-control to its second. None of them is water, a cliff or off the map, and each shares a whole side
-with the one before, so a route never jumps a gap or slips through a corner. A leg is left
-without a route only if one of its controls is on impassable ground or the sweeps found no time for
-it. That they find one whenever there's a way is only tested.
+**Proved,** of the function that plans one leg: the cells of each route, fastest or next best, lead
+from the leg's first control to its second. None of them is water, a cliff or off the map, and each
+shares a whole side with the one before, so a route never jumps a gap or slips through a corner. A
+leg is left without a route only if one of its controls is on impassable ground, or sweeps with no
+horizon found no time for it. That they find one whenever there's a way is only tested.
 
 **Checked as it runs:** tracing never gets stuck. The program would stop with an error if it did.
 
 **Only tested:**
-- The times match those of a plain version (src/plain_sweep.stet) to the last bit, on generated maps
-  and on the whole sample map with real vector instructions.
+- Each leg of a course is planned with its own controls' times, and comes back in its own place from
+  the cores that share the work (src/agenda.stet).
+- The times match those of a plain version (src/plain_sweep.stet) to the last bit, with and without
+  a horizon, on generated maps and on the whole sample map with real vector instructions.
+- Routes, next best routes, pixels and the PNG's bytes match those of plain versions
+  (src/plain_*.tests). So do the crossing times, and a map that's read in pieces.
 - A control is called unreachable exactly when a flood fill can't get to it.
 - The line that's drawn stays in the route's cells, and running it takes about the reported time.
-- The speeds, their being the same in every direction, the search for a next best route, reading
-  the files, the report and the picture.
+- The speeds, their being the same in every direction, the search for a next best route, reading the
+  files, the report and the picture.
