@@ -6,6 +6,7 @@ import ./grid { Cell }
 pub type Elevation = F32 where -10_000.0 <= it <= 10_000.0
 
 pub type Elevations { pub readonly width: Size, rows: List<Row> }
+  where every row in rows { row.size() == width }
 
 // Most maps are given to the centimeter or more coarsely, and such a row takes half the room.
 // Either kind gives back just the numbers that it was made from.
@@ -63,8 +64,6 @@ pub fn Row.size(self) -> Size {
 }
 
 pub fn Elevations.new(width: Size, take rows: List<Row>) -> Elevations {
-  require rows.all(row => row.size() == width)
-
   Elevations { width, rows }
 }
 
