@@ -79,3 +79,17 @@ fn quarter_turn<T: Copy>(cells: Grid<T>) -> Grid<T> {
     cells.at(Cell { x: cell.y, y: cells.height - 1 - cell.x })
   })
 }
+
+test "an obstacle gets no time, however far apart its neighbors' times are" {
+  // The southeast corner is beside both the source and the far end of a very slow way around.
+  wall = F32.infinity()
+  crossing_times = Grid<F32> {
+    width: 4,
+    height: 3,
+    values: [1.0, 1e19, 1e19, 1e19, 1.0, wall, wall, 1e19, 1.0, 1.0, 1.0, wall],
+  }
+
+  source = Cell { x: 2, y: 2 }
+  expect Solver(crossing_times).arrival_times(source).at(Cell { x: 3, y: 2 }) == F32.infinity()
+  expect matches_plain(crossing_times, source)
+}

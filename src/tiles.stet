@@ -171,7 +171,10 @@ inline fn arrival(sideways: F32, upward: F32, crossing: F32) -> F32 {
   gap = greater(sideways, upward) - early
   root = (crossing * crossing).mul_add(2.0, -(gap * gap)).sqrt()
   time = if gap < crossing { (gap + root).mul_add(0.5, early) } else { early + crossing }
-  greater(time, early * (1.0 + F32.epsilon()))
+
+  // On an obstacle, `time` is NaN if the gap's square overflows. In this order it stays NaN, which
+  // lowers nothing.
+  greater(early * (1.0 + F32.epsilon()), time)
 }
 
 simd fn open_rising(edit batch: [Tile], edit times: Times, onward: Int) {
