@@ -1,5 +1,5 @@
 // Plans each leg of a course.
-import ./agenda
+import cores
 import ./course { Course }
 import ./grid { Cell }
 import ./reach
@@ -13,22 +13,39 @@ pub data Choices { fastest: Route, seconds: F64, second: Alternative? }
 
 pub type Leg = runnable(Choices) | starts_on_impassable | ends_on_impassable | cut_off
 
+// The legs that have been planned, and the times from the control where they end.
+type Progress { controls_done: Size = 0, legs: List<Leg> = [], latest: Times? = none }
+  claim @controls_done == if @latest is none { 0 } else { @legs.size + 1 }
+  claim if @latest is none { @legs.is_empty() }
+
 // Leg i runs from control i to the next.
+//
+// The controls are swept on all cores, once each. A control's times serve the legs on both sides of
+// it and are then dropped, so only a few are in memory at once, however long the course is.
 pub fn plan(terrain: Terrain, course: Course) -> List<Leg> {
-  // plan_leg proves this of each leg. That the agenda hands them back in order is only tested.
-  tested claim result.size == course.controls.size - 1
-  tested claim every i, leg in result {
+  claim result.size == course.controls.size - 1
+  claim every i, leg in result {
     keeps_to_passable_ground(terrain, leg, course.controls[i], course.controls[i + 1])
   }
 
   (solver, controls) = (Solver.on(terrain), course.controls[..])
-  agenda.run(
-    controls.size,
-    sweep: control => reach.times_from(solver, controls, control),
-    plan: (i, outward, inward) => {
-      plan_leg(terrain, solver, controls[i], controls[i + 1], outward, inward)
+  finished = cores.fold(
+    List.filled_by(controls.size, index => index),
+    :in_order,
+    Progress {},
+    index => reach.times_from(solver, controls, index),
+    (edit progress, take inward) => {
+      if progress.latest is some(outward) {
+        i = progress.legs.size
+        progress.legs.push(plan_leg(terrain, solver, controls[i], controls[i + 1], outward, inward))
+      }
+
+      progress.latest = inward
+      progress.controls_done += 1
     },
   )
+
+  finished.legs
 }
 
 spec fn keeps_to_passable_ground(terrain: Terrain, leg: Leg, from: Cell, to: Cell) -> Bool {

@@ -45,3 +45,9 @@ test "whatever the horizons, a leg is planned the same" (recipe: Recipe, outward
   expect plan_leg(terrain, solver, from, to, near_outward, near_inward)
     == plain_legs.plan_leg(terrain, from, to)
 }
+
+test "the controls' sweeps may finish in any order" {
+  recipe = Recipe { width: 6, height: 5, obstacles: :few, relief: :hilly, seed: 1 }
+  controls = List.filled_by(each(2, 3, 20), number => recipe.cell(number))
+  simulate(only: [], () => { expect matches_plain(recipe.terrain(), controls) })
+}
