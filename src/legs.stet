@@ -13,39 +13,67 @@ pub data Choices { fastest: Route, seconds: F64, second: Alternative? }
 
 pub type Leg = runnable(Choices) | starts_on_impassable | ends_on_impassable | cut_off
 
-// The legs that have been planned, and the times from the control where they end.
-type Progress { controls_done: Size = 0, legs: List<Leg> = [], latest: Times? = none }
-  claim @controls_done == if @latest is none { 0 } else { @legs.size + 1 }
-  claim if @latest is none { @legs.is_empty() }
-
 // Leg i runs from control i to the next.
-//
-// The controls are swept on all cores, once each. A control's times serve the legs on both sides of
-// it and are then dropped, so only a few are in memory at once, however long the course is.
 pub fn plan(terrain: Terrain, course: Course) -> List<Leg> {
   claim result.size == course.controls.size - 1
   claim every i, leg in result {
-    keeps_to_passable_ground(terrain, leg, course.controls[i], course.controls[i + 1])
+    is_right(terrain, Solver.on(terrain), course.controls, i, leg)
   }
 
-  (solver, controls) = (Solver.on(terrain), course.controls[..])
-  finished = cores.fold(
+  plan_legs(terrain, Solver.on(terrain), course.controls).legs
+}
+
+spec fn is_right(terrain: Terrain, solver: Solver, controls: [Cell], i: Int, leg: Leg) -> Bool {
+  (some(from), some(to)) = (controls.get(i), controls.get(i + 1)) else return false
+  keeps_to_passable_ground(terrain, leg, from, to)
+    and (is_timed_by(leg, reach.times_from(solver, controls, i), from, to)
+      or is_timed_by(leg, solver.arrival_times(from), from, to))
+}
+
+// Its seconds are the time at its second control, in sweeps from its first.
+spec fn is_timed_by(leg: Leg, times: Times, from: Cell, to: Cell) -> Bool {
+  :runnable(choices) = leg else return true
+  times.source == from and choices.seconds == F64(times.at(to))
+}
+
+// The controls are swept on all cores, once each. A control's times serve the legs on both sides of
+// it and are then dropped, so only a few are in memory at once, however long the course is.
+fn plan_legs(terrain: Terrain, solver: Solver, controls: [Cell]) -> Progress {
+  claim result.controls_done == controls.size
+  claim result.is_sound(terrain, solver, controls)
+
+  cores.fold(
     List.filled_by(controls.size, index => index),
     :in_order,
     Progress {},
     index => reach.times_from(solver, controls, index),
-    (edit progress, take inward) => {
-      if progress.latest is some(outward) {
-        i = progress.legs.size
-        progress.legs.push(plan_leg(terrain, solver, controls[i], controls[i + 1], outward, inward))
-      }
-
-      progress.latest = inward
-      progress.controls_done += 1
-    },
+    (edit progress, take times) => progress.add(terrain, solver, controls, times),
   )
+}
 
-  finished.legs
+// The legs between the controls that are done, and the times from the last of those.
+data Progress { controls_done: Size = 0, legs: List<Leg> = [], latest: Times? = none }
+
+spec fn Progress.is_sound(self, terrain: Terrain, solver: Solver, controls: [Cell]) -> Bool {
+  times = @latest else return @controls_done == 0 and @legs.is_empty()
+  @controls_done == @legs.size + 1
+    and controls.get(@legs.size) == times.source
+    and identical(times, reach.times_from(solver, controls, @legs.size))
+    and every i, leg in @legs { is_right(terrain, solver, controls, i, leg) }
+}
+
+// Takes the next control's times, and plans the leg that ends there.
+fn Progress.add(edit self, terrain: Terrain, solver: Solver, controls: [Cell], take inward: Times) {
+  claim @controls_done == old @controls_done + 1
+  claim if (old self).is_sound(terrain, solver, controls)
+      and controls.get(old @controls_done) == inward.source
+      and identical(inward, reach.times_from(solver, controls, old @controls_done)) {
+    @is_sound(terrain, solver, controls)
+  }
+
+  if @latest is some(outward) { @legs.push(plan_leg(terrain, solver, outward, inward)) }
+  @latest = inward
+  @controls_done += 1
 }
 
 spec fn keeps_to_passable_ground(terrain: Terrain, leg: Leg, from: Cell, to: Cell) -> Bool {
@@ -55,19 +83,16 @@ spec fn keeps_to_passable_ground(terrain: Terrain, leg: Leg, from: Cell, to: Cel
 }
 
 // Sweeps the whole map, in the rare case that the times it's given don't go far enough.
-fn plan_leg(
-  terrain: Terrain,
-  solver: Solver,
-  from: Cell,
-  to: Cell,
-  outward: Times,
-  inward: Times,
-) -> Leg {
+fn plan_leg(terrain: Terrain, solver: Solver, outward: Times, inward: Times) -> Leg {
+  spec from = outward.source
+  spec to = inward.source
   claim keeps_to_passable_ground(terrain, result, from, to)
+  claim is_timed_by(result, outward, from, to)
+    or is_timed_by(result, solver.arrival_times(from), from, to)
   claim (result is :ends_on_impassable) == not is_open(terrain, to)
   claim if result is :starts_on_impassable { not is_open(terrain, from) }
 
-  slowest = solver.crossings.slowest
+  (from, to, slowest) = (outward.source, inward.source, solver.crossings.slowest)
   try_leg(terrain, Ends { from, to, outward, inward, slowest }) catch _ {
     (all_outward, all_inward) = (solver.arrival_times(from), solver.arrival_times(to))
     try_leg(terrain, Ends { from, to, outward: all_outward, inward: all_inward, slowest }) catch _ {
@@ -81,6 +106,8 @@ spec fn never_reached(times: Times, cell: Cell) -> Bool {
 }
 
 fn try_leg(terrain: Terrain, ends: Ends) -> Leg {
+  proved require ends.have_own_times()
+  claim if succeeds { is_timed_by(result, ends.outward, ends.from, ends.to) }
   claim if succeeds {
     keeps_to_passable_ground(terrain, result, ends.from, ends.to)
   }

@@ -42,7 +42,7 @@ test "whatever the horizons, a leg is planned the same" (recipe: Recipe, outward
   step = (solver.arrival_times(from).at(to) + solver.crossings.slowest) / 100.0
   near_outward = solver.times_within(from, F32(Int(outward) + 1) * step, _ => F32.infinity())
   near_inward = solver.times_within(to, F32(Int(inward) + 1) * step, _ => F32.infinity())
-  expect plan_leg(terrain, solver, from, to, near_outward, near_inward)
+  expect plan_leg(terrain, solver, near_outward, near_inward)
     == plain_legs.plan_leg(terrain, from, to)
 }
 

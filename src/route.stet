@@ -43,9 +43,9 @@ pub spec fn share_a_side(a: Cell, b: Cell) -> Bool {
     or (a.y == b.y and (a.x - b.x == 1 or b.x - a.x == 1))
 }
 
-// `times` are the arrival times from `from`, and `to` has to have been reached.
 pub fn trace_route(terrain: Terrain, times: Times, from: Cell, to: Cell) -> Route {
   require terrain.is_passable(to), times.at(to).is_finite()
+  proved require times.source == from
   claim is_walk(terrain, result.cells, from, to)
 
   var cell = to, point = center_of(to)

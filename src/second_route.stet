@@ -24,6 +24,8 @@ const stages = [0.2, 0.35, 0.5, 0.65, 0.8]
 // A leg's two ends, with the arrival times from each, and the longest that any cell takes to cross.
 pub data Ends { from: Cell, to: Cell, outward: read Times, inward: read Times, slowest: F32 }
 
+pub spec fn Ends.have_own_times(self) -> Bool { @outward.source == @from and @inward.source == @to }
+
 // The times from a leg's ends stop too soon to be sure of the answer.
 pub data HorizonTooNear {}
 
@@ -38,6 +40,7 @@ pub data Alternative { route: Route, loss: F64 }
 data Waypoint { cell: Cell, loss: F64 }
 
 pub fn find(terrain: Terrain, ends: Ends, fastest: Route) -> Alternative? {
+  proved require ends.have_own_times()
   claim if succeeds and result is some(found) {
     is_walk(terrain, found.route.cells, ends.from, ends.to)
   }

@@ -43,20 +43,21 @@ fn Sweep.next(self) -> Sweep { Sweep.all[(Int(self) + 1) % Sweep.all.size] }
 
 // The seconds that it takes to reach each cell from `source`, or infinity if there's no way there.
 pub fn Solver.arrival_times(self, source: Cell) -> Times {
+  claim result.source == source
+
   @times_within(source, F32.infinity(), _ => F32.infinity())
 }
 
 // The same, but only as far as `horizon` seconds. After each sweep, `needed` may bring that nearer.
 pub fn Solver.times_within(self, source: Cell, horizon: F32, needed: fn(Times) -> F32) -> Times {
   require 0 <= source.x < @crossings.layout.width, 0 <= source.y < @crossings.layout.height
+  claim result.source == source
 
-  var times = Times(@crossings.layout, horizon)
+  is_passable = @crossings.at(source).is_finite()
+  var times = Times(@crossings.layout, source, is_passable, horizon)
   var stale = Stale(@crossings.layout)
   var batch = [Tile {}; max_batch]
-  if @crossings.at(source).is_finite() {
-    (place, diagonal, lane) = locate(source)
-    slot = times.slot_to_edit(place)
-    times.blocks[slot][diagonal][lane] = 0.0
+  if is_passable {
     for neighbor in source.neighbors() { stale.now[stale.index_of(locate(neighbor).0)] = 1 }
   }
 

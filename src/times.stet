@@ -4,6 +4,7 @@ import ./grid { Cell, Grid }
 
 pub data Times {
   layout: Layout,
+  source: Cell,
 
   // The sweeps only worked out the times that are less than this.
   horizon: F32,
@@ -15,10 +16,21 @@ pub data Times {
   places: List<Place>,  // those that have blocks of their own
 }
 
-pub fn Times.new(layout: Layout, horizon: F32) -> Times {
-  var blocks: List<Block> = [blank]
-  blocks.reserve(layout.count())
-  Times { layout, horizon, slots: List.filled(layout.count(), u32(0)), blocks, places: [] }
+// The times before any sweep. A source that's on impassable ground doesn't even reach itself.
+pub fn Times.new(layout: Layout, source: Cell, is_passable: Bool, horizon: F32) -> Times {
+  claim result.source == source
+  claim if is_passable { result.at_most(source) == 0.0 }
+
+  slots = List.filled(layout.count(), u32(0))
+  var times = Times { layout, source, horizon, slots, blocks: [blank], places: [] }
+  times.blocks.reserve(layout.count())
+  if is_passable {
+    (place, diagonal, lane) = locate(source)
+    slot = times.slot_to_edit(place)
+    times.blocks[slot][diagonal][lane] = 0.0
+  }
+
+  times
 }
 
 pub inline fn Times.slot_of(self, place: Place) -> Int { @slots[@layout.index_of(place)] }
