@@ -48,6 +48,10 @@ pub inline fn Layout.index_of(self, place: Place) -> Int {
   (place.level + 1) * @level_size() + place.strip + 1
 }
 
+pub spec fn Layout.index_at(self, strip: Int, level: Int) -> Int {
+  (level + 1) * (@strips + 1) + strip + 1
+}
+
 pub inline fn Layout.nearest(self, place: Place) -> Place {
   Place { ..place, level: place.level.clamp(-1, @levels) }
 }

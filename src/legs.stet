@@ -1,6 +1,7 @@
 // Plans each leg of a course.
 import cores
 import ./course { Course }
+import ./enclosure { is_cut_off }
 import ./grid { Cell }
 import ./reach
 import ./route { Route, is_open, is_walk }
@@ -26,8 +27,19 @@ pub fn plan(terrain: Terrain, course: Course) -> List<Leg> {
 spec fn is_right(terrain: Terrain, solver: Solver, controls: [Cell], i: Int, leg: Leg) -> Bool {
   (some(from), some(to)) = (controls.get(i), controls.get(i + 1)) else return false
   keeps_to_passable_ground(terrain, leg, from, to)
+    and has_true_reason(terrain, leg, from, to)
     and (is_timed_by(leg, reach.times_from(solver, controls, i), from, to)
       or is_timed_by(leg, solver.arrival_times(from), from, to))
+}
+
+// A leg only goes without a route if there's no way, and it says why.
+spec fn has_true_reason(terrain: Terrain, leg: Leg, from: Cell, to: Cell) -> Bool {
+  match leg {
+    :runnable(_) => is_open(terrain, from) and is_open(terrain, to)
+    :ends_on_impassable => not is_open(terrain, to)
+    :starts_on_impassable => not is_open(terrain, from) and is_open(terrain, to)
+    :cut_off => is_open(terrain, from) and is_open(terrain, to) and is_cut_off(terrain, from, to)
+  }
 }
 
 // Its seconds are the time at its second control, in sweeps from its first.
@@ -89,8 +101,7 @@ fn plan_leg(terrain: Terrain, solver: Solver, outward: Times, inward: Times) -> 
   claim keeps_to_passable_ground(terrain, result, from, to)
   claim is_timed_by(result, outward, from, to)
     or is_timed_by(result, solver.arrival_times(from), from, to)
-  claim (result is :ends_on_impassable) == not is_open(terrain, to)
-  claim if result is :starts_on_impassable { not is_open(terrain, from) }
+  claim has_true_reason(terrain, result, from, to)
 
   (from, to, slowest) = (outward.source, inward.source, solver.crossings.slowest)
   try_leg(terrain, Ends { from, to, outward, inward, slowest }) catch _ {
@@ -112,13 +123,10 @@ fn try_leg(terrain: Terrain, ends: Ends) -> Leg {
     keeps_to_passable_ground(terrain, result, ends.from, ends.to)
   }
 
+  claim if succeeds { has_true_reason(terrain, result, ends.from, ends.to) }
+
   // A leg between passable controls gets a route, unless sweeps with no horizon from one of them
   // never reached the other.
-  claim if succeeds {
-    (result is :ends_on_impassable) == not is_open(terrain, ends.to)
-  }
-
-  claim if succeeds and result is :starts_on_impassable { not is_open(terrain, ends.from) }
   claim if succeeds and result is :cut_off {
     never_reached(ends.outward, ends.to) or never_reached(ends.inward, ends.from)
   }
@@ -127,8 +135,12 @@ fn try_leg(terrain: Terrain, ends: Ends) -> Leg {
   if not terrain.is_passable(ends.from) { return :starts_on_impassable }
   seconds = ends.outward.at(ends.to)
   if not seconds.is_finite() {
-    if ends.outward.rules_out(ends.to) or ends.inward.rules_out(ends.from) { return :cut_off }
-    fail HorizonTooNear {}
+    is_shut_in = ends.outward.rules_out(ends.to)
+    if not is_shut_in and not ends.inward.rules_out(ends.from) { fail HorizonTooNear {} }
+
+    enclosed = if is_shut_in { ends.outward } else { ends.inward }
+    if enclosure.separates(terrain, enclosed, ends.from, ends.to) { return :cut_off }
+    panic("sweeps with no horizon reach every cell that there's a way to")
   }
 
   fastest = route.trace_route(terrain, ends.outward, ends.from, ends.to)

@@ -33,6 +33,18 @@ pub fn Times.new(layout: Layout, source: Cell, is_passable: Bool, horizon: F32) 
   times
 }
 
+// What's stored for a place or a cell. These have a value everywhere, so claims can use them
+// freely.
+pub spec fn Times.block_at(self, strip: Int, level: Int) -> Block {
+  slot = @slots.get(@layout.index_at(strip, level)) else return blank
+  @blocks.get(slot) else blank
+}
+
+pub spec fn Times.time_at(self, x: Int, y: Int) -> F32 {
+  lane = x.floor_mod(lanes)
+  @block_at(x.floor_div(lanes), (y + lane).floor_div(lanes))[(y + lane).floor_mod(lanes)][lane]
+}
+
 pub inline fn Times.slot_of(self, place: Place) -> Int { @slots[@layout.index_of(place)] }
 
 pub inline fn Times.block(self, place: Place) -> read Block { @blocks[@slot_of(place)] }
@@ -57,6 +69,8 @@ pub fn Times.at(self, cell: Cell) -> F32 {
 
 // The best time that the sweeps have seen for a cell, which beyond the horizon may be too long.
 pub inline fn Times.at_most(self, cell: Cell) -> F32 {
+  claim identical(result, @time_at(cell.x, cell.y))
+
   (place, diagonal, lane) = locate(cell)
   @block(place)[diagonal][lane]
 }
@@ -95,6 +109,15 @@ pub data Edges {
 }
 
 pub inline fn Edges.load(edit self, times: Times, place: Place) {
+  spec x = place.strip * lanes
+  spec y = place.level * lanes
+  claim every k in 0..lanes { identical(@before[k], times.time_at(x + k, y - 1 - k)) }
+  claim every k in 0..lanes { identical(@after[k], times.time_at(x + k, y + lanes - k)) }
+  claim every i in 0..lanes { identical(@west[i], times.time_at(x - 1, y + i)) }
+  claim every i in 0..lanes {
+    identical(@east[i], times.time_at(x + lanes, y + i - lanes + 1))
+  }
+
   @before = times.block(place.moved(0, -1))[lanes - 1]
   @after = times.block(place.moved(0, 1))[0]
 
@@ -108,8 +131,22 @@ pub inline fn Edges.load(edit self, times: Times, place: Place) {
   }
 }
 
+// Lane k of a block's diagonal i, where either may be just outside the block.
+pub spec fn Edges.around(self, block: Block, i: Int, k: Int) -> F32 {
+  if k < 0 { return @west.get(i + 1) else F32.infinity() }
+  if k >= lanes { return @east.get(i - 1) else F32.infinity() }
+  if i < 0 { @before[k] } else if i >= lanes { @after[k] } else { block[i][k] }
+}
+
 // The times to the west, east, north and south of each cell on a block's diagonal i.
 pub inline fn Edges.neighbors(self, block: Block, i: Int) -> [Vector; 4] {
+  claim every k in 0..lanes {
+    identical(result[0][k], @around(block, i - 1, k - 1))
+      and identical(result[1][k], @around(block, i + 1, k + 1))
+      and identical(result[2][k], @around(block, i - 1, k))
+      and identical(result[3][k], @around(block, i + 1, k))
+  }
+
   before = if i == 0 { @before } else { block[i - 1] }
   after = if i == lanes - 1 { @after } else { block[i + 1] }
   (west_end, east_end) = (@west[i], @east[i])

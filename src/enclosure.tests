@@ -1,0 +1,39 @@
+import ./map_file
+import ./sweep { Solver }
+import ./test_maps { Recipe }
+
+test "finished sweeps separate just the cells that a flood fill doesn't join" (recipe: Recipe) {
+  (terrain, from) = (recipe.terrain(), recipe.cell(0))
+  times = Solver.on(terrain).arrival_times(from)
+  joined = test_maps.connected_to(terrain, from)
+  for number in 1..6 {
+    to = recipe.cell(number)
+    expected = terrain.is_passable(from) and not joined.at(to)
+    expect separates(terrain, times, from, to) == expected
+    expect separates(terrain, times, to, from) == expected
+  }
+}
+
+test "sweeps that missed a gate in a fence don't show that a cell is cut off" {
+  // The fence's sides lie along the edges of blocks, and inside them.
+  gate =
+    each(Cell { x: 15, y: 16 }, Cell { x: 32, y: 9 }, Cell { x: 26, y: 5 }, Cell { x: 20, y: 20 })
+  (inside, outside) = (Cell { x: 20, y: 10 }, Cell { x: 0, y: 0 })
+  times = Solver.on(fenced(none)).arrival_times(each(inside, outside))
+  expect separates(fenced(none), times, inside, outside)
+  expect not separates(fenced(gate), times, inside, outside)
+}
+
+fn fenced(gate: Cell?) -> Terrain {
+  var text = "cell 3\nground\n"
+  for y in 0..22 {
+    for x in 0..34 {
+      is_fence = 15 <= x <= 32 and 5 <= y <= 20 and (x is 15 | 32 or y is 5 | 20)
+      text.push(if is_fence and gate != Cell { x, y } { '#' } else { '.' })
+    }
+
+    text.push('\n')
+  }
+
+  map_file.parse(text)
+}
