@@ -4,7 +4,7 @@ import ./course { Course }
 import ./enclosure { is_cut_off }
 import ./grid { Cell }
 import ./reach
-import ./route { Route, is_open, is_walk }
+import ./route { Route, is_open }
 import ./second_route { Alternative, Ends, HorizonTooNear }
 import ./sweep { Solver }
 import ./terrain { Terrain }
@@ -90,8 +90,8 @@ fn Progress.add(edit self, terrain: Terrain, solver: Solver, controls: [Cell], t
 
 spec fn keeps_to_passable_ground(terrain: Terrain, leg: Leg, from: Cell, to: Cell) -> Bool {
   :runnable(choices) = leg else return true
-  is_walk(terrain, choices.fastest.cells, from, to)
-    and if choices.second is some(second) { is_walk(terrain, second.route.cells, from, to) }
+  choices.fastest.joins(terrain, from, to)
+    and if choices.second is some(second) { second.route.joins(terrain, from, to) }
 }
 
 // Sweeps the whole map, in the rare case that the times it's given don't go far enough.

@@ -34,6 +34,7 @@ fn find_second(terrain: Terrain, ends: Ends, fastest: Route) -> Alternative? {
     if fastest.cells.any(cell => is_within(cell, waypoint.cell, spacing)) { continue }
 
     through = route.meet(
+      terrain,
       route.trace_route(terrain, ends.outward, ends.from, waypoint.cell),
       route.trace_route(terrain, ends.inward, ends.to, waypoint.cell),
     )

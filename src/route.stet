@@ -12,6 +12,12 @@ pub data Point { x: F64, y: F64 }
 
 pub fn center_of(cell: Cell) -> Point { Point { x: F64(cell.x) + 0.5, y: F64(cell.y) + 0.5 } }
 
+// A cell's edges count as part of it.
+pub spec fn Point.is_in(self, cell: Cell) -> Bool {
+  opaque
+  F64(cell.x) <= @x <= F64(cell.x) + 1.0 and F64(cell.y) <= @y <= F64(cell.y) + 1.0
+}
+
 pub fn Point.distance_to(self, other: Point) -> F64 { (other.x - @x).hypot(other.y - @y) }
 
 // The route crosses `cells[i]` in a straight line from `points[i]` to `points[i + 1]`.
@@ -22,6 +28,18 @@ pub fn Route.length(self) -> F64 {
   var total = 0.0
   for i in 1..@points.size { total += @points[i - 1].distance_to(@points[i]) }
   total
+}
+
+// Its line runs from the middle of one cell to the middle of the other. Each straight piece has
+// both of its ends in one cell of a walk, and so never leaves that cell.
+pub spec fn Route.joins(self, terrain: Terrain, from: Cell, to: Cell) -> Bool {
+  is_walk(terrain, @cells, from, to)
+    and @points.size == @cells.size + 1
+    and identical(@points[0], center_of(from))
+    and identical(@points[@cells.size], center_of(to))
+    and every i in 0..@cells.size {
+      @points[i].is_in(@cells[i]) and @points[i + 1].is_in(@cells[i])
+    }
 }
 
 // Whether these cells lead from `from` to `to` over passable ground. Each has to share a whole side
@@ -46,12 +64,17 @@ pub spec fn share_a_side(a: Cell, b: Cell) -> Bool {
 pub fn trace_route(terrain: Terrain, times: Times, from: Cell, to: Cell) -> Route {
   require terrain.is_passable(to), times.at(to).is_finite()
   proved require times.source == from
-  claim is_walk(terrain, result.cells, from, to)
+  claim result.joins(terrain, from, to)
 
+  proof center_is_inside(to)
+  proof center_is_inside(from)
   var cell = to, point = center_of(to)
   var cells: List<Cell> = [cell], points: List<Point> = [point]
   while cell != from {
     invariant is_walk(terrain, cells, to, cell)
+    invariant points.size == cells.size and identical(points[0], center_of(to))
+    invariant every i in 0..cells.size { points[i].is_in(cells[i]) }
+    invariant every i in 1..cells.size { points[i].is_in(cells[i - 1]) }
 
     (cell, point) = step_back(terrain, times, cell, point)
     cells.push(cell)
@@ -62,18 +85,37 @@ pub fn trace_route(terrain: Terrain, times: Times, from: Cell, to: Cell) -> Rout
   Route { cells: cells.reversed(), points: points.reversed() }
 }
 
+proof fn center_is_inside(cell: Cell) { claim center_of(cell).is_in(cell) }
+
 // Runs along `first`, and then backward along `second`, which ends in the same cell.
-pub fn meet(first: Route, second: Route) -> Route {
-  Route {
-    cells: first.cells + second.cells.reversed()[1..],
-    points: first.points[..first.points.size - 1] + second.points.reversed()[1..],
+pub fn meet(terrain: Terrain, first: Route, second: Route) -> Route {
+  spec size = first.cells.size
+  proved require size > 0, first.joins(terrain, first.cells[0], first.cells[size - 1])
+  proved require second.cells.size > 0,
+    second.joins(terrain, second.cells[0], first.cells[size - 1])
+  claim result.joins(terrain, first.cells[0], second.cells[0])
+
+  cells = first.cells + second.cells.reversed()[1..]
+  points = first.points[..first.points.size - 1] + second.points.reversed()[1..]
+  spec last = size + second.cells.size - 2
+  prove cells.size == last + 1 and points.size == last + 2
+  prove every i in 0..size {
+    cells[i] == first.cells[i] and identical(points[i], first.points[i])
   }
+
+  prove every i in size - 1..last + 1 {
+    cells[i] == second.cells[last - i] and identical(points[i + 1], second.points[last - i])
+  }
+
+  prove is_walk(terrain, cells, first.cells[0], second.cells[0])
+  Route { cells, points }
 }
 
 // Follows the gradient from `point` to a side of `cell`. Returns the cell behind that side, which
 // was reached earlier, and where the route meets it.
 fn step_back(terrain: Terrain, times: Times, cell: Cell, point: Point) -> (Cell, Point) {
   claim is_open(terrain, result.0) and share_a_side(result.0, cell)
+  claim result.1.is_in(cell) and result.1.is_in(result.0)
 
   [west, east, north, south] = cell.neighbors()
   across = descent(terrain, times, cell, west, east, point.x - F64(cell.x))
@@ -86,7 +128,22 @@ fn step_back(terrain: Terrain, times: Times, cell: Cell, point: Point) -> (Cell,
 
   x = point.x + exit.until_side * (across?.velocity else 0.0)
   y = point.y + exit.until_side * (down?.velocity else 0.0)
-  (exit.into, Point { x, y })
+  (exit.into, Point { x: snap(x, cell.x, exit.into.x), y: snap(y, cell.y, exit.into.y) })
+}
+
+// In cell widths. This is more than any rounding, and too little to hide a wrong step.
+const hair = 1e-4
+
+// Takes the rounding off a coordinate that should be in both of two columns, or of two rows.
+fn snap(coordinate: F64, first: Int, second: Int) -> F64 {
+  claim F64(first) <= result <= F64(first) + 1.0 and F64(second) <= result <= F64(second) + 1.0
+
+  (low, high) = (max(F64(first), F64(second)), min(F64(first) + 1.0, F64(second) + 1.0))
+  if not (low - hair <= coordinate <= high + hair and low <= high) {
+    panic("a step ends on its cell's side")
+  }
+
+  coordinate.clamp(low, high)
 }
 
 // The route's motion along one axis. It meets the side of `into` once it has moved by `velocity`
@@ -109,8 +166,7 @@ fn descent(
 
     drop = F64(times.at(cell)) - F64(times.at(into))
     if drop > steepest_drop {
-      // Rounding can leave the route a hair beyond a side, and it mustn't then move backward.
-      steepest = Descent { into, velocity: sign * drop, until_side: max(distance, 0.0) / drop }
+      steepest = Descent { into, velocity: sign * drop, until_side: distance / drop }
       steepest_drop = drop
     }
   }

@@ -30,7 +30,7 @@ test "on even ground, a route is nearly straight on any bearing" {
 
 fn is_inside(point: Point, cell: Cell) -> Bool {
   center = center_of(cell)
-  max((point.x - center.x).abs(), (point.y - center.y).abs()) <= 0.5 + 1e-9
+  max((point.x - center.x).abs(), (point.y - center.y).abs()) <= 0.5
 }
 
 test "each cell with a time has a route, whose line stays in the route's cells" (recipe: Recipe) {

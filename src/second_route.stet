@@ -6,7 +6,7 @@
 import masks
 import ./blocks { Vector, greater, lanes, vector_of }
 import ./grid { Cell }
-import ./route { Route, center_of, is_walk }
+import ./route { Route, center_of }
 import ./terrain { Terrain }
 import ./times { Edges, Times }
 
@@ -41,9 +41,7 @@ data Waypoint { cell: Cell, loss: F64 }
 
 pub fn find(terrain: Terrain, ends: Ends, fastest: Route) -> Alternative? {
   proved require ends.have_own_times()
-  claim if succeeds and result is some(found) {
-    is_walk(terrain, found.route.cells, ends.from, ends.to)
-  }
+  claim if succeeds and result is some(found) { found.route.joins(terrain, ends.from, ends.to) }
 
   if ends.from == ends.to { return none }
 
@@ -54,6 +52,7 @@ pub fn find(terrain: Terrain, ends: Ends, fastest: Route) -> Alternative? {
     if fastest.cells.any(cell => is_within(cell, waypoint.cell, spacing)) { continue }
 
     through = route.meet(
+      terrain,
       route.trace_route(terrain, ends.outward, ends.from, waypoint.cell),
       route.trace_route(terrain, ends.inward, ends.to, waypoint.cell),
     )
