@@ -3,6 +3,8 @@
 // In each cell the route runs straight against the times' gradient until it meets a side, and then
 // it enters the cell behind that side. So it can take any bearing, and yet each piece of it lies in
 // one passable cell.
+part proofs/horizons
+
 import ./grid { Cell }
 import ./terrain { Terrain }
 import ./times { Times }
@@ -61,10 +63,32 @@ pub spec fn share_a_side(a: Cell, b: Cell) -> Bool {
     or (a.y == b.y and (a.x - b.x == 1 or b.x - a.x == 1))
 }
 
+// Each of its steps is the one that these times lead to.
+pub spec fn Route.descends(self, terrain: Terrain, times: Times) -> Bool {
+  @points.size == @cells.size + 1 and every i in 1..@cells.size {
+    is_step(terrain, times, @cells[i], @points[i + 1], @cells[i - 1], @points[i])
+  }
+}
+
+spec fn is_step(
+  terrain: Terrain,
+  times: Times,
+  cell: Cell,
+  start: Point,
+  into: Cell,
+  end: Point,
+) -> Bool {
+  opaque
+  cell != times.source
+    and step_back(terrain, times, cell, start) returns _
+    and identical(step_back(terrain, times, cell, start), (into, end))
+}
+
 pub fn trace_route(terrain: Terrain, times: Times, from: Cell, to: Cell) -> Route {
   require terrain.is_passable(to), times.at(to).is_finite()
   proved require times.source == from
   claim result.joins(terrain, from, to)
+  claim result.descends(terrain, times)
 
   proof center_is_inside(to)
   proof center_is_inside(from)
@@ -73,10 +97,15 @@ pub fn trace_route(terrain: Terrain, times: Times, from: Cell, to: Cell) -> Rout
   while cell != from {
     invariant is_walk(terrain, cells, to, cell)
     invariant points.size == cells.size and identical(points[0], center_of(to))
+    invariant identical(points[cells.size - 1], point)
     invariant every i in 0..cells.size { points[i].is_in(cells[i]) }
     invariant every i in 1..cells.size { points[i].is_in(cells[i - 1]) }
+    invariant every i in 1..cells.size {
+      is_step(terrain, times, cells[i - 1], points[i - 1], cells[i], points[i])
+    }
 
     (cell, point) = step_back(terrain, times, cell, point)
+    prove is_step(terrain, times, cells[cells.size - 1], points[cells.size - 1], cell, point)
     cells.push(cell)
     points.push(point)
   }
@@ -116,10 +145,19 @@ pub fn meet(terrain: Terrain, first: Route, second: Route) -> Route {
 fn step_back(terrain: Terrain, times: Times, cell: Cell, point: Point) -> (Cell, Point) {
   claim is_open(terrain, result.0) and share_a_side(result.0, cell)
   claim result.1.is_in(cell) and result.1.is_in(result.0)
+  claim times.known_at(result.0.x, result.0.y) < times.known_at(cell.x, cell.y)
 
   [west, east, north, south] = cell.neighbors()
-  across = descent(terrain, times, cell, west, east, point.x - F64(cell.x))
-  down = descent(terrain, times, cell, north, south, point.y - F64(cell.y))
+  across = descent(
+    side(terrain, times, cell, west),
+    side(terrain, times, cell, east),
+    point.x - F64(cell.x),
+  )
+  down = descent(
+    side(terrain, times, cell, north),
+    side(terrain, times, cell, south),
+    point.y - F64(cell.y),
+  )
   exit = match (across, down) {
     (some(a), some(b)) => if a.until_side <= b.until_side { a } else { b }
     (some(only), none) | (none, some(only)) => only
@@ -146,30 +184,34 @@ fn snap(coordinate: F64, first: Int, second: Int) -> F64 {
   coordinate.clamp(low, high)
 }
 
+// One of a cell's neighbors, and how much earlier it was reached. That's 0 if it's no way back.
+data Side { into: Cell, drop: F64 }
+
+spec fn drop_at(terrain: Terrain, times: Times, cell: Cell, into: Cell) -> F64 {
+  (here, there) = (times.known_at(cell.x, cell.y), times.known_at(into.x, into.y))
+  if is_open(terrain, into) and there < here { F64(here) - F64(there) } else { 0.0 }
+}
+
+fn side(terrain: Terrain, times: Times, cell: Cell, into: Cell) -> Side {
+  claim identical(result, Side { into, drop: drop_at(terrain, times, cell, into) })
+
+  if not terrain.is_passable(into) { return Side { into, drop: 0.0 } }
+  (here, there) = (times.at(cell), times.at(into))
+  Side { into, drop: if there < here { F64(here) - F64(there) } else { 0.0 } }
+}
+
 // The route's motion along one axis. It meets the side of `into` once it has moved by `velocity`
 // times `until_side`.
 data Descent { into: Cell, velocity: F64, until_side: F64 }
 
 // `offset` is how far the route is across the cell, from 0 beside `lower` to 1 beside `upper`.
 // Returns none if neither of those neighbors was reached before the cell.
-fn descent(
-  terrain: Terrain,
-  times: Times,
-  cell: Cell,
-  lower: Cell,
-  upper: Cell,
-  offset: F64,
-) -> Descent? {
-  var steepest: Descent? = none, steepest_drop = 0.0
-  for (into, sign, distance) in [(lower, -1.0, offset), (upper, 1.0, 1.0 - offset)] {
-    if not terrain.is_passable(into) { continue }
-
-    drop = F64(times.at(cell)) - F64(times.at(into))
-    if drop > steepest_drop {
-      steepest = Descent { into, velocity: sign * drop, until_side: distance / drop }
-      steepest_drop = drop
-    }
+fn descent(lower: Side, upper: Side, offset: F64) -> Descent? {
+  if upper.drop > 0.0 and upper.drop > lower.drop {
+    Descent { into: upper.into, velocity: upper.drop, until_side: (1.0 - offset) / upper.drop }
+  } else if lower.drop > 0.0 {
+    Descent { into: lower.into, velocity: -lower.drop, until_side: offset / lower.drop }
+  } else {
+    none
   }
-
-  steepest
 }

@@ -41,8 +41,21 @@ pub spec fn Times.block_at(self, strip: Int, level: Int) -> Block {
 }
 
 pub spec fn Times.time_at(self, x: Int, y: Int) -> F32 {
+  opaque
   lane = x.floor_mod(lanes)
   @block_at(x.floor_div(lanes), (y + lane).floor_div(lanes))[(y + lane).floor_mod(lanes)][lane]
+}
+
+pub spec fn Times.known_at(self, x: Int, y: Int) -> F32 {
+  if @time_at(x, y) < @horizon { @time_at(x, y) } else { F32.infinity() }
+}
+
+// They're the same as `whole` as far as their own horizon. This is what `legs check` tests.
+pub spec fn Times.is_part_of(self, whole: Times) -> Bool {
+  @source == whole.source and every cell: Cell {
+    time = whole.known_at(cell.x, cell.y)
+    identical(@known_at(cell.x, cell.y), if time < @horizon { time } else { F32.infinity() })
+  }
 }
 
 pub inline fn Times.slot_of(self, place: Place) -> Int { @slots[@layout.index_of(place)] }
@@ -63,6 +76,8 @@ pub inline fn Times.slot_to_edit(edit self, place: Place) -> Int {
 
 // In seconds. It's infinite if the cell is beyond the horizon, or there's no way to it.
 pub fn Times.at(self, cell: Cell) -> F32 {
+  claim identical(result, @known_at(cell.x, cell.y))
+
   time = @at_most(cell)
   if time < @horizon { time } else { F32.infinity() }
 }
