@@ -104,6 +104,36 @@ fn Ends.sure_total(self, lead: F64) -> F64 {
   2.0 * min(outward, inward) - lead
 }
 
+// Checks that argument, for finite horizons. `here` is a cell's time from each end, and `ahead` is
+// its neighbor's across the cut. A time that's one step longer is still within its horizon.
+pub proof fn sure_total_leaves_room(
+  ends: Ends,
+  widest: F64,
+  lead: F64,
+  here: (F64, F64),
+  ahead: (F64, F64),
+) {
+  spec outward = F64(ends.outward.horizon)
+  spec inward = F64(ends.inward.horizon)
+  spec slowest = F64(ends.slowest)
+
+  require 0.001 <= outward <= 1e39, 0.001 <= inward <= 1e39, 0.0 <= slowest <= 1e39
+  require 0.0 <= widest <= 1e39, -widest <= lead <= widest
+  require 0.0 <= here.0 <= 1e39,
+    0.0 <= here.1 <= 1e39,
+    0.0 <= ahead.0 <= 1e39,
+    0.0 <= ahead.1 <= 1e39
+  require here.0 - here.1 <= lead < ahead.0 - ahead.1
+  require ahead.0 <= step_after(here.0, slowest), here.1 <= step_after(ahead.1, slowest)
+  require here.0 + here.1 <= ends.sure_total(widest)
+
+  claim step_after(here.0, slowest) < outward
+  claim step_after(here.1, slowest) < inward
+}
+
+// The latest that a passable neighbor of a cell is reached, with room for the sweeps' rounding.
+spec fn step_after(time: F64, slowest: F64) -> F64 { 1.000_001 * (time + slowest) }
+
 // Every cell that's on one of the cuts and within `most_total`, and a few others. Rounding to an
 // F32 can turn a difference into a tie, so each test here accepts ties.
 simd fn Ends.cells_near_cuts(self, leads: [F32], most_total: F32) -> List<Cell> {

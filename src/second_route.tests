@@ -1,6 +1,7 @@
 import ./elevations { Elevation }
 import ./sweep { Solver }
 import ./terrain { Ground }
+import ./test_maps { Recipe }
 
 // The second route from west to east along row 30 of a level map, whose forest takes 1 s a cell.
 fn second_on(ground: fn(Cell) -> Ground) -> Alternative? {
@@ -53,4 +54,55 @@ test "a path that loops around is a choice, beside the straight way through the 
 test "a dead end is no choice" {
   x = each(16, 28, 39, 40, 41)
   expect second_on(cell => if cell.y == 30 or cell.x == x { :field } else { :water }) is none
+}
+
+// Brings in one horizon, or both, by small steps. Returns how many of the tries were far enough.
+fn compare_cuts(solver: Solver, from: Cell, to: Cell) -> Int {
+  (outward, inward) = (solver.arrival_times(from), solver.arrival_times(to))
+  (seconds, slowest) = (outward.at(to), solver.crossings.slowest)
+  if from == to or not seconds.is_finite() { return 0 }
+
+  expected = cuts(Ends { from, to, outward, inward, slowest }, seconds)
+  var accepted = 0
+  for percent in reverse 0..=130 by 2 {
+    horizon = F32(percent) / 100.0 * likely_horizon(seconds, slowest)
+    near_outward = solver.times_within(from, horizon, _ => horizon)
+    near_inward = solver.times_within(to, horizon, _ => horizon)
+    before = accepted
+    for ends in [
+      Ends { from, to, outward: near_outward, inward, slowest },
+      Ends { from, to, outward, inward: near_inward, slowest },
+      Ends { from, to, outward: near_outward, inward: near_inward, slowest },
+    ] {
+      found = cuts(ends, seconds) catch _ { continue }
+      expect found == expected
+      accepted += 1
+    }
+
+    if accepted == before { break }
+  }
+
+  accepted
+}
+
+test "horizons that are accepted change no waypoint of any cut" (recipe: Recipe) {
+  _ = compare_cuts(Solver.on(recipe.terrain()), recipe.cell(0), recipe.cell(1))
+}
+
+// There, each step takes as long as the slowest, so the horizons have the least to spare.
+test "nor do they on even ground, on any bearing" {
+  solver = Solver(grid.filled_by(60, 60, _ => F32(1)))
+  to = Cell { x: 20 + each(1, 4, 13, 25), y: 20 + each(0, 1, 7, 25) }
+  expect compare_cuts(solver, Cell { x: 20, y: 20 }, to) > 0
+}
+
+test "neighbors' times differ by no more than the slowest crossing" (recipe: Recipe) {
+  terrain = recipe.terrain()
+  solver = Solver.on(terrain)
+  times = solver.arrival_times(recipe.cell(0))
+  for cell in grid.filled_by(recipe.width, recipe.height, cell => cell).values {
+    latest = 1.000_001 * (F64(times.at(cell)) + solver.crossings.slowest)
+    expect cell.neighbors()
+      .all(other => not terrain.is_passable(other) or F64(times.at(other)) <= latest)
+  }
 }
