@@ -1,4 +1,6 @@
 import ./map_file
+import ./sweep { Solver }
+import ./test_maps { Patchwork, Recipe }
 
 // Cells are 3 m wide, so level forest takes a second a cell.
 fn times_on(rows: [Str], x: Int, y: Int) -> Grid<F32> {
@@ -42,4 +44,59 @@ test "a quick cell after a very slow one still takes some time" {
   crossing_times = Grid<F32> { width: 4, height: 1, values: [1.0, 1e12, 0.025, 0.025] }
   times = arrival_times(crossing_times, Cell { x: 0, y: 0 }).values
   expect times[1] < times[2] < times[3]
+}
+
+// A tile that's wrongly passed over is often put right by a later sweep, so the final times alone
+// would hide it.
+fn expect_same_sweeps(crossing_times: Grid<F32>, source: Cell, horizon: F32) {
+  var plain = grid.filled_by(crossing_times.width, crossing_times.height, _ => unreached)
+  if crossing_times.at(source).is_finite() { plain.set(source, 0.0) }
+
+  var sweeps_done = 0
+  last = Solver(crossing_times).times_within(source, horizon, so_far => {
+    _ = run_sweep(Sweep.all[sweeps_done % 4], crossing_times, edit plain)
+    sweeps_done += 1
+    expect bits_within(so_far.to_grid(), horizon) == bits_within(plain, horizon)
+    horizon
+  })
+
+  expect bits_within(last.to_grid(), horizon)
+    == bits_within(arrival_times(crossing_times, source), horizon)
+}
+
+fn bits_within(times: Grid<F32>, horizon: F32) -> List<u32> {
+  times.values.map(time => (if time < horizon { time } else { unreached }).bits())
+}
+
+test "the vector version has these times after every sweep" (recipe: Recipe) {
+  expect_same_sweeps(recipe.terrain().crossing_times(), recipe.cell(0), unreached)
+}
+
+test "it does on patchworks too, with a horizon and without" (patchwork: Patchwork) {
+  (crossing_times, source) = (patchwork.crossing_times(), patchwork.cell(0))
+  expect_same_sweeps(crossing_times, source, unreached)
+  expect_same_sweeps(
+    crossing_times,
+    source,
+    arrival_times(crossing_times, source).at(patchwork.cell(1)),
+  )
+}
+
+test "it does along a corridor that leaves a tile by any cell, in any direction" {
+  set_time_limit(120s)
+  turn = each(1, -1)
+  for y in 16..32 {
+    for x in 16..32 {
+      // The way goes two cells along one axis, and then turns along the other.
+      for (east, south) in [(1, 0), (-1, 0), (0, 1), (0, -1)] {
+        var crossing_times = Grid { width: 34, height: 34, values: List.filled(34 * 34, unreached) }
+        for step in 0..=2 {
+          crossing_times.set(Cell { x: x - step * east, y: y - step * south }, 1.0)
+        }
+
+        crossing_times.set(Cell { x: x + turn * south, y: y + turn * east }, 1.0)
+        expect_same_sweeps(crossing_times, Cell { x: x - 2 * east, y: y - 2 * south }, unreached)
+      }
+    }
+  }
 }

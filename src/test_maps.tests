@@ -44,6 +44,49 @@ pub fn Recipe.cell(self, number: Int) -> Cell {
   Cell { x: rng.below(@width), y: rng.below(@height) }
 }
 
+pub table Shape | width: Size | height: Size {
+  square        | 50          | 47
+  wide          | 170         | 9
+  tall          | 18          | 120
+}
+
+// The seconds to cross the quickest cell and the slowest. Even ground is full of ties, and the
+// extremes are a little beyond those that a map can have.
+pub table Going | least: F32 | most: F32 {
+  even          | 1.0        | 1.0
+  nearly_even   | 1.0        | 1.000_001
+  mixed         | 1.0        | 8.0
+  extreme       | 0.02       | 1e12
+}
+
+// Crossing times in square patches, on maps that are many tiles long.
+pub data Patchwork {
+  shape: Shape,
+  going: Going,
+  obstacles: Obstacles,
+  patch_side: PatchSide,
+  seed: u32,
+}
+
+pub type PatchSide = Int where 1 <= it <= 8
+
+pub fn Patchwork.crossing_times(self) -> Grid<F32> {
+  var rng = random.new(@seed)
+  patches = grid.filled_by(@shape.width / @patch_side + 1, @shape.height / @patch_side + 1, _ => {
+    if rng.below(100) < @obstacles.percent { return F32.infinity() }
+    @going.least * (@going.most / @going.least).pow(F32(rng.float()))
+  })
+
+  grid.filled_by(@shape.width, @shape.height, cell => {
+    patches.at(Cell { x: cell.x / @patch_side, y: cell.y / @patch_side })
+  })
+}
+
+pub fn Patchwork.cell(self, number: Int) -> Cell {
+  var rng = random.stream(@seed, number + 1)
+  Cell { x: rng.below(@shape.width), y: rng.below(@shape.height) }
+}
+
 // Which cells can be walked to from `source`, by a flood fill.
 pub fn connected_to(terrain: Terrain, source: Cell) -> Grid<Bool> {
   var is_found = grid.filled_by(terrain.ground.width, terrain.ground.height, _ => false)
