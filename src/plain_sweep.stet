@@ -44,7 +44,7 @@ fn run_sweep(sweep: Sweep, crossing_times: Grid<F32>, edit times: Grid<F32>) -> 
       [west, east, north, south] = cell.neighbors()
       across = min(time_at(times, west), time_at(times, east))
       down = min(time_at(times, north), time_at(times, south))
-      time = arrival(min(across, down), max(across, down), crossing_times.at(cell))
+      time = relaxed(times.at(cell), across, down, crossing_times.at(cell))
       if time < times.at(cell) {
         times.set(cell, time)
         has_changed = true
@@ -57,9 +57,15 @@ fn run_sweep(sweep: Sweep, crossing_times: Grid<F32>, edit times: Grid<F32>) -> 
 
 fn time_at(times: Grid<F32>, cell: Cell) -> F32 { times.get(cell) else F32.infinity() }
 
+// A cell's new time, given its old one and its earlier neighbor's on each axis.
+pub fn relaxed(own: F32, across: F32, down: F32, crossing: F32) -> F32 {
+  time = arrival(min(across, down), max(across, down), crossing)
+  if time < own { time } else { own }
+}
+
 // Godunov's upwind rule: the t that solves (t - early)² + (t - late)² = crossing², or else
 // early + crossing if the later neighbor is reached too late to matter.
-fn arrival(early: F32, late: F32, crossing: F32) -> F32 {
+pub fn arrival(early: F32, late: F32, crossing: F32) -> F32 {
   gap = late - early
   delay = if gap < crossing {
     0.5 * (gap + (2.0 * crossing * crossing - gap * gap).sqrt())

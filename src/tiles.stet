@@ -3,11 +3,14 @@
 //
 // Each diagonal has to wait some 60 cycles for the one before it. So the tiles of a batch, none of
 // which touches another, take turns.
+part proofs/tiles
+
 import masks
 import ./blocks {
   Block, Layout, Place, Vector, blank, blend, greater, lanes, lesser, shear, vector_of,
 }
 import ./crossings { Crossings }
+import ./plain_sweep
 import ./times { Edges, Times }
 
 // Which way the diagonals slant, from west to east. A rising tile is a block. A falling tile is
@@ -150,6 +153,9 @@ inline fn update(
   i: Int,
   edit changes: Changes,
 ) {
+  proved require 0 <= i < lanes
+  claim is_update(old times, times, edges, crossings, i)
+
   [west, east, north, south] = edges.neighbors(times, i)
   previous = copy times[i]
   next = vector_of(k => arrival(lesser(west[k], east[k]), lesser(north[k], south[k]), crossings[k]))
@@ -164,13 +170,53 @@ inline fn update(
   changes.overtaking[i] = masks.bitmask_x16(k => (next[k] < to_beat[k]) & (next[k] <= passed[k]))
 }
 
-// Godunov's upwind rule, which plain_sweep.arrival explains. Keep the roundings the same. Doubling
-// and halving are exact, so they can be fused with the next step.
+// Each cell of diagonal i has been relaxed, and the other diagonals are as they were.
+spec fn is_update(before: Block, after: Block, edges: Edges, crossings: Vector, i: Int) -> Bool {
+  0 <= i < lanes
+    and (every other in 0..lanes { other == i or identical(after[other], before[other]) })
+    and every k in 0..lanes {
+      sideways = lesser(edges.around(before, i - 1, k - 1), edges.around(before, i + 1, k + 1))
+      upward = lesser(edges.around(before, i - 1, k), edges.around(before, i + 1, k))
+      identical(after[i][k], relaxed(before[i][k], sideways, upward, crossings[k]))
+    }
+}
+
+// A cell's new time, given its old one and its earlier neighbor's on each axis.
+spec fn relaxed(own: F32, sideways: F32, upward: F32, crossing: F32) -> F32 {
+  opaque
+  lesser(arrival(sideways, upward, crossing), own)
+}
+
+// It may be infinite, but isn't negative, -0 or NaN.
+spec fn is_time(time: F32) -> Bool { time > 0.0 or identical(time, F32(0)) }
+
+// A lane gives its cell the plain version's time, to the last bit, whatever the ground.
+pub proof fn each_lane_is_plain(
+  own: F32,
+  west: F32,
+  east: F32,
+  north: F32,
+  south: F32,
+  crossing: F32,
+) {
+  spec time = relaxed(own, lesser(west, east), lesser(north, south), crossing)
+
+  require is_time(own), is_time(west), is_time(east), is_time(north), is_time(south)
+
+  claim identical(time, plain_sweep.relaxed(own, min(west, east), min(north, south), crossing))
+  claim is_time(time)
+
+  same_order(west, east)
+  same_order(north, south)
+  same_arrival(lesser(west, east), lesser(north, south), crossing)
+}
+
+// Godunov's upwind rule, which plain_sweep.arrival explains.
 inline fn arrival(sideways: F32, upward: F32, crossing: F32) -> F32 {
   early = lesser(sideways, upward)
   gap = greater(sideways, upward) - early
-  root = (crossing * crossing).mul_add(2.0, -(gap * gap)).sqrt()
-  time = if gap < crossing { (gap + root).mul_add(0.5, early) } else { early + crossing }
+  root = (2.0 * crossing * crossing - gap * gap).sqrt()
+  time = early + if gap < crossing { 0.5 * (gap + root) } else { crossing }
 
   // On an obstacle, `time` is NaN if the gap's square overflows. In this order it stays NaN, which
   // lowers nothing.
