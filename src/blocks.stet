@@ -52,6 +52,27 @@ pub spec fn Layout.index_at(self, strip: Int, level: Int) -> Int {
   (level + 1) * (@strips + 1) + strip + 1
 }
 
+pub spec fn Layout.has(self, place: Place) -> Bool {
+  0 <= place.strip < @strips and 0 <= place.level < @levels
+}
+
+// Only the border's blocks serve two places.
+pub proof fn indexes_differ(
+  layout: Layout,
+  strip: Int,
+  level: Int,
+  other_strip: Int,
+  other_level: Int,
+) {
+  require 0 <= strip < layout.strips, -1 <= other_strip <= layout.strips
+  claim if layout.index_at(strip, level) == layout.index_at(other_strip, other_level) {
+    strip == other_strip and level == other_level
+  }
+
+  if level < other_level { mul_monotonic(level + 2, other_level + 1, layout.strips + 1) }
+  if other_level < level { mul_monotonic(other_level + 2, level + 1, layout.strips + 1) }
+}
+
 pub inline fn Layout.nearest(self, place: Place) -> Place {
   Place { ..place, level: place.level.clamp(-1, @levels) }
 }

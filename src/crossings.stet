@@ -12,6 +12,15 @@ pub data Crossings {
   slowest: F32,  // the longest that any passable cell takes
 }
 
+// What's stored for a cell. This has a value everywhere, so claims can use it freely.
+pub spec fn Crossings.time_at(self, x: Int, y: Int) -> F32 {
+  opaque
+  lane = x.floor_mod(lanes)
+  index = @layout.index_at(x.floor_div(lanes), (y + lane).floor_div(lanes))
+  diagonal = @diagonals.get(lanes * index + (y + lane).floor_mod(lanes)) else return F32.infinity()
+  diagonal[lane]
+}
+
 pub inline fn Crossings.block(self, place: Place) -> [Vector] {
   start = lanes * @layout.index_of(place)
   @diagonals[start..start + lanes]
@@ -19,6 +28,8 @@ pub inline fn Crossings.block(self, place: Place) -> [Vector] {
 
 // It's infinite on impassable ground, and just off the map.
 pub fn Crossings.at(self, cell: Cell) -> F32 {
+  claim identical(result, @time_at(cell.x, cell.y))
+
   (place, diagonal, lane) = locate(cell)
   @block(place)[diagonal][lane]
 }

@@ -83,6 +83,9 @@ simd fn Solver.run(
   edit stale: Stale,
   edit batch: [Tile; max_batch],
 ) -> Bool {
+  proved require times.is_sound(), times.layout == @crossings.layout
+  claim times.is_sound(), times.layout == old times.layout, times.source == old times.source
+
   (strips, levels) = (@crossings.layout.strips, @crossings.layout.levels)
   last_wave = levels - 1 + 2 * (strips - 1)
   var was_stale = false
@@ -90,22 +93,14 @@ simd fn Solver.run(
     wave = if sweep.direction is :forward { step } else { last_wave - step }
     end = min(wave / 2 + 1, strips)
     for first in max(wave - levels + 2, 0) / 2..end by 64 {
-      at = stale.index_of(Place { strip: first, level: wave - 2 * first })
-      flags = stale.now[at..at + 64]
-      var found = masks.bitmask_x64(k => flags[k] != 0)
-      found &= u64.max_value() >> (64 - min(end - first, 64))
+      var found = stale.find(wave, first, min(end - first, 64))
       while found != 0 {
-        was_stale = true
-
-        // Two batches of the same size are quicker than a full one and a small one.
-        left = found.count_ones()
-        count = if left <= max_batch { left } else { min(left / 2, max_batch) }
-        for n in 0..count {
-          strip = first + masks.first_set_bit(found)
-          batch[n].place = Place { strip, level: wave - 2 * strip }
-          found = masks.clear_first_set_bit(found)
+        invariant every k in 0..64 {
+          if has_bit(found, k) { first + k < end }
         }
 
+        was_stale = true
+        count = take_batch(edit found, wave, first, edit batch)
         tiles.sweep(edit batch[..count], edit times, @crossings, sweep.slant, sweep.direction)
         for tile in batch[..count] { stale.record(@crossings.layout, tile, sweep) }
       }
@@ -113,6 +108,56 @@ simd fn Solver.run(
   }
 
   was_stale
+}
+
+inline fn in_wave(wave: Int, strip: Int) -> Place { Place { strip, level: wave - 2 * strip } }
+
+// `found` has a bit for each of a wave's strips from `first`. This moves the first few of those
+// tiles into the batch, and returns how many.
+inline fn take_batch(edit found: u64, wave: Int, first: Int, edit batch: [Tile; max_batch]) -> Int {
+  proved require found != 0
+  claim 1 <= result <= max_batch
+  claim every n in 0..result { is_found(old found, wave, first, batch[n].place) }
+  claim tiles.go_east(batch[..result])
+  claim every k in 0..64 {
+    has_bit(found, k) == (has_bit(old found, k) and first + k > batch[result - 1].place.strip)
+  }
+
+  // Two batches of the same size are quicker than a full one and a small one.
+  left = found.count_ones()
+  count = if left <= max_batch { left } else { min(left / 2, max_batch) }
+  proof one_bit_fewer(found)
+  for n in 0..count {
+    invariant found.count_ones() == left - n
+    invariant every done in 0..n { is_found(old found, wave, first, batch[done].place) }
+    invariant every b in 0..n {
+      every a in 0..b { batch[a].place.strip < batch[b].place.strip }
+    }
+
+    invariant every k in 0..64 {
+      has_bit(found, k)
+        == (has_bit(old found, k) and (n == 0 or first + k > batch[n - 1].place.strip))
+    }
+
+    proof one_bit_fewer(found)
+    batch[n].place = in_wave(wave, first + masks.first_set_bit(found))
+    found = masks.clear_first_set_bit(found)
+  }
+
+  count
+}
+
+spec fn is_found(found: u64, wave: Int, first: Int, place: Place) -> Bool {
+  place.level == wave - 2 * place.strip
+    and first <= place.strip < first + 64
+    and has_bit(found, place.strip - first)
+}
+
+proof fn one_bit_fewer(mask: u64) {
+  claim (mask == 0) == (mask.count_ones() == 0)
+  claim if mask != 0 {
+    masks.clear_first_set_bit(mask).count_ones() == mask.count_ones() - 1
+  }
 }
 
 // The tiles in which some cell's neighbor has changed since the cell was last updated. Each has a
@@ -131,6 +176,18 @@ fn Stale.new(layout: Layout) -> Stale {
 
 inline fn Stale.index_of(self, place: Place) -> Int {
   (place.level + 2 * place.strip + 3) * @wave_size + place.strip + 1
+}
+
+// Which of a wave's tiles are stale, with a bit for each of `count` strips from `first`.
+inline fn Stale.find(self, wave: Int, first: Int, count: Int) -> u64 {
+  proved require 1 <= count <= 64
+  claim every k in 0..64 {
+    if has_bit(result, k) { k < count }
+  }
+
+  at = @index_of(in_wave(wave, first))
+  flags = @now[at..at + 64]
+  masks.bitmask_x64(k => flags[k] != 0) & (u64.max_value() >> (64 - count))
 }
 
 // Records that a tile has been updated, and marks the tiles that have a neighbor of a cell whose

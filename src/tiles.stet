@@ -3,7 +3,7 @@
 //
 // Each diagonal has to wait some 60 cycles for the one before it. So the tiles of a batch, none of
 // which touches another, take turns.
-part proofs/tiles
+part tile_rules, proofs/tiles
 
 import masks
 import ./blocks {
@@ -19,6 +19,15 @@ pub type Slant = rising | falling
 
 // Forward is toward the east, and the tile's last diagonal.
 pub type Direction = forward | backward
+
+inline fn Direction.onward(self) -> Int {
+  if self is :forward { 1 } else { -1 }
+}
+
+// The diagonal of a tile that's updated after `step` others.
+inline fn Direction.diagonal(self, step: Int) -> Int {
+  if self is :forward { step } else { lanes - 1 - step }
+}
 
 // A time is never less than those it was worked out from, so cutting off the later ones can't
 // change it. That fails by one last bit if several roundings all tie, and this allows for 8,000 of
@@ -81,51 +90,144 @@ pub inline fn sweep(
   slant: Slant,
   direction: Direction,
 ) {
-  (cutoff, all_crossings) = (times.horizon * cutoff_margin, crossings.diagonals[..])
-  onward = if direction is :forward { 1 } else { -1 }
-  match slant {
-    :rising => {
-      open_rising(edit batch, edit times, onward)
-      edit all_times = times.blocks[..]
-      take_turns(edit batch, direction, (edit tile, way, i) => {
-        tile.coming.fetch(all_times, all_crossings, i)
-        crossing = all_crossings[tile.stored.crossings + i]
-        update(
-          edit all_times[tile.stored.times],
-          tile.edges,
-          crossing,
-          cutoff,
-          way,
-          i,
-          edit tile.changes,
-        )
-      })
-    }
-    :falling => {
-      copy_falling(edit batch, times, crossings, onward)
-      all_times = times.blocks[..]
-      take_turns(edit batch, direction, (edit tile, way, i) => {
-        tile.coming.fetch(all_times, all_crossings, i)
-        update(edit tile.times, tile.edges, tile.crossings[i], cutoff, way, i, edit tile.changes)
-      })
+  proved require times.is_sound(), times.layout == crossings.layout, are_apart(batch, times.layout)
+  claim times.is_sound(), times.layout == old times.layout
 
-      put_back_falling(batch, edit times)
+  match slant {
+    :rising => sweep_rising(edit batch, edit times, crossings, direction)
+    :falling => sweep_falling(edit batch, edit times, crossings, direction)
+  }
+}
+
+inline fn sweep_rising(
+  edit batch: [Tile],
+  edit times: Times,
+  crossings: Crossings,
+  direction: Direction,
+) {
+  spec pass = Pass { before: old times, crossings, slant: :rising, direction }
+  proved require times.is_sound(), times.layout == crossings.layout, are_apart(batch, times.layout)
+  claim times.is_sound(), times.layout == old times.layout
+  claim every tile in old batch { pass.has_swept(times, tile.place) }
+  claim pass.has_kept_the_rest(times, old batch)
+
+  open_rising(edit batch, edit times, direction.onward())
+  spec opened = times
+  prove every n in 0..batch.size { pass.is_ready_in_place(batch[n], times.blocks) } by {
+    rising_is_ready(pass, times, batch[n])
+  }
+
+  (cutoff, ground) = (times.horizon * cutoff_margin, crossings.diagonals[..])
+  match direction {
+    :forward => take_turns_in_place(
+      edit batch,
+      edit times.blocks[..],
+      ground,
+      cutoff,
+      :forward,
+      proof_only(pass),
+    )
+    :backward => take_turns_in_place(
+      edit batch,
+      edit times.blocks[..],
+      ground,
+      cutoff,
+      :backward,
+      proof_only(pass),
+    )
+  }
+
+  prove every n in 0..batch.size { pass.has_swept(times, batch[n].place) } by {
+    rising_is_swept(pass, times, batch[n])
+  }
+
+  prove every place: Place {
+    if is_outside(place, old batch, crossings.layout) { pass.has_kept(times, place) }
+  } by {
+    rising_is_kept(pass, opened, times, batch, place)
+  }
+}
+
+inline fn sweep_falling(
+  edit batch: [Tile],
+  edit times: Times,
+  crossings: Crossings,
+  direction: Direction,
+) {
+  copy_falling(edit batch, times, crossings, direction.onward())
+  (cutoff, ground) = (times.horizon * cutoff_margin, crossings.diagonals[..])
+  match direction {
+    :forward => take_turns_in_copies(edit batch, times.blocks, ground, cutoff, :forward)
+    :backward => take_turns_in_copies(edit batch, times.blocks, ground, cutoff, :backward)
+  }
+
+  put_back_falling(batch, edit times)
+}
+
+// These two are given the direction as a constant.
+inline fn take_turns_in_place(
+  edit batch: [Tile],
+  edit all_times: [Block],
+  all_crossings: [Vector],
+  cutoff: F32,
+  direction: Direction,
+  pass: ProofOnly<Pass>,
+) {
+  proved require pass.direction == direction, identical(pass.crossings.diagonals[..], all_crossings)
+  proved require every n in 0..batch.size { pass.is_ready_in_place(batch[n], all_times) }
+  proved require every a in 0..batch.size {
+    every b in 0..batch.size { a == b or batch[a].stored.times != batch[b].stored.times }
+  }
+
+  claim every n in 0..batch.size { batch[n].is_set_like((old batch)[n]) }
+  claim every n in 0..batch.size { pass.is_done_in_place(batch[n], all_times, lanes) }
+  claim changes_only(old batch, old all_times, all_times)
+
+  for step in 0..lanes {
+    invariant every n in 0..batch.size { batch[n].is_set_like((old batch)[n]) }
+    invariant every n in 0..batch.size { pass.is_done_in_place((old batch)[n], all_times, step) }
+    invariant changes_only(old batch, old all_times, all_times)
+
+    i = direction.diagonal(step)
+    for turn, edit tile in batch {
+      invariant every n in 0..batch.size { batch[n].is_set_like((old batch)[n]) }
+      invariant every n in 0..turn { pass.is_done_in_place((old batch)[n], all_times, step + 1) }
+      invariant every n in turn..batch.size {
+        pass.is_done_in_place((old batch)[n], all_times, step)
+      }
+
+      invariant changes_only(old batch, old all_times, all_times)
+
+      tile.coming.fetch(all_times, all_crossings, i)
+      crossing = all_crossings[tile.stored.crossings + i]
+      edit block = all_times[tile.stored.times]
+      spec before = block
+      update(edit block, tile.edges, crossing, cutoff, direction, i, edit tile.changes)
+      proof one_more_diagonal(pass, tile.place, before, block, tile.edges, crossing, step, i)
     }
   }
 }
 
-// Calls `visit` for each diagonal of each tile. It's given the direction as a constant.
-inline fn take_turns(
+inline fn take_turns_in_copies(
   edit batch: [Tile],
+  all_times: [Block],
+  all_crossings: [Vector],
+  cutoff: F32,
   direction: Direction,
-  visit: fn(edit Tile, Direction, Int),
 ) {
-  match direction {
-    :forward => for i in 0..lanes {
-      for edit tile in batch { visit(edit tile, :forward, i) }
-    }
-    :backward => for i in reverse 0..lanes {
-      for edit tile in batch { visit(edit tile, :backward, i) }
+  for step in 0..lanes {
+    i = direction.diagonal(step)
+    for edit tile in batch {
+      tile.coming.fetch(all_times, all_crossings, i)
+      update(
+        edit tile.times,
+        tile.edges,
+        tile.crossings[i],
+        cutoff,
+        direction,
+        i,
+        edit tile.changes,
+      )
     }
   }
 }
@@ -224,12 +326,28 @@ inline fn arrival(sideways: F32, upward: F32, crossing: F32) -> F32 {
 }
 
 simd fn open_rising(edit batch: [Tile], edit times: Times, onward: Int) {
-  for edit tile in batch {
+  proved require times.is_sound(), are_apart(batch, times.layout)
+  claim times.is_sound(), times.extends(old times)
+  claim every n in 0..batch.size { batch[n].place == (old batch)[n].place }
+  claim every n in 0..batch.size { batch[n].is_stored_in(times) }
+  claim every n in 0..batch.size {
+    surrounds(batch[n].edges, old times, :rising, batch[n].place)
+  }
+
+  for turn, edit tile in batch {
+    invariant times.is_sound(), times.extends(old times)
+    invariant every n in 0..batch.size { batch[n].place == (old batch)[n].place }
+    invariant every n in 0..turn { batch[n].is_stored_in(times) }
+    invariant every n in 0..turn {
+      surrounds(batch[n].edges, old times, :rising, batch[n].place)
+    }
+
     place = tile.place
     _ = times.slot_to_edit(place)
     tile.stored = stored_at(times, place, place)
     tile.coming = stored_at(times, place.moved(0, 2 * onward), place.moved(0, onward))
     tile.edges.load(times, place)
+    proof still_surrounds(tile.edges, old times, times, place)
   }
 }
 
@@ -282,6 +400,9 @@ inline fn Three.diagonal(self, number: Int) -> Vector {
 }
 
 simd fn put_back_falling(batch: [Tile], edit times: Times) {
+  proved require times.is_sound()
+  claim times.is_sound(), times.layout == old times.layout
+
   for tile in batch {
     if lanes_of(tile.changes.lowered) == 0 { continue }
 

@@ -18,7 +18,7 @@ pub data Times {
 
 // The times before any sweep. A source that's on impassable ground doesn't even reach itself.
 pub fn Times.new(layout: Layout, source: Cell, is_passable: Bool, horizon: F32) -> Times {
-  claim result.source == source
+  claim result.source == source, result.layout == layout, result.is_sound()
   claim if is_passable { result.at_most(source) == 0.0 }
 
   slots = List.filled(layout.count(), u32(0))
@@ -36,8 +36,34 @@ pub fn Times.new(layout: Layout, source: Cell, is_passable: Bool, horizon: F32) 
 // What's stored for a place or a cell. These have a value everywhere, so claims can use them
 // freely.
 pub spec fn Times.block_at(self, strip: Int, level: Int) -> Block {
-  slot = @slots.get(@layout.index_at(strip, level)) else return blank
+  @block_numbered(@layout.index_at(strip, level))
+}
+
+pub spec fn Times.block_numbered(self, index: Int) -> Block {
+  slot = @slots.get(index) else return blank
   @blocks.get(slot) else blank
+}
+
+// Places share no block but the blank one, so a write to one place changes no other.
+pub spec fn Times.is_sound(self) -> Bool {
+  @blocks.size > 0
+    and identical(@blocks[0], blank)
+    and (every slot in @slots { slot < @blocks.size })
+    and every a in 0..@slots.size {
+      every b in 0..@slots.size { a == b or @slots[a] == 0 or @slots[a] != @slots[b] }
+    }
+}
+
+// It has the same times as `earlier`, and those that had blocks of their own haven't moved.
+pub spec fn Times.extends(self, earlier: Times) -> Bool {
+  @layout == earlier.layout
+    and @slots.size == earlier.slots.size
+    and (every index in 0..@slots.size {
+      earlier.slots[index] == 0 or @slots[index] == earlier.slots[index]
+    })
+    and every index in 0..@slots.size {
+      identical(@block_numbered(index), earlier.block_numbered(index))
+    }
 }
 
 pub spec fn Times.time_at(self, x: Int, y: Int) -> F32 {
@@ -64,6 +90,11 @@ pub inline fn Times.block(self, place: Place) -> read Block { @blocks[@slot_of(p
 
 // Gives a place a block of its own, unless it has one.
 pub inline fn Times.slot_to_edit(edit self, place: Place) -> Int {
+  proved require @is_sound()
+  claim @is_sound(), @extends(old self)
+  claim result > 0,
+    @slots.get(@layout.index_at(place.strip, place.level)) is some(slot) and slot == result
+
   index = @layout.index_of(place)
   if @slots[index] == 0 {
     @slots[index] = u32(@blocks.size)

@@ -36,3 +36,245 @@ proof fn same_arrival(sideways: F32, upward: F32, crossing: F32) {
   nudge_keeps_a_time(early)
   no_negative_zero(delay)
 }
+
+spec fn surrounds(edges: Edges, times: Times, slant: Slant, place: Place) -> Bool {
+  opaque
+  (every k in 0..lanes {
+    identical(edges.before[k], time_in(times, slant, place, -1, k))
+  })
+    and (every k in 0..lanes {
+      identical(edges.after[k], time_in(times, slant, place, lanes, k))
+    })
+    and (every i in 0..lanes {
+      identical(edges.west[i], time_in(times, slant, place, i - 1, -1))
+    })
+    and every i in 0..lanes {
+      identical(edges.east[i], time_in(times, slant, place, i + 1, lanes))
+    }
+}
+
+// A block has a tile's times, of which this many diagonals are new.
+spec fn Pass.is_done_to(self, place: Place, block: Block, count: Int) -> Bool {
+  opaque
+  every i in 0..lanes {
+    every k in 0..lanes {
+      identical(
+        block[i][k],
+        if rank(@direction, i) < count { @new_time(place, i, k) } else { @old_time(place, i, k) },
+      )
+    }
+  }
+}
+
+spec fn Pass.is_ground(self, place: Place, i: Int, crossings: Vector) -> Bool {
+  opaque
+  every k in 0..lanes { identical(crossings[k], @crossing(place, i, k)) }
+}
+
+proof fn one_more_diagonal(
+  pass: Pass,
+  place: Place,
+  before: Block,
+  after: Block,
+  edges: Edges,
+  crossings: Vector,
+  step: Int,
+  i: Int,
+) {
+  require step == rank(pass.direction, i), is_update(before, after, edges, crossings, i)
+  require surrounds(edges, pass.before, pass.slant, place), pass.is_ground(place, i, crossings)
+  require pass.is_done_to(place, before, step)
+  claim pass.is_done_to(place, after, step + 1)
+
+  prove every k in 0..lanes { identical(after[i][k], pass.new_time(place, i, k)) } by {
+    neighbor_is_right(pass, place, before, edges, step, i - 1, k - 1)
+    neighbor_is_right(pass, place, before, edges, step, i + 1, k + 1)
+    neighbor_is_right(pass, place, before, edges, step, i - 1, k)
+    neighbor_is_right(pass, place, before, edges, step, i + 1, k)
+    neighbor_is_right(pass, place, before, edges, step, i, k)
+    prove identical(crossings[k], pass.crossing(place, i, k))
+    unfold pass.new_time(place, i, k) 1
+    cases pass.direction
+  }
+}
+
+proof fn neighbor_is_right(
+  pass: Pass,
+  place: Place,
+  block: Block,
+  edges: Edges,
+  count: Int,
+  i: Int,
+  k: Int,
+) {
+  require surrounds(edges, pass.before, pass.slant, place), pass.is_done_to(place, block, count)
+  require -1 <= i <= lanes, -1 <= k <= lanes, k >= 0 or i < lanes - 1, k < lanes or i > 0
+  claim identical(
+    edges.around(block, i, k),
+    if rank(pass.direction, i) < count {
+      pass.new_time(place, i, k)
+    } else {
+      pass.old_time(place, i, k)
+    },
+  )
+
+  if not (0 <= i < lanes and 0 <= k < lanes) {
+    prove identical(pass.new_time(place, i, k), pass.old_time(place, i, k))
+    prove identical(edges.around(block, i, k), pass.old_time(place, i, k))
+  }
+}
+
+spec fn Tile.is_set_like(self, other: Tile) -> Bool {
+  @place == other.place
+    and @stored == other.stored
+    and identical(@edges, other.edges)
+    and identical(@crossings, other.crossings)
+}
+
+// The rest is about rising tiles.
+
+spec fn Tile.is_stored_in(self, times: Times) -> Bool {
+  index = times.layout.index_at(@place.strip, @place.level)
+  @stored.times > 0
+    and times.slots.get(index) == @stored.times
+    and @stored.crossings == lanes * index
+}
+
+spec fn Pass.is_done_in_place(self, tile: Tile, blocks: [Block], count: Int) -> Bool {
+  tile.stored.times < blocks.size and @is_done_to(tile.place, blocks[tile.stored.times], count)
+}
+
+spec fn Pass.is_ready_in_place(self, tile: Tile, blocks: [Block]) -> Bool {
+  @is_done_in_place(tile, blocks, 0)
+    and surrounds(tile.edges, @before, @slant, tile.place)
+    and every i in 0..lanes {
+      if @crossings.diagonals.get(tile.stored.crossings + i) is some(ground) {
+        @is_ground(tile.place, i, ground)
+      }
+    }
+}
+
+spec fn changes_only(batch: [Tile], before: [Block], after: [Block]) -> Bool {
+  after.size == before.size and every slot in 0..after.size {
+    identical(after[slot], before[slot]) or any n in 0..batch.size { batch[n].stored.times == slot }
+  }
+}
+
+proof fn in_its_block(times: Times, strip: Int, level: Int, i: Int, k: Int) {
+  require 0 <= i < lanes, 0 <= k < lanes
+  claim identical(
+    times.time_at(strip * lanes + k, level * lanes + i - k),
+    times.block_at(strip, level)[i][k],
+  )
+}
+
+proof fn in_its_ground(crossings: Crossings, strip: Int, level: Int, i: Int, k: Int) {
+  require 0 <= i < lanes, 0 <= k < lanes
+  claim if crossings.diagonals.get(lanes * crossings.layout.index_at(strip, level) + i)
+      is some(ground) {
+    identical(crossings.time_at(strip * lanes + k, level * lanes + i - k), ground[k])
+  }
+}
+
+proof fn same_time(earlier: Times, later: Times, x: Int, y: Int) {
+  require later.extends(earlier)
+  claim identical(later.time_at(x, y), earlier.time_at(x, y))
+
+  (strip, level) = (x.floor_div(lanes), (y + x.floor_mod(lanes)).floor_div(lanes))
+  prove identical(later.block_at(strip, level), earlier.block_at(strip, level))
+}
+
+proof fn still_surrounds(edges: Edges, earlier: Times, later: Times, place: Place) {
+  require later.extends(earlier), surrounds(edges, later, :rising, place)
+  claim surrounds(edges, earlier, :rising, place)
+
+  prove every i in -1..lanes + 1 {
+    every k in -1..lanes + 1 {
+      identical(time_in(later, :rising, place, i, k), time_in(earlier, :rising, place, i, k))
+    }
+  } by {
+    same_time(earlier, later, place.strip * lanes + k, place.level * lanes + i - k)
+  }
+}
+
+proof fn rising_is_its_block(times: Times, place: Place) {
+  claim every i in 0..lanes {
+    every k in 0..lanes {
+      identical(
+        time_in(times, :rising, place, i, k),
+        times.block_at(place.strip, place.level)[i][k],
+      )
+    }
+  } by {
+    in_its_block(times, place.strip, place.level, i, k)
+  }
+}
+
+proof fn rising_is_ready(pass: Pass, times: Times, tile: Tile) {
+  require pass.slant is :rising, times.is_sound(), times.extends(pass.before)
+  require pass.crossings.layout == times.layout
+  require tile.is_stored_in(times), surrounds(tile.edges, pass.before, :rising, tile.place)
+  claim pass.is_ready_in_place(tile, times.blocks)
+
+  prove identical(
+    times.blocks[tile.stored.times],
+    pass.before.block_at(tile.place.strip, tile.place.level),
+  )
+  prove pass.is_done_in_place(tile, times.blocks, 0) by {
+    rising_is_its_block(pass.before, tile.place)
+  }
+
+  prove every i in 0..lanes {
+    every k in 0..lanes {
+      if pass.crossings.diagonals.get(tile.stored.crossings + i) is some(ground) {
+        identical(ground[k], pass.crossing(tile.place, i, k))
+      }
+    }
+  } by {
+    in_its_ground(pass.crossings, tile.place.strip, tile.place.level, i, k)
+  }
+}
+
+proof fn rising_is_swept(pass: Pass, times: Times, tile: Tile) {
+  require pass.slant is :rising,
+    tile.is_stored_in(times),
+    pass.is_done_in_place(tile, times.blocks, lanes)
+  claim pass.has_swept(times, tile.place)
+
+  rising_is_its_block(times, tile.place)
+}
+
+proof fn rising_is_kept(pass: Pass, opened: Times, times: Times, batch: [Tile], place: Place) {
+  require pass.slant is :rising, opened.extends(pass.before), opened.is_sound()
+  require times.layout == opened.layout, times.slots == opened.slots
+  require changes_only(batch, opened.blocks, times.blocks), is_outside(place, batch, times.layout)
+  require every n in 0..batch.size {
+    batch[n].is_stored_in(opened) and times.layout.has(batch[n].place)
+  }
+
+  claim pass.has_kept(times, place)
+
+  prove every n in 0..batch.size {
+    opened.slots.get(times.layout.index_at(place.strip, place.level)) != batch[n].stored.times
+  } by {
+    blocks.indexes_differ(
+      times.layout,
+      batch[n].place.strip,
+      batch[n].place.level,
+      place.strip,
+      place.level,
+    )
+  }
+
+  prove identical(
+    times.block_at(place.strip, place.level),
+    opened.block_at(place.strip, place.level),
+  )
+  prove identical(
+    opened.block_at(place.strip, place.level),
+    pass.before.block_at(place.strip, place.level),
+  )
+
+  rising_is_its_block(times, place)
+  rising_is_its_block(pass.before, place)
+}

@@ -1,0 +1,89 @@
+// What sweeping a batch of tiles has to do, in terms of the map's cells.
+part of tiles
+
+// The map's row for lane k of a tile's diagonal i.
+spec fn row_of(layout: Layout, slant: Slant, level: Int, i: Int, k: Int) -> Int {
+  y = level * lanes + i - k
+  if slant is :rising { y } else { (layout.levels - 1) * lanes - y }
+}
+
+spec fn time_in(times: Times, slant: Slant, place: Place, i: Int, k: Int) -> F32 {
+  opaque
+  times.time_at(place.strip * lanes + k, row_of(times.layout, slant, place.level, i, k))
+}
+
+// One batch's part of a sweep.
+pub spec data Pass { before: Times, crossings: Crossings, slant: Slant, direction: Direction }
+
+spec fn Pass.old_time(self, place: Place, i: Int, k: Int) -> F32 {
+  time_in(@before, @slant, place, i, k)
+}
+
+spec fn Pass.crossing(self, place: Place, i: Int, k: Int) -> F32 {
+  @crossings.time_at(place.strip * lanes + k, row_of(@before.layout, @slant, place.level, i, k))
+}
+
+// How many of a tile's diagonals come before diagonal i.
+spec fn rank(direction: Direction, i: Int) -> Int {
+  if direction is :forward { i } else { lanes - 1 - i }
+}
+
+// Sweeps a tile one cell at a time. A cell has the new times of its two neighbors on the diagonal
+// before, and the old times of the two on the diagonal after.
+spec fn Pass.new_time(self, place: Place, i: Int, k: Int) -> F32 {
+  opaque
+
+  decreases max(rank(@direction, i) + 1, 0)
+
+  if not (0 <= i < lanes and 0 <= k < lanes) { return @old_time(place, i, k) }
+
+  on = if @direction is :forward { 1 } else { -1 }
+  sideways = (@new_time(place, i - on, k - on), @old_time(place, i + on, k + on))
+  upward = (@new_time(place, i - on, k), @old_time(place, i + on, k))
+  relaxed(@old_time(place, i, k), @earlier(sideways), @earlier(upward), @crossing(place, i, k))
+}
+
+// The order only matters for NaN and -0, which no time is.
+spec fn Pass.earlier(self, pair: (F32, F32)) -> F32 {
+  if @direction is :forward { lesser(pair.0, pair.1) } else { lesser(pair.1, pair.0) }
+}
+
+pub spec fn Pass.has_swept(self, after: Times, place: Place) -> Bool {
+  opaque
+  every i in 0..lanes {
+    every k in 0..lanes {
+      identical(time_in(after, @slant, place, i, k), @new_time(place, i, k))
+    }
+  }
+}
+
+pub spec fn Pass.has_kept(self, after: Times, place: Place) -> Bool {
+  opaque
+  every i in 0..lanes {
+    every k in 0..lanes {
+      identical(time_in(after, @slant, place, i, k), @old_time(place, i, k))
+    }
+  }
+}
+
+pub spec fn Pass.has_kept_the_rest(self, after: Times, batch: [Tile]) -> Bool {
+  every place: Place {
+    if is_outside(place, batch, @before.layout) { @has_kept(after, place) }
+  }
+}
+
+// A place on the map or its border that isn't in the batch.
+spec fn is_outside(place: Place, batch: [Tile], layout: Layout) -> Bool {
+  -1 <= place.strip <= layout.strips and every tile in batch { tile.place != place }
+}
+
+// Each tile is on the map, in a strip of its own.
+pub spec fn are_apart(batch: [Tile], layout: Layout) -> Bool {
+  (every n in 0..batch.size { layout.has(batch[n].place) }) and go_east(batch)
+}
+
+pub spec fn go_east(batch: [Tile]) -> Bool {
+  every b in 0..batch.size {
+    every a in 0..b { batch[a].place.strip < batch[b].place.strip }
+  }
+}
