@@ -75,5 +75,8 @@ pub fn arrival(early: F32, late: F32, crossing: F32) -> F32 {
 
   // A short delay can be rounded away when it's added to a very long time. Routes are traced by
   // stepping to earlier cells, so a cell has to be later than the neighbor that it's reached from.
-  max(early + delay, early * (1.0 + F32.epsilon()))
+  soonest = early * (1.0 + F32.epsilon())
+
+  // Nor may rounding put it before a later neighbor that counted, or a horizon could change it.
+  max(early + delay, if gap < crossing { max(soonest, late) } else { soonest })
 }

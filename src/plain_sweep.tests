@@ -46,6 +46,11 @@ test "a quick cell after a very slow one still takes some time" {
   expect times[1] < times[2] < times[3]
 }
 
+test "rounding never puts a cell before a neighbor that counted" {
+  // The gap is one bit short of the crossing time, and 0.6 + (3.7 - 0.6) rounds down.
+  expect arrival(0.6, 3.7, 3.100_000_14) == 3.7
+}
+
 // A tile that's wrongly passed over is often put right by a later sweep, so the final times alone
 // would hide it.
 fn expect_same_sweeps(crossing_times: Grid<F32>, source: Cell, horizon: F32) {

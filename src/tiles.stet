@@ -11,6 +11,7 @@ import ./blocks {
 }
 import ./crossings { Crossings }
 import ./plain_sweep
+import ./sweep_model { is_time }
 import ./times { Edges, Times }
 
 // Which way the diagonals slant, from west to east. A rising tile is a block. A falling tile is
@@ -29,11 +30,6 @@ inline fn Direction.diagonal(self, step: Int) -> Int {
   if self is :forward { step } else { lanes - 1 - step }
 }
 
-// A time is never less than those it was worked out from, so cutting off the later ones can't
-// change it. That fails by one last bit if several roundings all tie, and this allows for 8,000 of
-// those.
-const cutoff_margin: F32 = 1.001
-
 // Some of a tile's cells, with a bit for each lane of each diagonal.
 pub type Cells = [u16; lanes]
 
@@ -51,7 +47,7 @@ pub inline fn overlap(first: Cells, second: Cells) -> Bool {
 }
 
 pub data Changes {
-  // The cells whose times were lowered, to less than the cutoff.
+  // The cells whose times were lowered, to less than the horizon.
   lowered: Cells = [0; lanes],
 
   // Those of them that are now no later than a neighbor that the sweep has passed. A time can't
@@ -117,13 +113,13 @@ inline fn sweep_rising(
     rising_is_ready(pass, times, batch[n])
   }
 
-  (cutoff, ground) = (times.horizon * cutoff_margin, crossings.diagonals[..])
+  (horizon, ground) = (times.horizon, crossings.diagonals[..])
   match direction {
     :forward => take_turns_in_place(
       edit batch,
       edit times.blocks[..],
       ground,
-      cutoff,
+      horizon,
       :forward,
       proof_only(pass),
     )
@@ -131,7 +127,7 @@ inline fn sweep_rising(
       edit batch,
       edit times.blocks[..],
       ground,
-      cutoff,
+      horizon,
       :backward,
       proof_only(pass),
     )
@@ -155,10 +151,10 @@ inline fn sweep_falling(
   direction: Direction,
 ) {
   copy_falling(edit batch, times, crossings, direction.onward())
-  (cutoff, ground) = (times.horizon * cutoff_margin, crossings.diagonals[..])
+  (horizon, ground) = (times.horizon, crossings.diagonals[..])
   match direction {
-    :forward => take_turns_in_copies(edit batch, times.blocks, ground, cutoff, :forward)
-    :backward => take_turns_in_copies(edit batch, times.blocks, ground, cutoff, :backward)
+    :forward => take_turns_in_copies(edit batch, times.blocks, ground, horizon, :forward)
+    :backward => take_turns_in_copies(edit batch, times.blocks, ground, horizon, :backward)
   }
 
   put_back_falling(batch, edit times)
@@ -169,7 +165,7 @@ inline fn take_turns_in_place(
   edit batch: [Tile],
   edit all_times: [Block],
   all_crossings: [Vector],
-  cutoff: F32,
+  horizon: F32,
   direction: Direction,
   pass: ProofOnly<Pass>,
 ) {
@@ -202,7 +198,7 @@ inline fn take_turns_in_place(
       crossing = all_crossings[tile.stored.crossings + i]
       edit block = all_times[tile.stored.times]
       spec before = block
-      update(edit block, tile.edges, crossing, cutoff, direction, i, edit tile.changes)
+      update(edit block, tile.edges, crossing, horizon, direction, i, edit tile.changes)
       proof one_more_diagonal(pass, tile.place, before, block, tile.edges, crossing, step, i)
     }
   }
@@ -212,7 +208,7 @@ inline fn take_turns_in_copies(
   edit batch: [Tile],
   all_times: [Block],
   all_crossings: [Vector],
-  cutoff: F32,
+  horizon: F32,
   direction: Direction,
 ) {
   for step in 0..lanes {
@@ -223,7 +219,7 @@ inline fn take_turns_in_copies(
         edit tile.times,
         tile.edges,
         tile.crossings[i],
-        cutoff,
+        horizon,
         direction,
         i,
         edit tile.changes,
@@ -250,7 +246,7 @@ inline fn update(
   edit times: Block,
   edges: Edges,
   crossings: Vector,
-  cutoff: F32,
+  horizon: F32,
   direction: Direction,
   i: Int,
   edit changes: Changes,
@@ -263,7 +259,7 @@ inline fn update(
   next = vector_of(k => arrival(lesser(west[k], east[k]), lesser(north[k], south[k]), crossings[k]))
   times[i] = vector_of(k => lesser(next[k], previous[k]))
 
-  to_beat = vector_of(k => lesser(previous[k], cutoff))
+  to_beat = vector_of(k => lesser(previous[k], horizon))
   passed = vector_of(k => {
     if direction is :forward { greater(west[k], north[k]) } else { greater(east[k], south[k]) }
   })
@@ -289,9 +285,6 @@ spec fn relaxed(own: F32, sideways: F32, upward: F32, crossing: F32) -> F32 {
   lesser(arrival(sideways, upward, crossing), own)
 }
 
-// It may be infinite, but isn't negative, -0 or NaN.
-spec fn is_time(time: F32) -> Bool { time > 0.0 or identical(time, F32(0)) }
-
 // A lane gives its cell the plain version's time, to the last bit, whatever the ground.
 pub proof fn each_lane_is_plain(
   own: F32,
@@ -315,14 +308,15 @@ pub proof fn each_lane_is_plain(
 
 // Godunov's upwind rule, which plain_sweep.arrival explains.
 inline fn arrival(sideways: F32, upward: F32, crossing: F32) -> F32 {
-  early = lesser(sideways, upward)
-  gap = greater(sideways, upward) - early
+  (early, late) = (lesser(sideways, upward), greater(sideways, upward))
+  gap = late - early
   root = (2.0 * crossing * crossing - gap * gap).sqrt()
   time = early + if gap < crossing { 0.5 * (gap + root) } else { crossing }
+  soonest = early * (1.0 + F32.epsilon())
 
   // On an obstacle, `time` is NaN if the gap's square overflows. In this order it stays NaN, which
   // lowers nothing.
-  greater(early * (1.0 + F32.epsilon()), time)
+  greater(if gap < crossing { greater(late, soonest) } else { soonest }, time)
 }
 
 simd fn open_rising(edit batch: [Tile], edit times: Times, onward: Int) {

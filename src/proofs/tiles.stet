@@ -28,11 +28,14 @@ proof fn same_arrival(sideways: F32, upward: F32, crossing: F32) {
   claim is_time(time) or time != time
 
   same_order(sideways, upward)
-  early = lesser(sideways, upward)
-  gap = greater(sideways, upward) - early
+  (early, late) = (lesser(sideways, upward), greater(sideways, upward))
+  gap = late - early
   root = (2.0 * crossing * crossing - gap * gap).sqrt()
   delay = if gap < crossing { 0.5 * (gap + root) } else { crossing }
-  same_greater(early * (1.0 + F32.epsilon()), early + delay)
+  soonest = early * (1.0 + F32.epsilon())
+  prove is_time(soonest)
+  same_order(late, soonest)
+  same_greater(if gap < crossing { greater(late, soonest) } else { soonest }, early + delay)
   nudge_keeps_a_time(early)
   no_negative_zero(delay)
 }
