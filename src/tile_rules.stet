@@ -37,7 +37,7 @@ spec fn Pass.new_time(self, place: Place, i: Int, k: Int) -> F32 {
 
   if not (0 <= i < lanes and 0 <= k < lanes) { return @old_time(place, i, k) }
 
-  on = if @direction is :forward { 1 } else { -1 }
+  on = @direction.onward()
   sideways = (@new_time(place, i - on, k - on), @old_time(place, i + on, k + on))
   upward = (@new_time(place, i - on, k), @old_time(place, i + on, k))
   relaxed(@old_time(place, i, k), @earlier(sideways), @earlier(upward), @crossing(place, i, k))
@@ -46,6 +46,29 @@ spec fn Pass.new_time(self, place: Place, i: Int, k: Int) -> F32 {
 // The order only matters for NaN and -0, which no time is.
 spec fn Pass.earlier(self, pair: (F32, F32)) -> F32 {
   if @direction is :forward { lesser(pair.0, pair.1) } else { lesser(pair.1, pair.0) }
+}
+
+pub spec fn Pass.lowers(self, place: Place, i: Int, k: Int) -> Bool {
+  @new_time(place, i, k) < @old_time(place, i, k) and @new_time(place, i, k) < @before.horizon
+}
+
+pub spec fn Pass.overtakes(self, place: Place, i: Int, k: Int) -> Bool {
+  on = @direction.onward()
+  passed = greater(@new_time(place, i - on, k - on), @new_time(place, i - on, k))
+  @lowers(place, i, k) and @new_time(place, i, k) <= passed
+}
+
+// The changes leave out nothing that happens on the first `count` diagonals to be swept.
+pub spec fn Pass.has_noted(self, place: Place, changes: Changes, count: Int) -> Bool {
+  opaque
+  every i in 0..lanes {
+    every k in 0..lanes {
+      if rank(@direction, i) < count {
+        (if @lowers(place, i, k) { has_cell(changes.lowered, i, k) })
+          and if @overtakes(place, i, k) { has_cell(changes.overtaking, i, k) }
+      }
+    }
+  }
 }
 
 pub spec fn Pass.has_swept(self, after: Times, place: Place) -> Bool {

@@ -33,8 +33,15 @@ inline fn Direction.diagonal(self, step: Int) -> Int {
 // Some of a tile's cells, with a bit for each lane of each diagonal.
 pub type Cells = [u16; lanes]
 
+pub spec fn has_cell(cells: Cells, i: Int, k: Int) -> Bool {
+  opaque
+  0 <= i < lanes and 0 <= k < lanes and has_bit(cells[i], k)
+}
+
 // The lanes that have any of the cells.
 pub inline fn lanes_of(cells: Cells) -> u16 {
+  claim every i in 0..lanes { result & cells[i] == cells[i] }
+
   var all: u16 = 0
   for i in 0..lanes { all |= cells[i] }
   all
@@ -104,8 +111,10 @@ inline fn sweep_rising(
   spec pass = Pass { before: old times, crossings, slant: :rising, direction }
   proved require times.is_sound(), times.layout == crossings.layout, are_apart(batch, times.layout)
   claim times.is_sound(), times.layout == old times.layout
-  claim every tile in old batch { pass.has_swept(times, tile.place) }
-  claim pass.has_kept_the_rest(times, old batch)
+  claim every n in 0..batch.size { batch[n].place == (old batch)[n].place }
+  claim every n in 0..batch.size { pass.has_noted(batch[n].place, batch[n].changes, lanes) }
+  claim every n in 0..batch.size { pass.has_swept(times, batch[n].place) }
+  claim pass.has_kept_the_rest(times, batch)
 
   open_rising(edit batch, edit times, direction.onward())
   spec opened = times
@@ -138,7 +147,7 @@ inline fn sweep_rising(
   }
 
   prove every place: Place {
-    if is_outside(place, old batch, crossings.layout) { pass.has_kept(times, place) }
+    if is_outside(place, batch, crossings.layout) { pass.has_kept(times, place) }
   } by {
     rising_is_kept(pass, opened, times, batch, place)
   }
@@ -170,6 +179,7 @@ inline fn take_turns_in_place(
   pass: ProofOnly<Pass>,
 ) {
   proved require pass.direction == direction, identical(pass.crossings.diagonals[..], all_crossings)
+  proved require identical(pass.before.horizon, horizon)
   proved require every n in 0..batch.size { pass.is_ready_in_place(batch[n], all_times) }
   proved require every a in 0..batch.size {
     every b in 0..batch.size { a == b or batch[a].stored.times != batch[b].stored.times }
@@ -181,16 +191,14 @@ inline fn take_turns_in_place(
 
   for step in 0..lanes {
     invariant every n in 0..batch.size { batch[n].is_set_like((old batch)[n]) }
-    invariant every n in 0..batch.size { pass.is_done_in_place((old batch)[n], all_times, step) }
+    invariant every n in 0..batch.size { pass.is_done_in_place(batch[n], all_times, step) }
     invariant changes_only(old batch, old all_times, all_times)
 
     i = direction.diagonal(step)
     for turn, edit tile in batch {
       invariant every n in 0..batch.size { batch[n].is_set_like((old batch)[n]) }
-      invariant every n in 0..turn { pass.is_done_in_place((old batch)[n], all_times, step + 1) }
-      invariant every n in turn..batch.size {
-        pass.is_done_in_place((old batch)[n], all_times, step)
-      }
+      invariant every n in 0..turn { pass.is_done_in_place(batch[n], all_times, step + 1) }
+      invariant every n in turn..batch.size { pass.is_done_in_place(batch[n], all_times, step) }
 
       invariant changes_only(old batch, old all_times, all_times)
 
@@ -198,8 +206,10 @@ inline fn take_turns_in_place(
       crossing = all_crossings[tile.stored.crossings + i]
       edit block = all_times[tile.stored.times]
       spec before = block
+      spec noted = tile.changes
       update(edit block, tile.edges, crossing, horizon, direction, i, edit tile.changes)
       proof one_more_diagonal(pass, tile.place, before, block, tile.edges, crossing, step, i)
+      proof one_more_note(pass, tile, before, block, noted, step, i)
     }
   }
 }
@@ -253,6 +263,7 @@ inline fn update(
 ) {
   proved require 0 <= i < lanes
   claim is_update(old times, times, edges, crossings, i)
+  claim notes_update(old changes, changes, old times, times, edges, horizon, direction, i)
 
   [west, east, north, south] = edges.neighbors(times, i)
   previous = copy times[i]
@@ -276,6 +287,33 @@ spec fn is_update(before: Block, after: Block, edges: Edges, crossings: Vector, 
       sideways = lesser(edges.around(before, i - 1, k - 1), edges.around(before, i + 1, k + 1))
       upward = lesser(edges.around(before, i - 1, k), edges.around(before, i + 1, k))
       identical(after[i][k], relaxed(before[i][k], sideways, upward, crossings[k]))
+    }
+}
+
+// The changes to diagonal i are noted, and the notes on the other diagonals are as they were.
+spec fn notes_update(
+  earlier: Changes,
+  changes: Changes,
+  before: Block,
+  after: Block,
+  edges: Edges,
+  horizon: F32,
+  direction: Direction,
+  i: Int,
+) -> Bool {
+  on = direction.onward()
+  0 <= i < lanes
+    and (every other in 0..lanes {
+      other == i
+        or changes.lowered[other] == earlier.lowered[other]
+          and changes.overtaking[other] == earlier.overtaking[other]
+    })
+    and every k in 0..lanes {
+      passed = greater(edges.around(before, i - on, k - on), edges.around(before, i - on, k))
+      if after[i][k] < before[i][k] and after[i][k] < horizon {
+        has_cell(changes.lowered, i, k)
+          and (if after[i][k] <= passed { has_cell(changes.overtaking, i, k) })
+      }
     }
 }
 

@@ -101,6 +101,38 @@ proof fn one_more_diagonal(
   }
 }
 
+proof fn one_more_note(
+  pass: Pass,
+  tile: Tile,
+  before: Block,
+  after: Block,
+  earlier: Changes,
+  step: Int,
+  i: Int,
+) {
+  spec place = tile.place
+
+  require step == rank(pass.direction, i), surrounds(tile.edges, pass.before, pass.slant, place)
+  require pass.is_done_to(place, before, step), pass.is_done_to(place, after, step + 1)
+  require notes_update(
+    earlier, tile.changes, before, after, tile.edges, pass.before.horizon, pass.direction, i,
+  )
+  require pass.has_noted(place, earlier, step)
+
+  claim pass.has_noted(place, tile.changes, step + 1)
+
+  on = pass.direction.onward()
+  prove every k in 0..lanes {
+    (if pass.lowers(place, i, k) { has_cell(tile.changes.lowered, i, k) })
+      and if pass.overtakes(place, i, k) { has_cell(tile.changes.overtaking, i, k) }
+  } by {
+    neighbor_is_right(pass, place, before, tile.edges, step, i - on, k - on)
+    neighbor_is_right(pass, place, before, tile.edges, step, i - on, k)
+    prove identical(before[i][k], pass.old_time(place, i, k))
+    prove identical(after[i][k], pass.new_time(place, i, k))
+  }
+}
+
 proof fn neighbor_is_right(
   pass: Pass,
   place: Place,
@@ -144,7 +176,9 @@ spec fn Tile.is_stored_in(self, times: Times) -> Bool {
 }
 
 spec fn Pass.is_done_in_place(self, tile: Tile, blocks: [Block], count: Int) -> Bool {
-  tile.stored.times < blocks.size and @is_done_to(tile.place, blocks[tile.stored.times], count)
+  tile.stored.times < blocks.size
+    and @is_done_to(tile.place, blocks[tile.stored.times], count)
+    and @has_noted(tile.place, tile.changes, count)
 }
 
 spec fn Pass.is_ready_in_place(self, tile: Tile, blocks: [Block]) -> Bool {
