@@ -84,35 +84,117 @@ pub inline fn Layout.count(self) -> Int { (@levels + 2) * @level_size() + 1 }
 // Slides each lane along a column of vectors by its own number, so that lane k of the result's
 // vector i is from `vector_at(i + k)`. It takes a round of blends for each bit of k.
 pub inline fn shear<count>(vector_at: fn(Int) -> Vector) -> [Vector; count] {
+  claim every i in 0..count {
+    every k in 0..lanes { identical(result[i][k], vector_at(i + k)[k]) }
+  }
+
   var work = [[F32(0); lanes]; 2 * lanes]
   for i in 0..count + 7 {
+    invariant every j in 0..i {
+      every k in 0..lanes { identical(work[j][k], vector_at(j + k / 8 * 8)[k]) }
+    }
+
     work[i] = blend(k => k & 8 != 0, vector_at(i + 8), vector_at(i))
   }
 
-  for i in 0..count + 3 { work[i] = blend(k => k & 4 != 0, work[i + 4], work[i]) }
-  for i in 0..count + 1 { work[i] = blend(k => k & 2 != 0, work[i + 2], work[i]) }
+  advance(edit work, count + 3, 4)
+  advance(edit work, count + 1, 2)
 
   var sheared = [[F32(0); lanes]; count]
-  for i in 0..count { sheared[i] = blend(k => k & 1 != 0, work[i + 1], work[i]) }
+  for i in 0..count {
+    invariant every j in 0..i {
+      every k in 0..lanes { identical(sheared[j][k], work[j + k % 2][k]) }
+    }
+
+    sheared[i] = blend(k => k & 1 != 0, work[i + 1], work[i])
+  }
+
   sheared
+}
+
+// In the first `count` vectors, moves the lanes whose numbers have this bit earlier by that many.
+inline fn advance(edit work: [Vector; 2 * lanes], count: Int, bit: Int) {
+  proved require bit is 2 | 4, count + bit <= 2 * lanes
+  claim every i in 0..count {
+    every k in 0..lanes {
+      identical(work[i][k], (old work)[if k & bit != 0 { i + bit } else { i }][k])
+    }
+  }
+
+  for i in 0..count {
+    invariant every j in i..2 * lanes { identical(work[j], (old work)[j]) }
+    invariant every j in 0..i {
+      every k in 0..lanes {
+        identical(work[j][k], (old work)[if k & bit != 0 { j + bit } else { j }][k])
+      }
+    }
+
+    work[i] = blend(k => k & bit != 0, work[i + bit], work[i])
+  }
 }
 
 // Undoes `shear` for half a block. Lane k of the result's vector i is from `vector_at(i - k)` if
 // that's from 0 to 7, and is otherwise of no use.
 pub inline fn unshear(vector_at: fn(Int) -> Vector) -> [Vector; 23] {
+  claim every i in 0..8 {
+    every k in 0..lanes { identical(result[i + k][k], vector_at(i)[k]) }
+  }
+
   var work = [[F32(0); lanes]; 23]
-  for i in 0..8 { work[i] = vector_at(i) }
+  for i in 0..8 {
+    invariant every j in 0..i { identical(work[j], vector_at(j)) }
+
+    work[i] = vector_at(i)
+  }
+
+  spec start = work
   delay(edit work, 8, 1)
+  prove is_delayed(start, work, 2)
   delay(edit work, 9, 2)
+  prove is_delayed(start, work, 4)
   delay(edit work, 11, 4)
+  prove is_delayed(start, work, 8)
   delay(edit work, 15, 8)
+  prove is_delayed(start, work, 16)
   work
+}
+
+spec fn is_delayed(start: [Vector; 23], work: [Vector; 23], period: Int) -> Bool {
+  require period is 2 | 4 | 8 | 16
+
+  every i in 0..8 {
+    every k in 0..lanes { identical(work[i + k % period][k], start[i][k]) }
+  }
 }
 
 // In the first `count` vectors, moves the lanes whose numbers have this bit later by that many.
 inline fn delay(edit work: [Vector; 23], count: Int, bit: Int) {
-  for i in 0..bit { work[count + i] = work[count + i - bit] }
-  for i in reverse bit..count { work[i] = blend(k => k & bit != 0, work[i - bit], work[i]) }
+  proved require bit is 1 | 2 | 4 | 8, bit <= count <= 23 - bit
+  claim every i in 0..count {
+    every k in 0..lanes {
+      identical(work[if k & bit != 0 { i + bit } else { i }][k], (old work)[i][k])
+    }
+  }
+
+  for i in 0..bit {
+    invariant every j in 0..count + i {
+      identical(work[j], (old work)[if j < count { j } else { j - bit }])
+    }
+
+    work[count + i] = work[count + i - bit]
+  }
+
+  spec extended = work
+  for i in reverse bit..count {
+    invariant every j in 0..23 { i <= j < count or identical(work[j], extended[j]) }
+    invariant every j in i..count {
+      every k in 0..lanes {
+        identical(work[j][k], extended[if k & bit != 0 { j - bit } else { j }][k])
+      }
+    }
+
+    work[i] = blend(k => k & bit != 0, work[i - bit], work[i])
+  }
 }
 
 pub inline fn blend(is_first: fn(Int) -> Bool, first: Vector, second: Vector) -> Vector {

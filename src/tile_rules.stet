@@ -71,11 +71,14 @@ pub spec fn Pass.has_noted(self, place: Place, changes: Changes, count: Int) -> 
   }
 }
 
+// A tile needn't be stored if none of its times was lowered to within the horizon.
 pub spec fn Pass.has_swept(self, after: Times, place: Place) -> Bool {
   opaque
   every i in 0..lanes {
     every k in 0..lanes {
-      identical(time_in(after, @slant, place, i, k), @new_time(place, i, k))
+      time = time_in(after, @slant, place, i, k)
+      identical(time, @new_time(place, i, k))
+        or (identical(time, @old_time(place, i, k)) and not @lowers(place, i, k))
     }
   }
 }
@@ -89,10 +92,15 @@ pub spec fn Pass.has_kept(self, after: Times, place: Place) -> Bool {
   }
 }
 
-pub spec fn Pass.has_kept_the_rest(self, after: Times, batch: [Tile]) -> Bool {
-  every place: Place {
-    if is_outside(place, batch, @before.layout) { @has_kept(after, place) }
-  }
+// Each tile has been swept and has noted its changes, and nothing else has changed.
+pub spec fn Pass.is_done(self, after: Times, batch: [Tile]) -> Bool {
+  after.is_sound()
+    and after.is_set_like(@before)
+    and (every n in 0..batch.size { @has_swept(after, batch[n].place) })
+    and (every n in 0..batch.size { @has_noted(batch[n].place, batch[n].changes, lanes) })
+    and every place: Place {
+      if is_outside(place, batch, @before.layout) { @has_kept(after, place) }
+    }
 }
 
 // A place on the map or its border that isn't in the batch.

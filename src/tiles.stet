@@ -3,7 +3,7 @@
 //
 // Each diagonal has to wait some 60 cycles for the one before it. So the tiles of a batch, none of
 // which touches another, take turns.
-part tile_rules, proofs/tiles
+part falling_tiles, tile_rules, proofs/tiles, proofs/falling_tiles
 
 import masks
 import ./blocks {
@@ -94,7 +94,8 @@ pub inline fn sweep(
   direction: Direction,
 ) {
   proved require times.is_sound(), times.layout == crossings.layout, are_apart(batch, times.layout)
-  claim times.is_sound(), times.layout == old times.layout
+  claim Pass { before: old times, crossings, slant, direction }.is_done(times, batch)
+  claim every n in 0..batch.size { batch[n].place == (old batch)[n].place }
 
   match slant {
     :rising => sweep_rising(edit batch, edit times, crossings, direction)
@@ -110,11 +111,8 @@ inline fn sweep_rising(
 ) {
   spec pass = Pass { before: old times, crossings, slant: :rising, direction }
   proved require times.is_sound(), times.layout == crossings.layout, are_apart(batch, times.layout)
-  claim times.is_sound(), times.layout == old times.layout
+  claim pass.is_done(times, batch)
   claim every n in 0..batch.size { batch[n].place == (old batch)[n].place }
-  claim every n in 0..batch.size { pass.has_noted(batch[n].place, batch[n].changes, lanes) }
-  claim every n in 0..batch.size { pass.has_swept(times, batch[n].place) }
-  claim pass.has_kept_the_rest(times, batch)
 
   open_rising(edit batch, edit times, direction.onward())
   spec opened = times
@@ -159,14 +157,21 @@ inline fn sweep_falling(
   crossings: Crossings,
   direction: Direction,
 ) {
-  copy_falling(edit batch, times, crossings, direction.onward())
-  (horizon, ground) = (times.horizon, crossings.diagonals[..])
+  spec pass = Pass { before: old times, crossings, slant: :falling, direction }
+  proved require times.is_sound(), times.layout == crossings.layout, are_apart(batch, times.layout)
+  claim pass.is_done(times, batch)
+  claim every n in 0..batch.size { batch[n].place == (old batch)[n].place }
+
+  copy_falling(edit batch, times, crossings, direction.onward(), proof_only(pass))
+  (all_times, ground, horizon) = (times.blocks[..], crossings.diagonals[..], times.horizon)
   match direction {
-    :forward => take_turns_in_copies(edit batch, times.blocks, ground, horizon, :forward)
-    :backward => take_turns_in_copies(edit batch, times.blocks, ground, horizon, :backward)
+    :forward =>
+      take_turns_in_copies(edit batch, all_times, ground, horizon, :forward, proof_only(pass))
+    :backward =>
+      take_turns_in_copies(edit batch, all_times, ground, horizon, :backward, proof_only(pass))
   }
 
-  put_back_falling(batch, edit times)
+  put_back_falling(batch, edit times, proof_only(pass))
 }
 
 // These two are given the direction as a constant.
@@ -220,20 +225,30 @@ inline fn take_turns_in_copies(
   all_crossings: [Vector],
   horizon: F32,
   direction: Direction,
+  pass: ProofOnly<Pass>,
 ) {
+  proved require pass.direction == direction, identical(pass.before.horizon, horizon)
+  proved require every n in 0..batch.size { pass.is_ready_in_copy(batch[n]) }
+  claim every n in 0..batch.size { batch[n].is_set_like((old batch)[n]) }
+  claim every n in 0..batch.size { pass.is_done_in_copy(batch[n], lanes) }
+
   for step in 0..lanes {
+    invariant every n in 0..batch.size { batch[n].is_set_like((old batch)[n]) }
+    invariant every n in 0..batch.size { pass.is_done_in_copy(batch[n], step) }
+
     i = direction.diagonal(step)
-    for edit tile in batch {
+    for turn, edit tile in batch {
+      invariant every n in 0..batch.size { batch[n].is_set_like((old batch)[n]) }
+      invariant every n in 0..turn { pass.is_done_in_copy(batch[n], step + 1) }
+      invariant every n in turn..batch.size { pass.is_done_in_copy(batch[n], step) }
+
       tile.coming.fetch(all_times, all_crossings, i)
-      update(
-        edit tile.times,
-        tile.edges,
-        tile.crossings[i],
-        horizon,
-        direction,
-        i,
-        edit tile.changes,
-      )
+      crossing = tile.crossings[i]
+      spec before = tile.times
+      spec noted = tile.changes
+      update(edit tile.times, tile.edges, crossing, horizon, direction, i, edit tile.changes)
+      proof one_more_diagonal(pass, tile.place, before, tile.times, tile.edges, crossing, step, i)
+      proof one_more_note(pass, tile, before, tile.times, noted, step, i)
     }
   }
 }
@@ -380,83 +395,5 @@ simd fn open_rising(edit batch: [Tile], edit times: Times, onward: Int) {
     tile.coming = stored_at(times, place.moved(0, 2 * onward), place.moved(0, onward))
     tile.edges.load(times, place)
     proof still_surrounds(tile.edges, old times, times, place)
-  }
-}
-
-// Number the 48 diagonals of the three blocks from 0. Then lane k of a falling tile's diagonal i is
-// in number 16 - i + 2k. So its even diagonals come from the even ones, and its odd from the odd.
-simd fn copy_falling(edit batch: [Tile], times: Times, crossings: Crossings, onward: Int) {
-  for edit tile in batch {
-    middle = across(times.layout, tile.place)
-    (north, south) = (middle.moved(0, -1), middle.moved(0, 1))
-    tile.coming = stored_at(times, middle.moved(0, -3 * onward), middle.moved(0, -2 * onward))
-
-    source = Three {
-      north: times.block(north),
-      middle: times.block(middle),
-      south: times.block(south),
-    }
-
-    even = shear<9>(i => source.diagonal(2 * i))
-    tile.edges.after = even[0]
-    for i in 0..8 { tile.times[14 - 2 * i] = even[i + 1] }
-    odd = shear<9>(i => source.diagonal(2 * i + 1))
-    tile.edges.before = odd[8]
-    for i in 0..8 { tile.times[15 - 2 * i] = odd[i] }
-
-    ground = Three {
-      north: crossings.block(north),
-      middle: crossings.block(middle),
-      south: crossings.block(south),
-    }
-
-    even_ground = shear<8>(i => ground.diagonal(2 * i + 2))
-    for i in 0..8 { tile.crossings[14 - 2 * i] = even_ground[i] }
-    odd_ground = shear<8>(i => ground.diagonal(2 * i + 1))
-    for i in 0..8 { tile.crossings[15 - 2 * i] = odd_ground[i] }
-
-    west = times.block(middle.moved(-1, 0))
-    east = times.block(middle.moved(1, 0))
-    for i in 0..lanes {
-      tile.edges.west[i] = west[lanes - 1 - i][lanes - 1]
-      tile.edges.east[i] = east[lanes - 1 - i][0]
-    }
-  }
-}
-
-data Three { north: [Vector], middle: [Vector], south: [Vector] }
-
-inline fn Three.diagonal(self, number: Int) -> Vector {
-  i = number % lanes
-  if number < lanes { @north[i] } else if number < 2 * lanes { @middle[i] } else { @south[i] }
-}
-
-simd fn put_back_falling(batch: [Tile], edit times: Times) {
-  proved require times.is_sound()
-  claim times.is_sound(), times.layout == old times.layout
-
-  for tile in batch {
-    if lanes_of(tile.changes.lowered) == 0 { continue }
-
-    middle = across(times.layout, tile.place)
-    var slots = [0; 3]
-    for third in 0..3 {
-      slots[third] = times.slot_to_edit(middle.moved(0, third - 1))
-    }
-
-    edit stored = times.blocks[..]
-    for first in 1..=2 {
-      spread = blocks.unshear(i => tile.times[lanes - first - 2 * i])
-      for third in 0..3 {
-        edit block = stored[slots[third]]
-        for i in 0..23 {
-          number = first + 2 * i
-          if number / lanes == third {
-            edit diagonal = block[number % lanes]
-            diagonal = blend(k => k <= i and i < k + 8, spread[i], diagonal)
-          }
-        }
-      }
-    }
   }
 }

@@ -54,9 +54,13 @@ pub spec fn Times.is_sound(self) -> Bool {
     }
 }
 
+pub spec fn Times.is_set_like(self, other: Times) -> Bool {
+  @layout == other.layout and @source == other.source and identical(@horizon, other.horizon)
+}
+
 // It has the same times as `earlier`, and those that had blocks of their own haven't moved.
 pub spec fn Times.extends(self, earlier: Times) -> Bool {
-  @layout == earlier.layout
+  @is_set_like(earlier)
     and @slots.size == earlier.slots.size
     and (every index in 0..@slots.size {
       earlier.slots[index] == 0 or @slots[index] == earlier.slots[index]
