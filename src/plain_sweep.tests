@@ -59,7 +59,7 @@ fn expect_same_sweeps(crossing_times: Grid<F32>, source: Cell, horizon: F32) {
 
   var sweeps_done = 0
   last = Solver(crossing_times).times_within(source, horizon, so_far => {
-    _ = run_sweep(Sweep.all[sweeps_done % 4], crossing_times, edit plain)
+    sweep_again(crossing_times, source, sweeps_done, edit plain)
     sweeps_done += 1
     expect bits_within(so_far.to_grid(), horizon) == bits_within(plain, horizon)
     horizon
@@ -67,6 +67,11 @@ fn expect_same_sweeps(crossing_times: Grid<F32>, source: Cell, horizon: F32) {
 
   expect bits_within(last.to_grid(), horizon)
     == bits_within(arrival_times(crossing_times, source), horizon)
+}
+
+fn sweep_again(ground: Grid<F32>, source: Cell, n: Int, edit times: Grid<F32>) {
+  spec stage = Stage { model: Model { ground, source }, n }
+  _ = run_sweep(Sweep.all[n % 4], ground, edit times, proof_only(stage))
 }
 
 fn bits_within(times: Grid<F32>, horizon: F32) -> List<u32> {

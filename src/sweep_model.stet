@@ -1,4 +1,8 @@
-// What's true of the plain sweeps' times, for proofs. None of this is ever run.
+// Each cell's time after any number of sweeps. None of this is ever run. The plain sweeps and the
+// vector ones are each proved to follow it.
+part proofs/sweep_model
+
+import ./grid { Cell, Grid }
 import ./plain_sweep { arrival, relaxed }
 
 // It may be infinite, but isn't negative, -0 or NaN.
@@ -9,49 +13,82 @@ pub spec fn agree(a: F32, b: F32, horizon: F32) -> Bool {
   is_time(a) and is_time(b) and (identical(a, b) or not (a < horizon or b < horizon))
 }
 
-// A time within a horizon never depends on one beyond it. Each pair has two versions of one time.
-pub proof fn later_times_dont_matter(
-  own: (F32, F32),
-  across: (F32, F32),
-  down: (F32, F32),
-  crossing: F32,
-  horizon: F32,
-) {
-  require agree(own.0, own.1, horizon)
-  require agree(across.0, across.1, horizon), agree(down.0, down.1, horizon)
-  claim agree(
-    relaxed(own.0, across.0, down.0, crossing),
-    relaxed(own.1, across.1, down.1, crossing),
-    horizon,
-  )
-
-  early = (min(across.0, down.0), min(across.1, down.1))
-  late = (max(across.0, down.0), max(across.1, down.1))
-  prove agree(early.0, early.1, horizon) and agree(late.0, late.1, horizon)
-  prove is_time(early.0) and is_time(late.0) and early.0 <= late.0
-  prove is_time(early.1) and is_time(late.1) and early.1 <= late.1
-  arrival_is_later(early.0, late.0, crossing)
-  arrival_is_later(early.1, late.1, crossing)
+// Everything off the map is infinite.
+pub spec fn value_at(values: Grid<F32>, x: Int, y: Int) -> F32 {
+  opaque
+  if not (0 <= x < values.width and 0 <= y < values.height) { return F32.infinity() }
+  values.values.get(y * values.width + x) else F32.infinity()
 }
 
-// The later neighbor only counts if the cell is reached no sooner than that one.
-proof fn arrival_is_later(early: F32, late: F32, crossing: F32) {
-  spec time = arrival(early, late, crossing)
-  spec one_sided = max(early + crossing, early * (1.0 + F32.epsilon()))
+// `ground` has the seconds to cross each cell.
+pub spec data Model { ground: Grid<F32>, source: Cell }
 
-  require is_time(early), is_time(late), early <= late
+// A model, and how many sweeps have been made.
+pub spec data Stage { model: Model, n: Int }
 
-  claim is_time(time) or time.is_nan()
-  claim not (time < early)
-  claim identical(time, one_sided) or not (time < late or one_sided < late)
-
-  reaches_late(early, late, crossing)
-  prove early * (1.0 + F32.epsilon()) >= early
+// Which way the sweep goes that comes after n others.
+pub spec fn eastward(n: Int) -> Int {
+  if n % 4 is 0 | 3 { 1 } else { -1 }
 }
 
-proof fn reaches_late(early: F32, late: F32, crossing: F32) {
-  require 0.0 <= early <= late
-  claim if late - early < crossing { early + crossing >= late }
+pub spec fn southward(n: Int) -> Int {
+  if n % 4 is 0 | 2 { 1 } else { -1 }
+}
 
-  if late - early < crossing <= F32.max_value() { prove late <= F32.max_value() }
+pub spec fn Model.has(self, x: Int, y: Int) -> Bool {
+  0 <= x < @ground.width and 0 <= y < @ground.height
+}
+
+// How many diagonals that sweep crosses to get to a cell, including its own.
+spec fn Model.depth(self, n: Int, x: Int, y: Int) -> Int {
+  if not @has(x, y) { return 0 }
+  columns = if eastward(n) == 1 { x } else { @ground.width - 1 - x }
+  rows = if southward(n) == 1 { y } else { @ground.height - 1 - y }
+  columns + rows + 1
+}
+
+// A cell's time after n sweeps. A sweep gives it the new times of the two neighbors that it has
+// passed, and the old times of the other two.
+pub spec fn Model.time(self, n: Int, x: Int, y: Int) -> F32 {
+  opaque
+
+  decreases (max(n, 0), @depth(n - 1, x, y))
+
+  if not @has(x, y) { return F32.infinity() }
+  crossing = value_at(@ground, x, y)
+  if n <= 0 {
+    return if x == @source.x and y == @source.y and crossing.is_finite() {
+      0.0
+    } else {
+      F32.infinity()
+    }
+  }
+
+  (east, south) = (eastward(n - 1), southward(n - 1))
+  across = min(@time(n, x - east, y), @time(n - 1, x + east, y))
+  down = min(@time(n, x, y - south), @time(n - 1, x, y + south))
+  relaxed(@time(n - 1, x, y), across, down, crossing)
+}
+
+// The sweep that comes after n others lowers a cell's time to within the horizon.
+pub spec fn Model.lowers(self, n: Int, x: Int, y: Int, horizon: F32) -> Bool {
+  @time(n + 1, x, y) < @time(n, x, y) and @time(n + 1, x, y) < horizon
+}
+
+// One more sweep would change nothing within the horizon.
+pub spec fn Model.is_final(self, n: Int, horizon: F32) -> Bool {
+  opaque
+  n >= 0 and every y in 0..@ground.height {
+    every x in 0..@ground.width { not @lowers(n, x, y, horizon) }
+  }
+}
+
+spec data Sweeps { count: Int }
+
+// This is a cell's time once the sweeps change nothing more within the horizon.
+pub spec fn Model.ends_with(self, x: Int, y: Int, time: F32, horizon: F32) -> Bool {
+  opaque
+  any sweeps: Sweeps {
+    @is_final(sweeps.count, horizon) and agree(time, @time(sweeps.count, x, y), horizon)
+  }
 }
