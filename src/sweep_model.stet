@@ -75,6 +75,28 @@ pub spec fn Model.lowers(self, n: Int, x: Int, y: Int, horizon: F32) -> Bool {
   @time(n + 1, x, y) < @time(n, x, y) and @time(n + 1, x, y) < horizon
 }
 
+// Relaxing a cell after n sweeps would change nothing within the horizon.
+pub spec fn Model.is_settled(self, n: Int, x: Int, y: Int, horizon: F32) -> Bool {
+  opaque
+  across = min(@time(n, x - 1, y), @time(n, x + 1, y))
+  down = min(@time(n, x, y - 1), @time(n, x, y + 1))
+  time = relaxed(@time(n, x, y), across, down, value_at(@ground, x, y))
+  not (time < @time(n, x, y) and time < horizon)
+}
+
+// After passing a cell, the sweep lowers a neighbor's time to no more than the cell's own.
+pub spec fn Model.is_overtaken(
+  self,
+  n: Int,
+  x: Int,
+  y: Int,
+  by_x: Int,
+  by_y: Int,
+  horizon: F32,
+) -> Bool {
+  @lowers(n, by_x, by_y, horizon) and @time(n + 1, by_x, by_y) <= @time(n + 1, x, y)
+}
+
 // One more sweep would change nothing within the horizon.
 pub spec fn Model.is_final(self, n: Int, horizon: F32) -> Bool {
   opaque

@@ -85,3 +85,214 @@ pub proof fn ends_after(model: Model, n: Int, x: Int, y: Int, time: F32, horizon
   prove model.is_final(sweeps.count, horizon)
     and agree(time, model.time(sweeps.count, x, y), horizon)
 }
+
+proof fn obstacle_has_no_time(across: F32, down: F32) {
+  require is_time(across), is_time(down)
+  claim identical(relaxed(F32.infinity(), across, down, F32.infinity()), F32.infinity())
+
+  (early, late) = (min(across, down), max(across, down))
+  gap = late - early
+  square = 2.0 * F32.infinity() * F32.infinity() - gap * gap
+  prove not (square < F32.infinity())
+  prove not (square.sqrt() < F32.infinity())
+  prove if gap < F32.infinity() { not (0.5 * (gap + square.sqrt()) < F32.infinity()) }
+}
+
+// The model's rule holds off the map too.
+pub proof fn one_step(model: Model, n: Int, x: Int, y: Int) {
+  spec own = model.time(n, x, y)
+  spec behind = (model.time(n + 1, x - eastward(n), y), model.time(n + 1, x, y - southward(n)))
+  spec ahead = (model.time(n, x + eastward(n), y), model.time(n, x, y + southward(n)))
+  spec time = model.time(n + 1, x, y)
+
+  require n >= 0
+
+  claim is_time(own),
+    is_time(time),
+    is_time(behind.0),
+    is_time(behind.1),
+    is_time(ahead.0),
+    is_time(ahead.1)
+  claim identical(
+    time,
+    relaxed(own, min(behind.0, ahead.0), min(behind.1, ahead.1), value_at(model.ground, x, y)),
+  )
+
+  has_a_time(model, n, x, y)
+  has_a_time(model, n + 1, x, y)
+  has_a_time(model, n + 1, x - eastward(n), y)
+  has_a_time(model, n + 1, x, y - southward(n))
+  has_a_time(model, n, x + eastward(n), y)
+  has_a_time(model, n, x, y + southward(n))
+  obstacle_has_no_time(min(behind.0, ahead.0), min(behind.1, ahead.1))
+}
+
+pub proof fn never_rises(model: Model, n: Int, x: Int, y: Int, horizon: F32) {
+  require n >= 0
+  claim is_time(model.time(n, x, y)), is_time(model.time(n + 1, x, y))
+  claim model.time(n + 1, x, y) <= model.time(n, x, y)
+  claim model.lowers(n, x, y, horizon)
+    or agree(model.time(n + 1, x, y), model.time(n, x, y), horizon)
+
+  one_step(model, n, x, y)
+}
+
+proof fn min_agrees(a: (F32, F32), b: (F32, F32), horizon: F32) {
+  require agree(a.0, a.1, horizon), agree(b.0, b.1, horizon)
+  claim agree(min(a.0, b.0), min(a.1, b.1), horizon)
+}
+
+// A cell can be relaxed from its neighbors in the order of any sweep.
+proof fn settled_in_any_order(
+  model: Model,
+  n: Int,
+  x: Int,
+  y: Int,
+  east: Int,
+  south: Int,
+  horizon: F32,
+) {
+  spec across = min(model.time(n, x - east, y), model.time(n, x + east, y))
+  spec down = min(model.time(n, x, y - south), model.time(n, x, y + south))
+  spec time = relaxed(model.time(n, x, y), across, down, value_at(model.ground, x, y))
+
+  require east is 1 | -1, south is 1 | -1
+
+  claim model.is_settled(n, x, y, horizon) == not (time < model.time(n, x, y) and time < horizon)
+
+  has_a_time(model, n, x - 1, y)
+  has_a_time(model, n, x + 1, y)
+  has_a_time(model, n, x, y - 1)
+  has_a_time(model, n, x, y + 1)
+  prove identical(across, min(model.time(n, x - 1, y), model.time(n, x + 1, y)))
+  prove identical(down, min(model.time(n, x, y - 1), model.time(n, x, y + 1)))
+}
+
+// A sweep may pass over a settled cell, unless it has just lowered one of the cell's neighbors.
+pub proof fn stays_settled(model: Model, n: Int, x: Int, y: Int, horizon: F32) {
+  require n >= 0, model.is_settled(n, x, y, horizon)
+  require not model.lowers(n, x - eastward(n), y, horizon),
+    not model.lowers(n, x, y - southward(n), horizon)
+  claim not model.lowers(n, x, y, horizon)
+
+  (east, south) = (eastward(n), southward(n))
+  one_step(model, n, x, y)
+  never_rises(model, n, x - east, y, horizon)
+  never_rises(model, n, x, y - south, horizon)
+  settled_in_any_order(model, n, x, y, east, south, horizon)
+  (own, beside, below) =
+    (model.time(n, x, y), model.time(n, x + east, y), model.time(n, x, y + south))
+  relaxes_alike(
+    (own, own),
+    [
+      (model.time(n + 1, x - east, y), model.time(n, x - east, y)),
+      (beside, beside),
+      (model.time(n + 1, x, y - south), model.time(n, x, y - south)),
+      (below, below),
+    ],
+    value_at(model.ground, x, y),
+    horizon,
+  )
+}
+
+// `later_times_dont_matter`, given each neighbor's times. The two across come before the two down.
+pub proof fn relaxes_alike(own: (F32, F32), around: [(F32, F32); 4], crossing: F32, horizon: F32) {
+  spec first =
+    relaxed(own.0, min(around[0].0, around[1].0), min(around[2].0, around[3].0), crossing)
+  spec second =
+    relaxed(own.1, min(around[0].1, around[1].1), min(around[2].1, around[3].1), crossing)
+
+  require agree(own.0, own.1, horizon)
+  require agree(around[0].0, around[0].1, horizon), agree(around[1].0, around[1].1, horizon)
+  require agree(around[2].0, around[2].1, horizon), agree(around[3].0, around[3].1, horizon)
+
+  claim agree(first, second, horizon)
+
+  min_agrees(around[0], around[1], horizon)
+  min_agrees(around[2], around[3], horizon)
+  across = (min(around[0].0, around[1].0), min(around[0].1, around[1].1))
+  down = (min(around[2].0, around[3].0), min(around[2].1, around[3].1))
+  later_times_dont_matter(own, across, down, crossing, horizon)
+}
+
+// A sweep leaves a cell settled, unless one of the two neighbors that come after it overtakes it.
+pub proof fn is_left_settled(model: Model, n: Int, x: Int, y: Int, horizon: F32) {
+  require n >= 0
+  require not model.is_overtaken(n, x, y, x + eastward(n), y, horizon)
+  require not model.is_overtaken(n, x, y, x, y + southward(n), horizon)
+  claim model.is_settled(n + 1, x, y, horizon)
+
+  (east, south) = (eastward(n), southward(n))
+  one_step(model, n, x, y)
+  never_rises(model, n, x + east, y, horizon)
+  never_rises(model, n, x, y + south, horizon)
+  settled_in_any_order(model, n + 1, x, y, east, south, horizon)
+
+  // Only an earlier time could lower the cell's, so its own time serves as a horizon.
+  (own, beside, above) =
+    (model.time(n + 1, x, y), model.time(n + 1, x - east, y), model.time(n + 1, x, y - south))
+  relaxes_alike(
+    (own, own),
+    [
+      (beside, beside),
+      (model.time(n + 1, x + east, y), model.time(n, x + east, y)),
+      (above, above),
+      (model.time(n + 1, x, y + south), model.time(n, x, y + south)),
+    ],
+    value_at(model.ground, x, y),
+    min(own, horizon),
+  )
+}
+
+proof fn stays_final(model: Model, n: Int, x: Int, y: Int, horizon: F32) {
+  require model.is_final(n, horizon)
+  decreases model.depth(n + 1, x, y)
+  claim not model.lowers(n + 1, x, y, horizon)
+
+  if model.has(x, y) {
+    prove not model.lowers(n, x + eastward(n), y, horizon)
+    prove not model.lowers(n, x, y + southward(n), horizon)
+    is_left_settled(model, n, x, y, horizon)
+    stays_final(model, n, x - eastward(n + 1), y, horizon)
+    stays_final(model, n, x, y - southward(n + 1), horizon)
+    stays_settled(model, n + 1, x, y, horizon)
+  }
+}
+
+proof fn never_changes_again(model: Model, n: Int, later: Int, x: Int, y: Int, horizon: F32) {
+  require model.is_final(n, horizon), n <= later
+  decreases later - n
+  claim agree(model.time(n, x, y), model.time(later, x, y), horizon)
+
+  never_rises(model, n, x, y, horizon)
+  if n < later {
+    prove not model.lowers(n, x, y, horizon)
+    prove every row in 0..model.ground.height {
+      every column in 0..model.ground.width { not model.lowers(n + 1, column, row, horizon) }
+    } by {
+      stays_final(model, n, column, row, horizon)
+    }
+
+    never_changes_again(model, n + 1, later, x, y, horizon)
+  }
+}
+
+// Sweeps that stop once nothing changes within a horizon have the times of those that go on.
+pub proof fn has_one_ending(model: Model, x: Int, y: Int, near: F32, whole: F32, horizon: F32) {
+  require model.ends_with(x, y, near, horizon), model.ends_with(x, y, whole, F32.infinity())
+  claim agree(near, whole, horizon)
+
+  prove every first: Sweeps {
+    every second: Sweeps {
+      if model.is_final(first.count, horizon) and model.is_final(second.count, F32.infinity()) {
+        agree(model.time(first.count, x, y), model.time(second.count, x, y), horizon)
+      }
+    }
+  } by {
+    if model.is_final(first.count, horizon) and model.is_final(second.count, F32.infinity()) {
+      last = max(first.count, second.count)
+      never_changes_again(model, first.count, last, x, y, horizon)
+      never_changes_again(model, second.count, last, x, y, F32.infinity())
+    }
+  }
+}
