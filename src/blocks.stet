@@ -42,6 +42,13 @@ pub fn Layout.new(width: Size, height: Size) -> Layout {
   Layout { width, height, strips: width.ceil_div(lanes), levels }
 }
 
+pub spec fn Layout.fits(self, width: Int, height: Int) -> Bool {
+  @width == width
+    and @height == height
+    and @strips == width.ceil_div(lanes)
+    and @levels == (height + lanes - 1).ceil_div(lanes)
+}
+
 // Blocks are numbered level by level. There's a border of blank ones, so that the map's edges are
 // no special case. One strip of it serves both the east and the west.
 pub inline fn Layout.index_of(self, place: Place) -> Int {

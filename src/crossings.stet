@@ -1,7 +1,9 @@
 // The seconds that it takes to cross each cell, stored in blocks for the sweeps.
+part proofs/crossings
+
 import parallel
 import ./blocks { Layout, Place, Vector, blank, greater, lanes, locate, shear, vector_of }
-import ./grid { Cell, Grid }
+import ./grid { Cell, Grid, value_at }
 import ./terrain { Ground, Terrain }
 
 pub data Crossings {
@@ -13,12 +15,25 @@ pub data Crossings {
 }
 
 // What's stored for a cell. This has a value everywhere, so claims can use it freely.
-pub spec fn Crossings.time_at(self, x: Int, y: Int) -> F32 {
+pub spec fn Crossings.time_at(self, x: Int, y: Int) -> F32 { stored_at(@layout, @diagonals, x, y) }
+
+spec fn stored_at(layout: Layout, diagonals: [Vector], x: Int, y: Int) -> F32 {
   opaque
-  lane = x.floor_mod(lanes)
-  index = @layout.index_at(x.floor_div(lanes), (y + lane).floor_div(lanes))
-  diagonal = @diagonals.get(lanes * index + (y + lane).floor_mod(lanes)) else return F32.infinity()
-  diagonal[lane]
+  diagonal = diagonals.get(diagonal_of(layout, x, y)) else return F32.infinity()
+  diagonal[x.floor_mod(lanes)]
+}
+
+spec fn diagonal_of(layout: Layout, x: Int, y: Int) -> Int {
+  diagonal = y + x.floor_mod(lanes)
+  lanes * layout.index_at(x.floor_div(lanes), diagonal.floor_div(lanes)) + diagonal.floor_mod(lanes)
+}
+
+// It has this grid's values, and infinity wherever a tile reaches off the map.
+pub spec fn Crossings.holds(self, ground: Grid<F32>) -> Bool {
+  opaque
+  @layout.fits(ground.width, ground.height) and every x in 0..@layout.strips * lanes {
+    every y in -lanes..@layout.levels * lanes { identical(@time_at(x, y), value_at(ground, x, y)) }
+  }
 }
 
 pub inline fn Crossings.block(self, place: Place) -> [Vector] {
@@ -35,12 +50,20 @@ pub fn Crossings.at(self, cell: Cell) -> F32 {
 }
 
 pub fn of_grid(crossing_times: Grid<F32>) -> Crossings {
+  claim result.holds(crossing_times)
+
   layout = Layout(crossing_times.width, crossing_times.height)
   var stored = List.filled(layout.count() * lanes, blank[0])
   for y in 0..layout.height {
+    invariant is_copied_to(crossing_times, layout, stored, y, 0)
+
     for x in 0..layout.width {
+      invariant is_copied_to(crossing_times, layout, stored, y, x)
+
       (place, diagonal, lane) = locate(Cell { x, y })
+      spec before = stored
       stored[layout.index_of(place) * lanes + diagonal][lane] = crossing_times.at(Cell { x, y })
+      proof stores_one_cell(layout, before, stored, x, y, value_at(crossing_times, x, y))
     }
   }
 

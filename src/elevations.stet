@@ -11,6 +11,11 @@ pub type Elevations { pub readonly width: Size, rows: List<Row> }
 // Most maps are given to the centimeter or more coarsely, and such a row takes half the room.
 // Either kind gives back just the numbers that it was made from.
 pub type Row { values: Values }
+  claim match @values {
+    :centimeters(lowest, _) => -limit <= lowest <= limit
+    :meters(meters) => every elevation in meters { -10_000.0 <= elevation <= 10_000.0 }
+  }
+
 type Values = centimeters(lowest: i32, above: List<u16>) | meters(List<F32>)
 
 // Returns none unless each of the numbers is an Elevation.
@@ -82,7 +87,22 @@ pub fn level(width: Size, height: Size) -> Elevations {
 
 pub fn Elevations.height(self) -> Size { @rows.size }
 
+// This has a value everywhere, so claims can use it freely.
+pub spec fn Elevations.meters_at(self, x: Int, y: Int) -> F32 {
+  opaque
+
+  claim -20_000.0 <= result <= 20_000.0
+
+  row = @rows.get(y) else return 0.0
+  match row.values {
+    :centimeters(lowest, above) => to_meters(lowest + (above.get(x) else 0))
+    :meters(meters) => meters.get(x) else 0.0
+  }
+}
+
 pub fn Elevations.at(self, cell: Cell) -> Elevation {
+  claim identical(F32(result), @meters_at(cell.x, cell.y))
+
   match @rows[cell.y].values {
     :centimeters(lowest, above) => to_meters(lowest + above[cell.x])
     :meters(meters) => meters[cell.x]
@@ -91,6 +111,8 @@ pub fn Elevations.at(self, cell: Cell) -> Elevation {
 
 // Callers go from north to south, so this starts to fetch the next row.
 pub simd fn Elevations.copy_row(self, y: Int, edit into: [F32]) {
+  claim every x in 0..@width { identical(into[x], @meters_at(x, y)) }
+
   if @rows.get(y + 1)?.values is some(:centimeters(_, next)) {
     for x in 0..next.size by 32 { next.prefetch(x) }
   }

@@ -17,13 +17,47 @@ pub fn Cell.neighbors(self) -> [Cell; 4] {
 pub data Grid<T> { width: Size, height: Size, values: List<T> }
   where width > 0 and height > 0 and values.size == width * height
 
-pub fn filled_by<T>(width: Size, height: Size, value_at: fn(Cell) -> T) -> Grid<T> {
+pub fn filled_by<T>(width: Size, height: Size, value_of: fn(Cell) -> T) -> Grid<T> {
+  claim result.width == width, result.height == height
+  claim every y in 0..height {
+    every x in 0..width {
+      identical(result.values[y * width + x], value_of(Cell { x, y }))
+    }
+  }
+
   var values = List<T>()
   for y in 0..height {
-    for x in 0..width { values.push(value_at(Cell { x, y })) }
+    invariant values.size == y * width
+    invariant every i, value in values {
+      identical(value, value_of(Cell { x: i % width, y: i / width }))
+    }
+
+    for x in 0..width {
+      invariant values.size == y * width + x
+      invariant every i, value in values {
+        identical(value, value_of(Cell { x: i % width, y: i / width }))
+      }
+
+      proof has_own_index(width, height, x, y)
+      values.push(value_of(Cell { x, y }))
+    }
+  }
+
+  prove every y in 0..height {
+    every x in 0..width { identical(values[y * width + x], value_of(Cell { x, y })) }
+  } by {
+    has_own_index(width, height, x, y)
   }
 
   Grid { width, height, values }
+}
+
+proof fn has_own_index(width: Int, height: Int, x: Int, y: Int) {
+  spec index = y * width + x
+
+  require 0 <= x < width, 0 <= y < height
+
+  claim 0 <= index < width * height, index % width == x, index / width == y
 }
 
 pub fn Grid.has(self, cell: Cell) -> Bool { 0 <= cell.x < @width and 0 <= cell.y < @height }
@@ -36,6 +70,13 @@ pub fn Grid.at<T: Copy>(self, cell: Cell) -> T {
 
 pub fn Grid.get<T: Copy>(self, cell: Cell) -> T? {
   if @has(cell) { @at(cell) } else { none }
+}
+
+// For claims about seconds, which are infinite off the map.
+pub spec fn value_at(seconds: Grid<F32>, x: Int, y: Int) -> F32 {
+  opaque
+  if not (0 <= x < seconds.width and 0 <= y < seconds.height) { return F32.infinity() }
+  seconds.values.get(y * seconds.width + x) else F32.infinity()
 }
 
 pub fn Grid.row(self, y: Int) -> [T] { @values[y * @width..(y + 1) * @width] }

@@ -4,8 +4,8 @@
 // obvious, and share no code between the two.
 part proofs/plain_sweep
 
-import ./grid { Cell, Grid }
-import ./sweep_model { Model, Stage, eastward, southward, value_at }
+import ./grid { Cell, Grid, value_at }
+import ./sweep_model { Model, Stage, eastward, southward }
 
 // A round has one sweep toward each corner of the map, in this order.
 table Sweep | is_eastward: Bool | is_southward: Bool {

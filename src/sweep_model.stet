@@ -2,7 +2,7 @@
 // vector ones are each proved to follow it.
 part proofs/sweep_model
 
-import ./grid { Cell, Grid }
+import ./grid { Cell, Grid, value_at }
 import ./plain_sweep { arrival, relaxed }
 
 // It may be infinite, but isn't negative, -0 or NaN.
@@ -11,13 +11,6 @@ pub spec fn is_time(time: F32) -> Bool { time > 0.0 or identical(time, F32(0)) }
 // Two times are the same to the last bit, unless neither is within the horizon.
 pub spec fn agree(a: F32, b: F32, horizon: F32) -> Bool {
   is_time(a) and is_time(b) and (identical(a, b) or not (a < horizon or b < horizon))
-}
-
-// Everything off the map is infinite.
-pub spec fn value_at(values: Grid<F32>, x: Int, y: Int) -> F32 {
-  opaque
-  if not (0 <= x < values.width and 0 <= y < values.height) { return F32.infinity() }
-  values.values.get(y * values.width + x) else F32.infinity()
 }
 
 // `ground` has the seconds to cross each cell.

@@ -1,6 +1,6 @@
 // The ground, and how long it takes to run across.
 import ./elevations { Elevations }
-import ./grid { Cell, Grid }
+import ./grid { Cell, Grid, value_at }
 
 // `speed` is in meters a second, on the level.
 pub table Ground | symbol: u8 | speed: F32 {
@@ -24,16 +24,55 @@ pub data Terrain { cell_size: CellSize, ground: Grid<Ground>, elevations: Elevat
 
 // Everything off the map is impassable.
 pub fn Terrain.is_passable(self, cell: Cell) -> Bool {
+  claim result == @kind_at(cell.x, cell.y).is_passable()
+
   @ground.has(cell) and @ground.at(cell).is_passable()
 }
 
-// The seconds that it takes to run one cell's width at each cell, in any direction. It's infinite
-// on impassable ground. This is the plain version, which crossings.of_terrain has to match.
+// Off the map, it's as good as water.
+pub spec fn Terrain.kind_at(self, x: Int, y: Int) -> Ground {
+  opaque
+  if not (0 <= x < @ground.width and 0 <= y < @ground.height) { return :water }
+  @ground.values.get(y * @ground.width + x) else :water
+}
+
+// The mean rise or fall from a cell to its passable neighbors on one axis.
+pub spec fn Terrain.rise_at(self, x: Int, y: Int, east: Int, south: Int) -> F32 {
+  own = @elevations.meters_at(x, y)
+  first = (@elevations.meters_at(x - east, y - south) - own).abs()
+  second = (@elevations.meters_at(x + east, y + south) - own).abs()
+  match (@kind_at(x - east, y - south).is_passable(), @kind_at(x + east, y + south).is_passable()) {
+    (true, true) => (first + second) / 2.0
+    (true, false) => first
+    (false, true) => second
+    (false, false) => 0.0
+  }
+}
+
+// The seconds that it takes to run one cell's width at a cell, in any direction.
+pub spec fn Terrain.crossing_at(self, x: Int, y: Int) -> F32 {
+  opaque
+  if not @kind_at(x, y).is_passable() { return F32.infinity() }
+
+  (across, down) = (@rise_at(x, y, 1, 0), @rise_at(x, y, 0, 1))
+  @cell_size / @kind_at(x, y).speed * slowdown((across * across + down * down).sqrt() / @cell_size)
+}
+
+// This is the plain version, which crossings.of_terrain has to match.
 pub fn Terrain.crossing_times(self) -> Grid<F32> {
-  grid.filled_by(@ground.width, @ground.height, cell => {
-    if not @is_passable(cell) { return F32.infinity() }
-    @cell_size / @ground.at(cell).speed * slowdown(@slope(cell))
-  })
+  claim result.width == @ground.width, result.height == @ground.height
+  claim every y in 0..@ground.height {
+    every x in 0..@ground.width { identical(value_at(result, x, y), @crossing_at(x, y)) }
+  }
+
+  grid.filled_by(@ground.width, @ground.height, cell => @crossing_time(cell))
+}
+
+fn Terrain.crossing_time(self, cell: Cell) -> F32 {
+  claim identical(result, @crossing_at(cell.x, cell.y))
+
+  if not @is_passable(cell) { return F32.infinity() }
+  @cell_size / @ground.at(cell).speed * slowdown(@slope(cell))
 }
 
 // How many times as long it takes to cross a slope as level ground.
@@ -50,8 +89,16 @@ fn Terrain.slope(self, cell: Cell) -> F32 {
 // Rises and falls both count, so that a sharp ridge isn't taken for level ground. Impassable
 // neighbors don't, so that the foot of a cliff isn't taken for a slope.
 fn Terrain.mean_rise(self, cell: Cell, neighbors: [Cell; 2]) -> F32 {
+  spec east = neighbors[1].x - cell.x
+  spec south = neighbors[1].y - cell.y
+  proved require neighbors[0].x == cell.x - east, neighbors[0].y == cell.y - south
+  claim identical(result, @rise_at(cell.x, cell.y, east, south))
+
   var total = F32(0), count = 0
   for neighbor in neighbors {
+    proof adds_to_zero(
+      (@elevations.meters_at(neighbor.x, neighbor.y) - @elevations.meters_at(cell.x, cell.y)).abs()
+    )
     if @is_passable(neighbor) {
       total += (@elevations.at(neighbor) - @elevations.at(cell)).abs()
       count += 1
@@ -59,4 +106,9 @@ fn Terrain.mean_rise(self, cell: Cell, neighbors: [Cell; 2]) -> F32 {
   }
 
   if count == 0 { 0.0 } else { total / F32(count) }
+}
+
+proof fn adds_to_zero(rise: F32) {
+  require rise > 0.0 or identical(rise, F32(0))
+  claim identical(F32(0) + rise, rise), identical(rise / 1.0, rise)
 }
