@@ -77,15 +77,27 @@ const levels_per_job = 8
 
 // The same as `of_grid(terrain.crossing_times())`, but with vectors and on all cores.
 pub fn of_terrain(terrain: Terrain) -> Crossings {
+  claim result.layout.fits(terrain.ground.width, terrain.ground.height)
+  claim every plain: Grid<F32> {
+    if terrain.has_crossing_times(plain) { result.holds(plain) }
+  } by {
+    holds_the_plain_times(terrain, result, plain)
+  }
+
   layout = Layout(terrain.ground.width, terrain.ground.height)
   var stored = List.filled(layout.count() * lanes, [F32(0); lanes])
   job_size = levels_per_job * layout.level_size() * lanes
   var slowest = List.filled(stored.size.ceil_div(job_size), F32(0))
   parallel.each_index(slowest.size, job => {
+    invariant every d in 0..min(job * job_size, stored.size) {
+      is_diagonal(terrain, layout, d, stored[d])
+    }
+
     first_level = job * levels_per_job - 1
     slowest[job] = fill_levels(edit stored.chunk_up_to(job, job_size), terrain, layout, first_level)
   })
 
+  proof diagonals_make_a_map(terrain, layout, stored)
   Crossings {
     layout,
     diagonals: stored,
@@ -100,42 +112,138 @@ simd fn fill_levels(
   layout: Layout,
   first_level: Int,
 ) -> F32 {
+  spec start = start_of(layout, first_level)
+
+  proved require layout.fits(terrain.ground.width, terrain.ground.height),
+    first_level >= -1,
+    stored.size % lanes == 0
+  claim every d in 0..stored.size { is_diagonal(terrain, layout, start + d, stored[d]) }
+
   // The times of the latest 32 rows. Row y is at y % 32.
   var recent = List.filled(2 * lanes * layout.strips, [F32(0); lanes])
   var y = (first_level - 1) * lanes + 1
+  spec first_y = y
   var north = Survey(layout), here = Survey(layout), south = Survey(layout)
   here.load(terrain, y - 1)
   south.load(terrain, y)
 
   var slowest = [F32(0); lanes]
-  for number in 0..stored.size.ceil_div(layout.level_size() * lanes) {
-    edit level = stored.chunk_up_to(number, layout.level_size() * lanes)
+  level_size = layout.level_size() * lanes
+  for number in 0..stored.size.ceil_div(level_size) {
+    invariant every d in 0..min(number * level_size, stored.size) {
+      is_diagonal(terrain, layout, start + d, stored[d])
+    }
+
+    invariant y == if number == 0 { first_y } else { (first_level + number) * lanes }
+    invariant north.is_padded(terrain), here.holds(terrain, y - 1), south.holds(terrain, y)
+    invariant every row in max(first_y, y - 2 * lanes)..y {
+      is_recent(terrain, layout.strips, recent, row)
+    }
+
     last_y = (first_level + number) * lanes + lanes - 1
     while y <= last_y {
+      invariant first_y <= y <= last_y + 1
+      invariant north.is_padded(terrain), here.holds(terrain, y - 1), south.holds(terrain, y)
+      invariant every row in max(first_y, y - 2 * lanes)..y {
+        is_recent(terrain, layout.strips, recent, row)
+      }
+
       swap(edit north, edit here)
       swap(edit here, edit south)
       south.load(terrain, y + 1)
+      spec before = recent
       edit row = recent.chunk(y.floor_mod(2 * lanes), layout.strips)
-      for strip in 0..layout.strips {
-        times = crossing_times(north, here, south, strip * lanes, terrain.cell_size)
-        row[strip] = times
-        slowest = vector_of(k => {
-          if times[k] < F32.infinity() { greater(times[k], slowest[k]) } else { slowest[k] }
-        })
-      }
-
+      fill_row(edit row, north, here, south, terrain, proof_only(y), edit slowest)
+      proof one_more_row(terrain, layout.strips, before, recent, y)
       y += 1
     }
 
-    level[..lanes].copy_from(blank)
-    for strip in 0..level.size / lanes - 1 {
-      upward = shear<16>(i => recent[(last_y - i).floor_mod(2 * lanes) * layout.strips + strip])
-      edit block = level.chunk(strip + 1, lanes)
-      for i in 0..lanes { block[lanes - 1 - i] = upward[i] }
-    }
+    fill_level(
+      edit stored.chunk_up_to(number, level_size),
+      recent,
+      layout,
+      first_level + number,
+      proof_only(terrain),
+    )
+    prove start_of(layout, first_level + number) == start + number * level_size
   }
 
   slowest.max() else panic("a vector has lanes")
+}
+
+inline fn fill_row(
+  edit row: [Vector],
+  north: Survey,
+  here: Survey,
+  south: Survey,
+  terrain: Terrain,
+  y: ProofOnly<Int>,
+  edit slowest: Vector,
+) {
+  proved require north.holds(terrain, y - 1), here.holds(terrain, y), south.holds(terrain, y + 1)
+  claim every strip in 0..row.size { is_part_of_row(terrain, strip, y, row[strip]) }
+
+  for strip in 0..row.size {
+    invariant every done in 0..strip { is_part_of_row(terrain, done, y, row[done]) }
+
+    times = crossing_times(north, here, south, strip * lanes, terrain.cell_size)
+    prove every k in 0..lanes {
+      identical(times[k], terrain.crossing_at(strip * lanes + k, y))
+    } by {
+      same_crossing(terrain, north, here, south, strip * lanes + k, y)
+    }
+
+    row[strip] = times
+    slowest = vector_of(k => {
+      if times[k] < F32.infinity() { greater(times[k], slowest[k]) } else { slowest[k] }
+    })
+  }
+}
+
+// Shears the 31 rows that a level's blocks reach into.
+inline fn fill_level(
+  edit stored: [Vector],
+  recent: [Vector],
+  layout: Layout,
+  level: Int,
+  terrain: ProofOnly<Terrain>,
+) {
+  spec start = start_of(layout, level)
+
+  proved require level >= -1, stored.size % lanes == 0, stored.size <= layout.level_size() * lanes
+  proved require every row in (level - 1) * lanes + 1..(level + 1) * lanes {
+    is_recent(terrain, layout.strips, recent, row)
+  }
+
+  claim every d in 0..stored.size { is_diagonal(terrain, layout, start + d, stored[d]) }
+
+  last_y = level * lanes + lanes - 1
+  stored[..lanes].copy_from(blank)
+  prove every d in 0..lanes { is_diagonal(terrain, layout, start + d, stored[d]) } by {
+    finds_its_place(terrain, layout, level, -1, d, stored[d])
+  }
+
+  for strip in 0..stored.size / lanes - 1 {
+    invariant every d in 0..(strip + 1) * lanes {
+      is_diagonal(terrain, layout, start + d, stored[d])
+    }
+
+    upward = shear<16>(i => recent[(last_y - i).floor_mod(2 * lanes) * layout.strips + strip])
+    prove every i in 0..lanes {
+      is_diagonal(terrain, layout, start + (strip + 2) * lanes - 1 - i, upward[i])
+    } by {
+      prove every k in 0..lanes {
+        identical(upward[i][k], terrain.crossing_at(strip * lanes + k, last_y - i - k))
+      } by {
+        prove is_recent(terrain, layout.strips, recent, last_y - (i + k))
+      }
+
+      finds_its_place(terrain, layout, level, strip, lanes - 1 - i, upward[i])
+    }
+
+    edit block = stored.chunk(strip + 1, lanes)
+    for i in 0..lanes { block[lanes - 1 - i] = upward[i] }
+  }
 }
 
 // What's needed of one row of the map. It's padded to whole vectors with impassable cells.
@@ -152,6 +260,9 @@ fn Survey.new(layout: Layout) -> Survey {
 }
 
 simd fn Survey.load(edit self, terrain: Terrain, y: Int) {
+  proved require @is_padded(terrain)
+  claim @holds(terrain, y)
+
   if y < 0 or y >= terrain.ground.height {
     @level_times.fill(F32.infinity())
     @elevations.fill(F32.nan())
@@ -167,7 +278,17 @@ simd fn Survey.load(edit self, terrain: Terrain, y: Int) {
   edit level_times = @level_times[..ground.size]
   edit elevations = @elevations[lanes..lanes + ground.size]
   terrain.elevations.copy_row(y, edit elevations)
+  prove every kind: Ground { identical(by_kind[Int(kind)], level_time(terrain, kind)) }
+  prove every x in 0..ground.size { ground[x] == terrain.kind_at(x, y) }
   for x, kind in ground {
+    invariant every done in 0..x {
+      is_surveyed(terrain, done, y, level_times[done], elevations[done])
+    }
+
+    invariant every rest in x..ground.size {
+      identical(elevations[rest], terrain.elevations.meters_at(rest, y))
+    }
+
     level_times[x] = by_kind[Int(kind)]
     elevations[x] = if by_kind[Int(kind)] < F32.infinity() { elevations[x] } else { F32.nan() }
   }
@@ -181,6 +302,10 @@ inline fn crossing_times(
   x: Int,
   cell_size: F32,
 ) -> Vector {
+  claim every k in 0..lanes {
+    identical(result[k], surveyed_time(north, here, south, x + k, cell_size))
+  }
+
   level_times = here.level_times[x..x + lanes]
   own = here.elevations[x + lanes - 1..x + 2 * lanes + 1]
   above = north.elevations[x + lanes..x + 2 * lanes]

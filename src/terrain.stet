@@ -58,12 +58,15 @@ pub spec fn Terrain.crossing_at(self, x: Int, y: Int) -> F32 {
   @cell_size / @kind_at(x, y).speed * slowdown((across * across + down * down).sqrt() / @cell_size)
 }
 
+pub spec fn Terrain.has_crossing_times(self, times: Grid<F32>) -> Bool {
+  times.width == @ground.width and times.height == @ground.height and every y in 0..@ground.height {
+    every x in 0..@ground.width { identical(value_at(times, x, y), @crossing_at(x, y)) }
+  }
+}
+
 // This is the plain version, which crossings.of_terrain has to match.
 pub fn Terrain.crossing_times(self) -> Grid<F32> {
-  claim result.width == @ground.width, result.height == @ground.height
-  claim every y in 0..@ground.height {
-    every x in 0..@ground.width { identical(value_at(result, x, y), @crossing_at(x, y)) }
-  }
+  claim @has_crossing_times(result)
 
   grid.filled_by(@ground.width, @ground.height, cell => @crossing_time(cell))
 }
