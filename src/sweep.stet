@@ -10,12 +10,16 @@
 //
 // Nor does it change the earlier times to leave the later ones unfinished. So a time beyond the
 // caller's horizon marks nothing, and the sweeps never visit most of a large map.
+part proofs/waves
+
 import masks
 import ./blocks { Layout, Place, lanes, locate }
 import ./crossings { Crossings }
 import ./grid { Cell, Grid }
+import ./plain_sweep
+import ./sweep_model { Model, agree, eastward, southward }
 import ./terrain { Terrain }
-import ./tiles { Cells, Direction, Slant, Tile }
+import ./tiles { Cells, Direction, Pass, Slant, Tile, has_cell }
 import ./times { Times }
 
 // Enough tiles to keep the vector units busy, and few enough for the first-level cache.

@@ -33,7 +33,7 @@ pub spec fn Model.has(self, x: Int, y: Int) -> Bool {
 }
 
 // How many diagonals that sweep crosses to get to a cell, including its own.
-spec fn Model.depth(self, n: Int, x: Int, y: Int) -> Int {
+pub spec fn Model.depth(self, n: Int, x: Int, y: Int) -> Int {
   if not @has(x, y) { return 0 }
   columns = if eastward(n) == 1 { x } else { @ground.width - 1 - x }
   rows = if southward(n) == 1 { y } else { @ground.height - 1 - y }

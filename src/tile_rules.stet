@@ -2,12 +2,12 @@
 part of tiles
 
 // The map's row for lane k of a tile's diagonal i.
-spec fn row_of(layout: Layout, slant: Slant, level: Int, i: Int, k: Int) -> Int {
+pub spec fn row_of(layout: Layout, slant: Slant, level: Int, i: Int, k: Int) -> Int {
   y = level * lanes + i - k
   if slant is :rising { y } else { (layout.levels - 1) * lanes - y }
 }
 
-spec fn time_in(times: Times, slant: Slant, place: Place, i: Int, k: Int) -> F32 {
+pub spec fn time_in(times: Times, slant: Slant, place: Place, i: Int, k: Int) -> F32 {
   opaque
   times.time_at(place.strip * lanes + k, row_of(times.layout, slant, place.level, i, k))
 }
@@ -15,22 +15,22 @@ spec fn time_in(times: Times, slant: Slant, place: Place, i: Int, k: Int) -> F32
 // One batch's part of a sweep.
 pub spec data Pass { before: Times, crossings: Crossings, slant: Slant, direction: Direction }
 
-spec fn Pass.old_time(self, place: Place, i: Int, k: Int) -> F32 {
+pub spec fn Pass.old_time(self, place: Place, i: Int, k: Int) -> F32 {
   time_in(@before, @slant, place, i, k)
 }
 
-spec fn Pass.crossing(self, place: Place, i: Int, k: Int) -> F32 {
+pub spec fn Pass.crossing(self, place: Place, i: Int, k: Int) -> F32 {
   @crossings.time_at(place.strip * lanes + k, row_of(@before.layout, @slant, place.level, i, k))
 }
 
 // How many of a tile's diagonals come before diagonal i.
-spec fn rank(direction: Direction, i: Int) -> Int {
+pub spec fn rank(direction: Direction, i: Int) -> Int {
   if direction is :forward { i } else { lanes - 1 - i }
 }
 
 // Sweeps a tile one cell at a time. A cell has the new times of its two neighbors on the diagonal
 // before, and the old times of the two on the diagonal after.
-spec fn Pass.new_time(self, place: Place, i: Int, k: Int) -> F32 {
+pub spec fn Pass.new_time(self, place: Place, i: Int, k: Int) -> F32 {
   opaque
 
   decreases max(rank(@direction, i) + 1, 0)
@@ -104,7 +104,7 @@ pub spec fn Pass.is_done(self, after: Times, batch: [Tile]) -> Bool {
 }
 
 // A place on the map or its border that isn't in the batch.
-spec fn is_outside(place: Place, batch: [Tile], layout: Layout) -> Bool {
+pub spec fn is_outside(place: Place, batch: [Tile], layout: Layout) -> Bool {
   -1 <= place.strip <= layout.strips and every tile in batch { tile.place != place }
 }
 

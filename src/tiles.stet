@@ -21,7 +21,7 @@ pub type Slant = rising | falling
 // Forward is toward the east, and the tile's last diagonal.
 pub type Direction = forward | backward
 
-inline fn Direction.onward(self) -> Int {
+pub inline fn Direction.onward(self) -> Int {
   if self is :forward { 1 } else { -1 }
 }
 

@@ -40,6 +40,32 @@ proof fn same_arrival(sideways: F32, upward: F32, crossing: F32) {
   no_negative_zero(delay)
 }
 
+pub proof fn new_time_is_plain(pass: Pass, place: Place, i: Int, k: Int) {
+  spec on = pass.direction.onward()
+  spec own = pass.old_time(place, i, k)
+  spec behind = (pass.new_time(place, i - on, k - on), pass.new_time(place, i - on, k))
+  spec ahead = (pass.old_time(place, i + on, k + on), pass.old_time(place, i + on, k))
+
+  require 0 <= i < lanes, 0 <= k < lanes
+  require is_time(own), is_time(behind.0), is_time(behind.1), is_time(ahead.0), is_time(ahead.1)
+
+  claim identical(
+    pass.new_time(place, i, k),
+    plain_sweep.relaxed(
+      own,
+      min(behind.0, ahead.0),
+      min(behind.1, ahead.1),
+      pass.crossing(place, i, k),
+    ),
+  ) by {
+    unfold pass.new_time(place, i, k) 1
+  }
+
+  each_lane_is_plain(own, behind.0, ahead.0, behind.1, ahead.1, pass.crossing(place, i, k))
+  prove identical(pass.earlier((behind.0, ahead.0)), lesser(behind.0, ahead.0))
+  prove identical(pass.earlier((behind.1, ahead.1)), lesser(behind.1, ahead.1))
+}
+
 spec fn surrounds(edges: Edges, times: Times, slant: Slant, place: Place) -> Bool {
   opaque
   (every k in 0..lanes {
