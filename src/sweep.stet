@@ -10,7 +10,7 @@
 //
 // Nor does it change the earlier times to leave the later ones unfinished. So a time beyond the
 // caller's horizon marks nothing, and the sweeps never visit most of a large map.
-part proofs/waves
+part proofs/waves, proofs/marks
 
 import masks
 import ./blocks { Layout, Place, lanes, locate }
@@ -197,6 +197,8 @@ inline fn Stale.find(self, wave: Int, first: Int, count: Int) -> u64 {
 // Records that a tile has been updated, and marks the tiles that have a neighbor of a cell whose
 // time was lowered. Those that this sweep has still to come to needn't wait for the next.
 inline fn Stale.record(edit self, layout: Layout, tile: Tile, sweep: Sweep) {
+  claim is_recorded(old self, self, layout, tile, sweep)
+
   at = @index_of(tile.place)
   @now[at] = 0
   (level, strip) = (@wave_size, 2 * @wave_size + 1)
@@ -206,24 +208,55 @@ inline fn Stale.record(edit self, layout: Layout, tile: Tile, sweep: Sweep) {
     mark_before(edit @now, at, level, strip, tile.changes.lowered)
   }
 
-  all = tiles.lanes_of(tile.changes.overtaking)
+  overtaking = tile.changes.overtaking
   if sweep.next().slant == sweep.slant {
-    @next[at] |= u8(all != 0)
-    if sweep.direction is :forward {
-      mark_before(edit @next, at, level, strip, tile.changes.overtaking)
-    } else {
-      mark_after(edit @next, at, level, strip, tile.changes.overtaking)
-    }
+    mark_same_slant(edit @next, at, level, strip, overtaking, sweep.direction)
   } else {
     middle = @index_of(tiles.across(layout, tile.place))
-    @next[middle] |= u8(tiles.overlap(tile.changes.overtaking, beside_middle))
-    @next[middle - level] |= u8(tiles.overlap(tile.changes.overtaking, beside_lower_level))
-    @next[middle + level] |= u8(tiles.overlap(tile.changes.overtaking, beside_higher_level))
-    if sweep.direction is :forward {
-      @next[middle - strip] |= u8(all & west_lane != 0)
-    } else {
-      @next[middle + strip] |= u8(all & east_lane != 0)
-    }
+    mark_other_slant(edit @next, middle, level, strip, overtaking, sweep.direction)
+  }
+}
+
+// These two mark the tiles that have a neighbor which the sweep passed before one of the cells.
+inline fn mark_same_slant(
+  edit flags: [u8],
+  at: Int,
+  level: Int,
+  strip: Int,
+  cells: Cells,
+  direction: Direction,
+) {
+  claim keeps_marks(old flags, flags), marks_same_slant(flags, at, level, strip, cells, direction)
+
+  proof lanes_have_cells(cells)
+  mark(edit flags, at, tiles.lanes_of(cells) != 0)
+  if direction is :forward {
+    mark_before(edit flags, at, level, strip, cells)
+  } else {
+    mark_after(edit flags, at, level, strip, cells)
+  }
+}
+
+inline fn mark_other_slant(
+  edit flags: [u8],
+  middle: Int,
+  level: Int,
+  strip: Int,
+  cells: Cells,
+  direction: Direction,
+) {
+  claim keeps_marks(old flags, flags),
+    marks_other_slant(flags, middle, level, strip, cells, direction)
+
+  proof lanes_have_cells(cells)
+  proof finds_cells_beside(cells)
+  mark(edit flags, middle, tiles.overlap(cells, beside_middle))
+  mark(edit flags, middle - level, tiles.overlap(cells, beside_lower_level))
+  mark(edit flags, middle + level, tiles.overlap(cells, beside_higher_level))
+  if direction is :forward {
+    mark(edit flags, middle - strip, tiles.lanes_of(cells) & west_lane != 0)
+  } else {
+    mark(edit flags, middle + strip, tiles.lanes_of(cells) & east_lane != 0)
   }
 }
 
@@ -244,13 +277,25 @@ const east_lane: u16 = 1 << (lanes - 1)
 
 // `level` and `strip` are how far it is to the flag for the next of each.
 inline fn mark_after(edit flags: [u8], at: Int, level: Int, strip: Int, cells: Cells) {
-  flags[at + level] |= u8(cells[lanes - 1] != 0)
-  flags[at + strip] |= u8(cells[lanes - 1] & east_lane != 0)
-  flags[at + strip - level] |= u8(tiles.lanes_of(cells) & east_lane != 0)
+  claim keeps_marks(old flags, flags), marks_beside(flags, at, level, strip, cells, 1)
+
+  proof lanes_have_cells(cells)
+  mark(edit flags, at + level, cells[lanes - 1] != 0)
+  mark(edit flags, at + strip, cells[lanes - 1] & east_lane != 0)
+  mark(edit flags, at + strip - level, tiles.lanes_of(cells) & east_lane != 0)
 }
 
 inline fn mark_before(edit flags: [u8], at: Int, level: Int, strip: Int, cells: Cells) {
-  flags[at - level] |= u8(cells[0] != 0)
-  flags[at - strip] |= u8(cells[0] & west_lane != 0)
-  flags[at - strip + level] |= u8(tiles.lanes_of(cells) & west_lane != 0)
+  claim keeps_marks(old flags, flags), marks_beside(flags, at, level, strip, cells, -1)
+
+  proof lanes_have_cells(cells)
+  mark(edit flags, at - level, cells[0] != 0)
+  mark(edit flags, at - strip, cells[0] & west_lane != 0)
+  mark(edit flags, at - strip + level, tiles.lanes_of(cells) & west_lane != 0)
+}
+
+inline fn mark(edit flags: [u8], at: Int, is_stale: Bool) {
+  claim keeps_marks(old flags, flags), if is_stale { is_marked(flags, at) }
+
+  flags[at] |= u8(is_stale)
 }

@@ -48,6 +48,8 @@ pub inline fn lanes_of(cells: Cells) -> u16 {
 }
 
 pub inline fn overlap(first: Cells, second: Cells) -> Bool {
+  claim result or every i in 0..lanes { first[i] & second[i] == 0 }
+
   var any: u16 = 0
   for i in 0..lanes { any |= first[i] & second[i] }
   any != 0
