@@ -77,12 +77,7 @@ const levels_per_job = 8
 
 // The same as `of_grid(terrain.crossing_times())`, but with vectors and on all cores.
 pub fn of_terrain(terrain: Terrain) -> Crossings {
-  claim result.layout.fits(terrain.ground.width, terrain.ground.height)
-  claim every plain: Grid<F32> {
-    if terrain.has_crossing_times(plain) { result.holds(plain) }
-  } by {
-    holds_the_plain_times(terrain, result, plain)
-  }
+  claim result.holds(terrain.crossing_grid()) by { holds_the_plain_times(terrain, result) }
 
   layout = Layout(terrain.ground.width, terrain.ground.height)
   var stored = List.filled(layout.count() * lanes, [F32(0); lanes])

@@ -52,7 +52,7 @@ pub fn filled_by<T>(width: Size, height: Size, value_of: fn(Cell) -> T) -> Grid<
   Grid { width, height, values }
 }
 
-proof fn has_own_index(width: Int, height: Int, x: Int, y: Int) {
+pub proof fn has_own_index(width: Int, height: Int, x: Int, y: Int) {
   spec index = y * width + x
 
   require 0 <= x < width, 0 <= y < height

@@ -58,15 +58,31 @@ pub spec fn Terrain.crossing_at(self, x: Int, y: Int) -> F32 {
   @cell_size / @kind_at(x, y).speed * slowdown((across * across + down * down).sqrt() / @cell_size)
 }
 
-pub spec fn Terrain.has_crossing_times(self, times: Grid<F32>) -> Bool {
-  times.width == @ground.width and times.height == @ground.height and every y in 0..@ground.height {
-    every x in 0..@ground.width { identical(value_at(times, x, y), @crossing_at(x, y)) }
+pub spec fn Terrain.crossing_grid(self) -> Grid<F32> {
+  opaque
+
+  claim result.width == @ground.width, result.height == @ground.height
+  claim every y in 0..@ground.height {
+    every x in 0..@ground.width { identical(value_at(result, x, y), @crossing_at(x, y)) }
+  } by {
+    grid.has_own_index(@ground.width, @ground.height, x, y)
   }
+
+  values =
+    range_list(0, @ground.values.size).map(i => @crossing_at(i % @ground.width, i / @ground.width))
+  Grid { width: @ground.width, height: @ground.height, values }
 }
 
 // This is the plain version, which crossings.of_terrain has to match.
 pub fn Terrain.crossing_times(self) -> Grid<F32> {
-  claim @has_crossing_times(result)
+  claim identical(result, @crossing_grid()) by {
+    prove every i in 0..result.values.size {
+      identical(result.values[i], @crossing_at(i % @ground.width, i / @ground.width))
+    } by {
+      (x, y) = (i % @ground.width, i / @ground.width)
+      prove 0 <= y < @ground.height and i == y * @ground.width + x
+    }
+  }
 
   grid.filled_by(@ground.width, @ground.height, cell => @crossing_time(cell))
 }

@@ -18,8 +18,28 @@ pub data Times {
 
 // The times before any sweep. A source that's on impassable ground doesn't even reach itself.
 pub fn Times.new(layout: Layout, source: Cell, is_passable: Bool, horizon: F32) -> Times {
-  claim result.source == source, result.layout == layout, result.is_sound()
-  claim if is_passable { result.at_most(source) == 0.0 }
+  proved require layout.has(locate(source).0)
+  claim result.source == source,
+    result.layout == layout,
+    identical(result.horizon, horizon),
+    result.is_sound()
+  claim every x in -1..layout.strips * lanes + 1 {
+    every y in -lanes..layout.levels * lanes + 1 {
+      identical(
+        result.time_at(x, y),
+        if is_passable and x == source.x and y == source.y { 0.0 } else { F32.infinity() },
+      )
+    }
+  } by {
+    place = locate(source).0
+    blocks.indexes_differ(
+      layout,
+      place.strip,
+      place.level,
+      x.floor_div(lanes),
+      (y + x.floor_mod(lanes)).floor_div(lanes),
+    )
+  }
 
   slots = List.filled(layout.count(), u32(0))
   var times = Times { layout, source, horizon, slots, blocks: [blank], places: [] }

@@ -272,11 +272,11 @@ proof fn diagonals_make_a_map(terrain: Terrain, layout: Layout, stored: [Vector]
   }
 }
 
-proof fn holds_the_plain_times(terrain: Terrain, stored: Crossings, plain: Grid<F32>) {
+proof fn holds_the_plain_times(terrain: Terrain, stored: Crossings) {
+  spec plain = terrain.crossing_grid()
   spec layout = stored.layout
 
-  require layout.fits(terrain.ground.width, terrain.ground.height),
-    terrain.has_crossing_times(plain)
+  require layout.fits(terrain.ground.width, terrain.ground.height)
   require every x in 0..layout.strips * lanes {
     every y in -lanes..layout.levels * lanes {
       identical(stored.time_at(x, y), terrain.crossing_at(x, y))

@@ -257,7 +257,7 @@ proof fn is_in_a_tile(run: Run, x: Int, y: Int) {
   claim 0 <= strip_of(x) < run.layout.strips, 0 <= run.level_of(x, y) < run.layout.levels
 }
 
-pub proof fn records_a_tile(run: Run, front: Front, before: Stale, after: Stale, tile: Tile) {
+proof fn records_a_tile(run: Run, front: Front, before: Stale, after: Stale, tile: Tile) {
   spec next = Front { ..front, strip: front.strip + 1 }
 
   require run.is_valid(),
@@ -304,7 +304,7 @@ pub proof fn records_a_tile(run: Run, front: Front, before: Stale, after: Stale,
 }
 
 // When the sweep comes to a tile that isn't marked, it has nothing to lower there.
-pub proof fn lowers_only_marked_tiles(run: Run, front: Front, stale: Stale, x: Int, y: Int) {
+proof fn lowers_only_marked_tiles(run: Run, front: Front, stale: Stale, x: Int, y: Int) {
   require run.is_valid(), run.has_marks(front, stale)
   require run.wave_of(x, y) == front.wave, strip_of(x) >= front.strip
   decreases run.model.depth(run.n, x, y)

@@ -296,3 +296,19 @@ pub proof fn has_one_ending(model: Model, x: Int, y: Int, near: F32, whole: F32,
     }
   }
 }
+
+// At first, only the neighbors of a passable source have a time to be lowered.
+pub proof fn starts_settled(model: Model, x: Int, y: Int, horizon: F32) {
+  spec source = model.source
+
+  claim model.is_settled(0, x, y, horizon)
+    or ((x - source.x).abs() + (y - source.y).abs() == 1
+      and value_at(model.ground, source.x, source.y).is_finite())
+
+  arrival_is_later(F32.infinity(), F32.infinity(), value_at(model.ground, x, y))
+  if (x - source.x).abs() + (y - source.y).abs() != 1
+      or not value_at(model.ground, source.x, source.y).is_finite() {
+    prove identical(min(model.time(0, x - 1, y), model.time(0, x + 1, y)), F32.infinity())
+    prove identical(min(model.time(0, x, y - 1), model.time(0, x, y + 1)), F32.infinity())
+  }
+}

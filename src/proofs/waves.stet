@@ -2,7 +2,7 @@
 part of sweep
 
 // The sweep that comes after n others.
-pub spec data Run { model: Model, n: Int, sweep: Sweep, layout: Layout, horizon: F32 }
+spec data Run { model: Model, n: Int, sweep: Sweep, layout: Layout, horizon: F32 }
 
 spec fn Run.is_valid(self) -> Bool {
   @n >= 0 and Int(@sweep) == @n % 4 and @layout.fits(@model.ground.width, @model.ground.height)
@@ -29,7 +29,7 @@ spec fn Run.is_in(self, place: Place, x: Int, y: Int) -> Bool {
 
 // How far a sweep has got. It's done with all the waves before this one, and the strips before
 // this.
-pub spec data Front { wave: Int, strip: Int }
+spec data Front { wave: Int, strip: Int }
 
 spec fn Run.has_passed(self, front: Front, x: Int, y: Int) -> Bool {
   wave = @wave_of(x, y)
@@ -235,7 +235,7 @@ proof fn only_lowers_the_map(run: Run, x: Int, y: Int) {
   claim if run.lowers(x, y) { 0 <= x < run.layout.width and 0 <= y < run.layout.height }
 }
 
-pub proof fn batch_follows_the_model(
+proof fn batch_follows_the_model(
   run: Run,
   front: Front,
   end: Int,
