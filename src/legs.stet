@@ -1,12 +1,16 @@
 // Plans each leg of a course.
+part proofs/legs
+
 import cores
 import ./course { Course }
 import ./enclosure { is_cut_off }
 import ./grid { Cell }
+import ./plain_sweep
 import ./reach
 import ./route { Route, is_open }
 import ./second_route { Alternative, Ends, HorizonTooNear }
 import ./sweep { Solver }
+import ./sweep_model { Model }
 import ./terrain { Terrain }
 import ./times { Times }
 
@@ -28,8 +32,8 @@ spec fn is_right(terrain: Terrain, solver: Solver, controls: [Cell], i: Int, leg
   (some(from), some(to)) = (controls.get(i), controls.get(i + 1)) else return false
   keeps_to_passable_ground(terrain, leg, from, to)
     and has_true_reason(terrain, leg, from, to)
-    and (is_timed_by(leg, reach.times_from(solver, controls, i), from, to)
-      or is_timed_by(leg, solver.arrival_times(from), from, to))
+    and has_plain_time(terrain, leg, from, to)
+    and has_whole_map_route(terrain, solver, leg, from, to)
 }
 
 // A leg only goes without a route if there's no way, and it says why.
@@ -42,17 +46,45 @@ spec fn has_true_reason(terrain: Terrain, leg: Leg, from: Cell, to: Cell) -> Boo
   }
 }
 
-// Its seconds are the time at its second control, in sweeps from its first.
-spec fn is_timed_by(leg: Leg, times: Times, from: Cell, to: Cell) -> Bool {
+// Its seconds are the time at its second control, in the plain version's sweeps from its first.
+spec fn has_plain_time(terrain: Terrain, leg: Leg, from: Cell, to: Cell) -> Bool {
+  opaque
   :runnable(choices) = leg else return true
-  times.source == from and choices.seconds == F64(times.at(to))
+  if plain_sweep.arrival_times(terrain.crossing_grid(), from) returns plain {
+    choices.seconds == F64(grid.value_at(plain, to.x, to.y))
+  }
+}
+
+// Its fastest route is the one that sweeps with no horizon lead to.
+spec fn has_whole_map_route(
+  terrain: Terrain,
+  solver: Solver,
+  leg: Leg,
+  from: Cell,
+  to: Cell,
+) -> Bool {
+  opaque
+  :runnable(choices) = leg else return true
+  if solver.arrival_times(from) returns whole {
+    is_open(terrain, to)
+      and whole.known_at(to.x, to.y).is_finite()
+      and if route.trace_route(terrain, whole, from, to) returns traced {
+        identical(choices.fastest, traced)
+      }
+  }
+}
+
+spec fn are_true_times(terrain: Terrain, solver: Solver, times: Times) -> Bool {
+  identical(solver.ground, terrain.crossing_grid()) and solver.has_solved(times)
 }
 
 // The controls are swept on all cores, once each. A control's times serve the legs on both sides of
 // it and are then dropped, so only a few are in memory at once, however long the course is.
 fn plan_legs(terrain: Terrain, solver: Solver, controls: [Cell]) -> Progress {
   claim result.controls_done == controls.size
-  claim result.is_sound(terrain, solver, controls)
+  claim if identical(solver.ground, terrain.crossing_grid()) {
+    result.is_sound(terrain, solver, controls)
+  }
 
   cores.fold(
     List.filled_by(controls.size, index => index),
@@ -70,7 +102,7 @@ spec fn Progress.is_sound(self, terrain: Terrain, solver: Solver, controls: [Cel
   times = @latest else return @controls_done == 0 and @legs.is_empty()
   @controls_done == @legs.size + 1
     and controls.get(@legs.size) == times.source
-    and identical(times, reach.times_from(solver, controls, @legs.size))
+    and are_true_times(terrain, solver, times)
     and every i, leg in @legs { is_right(terrain, solver, controls, i, leg) }
 }
 
@@ -79,7 +111,7 @@ fn Progress.add(edit self, terrain: Terrain, solver: Solver, controls: [Cell], t
   claim @controls_done == old @controls_done + 1
   claim if (old self).is_sound(terrain, solver, controls)
       and controls.get(old @controls_done) == inward.source
-      and identical(inward, reach.times_from(solver, controls, old @controls_done)) {
+      and are_true_times(terrain, solver, inward) {
     @is_sound(terrain, solver, controls)
   }
 
@@ -99,9 +131,11 @@ fn plan_leg(terrain: Terrain, solver: Solver, outward: Times, inward: Times) -> 
   spec from = outward.source
   spec to = inward.source
   claim keeps_to_passable_ground(terrain, result, from, to)
-  claim is_timed_by(result, outward, from, to)
-    or is_timed_by(result, solver.arrival_times(from), from, to)
   claim has_true_reason(terrain, result, from, to)
+  claim if are_true_times(terrain, solver, outward) {
+    has_plain_time(terrain, result, from, to)
+      and has_whole_map_route(terrain, solver, result, from, to)
+  }
 
   (from, to, slowest) = (outward.source, inward.source, solver.crossings.slowest)
   try_leg(terrain, Ends { from, to, outward, inward, slowest }) catch _ {
@@ -112,13 +146,22 @@ fn plan_leg(terrain: Terrain, solver: Solver, outward: Times, inward: Times) -> 
   }
 }
 
+// Its seconds and its fastest route come from these times.
+spec fn is_timed_by(terrain: Terrain, leg: Leg, times: Times, to: Cell) -> Bool {
+  :runnable(choices) = leg else return true
+  times.time_at(to.x, to.y) < times.horizon
+    and choices.seconds == F64(times.time_at(to.x, to.y))
+    and choices.fastest.joins(terrain, times.source, to)
+    and choices.fastest.descends(terrain, times)
+}
+
 spec fn never_reached(times: Times, cell: Cell) -> Bool {
   not times.horizon.is_finite() and not times.at(cell).is_finite()
 }
 
 fn try_leg(terrain: Terrain, ends: Ends) -> Leg {
   proved require ends.have_own_times()
-  claim if succeeds { is_timed_by(result, ends.outward, ends.from, ends.to) }
+  claim if succeeds { is_timed_by(terrain, result, ends.outward, ends.to) }
   claim if succeeds {
     keeps_to_passable_ground(terrain, result, ends.from, ends.to)
   }

@@ -10,7 +10,7 @@ data Targets { previous: Cell?, next: Cell? }
 
 // The times from a control, as far as the legs on both sides of it are likely to need.
 pub fn times_from(solver: Solver, controls: [Cell], index: Int) -> Times {
-  claim result.source == controls[index]
+  claim result.source == controls[index], solver.has_solved(result)
 
   source = controls[index]
   if passable(solver, source) is none { return solver.times_within(source, 0.0, _ => 0.0) }

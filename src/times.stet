@@ -100,14 +100,6 @@ pub spec fn Times.known_at(self, x: Int, y: Int) -> F32 {
   if @time_at(x, y) < @horizon { @time_at(x, y) } else { F32.infinity() }
 }
 
-// They're the same as `whole` as far as their own horizon. This is what `legs check` tests.
-pub spec fn Times.is_part_of(self, whole: Times) -> Bool {
-  @source == whole.source and every cell: Cell {
-    time = whole.known_at(cell.x, cell.y)
-    identical(@known_at(cell.x, cell.y), if time < @horizon { time } else { F32.infinity() })
-  }
-}
-
 pub inline fn Times.slot_of(self, place: Place) -> Int { @slots[@layout.index_of(place)] }
 
 pub inline fn Times.block(self, place: Place) -> read Block { @blocks[@slot_of(place)] }

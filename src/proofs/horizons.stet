@@ -1,22 +1,22 @@
 // A route only looks at times that are earlier than its end's, so the later ones can be left out.
 part of route
 
-// If sweeps that stop at a horizon have the right times within it, and reach a control, then its
-// time and its route are just those that sweeps of the whole map give.
-pub proof fn horizon_changes_no_route(terrain: Terrain, near: Times, whole: Times, to: Cell) {
-  require near.is_part_of(whole), terrain.is_passable(to), near.at(to).is_finite()
-  claim identical(near.at(to), whole.at(to))
-  claim if trace_route(terrain, near, near.source, to) returns first
-      and trace_route(terrain, whole, whole.source, to) returns second {
-    identical(first, second)
-  } by {
-    first = trace_route(terrain, near, near.source, to)
-    second = trace_route(terrain, whole, whole.source, to)
-    same_routes(terrain, near, whole, first, second, to)
+// On the map, `near` is the same as `whole` as far as its own horizon.
+pub spec fn is_part_of(terrain: Terrain, near: Times, whole: Times) -> Bool {
+  near.source == whole.source and every cell: Cell {
+    time = whole.known_at(cell.x, cell.y)
+    if terrain.ground.has(cell) {
+      identical(
+        near.known_at(cell.x, cell.y),
+        if time < near.horizon { time } else { F32.infinity() },
+      )
+    }
   }
 }
 
-proof fn same_routes(
+// If sweeps that stop at a horizon have the right times within it, and reach a control, then its
+// route is just the one that sweeps of the whole map give.
+pub proof fn horizon_changes_no_route(
   terrain: Terrain,
   near: Times,
   whole: Times,
@@ -24,33 +24,34 @@ proof fn same_routes(
   second: Route,
   to: Cell,
 ) {
-  require near.is_part_of(whole), near.time_at(to.x, to.y) < near.horizon
+  require is_part_of(terrain, near, whole), near.time_at(to.x, to.y) < near.horizon
   require first.joins(terrain, near.source, to), first.descends(terrain, near)
   require second.joins(terrain, near.source, to), second.descends(terrain, whole)
   claim identical(first, second)
 
   prove every n in 0..min(first.cells.size, second.cells.size) {
-    agree(near, first, second, n)
+    agree(terrain, near, first, second, n)
   } by {
     same_ending(terrain, near, whole, first, second, n)
   }
 
-  prove agree(near, first, second, min(first.cells.size, second.cells.size) - 1)
+  prove agree(terrain, near, first, second, min(first.cells.size, second.cells.size) - 1)
   prove first.cells.size == second.cells.size
   prove every i in 0..first.cells.size { first.cells[i] == second.cells[i] } by {
-    prove agree(near, first, second, first.cells.size - 1 - i)
+    prove agree(terrain, near, first, second, first.cells.size - 1 - i)
   }
 
   prove every i in 1..first.points.size { identical(first.points[i], second.points[i]) } by {
-    prove agree(near, first, second, first.cells.size - i)
+    prove agree(terrain, near, first, second, first.cells.size - i)
   }
 }
 
 // Two routes are in the same place n steps before their ends, and that's within the horizon.
-spec fn agree(near: Times, first: Route, second: Route, n: Int) -> Bool {
+spec fn agree(terrain: Terrain, near: Times, first: Route, second: Route, n: Int) -> Bool {
   cell = first.cells.get(first.cells.size - 1 - n) else return false
   second.cells.get(second.cells.size - 1 - n) == cell
     and identical(first.points.get(first.cells.size - n), second.points.get(second.cells.size - n))
+    and terrain.ground.has(cell)
     and near.time_at(cell.x, cell.y) < near.horizon
 }
 
@@ -62,9 +63,12 @@ proof fn same_ending(
   second: Route,
   n: Int,
 ) {
-  require near.is_part_of(whole), first.descends(terrain, near), second.descends(terrain, whole)
-  require 0 <= n < min(first.cells.size, second.cells.size), agree(near, first, second, 0)
-  claim agree(near, first, second, n)
+  require is_part_of(terrain, near, whole),
+    first.descends(terrain, near),
+    second.descends(terrain, whole)
+  require every cell in first.cells { is_open(terrain, cell) }
+  require 0 <= n < min(first.cells.size, second.cells.size), agree(terrain, near, first, second, 0)
+  claim agree(terrain, near, first, second, n)
 
   if n > 0 {
     same_ending(terrain, near, whole, first, second, n - 1)
@@ -77,7 +81,9 @@ proof fn same_ending(
 }
 
 proof fn same_step(terrain: Terrain, near: Times, whole: Times, cell: Cell, point: Point) {
-  require near.is_part_of(whole), near.time_at(cell.x, cell.y) < near.horizon
+  require is_part_of(terrain, near, whole),
+    terrain.ground.has(cell),
+    near.time_at(cell.x, cell.y) < near.horizon
   claim if step_back(terrain, near, cell, point) returns first
       and step_back(terrain, whole, cell, point) returns second {
     identical(first, second)
