@@ -73,6 +73,26 @@ pub spec fn Terrain.crossing_grid(self) -> Grid<F32> {
   Grid { width: @ground.width, height: @ground.height, values }
 }
 
+// No slope makes a runner quicker than on the level, and none makes passable ground impassable.
+pub proof fn slopes_only_slow(terrain: Terrain, x: Int, y: Int) {
+  spec kind = terrain.kind_at(x, y)
+  spec time = terrain.crossing_at(x, y)
+
+  claim time.is_finite() == (kind is not :water | :cliff)
+  claim if kind.is_passable() { 0.0 < terrain.cell_size / kind.speed <= time }
+
+  (across, down) = (terrain.rise_at(x, y, 1, 0), terrain.rise_at(x, y, 0, 1))
+  prove 0.0 <= across <= 50_000.0 and 0.0 <= down <= 50_000.0
+  slope = (across * across + down * down).sqrt() / terrain.cell_size
+  prove 0.0 <= slope <= 1e6
+  prove 1.0 <= slowdown(slope) <= 1e13
+  if kind.is_passable() {
+    level = terrain.cell_size / kind.speed
+    prove 0.02 <= level <= 1300.0 by { cases kind }
+    prove level <= level * slowdown(slope) <= 1e17
+  }
+}
+
 // This is the plain version, which crossings.of_terrain has to match.
 pub fn Terrain.crossing_times(self) -> Grid<F32> {
   claim identical(result, @crossing_grid()) by {
