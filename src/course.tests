@@ -28,3 +28,8 @@ test "a course with no leg is refused" {
     message: "a course needs at least a start and a finish",
   }
 }
+
+test "blank lines and comments count toward a mistake's line" {
+  text = "; a course\r\n\r\n0 0 ; S\r\n ;1 1\r\n{each("3 0", "1")}\r\n1 1\r\n"
+  expect parse(text, three_by_two()) fails Mistake { line: 5, .. }
+}

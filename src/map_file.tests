@@ -1,3 +1,6 @@
+import sim
+import ./test_maps { Recipe }
+
 const small_map = """
   ; A comment, and then a blank line.
 
@@ -64,4 +67,23 @@ test "a damaged map is read or refused, and never causes a panic" (position: u8,
   at = Int(position) % damaged.size
   if new_byte is some(byte) { damaged[at] = byte } else { damaged.truncate(at) }
   _ = refusal(damaged.utf8_lossy())
+}
+
+test "a mistake on any line is reported with that line, comments and all" (recipe: Recipe) {
+  rows = format(recipe.terrain()).lines().map(line => "{line}")
+
+  // A spoiled heading is read as more ground, and so is a mistake on its own line too.
+  spoiled = Sim.below(rows.size)
+  var written = List<Text>(), expected = 0
+  for i, row in rows {
+    while Sim.below(4) == 0 {
+      written.push(sim.one_of(["", " \t", "; cell 5", ";elevations"]))
+    }
+
+    written.push(if i == spoiled { row + sim.one_of(["?", " 1", " ."]) } else { row })
+    if i == spoiled { expected = written.size }
+  }
+
+  text = written.join(sim.one_of(["\n", "\r\n", " ; a remark\n"]))
+  expect refusal(text).starts_with("{expected}: ")
 }
