@@ -75,9 +75,6 @@ pub proof fn indexes_differ(
   claim if layout.index_at(strip, level) == layout.index_at(other_strip, other_level) {
     strip == other_strip and level == other_level
   }
-
-  if level < other_level { mul_monotonic(level + 2, other_level + 1, layout.strips + 1) }
-  if other_level < level { mul_monotonic(other_level + 2, level + 1, layout.strips + 1) }
 }
 
 pub inline fn Layout.nearest(self, place: Place) -> Place {
@@ -128,16 +125,7 @@ inline fn advance(edit work: [Vector; 2 * lanes], count: Int, bit: Int) {
     }
   }
 
-  for i in 0..count {
-    invariant every j in i..2 * lanes { identical(work[j], (old work)[j]) }
-    invariant every j in 0..i {
-      every k in 0..lanes {
-        identical(work[j][k], (old work)[if k & bit != 0 { j + bit } else { j }][k])
-      }
-    }
-
-    work[i] = blend(k => k & bit != 0, work[i + bit], work[i])
-  }
+  for i in 0..count { work[i] = blend(k => k & bit != 0, work[i + bit], work[i]) }
 }
 
 // Undoes `shear` for half a block. Lane k of the result's vector i is from `vector_at(i - k)` if
@@ -162,7 +150,6 @@ pub inline fn unshear(vector_at: fn(Int) -> Vector) -> [Vector; 23] {
   delay(edit work, 11, 4)
   prove is_delayed(start, work, 8)
   delay(edit work, 15, 8)
-  prove is_delayed(start, work, 16)
   work
 }
 
@@ -183,13 +170,7 @@ inline fn delay(edit work: [Vector; 23], count: Int, bit: Int) {
     }
   }
 
-  for i in 0..bit {
-    invariant every j in 0..count + i {
-      identical(work[j], (old work)[if j < count { j } else { j - bit }])
-    }
-
-    work[count + i] = work[count + i - bit]
-  }
+  for i in 0..bit { work[count + i] = work[count + i - bit] }
 
   spec extended = work
   for i in reverse bit..count {

@@ -84,10 +84,6 @@ pub fn of_terrain(terrain: Terrain) -> Crossings {
   job_size = levels_per_job * layout.level_size() * lanes
   var slowest = List.filled(stored.size.ceil_div(job_size), F32(0))
   parallel.each_index(slowest.size, job => {
-    invariant every d in 0..min(job * job_size, stored.size) {
-      is_diagonal(terrain, layout, d, stored[d])
-    }
-
     first_level = job * levels_per_job - 1
     slowest[job] = fill_levels(edit stored.chunk_up_to(job, job_size), terrain, layout, first_level)
   })
@@ -125,19 +121,11 @@ simd fn fill_levels(
   var slowest = [F32(0); lanes]
   level_size = layout.level_size() * lanes
   for number in 0..stored.size.ceil_div(level_size) {
-    invariant every d in 0..min(number * level_size, stored.size) {
-      is_diagonal(terrain, layout, start + d, stored[d])
-    }
-
     invariant y == if number == 0 { first_y } else { (first_level + number) * lanes }
     invariant north.is_padded(terrain), here.holds(terrain, y - 1), south.holds(terrain, y)
-    invariant every row in max(first_y, y - 2 * lanes)..y {
-      is_recent(terrain, layout.strips, recent, row)
-    }
 
     last_y = (first_level + number) * lanes + lanes - 1
     while y <= last_y {
-      invariant first_y <= y <= last_y + 1
       invariant north.is_padded(terrain), here.holds(terrain, y - 1), south.holds(terrain, y)
       invariant every row in max(first_y, y - 2 * lanes)..y {
         is_recent(terrain, layout.strips, recent, row)
@@ -146,10 +134,8 @@ simd fn fill_levels(
       swap(edit north, edit here)
       swap(edit here, edit south)
       south.load(terrain, y + 1)
-      spec before = recent
       edit row = recent.chunk(y.floor_mod(2 * lanes), layout.strips)
       fill_row(edit row, north, here, south, terrain, proof_only(y), edit slowest)
-      proof one_more_row(terrain, layout.strips, before, recent, y)
       y += 1
     }
 
@@ -160,7 +146,6 @@ simd fn fill_levels(
       first_level + number,
       proof_only(terrain),
     )
-    prove start_of(layout, first_level + number) == start + number * level_size
   }
 
   slowest.max() else panic("a vector has lanes")
@@ -179,8 +164,6 @@ inline fn fill_row(
   claim every strip in 0..row.size { is_part_of_row(terrain, strip, y, row[strip]) }
 
   for strip in 0..row.size {
-    invariant every done in 0..strip { is_part_of_row(terrain, done, y, row[done]) }
-
     times = crossing_times(north, here, south, strip * lanes, terrain.cell_size)
     prove every k in 0..lanes {
       identical(times[k], terrain.crossing_at(strip * lanes + k, y))
@@ -214,9 +197,6 @@ inline fn fill_level(
 
   last_y = level * lanes + lanes - 1
   stored[..lanes].copy_from(blank)
-  prove every d in 0..lanes { is_diagonal(terrain, layout, start + d, stored[d]) } by {
-    finds_its_place(terrain, layout, level, -1, d, stored[d])
-  }
 
   for strip in 0..stored.size / lanes - 1 {
     invariant every d in 0..(strip + 1) * lanes {

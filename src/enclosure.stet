@@ -125,8 +125,6 @@ simd fn has_leak(terrain: Terrain, times: Times, place: Place) -> Bool {
 
     [west, east, north, south] = edges.neighbors(block, i)
     for k in 0..lanes {
-      invariant every done in 0..k { is_sealed(terrain, times, x + done, y + i - done) }
-
       prove identical(block[i][k], times.time_at(x + k, y + i - k))
       if not is_reached(block[i][k]) { continue }
 

@@ -18,9 +18,8 @@ simd fn copy_falling(
   claim every n in 0..batch.size { batch[n].place == (old batch)[n].place }
   claim every n in 0..batch.size { pass.is_ready_in_copy(batch[n]) }
 
-  for turn, edit tile in batch {
+  for edit tile in batch {
     invariant every n in 0..batch.size { batch[n].place == (old batch)[n].place }
-    invariant every n in 0..turn { pass.is_ready_in_copy(batch[n]) }
 
     middle = across(times.layout, tile.place)
     (north, south) = (middle.moved(0, -1), middle.moved(0, 1))
@@ -91,8 +90,6 @@ simd fn put_back_falling(batch: [Tile], edit times: Times, pass: ProofOnly<Pass>
   claim pass.is_done(times, batch)
 
   for turn, tile in batch {
-    invariant pass.is_done(times, batch[..turn])
-
     spec earlier = times
     if lanes_of(tile.changes.lowered) != 0 { put_back(tile, edit times) }
     proof one_more_tile(pass, earlier, times, batch, turn)
@@ -111,11 +108,6 @@ inline fn put_back(tile: Tile, edit times: Times) {
   ]
 
   spec opened = times
-  prove opened.extends(old times)
-  prove every third in 0..3 {
-    opened.slots.get(opened.layout.index_at(middle.strip, middle.level - 1 + third)) is some(slot)
-      and slot == slots[third]
-  }
 
   put_back_half(tile.times, 1, slots, edit times.blocks[..])
   spec halfway = times.blocks
@@ -137,10 +129,6 @@ inline fn put_back_half(tile: Block, first: Int, slots: [Int; 3], edit stored: [
 
   spread = blocks.unshear(i => tile[lanes - first - 2 * i])
   for third in 0..3 {
-    invariant every done in 0..third {
-      is_blended(tile, first, done, (old stored)[slots[done]], stored[slots[done]])
-    }
-
     invariant every slot in 0..stored.size {
       slots[..third].has(slot) or identical(stored[slot], (old stored)[slot])
     }
@@ -179,12 +167,6 @@ inline fn blend_in(
 
     number = first + 2 * i
     if number / lanes == third {
-      prove every k in 0..lanes {
-        if k <= i < k + 8 {
-          identical(spread[(i - k) + k][k], tile[lanes - first - 2 * (i - k)][k])
-        }
-      }
-
       edit diagonal = block[number % lanes]
       diagonal = blend(k => k <= i and i < k + 8, spread[i], diagonal)
     }

@@ -41,7 +41,6 @@ pub fn arrival_times(crossing_times: Grid<F32>, source: Cell) -> Grid<F32> {
 
     var has_changed = false
     for turn, sweep in Sweep.all {
-      invariant are_times_after(model, 4 * rounds + turn, times)
       invariant has_changed
         or turn == 0
         or (model.is_final(4 * rounds, F32.infinity())
@@ -78,12 +77,11 @@ fn run_sweep(
 
   var has_changed = false
   for row in 0..times.height {
-    invariant is_swept_to(model, n, times, row, 0)
     invariant has_changed or identical(times, old times)
 
     for column in 0..times.width {
+      // The cells so far have the model's new times, and the rest have its old ones.
       invariant is_swept_to(model, n, times, row, column)
-      invariant has_changed or identical(times, old times)
 
       cell = Cell {
         x: if sweep.is_eastward { column } else { times.width - 1 - column },

@@ -105,7 +105,6 @@ pub fn trace_route(terrain: Terrain, times: Times, from: Cell, to: Cell) -> Rout
     }
 
     (cell, point) = step_back(terrain, times, cell, point)
-    prove is_step(terrain, times, cells[cells.size - 1], points[cells.size - 1], cell, point)
     cells.push(cell)
     points.push(point)
   }
@@ -127,10 +126,6 @@ pub fn meet(terrain: Terrain, first: Route, second: Route) -> Route {
   cells = first.cells + second.cells.reversed()[1..]
   points = first.points[..first.points.size - 1] + second.points.reversed()[1..]
   spec last = size + second.cells.size - 2
-  prove cells.size == last + 1 and points.size == last + 2
-  prove every i in 0..size {
-    cells[i] == first.cells[i] and identical(points[i], first.points[i])
-  }
 
   prove every i in size - 1..last + 1 {
     cells[i] == second.cells[last - i] and identical(points[i + 1], second.points[last - i])

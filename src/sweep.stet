@@ -110,6 +110,7 @@ pub fn Solver.times_within(self, source: Cell, horizon: F32, needed: fn(Times) -
 
   proof starts_ready(run, self, times, stale)
   loop {
+    // Each cell has the model's time, and is in a stale tile if a sweep could lower that.
     invariant run.sweep == sweep and run.is_for(self, times) and run.is_ready(times, stale)
 
     if not @run(sweep, edit times, edit stale, edit batch, proof_only(run)) {
@@ -146,6 +147,7 @@ simd fn Solver.run(
   var was_stale = false
   proof begins(run, times, stale)
   for step in 0..waves {
+    // The waves so far have their new times, and have marked the tiles that they disturbed.
     invariant run.is_for(self, times) and run.is_at(run.front_after(step), times, stale)
     invariant was_stale or identical(times, old times)
 
@@ -177,14 +179,10 @@ inline fn Solver.run_wave(
   claim result or identical(times, old times)
 
   var first = max(wave - @crossings.layout.levels + 2, 0) / 2
-  spec start = first
   end = min(wave / 2 + 1, @crossings.layout.strips)
   var was_stale = false
   proof skips(run, Front { wave, strip: 0 }, Front { wave, strip: first }, times, stale)
   while first < end {
-    invariant first >= start
-      and run.is_for(self, times)
-      and run.is_at(Front { wave, strip: first }, times, stale)
     invariant was_stale or identical(times, old times)
 
     strips = min(end - first, 64)
@@ -193,8 +191,9 @@ inline fn Solver.run_wave(
     proof finds_all(run, front, first + strips, stale, found)
     while found != 0 {
       invariant front.wave == wave and run.is_for(self, times) and run.is_at(front, times, stale)
+
+      // A tile that wasn't found has no time to lower.
       invariant run.has_left(front, first, first + strips, found)
-      invariant was_stale or identical(times, old times)
 
       was_stale = true
       spec waiting = found
@@ -242,11 +241,8 @@ inline fn Solver.run_batch(
   }
 
   tiles.sweep(edit batch, edit times, @crossings, sweep.slant, sweep.direction)
-  prove run.is_batch(front, end.strip, batch)
   proof batch_follows_the_model(run, front, end.strip, pass, batch, times)
   for turn, tile in batch {
-    invariant run.has_marks(front.after(batch, turn), stale)
-
     spec before = stale
     spec here = Front { wave: front.wave, strip: tile.place.strip }
     proof has_gap(run, front, end.strip, batch, turn)
@@ -271,9 +267,6 @@ inline fn take_batch(edit found: u64, wave: Int, first: Int, edit batch: [Tile; 
   for n in 0..count {
     invariant found.count_ones() == left - n
     invariant every done in 0..n { is_found(old found, wave, first, batch[done].place) }
-    invariant every b in 0..n {
-      every a in 0..b { batch[a].place.strip < batch[b].place.strip }
-    }
 
     invariant every k in 0..64 {
       has_bit(found, k)
@@ -431,7 +424,6 @@ const east_lane: u16 = 1 << (lanes - 1)
 inline fn mark_after(edit flags: [u8], at: Int, level: Int, strip: Int, cells: Cells) {
   claim keeps_marks(old flags, flags), marks_beside(flags, at, level, strip, cells, 1)
 
-  proof lanes_have_cells(cells)
   mark(edit flags, at + level, cells[lanes - 1] != 0)
   mark(edit flags, at + strip, cells[lanes - 1] & east_lane != 0)
   mark(edit flags, at + strip - level, tiles.lanes_of(cells) & east_lane != 0)

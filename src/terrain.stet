@@ -98,9 +98,6 @@ pub fn Terrain.crossing_times(self) -> Grid<F32> {
   claim identical(result, @crossing_grid()) by {
     prove every i in 0..result.values.size {
       identical(result.values[i], @crossing_at(i % @ground.width, i / @ground.width))
-    } by {
-      (x, y) = (i % @ground.width, i / @ground.width)
-      prove 0 <= y < @ground.height and i == y * @ground.width + x
     }
   }
 

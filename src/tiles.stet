@@ -197,10 +197,6 @@ inline fn take_turns_in_place(
   claim changes_only(old batch, old all_times, all_times)
 
   for step in 0..lanes {
-    invariant every n in 0..batch.size { batch[n].is_set_like((old batch)[n]) }
-    invariant every n in 0..batch.size { pass.is_done_in_place(batch[n], all_times, step) }
-    invariant changes_only(old batch, old all_times, all_times)
-
     i = direction.diagonal(step)
     for turn, edit tile in batch {
       invariant every n in 0..batch.size { batch[n].is_set_like((old batch)[n]) }
@@ -235,14 +231,11 @@ inline fn take_turns_in_copies(
   claim every n in 0..batch.size { pass.is_done_in_copy(batch[n], lanes) }
 
   for step in 0..lanes {
-    invariant every n in 0..batch.size { batch[n].is_set_like((old batch)[n]) }
     invariant every n in 0..batch.size { pass.is_done_in_copy(batch[n], step) }
 
     i = direction.diagonal(step)
     for turn, edit tile in batch {
-      invariant every n in 0..batch.size { batch[n].is_set_like((old batch)[n]) }
       invariant every n in 0..turn { pass.is_done_in_copy(batch[n], step + 1) }
-      invariant every n in turn..batch.size { pass.is_done_in_copy(batch[n], step) }
 
       tile.coming.fetch(all_times, all_crossings, i)
       crossing = tile.crossings[i]
@@ -356,8 +349,6 @@ pub proof fn each_lane_is_plain(
   claim identical(time, plain_sweep.relaxed(own, min(west, east), min(north, south), crossing))
   claim is_time(time)
 
-  same_order(west, east)
-  same_order(north, south)
   same_arrival(lesser(west, east), lesser(north, south), crossing)
 }
 
@@ -384,12 +375,7 @@ simd fn open_rising(edit batch: [Tile], edit times: Times, onward: Int) {
   }
 
   for turn, edit tile in batch {
-    invariant times.is_sound(), times.extends(old times)
-    invariant every n in 0..batch.size { batch[n].place == (old batch)[n].place }
     invariant every n in 0..turn { batch[n].is_stored_in(times) }
-    invariant every n in 0..turn {
-      surrounds(batch[n].edges, old times, :rising, batch[n].place)
-    }
 
     place = tile.place
     _ = times.slot_to_edit(place)

@@ -30,15 +30,6 @@ pub fn Times.new(layout: Layout, source: Cell, is_passable: Bool, horizon: F32) 
         if is_passable and x == source.x and y == source.y { 0.0 } else { F32.infinity() },
       )
     }
-  } by {
-    place = locate(source).0
-    blocks.indexes_differ(
-      layout,
-      place.strip,
-      place.level,
-      x.floor_div(lanes),
-      (y + x.floor_mod(lanes)).floor_div(lanes),
-    )
   }
 
   slots = List.filled(layout.count(), u32(0))

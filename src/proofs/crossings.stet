@@ -43,14 +43,6 @@ proof fn stores_one_cell(
         if x == column and y == row { time } else { stored_at(layout, before, x, y) },
       )
     }
-  } by {
-    blocks.indexes_differ(
-      layout,
-      x / lanes,
-      (y + x % lanes).floor_div(lanes),
-      column / lanes,
-      (row + column % lanes).floor_div(lanes),
-    )
   }
 }
 
@@ -97,11 +89,6 @@ spec fn surveyed_time(north: Survey, here: Survey, south: Survey, x: Int, cell_s
   across = mean_rise(here.height_at(x), here.height_at(x - 1), here.height_at(x + 1))
   down = mean_rise(here.height_at(x), north.height_at(x), south.height_at(x))
   here.time_at(x) * terrain.slowdown((across * across + down * down).sqrt() / cell_size)
-}
-
-proof fn surveyed_anywhere(terrain: Terrain, survey: Survey, x: Int, y: Int) {
-  require survey.holds(terrain, y)
-  claim is_surveyed(terrain, x, y, survey.time_at(x), survey.height_at(x))
 }
 
 proof fn rise_is_a_number(own: F32, other: F32) {
@@ -156,11 +143,6 @@ proof fn same_crossing(
     terrain.crossing_at(x, y),
   )
 
-  surveyed_anywhere(terrain, here, x - 1, y)
-  surveyed_anywhere(terrain, here, x, y)
-  surveyed_anywhere(terrain, here, x + 1, y)
-  surveyed_anywhere(terrain, north, x, y - 1)
-  surveyed_anywhere(terrain, south, x, y + 1)
   same_rise(terrain, x, y, 1, 0, here.height_at(x), here.height_at(x - 1), here.height_at(x + 1))
   same_rise(terrain, x, y, 0, 1, here.height_at(x), north.height_at(x), south.height_at(x))
   obstacle_stays_impassable(terrain.cell_size)
@@ -175,8 +157,6 @@ proof fn obstacle_stays_impassable(cell_size: F32) {
     F32.infinity() * terrain.slowdown((zero * zero + zero * zero).sqrt() / cell_size),
     F32.infinity(),
   )
-
-  prove (zero * zero + zero * zero).sqrt() / cell_size == 0.0
 }
 
 spec fn is_part_of_row(terrain: Terrain, strip: Int, y: Int, times: Vector) -> Bool {
@@ -191,29 +171,6 @@ spec fn is_recent(terrain: Terrain, strips: Int, recent: [Vector], y: Int) -> Bo
   every strip in 0..strips {
     recent.get(y.floor_mod(2 * lanes) * strips + strip) is some(times)
       and is_part_of_row(terrain, strip, y, times)
-  }
-}
-
-proof fn one_more_row(terrain: Terrain, strips: Int, before: [Vector], after: [Vector], y: Int) {
-  spec start = y.floor_mod(2 * lanes) * strips
-
-  require strips >= 0, after.size == before.size, start + strips <= after.size
-  require every i in 0..after.size {
-    start <= i < start + strips or identical(after[i], before[i])
-  }
-
-  require every strip in 0..strips { is_part_of_row(terrain, strip, y, after[start + strip]) }
-
-  claim is_recent(terrain, strips, after, y)
-  claim every row in y - 2 * lanes + 1..y {
-    if is_recent(terrain, strips, before, row) { is_recent(terrain, strips, after, row) }
-  } by {
-    (mine, other) = (y.floor_mod(2 * lanes), row.floor_mod(2 * lanes))
-    if mine < other {
-      mul_monotonic(mine + 1, other, strips)
-    } else {
-      mul_monotonic(other + 1, mine, strips)
-    }
   }
 }
 
@@ -251,7 +208,6 @@ proof fn finds_its_place(
 
   block = (level + 1) * (layout.strips + 1) + strip + 1
   prove number / lanes == block and number % lanes == i
-  prove block % (layout.strips + 1) == strip + 1 and block / (layout.strips + 1) == level + 1
 }
 
 proof fn diagonals_make_a_map(terrain: Terrain, layout: Layout, stored: [Vector]) {
@@ -261,14 +217,6 @@ proof fn diagonals_make_a_map(terrain: Terrain, layout: Layout, stored: [Vector]
     every y in -lanes..layout.levels * lanes {
       identical(stored_at(layout, stored, x, y), terrain.crossing_at(x, y))
     }
-  } by {
-    diagonal = y + x % lanes
-    (level, i) = (diagonal.floor_div(lanes), diagonal.floor_mod(lanes))
-    number = diagonal_of(layout, x, y)
-    mul_monotonic(level + 1, layout.levels + 1, layout.strips + 1)
-    prove number == start_of(layout, level) + (x / lanes + 1) * lanes + i
-      and 0 <= number < stored.size
-    finds_its_place(terrain, layout, level, x / lanes, i, stored[number])
   }
 }
 
@@ -284,12 +232,4 @@ proof fn holds_the_plain_times(terrain: Terrain, stored: Crossings) {
   }
 
   claim stored.holds(plain)
-
-  prove every x in 0..layout.strips * lanes {
-    every y in -lanes..layout.levels * lanes {
-      identical(value_at(plain, x, y), terrain.crossing_at(x, y))
-    }
-  } by {
-    cases 0 <= x < plain.width and 0 <= y < plain.height
-  }
 }

@@ -47,37 +47,6 @@ spec fn Three.holds_crossings(self, crossings: Crossings, middle: Place) -> Bool
     and is_ground_block(@south, crossings, middle.strip, middle.level + 1)
 }
 
-proof fn time_in_three(times: Times, place: Place, three: Three, i: Int, k: Int) {
-  require times.layout.has(place),
-    three.holds_times(times, across(times.layout, place)),
-    -1 <= i <= lanes,
-    0 <= k < lanes
-  claim identical(time_in(times, :falling, place, i, k), three.at(lanes - i + 2 * k, k))
-
-  falling_in_its_block(times, place, i, k)
-}
-
-proof fn crossing_in_three(pass: Pass, place: Place, three: Three, i: Int, k: Int) {
-  spec layout = pass.before.layout
-
-  require pass.slant is :falling,
-    layout.has(place),
-    three.holds_crossings(pass.crossings, across(layout, place)),
-    0 <= i < lanes,
-    0 <= k < lanes
-
-  claim identical(pass.crossing(place, i, k), three.at(lanes - i + 2 * k, k))
-
-  number = lanes - i + 2 * k
-  in_its_ground(
-    pass.crossings,
-    place.strip,
-    layout.levels - 2 - place.level + number / lanes,
-    number % lanes,
-    k,
-  )
-}
-
 proof fn falling_is_ready(
   pass: Pass,
   tile: Tile,
@@ -109,26 +78,10 @@ proof fn falling_is_ready(
     every k in 0..lanes {
       identical(time_in(times, :falling, place, i, k), source.at(lanes - i + 2 * k, k))
     }
-  } by {
-    time_in_three(times, place, source, i, k)
   }
 
   prove every i in 0..lanes {
     every k in 0..lanes { identical(tile.crossings[i][k], pass.crossing(place, i, k)) }
-  } by {
-    crossing_in_three(pass, place, ground, i, k)
-  }
-
-  prove every i in 0..lanes {
-    identical(tile.edges.west[i], time_in(times, :falling, place, i - 1, -1))
-  } by {
-    in_its_block(times, middle.strip - 1, middle.level, lanes - 1 - i, lanes - 1)
-  }
-
-  prove every i in 0..lanes {
-    identical(tile.edges.east[i], time_in(times, :falling, place, i + 1, lanes))
-  } by {
-    in_its_block(times, middle.strip + 1, middle.level, lanes - 1 - i, 0)
   }
 }
 
@@ -221,14 +174,11 @@ proof fn halves_make_a_tile(
     } by {
       number = lanes - i + 2 * k
       (level, d) = (layout.levels - 2 - place.level + number / lanes, number % lanes)
-      falling_in_its_block(before, place, i, k)
       falling_in_its_block(after, place, i, k)
       prove identical(opened.block_at(place.strip, level), before.block_at(place.strip, level))
       third = level - north
       if place.strip == tile.place.strip and 0 <= third < 3 {
         slot = slots[third]
-        prove identical(opened.block_at(place.strip, level), opened.blocks[slot])
-        prove identical(after.block_at(place.strip, level), after.blocks[slot])
         prove identical(
           halfway[slot][d][k],
           blended(tile.times, 1, third, opened.blocks[slot], d, k),
@@ -237,7 +187,6 @@ proof fn halves_make_a_tile(
           after.blocks[slot][d][k],
           blended(tile.times, 2, third, halfway[slot], d, k),
         )
-        prove lanes + 2 * k - (third * lanes + d) == i + lanes * (place.level - tile.place.level)
       } else {
         blocks.indexes_differ(layout, tile.place.strip, north, place.strip, level)
         blocks.indexes_differ(layout, tile.place.strip, north + 1, place.strip, level)
@@ -245,8 +194,6 @@ proof fn halves_make_a_tile(
         prove if opened.slots.get(layout.index_at(place.strip, level)) is some(slot) {
           not slots.has(slot)
         }
-
-        prove identical(after.block_at(place.strip, level), opened.block_at(place.strip, level))
       }
     }
   }
@@ -262,8 +209,6 @@ proof fn falling_in_its_block(times: Times, place: Place, i: Int, k: Int) {
     time_in(times, :falling, place, i, k),
     times.block_at(place.strip, level)[number % lanes][k],
   )
-
-  in_its_block(times, place.strip, level, number % lanes, k)
 }
 
 proof fn one_more_tile(pass: Pass, earlier: Times, times: Times, batch: [Tile], turn: Int) {
@@ -280,14 +225,10 @@ proof fn one_more_tile(pass: Pass, earlier: Times, times: Times, batch: [Tile], 
   claim pass.is_done(times, batch[..turn + 1])
 
   tile = batch[turn]
-  prove pass.has_kept(earlier, tile.place)
   if lanes_of(tile.changes.lowered) == 0 {
-    prove every i in 0..lanes { tile.changes.lowered[i] == 0 }
     prove every i in 0..lanes {
       every k in 0..lanes { not has_cell(tile.changes.lowered, i, k) }
     }
-
-    prove pass.has_swept(times, tile.place)
   } else {
     prove every place: Place {
       if -1 <= place.strip <= pass.before.layout.strips and place != tile.place {

@@ -37,13 +37,6 @@ pub proof fn horizon_changes_no_route(
 
   prove agree(terrain, near, first, second, min(first.cells.size, second.cells.size) - 1)
   prove first.cells.size == second.cells.size
-  prove every i in 0..first.cells.size { first.cells[i] == second.cells[i] } by {
-    prove agree(terrain, near, first, second, first.cells.size - 1 - i)
-  }
-
-  prove every i in 1..first.points.size { identical(first.points[i], second.points[i]) } by {
-    prove agree(terrain, near, first, second, first.cells.size - i)
-  }
 }
 
 // Two routes are in the same place n steps before their ends, and that's within the horizon.

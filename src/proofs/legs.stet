@@ -18,7 +18,6 @@ proof fn horizon_changes_no_leg(
   if leg is :runnable(choices) {
     prove terrain.ground.has(to)
     sweep.matches_the_plain_version(solver, times, to)
-    prove has_plain_time(terrain, leg, times.source, to)
     if solver.arrival_times(times.source) returns whole {
       is_part_of_the_whole(terrain, solver, times, whole)
       prove is_open(terrain, to) and whole.known_at(to.x, to.y).is_finite()

@@ -86,12 +86,10 @@ proof fn finds_cells_beside(cells: Cells) {
       }
     }
   } by {
-    prove has_bit(beside_lower_level[i], k) == (2 * k - i <= 0) by { cases i }
-    prove has_bit(beside_middle[i], k) == (-1 <= 2 * k - i <= lanes) by { cases i }
-    prove has_bit(beside_higher_level[i], k) == (2 * k - i >= lanes - 1) by { cases i }
+    prove has_bit(beside_lower_level[i], k) == (2 * k - i <= 0)
+    prove has_bit(beside_middle[i], k) == (-1 <= 2 * k - i <= lanes)
+    prove has_bit(beside_higher_level[i], k) == (2 * k - i >= lanes - 1)
     share_a_bit(cells[i], beside_lower_level[i], k)
-    share_a_bit(cells[i], beside_middle[i], k)
-    share_a_bit(cells[i], beside_higher_level[i], k)
   }
 }
 
@@ -131,10 +129,6 @@ proof fn has_own_flag(stale: Stale, layout: Layout, one: Place, other: Place) {
   claim if stale.index_at(one.strip, one.level) == stale.index_at(other.strip, other.level) {
     one == other
   }
-
-  waves_apart = (one.level + 2 * one.strip) - (other.level + 2 * other.strip)
-  if waves_apart > 0 { mul_monotonic(1, waves_apart, stale.wave_size) }
-  if waves_apart < 0 { mul_monotonic(waves_apart, -1, stale.wave_size) }
 }
 
 // Where the flag is for a cell's tile of one slant.
@@ -209,13 +203,9 @@ proof fn marks_a_cell_ahead(
 
   if run.is_in(tile.place, x, y) and run.lowers(x, y) and not run.is_in(tile.place, to_x, to_y) {
     goes_the_same_way(run)
-    only_lowers_the_map(run, x, y)
     (i, k) = (diagonal_of(run.layout, run.sweep.slant, x, y).floor_mod(lanes), x.floor_mod(lanes))
     prove has_cell(tile.changes.lowered, i, k)
     indexes_step(after, tile.place.strip, tile.place.level)
-    prove is_marked(after.now, after.index_at(strip_of(to_x), run.level_of(to_x, to_y))) by {
-      cases run.sweep
-    }
   }
 }
 
@@ -248,13 +238,8 @@ proof fn marks_a_cell_behind(
     indexes_step(after, tile.place.strip, tile.place.level)
     indexes_step(after, tile.place.strip, run.layout.levels - 1 - tile.place.level)
     level = diagonal_of(run.layout, run.sweep.next().slant, to_x, to_y).floor_div(lanes)
-    prove is_marked(after.next, after.index_at(strip_of(to_x), level)) by { cases run.sweep }
+    prove is_marked(after.next, after.index_at(strip_of(to_x), level))
   }
-}
-
-proof fn is_in_a_tile(run: Run, x: Int, y: Int) {
-  require run.is_valid(), 0 <= x < run.layout.width, 0 <= y < run.layout.height
-  claim 0 <= strip_of(x) < run.layout.strips, 0 <= run.level_of(x, y) < run.layout.levels
 }
 
 proof fn records_a_tile(run: Run, front: Front, before: Stale, after: Stale, tile: Tile) {
@@ -275,7 +260,6 @@ proof fn records_a_tile(run: Run, front: Front, before: Stale, after: Stale, til
     every y in 0..run.layout.height { run.is_marked_now(next, after, x, y) }
   } by {
     prove run.is_marked_now(front, before, x, y)
-    is_in_a_tile(run, x, y)
     has_own_flag(before, run.layout, tile.place, Place {
       strip: strip_of(x),
       level: run.level_of(x, y),
@@ -283,9 +267,6 @@ proof fn records_a_tile(run: Run, front: Front, before: Stale, after: Stale, til
 
     at = before.index_for(run.layout, run.sweep.slant, x, y)
     prove after.index_for(run.layout, run.sweep.slant, x, y) == at
-    prove if is_marked(before.now, at) and not run.is_in(tile.place, x, y) {
-      is_marked(after.now, at)
-    }
 
     marks_a_cell_ahead(run, before, after, tile, x - east, y, x, y)
     marks_a_cell_ahead(run, before, after, tile, x, y - south, x, y)
@@ -297,7 +278,6 @@ proof fn records_a_tile(run: Run, front: Front, before: Stale, after: Stale, til
     prove run.is_marked_next(front, before, x, y)
     at = before.index_for(run.layout, run.sweep.next().slant, x, y)
     prove after.index_for(run.layout, run.sweep.next().slant, x, y) == at
-    prove if is_marked(before.next, at) { is_marked(after.next, at) }
     marks_a_cell_behind(run, before, after, tile, x + east, y, x, y)
     marks_a_cell_behind(run, before, after, tile, x, y + south, x, y)
   }
@@ -314,7 +294,6 @@ proof fn lowers_only_marked_tiles(run: Run, front: Front, stale: Stale, x: Int, 
 
   only_lowers_the_map(run, x, y)
   if run.lowers(x, y) {
-    goes_the_same_way(run)
     prove run.is_marked_now(front, stale, x, y)
     (behind_x, behind_y) = (x - eastward(run.n), y - southward(run.n))
     if not run.has_passed(front, behind_x, y) {

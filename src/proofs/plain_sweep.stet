@@ -48,10 +48,6 @@ proof fn sets_one_cell(before: Grid<F32>, after: Grid<F32>, cell: Cell, time: F3
         if x == cell.x and y == cell.y { time } else { value_at(before, x, y) },
       )
     }
-  } by {
-    mul_monotonic(y + 1, before.height, before.width)
-    if y < cell.y { mul_monotonic(y + 1, cell.y, before.width) }
-    if cell.y < y { mul_monotonic(cell.y + 1, y, before.width) }
   }
 }
 
@@ -62,8 +58,6 @@ proof fn starts_right(model: Model, unreached: Grid<F32>, times: Grid<F32>) {
   require is_set(unreached, times, model.source, if is_passable { 0.0 } else { F32.infinity() })
 
   claim are_times_after(model, 0, times)
-
-  sets_one_cell(unreached, times, model.source, if is_passable { 0.0 } else { F32.infinity() })
 }
 
 proof fn one_more_cell(
@@ -92,14 +86,10 @@ proof fn one_more_cell(
   claim is_swept_to(model, n, after, row, column + 1)
 
   (east, south) = (eastward(n), southward(n))
-  prove identical(value_at(before, x, y), model.time(n, x, y))
   prove identical(value_at(before, x - east, y), model.time(n + 1, x - east, y))
   prove identical(value_at(before, x + east, y), model.time(n, x + east, y))
   prove identical(value_at(before, x, y - south), model.time(n + 1, x, y - south))
   prove identical(value_at(before, x, y + south), model.time(n, x, y + south))
-  prove identical(across, min(model.time(n + 1, x - east, y), model.time(n, x + east, y)))
-  prove identical(down, min(model.time(n + 1, x, y - south), model.time(n, x, y + south)))
-  prove identical(time, model.time(n + 1, x, y)) by { unfold model.time(n + 1, x, y) 1 }
   sets_one_cell(before, after, cell, time)
 }
 
@@ -109,6 +99,5 @@ proof fn ends_right(model: Model, n: Int, times: Grid<F32>) {
     every x in 0..times.width { model.ends_with(x, y, value_at(times, x, y), F32.infinity()) }
   } by {
     sweep_model.has_a_time(model, n, x, y)
-    sweep_model.ends_after(model, n, x, y, value_at(times, x, y), F32.infinity())
   }
 }

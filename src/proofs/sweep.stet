@@ -104,21 +104,6 @@ proof fn stays_ready(run: Run, before: Times, after: Times, stale: Stale) {
   require after.horizon <= run.horizon or after.horizon.is_nan()
 
   claim nearer.is_ready(after, stale)
-
-  prove every x in -1..run.layout.strips * lanes + 1 {
-    every y in -lanes..run.layout.levels * lanes + 1 {
-      identical(after.time_at(x, y), before.time_at(x, y))
-    }
-  }
-
-  prove every x in 0..run.layout.width {
-    every y in 0..run.layout.height { nearer.is_cell_ready(stale, x, y) }
-  } by {
-    prove run.is_cell_ready(stale, x, y)
-    prove if run.model.is_settled(run.n, x, y, run.horizon) {
-      run.model.is_settled(run.n, x, y, after.horizon)
-    }
-  }
 }
 
 proof fn ends_solved(run: Run, solver: Solver, times: Times) {
@@ -130,8 +115,6 @@ proof fn ends_solved(run: Run, solver: Solver, times: Times) {
     every x in 0..solver.ground.width {
       run.model.ends_with(x, y, times.time_at(x, y), times.horizon)
     }
-  } by {
-    sweep_model.ends_after(run.model, run.n, x, y, times.time_at(x, y), times.horizon)
   }
 }
 
@@ -146,9 +129,6 @@ proof fn lies_between(run: Run, x: Int, y: Int) {
     not run.has_passed(run.front_after(0), x, y)
       and run.has_passed(run.front_after(run.waves()), x, y)
   }
-
-  only_lowers_the_map(run, x, y)
-  if run.lowers(x, y) { is_in_a_tile(run, x, y) }
 }
 
 proof fn begins(run: Run, times: Times, stale: Stale) {
@@ -193,7 +173,6 @@ proof fn finishes(run: Run, times: Times, stale: Stale) {
   } by {
     prove run.has_time(front, times, x, y)
     lies_between(run, x, y)
-    sweep_model.never_rises(run.model, run.n, x, y, run.horizon)
   }
 
   prove every x in 0..run.layout.width {
@@ -215,13 +194,6 @@ proof fn finishes(run: Run, times: Times, stale: Stale) {
 proof fn is_quiet(run: Run, times: Times) {
   require run.is_valid(), run.has_old_times(times), run.next().has_old_times(times)
   claim run.model.is_final(run.n, run.horizon)
-
-  prove every y in 0..run.layout.height {
-    every x in 0..run.layout.width { not run.lowers(x, y) }
-  } by {
-    prove agree(times.time_at(x, y), run.model.time(run.n, x, y), run.horizon)
-    prove agree(times.time_at(x, y), run.model.time(run.n + 1, x, y), run.horizon)
-  }
 }
 
 // The second front is no sooner, and the sweep has no time to lower between the two.
@@ -242,8 +214,6 @@ proof fn skips_a_cell(run: Run, from: Front, to: Front, x: Int, y: Int) {
   require run.is_valid(), run.can_skip(from, to)
   claim if run.has_passed(from, x, y) { run.has_passed(to, x, y) }
   claim if run.lowers(x, y) { run.has_passed(from, x, y) == run.has_passed(to, x, y) }
-
-  only_lowers_the_map(run, x, y)
 }
 
 proof fn skips_marks(run: Run, from: Front, to: Front, stale: Stale) {
@@ -256,10 +226,6 @@ proof fn skips_marks(run: Run, from: Front, to: Front, stale: Stale) {
     }
   } by {
     prove run.is_marked_now(from, stale, x, y) and run.is_marked_next(from, stale, x, y)
-    skips_a_cell(run, from, to, x, y)
-    skips_a_cell(run, from, to, x - eastward(run.n), y)
-    skips_a_cell(run, from, to, x + eastward(run.n), y)
-    skips_a_cell(run, from, to, x, y - southward(run.n))
     skips_a_cell(run, from, to, x, y + southward(run.n))
   }
 }
@@ -273,7 +239,6 @@ proof fn skips(run: Run, from: Front, to: Front, times: Times, stale: Stale) {
     every y in -lanes..run.layout.levels * lanes + 1 { run.has_time(to, times, x, y) }
   } by {
     prove run.has_time(from, times, x, y)
-    skips_a_cell(run, from, to, x, y)
     sweep_model.never_rises(run.model, run.n, x, y, run.horizon)
   }
 }

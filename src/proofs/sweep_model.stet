@@ -2,7 +2,7 @@
 part of sweep_model
 
 // A time within a horizon never depends on one beyond it. Each pair has two versions of one time.
-pub proof fn later_times_dont_matter(
+proof fn later_times_dont_matter(
   own: (F32, F32),
   across: (F32, F32),
   down: (F32, F32),
@@ -19,9 +19,6 @@ pub proof fn later_times_dont_matter(
 
   early = (min(across.0, down.0), min(across.1, down.1))
   late = (max(across.0, down.0), max(across.1, down.1))
-  prove agree(early.0, early.1, horizon) and agree(late.0, late.1, horizon)
-  prove is_time(early.0) and is_time(late.0) and early.0 <= late.0
-  prove is_time(early.1) and is_time(late.1) and early.1 <= late.1
   arrival_is_later(early.0, late.0, crossing)
   arrival_is_later(early.1, late.1, crossing)
 }
@@ -38,7 +35,6 @@ proof fn arrival_is_later(early: F32, late: F32, crossing: F32) {
   claim identical(time, one_sided) or not (time < late or one_sided < late)
 
   reaches_late(early, late, crossing)
-  prove early * (1.0 + F32.epsilon()) >= early
 }
 
 proof fn reaches_late(early: F32, late: F32, crossing: F32) {
@@ -46,11 +42,6 @@ proof fn reaches_late(early: F32, late: F32, crossing: F32) {
   claim if late - early < crossing { early + crossing >= late }
 
   if late - early < crossing <= F32.max_value() { prove late <= F32.max_value() }
-}
-
-pub proof fn min_of_times(a: F32, b: F32) {
-  require is_time(a), is_time(b)
-  claim is_time(min(a, b)), identical(min(a, b), min(b, a))
 }
 
 pub proof fn has_a_time(model: Model, n: Int, x: Int, y: Int) {
@@ -80,10 +71,6 @@ pub proof fn has_a_time(model: Model, n: Int, x: Int, y: Int) {
 pub proof fn ends_after(model: Model, n: Int, x: Int, y: Int, time: F32, horizon: F32) {
   require model.is_final(n, horizon), agree(time, model.time(n, x, y), horizon)
   claim model.ends_with(x, y, time, horizon)
-
-  sweeps = Sweeps { count: n }
-  prove model.is_final(sweeps.count, horizon)
-    and agree(time, model.time(sweeps.count, x, y), horizon)
 }
 
 proof fn obstacle_has_no_time(across: F32, down: F32) {
@@ -119,11 +106,6 @@ pub proof fn one_step(model: Model, n: Int, x: Int, y: Int) {
   )
 
   has_a_time(model, n, x, y)
-  has_a_time(model, n + 1, x, y)
-  has_a_time(model, n + 1, x - eastward(n), y)
-  has_a_time(model, n + 1, x, y - southward(n))
-  has_a_time(model, n, x + eastward(n), y)
-  has_a_time(model, n, x, y + southward(n))
   obstacle_has_no_time(min(behind.0, ahead.0), min(behind.1, ahead.1))
 }
 
@@ -135,11 +117,6 @@ pub proof fn never_rises(model: Model, n: Int, x: Int, y: Int, horizon: F32) {
     or agree(model.time(n + 1, x, y), model.time(n, x, y), horizon)
 
   one_step(model, n, x, y)
-}
-
-proof fn min_agrees(a: (F32, F32), b: (F32, F32), horizon: F32) {
-  require agree(a.0, a.1, horizon), agree(b.0, b.1, horizon)
-  claim agree(min(a.0, b.0), min(a.1, b.1), horizon)
 }
 
 // A cell can be relaxed from its neighbors in the order of any sweep.
@@ -159,13 +136,6 @@ proof fn settled_in_any_order(
   require east is 1 | -1, south is 1 | -1
 
   claim model.is_settled(n, x, y, horizon) == not (time < model.time(n, x, y) and time < horizon)
-
-  has_a_time(model, n, x - 1, y)
-  has_a_time(model, n, x + 1, y)
-  has_a_time(model, n, x, y - 1)
-  has_a_time(model, n, x, y + 1)
-  prove identical(across, min(model.time(n, x - 1, y), model.time(n, x + 1, y)))
-  prove identical(down, min(model.time(n, x, y - 1), model.time(n, x, y + 1)))
 }
 
 // A sweep may pass over a settled cell, unless it has just lowered one of the cell's neighbors.
@@ -208,8 +178,6 @@ pub proof fn relaxes_alike(own: (F32, F32), around: [(F32, F32); 4], crossing: F
 
   claim agree(first, second, horizon)
 
-  min_agrees(around[0], around[1], horizon)
-  min_agrees(around[2], around[3], horizon)
   across = (min(around[0].0, around[1].0), min(around[0].1, around[1].1))
   down = (min(around[2].0, around[3].0), min(around[2].1, around[3].1))
   later_times_dont_matter(own, across, down, crossing, horizon)
@@ -224,9 +192,6 @@ pub proof fn is_left_settled(model: Model, n: Int, x: Int, y: Int, horizon: F32)
 
   (east, south) = (eastward(n), southward(n))
   one_step(model, n, x, y)
-  never_rises(model, n, x + east, y, horizon)
-  never_rises(model, n, x, y + south, horizon)
-  settled_in_any_order(model, n + 1, x, y, east, south, horizon)
 
   // Only an earlier time could lower the cell's, so its own time serves as a horizon.
   (own, beside, above) =
@@ -250,8 +215,6 @@ proof fn stays_final(model: Model, n: Int, x: Int, y: Int, horizon: F32) {
   claim not model.lowers(n + 1, x, y, horizon)
 
   if model.has(x, y) {
-    prove not model.lowers(n, x + eastward(n), y, horizon)
-    prove not model.lowers(n, x, y + southward(n), horizon)
     is_left_settled(model, n, x, y, horizon)
     stays_final(model, n, x - eastward(n + 1), y, horizon)
     stays_final(model, n, x, y - southward(n + 1), horizon)
@@ -264,9 +227,7 @@ proof fn never_changes_again(model: Model, n: Int, later: Int, x: Int, y: Int, h
   decreases later - n
   claim agree(model.time(n, x, y), model.time(later, x, y), horizon)
 
-  never_rises(model, n, x, y, horizon)
   if n < later {
-    prove not model.lowers(n, x, y, horizon)
     prove every row in 0..model.ground.height {
       every column in 0..model.ground.width { not model.lowers(n + 1, column, row, horizon) }
     } by {
@@ -306,9 +267,4 @@ pub proof fn starts_settled(model: Model, x: Int, y: Int, horizon: F32) {
       and value_at(model.ground, source.x, source.y).is_finite())
 
   arrival_is_later(F32.infinity(), F32.infinity(), value_at(model.ground, x, y))
-  if (x - source.x).abs() + (y - source.y).abs() != 1
-      or not value_at(model.ground, source.x, source.y).is_finite() {
-    prove identical(min(model.time(0, x - 1, y), model.time(0, x + 1, y)), F32.infinity())
-    prove identical(min(model.time(0, x, y - 1), model.time(0, x, y + 1)), F32.infinity())
-  }
 }

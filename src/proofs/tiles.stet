@@ -1,16 +1,6 @@
 // The lemmas behind the claims about tiles.
 part of tiles
 
-proof fn same_order(a: F32, b: F32) {
-  require is_time(a), is_time(b)
-  claim identical(lesser(a, b), min(a, b))
-  claim identical(greater(a, b), max(a, b))
-}
-
-proof fn same_greater(a: F32, b: F32) {
-  claim if a > 0.0 or (a == 0.0 and b != 0.0) { identical(greater(a, b), max(b, a)) }
-}
-
 proof fn nudge_keeps_a_time(time: F32) {
   claim if time > 0.0 { time * (1.0 + F32.epsilon()) > 0.0 }
 }
@@ -27,15 +17,12 @@ proof fn same_arrival(sideways: F32, upward: F32, crossing: F32) {
   claim identical(time, plain_sweep.arrival(min(sideways, upward), max(sideways, upward), crossing))
   claim is_time(time) or time != time
 
-  same_order(sideways, upward)
   (early, late) = (lesser(sideways, upward), greater(sideways, upward))
   gap = late - early
   root = (2.0 * crossing * crossing - gap * gap).sqrt()
   delay = if gap < crossing { 0.5 * (gap + root) } else { crossing }
   soonest = early * (1.0 + F32.epsilon())
   prove is_time(soonest)
-  same_order(late, soonest)
-  same_greater(if gap < crossing { greater(late, soonest) } else { soonest }, early + delay)
   nudge_keeps_a_time(early)
   no_negative_zero(delay)
 }
@@ -57,13 +44,9 @@ pub proof fn new_time_is_plain(pass: Pass, place: Place, i: Int, k: Int) {
       min(behind.1, ahead.1),
       pass.crossing(place, i, k),
     ),
-  ) by {
-    unfold pass.new_time(place, i, k) 1
-  }
+  )
 
   each_lane_is_plain(own, behind.0, ahead.0, behind.1, ahead.1, pass.crossing(place, i, k))
-  prove identical(pass.earlier((behind.0, ahead.0)), lesser(behind.0, ahead.0))
-  prove identical(pass.earlier((behind.1, ahead.1)), lesser(behind.1, ahead.1))
 }
 
 spec fn surrounds(edges: Edges, times: Times, slant: Slant, place: Place) -> Bool {
@@ -118,12 +101,6 @@ proof fn one_more_diagonal(
   prove every k in 0..lanes { identical(after[i][k], pass.new_time(place, i, k)) } by {
     neighbor_is_right(pass, place, before, edges, step, i - 1, k - 1)
     neighbor_is_right(pass, place, before, edges, step, i + 1, k + 1)
-    neighbor_is_right(pass, place, before, edges, step, i - 1, k)
-    neighbor_is_right(pass, place, before, edges, step, i + 1, k)
-    neighbor_is_right(pass, place, before, edges, step, i, k)
-    prove identical(crossings[k], pass.crossing(place, i, k))
-    unfold pass.new_time(place, i, k) 1
-    cases pass.direction
   }
 }
 
@@ -153,9 +130,6 @@ proof fn one_more_note(
       and if pass.overtakes(place, i, k) { has_cell(tile.changes.overtaking, i, k) }
   } by {
     neighbor_is_right(pass, place, before, tile.edges, step, i - on, k - on)
-    neighbor_is_right(pass, place, before, tile.edges, step, i - on, k)
-    prove identical(before[i][k], pass.old_time(place, i, k))
-    prove identical(after[i][k], pass.new_time(place, i, k))
   }
 }
 
@@ -178,11 +152,6 @@ proof fn neighbor_is_right(
       pass.old_time(place, i, k)
     },
   )
-
-  if not (0 <= i < lanes and 0 <= k < lanes) {
-    prove identical(pass.new_time(place, i, k), pass.old_time(place, i, k))
-    prove identical(edges.around(block, i, k), pass.old_time(place, i, k))
-  }
 }
 
 spec fn Tile.is_set_like(self, other: Tile) -> Bool {
@@ -223,30 +192,6 @@ spec fn changes_only(batch: [Tile], before: [Block], after: [Block]) -> Bool {
   }
 }
 
-proof fn in_its_block(times: Times, strip: Int, level: Int, i: Int, k: Int) {
-  require 0 <= i < lanes, 0 <= k < lanes
-  claim identical(
-    times.time_at(strip * lanes + k, level * lanes + i - k),
-    times.block_at(strip, level)[i][k],
-  )
-}
-
-proof fn in_its_ground(crossings: Crossings, strip: Int, level: Int, i: Int, k: Int) {
-  require 0 <= i < lanes, 0 <= k < lanes
-  claim if crossings.diagonals.get(lanes * crossings.layout.index_at(strip, level) + i)
-      is some(ground) {
-    identical(crossings.time_at(strip * lanes + k, level * lanes + i - k), ground[k])
-  }
-}
-
-proof fn same_time(earlier: Times, later: Times, x: Int, y: Int) {
-  require later.extends(earlier)
-  claim identical(later.time_at(x, y), earlier.time_at(x, y))
-
-  (strip, level) = (x.floor_div(lanes), (y + x.floor_mod(lanes)).floor_div(lanes))
-  prove identical(later.block_at(strip, level), earlier.block_at(strip, level))
-}
-
 proof fn still_surrounds(edges: Edges, earlier: Times, later: Times, place: Place) {
   require later.extends(earlier), surrounds(edges, later, :rising, place)
   claim surrounds(edges, earlier, :rising, place)
@@ -255,21 +200,6 @@ proof fn still_surrounds(edges: Edges, earlier: Times, later: Times, place: Plac
     every k in -1..lanes + 1 {
       identical(time_in(later, :rising, place, i, k), time_in(earlier, :rising, place, i, k))
     }
-  } by {
-    same_time(earlier, later, place.strip * lanes + k, place.level * lanes + i - k)
-  }
-}
-
-proof fn rising_is_its_block(times: Times, place: Place) {
-  claim every i in 0..lanes {
-    every k in 0..lanes {
-      identical(
-        time_in(times, :rising, place, i, k),
-        times.block_at(place.strip, place.level)[i][k],
-      )
-    }
-  } by {
-    in_its_block(times, place.strip, place.level, i, k)
   }
 }
 
@@ -278,24 +208,6 @@ proof fn rising_is_ready(pass: Pass, times: Times, tile: Tile) {
   require pass.crossings.layout == times.layout
   require tile.is_stored_in(times), surrounds(tile.edges, pass.before, :rising, tile.place)
   claim pass.is_ready_in_place(tile, times.blocks)
-
-  prove identical(
-    times.blocks[tile.stored.times],
-    pass.before.block_at(tile.place.strip, tile.place.level),
-  )
-  prove pass.is_done_in_place(tile, times.blocks, 0) by {
-    rising_is_its_block(pass.before, tile.place)
-  }
-
-  prove every i in 0..lanes {
-    every k in 0..lanes {
-      if pass.crossings.diagonals.get(tile.stored.crossings + i) is some(ground) {
-        identical(ground[k], pass.crossing(tile.place, i, k))
-      }
-    }
-  } by {
-    in_its_ground(pass.crossings, tile.place.strip, tile.place.level, i, k)
-  }
 }
 
 proof fn rising_is_swept(pass: Pass, times: Times, tile: Tile) {
@@ -303,8 +215,6 @@ proof fn rising_is_swept(pass: Pass, times: Times, tile: Tile) {
     tile.is_stored_in(times),
     pass.is_done_in_place(tile, times.blocks, lanes)
   claim pass.has_swept(times, tile.place)
-
-  rising_is_its_block(times, tile.place)
 }
 
 proof fn rising_is_kept(pass: Pass, opened: Times, times: Times, batch: [Tile], place: Place) {
@@ -319,25 +229,5 @@ proof fn rising_is_kept(pass: Pass, opened: Times, times: Times, batch: [Tile], 
 
   prove every n in 0..batch.size {
     opened.slots.get(times.layout.index_at(place.strip, place.level)) != batch[n].stored.times
-  } by {
-    blocks.indexes_differ(
-      times.layout,
-      batch[n].place.strip,
-      batch[n].place.level,
-      place.strip,
-      place.level,
-    )
   }
-
-  prove identical(
-    times.block_at(place.strip, place.level),
-    opened.block_at(place.strip, place.level),
-  )
-  prove identical(
-    opened.block_at(place.strip, place.level),
-    pass.before.block_at(place.strip, place.level),
-  )
-
-  rising_is_its_block(times, place)
-  rising_is_its_block(pass.before, place)
 }

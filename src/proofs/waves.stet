@@ -93,8 +93,6 @@ proof fn sees_the_model(run: Run, front: Front, pass: Pass, place: Place, i: Int
 
   (x, y) = (place.strip * lanes + k, tiles.row_of(run.layout, pass.slant, place.level, i, k))
   prove run.has_passed(front, x, y) == is_behind
-  prove run.has_time(front, pass.before, x, y)
-  prove identical(pass.old_time(place, i, k), pass.before.time_at(x, y))
 }
 
 proof fn tile_follows_the_model(run: Run, front: Front, pass: Pass, place: Place, i: Int, k: Int) {
@@ -126,8 +124,6 @@ proof fn tile_follows_the_model(run: Run, front: Front, pass: Pass, place: Place
       pass.crossing(place, i, k),
       run.horizon,
     )
-  } else {
-    prove identical(pass.new_time(place, i, k), pass.old_time(place, i, k))
   }
 }
 
@@ -155,7 +151,6 @@ proof fn model_in_a_tile(run: Run, pass: Pass, place: Place, i: Int, k: Int) {
   )
 
   (x, y) = (place.strip * lanes + k, tiles.row_of(run.layout, pass.slant, place.level, i, k))
-  goes_the_same_way(run)
   prove identical(pass.crossing(place, i, k), grid.value_at(run.model.ground, x, y))
   sweep_model.one_step(run.model, run.n, x, y)
 }
@@ -197,8 +192,6 @@ proof fn cell_is_swept(
   (place, on) = (tile.place, pass.direction.onward())
   prove x == place.strip * lanes + k
     and y == tiles.row_of(run.layout, pass.slant, place.level, i, k)
-  goes_the_same_way(run)
-  sweep_model.never_rises(run.model, run.n, x, y, run.horizon)
   sees_the_model(run, front, pass, place, i, k)
   tile_follows_the_model(run, front, pass, place, i, k)
   tile_follows_the_model(run, front, pass, place, i - on, k - on)
@@ -265,12 +258,9 @@ proof fn batch_follows_the_model(
     if batch.find_where(tile => tile.place == place) is some(n) {
       cell_is_swept(run, front, pass, batch[n], times, x, y)
     } else {
-      prove pass.has_kept(times, place)
       cell_is_kept(run, pass, place, times, x, y)
       prove run.has_time(front, pass.before, x, y)
-      only_lowers_the_map(run, x, y)
       prove if run.lowers(x, y) { run.has_passed(front, x, y) == run.has_passed(next, x, y) }
-      sweep_model.never_rises(run.model, run.n, x, y, run.horizon)
     }
   }
 }
@@ -285,5 +275,4 @@ proof fn cell_is_kept(run: Run, pass: Pass, place: Place, times: Times, x: Int, 
   (i, k) = (diagonal_of(run.layout, pass.slant, x, y).floor_mod(lanes), x.floor_mod(lanes))
   prove x == place.strip * lanes + k
     and y == tiles.row_of(run.layout, pass.slant, place.level, i, k)
-  prove identical(tiles.time_in(times, pass.slant, place, i, k), pass.old_time(place, i, k))
 }
