@@ -325,3 +325,16 @@ proof fn has_gap(run: Run, front: Front, end: Int, batch: [Tile], turn: Int) {
   require run.is_batch(front, end, batch), 0 <= turn < batch.size
   claim run.can_skip(front.after(batch, turn), Front { ..front, strip: batch[turn].place.strip })
 }
+
+spec fn is_found(found: u64, wave: Int, first: Int, place: Place) -> Bool {
+  place.level == wave - 2 * place.strip
+    and first <= place.strip < first + 64
+    and has_bit(found, place.strip - first)
+}
+
+proof fn one_bit_fewer(mask: u64) {
+  claim (mask == 0) == (mask.count_ones() == 0)
+  claim if mask != 0 {
+    masks.clear_first_set_bit(mask).count_ones() == mask.count_ones() - 1
+  }
+}
