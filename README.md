@@ -65,8 +65,8 @@ takes about a quarter longer.
 
 | Map | Course | Time | Memory |
 |-|-|-|-|
-| 708 × 708 sample | its own 12 legs | 0.03 s | 35 MB |
-| 2,000 × 2,000 sample | 30 legs of 100 m to 1.5 km (test/long_course.sh) | 0.08 to 0.12 s | 75 MB |
+| 708 × 708 sample | its own 12 legs | 0.03 s | 40 MB |
+| 2,000 × 2,000 sample | 30 legs of 100 m to 1.5 km (test/long_course.sh) | 0.08 to 0.14 s | 80 MB |
 | 5,000 × 5,000 sample | its own 12 legs | 1.2 s | 420 MB |
 | 707 × 707 maze | corner to corner (test/maze.py) | 0.14 s | 40 MB |
 
@@ -75,22 +75,44 @@ a spike of 700 m, makes every control sweep the whole map, and the 30 legs then 
 read fastest if all the elevations in a row have the same number of decimals.
 
 ## What's proved, and what's tested
-**Proved,** of the function that plans one leg: the cells of each route, fastest or next best, lead
-from the leg's first control to its second. None of them is water, a cliff or off the map, and each
-shares a whole side with the one before, so a route never jumps a gap or slips through a corner. A
-leg is left without a route only if one of its controls is on impassable ground, or sweeps with no
-horizon found no time for it. That they find one whenever there's a way is only tested.
+The proofs start from a map and a course that have been read, and stop at the legs that `legs.plan`
+returns. They cover the runs that finish. That a run does finish, with no error, is only tested.
 
-**Checked as it runs:** tracing never gets stuck. The program would stop with an error if it did.
+**Proved,** for every map and course:
+- There's one leg for each two controls in a row, in order (src/legs.stet).
+- The vector sweeps give each cell the time that the plain version (src/plain_sweep.stet) does, to
+  the last bit. If they stop at a horizon, that's so of every time within it (src/sweep.stet). The
+  seconds to cross each cell are the plain version's too (src/crossings.stet).
+- A leg's seconds are the plain version's time from its first control to its second, and its fastest
+  route is the one that sweeps of the whole map would give.
+- The cells of each route, fastest or next best, lead from the leg's first control to its second.
+  None of them is water, a cliff or off the map, and each shares a whole side with the one before,
+  so a route never jumps a gap or slips through a corner.
+- A control is only said to be on impassable ground if it is.
+- No slope makes a cell quicker to cross than if it were level, or makes it impassable
+  (src/terrain.stet).
+
+The two versions are each proved to follow one model, src/sweep_model.stet. The rest of the argument
+is in src/tile_rules.stet and src/proofs/.
+
+**Checked on every run.** These are proved of each leg that's returned, but only because the program
+checks them, and would stop with an error if one failed. That they never fail is only tested.
+- A leg between passable controls goes without a route only if there's no way at all between them.
+  Before it's called cut off, the edge of the ground that the sweeps reached is checked for gaps
+  (src/enclosure.stet).
+- A route's line runs from the middle of one control's cell to the middle of the other's, and each
+  straight piece stays in one of the route's cells. Rounding of up to a ten-thousandth of a cell is
+  taken off first. Tracing also checks that it never gets stuck (src/route.stet).
 
 **Only tested:**
-- Each leg of a course is planned with its own controls' times, and comes back in its own place from
-  the cores that share the work (src/agenda.stet).
-- The times match those of a plain version (src/plain_sweep.stet) to the last bit, with and without
-  a horizon, on generated maps and on the whole sample map with real vector instructions.
-- Routes, next best routes, pixels and the PNG's bytes match those of plain versions
-  (src/plain_*.tests). So do the crossing times, and a map that's read in pieces.
-- A control is called unreachable exactly when a flood fill can't get to it.
-- The line that's drawn stays in the route's cells, and running it takes about the reported time.
-- The speeds, their being the same in every direction, the search for a next best route, reading the
-  files, the report and the picture.
+- The plain version's times are close to the true ones, a route is close to the fastest, and running
+  it takes about the reported time.
+- The speeds, and their being the same in every direction.
+- Which next best route is found, what it loses, and that horizons change neither. Only the margin
+  that the search leaves within its horizons is proved, given that neighbors' times differ by no more
+  than the slowest crossing (src/second_route.stet).
+- Reading the files, whole or in pieces, and the line that a mistake is reported with.
+- The report, with its lengths, and the picture. Its pixels and the PNG's bytes match those of plain
+  versions (src/plain_*.tests).
+- The built program's vector instructions give the plain version's times, on maps of half a million
+  and five million cells (test/full_size.sh and test/long_waves.sh).
