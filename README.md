@@ -109,8 +109,8 @@ checks them, and would stop with an error if one failed. That they never fail is
   it takes about the reported time.
 - The speeds, and their being the same in every direction.
 - Which next best route is found, what it loses, and that horizons change neither. Only the margin
-  that the search leaves within its horizons is proved, given that neighbors' times differ by no more
-  than the slowest crossing (src/second_route.stet).
+  that the search leaves within its horizons is proved, given that neighbors' times differ by no
+  more than the slowest crossing (src/second_route.stet).
 - Reading the files, whole or in pieces, and the line that a mistake is reported with.
 - The report, with its lengths, and the picture. Its pixels and the PNG's bytes match those of plain
   versions (src/plain_*.tests).
