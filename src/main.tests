@@ -66,6 +66,21 @@ test "plan says how much the next best route loses" with scenarios {
   })
 }
 
+// The last columns of the report, for a leg across a lake with these shores to the north and south.
+fn around_lake(north: Str, south: Str) -> Text {
+  write_file("map", "cell 30\nground\n{north}\n{".~~~~~~~~~.\n".repeat(3)}{south}")
+  write_file("course", "0 2\n10 2")
+  run_command("plan map course").stdout.lines()[1].words().list()[5..].join(" ")
+}
+
+// A marsh takes 10 s more than forest, and a thicket 27.5 s more.
+test "a thicket halfway along the fastest route hides none of the next best's loss" with scenarios {
+  with_tool(() => {
+    expect around_lake(".....*.....", ".,,,...,,..") == "2:48 +0:23 (13%)"
+    expect around_lake(".....*.....", ".,,,...,,,,") == "2:48 none"
+  })
+}
+
 test "plan says why a control can't be reached, and gives no total" with scenarios {
   with_tool(() => {
     expect plan_on_island_map("6 2\n6 0\n6 1\n0 0\n1 0\n") == CommandResult {
