@@ -52,36 +52,60 @@ fn Lake.terrain(self) -> Terrain {
   Terrain { cell_size: @relief.cell_size, ground, elevations: heights }
 }
 
-// Plans the leg from the shore's cell number `start` to the one across the lake. Also returns how
-// much longer the slower way round takes than the quicker.
-fn Lake.cross_from(self, start: Int) -> (Choices, F64) {
+// A leg across the lake, and how much longer the slower way round takes than the quicker.
+data LakeLeg { choices: Choices, difference: F64, tolerance: F64 }
+
+// Plans the leg from the shore's cell number `start` to the one opposite.
+fn Lake.leg_from(self, start: Int) -> LakeLeg {
   (terrain, shore) = (@terrain(), @shore())
   (crossing_times, half) = (terrain.crossing_times(), shore.size / 2)
+  times = shore.map(cell => F64(crossing_times.at(cell)))
   ways = [1, -1].map(turn => {
-    List.filled_by(half, i => shore[(start + turn * (i + 1)).floor_mod(shore.size)])
+    List.filled_by(half, i => times[(start + turn * (i + 1)).floor_mod(shore.size)]).sum()
   })
 
-  times = ways.map(way => way.sum(cell => F64(crossing_times.at(cell))))
-  course = Course { controls: [shore[start % shore.size], ways[0][half - 1]] }
+  course = Course { controls: [shore[start], shore[start + half]] }
   :runnable(choices) = plan(terrain, course)[0] else panic("the shore is passable")
-  (choices, (times[0] - times[1]).abs())
+  rounding = 1e-4 * choices.seconds
+  tolerance = rounding + corner_saving(times, start) + corner_saving(times, start + half)
+  LakeLeg { choices, difference: (ways[0] - ways[1]).abs(), tolerance }
 }
 
-// The tolerance is for rounding, since the sweeps add up F32s.
-test "a second route loses just what it takes longer to run" (lake: Lake) {
-  for start in 0..lake.side {
-    (choices, difference) = lake.cross_from(start)
-    second = choices.second else continue
-    expect second.loss.is_near(difference, 1e-4 * choices.seconds)
+// If the two ways from a cell come together in a corner, the sweeps cross that corner on the slant,
+// which saves up to 1 - 1/√2 of its time. Otherwise this is 0.
+fn corner_saving(times: [F64], source: Int) -> F64 {
+  onward = times[source..].list() + times[..source].list()
+  for i in 1..onward.size {
+    is_corner = (source + i) % (times.size / 4) == 0
+    if is_corner and (onward[1..i].sum() - onward[i + 1..].sum()).abs() < onward[i] {
+      return 0.3 * onward[i]
+    }
   }
+
+  0.0
+}
+
+fn has_true_losses(lake: Lake) -> Bool {
+  List.filled_by(lake.side, start => lake.leg_from(start)).all(leg => {
+    second = leg.choices.second else return true
+    second.loss.is_near(leg.difference, leg.tolerance)
+  })
+}
+
+test "a second route loses just what it takes longer to run" (lake: Lake) {
+  expect has_true_losses(lake)
+}
+
+test "so does one that has a very steep corner where the two ways come together" {
+  expect has_true_losses(Lake { side: 19, relief: :sheer, seed: 91_497_868 })
 }
 
 // It's level, and the controls are in the middle of its sides, so the ways are far apart halfway.
 test "the other way round a lake is a choice exactly when it loses up to a fifth" (seed: u32) {
-  (choices, difference) = Lake { side: 21, relief: :level, seed }.cross_from(each(10, 30))
-  limit = 0.2 * choices.seconds
-  if difference.is_near(limit, 1e-4 * choices.seconds) { return }  // Rounding decides a tie.
-  expect (choices.second is not none) == (difference < limit)
+  leg = Lake { side: 21, relief: :level, seed }.leg_from(each(10, 30))
+  limit = 0.2 * leg.choices.seconds
+  if leg.difference.is_near(limit, leg.tolerance) { return }  // Rounding decides a tie.
+  expect (leg.choices.second is not none) == (leg.difference < limit)
 }
 
 fn matches_plain(terrain: Terrain, controls: [Cell]) -> Bool {
