@@ -12,7 +12,7 @@ the leg offers a real choice of routes.
 
     leg    straight    route   time  next best
     S-1       819 m   1235 m   9:31  none
-    1-2       683 m   1234 m   8:38  +1:35 (18%)
+    1-2       683 m   1234 m   8:38  +1:34 (18%)
 
 Times are minutes and seconds. "Next best" is what a runner loses on the best route that's really
 different, if one is found within 20% of the fastest. In the picture, the fastest routes are red,

@@ -137,12 +137,11 @@ fn plan_leg(terrain: Terrain, solver: Solver, outward: Times, inward: Times) -> 
       and has_whole_map_route(terrain, solver, result, from, to)
   }
 
-  (from, to, slowest) = (outward.source, inward.source, solver.crossings.slowest)
-  try_leg(terrain, Ends { from, to, outward, inward, slowest }) catch _ {
+  (from, to, crossings) = (outward.source, inward.source, solver.crossings)
+  try_leg(terrain, Ends { from, to, outward, inward, crossings }) catch _ {
     (all_outward, all_inward) = (solver.arrival_times(from), solver.arrival_times(to))
-    try_leg(terrain, Ends { from, to, outward: all_outward, inward: all_inward, slowest }) catch _ {
-      panic("nothing is beyond an infinite horizon")
-    }
+    whole = Ends { from, to, outward: all_outward, inward: all_inward, crossings }
+    try_leg(terrain, whole) catch _ { panic("nothing is beyond an infinite horizon") }
   }
 }
 

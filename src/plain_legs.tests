@@ -1,5 +1,5 @@
 // Plans a leg the slow and obvious way, with times for the whole map and a look at every cell.
-import ./grid { Cell }
+import ./grid { Cell, Grid }
 import ./legs { Choices, Leg }
 import ./route { Route, center_of }
 import ./second_route { Alternative }
@@ -7,15 +7,17 @@ import ./sweep { Solver }
 import ./terrain { Terrain }
 import ./times { Times }
 
-data Ends { from: Cell, to: Cell, outward: Times, inward: Times }
+data Ends { from: Cell, to: Cell, outward: Times, inward: Times, crossing_times: Grid<F32> }
 data Waypoint { cell: Cell, loss: F64 }
 
 pub fn plan_leg(terrain: Terrain, from: Cell, to: Cell) -> Leg {
   if not terrain.is_passable(to) { return :ends_on_impassable }
   if not terrain.is_passable(from) { return :starts_on_impassable }
 
-  solver = Solver(terrain.crossing_times())
-  ends = Ends { from, to, outward: solver.arrival_times(from), inward: solver.arrival_times(to) }
+  crossing_times = terrain.crossing_times()
+  solver = Solver(crossing_times)
+  (outward, inward) = (solver.arrival_times(from), solver.arrival_times(to))
+  ends = Ends { from, to, outward, inward, crossing_times }
   seconds = ends.outward.at(to)
   if not seconds.is_finite() { return :cut_off }
 
@@ -59,7 +61,9 @@ fn cut(ends: Ends, lead: F64, limit: F64) -> List<Waypoint> {
           and here <= lead
           and cell.neighbors()
             .any(neighbor => ends.lead_at(neighbor) is some(next) and next > lead) {
-        found.push((cell, F64(ends.outward.at(cell)) + ends.inward.at(cell)))
+        // Both times include crossing the cell.
+        sum = F64(ends.outward.at(cell)) + ends.inward.at(cell)
+        found.push((cell, sum - ends.crossing_times.at(cell)))
       }
     }
   }

@@ -1,10 +1,11 @@
 // Looks for a real alternative to a leg's fastest route, and not just a wider bend in it.
 //
-// Add a cell's times from the leg's two ends, and you have the time of the best route through that
-// cell. A route choice is a valley in that sum. So this cuts across the leg in a few places, and
-// looks along each cut for a dip that's well away from the fastest route.
+// Add a cell's times from the leg's two ends, counting the cell itself once, and you have the time
+// of the best route through it. A route choice is a valley in that total. So this cuts across the
+// leg in a few places, and looks along each cut for a dip that's well away from the fastest route.
 import masks
 import ./blocks { Vector, greater, lanes, vector_of }
+import ./crossings { Crossings }
 import ./grid { Cell }
 import ./route { Route, center_of }
 import ./terrain { Terrain }
@@ -21,8 +22,14 @@ const min_spacing = 2.0
 // Where the leg is cut, as shares of the way from one end to the other.
 const stages = [0.2, 0.35, 0.5, 0.65, 0.8]
 
-// A leg's two ends, with the arrival times from each, and the longest that any cell takes to cross.
-pub data Ends { from: Cell, to: Cell, outward: read Times, inward: read Times, slowest: F32 }
+// A leg's two ends, with the arrival times from each, and the seconds to cross each cell.
+pub data Ends {
+  from: Cell,
+  to: Cell,
+  outward: read Times,
+  inward: read Times,
+  crossings: read Crossings,
+}
 
 pub spec fn Ends.have_own_times(self) -> Bool { @outward.source == @from and @inward.source == @to }
 
@@ -73,11 +80,11 @@ fn cuts(ends: Ends, seconds: F64) -> List<List<Waypoint>> {
   var found = leads.map(_ => List<(F64, Int, Int)>())
   for cell in ends.cells_near_cuts(
     leads.map(lead => F32(lead)),
-    min(F32(sure_total), F32.max_value()),
+    min(F32(sure_total + ends.crossings.slowest), F32.max_value()),
   ) {
     here = ends.lead_at(cell) else continue
     ahead = cell.neighbors().filter_map(neighbor => ends.lead_at(neighbor)).max() else continue
-    total = F64(ends.outward.at(cell)) + ends.inward.at(cell)
+    total = ends.total_through(cell)
     for stage, lead in leads {
       if here <= lead < ahead { found[stage].push((total, cell.y, cell.x)) }
     }
@@ -94,28 +101,36 @@ fn cuts(ends: Ends, seconds: F64) -> List<List<Waypoint>> {
   })
 }
 
-// A cut is the line of cells that are `lead` seconds farther from the leg's start than from its
-// end: each has at most that lead, and a neighbor with more. If such a cell's two times add up to
-// no more than the result, it and all its neighbors are within both horizons. That's because
-// neighbors' times differ by at most `slowest`. A little is taken off for rounding.
-fn Ends.sure_total(self, lead: F64) -> F64 {
-  outward = 0.9999 * F64(@outward.horizon) - @slowest
-  inward = 0.9999 * F64(@inward.horizon) - 2.0 * @slowest
-  2.0 * min(outward, inward) - lead
+// The time of the best route through a cell, apart from the leg's last cell, which every route has.
+// Each of the cell's two times includes crossing it, and a runner does that only once.
+fn Ends.total_through(self, cell: Cell) -> F64 {
+  F64(@outward.at(cell)) + @inward.at(cell) - @crossings.at(cell)
 }
 
-// Checks that argument, for finite horizons. `here` is a cell's time from each end, and `ahead` is
-// its neighbor's across the cut. A time that's one step longer is still within its horizon.
+// A cut is the line of cells that are `lead` seconds farther from the leg's start than from its
+// end: each has at most that lead, and a neighbor with more. If the total through such a cell is no
+// more than the result, it and all its neighbors are within both horizons. That's because
+// neighbors' times differ by at most the slowest crossing. A little is taken off for rounding.
+fn Ends.sure_total(self, lead: F64) -> F64 {
+  outward = 0.9999 * F64(@outward.horizon) - @crossings.slowest
+  inward = 0.9999 * F64(@inward.horizon) - 2.0 * @crossings.slowest
+  2.0 * min(outward, inward) - lead - @crossings.slowest
+}
+
+// Checks that argument, for finite horizons. `here` is a cell's time from each end, `crossing` is
+// its time to cross, and `ahead` is its neighbor's times across the cut. A time that's one step
+// longer is still within its horizon.
 pub proof fn sure_total_leaves_room(
   ends: Ends,
   widest: F64,
   lead: F64,
   here: (F64, F64),
+  crossing: F64,
   ahead: (F64, F64),
 ) {
   spec outward = F64(ends.outward.horizon)
   spec inward = F64(ends.inward.horizon)
-  spec slowest = F64(ends.slowest)
+  spec slowest = F64(ends.crossings.slowest)
 
   require 0.001 <= outward <= 1e39, 0.001 <= inward <= 1e39, 0.0 <= slowest <= 1e39
   require 0.0 <= widest <= 1e39, -widest <= lead <= widest
@@ -125,7 +140,7 @@ pub proof fn sure_total_leaves_room(
     0.0 <= ahead.1 <= 1e39
   require here.0 - here.1 <= lead < ahead.0 - ahead.1
   require ahead.0 <= step_after(here.0, slowest), here.1 <= step_after(ahead.1, slowest)
-  require here.0 + here.1 <= ends.sure_total(widest)
+  require 0.0 <= crossing <= slowest, here.0 + here.1 - crossing <= ends.sure_total(widest)
 
   claim step_after(here.0, slowest) < outward
   claim step_after(here.1, slowest) < inward
@@ -134,9 +149,9 @@ pub proof fn sure_total_leaves_room(
 // The latest that a passable neighbor of a cell is reached, with room for the sweeps' rounding.
 spec fn step_after(time: F64, slowest: F64) -> F64 { 1.000_001 * (time + slowest) }
 
-// Every cell that's on one of the cuts and within `most_total`, and a few others. Rounding to an
-// F32 can turn a difference into a tie, so each test here accepts ties.
-simd fn Ends.cells_near_cuts(self, leads: [F32], most_total: F32) -> List<Cell> {
+// Every cell on one of the cuts whose two times add up to at most `most_sum`, and a few others.
+// Rounding to an F32 can turn a difference into a tie, so each test here accepts ties.
+simd fn Ends.cells_near_cuts(self, leads: [F32], most_sum: F32) -> List<Cell> {
   var found = List<Cell>(), outward_edges = Edges {}, inward_edges = Edges {}
   for place in @outward.places {
     if @inward.slot_of(place) == 0 { continue }
@@ -144,7 +159,7 @@ simd fn Ends.cells_near_cuts(self, leads: [F32], most_total: F32) -> List<Cell> 
     (outward, inward) = (@outward.block(place), @inward.block(place))
     var are_near = [u16(0); lanes]
     for i in 0..lanes {
-      are_near[i] = masks.bitmask_x16(k => outward[i][k] + inward[i][k] <= most_total)
+      are_near[i] = masks.bitmask_x16(k => outward[i][k] + inward[i][k] <= most_sum)
     }
 
     if are_near == [0; lanes] { continue }

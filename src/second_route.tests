@@ -14,7 +14,7 @@ fn second_on(ground: fn(Cell) -> Ground) -> Alternative? {
   solver = Solver(terrain.crossing_times())
   (from, to) = (Cell { x: 0, y: 30 }, Cell { x: 80, y: 30 })
   (outward, inward) = (solver.arrival_times(from), solver.arrival_times(to))
-  ends = Ends { from, to, outward, inward, slowest: solver.crossings.slowest }
+  ends = Ends { from, to, outward, inward, crossings: solver.crossings }
   find(terrain, ends, route.trace_route(terrain, outward, from, to))
 }
 
@@ -59,20 +59,20 @@ test "a dead end is no choice" {
 // Brings in one horizon, or both, by small steps. Returns how many of the tries were far enough.
 fn compare_cuts(solver: Solver, from: Cell, to: Cell) -> Int {
   (outward, inward) = (solver.arrival_times(from), solver.arrival_times(to))
-  (seconds, slowest) = (outward.at(to), solver.crossings.slowest)
+  (seconds, crossings) = (outward.at(to), solver.crossings)
   if from == to or not seconds.is_finite() { return 0 }
 
-  expected = cuts(Ends { from, to, outward, inward, slowest }, seconds)
+  expected = cuts(Ends { from, to, outward, inward, crossings }, seconds)
   var accepted = 0
   for percent in reverse 0..=130 by 2 {
-    horizon = F32(percent) / 100.0 * likely_horizon(seconds, slowest)
+    horizon = F32(percent) / 100.0 * likely_horizon(seconds, crossings.slowest)
     near_outward = solver.times_within(from, horizon, _ => horizon)
     near_inward = solver.times_within(to, horizon, _ => horizon)
     before = accepted
     for ends in [
-      Ends { from, to, outward: near_outward, inward, slowest },
-      Ends { from, to, outward, inward: near_inward, slowest },
-      Ends { from, to, outward: near_outward, inward: near_inward, slowest },
+      Ends { from, to, outward: near_outward, inward, crossings },
+      Ends { from, to, outward, inward: near_inward, crossings },
+      Ends { from, to, outward: near_outward, inward: near_inward, crossings },
     ] {
       found = cuts(ends, seconds) catch _ { continue }
       expect found == expected
