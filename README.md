@@ -15,9 +15,10 @@ the leg offers a real choice of routes.
     1-2       683 m   1234 m   8:38  +1:34 (18%)
 
 Times are minutes and seconds. "Next best" is what a runner loses on the best route that's really
-different, if one is found within 20% of the fastest. In the picture, the fastest routes are red,
-the next best are dashed blue, and the course is purple. `-o FILE` saves it under another name.
-`sample` takes `--seed N` and `--size N`.
+different, if one is found within 20% of the fastest. The search looks at five points along the leg,
+so it can miss a short detour and say "none". In the picture, the fastest routes are red, the next
+best are dashed blue, and the course is purple. `-o FILE` saves it under another name. `sample`
+takes `--seed N` and `--size N`.
 
 The exit code is 1 if a control can't be reached or `check` finds a difference, and 2 if a file or
 an argument can't be used.
@@ -56,8 +57,11 @@ the sweeps from each control at a horizon, about as far off as its legs take to 
 (src/reach.stet). A leg whose horizons turn out too near is swept again over the whole map, so they
 change no answer.
 
-The method is first-order, so times run a little long: on the sample map by 1 to 6% against cells a
-fifth as wide, and most where a route follows a narrow path.
+The method is first-order, so times mostly run a little long: on the sample map by 1 to 6% against
+cells a fifth as wide. They're rougher where the cells are large for what they show:
+- A narrow path that slants can take 40% too long, or more if its cells only touch at corners.
+- A leg pays for its last cell and not its first. So a control in a slow cell makes the leg to it
+  too long, and the leg from it too short.
 
 ## Speed
 These are for `plan` on four cores with AVX-512, from reading the files to saving the picture. AVX2
@@ -72,7 +76,8 @@ takes about a quarter longer.
 
 The horizons have to allow for the slowest passable cell on the map. So one wild elevation, such as
 a spike of 700 m, makes every control sweep the whole map, and the 30 legs then take 1.6 s. A map is
-read fastest if all the elevations in a row have the same number of decimals.
+read fastest if all the elevations in a row have the same number of decimals. `check` runs the plain
+sweeps, which take a minute and a half on the maze.
 
 ## What's proved, and what's tested
 The proofs start from a map and a course that have been read, and stop at the legs that `legs.plan`
@@ -108,9 +113,8 @@ checks them, and would stop with an error if one failed. That they never fail is
 - The plain version's times are close to the true ones, a route is close to the fastest, and running
   it takes about the reported time.
 - The speeds, and their being the same in every direction.
-- Which next best route is found, what it loses, and that horizons change neither. Only the margin
-  that the search leaves within its horizons is proved, given that neighbors' times differ by no
-  more than the slowest crossing (src/second_route.stet).
+- Whether a next best route is found, which one, and what it loses, and that horizons change none of
+  those. Losses are compared with the true ones on lakes that have just two ways round.
 - Reading the files, whole or in pieces, and the line that a mistake is reported with.
 - The report, with its lengths, and the picture. Its pixels and the PNG's bytes match those of plain
   versions (src/plain_*.tests).
