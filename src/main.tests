@@ -26,6 +26,16 @@ test "sample writes nothing if either name is taken" with scenarios {
   })
 }
 
+test "a sample that fails doesn't get in the way of the next try" with scenarios {
+  with_tool(() => {
+    course = each("missing/demo.course", "demo.map", "./demo.map")
+    failed = run_command("sample demo.map {course} --size 60")
+    expect failed.exit_code == 2 and failed.stdout == "" and failed.stderr.contains(course)
+    expect read_file("demo.map") is none
+    expect run_command("sample demo.map demo.course --size 60") == CommandResult {}
+  })
+}
+
 // Level forest takes 10 s a cell. There's an island in the southeast corner.
 const island_map = """
   cell 30
