@@ -30,6 +30,7 @@
    would have been if they hadn't.
 8. A next best route's loss is how much longer it takes than the fastest, to within the sweeps' own
    error, and is at most 20%.
+9. A `sample` that reports a failure leaves the folder's files as it found them.
 
 ## Other rules
 - A control on water or a cliff isn't a mistake in the course. Both of its legs are unreachable.

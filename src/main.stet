@@ -122,9 +122,26 @@ fn save_sample(map_path: Path, course_path: Path, options: SampleOptions) -> u8 
   }
 
   terrain = sample.make_terrain(options.size, options.seed)
-  io.save_new(map_path, map_file.format(terrain))
-  io.save_new(course_path, sample.make_course(terrain, options.seed).format())
+  save_new_or_nothing(map_path, map_file.format(terrain))
+  save_new_or_nothing(course_path, sample.make_course(terrain, options.seed).format()) catch e {
+    take_back(map_path)
+    fail e
+  }
+
   0
+}
+
+// If it's the last sync that fails, io.save_new fails with `other` and leaves its file in place.
+fn save_new_or_nothing(path: Path, text: Str) {
+  io.save_new(path, text) catch e {
+    if e.reason is :other { take_back(path) }
+    fail e
+  }
+}
+
+// The failure that led here is the one to report, so trouble with this is only mentioned.
+fn take_back(path: Path) {
+  io.remove(path) catch e { Log.line("legs: a file may be left behind: {e}") }
 }
 
 fn run(command: Command) -> u8 {
