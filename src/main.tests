@@ -156,6 +156,75 @@ test "a thicket halfway along the fastest route hides none of the next best's lo
   })
 }
 
+// A street that splits round a block `west` cells from its start. The ways are `reach` rows to each
+// side of it, and the south one has the ground `south`. Then it goes on over the ground `east`.
+fn plan_in_town(west: Int, reach: Int, south: Str, east: Str, course: Str) -> Text {
+  (before, block, after) = ("#".repeat(west), "#".repeat(south.size - 2), "#".repeat(east.size))
+  sides = "{before}={block}={after}\n".repeat(reach - 1)
+  north_half = "{before}{"=".repeat(south.size)}{after}\n{sides}"
+  street = "{"=".repeat(west)}={block}={east}\n"
+  write_file("map", "cell 20\nground\n{north_half}{street}{sides}{before}{south}{after}\n")
+  write_file("course", course)
+  outcome = run_command("plan map course")
+  expect outcome.exit_code == 0
+  outcome.stdout
+}
+
+test "plan finds the way round a block that's 300 m along a street" with scenarios {
+  with_tool(() => {
+    (south, next_best) =
+      each(("===========", "+0:00 (0%)"), ("=====,=====", "+0:08 (3%)"), ("===****====", "none"))
+    expect plan_in_town(15, 5, south, "=".repeat(25), "0 5\n50 5\n") == """
+      leg    straight   route  time  next best
+      S-F      1000 m  1174 m  5:00  {next_best}
+      total    1000 m  1174 m  5:00
+
+      """
+  })
+}
+
+test "plan finds a choice just after one control, or just before the next" with scenarios {
+  with_tool(() => {
+    expect plan_in_town(1, 6, "====,,=====", "{",".repeat(39)}=", "0 6\n51 6\n0 6\n") == """
+      leg    straight   route   time  next best
+      S-1      1020 m  1234 m  10:40  +0:17 (3%)
+      1-F      1020 m  1234 m  10:40  +0:17 (3%)
+      total    2040 m  2468 m  21:20
+
+      """
+  })
+}
+
+test "the two sides of a small block are no choice" with scenarios {
+  with_tool(() => {
+    expect plan_in_town(15, 2, "=====", "=".repeat(31), "0 2\n50 2\n") == """
+      leg    straight   route  time  next best
+      S-F      1000 m  1054 m  4:30  none
+      total    1000 m  1054 m  4:30
+
+      """
+  })
+}
+
+test "the legs on both sides of a river are planned" with scenarios {
+  with_tool(() => {
+    write_file("map", "cell 30\nground\n....~..\n....~..\n")
+    write_file("course", "0 0\n3 0\n6 0\n5 0\n")
+    expect run_command("plan map course") == CommandResult {
+      exit_code: 1,
+      stdout: """
+        leg  straight  route         time  next best
+        S-1      90 m   90 m         0:30  none
+        1-2      90 m      -  unreachable
+        2-F      30 m   30 m         0:10  none
+
+        2 can't be reached from 1: impassable ground blocks every way
+
+        """,
+    }
+  })
+}
+
 test "plan says why a control can't be reached, and gives no total" with scenarios {
   with_tool(() => {
     expect plan_on_island_map("6 2\n6 0\n6 1\n0 0\n1 0\n") == CommandResult {
