@@ -56,6 +56,33 @@ test "a dead end is no choice" {
   expect second_on(cell => if cell.y == 30 or cell.x == x { :field } else { :water }) is none
 }
 
+// A street three cells wide that splits round a block, which is 9 cells long and 21 wide. The
+// rest of it is overgrown, so the block takes a small share of the time.
+fn wide_street(cell: Cell, middle: Int) -> Ground {
+  (along, aside) = ((cell.x - middle).abs(), (cell.y - 30).abs())
+  is_street = if along <= 4 {
+    10 < aside <= 13
+  } else {
+    aside <= if along <= 7 { 13 } else { 1 }
+  }
+
+  if not is_street { :cliff } else if along <= 7 { :path } else { :thicket }
+}
+
+test "the two sides of a block are a choice wherever it is along a wide street" {
+  middle = 7 + 3 * each(0..=22)
+  expect second_on(cell => wide_street(cell, middle))?.loss == 0.0
+}
+
+test "the two ways around a wall are a choice wherever it is on open ground" {
+  x = 3 + 2 * each(0..=37)
+  found = second_on(cell => {
+    if cell.x == x and (cell.y - 30).abs() <= 4 { :cliff } else { :forest }
+  })
+
+  expect found?.loss == 0.0
+}
+
 // Brings in one horizon, or both, by small steps. Returns how many of the tries were far enough.
 fn compare_cuts(solver: Solver, from: Cell, to: Cell) -> Int {
   (outward, inward) = (solver.arrival_times(from), solver.arrival_times(to))
