@@ -3,9 +3,6 @@
 ## Open questions
 - The spec doesn't say what to do with the rest of a course when one control can't be reached. Each
   leg is planned by itself, so the other legs still get their routes, but the course gets no total.
-- Should the search for a next best route be more thorough? It can say "none" when there's a choice,
-  even in mid-leg: two equal ways round a small lake were missed at 4 of 19 places along a leg.
-  Looking at more points would miss fewer, and be slower.
 - Should a leg take the same time both ways? It pays for its last cell and not its first, so on
   `==*` with 30 m cells it takes 0:45 eastward and 0:15 westward. On the sample's 4 m cells the gap
   is at most 2 s. Charging half of each would close most of it, but a leg's time would no longer be
@@ -31,14 +28,19 @@
 8. A next best route's loss is how much longer it takes than the fastest, to within the sweeps' own
    error, and is at most 20%.
 9. A `sample` that reports a failure leaves the folder's files as it found them.
+10. A leg with just two ways gets its next best route whenever that counts as a choice, wherever it
+    lies along the leg, and never otherwise.
 
 ## Other rules
 - A control on water or a cliff isn't a mistake in the course. Both of its legs are unreachable.
 - Two controls in a row may share a cell. That leg takes no time.
 - A slope is measured only toward passable neighbors, so the foot of a cliff counts as level.
-- A next best route has to pass a point that's over a tenth of the fastest route's length, and over
-  two cells, away from it, and never doubles back. It's looked for at five points, from a fifth to
-  four fifths of the leg's time, so a choice is missed unless it's that far away at one of them.
+- A choice is the best route through some cell that's over a tenth of the fastest route's length,
+  and over two cells, from the fastest route. It never doubles back, isn't just a wider bend, and
+  loses at most 20%. The whole leg is searched, and the choice that loses least is the next best.
+- A route is just a wider bend if a better one passes that cell at the same stage of the leg, and a
+  runner could get across to it while staying within that same distance of the cell.
+- Level ground of one kind, with nothing in the way, has no choice in any direction.
 - Lengths are measured on the level. The total is rounded once, so it may differ from the sum of the
   rounded legs.
 - A leg that can't be run is drawn as a dashed purple line. Contours are 5 m apart.

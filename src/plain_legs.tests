@@ -26,14 +26,11 @@ pub fn plan_leg(terrain: Terrain, from: Cell, to: Cell) -> Leg {
 }
 
 fn find_second(terrain: Terrain, ends: Ends, fastest: Route) -> Alternative? {
-  seconds = F64(ends.outward.at(ends.to))
   spacing = max(0.1 * fastest.length(), 2.0)
-  waypoints = [0.2, 0.35, 0.5, 0.65, 0.8].flat_map(stage => {
-    dips(cut(ends, (2.0 * stage - 1.0) * seconds, 0.2 * seconds), spacing)
-  })
-
-  for waypoint in waypoints.sorted_by(waypoint => waypoint.loss) {
+  for waypoint in waypoints(ends, fastest).sorted_by(waypoint => waypoint.loss) {
+    if waypoint.loss > 0.2 * F64(ends.outward.at(ends.to)) { break }
     if fastest.cells.any(cell => is_within(cell, waypoint.cell, spacing)) { continue }
+    if is_wider_bend(terrain, ends, waypoint.cell, spacing) { continue }
 
     through = route.meet(
       terrain,
@@ -50,46 +47,86 @@ fn find_second(terrain: Terrain, ends: Ends, fastest: Route) -> Alternative? {
   none
 }
 
-// The line of cells that are `lead` seconds farther from the leg's start than from its end, best
-// first, as far as a loss of `limit`.
-fn cut(ends: Ends, lead: F64, limit: F64) -> List<Waypoint> {
-  var found = List<(Cell, F64)>()
-  for y in 0..ends.outward.layout.height {
-    for x in 0..ends.outward.layout.width {
-      cell = Cell { x, y }
-      if ends.lead_at(cell) is some(here)
-          and here <= lead
-          and cell.neighbors()
-            .any(neighbor => ends.lead_at(neighbor) is some(next) and next > lead) {
-        // Both times include crossing the cell.
-        sum = F64(ends.outward.at(cell)) + ends.inward.at(cell)
-        found.push((cell, sum - ends.crossing_times.at(cell)))
-      }
+// Every cell between the leg's ends where the best route doesn't turn on its heel, row by row.
+fn waypoints(ends: Ends, fastest: Route) -> List<Waypoint> {
+  all_cells = grid.filled_by(ends.crossing_times.width, ends.crossing_times.height, cell => cell)
+  cells = all_cells.values.filter(cell => ends.reaches(cell) and not ends.turns_back(cell))
+  (first, last) = (ends.lead(ends.from), ends.lead(ends.to))
+  starts = fastest.cells.map(cell => ends.lead(cell)).filter(lead => first <= lead < last).sorted()
+
+  // Each stage of the leg has the best total of the cells that are in it, or on its first cut.
+  spans = (fastest.cells + cells).map(
+    cell => (ends.lead(cell), ends.greatest_lead_beside(cell), ends.total(cell))
+  )
+  bests = List.filled_by(starts.size, stage => {
+    (start, end) = (starts[stage], starts.get(stage + 1) else last)
+    var best = F64.infinity()
+    for (lead, beside, total) in spans {
+      if start <= lead < end or lead <= start < beside { best = min(best, total) }
     }
-  }
 
-  // Losses are measured against the cut's own best, so that the sweeps' errors mostly cancel.
-  found.sort_by(((_, total)) => total)
-  (_, best) = found.first() else return []
-  waypoints = found.map(((cell, total)) => Waypoint { cell, loss: total - best })
-  waypoints.filter(waypoint => waypoint.loss <= limit)
+    best
+  })
+
+  cells.filter(cell => first <= ends.lead(cell) < last).map(cell => {
+    stage = starts.partition_point(start => start <= ends.lead(cell)) - 1
+    Waypoint { cell, loss: ends.running_time(cell) - bests[stage] }
+  })
 }
 
-// Returns none for a cell that can't be reached.
-fn Ends.lead_at(self, cell: Cell) -> F64? {
-  outward = @outward.at(cell)
-  if outward.is_finite() { F64(outward) - @inward.at(cell) } else { none }
+fn Ends.reaches(self, cell: Cell) -> Bool { @outward.at(cell).is_finite() }
+
+fn Ends.lead(self, cell: Cell) -> F64 { F64(@outward.at(cell)) - @inward.at(cell) }
+
+fn Ends.greatest_lead_beside(self, cell: Cell) -> F64 {
+  cell.neighbors().filter(other => @reaches(other)).map(other => @lead(other)).max()
+    else @lead(cell)
 }
 
-// The waypoints of a cut that have no better one nearby.
-fn dips(best_first: [Waypoint], spacing: F64) -> List<Waypoint> {
-  var found = List<Waypoint>()
-  for i, waypoint in best_first {
-    nearby = best_first[..i].find_last_where(other => is_within(other.cell, waypoint.cell, spacing))
-    if nearby is none { found.push(waypoint) }
+// Both times include crossing the cell.
+fn Ends.total(self, cell: Cell) -> F64 {
+  F64(@outward.at(cell)) + @inward.at(cell) - @crossing_times.at(cell)
+}
+
+// A cell that the sweeps came to from ahead as well as from behind is run from side to side.
+fn Ends.running_time(self, cell: Cell) -> F64 {
+  (behind, ahead) = (earliest_beside(@outward, cell)[0], earliest_beside(@inward, cell)[0])
+  side_to_side = F64(@outward.at(behind)) + @crossing_times.at(cell) + @inward.at(ahead)
+  if @outward.at(ahead) < @outward.at(cell) or @inward.at(behind) < @inward.at(cell) {
+    max(side_to_side, @total(cell))
+  } else {
+    @total(cell)
+  }
+}
+
+fn Ends.turns_back(self, cell: Cell) -> Bool {
+  ahead = earliest_beside(@inward, cell)
+  earliest_beside(@outward, cell).any(behind => ahead.has(behind))
+}
+
+fn earliest_beside(times: Times, cell: Cell) -> List<Cell> {
+  earliest = cell.neighbors().map(other => times.at(other)).min()
+  cell.neighbors().filter(other => times.at(other) == earliest)
+}
+
+// Floods the ground around a waypoint, in search of a better cell on the cut at its lead.
+fn is_wider_bend(terrain: Terrain, ends: Ends, waypoint: Cell, spacing: F64) -> Bool {
+  (lead, total) = (ends.lead(waypoint), ends.total(waypoint))
+  var seen = Set<Cell>(), waiting = Deque<Cell>()
+  waiting.push_back(waypoint)
+  while waiting.pop_front() is some(cell) {
+    if not terrain.is_passable(cell) or not is_within(cell, waypoint, spacing) { continue }
+    if not seen.add(cell) { continue }
+    if ends.total(cell) < total
+        and ends.lead(cell) <= lead
+        and lead < ends.greatest_lead_beside(cell) {
+      return true
+    }
+
+    for other in cell.neighbors() { waiting.push_back(other) }
   }
 
-  found
+  false
 }
 
 fn is_within(a: Cell, b: Cell, distance: F64) -> Bool {

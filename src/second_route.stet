@@ -1,10 +1,14 @@
 // Looks for a real alternative to a leg's fastest route, and not just a wider bend in it.
 //
 // Add a cell's times from the leg's two ends, counting the cell itself once, and you have the time
-// of the best route through it. A route choice is a valley in that total. So this cuts across the
-// leg in a few places, and looks along each cut for a dip that's well away from the fastest route.
+// of the best route through it. A route choice is a valley in that total. So this looks for a cell
+// that's well away from the fastest route, and is a dip in the cut across the leg at that cell.
+//
+// A cell's lead is how many seconds farther it is from the leg's start than from its end. There's a
+// cut for every lead between the two controls' own. It's the line of cells that have at most that
+// lead, and a neighbor with more.
 import masks
-import ./blocks { Vector, greater, lanes, vector_of }
+import ./blocks { Vector, lanes, lesser, vector_of }
 import ./crossings { Crossings }
 import ./grid { Cell }
 import ./route { Route, center_of }
@@ -18,9 +22,6 @@ const max_loss = 0.2
 // `min_spacing` cells.
 const spacing_share = 0.1
 const min_spacing = 2.0
-
-// Where the leg is cut, as shares of the way from one end to the other.
-const stages = [0.2, 0.35, 0.5, 0.65, 0.8]
 
 // A leg's two ends, with the arrival times from each, and the seconds to cross each cell.
 pub data Ends {
@@ -37,13 +38,13 @@ pub spec fn Ends.have_own_times(self) -> Bool { @outward.source == @from and @in
 pub data HorizonTooNear {}
 
 // How far the times from each end nearly always have to go, for a leg that takes this long. On the
-// outermost cuts, the worst waypoint is 0.9 of the leg's time from the farther end.
-pub fn likely_horizon(seconds: F32, slowest: F32) -> F32 { 0.92 * seconds + 3.0 * slowest }
+// outermost cuts, the worst waypoint is 1.1 of the leg's time from the farther end.
+pub fn likely_horizon(seconds: F32, slowest: F32) -> F32 { 1.12 * seconds + 3.0 * slowest }
 
 // `loss` is how many seconds longer it takes than the fastest route.
 pub data Alternative { route: Route, loss: F64 }
 
-// A cell on a cut, and the loss of the best route through it.
+// A cell, and the loss of the best route through it.
 data Waypoint { cell: Cell, loss: F64 }
 
 pub fn find(terrain: Terrain, ends: Ends, fastest: Route) -> Alternative? {
@@ -52,11 +53,9 @@ pub fn find(terrain: Terrain, ends: Ends, fastest: Route) -> Alternative? {
 
   if ends.from == ends.to { return none }
 
-  seconds = F64(ends.outward.at(ends.to))
   spacing = max(spacing_share * fastest.length(), min_spacing)
-  waypoints = cuts(ends, seconds).flat_map(cut => dips(cut, spacing))
-  for waypoint in waypoints.sorted_by(waypoint => waypoint.loss) {
-    if fastest.cells.any(cell => is_within(cell, waypoint.cell, spacing)) { continue }
+  for waypoint in waypoints(ends, fastest, spacing) {
+    if is_wider_bend(ends, waypoint.cell, spacing) { continue }
 
     through = route.meet(
       terrain,
@@ -73,33 +72,58 @@ pub fn find(terrain: Terrain, ends: Ends, fastest: Route) -> Alternative? {
   none
 }
 
-// The waypoints at each stage, best first, as far as the greatest loss that's allowed.
-fn cuts(ends: Ends, seconds: F64) -> List<List<Waypoint>> {
-  leads = stages.map(stage => (2.0 * stage - 1.0) * seconds)
-  sure_total = ends.sure_total(leads.map(lead => lead.abs()).max() else panic("there are stages"))
-  var found = leads.map(_ => List<(F64, Int, Int)>())
-  for cell in ends.cells_near_cuts(
-    leads.map(lead => F32(lead)),
-    min(F32(sure_total + ends.crossings.slowest), F32.max_value()),
-  ) {
-    here = ends.lead_at(cell) else continue
-    ahead = cell.neighbors().filter_map(neighbor => ends.lead_at(neighbor)).max() else continue
-    total = ends.total_through(cell)
-    for stage, lead in leads {
-      if here <= lead < ahead { found[stage].push((total, cell.y, cell.x)) }
-    }
+// The cells that are over `spacing` from the fastest route and lose no more than is allowed, best
+// first.
+fn waypoints(ends: Ends, fastest: Route, spacing: F64) -> List<Waypoint> {
+  limit = max_loss * ends.outward.at(ends.to)
+  first = ends.lead_at(ends.from) else fail HorizonTooNear {}
+  last = ends.lead_at(ends.to) else fail HorizonTooNear {}
+
+  // The fastest route crosses every cut, so no cut's best total is more than this.
+  fastest_total =
+    fastest.cells.map(cell => ends.total_through(cell)).max() else panic("a route has cells")
+  most = fastest_total + limit
+  if most > ends.sure_total(max(-first, last)) { fail HorizonTooNear {} }
+
+  cells = ends.cells_run_through(most)
+  leads = fastest.cells.filter_map(cell => ends.lead_at(cell))
+  var stages = Stages(leads.filter(lead => first <= lead <= last))
+  for cell in fastest.cells + cells.filter(cell => ends.total_through(cell) < fastest_total) {
+    stages.add(ends, cell)
   }
 
-  limit = max_loss * seconds
-  found.map(cut => {
-    // Losses are measured against the cut's own best, so that the sweeps' errors mostly cancel.
-    best = cut.min()?.0 else F64.infinity()
-    if best + limit > sure_total { fail HorizonTooNear {} }
+  var found = List<Waypoint>()
+  for cell in cells {
+    lead = ends.lead_at(cell) else continue
+    if lead < first or lead >= last or passes_within(fastest, cell, spacing) { continue }
 
-    near = cut.filter(((total, _, _)) => total - best <= limit).sorted()
-    near.map(((total, y, x)) => Waypoint { cell: Cell { x, y }, loss: total - best })
-  })
+    loss = ends.time_through(cell) - stages.best_totals[stages.stage_of(lead)]
+    if loss <= limit { found.push(Waypoint { cell, loss }) }
+  }
+
+  found.sort_by(waypoint => (waypoint.loss, waypoint.cell.y, waypoint.cell.x))
+  found
 }
+
+// Losses are measured against the best total at the same stage of the leg, so that the sweeps'
+// errors mostly cancel. The stages lie between the leads of the fastest route's cells.
+type Stages { bounds: List<F64>, best_totals: List<F64> }
+
+fn Stages.new(leads: [F64]) -> Stages {
+  Stages { bounds: leads.sorted(), best_totals: List.filled(leads.size - 1, F64.infinity()) }
+}
+
+// Counts a cell in each stage where it's on a cut.
+fn Stages.add(edit self, ends: Ends, cell: Cell) {
+  lead = ends.lead_at(cell) else return
+  (ahead, total) = (ends.lead_ahead(cell, lead), ends.total_through(cell))
+  starts = @bounds[..@best_totals.size]
+  for stage in @stage_of(lead)..starts.partition_point(start => start <= lead or start < ahead) {
+    @best_totals[stage] = min(@best_totals[stage], total)
+  }
+}
+
+fn Stages.stage_of(self, lead: F64) -> Int { @bounds[1..].partition_point(end => end <= lead) }
 
 // The time of the best route through a cell, apart from the leg's last cell, which every route has.
 // Each of the cell's two times includes crossing it, and a runner does that only once.
@@ -107,10 +131,26 @@ fn Ends.total_through(self, cell: Cell) -> F64 {
   F64(@outward.at(cell)) + @inward.at(cell) - @crossings.at(cell)
 }
 
-// A cut is the line of cells that are `lead` seconds farther from the leg's start than from its
-// end: each has at most that lead, and a neighbor with more. If the total through such a cell is no
-// more than the result, it and all its neighbors are within both horizons. That's because
-// neighbors' times differ by at most the slowest crossing. A little is taken off for rounding.
+// The same, unless the sweeps came to the cell from ahead as well as from behind, as they can at a
+// street's corner. They then cross it on the slant, and a runner who comes from one side can't.
+fn Ends.time_through(self, cell: Cell) -> F64 {
+  (behind, ahead) = (earliest_neighbor(@outward, cell), earliest_neighbor(@inward, cell))
+  total = @total_through(cell)
+  if @outward.at(ahead) >= @outward.at(cell) and @inward.at(behind) >= @inward.at(cell) {
+    return total
+  }
+
+  // Only rounding could make this the less.
+  max(F64(@outward.at(behind)) + @crossings.at(cell) + @inward.at(ahead), total)
+}
+
+fn earliest_neighbor(times: Times, cell: Cell) -> Cell {
+  cell.neighbors().min_by(neighbor => times.at(neighbor)) else panic("a cell has neighbors")
+}
+
+// If a cell is on a cut whose lead is no farther from 0 than this, and its total is no more than
+// the result, it and all its neighbors are within both horizons. That's because neighbors' times
+// differ by at most the slowest crossing. A little is taken off for rounding.
 fn Ends.sure_total(self, lead: F64) -> F64 {
   outward = 0.9999 * F64(@outward.horizon) - @crossings.slowest
   inward = 0.9999 * F64(@inward.horizon) - 2.0 * @crossings.slowest
@@ -149,9 +189,10 @@ pub proof fn sure_total_leaves_room(
 // The latest that a passable neighbor of a cell is reached, with room for the sweeps' rounding.
 spec fn step_after(time: F64, slowest: F64) -> F64 { 1.000_001 * (time + slowest) }
 
-// Every cell on one of the cuts whose two times add up to at most `most_sum`, and a few others.
-// Rounding to an F32 can turn a difference into a tie, so each test here accepts ties.
-simd fn Ends.cells_near_cuts(self, leads: [F32], most_sum: F32) -> List<Cell> {
+// Every cell whose total is at most `most`, and a few others. It leaves out those where the best
+// route turns on its heel, because the same neighbor is the earliest from both ends.
+simd fn Ends.cells_run_through(self, most: F64) -> List<Cell> {
+  most_sum = F32(most + @crossings.slowest)
   var found = List<Cell>(), outward_edges = Edges {}, inward_edges = Edges {}
   for place in @outward.places {
     if @inward.slot_of(place) == 0 { continue }
@@ -167,15 +208,8 @@ simd fn Ends.cells_near_cuts(self, leads: [F32], most_sum: F32) -> List<Cell> {
     outward_edges.load(@outward, place)
     inward_edges.load(@inward, place)
     for i in 0..lanes {
-      here = vector_of(k => outward[i][k] - inward[i][k])
-      ahead =
-        greatest_lead(here, outward_edges.neighbors(outward, i), inward_edges.neighbors(inward, i))
-      var are_on_cut: u16 = 0
-      for lead in leads {
-        are_on_cut |= masks.bitmask_x16(k => (here[k] <= lead) & (lead <= ahead[k]))
-      }
-
-      var left = u64(are_on_cut & are_near[i])
+      are_turns = turn_back(outward_edges.neighbors(outward, i), inward_edges.neighbors(inward, i))
+      var left = u64(are_near[i] & ~are_turns)
       while left != 0 {
         found.push(place.cell(i, masks.first_set_bit(left)))
         left = masks.clear_first_set_bit(left)
@@ -186,14 +220,21 @@ simd fn Ends.cells_near_cuts(self, leads: [F32], most_sum: F32) -> List<Cell> {
   found
 }
 
-// An impassable neighbor's lead is NaN, which `greater` passes over when it comes first.
-inline fn greatest_lead(here: Vector, outward: [Vector; 4], inward: [Vector; 4]) -> Vector {
-  var lead = here
+// The lanes in which one side's neighbor is the earliest from both ends.
+inline fn turn_back(outward: [Vector; 4], inward: [Vector; 4]) -> u16 {
+  (first_out, first_in) = (earliest(outward), earliest(inward))
+  var found: u16 = 0
   for side in 0..4 {
-    lead = vector_of(k => greater(outward[side][k] - inward[side][k], lead[k]))
+    found |= masks.bitmask_x16(
+      k => (outward[side][k] == first_out[k]) & (inward[side][k] == first_in[k])
+    )
   }
 
-  lead
+  found
+}
+
+inline fn earliest(sides: [Vector; 4]) -> Vector {
+  vector_of(k => lesser(lesser(sides[0][k], sides[1][k]), lesser(sides[2][k], sides[3][k])))
 }
 
 // Returns none for a cell that can't be reached, or is beyond a horizon.
@@ -202,15 +243,52 @@ fn Ends.lead_at(self, cell: Cell) -> F64? {
   if lead.is_finite() { lead } else { none }
 }
 
-// The waypoints of a cut that have no better one nearby.
-fn dips(best_first: [Waypoint], spacing: F64) -> List<Waypoint> {
-  var found = List<Waypoint>()
-  for i, waypoint in best_first {
-    nearby = best_first[..i].find_last_where(other => is_within(other.cell, waypoint.cell, spacing))
-    if nearby is none { found.push(waypoint) }
+// A cell is on the cuts from its own lead up to this one.
+fn Ends.lead_ahead(self, cell: Cell, own: F64) -> F64 {
+  var most = own
+  for neighbor in cell.neighbors() {
+    if @lead_at(neighbor) is some(lead) and lead > most { most = lead }
   }
 
-  found
+  most
+}
+
+fn Ends.is_on_cut(self, cell: Cell, lead: F64) -> Bool {
+  @lead_at(cell) is some(own) and own <= lead and lead < @lead_ahead(cell, own)
+}
+
+// Whether a better cell on the waypoint's own cut can be reached without going over `spacing` from
+// the waypoint. One that's behind a boulder can, but not one that's in the next street.
+fn is_wider_bend(ends: Ends, waypoint: Cell, spacing: F64) -> Bool {
+  lead = ends.lead_at(waypoint) else panic("a waypoint is within the horizons")
+  total = ends.total_through(waypoint)
+  var seen = Set.of([waypoint]), waiting = Deque<Cell>()
+  waiting.push_back(waypoint)
+  while waiting.pop_front() is some(cell) {
+    if ends.total_through(cell) < total and ends.is_on_cut(cell, lead) { return true }
+
+    for next in cell.neighbors() {
+      if ends.crossings.at(next).is_finite()
+          and is_within(next, waypoint, spacing)
+          and seen.add(next) {
+        waiting.push_back(next)
+      }
+    }
+  }
+
+  false
+}
+
+// Each of a route's cells is one width from the last, so after a distant one, many can be skipped.
+fn passes_within(way: Route, cell: Cell, distance: F64) -> Bool {
+  var i = 0
+  while i < way.cells.size {
+    excess = center_of(way.cells[i]).distance_to(center_of(cell)) - distance
+    if excess <= 0.0 { return true }
+    i += max(excess.to_int() else panic("a distance is finite"), 1)
+  }
+
+  false
 }
 
 fn is_within(a: Cell, b: Cell, distance: F64) -> Bool {

@@ -3,16 +3,22 @@ import ./sweep { Solver }
 import ./terrain { Ground }
 import ./test_maps { Recipe }
 
-// The second route from west to east along row 30 of a level map, whose forest takes 1 s a cell.
-fn second_on(ground: fn(Cell) -> Ground) -> Alternative? {
-  terrain = Terrain {
+// Its forest takes 1 s a cell.
+fn level_map(width: Size, height: Size, ground: fn(Cell) -> Ground) -> Terrain {
+  Terrain {
     cell_size: 3.0,
-    ground: grid.filled_by(81, 61, ground),
-    elevations: elevations.filled_by(81, 61, _ => Elevation(0.0)),
+    ground: grid.filled_by(width, height, ground),
+    elevations: elevations.filled_by(width, height, _ => Elevation(0.0)),
   }
+}
 
+// The second route from west to east along row 30 of a level map.
+fn second_on(ground: fn(Cell) -> Ground) -> Alternative? {
+  second_between(level_map(81, 61, ground), Cell { x: 0, y: 30 }, Cell { x: 80, y: 30 })
+}
+
+fn second_between(terrain: Terrain, from: Cell, to: Cell) -> Alternative? {
   solver = Solver(terrain.crossing_times())
-  (from, to) = (Cell { x: 0, y: 30 }, Cell { x: 80, y: 30 })
   (outward, inward) = (solver.arrival_times(from), solver.arrival_times(to))
   ends = Ends { from, to, outward, inward, crossings: solver.crossings }
   find(terrain, ends, route.trace_route(terrain, outward, from, to))
@@ -24,6 +30,13 @@ fn wall(cell: Cell, north: Int, south: Int) -> Ground {
 }
 
 test "even ground offers no choice" { expect second_on(_ => :forest) is none }
+
+test "nor does it on any bearing, however short the leg or near the map's edge" (recipe: Recipe) {
+  terrain = level_map(recipe.width, recipe.height, _ => :marsh)
+  for number in 0..8 {
+    expect second_between(terrain, recipe.cell(number), recipe.cell(number + 1)) is none
+  }
+}
 
 test "the two ways around a wall are a choice, and the loss is their difference" {
   found = second_on(cell => wall(cell, 9, 14)) else panic("no second route")
@@ -38,6 +51,39 @@ test "two equal ways are a choice with no loss" {
 
 test "the two sides of a boulder are no choice" {
   expect second_on(cell => wall(cell, 1, 1)) is none
+}
+
+test "the far side of a boulder that's off the line is just a wider bend" {
+  (x, y) = (5 + 10 * each(0..8), each(39, 41, 45))
+  expect second_on(cell => {
+    if (cell.x - x).abs() <= 1 and (cell.y - y).abs() <= 1 { :cliff } else { :forest }
+  }) is none
+}
+
+test "an alley is a choice, though only a thin wall parts it from the better way" {
+  found = second_on(cell => {
+    if cell.y > 40 or (cell.y == 39 and 20 <= cell.x <= 60) { :cliff } else { :forest }
+  }) else panic("no second route")
+
+  expect found.route.cells.has(Cell { x: 40, y: 40 })
+}
+
+test "of two choices, the one that loses less is reported, whichever comes first" {
+  (better, worse) = each((8, 40), (72, 40), (40, 8), (40, 72))
+  found = second_on(cell => {
+    (along, aside) = (min((cell.x - better).abs(), (cell.x - worse).abs()), (cell.y - 30).abs())
+    if cell.y == 45 and cell.x == better { return :marsh }
+    if cell.y == 45 and cell.x == worse { return :thicket }
+    is_street = if along < 4 {
+      aside == 15
+    } else {
+      aside <= if along == 4 { 15 } else { 0 }
+    }
+
+    if is_street { :forest } else { :cliff }
+  })
+
+  expect found?.loss == 1.0
 }
 
 test "a way that's much slower is no choice" { expect second_on(cell => wall(cell, 2, 29)) is none }
@@ -83,13 +129,21 @@ test "the two ways around a wall are a choice wherever it is on open ground" {
   expect found?.loss == 0.0
 }
 
+// Each waypoint, and whether it's a wider bend.
+fn verdicts(ends: Ends, fastest: Route) -> List<(Waypoint, Bool)> {
+  waypoints(ends, fastest, min_spacing)
+    .map(waypoint => (waypoint, is_wider_bend(ends, waypoint.cell, min_spacing)))
+}
+
 // Brings in one horizon, or both, by small steps. Returns how many of the tries were far enough.
-fn compare_cuts(solver: Solver, from: Cell, to: Cell) -> Int {
+fn compare_cuts(terrain: Terrain, from: Cell, to: Cell) -> Int {
+  solver = Solver.on(terrain)
   (outward, inward) = (solver.arrival_times(from), solver.arrival_times(to))
   (seconds, crossings) = (outward.at(to), solver.crossings)
   if from == to or not seconds.is_finite() { return 0 }
 
-  expected = cuts(Ends { from, to, outward, inward, crossings }, seconds)
+  fastest = route.trace_route(terrain, outward, from, to)
+  expected = verdicts(Ends { from, to, outward, inward, crossings }, fastest)
   var accepted = 0
   for percent in reverse 0..=130 by 2 {
     horizon = F32(percent) / 100.0 * likely_horizon(seconds, crossings.slowest)
@@ -101,7 +155,7 @@ fn compare_cuts(solver: Solver, from: Cell, to: Cell) -> Int {
       Ends { from, to, outward, inward: near_inward, crossings },
       Ends { from, to, outward: near_outward, inward: near_inward, crossings },
     ] {
-      found = cuts(ends, seconds) catch _ { continue }
+      found = verdicts(ends, fastest) catch _ { continue }
       expect found == expected
       accepted += 1
     }
@@ -113,14 +167,13 @@ fn compare_cuts(solver: Solver, from: Cell, to: Cell) -> Int {
 }
 
 test "horizons that are accepted change no waypoint of any cut" (recipe: Recipe) {
-  _ = compare_cuts(Solver.on(recipe.terrain()), recipe.cell(0), recipe.cell(1))
+  _ = compare_cuts(recipe.terrain(), recipe.cell(0), recipe.cell(1))
 }
 
 // There, each step takes as long as the slowest, so the horizons have the least to spare.
 test "nor do they on even ground, on any bearing" {
-  solver = Solver(grid.filled_by(60, 60, _ => F32(1)))
   to = Cell { x: 20 + each(1, 4, 13, 25), y: 20 + each(0, 1, 7, 25) }
-  expect compare_cuts(solver, Cell { x: 20, y: 20 }, to) > 0
+  expect compare_cuts(level_map(60, 60, _ => :forest), Cell { x: 20, y: 20 }, to) > 0
 }
 
 test "neighbors' times differ by no more than the slowest crossing" (recipe: Recipe) {

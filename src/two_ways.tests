@@ -86,7 +86,9 @@ fn check_leg(
     panic("there are two ways")
   }
 
-  loss = slower.sum() - quicker.sum()
+  // In a near tie, the sweeps come to the last junction from both ways, and either may be traced.
+  expect quicker.sum() - slower.sum() < quicker[quicker.size - 1]
+  loss = max(slower.sum() - quicker.sum(), 0.0)
   spacing = max(0.1 * choices.fastest.length(), 2.0)
 
   // How many seconds the slower way has to spare, as a choice. It needs a cell that's far enough

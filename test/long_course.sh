@@ -1,7 +1,7 @@
 #!/bin/sh
 # Runs the built program on a course of 30 legs and a map of four million cells, which is the load
 # that it's tuned for. The checksums were confirmed with a slow version of the program, which swept
-# the whole map from every control and drew a pixel at a time.
+# the whole map from every control and flooded the ground around each waypoint.
 set -eu
 
 "$PROGRAM" sample map unused --size 2000
@@ -14,5 +14,5 @@ END
 
 timeout 60 "$PROGRAM" plan map course > report
 tail -n 1 report | grep -qx 'total   27583 m  33704 m  240:24'
-test "$(cksum < report)" = "3893124250 1362"
-test "$(cksum < routes.png)" = "777341364 3281167"
+test "$(cksum < report)" = "2746563673 1381"
+test "$(cksum < routes.png)" = "1350937036 3281344"
