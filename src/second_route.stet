@@ -7,11 +7,13 @@
 // A cell's lead is how many seconds farther it is from the leg's start than from its end. There's a
 // cut for every lead between the two controls' own. It's the line of cells that have at most that
 // lead, and a neighbor with more.
+part bends, sieve
+
 import masks
-import ./blocks { Vector, lanes, lesser, vector_of }
+import ./blocks { Place, Vector, greater, lanes, lesser, vector_of }
 import ./crossings { Crossings }
 import ./grid { Cell }
-import ./route { Route, center_of }
+import ./route { Route }
 import ./terrain { Terrain }
 import ./times { Edges, Times }
 
@@ -85,17 +87,19 @@ fn waypoints(ends: Ends, fastest: Route, spacing: F64) -> List<Waypoint> {
   most = fastest_total + limit
   if most > ends.sure_total(max(-first, last)) { fail HorizonTooNear {} }
 
-  cells = ends.cells_run_through(most)
+  cells = sift(ends, fastest_total, most)
   leads = fastest.cells.filter_map(cell => ends.lead_at(cell))
   var stages = Stages(leads.filter(lead => first <= lead <= last))
   for cell in fastest.cells + cells.filter(cell => ends.total_through(cell) < fastest_total) {
     stages.add(ends, cell)
   }
 
-  var found = List<Waypoint>()
+  var found = List<Waypoint>(), known = Clearance { cell: ends.from, distance: 0.0 }
   for cell in cells {
     lead = ends.lead_at(cell) else continue
-    if lead < first or lead >= last or passes_within(fastest, cell, spacing) { continue }
+    if lead < first or lead >= last or passes_within(fastest, cell, spacing, edit known) {
+      continue
+    }
 
     loss = ends.time_through(cell) - stages.best_totals[stages.stage_of(lead)]
     if loss <= limit { found.push(Waypoint { cell, loss }) }
@@ -189,54 +193,6 @@ pub proof fn sure_total_leaves_room(
 // The latest that a passable neighbor of a cell is reached, with room for the sweeps' rounding.
 spec fn step_after(time: F64, slowest: F64) -> F64 { 1.000_001 * (time + slowest) }
 
-// Every cell whose total is at most `most`, and a few others. It leaves out those where the best
-// route turns on its heel, because the same neighbor is the earliest from both ends.
-simd fn Ends.cells_run_through(self, most: F64) -> List<Cell> {
-  most_sum = F32(most + @crossings.slowest)
-  var found = List<Cell>(), outward_edges = Edges {}, inward_edges = Edges {}
-  for place in @outward.places {
-    if @inward.slot_of(place) == 0 { continue }
-
-    (outward, inward) = (@outward.block(place), @inward.block(place))
-    var are_near = [u16(0); lanes]
-    for i in 0..lanes {
-      are_near[i] = masks.bitmask_x16(k => outward[i][k] + inward[i][k] <= most_sum)
-    }
-
-    if are_near == [0; lanes] { continue }
-
-    outward_edges.load(@outward, place)
-    inward_edges.load(@inward, place)
-    for i in 0..lanes {
-      are_turns = turn_back(outward_edges.neighbors(outward, i), inward_edges.neighbors(inward, i))
-      var left = u64(are_near[i] & ~are_turns)
-      while left != 0 {
-        found.push(place.cell(i, masks.first_set_bit(left)))
-        left = masks.clear_first_set_bit(left)
-      }
-    }
-  }
-
-  found
-}
-
-// The lanes in which one side's neighbor is the earliest from both ends.
-inline fn turn_back(outward: [Vector; 4], inward: [Vector; 4]) -> u16 {
-  (first_out, first_in) = (earliest(outward), earliest(inward))
-  var found: u16 = 0
-  for side in 0..4 {
-    found |= masks.bitmask_x16(
-      k => (outward[side][k] == first_out[k]) & (inward[side][k] == first_in[k])
-    )
-  }
-
-  found
-}
-
-inline fn earliest(sides: [Vector; 4]) -> Vector {
-  vector_of(k => lesser(lesser(sides[0][k], sides[1][k]), lesser(sides[2][k], sides[3][k])))
-}
-
 // Returns none for a cell that can't be reached, or is beyond a horizon.
 fn Ends.lead_at(self, cell: Cell) -> F64? {
   lead = F64(@outward.at(cell)) - @inward.at(cell)
@@ -257,40 +213,26 @@ fn Ends.is_on_cut(self, cell: Cell, lead: F64) -> Bool {
   @lead_at(cell) is some(own) and own <= lead and lead < @lead_ahead(cell, own)
 }
 
-// Whether a better cell on the waypoint's own cut can be reached without going over `spacing` from
-// the waypoint. One that's behind a boulder can, but not one that's in the next street.
-fn is_wider_bend(ends: Ends, waypoint: Cell, spacing: F64) -> Bool {
-  lead = ends.lead_at(waypoint) else panic("a waypoint is within the horizons")
-  total = ends.total_through(waypoint)
-  var seen = Set.of([waypoint]), waiting = Deque<Cell>()
-  waiting.push_back(waypoint)
-  while waiting.pop_front() is some(cell) {
-    if ends.total_through(cell) < total and ends.is_on_cut(cell, lead) { return true }
+// A cell, and how far it is from the nearest of a route's cells.
+data Clearance { cell: Cell, distance: F64 }
 
-    for next in cell.neighbors() {
-      if ends.crossings.at(next).is_finite()
-          and is_within(next, waypoint, spacing)
-          and seen.add(next) {
-        waiting.push_back(next)
-      }
-    }
+// Measuring is slow, so `known` is only moved to the cell if it leaves the answer in doubt.
+fn passes_within(way: Route, cell: Cell, distance: F64, edit known: Clearance) -> Bool {
+  slack = 0.999 * (known.distance - distance).abs()  // A little is taken off for rounding.
+  if not is_within(cell, known.cell, slack) {
+    var least = Int.max_value()
+    for other in way.cells { least = min(least, squared_distance(cell, other)) }
+    known = Clearance { cell, distance: F64(least).sqrt() }
   }
 
-  false
-}
-
-// Each of a route's cells is one width from the last, so after a distant one, many can be skipped.
-fn passes_within(way: Route, cell: Cell, distance: F64) -> Bool {
-  var i = 0
-  while i < way.cells.size {
-    excess = center_of(way.cells[i]).distance_to(center_of(cell)) - distance
-    if excess <= 0.0 { return true }
-    i += max(excess.to_int() else panic("a distance is finite"), 1)
-  }
-
-  false
+  known.distance <= distance
 }
 
 fn is_within(a: Cell, b: Cell, distance: F64) -> Bool {
-  center_of(a).distance_to(center_of(b)) <= distance
+  F64(squared_distance(a, b)).sqrt() <= distance
+}
+
+fn squared_distance(a: Cell, b: Cell) -> Int {
+  (east, south) = (b.x - a.x, b.y - a.y)
+  east * east + south * south
 }

@@ -129,6 +129,19 @@ test "the two ways around a wall are a choice wherever it is on open ground" {
   expect found?.loss == 0.0
 }
 
+test "following a cut only finds a better cell where the flood does" (recipe: Recipe, wider: u8) {
+  (terrain, from, to) = (recipe.terrain(), recipe.cell(0), recipe.cell(1))
+  solver = Solver.on(terrain)
+  (outward, inward) = (solver.arrival_times(from), solver.arrival_times(to))
+  ends = Ends { from, to, outward, inward, crossings: solver.crossings }
+  for cell in grid.filled_by(recipe.width, recipe.height, cell => cell).values {
+    if ends.lead_at(cell) is none { continue }
+
+    search = BendSearch(ends, cell, min_spacing + F64(wider) / 50.0)
+    if search.follow_cut(ends) { expect search.flood(ends) }
+  }
+}
+
 // Each waypoint, and whether it's a wider bend.
 fn verdicts(ends: Ends, fastest: Route) -> List<(Waypoint, Bool)> {
   waypoints(ends, fastest, min_spacing)
