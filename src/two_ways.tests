@@ -139,3 +139,7 @@ test "so it is round a block of each shape" {
   seed = u32(10 * half_width + half_height)
   check_town(Town { half_width, half_height, is_hilly: each(false, true), seed })
 }
+
+test "so it is where the two ways come together in a very steep cell" {
+  check_town(Town { half_width: 3, half_height: 3, is_hilly: true, seed: 2_980_167_946 })
+}
