@@ -41,7 +41,7 @@ fn BendSearch.flood(self, ends: Ends) -> Bool {
 // Looks at just a few of those cells, and yet nearly always finds a better one if the flood would.
 // It goes both ways along the edge of the ground that's behind the cut, and so round any obstacle.
 fn BendSearch.follow_cut(self, ends: Ends) -> Bool {
-  ahead = earliest_neighbor(ends.inward, @waypoint)
+  ahead = @waypoint.neighbors().min_by(cell => ends.inward.at(cell)) else panic("there are four")
   (east, south) = (ahead.x - @waypoint.x, ahead.y - @waypoint.y)
   var walkers = [
     Walker { cell: @waypoint, east, south, turn: 1 },

@@ -56,7 +56,7 @@ fn waypoints(ends: Ends, fastest: Route) -> List<Waypoint> {
 
   // Each stage of the leg has the best total of the cells that are in it, or on its first cut.
   spans = (fastest.cells + cells).map(
-    cell => (ends.lead(cell), ends.greatest_lead_beside(cell), ends.total(cell))
+    cell => (ends.lead(cell), ends.greatest_lead_beside(cell), ends.running_time(cell))
   )
   bests = List.filled_by(starts.size, stage => {
     (start, end) = (starts[stage], starts.get(stage + 1) else last)
@@ -88,14 +88,22 @@ fn Ends.total(self, cell: Cell) -> F64 {
   F64(@outward.at(cell)) + @inward.at(cell) - @crossing_times.at(cell)
 }
 
-// A cell that the sweeps came to from ahead as well as from behind is run from side to side.
+// A cell is run from side to side if the sweeps came to it round both sides of an obstacle's
+// corner.
 fn Ends.running_time(self, cell: Cell) -> F64 {
-  (behind, ahead) = (earliest_beside(@outward, cell)[0], earliest_beside(@inward, cell)[0])
-  side_to_side = F64(@outward.at(behind)) + @crossing_times.at(cell) + @inward.at(ahead)
-  if @outward.at(ahead) < @outward.at(cell) or @inward.at(behind) < @inward.at(cell) {
-    max(side_to_side, @total(cell))
+  @time_to(@outward, cell) + @time_to(@inward, cell) - @crossing_times.at(cell)
+}
+
+fn Ends.time_to(self, times: Times, cell: Cell) -> F64 {
+  before = cell.neighbors()
+    .filter(other => times.at(other) < times.at(cell))
+    .sorted_by(other => times.at(other))
+  if before.first_where(other => other.y == cell.y) is some(across)
+      and before.first_where(other => other.x == cell.x) is some(down)
+      and not @reaches(Cell { x: across.x, y: down.y }) {
+    max(F64(times.at(before[0])) + @crossing_times.at(cell), F64(times.at(cell)))
   } else {
-    @total(cell)
+    times.at(cell)
   }
 }
 

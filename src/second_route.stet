@@ -83,7 +83,7 @@ fn waypoints(ends: Ends, fastest: Route, spacing: F64) -> List<Waypoint> {
 
   // The fastest route crosses every cut, so no cut's best total is more than this.
   fastest_total =
-    fastest.cells.map(cell => ends.total_through(cell)).max() else panic("a route has cells")
+    fastest.cells.map(cell => ends.time_through(cell)).max() else panic("a route has cells")
   most = fastest_total + limit
   if most > ends.sure_total(max(-first, last)) { fail HorizonTooNear {} }
 
@@ -120,7 +120,7 @@ fn Stages.new(leads: [F64]) -> Stages {
 // Counts a cell in each stage where it's on a cut.
 fn Stages.add(edit self, ends: Ends, cell: Cell) {
   lead = ends.lead_at(cell) else return
-  (ahead, total) = (ends.lead_ahead(cell, lead), ends.total_through(cell))
+  (ahead, total) = (ends.lead_ahead(cell, lead), ends.time_through(cell))
   starts = @bounds[..@best_totals.size]
   for stage in @stage_of(lead)..starts.partition_point(start => start <= lead or start < ahead) {
     @best_totals[stage] = min(@best_totals[stage], total)
@@ -135,21 +135,26 @@ fn Ends.total_through(self, cell: Cell) -> F64 {
   F64(@outward.at(cell)) + @inward.at(cell) - @crossings.at(cell)
 }
 
-// The same, unless the sweeps came to the cell from ahead as well as from behind, as they can at a
-// street's corner. They then cross it on the slant, and a runner who comes from one side can't.
+// The same, but with no credit for a slant that a runner can't take. It's never less.
 fn Ends.time_through(self, cell: Cell) -> F64 {
-  (behind, ahead) = (earliest_neighbor(@outward, cell), earliest_neighbor(@inward, cell))
-  total = @total_through(cell)
-  if @outward.at(ahead) >= @outward.at(cell) and @inward.at(behind) >= @inward.at(cell) {
-    return total
-  }
-
-  // Only rounding could make this the less.
-  max(F64(@outward.at(behind)) + @crossings.at(cell) + @inward.at(ahead), total)
+  @arrival(@outward, cell) + @arrival(@inward, cell) - @crossings.at(cell)
 }
 
-fn earliest_neighbor(times: Times, cell: Cell) -> Cell {
-  cell.neighbors().min_by(neighbor => times.at(neighbor)) else panic("a cell has neighbors")
+// Where two ways come together round an obstacle's corner, the sweeps take them for one that
+// crosses the cell on the slant. A runner comes by just one of them, and has to cross the whole
+// cell.
+fn Ends.arrival(self, times: Times, cell: Cell) -> F64 {
+  [west, east, north, south] = cell.neighbors()
+  (across, down) = (earlier(times, west, east), earlier(times, north, south))
+  swept = F64(times.at(cell))
+  is_slanted = times.at(across) < swept and times.at(down) < swept
+  if not is_slanted or @crossings.at(Cell { x: across.x, y: down.y }).is_finite() { return swept }
+
+  max(F64(times.at(earlier(times, across, down))) + @crossings.at(cell), swept)
+}
+
+fn earlier(times: Times, a: Cell, b: Cell) -> Cell {
+  if times.at(b) < times.at(a) { b } else { a }
 }
 
 // If a cell is on a cut whose lead is no farther from 0 than this, and its total is no more than
