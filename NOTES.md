@@ -1,19 +1,5 @@
 # Notes
 
-## Open questions
-- The spec doesn't say what to do with the rest of a course when one control can't be reached. Each
-  leg is planned by itself, so the other legs still get their routes, but the course gets no total.
-- Should a leg take the same time both ways? It pays for its last cell and not its first, so on
-  `==*` with 30 m cells it takes 0:45 eastward and 0:15 westward. On the sample's 4 m cells the gap
-  is at most 2 s. Charging half of each would close most of it, but a leg's time would no longer be
-  the sweeps' arrival time.
-- Is it all right that narrow paths are slower on the slant? An 849 m path through thicket takes
-  3:32 due east, and 5:00 as a staircase of cells to the southeast. The sweeps only use a cell's
-  four sides. Using its corners too would help, and would mean new sweeps and proofs.
-- Should a map have to give its size, or say that it's level? One that's cut short just before its
-  elevations is read as a level map, with no warning: the sample's course then takes 56:30 and not
-  72:16. A line that said so would catch that, but old maps would need it added.
-
 ## Rules that must always hold
 1. The times are exactly those of a plain version that makes the same sweeps one cell at a time.
 2. A route never crosses impassable ground, and never slips between two impassable cells that touch
@@ -32,6 +18,7 @@
     lies along the leg, and never otherwise.
 
 ## Other rules
+- When a control can't be reached, the other legs are still planned, and the course gets no total.
 - A control on water or a cliff isn't a mistake in the course. Both of its legs are unreachable.
 - Two controls in a row may share a cell. That leg takes no time.
 - A slope is measured only toward passable neighbors, so the foot of a cliff counts as level.

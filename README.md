@@ -36,6 +36,9 @@ Both are text, with north at the top. A semicolon begins a comment.
     0 0 0 0 2 4 6
     0 0 0 0 1 2 3
 
+A map with no elevations is level. So a file that's cut short just before its elevations is read as
+a level map, with no warning, and its times come out too short.
+
 A course has a line for each control, from the start to the finish, with its column and row. The
 northwest cell is `0 0`.
 
@@ -59,9 +62,13 @@ change no answer.
 
 The method is first-order, so times mostly run a little long: on the sample map by 1 to 6% against
 cells a fifth as wide. They're rougher where the cells are large for what they show:
-- A narrow path that slants can take 40% too long, or more if its cells only touch at corners.
+- A narrow path that slants can take 40% too long, or more if its cells only touch at corners. It
+  helps to map it more cells wide, by using smaller cells or by drawing it wider. On 3 m cells
+  through thicket, a diagonal path that should take 3:32 takes 5:00 with two cells of path in each
+  row, 4:16 with three and 3:52 with five.
 - A leg pays for its last cell and not its first. So a control in a slow cell makes the leg to it
-  too long, and the leg from it too short.
+  too long, and the leg from it too short. On `==*` with 30 m cells, a leg takes 0:45 eastward and
+  0:15 westward.
 
 ## Speed
 These are for `plan` on four cores with AVX-512, from reading the files to saving the picture. AVX2

@@ -225,6 +225,33 @@ test "the legs on both sides of a river are planned" with scenarios {
   })
 }
 
+test "a leg pays for its last cell and not its first" with scenarios {
+  with_tool(() => {
+    write_file("map", "cell 30\nground\n==*\n")
+    write_file("course", "0 0\n2 0\n0 0\n")
+    expect run_command("plan map course").stdout == """
+      leg    straight  route  time  next best
+      S-1        60 m   60 m  0:45  none
+      1-F        60 m   60 m  0:15  none
+      total     120 m  120 m  1:00
+
+      """
+  })
+}
+
+test "a diagonal path comes nearer to its true 3:32 the wider it's mapped" with scenarios {
+  with_tool(() => {
+    (width, time) = each((2, "5:00"), (3, "4:16"), (5, "3:52"))
+    rows = List.filled_by(201, y => {
+      List.filled_by(201, x => if 0 <= x - y + width / 2 < width { "=" } else { "*" }).join("")
+    })
+
+    write_file("map", "cell 3\nground\n{rows.join("\n")}\n")
+    write_file("course", "0 0\n200 200\n")
+    expect run_command("plan map course").stdout.ends_with("  {time}\n")
+  })
+}
+
 test "plan says why a control can't be reached, and gives no total" with scenarios {
   with_tool(() => {
     expect plan_on_island_map("6 2\n6 0\n6 1\n0 0\n1 0\n") == CommandResult {
