@@ -27,6 +27,8 @@
   loses at most 20%. The whole leg is searched, and the choice that loses least is the next best.
 - A route is just a wider bend if a better one passes that cell at the same stage of the leg, and a
   runner could get across to it while staying within that same distance of the cell.
+- Where two ways tie to within the cell in which they meet, either may be drawn as the fastest. If
+  that's the slower one, the other is said to lose nothing.
 - Level ground of one kind, with nothing in the way, has no choice in any direction.
 - Lengths are measured on the level. The total is rounded once, so it may differ from the sum of the
   rounded legs.

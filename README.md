@@ -8,17 +8,16 @@ the leg offers a real choice of routes.
     tmp/legs plan tmp/demo.map tmp/demo.course      # prints the legs, and draws routes.png
     tmp/legs check tmp/demo.map tmp/demo.course     # compares the vector sweeps with plain ones
 
-`plan` takes about 0.03 s for that map on four cores, and its report begins:
+`plan` takes about 0.04 s for that map on four cores, and its report begins:
 
     leg    straight    route   time  next best
     S-1       819 m   1235 m   9:31  none
-    1-2       683 m   1234 m   8:38  +1:34 (18%)
+    1-2       683 m   1234 m   8:38  +1:24 (16%)
 
 Times are minutes and seconds. "Next best" is what a runner loses on the best route that's really
-different, if one is found within 20% of the fastest. The search looks at five points along the leg,
-so it can miss a short detour and say "none". In the picture, the fastest routes are red, the next
-best are dashed blue, and the course is purple. `-o FILE` saves it under another name. `sample`
-takes `--seed N` and `--size N`.
+different, if there's one within 20% of the fastest. In the picture, the fastest routes are red, the
+next best are dashed blue, and the course is purple. `-o FILE` saves it under another name. `sample`
+takes `--seed N` and `--size N`. It replaces nothing, and if it fails it leaves neither file.
 
 The exit code is 1 if a control can't be reached or `check` finds a difference, and 2 if a file or
 an argument can't be used.
@@ -52,6 +51,25 @@ northwest cell is `0 0`.
 
 Ground that rises s meters in each meter takes 1 + 2s + 8s² times as long, in any direction.
 
+## Route choices
+A choice is the best route through some cell that's well away from the fastest route: over a tenth
+of that route's length, and over two cells. It never doubles back, isn't just a wider bend in a
+better route, and loses at most 20%. The whole leg is searched, from control to control, and the
+choice that loses least is reported. So where a leg has just two ways, as in streets or on a lake's
+shore, it doesn't matter where they part and meet.
+
+A setter may still see a choice where the report says "none":
+- On open ground, a way is taken for a wider bend if a runner could get across to a better one
+  without going that far. That's so even if the better one is too near the fastest to be a choice.
+- A way isn't seen if none of its far cells has it as its best route. That happens when it has a
+  stretch so slow that those cells are quicker to reach, or to leave, by another way.
+- Distances are between the middles of cells, and losses have the sweeps' error. So a way that's
+  very near either limit may fall on the wrong side of it.
+
+Between two streets that are one cell wide, the loss is just the difference in their cells' times.
+Elsewhere it can be off by about the time to cross a cell where the ways part or meet. The errors
+below apply to it too.
+
 ## How it works
 Arrival times solve the eikonal equation by fast sweeping. A round is four sweeps, and rounds go on
 until one changes nothing. Each diagonal is updated 16 cells at a time (src/tiles.stet), and only
@@ -76,13 +94,16 @@ takes about a quarter longer.
 
 | Map | Course | Time | Memory |
 |-|-|-|-|
-| 708 × 708 sample | its own 12 legs | 0.03 s | 40 MB |
-| 2,000 × 2,000 sample | 30 legs of 100 m to 1.5 km (test/long_course.sh) | 0.08 to 0.14 s | 80 MB |
-| 5,000 × 5,000 sample | its own 12 legs | 1.2 s | 420 MB |
+| 708 × 708 sample | its own 12 legs | 0.04 s | 45 MB |
+| 2,000 × 2,000 sample | 30 legs of 100 m to 1.5 km (test/long_course.sh) | 0.10 to 0.14 s | 100 MB |
+| 2,000 × 2,000 of level forest | 12 legs between random cells | 0.4 s | 190 MB |
+| 5,000 × 5,000 sample | its own 12 legs | 1.4 s | 670 MB |
+| 10,000 × 10,000 sample | its own 12 legs | 9 s | 2 GB |
 | 707 × 707 maze | corner to corner (test/maze.py) | 0.14 s | 40 MB |
 
+Even ground is the slowest to search for a choice, since so many of its routes are nearly as good.
 The horizons have to allow for the slowest passable cell on the map. So one wild elevation, such as
-a spike of 700 m, makes every control sweep the whole map, and the 30 legs then take 1.6 s. A map is
+a spike of 700 m, makes every control sweep the whole map, and the 30 legs then take 1 s. A map is
 read fastest if all the elevations in a row have the same number of decimals. `check` runs the plain
 sweeps, which take a minute and a half on the maze.
 
@@ -121,7 +142,11 @@ checks them, and would stop with an error if one failed. That they never fail is
   it takes about the reported time.
 - The speeds, and their being the same in every direction.
 - Whether a next best route is found, which one, and what it loses, and that horizons change none of
-  those. Losses are compared with the true ones on lakes that have just two ways round.
+  those. On generated streets that are one cell wide and have just two ways, the slower is reported
+  exactly when it's a choice, with its true loss (src/two_ways.tests). Other maps are compared with
+  a plain planner that looks at every cell (src/plain_legs.tests).
+- A `sample` that fails leaves neither file, and removes nobody else's, whichever call to the disk
+  fails. If it's the call that inspects a hidden temporary file, that file stays until the next try.
 - Reading the files, whole or in pieces, and the line that a mistake is reported with.
 - The report, with its lengths, and the picture. Its pixels and the PNG's bytes match those of plain
   versions (src/plain_*.tests).
