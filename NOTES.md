@@ -1,9 +1,10 @@
 # Notes
 
 ## Rules that must always hold
-1. The times are exactly those of a plain version that makes the same sweeps one cell at a time.
+1. The times are exactly those of a plain version that makes the same sweeps one cell at a time,
+   with or without closures.
 2. A route never crosses impassable ground, and never slips between two impassable cells that touch
-   at a corner.
+   at a corner. Closed cells count as impassable, here and below, except in measuring a slope.
 3. A route runs without a gap from its leg's first control to its second.
 4. A control is reported as unreachable when there's no way to it, and only then, however winding
    the way is.
@@ -16,12 +17,23 @@
 9. A `sample` that reports a failure leaves the folder's files as it found them.
 10. A leg with just two ways gets its next best route whenever that counts as a choice, wherever it
     lies along the leg, and never otherwise.
+11. No route enters a closed area or crosses a barrier, at any slant, except through a passage. Nor
+    does one seem to in the picture.
+12. Closing ground never makes a leg quicker, apart from rounding. An open cell takes as long to
+    cross as it would with no closures.
+13. A passage always wins, whatever the order of the lines, but never opens water or a cliff.
+14. A course with no closures gets the report and the picture that it got before there were any.
 
 ## Other rules
 - When a control can't be reached, the other legs are still planned, and the course gets no total.
-- A control on water or a cliff isn't a mistake in the course. Both of its legs are unreachable.
+- A control on water, a cliff or closed ground isn't a mistake in the course. Both of its legs are
+  unreachable.
+- A closure whose points are all the same covers that one cell. A closure's word is in lower case.
+- The even-odd rule applies to each area alone, so ground where two areas overlap is closed.
+- A saving is rounded before it's compared with 0:05, so one of 4.5 s gets its note.
 - Two controls in a row may share a cell. That leg takes no time.
-- A slope is measured only toward passable neighbors, so the foot of a cliff counts as level.
+- A slope is measured only toward neighbors that aren't water or a cliff, so the foot of a cliff
+  counts as level.
 - A choice is the best route through some cell that's over a tenth of the fastest route's length,
   and over two cells, from the fastest route. It never doubles back, isn't just a wider bend, and
   loses at most 20%. The whole leg is searched, and the choice that loses least is the next best.
