@@ -1,5 +1,6 @@
 // Generated maps for other modules' tests, and a search of them that knows nothing about sweeps.
 import random
+import ./closures { Closure, Kind }
 import ./elevations { Elevation }
 import ./grid { Cell, Grid }
 import ./terrain { Ground, Terrain }
@@ -42,6 +43,21 @@ pub fn Recipe.terrain(self) -> Terrain {
 pub fn Recipe.cell(self, number: Int) -> Cell {
   var rng = random.stream(@seed, number + 1)
   Cell { x: rng.below(@width), y: rng.below(@height) }
+}
+
+// A few closures of any kind, in any order. Some reach across the map, and some stay in one part.
+pub fn make_closures(width: Size, height: Size, seed: u32) -> List<Closure> {
+  var rng = random.stream(seed, 0)
+  List.filled_by(1 + rng.below(5), _ => {
+    kind = Kind.all[rng.below(Kind.all.size)]
+    (columns, rows) = (1 + rng.below(width), 1 + rng.below(height))
+    (west, north) = (rng.below(width - columns + 1), rng.below(height - rows + 1))
+    points = List.filled_by(kind.min_points + rng.below(4), _ => {
+      Cell { x: west + rng.below(columns), y: north + rng.below(rows) }
+    })
+
+    Closure { kind, points }
+  })
 }
 
 pub table Shape | width: Size | height: Size {
