@@ -224,7 +224,7 @@ inline fn fill_level(
 // What's needed of one row of the map. It's padded to whole vectors with impassable cells.
 type Survey {
   level_times: List<F32>,  // what each cell would take if it were level
-  elevations: List<F32>,   // NaN where it's impassable, and with another vector at each end
+  elevations: List<F32>,   // NaN on water and cliffs, and with another vector at each end
 }
 
 fn Survey.new(layout: Layout) -> Survey {
@@ -266,6 +266,12 @@ simd fn Survey.load(edit self, terrain: Terrain, y: Int) {
 
     level_times[x] = by_kind[Int(kind)]
     elevations[x] = if by_kind[Int(kind)] < F32.infinity() { elevations[x] } else { F32.nan() }
+  }
+
+  // A closed cell keeps its elevation, which its neighbors' slopes depend on.
+  closed = terrain.closed else return
+  for x in 0..ground.size {
+    if closed.has(Cell { x, y }) { level_times[x] = F32.infinity() }
   }
 }
 

@@ -1,4 +1,6 @@
 // The ground, and how long it takes to run across.
+import ./cell_set { CellSet }
+import ./closures { Closure }
 import ./elevations { Elevations }
 import ./grid { Cell, Grid, value_at }
 
@@ -19,11 +21,36 @@ pub fn Ground.is_passable(self) -> Bool { self is not :water | :cliff }
 // an F32.
 pub type CellSize = F32 where 0.1 <= it <= 1000.0
 
-pub data Terrain { cell_size: CellSize, ground: Grid<Ground>, elevations: Elevations }
-  where ground.width == elevations.width and ground.height == elevations.height()
+pub data Terrain {
+  cell_size: CellSize,
+  ground: Grid<Ground>,
+  elevations: Elevations,
+  closed: CellSet? = none,  // the cells that a course has closed, if it has any closures
+} where ground.width == elevations.width and ground.height == elevations.height()
 
-// Everything off the map is impassable.
+// The same map, with just these closures in place.
+pub fn Terrain.with_closures(take self, list: [Closure]) -> Terrain {
+  @closed = if list.is_empty() {
+    none
+  } else {
+    closures.closed_cells(list, @ground.width, @ground.height)
+  }
+
+  self
+}
+
+pub inline fn Terrain.is_closed(self, cell: Cell) -> Bool {
+  @closed is some(cells) and cells.has(cell)
+}
+
+// Closed cells are impassable too, and so is everything off the map.
 pub fn Terrain.is_passable(self, cell: Cell) -> Bool {
+  claim result == (@kind_at(cell.x, cell.y).is_passable() and not @is_closed(cell))
+
+  @has_passable_ground(cell) and not @is_closed(cell)
+}
+
+fn Terrain.has_passable_ground(self, cell: Cell) -> Bool {
   claim result == @kind_at(cell.x, cell.y).is_passable()
 
   @ground.has(cell) and @ground.at(cell).is_passable()
@@ -36,7 +63,7 @@ pub spec fn Terrain.kind_at(self, x: Int, y: Int) -> Ground {
   @ground.values.get(y * @ground.width + x) else :water
 }
 
-// The mean rise or fall from a cell to its passable neighbors on one axis.
+// The mean rise or fall from a cell to its neighbors on one axis that aren't water or a cliff.
 pub spec fn Terrain.rise_at(self, x: Int, y: Int, east: Int, south: Int) -> F32 {
   own = @elevations.meters_at(x, y)
   first = (@elevations.meters_at(x - east, y - south) - own).abs()
@@ -52,7 +79,7 @@ pub spec fn Terrain.rise_at(self, x: Int, y: Int, east: Int, south: Int) -> F32 
 // The seconds that it takes to run one cell's width at a cell, in any direction.
 pub spec fn Terrain.crossing_at(self, x: Int, y: Int) -> F32 {
   opaque
-  if not @kind_at(x, y).is_passable() { return F32.infinity() }
+  if not @kind_at(x, y).is_passable() or @is_closed(Cell { x, y }) { return F32.infinity() }
 
   (across, down) = (@rise_at(x, y, 1, 0), @rise_at(x, y, 0, 1))
   @cell_size / @kind_at(x, y).speed * slowdown((across * across + down * down).sqrt() / @cell_size)
@@ -78,7 +105,7 @@ pub proof fn slopes_only_slow(terrain: Terrain, x: Int, y: Int) {
   spec kind = terrain.kind_at(x, y)
   spec time = terrain.crossing_at(x, y)
 
-  claim time.is_finite() == (kind is not :water | :cliff)
+  claim time.is_finite() == (kind is not :water | :cliff and not terrain.is_closed(Cell { x, y }))
   claim if kind.is_passable() { 0.0 < terrain.cell_size / kind.speed <= time }
 
   (across, down) = (terrain.rise_at(x, y, 1, 0), terrain.rise_at(x, y, 0, 1))
@@ -122,8 +149,9 @@ fn Terrain.slope(self, cell: Cell) -> F32 {
   (across * across + down * down).sqrt() / @cell_size
 }
 
-// Rises and falls both count, so that a sharp ridge isn't taken for level ground. Impassable
-// neighbors don't, so that the foot of a cliff isn't taken for a slope.
+// Rises and falls both count, so that a sharp ridge isn't taken for level ground. Water and cliffs
+// don't, so that the foot of a cliff isn't taken for a slope. But tape doesn't flatten a hill, so
+// closed neighbors do.
 fn Terrain.mean_rise(self, cell: Cell, neighbors: [Cell; 2]) -> F32 {
   spec east = neighbors[1].x - cell.x
   spec south = neighbors[1].y - cell.y
@@ -135,7 +163,7 @@ fn Terrain.mean_rise(self, cell: Cell, neighbors: [Cell; 2]) -> F32 {
     proof adds_to_zero(
       (@elevations.meters_at(neighbor.x, neighbor.y) - @elevations.meters_at(cell.x, cell.y)).abs()
     )
-    if @is_passable(neighbor) {
+    if @has_passable_ground(neighbor) {
       total += (@elevations.at(neighbor) - @elevations.at(cell)).abs()
       count += 1
     }

@@ -39,6 +39,10 @@ pub fn Recipe.terrain(self) -> Terrain {
   Terrain { cell_size: @relief.cell_size, ground, elevations: heights }
 }
 
+pub fn Recipe.closures(self) -> List<Closure> { make_closures(@width, @height, @seed) }
+
+pub fn Recipe.closed_terrain(self) -> Terrain { @terrain().with_closures(@closures()) }
+
 // Any cell, passable or not. Each `number` gives another.
 pub fn Recipe.cell(self, number: Int) -> Cell {
   var rng = random.stream(@seed, number + 1)
@@ -109,7 +113,7 @@ pub fn connected_to(terrain: Terrain, source: Cell) -> Grid<Bool> {
   var waiting: List<Cell> = [source]
   while waiting.pop() is some(cell) {
     if terrain.ground.get(cell) is none | some(:water) | some(:cliff) { continue }
-    if is_found.at(cell) { continue }
+    if terrain.is_closed(cell) or is_found.at(cell) { continue }
     is_found.set(cell, true)
     for (east, south) in [(1, 0), (-1, 0), (0, 1), (0, -1)] {
       waiting.push(Cell { x: cell.x + east, y: cell.y + south })

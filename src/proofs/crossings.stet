@@ -61,7 +61,8 @@ spec fn is_height(terrain: Terrain, x: Int, y: Int, elevation: F32) -> Bool {
 }
 
 spec fn is_surveyed(terrain: Terrain, x: Int, y: Int, time: F32, elevation: F32) -> Bool {
-  identical(time, level_time(terrain, terrain.kind_at(x, y)))
+  open_time = level_time(terrain, terrain.kind_at(x, y))
+  identical(time, if terrain.is_closed(Cell { x, y }) { F32.infinity() } else { open_time })
     and is_height(terrain, x, y, elevation)
 }
 
