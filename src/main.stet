@@ -75,11 +75,13 @@ fn read_large_map(path: Path) -> Terrain? {
   })
 }
 
+// The terrain has the course's closures in place.
 fn read_inputs(map: cli.File, controls: cli.File) -> (Terrain, Course) {
   // If anything goes wrong, reading it the plain way will either work or say what's wrong.
   large = read_large_map(map.path()) catch _ { none }
   terrain = large else parse_file(map, map_file.parse)
-  (terrain, parse_file(controls, text => course.parse(text, terrain)))
+  parsed = parse_file(controls, text => course.parse(text, terrain))
+  (terrain.with_closures(parsed.closures), parsed)
 }
 
 // Saves it all or nothing, as io.save does. Only that can write to a device, and only all at once.

@@ -332,3 +332,57 @@ test "a map that's large enough to be read in pieces is planned and refused like
       == refused("\"map\", line 7: expected 7 cells, but found 2")
   })
 }
+
+fn plan_on(map: Str, course: Str) -> CommandResult {
+  write_file("map", map)
+  write_file("course", course)
+  run_command("plan map course")
+}
+
+fn forest(width: Int, height: Int) -> Text {
+  "cell 30\nground\n{"{".".repeat(width)}\n".repeat(height)}"
+}
+
+test "tape doesn't flatten a hill" with scenarios {
+  with_tool(() => {
+    bank = "cell 30\nground\n.....\n=====\nelevations\n15 15 15 15 15\n0 0 0 0 0\n"
+    expect plan_on(bank, "0 1\n4 1\nbarrier 0 0  4 0\n") == CommandResult {
+      stdout: """
+        leg    straight  route  time  next best
+        S-F       120 m  120 m  2:00  none
+        total     120 m  120 m  2:00
+
+        """,
+    }
+  })
+}
+
+test "a slanting passage can be run" with scenarios {
+  with_tool(() => {
+    course = "0 0\n2 2\narea 0 0  2 0  2 2  0 2\npassage 0 0  2 2\n"
+    expect plan_on(forest(3, 3), course) == CommandResult {
+      stdout: """
+        leg    straight  route  time  next best
+        S-F        85 m   85 m  0:34  none
+        total      85 m   85 m  0:34
+
+        """,
+    }
+  })
+}
+
+test "plan names the line of a mistake in a closure" with scenarios {
+  with_tool(() => {
+    expect plan_on(forest(5, 5), "0 2\n4 2\narea 1 1  3 1\n")
+      == refused("\"course\", line 3: this area needs at least 3 points")
+  })
+}
+
+test "check compares the times from the controls, with the closures in place" with scenarios {
+  with_tool(() => {
+    write_file("map", forest(5, 5))
+    write_file("course", "0 2\nbarrier 2 0  2 4\n2 0\npassage 1 1  3 1\n4 2\n")
+    expect run_command("check map course")
+      == CommandResult { stdout: "0 of 75 times differ from the plain version's\n" }
+  })
+}
