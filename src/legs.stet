@@ -16,6 +16,7 @@ import ./times { Times }
 
 pub data Choices { fastest: Route, seconds: F64, second: Alternative? }
 
+// Closed ground counts as impassable here. A leg's note tells the two apart.
 pub type Leg = runnable(Choices) | starts_on_impassable | ends_on_impassable | cut_off
 
 // Leg i runs from control i to the next.

@@ -10,6 +10,7 @@ import ./legs
 import ./lines { Mistake }
 import ./map_file
 import ./map_reader
+import ./notes
 import ./picture { Picture }
 import ./report
 import ./sample
@@ -101,8 +102,9 @@ fn plan(map: cli.File, controls: cli.File, options: PlanOptions) -> u8 {
 
   (terrain, course) = read_inputs(map, controls)
   planned = legs.plan(terrain, course)
+  leg_notes = notes.on_legs(terrain, course, planned)
   save_picture(out, picture.draw(terrain, course, planned))
-  io.write_stdout(report.format(course, planned, terrain.cell_size))
+  io.write_stdout(report.format(course, planned, leg_notes, terrain.cell_size))
   if planned.all(leg => leg is :runnable(_)) { 0 } else { bad_news }
 }
 

@@ -1,44 +1,54 @@
-// Words a course's legs as a table.
+// Words a course's legs as a table, with their notes under it.
 import unicode
 import ./course { Course }
 import ./legs { Choices, Leg }
+import ./notes { Note }
 import ./route { center_of }
 import ./terrain { CellSize }
 
-pub fn format(course: Course, legs: [Leg], cell_size: CellSize) -> Text {
+pub fn format(course: Course, legs: [Leg], notes: [Note?], cell_size: CellSize) -> Text {
   var rows: List<List<Text>> = [["leg", "straight", "route", "time", "next best"]]
-  var straight_total = 0.0, route_total = 0.0, seconds_total = 0.0, problems = ""
+  var straight_total = 0.0, route_total = 0.0, seconds_total = 0.0, note_lines = ""
   for i, leg in legs {
     (from, to) = (course.label(i), course.label(i + 1))
     straight = center_of(course.controls[i]).distance_to(center_of(course.controls[i + 1]))
     straight_total += straight
 
     var row: List<Text> = ["{from}-{to}", meters(straight, cell_size)]
-    unreachable = "{to} can't be reached from {from}"
-    match leg {
-      :runnable(choices) => {
-        length = choices.fastest.length()
-        row.append([meters(length, cell_size), clock_time(choices.seconds), next_best(choices)])
-        route_total += length
-        seconds_total += choices.seconds
-      }
-      :starts_on_impassable => problems.add("{unreachable}: {from} is on impassable ground\n")
-      :ends_on_impassable => problems.add("{unreachable}: {to} is on impassable ground\n")
-      :cut_off => problems.add("{unreachable}: impassable ground blocks every way\n")
+    if leg is :runnable(choices) {
+      length = choices.fastest.length()
+      row.append([meters(length, cell_size), clock_time(choices.seconds), next_best(choices)])
+      route_total += length
+      seconds_total += choices.seconds
+    } else {
+      row.append(["-", "unreachable"])
     }
 
-    if leg is not :runnable(_) { row.append(["-", "unreachable"]) }
     rows.push(row)
+    if notes[i] is some(note) { note_lines.add("{word_note(note, from, to)}\n") }
   }
 
   // A total that left out a leg would pass for the time of the whole course.
-  if problems.is_empty() {
+  if legs.all(leg => leg is :runnable(_)) {
     lengths = [straight_total, route_total].map(length => meters(length, cell_size))
     rows.push(["total", lengths[0], lengths[1], clock_time(seconds_total)])
   }
 
   table = unicode.format_table(rows, [:left, :right, :right, :right, :left])
-  if problems.is_empty() { table } else { "{table}\n{problems}" }
+  if note_lines.is_empty() { table } else { "{table}\n{note_lines}" }
+}
+
+fn word_note(note: Note, from: Str, to: Str) -> Text {
+  unreachable = "{to} can't be reached from {from}"
+  match note {
+    :saves(seconds) => "{from}-{to}: ignoring the closures saves {clock_time(seconds)}"
+    :ends_on_impassable => "{unreachable}: {to} is on impassable ground"
+    :starts_on_impassable => "{unreachable}: {from} is on impassable ground"
+    :cut_off => "{unreachable}: impassable ground blocks every way"
+    :ends_on_closed => "{unreachable}: {to} is on closed ground"
+    :starts_on_closed => "{unreachable}: {from} is on closed ground"
+    :closed_off => "{unreachable}: closed ground blocks every way"
+  }
 }
 
 fn next_best(choices: Choices) -> Text {
