@@ -1,4 +1,5 @@
 // A set of a rectangle's cells, with one bit for each.
+import masks
 import ./grid { Cell }
 
 // Each row begins a new word, and has its westmost cell in the lowest bit. The bits past a row's
@@ -39,4 +40,56 @@ pub fn CellSet.without(take self, other: CellSet) -> CellSet {
 
   for i, word in other.words { @words[i] &= ~word }
   self
+}
+
+pub fn CellSet.within(take self, other: CellSet) -> CellSet {
+  require other.width == @width, other.height == @height
+
+  for i, word in other.words { @words[i] &= word }
+  self
+}
+
+// Visits the columns of a row's cells, from the west.
+pub inline fn CellSet.for_each_in_row(self, y: Int, visit: fn(Int)) {
+  for i, word in @words.chunk(y, @row_size()) {
+    var left = word
+    while left != 0 {
+      visit(64 * i + masks.first_set_bit(left))
+      left = masks.clear_first_set_bit(left)
+    }
+  }
+}
+
+// Its cells and those that share a side with them, or else a side or a corner.
+pub fn CellSet.grown(self, with_corners: Bool) -> CellSet {
+  size = @row_size()
+  var words = copy @words, wide = List.filled(size, u64(0))
+  for y in 0..@height {
+    row = @words.chunk(y, size)
+    for i, word in row { wide[i] = word | (word <<% 1) | (word >> 1) }
+    for i in 1..size {
+      wide[i] |= row[i - 1] >> 63
+      wide[i - 1] |= row[i] <<% 63
+    }
+
+    wide[size - 1] &= u64.max_value() >> (64 * size - @width)
+    for near in max(y - 1, 0)..min(y + 2, @height) {
+      edit into = words.chunk(near, size)
+      for i, word in if with_corners or near == y { wide[..] } else { row } { into[i] |= word }
+    }
+  }
+
+  CellSet { width: @width, height: @height, words }
+}
+
+// Each cell becomes a square that's `scale` cells wide.
+pub fn CellSet.enlarged(take self, scale: Int) -> CellSet {
+  if scale == 1 { return self }
+
+  var large = CellSet(@width * scale, @height * scale)
+  for y in 0..large.height {
+    @for_each_in_row(y / scale, x => large.add_run(y, x * scale, (x + 1) * scale - 1))
+  }
+
+  large
 }

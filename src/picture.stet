@@ -6,6 +6,7 @@ import ./canvas { Pen, Stroke }
 import ./course { Course }
 import ./grid { Cell }
 import ./legs { Leg }
+import ./overprint { Overprint }
 import ./png_file { Pixel }
 import ./route { Point, Route, center_of }
 import ./terrain { Terrain }
@@ -26,20 +27,22 @@ pub type Picture {
   pub readonly width: Size,
   pub readonly height: Size,
   view: View,
+  overprint: Overprint?,
   strokes: List<Stroke>,
 }
 
 pub fn draw(terrain: Terrain, course: Course, legs: [Leg]) -> Picture {
   longest = max(terrain.ground.width, terrain.ground.height)
   view = View { terrain, scale: min(wanted_side.ceil_div(longest), max_scale) }
+  overprint = overprint.of_course(view, course.closures, legs)
 
   // The fastest routes go over all the other lines, and the controls over those.
   layers = parallel.filled_by(2 * legs.size + course.controls.size, i => {
     if i < legs.size {
-      lesser_lines(view, course.controls[i], course.controls[i + 1], legs[i])
+      lesser_lines(view, overprint, course.controls[i], course.controls[i + 1], legs[i])
     } else if i < 2 * legs.size {
       :runnable(choices) = legs[i - legs.size] else return []
-      [route_line(view, choices.fastest, Pen { color: red, width: 3.0 })]
+      [route_line(view, overprint, choices.fastest, Pen { color: red, width: 3.0 })]
     } else {
       control_lines(view, course, i - 2 * legs.size)
     }
@@ -48,7 +51,7 @@ pub fn draw(terrain: Terrain, course: Course, legs: [Leg]) -> Picture {
   var strokes = List<Stroke>()
   for layer in take layers { strokes.append(layer) }
 
-  Picture { width: view.width(), height: view.height(), view, strokes }
+  Picture { width: view.width(), height: view.height(), view, overprint, strokes }
 }
 
 // Adds a PNG file to `output`, in pieces.
@@ -63,6 +66,7 @@ pub fn Picture.encode<O: Owned, E: Copy>(
 // Fills in some whole rows of pixels, from the row `first` on.
 pub fn Picture.paint(self, first: Int, edit rows: [u8]) {
   @view.paint(first, edit rows)
+  if @overprint is some(overprint) { overprint.paint(@view, purple, first, edit rows) }
   for stroke in @strokes { stroke.paint(edit rows, first, @width) }
 }
 
@@ -71,16 +75,29 @@ fn place(view: View, point: Point) -> Point {
 }
 
 // A route may graze an obstacle, and the pen's width mustn't make it seem to cross.
-fn route_line(view: View, route: Route, pen: Pen) -> Stroke {
+fn route_line(view: View, overprint: read Overprint?, route: Route, pen: Pen) -> Stroke {
   points = route.points.map(point => place(view, point))
-  canvas.stroke(pen, points, pixel => view.terrain.is_passable(view.cell_under(pixel)))
+  canvas.stroke(pen, points, pixel => {
+    cell = view.cell_under(pixel)
+    view.terrain.is_passable(cell) and (overprint?.beside_routes.has(cell) else true)
+  })
 }
 
-fn lesser_lines(view: View, from: Cell, to: Cell, leg: Leg) -> List<Stroke> {
+fn lesser_lines(
+  view: View,
+  overprint: read Overprint?,
+  from: Cell,
+  to: Cell,
+  leg: Leg,
+) -> List<Stroke> {
   var strokes = List<Stroke>()
   if straight_line(view, from, to, leg) is some(line) { strokes.push(line) }
   if leg is :runnable(choices) and choices.second is some(second) {
-    strokes.push(route_line(view, second.route, Pen { color: navy, width: 2.5, dash: 9.0 }))
+    strokes.push(route_line(view, overprint, second.route, Pen {
+      color: navy,
+      width: 2.5,
+      dash: 9.0,
+    }))
   }
 
   strokes

@@ -1,7 +1,9 @@
+import ./course
 import ./grid { Grid }
 import ./map_file
 import ./plain_picture
 import ./sample
+import ./test_maps
 
 // A lake with a way around each side, and an island that can't be reached.
 fn lake() -> Terrain {
@@ -9,7 +11,10 @@ fn lake() -> Terrain {
 }
 
 fn draw_course(terrain: Terrain, controls: [Cell]) -> Grid<Pixel> {
-  course = Course { controls }
+  draw_whole(terrain, Course { controls })
+}
+
+fn draw_whole(terrain: Terrain, course: Course) -> Grid<Pixel> {
   drawing = draw(terrain, course, legs.plan(terrain, course))
   var bytes = List.filled(3 * drawing.width * drawing.height, u8(0))
   for band in 0..drawing.height.ceil_div(13) {
@@ -58,4 +63,89 @@ test "the picture is the plain version's" {
   expect matches_plain(lake(), [(0, 2), (4, 2), (2, 2), (0, 0)].map(((x, y)) => Cell { x, y }))
   terrain = sample.make_terrain(12, 1)
   expect matches_plain(terrain, sample.make_course(terrain, 1).controls)
+}
+
+// Level forest, with the course's closures in place.
+fn in_forest(width: Int, height: Int, course_text: Str) -> (Terrain, Course) {
+  bare = map_file.parse("cell 4\nground\n{"{".".repeat(width)}\n".repeat(height)}")
+  parsed = course.parse(course_text, bare)
+  (bare.with_closures(parsed.closures), parsed)
+}
+
+test "so it is with closures, in cells of 40, 3 and 2 pixels" {
+  set_time_limit(120s)
+  (width, height) = each((6, 5), (467, 12), (700, 12))
+  closures = test_maps.make_closures(min(width, 30), height, each(u32(1), 2, 3))
+  (bare, open) = in_forest(width, height, "0 0\n{min(width - 1, 31)} 4\n1 3")
+  (terrain, closed) = (bare.with_closures(closures), Course { ..open, closures })
+  expect draw_whole(terrain, closed)
+    == plain_picture.draw(terrain, closed, legs.plan(terrain, closed))
+}
+
+// A map that's so wide that each cell is one pixel, without its margin.
+fn draw_small_cells(course_text: Str) -> Grid<Pixel> {
+  (terrain, parsed) = in_forest(wanted_side, 60, course_text)
+  pixels = draw_whole(terrain, parsed)
+  grid.filled_by(200, 60, cell => pixels.at(Cell { x: cell.x + margin, y: cell.y + margin }))
+}
+
+fn purple_rows(pixels: Grid<Pixel>, x: Int) -> List<Int> {
+  List.filled_by(pixels.height, y => y).filter(y => pixels.at(Cell { x, y }) == purple)
+}
+
+fn rows_between(first: Int, last: Int) -> List<Int> {
+  List.filled_by(last - first + 1, i => first + i)
+}
+
+const far_controls = "900 30\n990 30\n"
+
+test "where a cell is one pixel, a barrier is five wide and a passage is a gap of seven" {
+  pixels = draw_small_cells("{far_controls}barrier 50 0  50 59\npassage 40 30  60 30")
+
+  // Rows 26 and 34 have only the tips of its rounded ends.
+  for x in 45..=55 {
+    expected = if 48 <= x <= 52 { rows_between(0, 25) + rows_between(35, 59) } else { [] }
+    expect purple_rows(pixels, x).filter(y => y != 26 and y != 34) == expected
+  }
+
+  expect purple_rows(pixels, 50) == rows_between(0, 26) + rows_between(34, 59)
+}
+
+test "a passage makes no gap in a barrier that it stops short of" {
+  pixels =
+    draw_small_cells("{far_controls}barrier 50 0  50 59\nbarrier 53 0  53 59\npassage 40 30  52 30")
+  expect purple_rows(pixels, 53) == rows_between(0, 59)
+}
+
+test "an area is hatched over its ground, and a passage is a clear lane through it" {
+  pixels = draw_small_cells("{far_controls}area 10 2  90 2  90 57  10 57\npassage 50 0  50 59")
+  inside = grid.filled_by(30, 40, cell => pixels.at(Cell { x: cell.x + 15, y: cell.y + 10 })).values
+  expect inside.count(pixel => pixel == purple) == 216
+    and inside.count(pixel => pixel == white) == 984
+  for x in 47..=53 { expect purple_rows(pixels, x).is_empty() }
+}
+
+// The route runs along the barrier's west side, on to a control that's also on that side.
+test "a route that hugs a barrier leaves no ink on it, or across it" {
+  (barrier, from, to) = each(
+    ("100 0  100 59", "99 0", "99 59"),
+    ("60 0  119 59", "59 0", "118 59"),
+    ("120 0  80 20  80 40  120 59", "116 0", "116 59"),
+  )
+
+  (terrain, parsed) = in_forest(wanted_side, 60, "{from}\n{to}\nbarrier {barrier}")
+  drawing = draw(terrain, parsed, legs.plan(terrain, parsed))
+  own_side = test_maps.connected_to(terrain, parsed.controls[0])
+  route_ink = drawing.strokes.first_where(stroke => stroke.color == red) else panic("there's a way")
+  expect route_ink.dots.size > 100
+  expect route_ink.dots.all(dot => own_side.at(Cell { x: dot.x - margin, y: dot.y - margin }))
+}
+
+test "a route that rounds a barrier's end or takes a passage isn't drawn over purple" {
+  pixels = draw_small_cells(
+    "20 10\n180 10\n{each("barrier 100 0  100 39", "barrier 100 0  100 59\npassage 100 40  100 40")}"
+  )
+  expect pixels.at(Cell { x: 100, y: 40 }) == red
+  expect pixels.at(Cell { x: 100, y: 30 }) == purple
+  for x in 97..=103 { expect not purple_rows(pixels, x).any(y => 40 <= y <= 43) }
 }

@@ -3,19 +3,22 @@ import ./closures { Closure }
 import ./grid { Cell }
 
 pub fn is_closed(closures: [Closure], cell: Cell) -> Bool {
-  var is_shut = false
-  for closure in closures {
-    lines = lines_of(closure)
-    if closure.kind is :passage {
-      if lines.any(((a, b)) => contact(a, b, cell) is not :apart) { return false }
-    } else if lines.any(((a, b)) => contact(a, b, cell) is :through) {
-      is_shut = true
-    } else if closure.kind is :area and is_inside(lines, cell) {
-      is_shut = true
-    }
-  }
+  is_in_area = closures.any(closure => closure.kind is :area and is_inside(lines_of(closure), cell))
+  (is_in_area or is_on_line(closures, cell)) and not is_in_passage(closures, cell)
+}
 
-  is_shut
+pub fn is_on_line(closures: [Closure], cell: Cell) -> Bool {
+  closures.any(closure => {
+    closure.kind is not :passage
+      and lines_of(closure).any(((a, b)) => contact(a, b, cell) is :through)
+  })
+}
+
+pub fn is_in_passage(closures: [Closure], cell: Cell) -> Bool {
+  closures.any(closure => {
+    closure.kind is :passage
+      and lines_of(closure).any(((a, b)) => contact(a, b, cell) is not :apart)
+  })
 }
 
 pub fn lines_of(closure: Closure) -> List<(Cell, Cell)> {

@@ -1,10 +1,12 @@
 // Draws the picture the slow and obvious way, a pixel at a time.
 import math { tau }
 import ./canvas { Pen, whole_part }
+import ./closures { Closure }
 import ./course { Course }
 import ./grid { Cell, Grid }
 import ./legs { Leg }
 import ./plain_canvas
+import ./plain_closures
 import ./png_file { Pixel }
 import ./route { Point, Route, center_of }
 import ./terrain { Ground, Terrain }
@@ -42,16 +44,19 @@ pub fn draw(terrain: Terrain, course: Course, legs: [Leg]) -> Grid<Pixel> {
   longest = max(terrain.ground.width, terrain.ground.height)
   view = View { terrain, scale: min(wanted_side.ceil_div(longest), max_scale) }
   var pixels = view.draw_map()
+  beside = cells_beside_routes(terrain, legs)
+  if not course.closures.is_empty() { view.draw_closures(edit pixels, course.closures, beside) }
+
   for i, leg in legs {
     view.draw_straight_line(edit pixels, course.controls[i], course.controls[i + 1], leg)
     if leg is :runnable(choices) and choices.second is some(second) {
-      view.draw_route(edit pixels, second.route, Pen { color: navy, width: 2.5, dash: 9.0 })
+      view.draw_route(edit pixels, second.route, beside, Pen { color: navy, width: 2.5, dash: 9.0 })
     }
   }
 
   for leg in legs {
     if leg is :runnable(choices) {
-      view.draw_route(edit pixels, choices.fastest, Pen { color: red, width: 3.0 })
+      view.draw_route(edit pixels, choices.fastest, beside, Pen { color: red, width: 3.0 })
     }
   }
 
@@ -125,10 +130,76 @@ fn View.elevation_along(self, row: Int, x: F64) -> F64 {
   left + (x - F64(west)) * (right - left)
 }
 
+// Adds whatever is within some steps of the cells, going only where it may.
+fn spread(cells: [Cell], steps: Int, with_corners: Bool, may_enter: fn(Cell) -> Bool) -> Set<Cell> {
+  var found = Set.of(cells)
+  for _ in 0..steps {
+    for cell in found.keys() {
+      for east in -1..=1 {
+        for south in -1..=1 {
+          next = Cell { x: cell.x + east, y: cell.y + south }
+          if (with_corners or east * south == 0) and may_enter(next) { found.add(next) }
+        }
+      }
+    }
+  }
+
+  found
+}
+
+fn cells_beside_routes(terrain: Terrain, legs: [Leg]) -> Set<Cell> {
+  var cells = List<Cell>()
+  for leg in legs {
+    :runnable(choices) = leg else continue
+    cells.extend(choices.fastest.cells)
+    if choices.second is some(second) { cells.extend(second.route.cells) }
+  }
+
+  spread(cells, 3, false, cell => terrain.ground.has(cell) and not terrain.is_closed(cell))
+}
+
+// Lines are five pixels wide, and gaps at least six.
+fn View.draw_closures(self, edit pixels: Grid<Pixel>, closures: [Closure], beside: Set<Cell>) {
+  lines = closures.filter(closure => closure.kind is not :passage)
+  middles = lines.map(closure => Closure {
+    kind: closure.kind,
+    points: closure.points.map(cell => Cell {
+      x: margin + cell.x * @scale + @scale / 2,
+      y: margin + cell.y * @scale + @scale / 2,
+    }),
+  })
+
+  all_pixels = grid.filled_by(pixels.width, pixels.height, pixel => pixel).values
+  on_map = all_pixels.filter(pixel => @terrain.ground.has(@cell_under(pixel)))
+  thin = Set.of(on_map.filter(pixel => plain_closures.is_on_line(middles, pixel)))
+  reopened = thin.keys().filter(pixel => {
+    plain_closures.is_on_line(lines, @cell_under(pixel))
+      and not @terrain.is_closed(@cell_under(pixel))
+  })
+
+  extra = max(7 - @scale, 0) / 2
+  gaps = spread(reopened, extra + 2, true, pixel => thin.has(pixel))
+  solid =
+    spread(spread(thin.difference(gaps).keys(), 1, true, _ => true).keys(), 1, false, _ => true)
+
+  all_cells = grid.filled_by(@terrain.ground.width, @terrain.ground.height, cell => cell).values
+  passages = Set.of(all_cells.filter(cell => plain_closures.is_in_passage(closures, cell)))
+  lanes = spread(passages.keys(), extra.ceil_div(@scale), true, _ => true)
+  for pixel in on_map {
+    (cell, x, y) = (@cell_under(pixel), pixel.x - margin, pixel.y - margin)
+    gives_way = @scale < 7 and (beside.has(cell) or passages.has(cell))
+    is_hatch =
+      ((x + y) % 10 == 0 or (x - y) % 10 == 0) and @terrain.is_closed(cell) and not lanes.has(cell)
+    if is_hatch or (solid.has(pixel) and not gives_way) { pixels.set(pixel, purple) }
+  }
+}
+
 // A route may graze an obstacle, and the pen's width mustn't make it seem to cross.
-fn View.draw_route(self, edit pixels: Grid<Pixel>, route: Route, pen: Pen) {
+fn View.draw_route(self, edit pixels: Grid<Pixel>, route: Route, beside: Set<Cell>, pen: Pen) {
   points = route.points.map(point => @place(point))
-  plain_canvas.stroke(edit pixels, pen, points, pixel => @terrain.is_passable(@cell_under(pixel)))
+  plain_canvas.stroke(edit pixels, pen, points, pixel => {
+    @terrain.is_passable(@cell_under(pixel)) and beside.has(@cell_under(pixel))
+  })
 }
 
 // Joins two controls' circles, with a dashed line if the leg can't be run.
