@@ -5,6 +5,7 @@ import ./grid { Cell }
 // Each row begins a new word, and has its westmost cell in the lowest bit. The bits past a row's
 // end are never set.
 pub type CellSet { pub readonly width: Size, pub readonly height: Size, words: List<u64> }
+  where words.size == (width + 63) / 64 * height
 
 pub fn CellSet.new(width: Size, height: Size) -> CellSet {
   CellSet { width, height, words: List.filled(width.ceil_div(64) * height, u64(0)) }
@@ -12,8 +13,18 @@ pub fn CellSet.new(width: Size, height: Size) -> CellSet {
 
 inline fn CellSet.row_size(self) -> Int { (@width + 63) / 64 }
 
+// This has a value everywhere, so claims can use it freely.
+pub spec fn CellSet.has_at(self, x: Int, y: Int) -> Bool {
+  opaque
+  if not (0 <= x < @width and 0 <= y < @height) { return false }
+  word = @words.get(y * ((@width + 63) / 64) + x / 64) else return false
+  ((word >> (x % 64)) & 1) == 1
+}
+
 // It has no cell that's outside the rectangle.
 pub inline fn CellSet.has(self, cell: Cell) -> Bool {
+  claim result == @has_at(cell.x, cell.y)
+
   0 <= cell.x < @width
     and 0 <= cell.y < @height
     and ((@words[cell.y * @row_size() + cell.x / 64] >> (cell.x % 64)) & 1) == 1

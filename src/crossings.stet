@@ -257,7 +257,7 @@ simd fn Survey.load(edit self, terrain: Terrain, y: Int) {
   prove every x in 0..ground.size { ground[x] == terrain.kind_at(x, y) }
   for x, kind in ground {
     invariant every done in 0..x {
-      is_surveyed(terrain, done, y, level_times[done], elevations[done])
+      has_ground(terrain, done, y, level_times[done], elevations[done])
     }
 
     invariant every rest in x..ground.size {
@@ -271,6 +271,14 @@ simd fn Survey.load(edit self, terrain: Terrain, y: Int) {
   // A closed cell keeps its elevation, which its neighbors' slopes depend on.
   closed = terrain.closed else return
   for x in 0..ground.size {
+    invariant every done in 0..x {
+      is_surveyed(terrain, done, y, level_times[done], elevations[done])
+    }
+
+    invariant every rest in x..ground.size {
+      has_ground(terrain, rest, y, level_times[rest], elevations[rest])
+    }
+
     if closed.has(Cell { x, y }) { level_times[x] = F32.infinity() }
   }
 }

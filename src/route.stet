@@ -57,7 +57,7 @@ pub spec fn is_walk(terrain: Terrain, cells: [Cell], from: Cell, to: Cell) -> Bo
 pub spec fn is_open(terrain: Terrain, cell: Cell) -> Bool {
   terrain.ground.has(cell)
     and terrain.ground.at(cell) is not :water | :cliff
-    and not terrain.is_closed(cell)
+    and not terrain.is_closed_at(cell.x, cell.y)
 }
 
 pub spec fn share_a_side(a: Cell, b: Cell) -> Bool {

@@ -39,13 +39,19 @@ pub fn Terrain.with_closures(take self, list: [Closure]) -> Terrain {
   self
 }
 
-pub inline fn Terrain.is_closed(self, cell: Cell) -> Bool {
+pub spec fn Terrain.is_closed_at(self, x: Int, y: Int) -> Bool {
+  @closed is some(cells) and cells.has_at(x, y)
+}
+
+pub fn Terrain.is_closed(self, cell: Cell) -> Bool {
+  claim result == @is_closed_at(cell.x, cell.y)
+
   @closed is some(cells) and cells.has(cell)
 }
 
 // Closed cells are impassable too, and so is everything off the map.
 pub fn Terrain.is_passable(self, cell: Cell) -> Bool {
-  claim result == (@kind_at(cell.x, cell.y).is_passable() and not @is_closed(cell))
+  claim result == (@kind_at(cell.x, cell.y).is_passable() and not @is_closed_at(cell.x, cell.y))
 
   @has_passable_ground(cell) and not @is_closed(cell)
 }
@@ -79,7 +85,7 @@ pub spec fn Terrain.rise_at(self, x: Int, y: Int, east: Int, south: Int) -> F32 
 // The seconds that it takes to run one cell's width at a cell, in any direction.
 pub spec fn Terrain.crossing_at(self, x: Int, y: Int) -> F32 {
   opaque
-  if not @kind_at(x, y).is_passable() or @is_closed(Cell { x, y }) { return F32.infinity() }
+  if not @kind_at(x, y).is_passable() or @is_closed_at(x, y) { return F32.infinity() }
 
   (across, down) = (@rise_at(x, y, 1, 0), @rise_at(x, y, 0, 1))
   @cell_size / @kind_at(x, y).speed * slowdown((across * across + down * down).sqrt() / @cell_size)
@@ -105,7 +111,7 @@ pub proof fn slopes_only_slow(terrain: Terrain, x: Int, y: Int) {
   spec kind = terrain.kind_at(x, y)
   spec time = terrain.crossing_at(x, y)
 
-  claim time.is_finite() == (kind is not :water | :cliff and not terrain.is_closed(Cell { x, y }))
+  claim time.is_finite() == (kind is not :water | :cliff and not terrain.is_closed_at(x, y))
   claim if kind.is_passable() { 0.0 < terrain.cell_size / kind.speed <= time }
 
   (across, down) = (terrain.rise_at(x, y, 1, 0), terrain.rise_at(x, y, 0, 1))

@@ -60,9 +60,15 @@ spec fn is_height(terrain: Terrain, x: Int, y: Int, elevation: F32) -> Bool {
   }
 }
 
+// What's surveyed before any closures are counted.
+spec fn has_ground(terrain: Terrain, x: Int, y: Int, time: F32, elevation: F32) -> Bool {
+  identical(time, level_time(terrain, terrain.kind_at(x, y)))
+    and is_height(terrain, x, y, elevation)
+}
+
 spec fn is_surveyed(terrain: Terrain, x: Int, y: Int, time: F32, elevation: F32) -> Bool {
   open_time = level_time(terrain, terrain.kind_at(x, y))
-  identical(time, if terrain.is_closed(Cell { x, y }) { F32.infinity() } else { open_time })
+  identical(time, if terrain.is_closed_at(x, y) { F32.infinity() } else { open_time })
     and is_height(terrain, x, y, elevation)
 }
 
@@ -147,6 +153,19 @@ proof fn same_crossing(
   same_rise(terrain, x, y, 1, 0, here.height_at(x), here.height_at(x - 1), here.height_at(x + 1))
   same_rise(terrain, x, y, 0, 1, here.height_at(x), north.height_at(x), south.height_at(x))
   obstacle_stays_impassable(terrain.cell_size)
+  closed_cell_stays_impassable(terrain, x, y)
+}
+
+proof fn closed_cell_stays_impassable(map: Terrain, x: Int, y: Int) {
+  spec across = map.rise_at(x, y, 1, 0)
+  spec down = map.rise_at(x, y, 0, 1)
+  spec slope = (across * across + down * down).sqrt() / map.cell_size
+
+  claim identical(F32.infinity() * terrain.slowdown(slope), F32.infinity())
+
+  prove 0.0 <= across <= 50_000.0 and 0.0 <= down <= 50_000.0
+  prove 0.0 <= slope <= 1e6
+  prove 1.0 <= terrain.slowdown(slope) <= 1e13
 }
 
 proof fn obstacle_stays_impassable(cell_size: F32) {
