@@ -8,6 +8,11 @@ pub type CellSet { pub readonly width: Size, pub readonly height: Size, words: L
   where words.size == (width + 63) / 64 * height
 
 pub fn CellSet.new(width: Size, height: Size) -> CellSet {
+  claim result.width == width, result.height == height
+  claim every y in 0..height {
+    every x in 0..width { not result.has_at(x, y) }
+  }
+
   CellSet { width, height, words: List.filled(width.ceil_div(64) * height, u64(0)) }
 }
 
@@ -18,7 +23,7 @@ pub spec fn CellSet.has_at(self, x: Int, y: Int) -> Bool {
   opaque
   if not (0 <= x < @width and 0 <= y < @height) { return false }
   word = @words.get(y * ((@width + 63) / 64) + x / 64) else return false
-  ((word >> (x % 64)) & 1) == 1
+  has_bit(word, x % 64)
 }
 
 // It has no cell that's outside the rectangle.
@@ -34,20 +39,57 @@ pub inline fn CellSet.has(self, cell: Cell) -> Bool {
 pub inline fn CellSet.add_run(edit self, y: Int, first: Int, last: Int) {
   require 0 <= y < @height, 0 <= first, last < @width
 
-  if first > last { return }
-
-  edit row = @words.chunk(y, @row_size())
-  var bits = u64.max_value() <<% (first % 64)
-  for word in first / 64..last / 64 {
-    row[word] |= bits
-    bits = u64.max_value()
+  claim @width == old @width, @height == old @height
+  claim every row in 0..@height {
+    every x in 0..@width {
+      @has_at(x, row) == ((old self).has_at(x, row) or (row == y and first <= x <= last))
+    }
   }
 
-  row[last / 64] |= bits & (u64.max_value() >> (63 - last % 64))
+  if first > last { return }
+
+  start = y * @row_size()
+  for i in first / 64..last / 64 + 1 {
+    invariant @width == old @width, @height == old @height
+    invariant every at in 0..@words.size {
+      every k in 0..64 {
+        has_bit(@words[at], k)
+          == (has_bit((old @words)[at], k)
+            or (at < start + i and first <= 64 * (at - start) + k <= last))
+      }
+    }
+
+    @words[start + i] = with_bits(@words[start + i], max(first - 64 * i, 0), min(last - 64 * i, 63))
+  }
+
+  prove every row in 0..@height {
+    every x in 0..@width {
+      @has_at(x, row) == ((old self).has_at(x, row) or (row == y and first <= x <= last))
+    }
+  } by {
+    grid.has_own_index(@row_size(), @height, x / 64, row)
+    prove row == y or (row + 1) * @row_size() <= start or start + @row_size() <= row * @row_size()
+  }
+}
+
+spec fn has_bit(word: u64, k: Int) -> Bool { 0 <= k < 64 and ((word >> k) & 1) == 1 }
+
+inline fn with_bits(word: u64, low: Int, high: Int) -> u64 {
+  require 0 <= low < 64, 0 <= high < 64
+  claim every k in 0..64 { has_bit(result, k) == (has_bit(word, k) or low <= k <= high) }
+
+  word | ((u64.max_value() <<% low) & (u64.max_value() >> (63 - high)))
 }
 
 pub fn CellSet.without(take self, other: CellSet) -> CellSet {
   require other.width == @width, other.height == @height
+
+  claim result.width == other.width, result.height == other.height
+  claim every y in 0..other.height {
+    every x in 0..other.width {
+      result.has_at(x, y) == ((old self).has_at(x, y) and not other.has_at(x, y))
+    }
+  }
 
   for i, word in other.words { @words[i] &= ~word }
   self

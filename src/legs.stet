@@ -29,7 +29,7 @@ pub fn plan(terrain: Terrain, course: Course) -> List<Leg> {
   plan_legs(terrain, Solver.on(terrain), course.controls).legs
 }
 
-spec fn is_right(terrain: Terrain, solver: Solver, controls: [Cell], i: Int, leg: Leg) -> Bool {
+pub spec fn is_right(terrain: Terrain, solver: Solver, controls: [Cell], i: Int, leg: Leg) -> Bool {
   (some(from), some(to)) = (controls.get(i), controls.get(i + 1)) else return false
   keeps_to_passable_ground(terrain, leg, from, to)
     and has_true_reason(terrain, leg, from, to)
