@@ -50,7 +50,6 @@ pub inline fn CellSet.add_run(edit self, y: Int, first: Int, last: Int) {
 
   start = y * @row_size()
   for i in first / 64..last / 64 + 1 {
-    invariant @width == old @width, @height == old @height
     invariant every at in 0..@words.size {
       every k in 0..64 {
         has_bit(@words[at], k)

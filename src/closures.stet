@@ -55,7 +55,6 @@ pub fn closed_cells(closures: [Closure], width: Size, height: Size) -> CellSet {
 
   var closed = line_cells(closures, width, height)
   for closure in closures {
-    invariant closed.width == width, closed.height == height
     invariant every y in 0..height {
       every x in 0..width {
         if is_on_line(closures, x, y) { closed.has_at(x, y) }
@@ -76,12 +75,7 @@ pub fn line_cells(closures: [Closure], width: Size, height: Size) -> CellSet {
   }
 
   var cells = CellSet(width, height)
-  for done, closure in closures {
-    invariant cells.width == width, cells.height == height
-    invariant every y in 0..height {
-      every x in 0..width { cells.has_at(x, y) == is_on_line(closures[..done], x, y) }
-    }
-
+  for closure in closures {
     if closure.kind is not :passage { add_line(edit cells, closure) }
   }
 
@@ -96,12 +90,7 @@ pub fn passage_cells(closures: [Closure], width: Size, height: Size) -> CellSet 
   }
 
   var cells = CellSet(width, height)
-  for done, closure in closures {
-    invariant cells.width == width, cells.height == height
-    invariant every y in 0..height {
-      every x in 0..width { cells.has_at(x, y) == is_in_passage(closures[..done], x, y) }
-    }
-
+  for closure in closures {
     if closure.kind is :passage { add_line(edit cells, closure) }
   }
 
@@ -131,7 +120,6 @@ fn add_line(edit cells: CellSet, closure: Closure) {
 
   (segments, with_corners) = (closure.segments(), closure.kind is :passage)
   for done, segment in segments {
-    invariant cells.width == old cells.width, cells.height == old cells.height
     invariant every y in 0..cells.height {
       every x in 0..cells.width {
         cells.has_at(x, y)
@@ -163,7 +151,6 @@ fn add_segment(edit cells: CellSet, segment: Segment, with_corners: Bool) {
   }
 
   for row in segment.top.y..segment.bottom.y + 1 {
-    invariant cells.width == old cells.width, cells.height == old cells.height
     invariant every y in 0..cells.height {
       every x in 0..cells.width {
         cells.has_at(x, y)
