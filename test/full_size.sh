@@ -14,3 +14,14 @@ echo "0 of 6,516,432 times differ from the plain version's" | diff - compared
 
 # The picture is saved in pieces, and a device has to be written another way.
 "$PROGRAM" plan map course -o /dev/null | diff - report
+
+# The vector instructions leave out closed cells, and measure slopes toward them, as the plain
+# version does.
+cat >> course <<END
+area 300 250  420 280  310 400  430 390
+barrier 354 707  380 420  707 300
+passage 250 330  600 360
+END
+
+"$PROGRAM" check map course | diff - compared
+"$PROGRAM" plan map course | grep -q 'ignoring the closures saves'

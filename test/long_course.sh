@@ -16,3 +16,24 @@ timeout 60 "$PROGRAM" plan map course > report
 tail -n 1 report | grep -qx 'total   27583 m  33704 m  240:24'
 test "$(cksum < report)" = "2746563673 1381"
 test "$(cksum < routes.png)" = "1350937036 3281344"
+
+# The same course with 100 closures of 20 points: zigzag barriers, toothed areas, and a passage over
+# each barrier. This checksum only records what the program first gave.
+awk 'BEGIN {
+  for (i = 0; i < 100; i++) {
+    x = 60 + int(i / 3) % 3 * 170 + int(i / 27) * 420
+    y = 60 + int(i / 3) * 410 % 1830
+    printf "%s", i % 3 == 0 ? "barrier" : i % 3 == 1 ? "passage" : "area"
+    for (k = 0; k < 20; k++) {
+      if (i % 3 == 0) printf "  %d %d", x + 9 * k, y + k % 2 * 12
+      if (i % 3 == 1) printf "  %d %d", x + 80 + k % 2, y - 20 + 3 * k
+      if (i % 3 == 2) printf "  %d %d", x + 9 * (k < 10 ? k : 19 - k), y + (k < 10 ? 40 : 90) + k % 2 * 9
+    }
+    print ""
+  }
+}' >> course
+
+status=0
+timeout 60 "$PROGRAM" plan map course > closed || status=$?
+test "$status" = 1  # Two of the controls are on closed ground.
+test "$(cksum < closed)" = "229744543 1880"
