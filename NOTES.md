@@ -45,5 +45,8 @@
 - Lengths are measured on the level. The total is rounded once, so it may differ from the sum of the
   rounded legs.
 - A leg that can't be run is drawn as a dashed purple line. Contours are 5 m apart.
+- A barrier or an outline is drawn 5 pixels wide, and a passage's gap at least 6. In cells under 7
+  pixels wide, a line is thinner where a route or a passage runs beside it, down to its own cells.
+- A barrier's cells are hatched too, since they're closed.
 - `plan` replaces an old picture, but never its own map or course. `sample` replaces nothing, and
   makes maps up to 10,000 cells wide. Its controls may be cut off, as on an island.

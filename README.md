@@ -51,6 +51,36 @@ northwest cell is `0 0`.
 
 Ground that rises s meters in each meter takes 1 + 2s + 8s² times as long, in any direction.
 
+## Closing ground
+A course may have these lines anywhere among its controls, in any order. Each point is a column and
+a row, and means that cell's middle. Straight lines join the points.
+
+    0 6
+    area 6 2  14 2  14 9  6 9   ; out of bounds, with three or more points
+    barrier 17 0  17 9          ; not to be crossed, with two or more
+    passage 16 4  18 4          ; a way through either, with two or more
+    20 6
+
+- A barrier closes each cell that its line passes through, but not one that it only touches at a
+  corner.
+- An area closes its outline in the same way, back to its first point, and each cell whose middle is
+  inside. If the outline crosses itself, the even-odd rule says what's inside.
+- A passage reopens each cell that its line passes through or touches at a corner. It always wins,
+  but never makes water or a cliff passable.
+
+Routes keep out of closed cells as they do cliffs, but a slope is still measured toward them. A note
+under the table shows each leg that may need a marshal, because cheating saves 0:05 or more:
+
+    S-1: ignoring the closures saves 0:35
+
+If closures are all that keeps a leg from being run, its note says so:
+
+    2 can't be reached from 1: closed ground blocks every way
+
+In the picture, closed cells are cross-hatched in purple, and barriers and outlines are thick purple
+lines. Where cells are small, those lines and a passage's gap are drawn wider than they are, so a
+narrow opening between two barriers may not show unless a route takes it.
+
 ## Route choices
 A choice is the best route through some cell that's well away from the fastest route: over a tenth
 of that route's length, and over two cells. It never doubles back, isn't just a wider bend in a
@@ -96,10 +126,15 @@ takes about a quarter longer.
 |-|-|-|-|
 | 708 × 708 sample | its own 12 legs | 0.04 s | 45 MB |
 | 2,000 × 2,000 sample | 30 legs of 100 m to 1.5 km (test/long_course.sh) | 0.10 to 0.14 s | 100 MB |
+| the same | the same, with its 100 closures of 20 points | 0.17 to 0.26 s | 140 MB |
 | 2,000 × 2,000 of level forest | 12 legs between random cells | 0.4 s | 190 MB |
 | 5,000 × 5,000 sample | its own 12 legs | 1.4 s | 670 MB |
 | 10,000 × 10,000 sample | its own 12 legs | 9 s | 2 GB |
 | 707 × 707 maze | corner to corner (test/maze.py) | 0.14 s | 40 MB |
+
+A course with closures is planned twice, with them and without, so it takes up to about twice as
+long. Long detours cost more, as they would round cliffs. The worst that was measured, where 100
+closures stretched some of the 30 legs to between 5 and 10 km, took about four times as long.
 
 Even ground is the slowest to search for a choice, since so many of its routes are nearly as good.
 The horizons have to allow for the slowest passable cell on the map. So one wild elevation, such as
@@ -108,8 +143,9 @@ read fastest if all the elevations in a row have the same number of decimals. `c
 sweeps, which take a minute and a half on the maze.
 
 ## What's proved, and what's tested
-The proofs start from a map and a course that have been read, and stop at the legs that `legs.plan`
-returns. They cover the runs that finish. That a run does finish, with no error, is only tested.
+The proofs start from a map and a course that have been read, and stop at the legs and their notes,
+before those are worded. They cover the runs that finish. That a run does finish, with no error, is
+only tested.
 
 **Proved,** for every map and course:
 - There's one leg for each two controls in a row, in order (src/legs.stet).
@@ -119,9 +155,12 @@ returns. They cover the runs that finish. That a run does finish, with no error,
 - A leg's seconds are the plain version's time from its first control to its second, and its fastest
   route is the one that sweeps of the whole map would give.
 - The cells of each route, fastest or next best, lead from the leg's first control to its second.
-  None of them is water, a cliff or off the map, and each shares a whole side with the one before,
-  so a route never jumps a gap or slips through a corner.
-- A control is only said to be on impassable ground if it is.
+  None of them is closed, water, a cliff or off the map, and each shares a whole side with the one
+  before, so a route never jumps a gap or slips through a corner.
+- Each cell that a barrier or an outline passes through is closed, unless a passage reopens it, and
+  no cell of a passage is closed (src/closures.stet). Filling an area is only tested.
+- A control is only said to be on impassable or closed ground if it is. Closures are only blamed for
+  a leg that has a way without them (src/notes.stet).
 - No slope makes a cell quicker to cross than if it were level, or makes it impassable
   (src/terrain.stet).
 
@@ -140,6 +179,10 @@ checks them, and would stop with an error if one failed. That they never fail is
 **Only tested:**
 - The plain version's times are close to the true ones, a route is close to the fastest, and running
   it takes about the reported time.
+- The inside of an area is closed, and no cell is closed that shouldn't be (src/closures.tests).
+  The commands put the course's closures in place.
+- No route crosses a barrier's own line, and closing ground changes no open cell's time to cross and
+  never makes a leg quicker (src/closed_ground.tests). What ignoring the closures saves.
 - The speeds, and their being the same in every direction.
 - Whether a next best route is found, which one, and what it loses, and that horizons change none of
   those. On generated streets that are one cell wide and have just two ways, the slower is reported
