@@ -1,5 +1,11 @@
 # Notes
 
+## Open question
+- Is it right that `--points` sometimes lists more points than its ticket's two-cell rule gives? By
+  that rule alone, a runner would be sent straight over a pond, a cliff or a barrier whenever the
+  route goes round it within two cells. Rules 2 and 11 forbid that, so such a piece is split too.
+  Every other list is just as the ticket says.
+
 ## Rules that must always hold
 1. The times are exactly those of a plain version that makes the same sweeps one cell at a time,
    with or without closures.
@@ -23,6 +29,9 @@
     cross as it would with no closures.
 13. A passage always wins, whatever the order of the lines, but never opens water or a cliff.
 14. A course with no closures gets the report and the picture that it got before there were any.
+15. A route's list of points runs from its leg's first control to its second, and no cell of the
+    route is more than two cells' widths from its line. Rules 2 and 11 hold for that line too.
+16. `--points` changes nothing in the table, the notes, the picture or the exit code.
 
 ## Other rules
 - When a control can't be reached, the other legs are still planned, and the course gets no total.
@@ -48,5 +57,10 @@
 - A barrier or an outline is drawn 5 pixels wide, and a passage's gap at least 6. In cells under 7
   pixels wide, a line is thinner where a route or a passage runs beside it, down to its own cells.
 - A barrier's cells are hatched too, since they're closed.
+- In a list of points, a cell's distance is to the nearest place on a piece, which may be its end.
+- A piece that's split to keep off impassable ground is split like any other, at the farthest cell.
+  It may touch an impassable cell's corner, as a route may, and may cross slow ground.
+- Where a route goes exactly through a corner, one of the two cells beside it counts as the route's,
+  and may be listed.
 - `plan` replaces an old picture, but never its own map or course. `sample` replaces nothing, and
   makes maps up to 10,000 cells wide. Its controls may be cut off, as on an island.
