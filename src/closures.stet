@@ -5,6 +5,7 @@ part proofs/closures
 
 import ./cell_set { CellSet }
 import ./grid { Cell }
+import ./line_segment { Segment, meets }
 
 pub table Kind | min_points: Int {
   barrier      | 2
@@ -13,17 +14,6 @@ pub table Kind | min_points: Int {
 }
 
 pub data Closure { kind: Kind, points: List<Cell> } where points.size >= kind.min_points
-
-// The straight line from `a` to `b` passes through a cell, or else may just touch a corner. The
-// corners are half a cell each way from the middle, which changes `aside` by up to `corner`.
-spec fn meets(a: Cell, b: Cell, x: Int, y: Int, with_corners: Bool) -> Bool {
-  opaque
-  aside = 2 * ((b.y - a.y) * (x - a.x) - (b.x - a.x) * (y - a.y)).abs()
-  corner = (b.x - a.x).abs() + (b.y - a.y).abs()
-  min(a.x, b.x) <= x <= max(a.x, b.x)
-    and min(a.y, b.y) <= y <= max(a.y, b.y)
-    and (a == b or aside < corner or (with_corners and aside == corner))
-}
 
 // An area's line goes back to its first point, and only a passage's counts corners.
 spec fn Closure.covers(self, x: Int, y: Int) -> Bool {
@@ -97,17 +87,11 @@ pub fn passage_cells(closures: [Closure], width: Size, height: Size) -> CellSet 
   cells
 }
 
-// A straight piece of a closure's line.
-data Segment { top: Cell, bottom: Cell } where top.y <= bottom.y
-
 fn Closure.segments(self) -> List<Segment> {
   claim @is_split_into(result)
 
   count = if @kind is :area { @points.size } else { @points.size - 1 }
-  List.filled_by(count, i => {
-    (a, b) = (@points[i], @points[(i + 1) % @points.size])
-    if a.y <= b.y { Segment { top: a, bottom: b } } else { Segment { top: b, bottom: a } }
-  })
+  List.filled_by(count, i => Segment.between(@points[i], @points[(i + 1) % @points.size]))
 }
 
 fn add_line(edit cells: CellSet, closure: Closure) {
@@ -162,32 +146,6 @@ fn add_segment(edit cells: CellSet, segment: Segment, with_corners: Bool) {
     (first, last) = segment.columns_in(row, with_corners)
     cells.add_run(row, first, last)
   }
-}
-
-// The first and last cell that it passes through in one of its rows.
-inline fn Segment.columns_in(self, y: Int, with_corners: Bool) -> (Int, Int) {
-  proved require @top.y <= y <= @bottom.y
-  claim every x: Int {
-    (result.0 <= x <= result.1) == meets(@top, @bottom, x, y, with_corners)
-  }
-
-  (west, east) = (min(@top.x, @bottom.x), max(@top.x, @bottom.x))
-  (across, down) = (@bottom.x - @top.x, @bottom.y - @top.y)
-  if down == 0 { return (west, east) }
-
-  // In these units a cell is 2 * down wide. The line just touches a corner of a cell whose middle
-  // is `across.abs() + down` to one side of it.
-  middle = 2 * across * (y - @top.y)
-  reach = across.abs() + down - if with_corners { 0 } else { 1 }
-  first = @top.x + (middle - reach).ceil_div(2 * down)
-  last = @top.x + (middle + reach).floor_div(2 * down)
-  prove every x: Int {
-    (first <= x <= last) == (middle - reach <= 2 * down * (x - @top.x) <= middle + reach)
-  } by {
-    divides_both_ends(middle - reach, middle + reach, 2 * down, x - @top.x)
-  }
-
-  (max(first, west), min(last, east))
 }
 
 // Adds the cells whose middles are inside an outline, and some of those that are on it.

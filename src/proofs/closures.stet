@@ -1,12 +1,6 @@
 // The lemmas behind the claims about which cells a closure's line covers.
 part of closures
 
-proof fn divides_both_ends(low: Int, high: Int, step: Int, n: Int) {
-  require step > 0
-  claim (low.ceil_div(step) <= n) == (low <= step * n)
-  claim (n <= high.floor_div(step)) == (step * n <= high)
-}
-
 proof fn is_covered_by_segments(closure: Closure, segments: [Segment], x: Int, y: Int) {
   spec with_corners = closure.kind is :passage
 
@@ -15,10 +9,6 @@ proof fn is_covered_by_segments(closure: Closure, segments: [Segment], x: Int, y
   claim closure.covers(x, y) == any i in 0..segments.size {
     meets(segments[i].top, segments[i].bottom, x, y, with_corners)
   }
-}
-
-spec fn Segment.joins(self, a: Cell, b: Cell) -> Bool {
-  (@top == a and @bottom == b) or (@top == b and @bottom == a)
 }
 
 spec fn Closure.is_split_into(self, segments: [Segment]) -> Bool {
