@@ -13,6 +13,11 @@ pub fn Cell.neighbors(self) -> [Cell; 4] {
   ]
 }
 
+pub fn squared_distance(a: Cell, b: Cell) -> Int {
+  (east, south) = (b.x - a.x, b.y - a.y)
+  east * east + south * south
+}
+
 // The values are stored row by row, from the north.
 pub data Grid<T> { width: Size, height: Size, values: List<T> }
   where width > 0 and height > 0 and values.size == width * height

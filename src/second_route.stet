@@ -12,7 +12,7 @@ part bends, sieve
 import masks
 import ./blocks { Place, Vector, greater, lanes, lesser, vector_of }
 import ./crossings { Crossings }
-import ./grid { Cell }
+import ./grid { Cell, squared_distance }
 import ./route { Route }
 import ./terrain { Terrain }
 import ./times { Edges, Times }
@@ -235,9 +235,4 @@ fn passes_within(way: Route, cell: Cell, distance: F64, edit known: Clearance) -
 
 fn is_within(a: Cell, b: Cell, distance: F64) -> Bool {
   F64(squared_distance(a, b)).sqrt() <= distance
-}
-
-fn squared_distance(a: Cell, b: Cell) -> Int {
-  (east, south) = (b.x - a.x, b.y - a.y)
-  east * east + south * south
 }

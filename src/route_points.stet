@@ -1,0 +1,58 @@
+// Thins a route down to a few of its cells, for a runner to follow straight from one to the next.
+import ./grid { Cell, squared_distance }
+
+// How far a route's cell may be from its piece, in cell widths.
+const tolerance = 2
+
+// The list has both of the route's ends, even if they're the same cell.
+pub fn along(cells: [Cell]) -> List<Cell> {
+  require not cells.is_empty()
+
+  kept_indexes(cells).map(index => cells[index])
+}
+
+// This doesn't recurse, since a winding route may be split once for each of its bends.
+fn kept_indexes(cells: [Cell]) -> List<Int> {
+  var kept: List<Int> = [0]
+  var waiting: List<Int> = [cells.size - 1]  // The ends of the pieces to come, with the next last.
+  while waiting.pop() is some(end) {
+    if split_at(cells, kept[kept.size - 1], end) is some(middle) {
+      waiting.push(end)
+      waiting.push(middle)
+    } else {
+      kept.push(end)
+    }
+  }
+
+  kept
+}
+
+// Where to split the piece between two of the cells, or none if it will do.
+fn split_at(cells: [Cell], start: Int, end: Int) -> Int? {
+  if end - start < 2 { return none }
+
+  (a, b) = (cells[start], cells[end])
+  var farthest = start + 1, most = i128(0)
+  for index in start + 1..end {
+    gap = scaled_gap(a, b, cells[index])
+    if gap > most { (farthest, most) = (index, gap) }
+  }
+
+  if most > tolerance * tolerance * i128(scale(a, b)) { farthest } else { none }
+}
+
+// The square of a cell's distance from the piece that joins `a` and `b`, times the piece's scale.
+// That's a whole number, so a tie or a distance of just two cells isn't left to rounding.
+fn scaled_gap(a: Cell, b: Cell, cell: Cell) -> i128 {
+  (across, down, east, south) = (b.x - a.x, b.y - a.y, cell.x - a.x, cell.y - a.y)
+  (ahead, aside) = (across * east + down * south, across * south - down * east)
+  if ahead <= 0 {
+    i128(squared_distance(a, cell)) * scale(a, b)
+  } else if ahead >= scale(a, b) {
+    i128(squared_distance(b, cell)) * scale(a, b)
+  } else {
+    i128(aside) * aside
+  }
+}
+
+fn scale(a: Cell, b: Cell) -> Int { max(squared_distance(a, b), 1) }
