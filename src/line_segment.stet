@@ -44,6 +44,16 @@ pub inline fn Segment.columns_in(self, y: Int, with_corners: Bool) -> (Int, Int)
   (max(first, west), min(last, east))
 }
 
+// The column of the cell whose southeast corner it leaves a row by, if it leaves by a corner.
+pub fn Segment.corner_below(self, y: Int) -> Int? {
+  if not (@top.y <= y < @bottom.y) { return none }
+
+  // In these units a cell is 2 * down wide, and the top cell's east side is at 0.
+  (across, down) = (@bottom.x - @top.x, @bottom.y - @top.y)
+  exit = across * (2 * (y - @top.y) + 1) - down
+  if exit.floor_mod(2 * down) == 0 { @top.x + exit.floor_div(2 * down) } else { none }
+}
+
 proof fn divides_both_ends(low: Int, high: Int, step: Int, n: Int) {
   require step > 0
   claim (low.ceil_div(step) <= n) == (low <= step * n)

@@ -28,10 +28,10 @@ pub fn lines_of(closure: Closure) -> List<(Cell, Cell)> {
   lines
 }
 
-type Contact = apart | corner | through
+pub type Contact = apart | corner | through
 
 // A line passes through a cell if it has some of the cell's corners on each side.
-fn contact(a: Cell, b: Cell, cell: Cell) -> Contact {
+pub fn contact(a: Cell, b: Cell, cell: Cell) -> Contact {
   if cell == a { return :through }
   if not (min(a.x, b.x) <= cell.x <= max(a.x, b.x) and min(a.y, b.y) <= cell.y <= max(a.y, b.y)) {
     return :apart
