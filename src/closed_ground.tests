@@ -6,6 +6,7 @@ import ./legs { Leg }
 import ./plain_closures
 import ./plain_legs
 import ./route { Point, Route, center_of }
+import ./route_points
 import ./terrain { Ground, Terrain }
 import ./test_maps { Recipe }
 
@@ -75,5 +76,17 @@ test "with no passage, no route crosses a barrier or an outline, at any slant" (
     expect not closures.any(closure => crosses(choices.fastest, closure))
     second = choices.second else continue
     expect not closures.any(closure => crosses(second.route, closure))
+  }
+}
+
+test "with no passage, no list of points leads across a barrier or an outline" (recipe: Recipe) {
+  closures = recipe.closures().filter(closure => closure.kind is not :passage)
+  terrain = recipe.terrain().with_closures(closures)
+  for leg in plan(recipe, terrain) {
+    :runnable(choices) = leg else continue
+    for route in [choices.fastest, choices.second?.route else choices.fastest] {
+      line = route_points.along(terrain, route.cells).map(center_of)
+      expect not closures.any(closure => meets(line, closure))
+    }
   }
 }

@@ -1,15 +1,19 @@
 // Lists a route's points the slow and obvious way, by recursion and with fractions.
 import ./grid { Cell }
+import ./plain_beeline
+import ./terrain { Terrain }
 
-pub fn along(cells: [Cell]) -> List<Cell> {
+pub fn along(terrain: Terrain, cells: [Cell]) -> List<Cell> {
   (a, b) = (cells[0], cells[cells.size - 1])
   if cells.size <= 2 { return [a, b] }
 
   gaps = cells[1..cells.size - 1].map(cell => squared_gap(a, b, cell))
-  if gaps.all(gap => gap.is_within_two_cells()) { return [a, b] }
+  if gaps.all(gap => gap.is_within_two_cells()) and plain_beeline.is_passable(terrain, a, b) {
+    return [a, b]
+  }
 
   farthest = gaps.find_where(gap => not gaps.any(other => other.exceeds(gap))) else panic("no gaps")
-  along(cells[..farthest + 2]) + along(cells[farthest + 1..])[1..]
+  along(terrain, cells[..farthest + 2]) + along(terrain, cells[farthest + 1..])[1..]
 }
 
 data Fraction { over: Int, under: Int }

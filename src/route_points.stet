@@ -1,22 +1,24 @@
 // Thins a route down to a few of its cells, for a runner to follow straight from one to the next.
+import ./beeline
 import ./grid { Cell, squared_distance }
+import ./terrain { Terrain }
 
 // How far a route's cell may be from its piece, in cell widths.
 const tolerance = 2
 
 // The list has both of the route's ends, even if they're the same cell.
-pub fn along(cells: [Cell]) -> List<Cell> {
+pub fn along(terrain: Terrain, cells: [Cell]) -> List<Cell> {
   require not cells.is_empty()
 
-  kept_indexes(cells).map(index => cells[index])
+  kept_indexes(terrain, cells).map(index => cells[index])
 }
 
 // This doesn't recurse, since a winding route may be split once for each of its bends.
-fn kept_indexes(cells: [Cell]) -> List<Int> {
+fn kept_indexes(terrain: Terrain, cells: [Cell]) -> List<Int> {
   var kept: List<Int> = [0]
   var waiting: List<Int> = [cells.size - 1]  // The ends of the pieces to come, with the next last.
   while waiting.pop() is some(end) {
-    if split_at(cells, kept[kept.size - 1], end) is some(middle) {
+    if split_at(terrain, cells, kept[kept.size - 1], end) is some(middle) {
       waiting.push(end)
       waiting.push(middle)
     } else {
@@ -28,7 +30,7 @@ fn kept_indexes(cells: [Cell]) -> List<Int> {
 }
 
 // Where to split the piece between two of the cells, or none if it will do.
-fn split_at(cells: [Cell], start: Int, end: Int) -> Int? {
+fn split_at(terrain: Terrain, cells: [Cell], start: Int, end: Int) -> Int? {
   if end - start < 2 { return none }
 
   (a, b) = (cells[start], cells[end])
@@ -38,7 +40,10 @@ fn split_at(cells: [Cell], start: Int, end: Int) -> Int? {
     if gap > most { (farthest, most) = (index, gap) }
   }
 
-  if most > tolerance * tolerance * i128(scale(a, b)) { farthest } else { none }
+  // A piece that's near enough could still cut across a pond or a barrier that the route goes
+  // round.
+  is_near = most <= tolerance * tolerance * i128(scale(a, b))
+  if is_near and beeline.is_passable(terrain, a, b) { none } else { farthest }
 }
 
 // The square of a cell's distance from the piece that joins `a` and `b`, times the piece's scale.
