@@ -25,6 +25,7 @@ type Command =
 
 data PlanOptions {
   out: cli.File?,  // where to save the picture, in place of routes.png
+  points: Bool,    // list each route as a few points, for test running
 }
 
 data SampleOptions {
@@ -104,7 +105,9 @@ fn plan(map: cli.File, controls: cli.File, options: PlanOptions) -> u8 {
   planned = legs.plan(terrain, course)
   leg_notes = notes.on_legs(terrain, course, planned)
   save_picture(out, picture.draw(terrain, course, planned))
-  io.write_stdout(report.format(course, planned, leg_notes, terrain.cell_size))
+  var text = report.format(course, planned, leg_notes, terrain.cell_size)
+  if options.points { text.add(report.format_points(terrain, course, planned)) }
+  io.write_stdout(text)
   if planned.all(leg => leg is :runnable(_)) { 0 } else { bad_news }
 }
 

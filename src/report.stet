@@ -1,10 +1,11 @@
-// Words a course's legs as a table, with their notes under it.
+// Words a course's legs as a table, with their notes under it, and lists their routes' points.
 import unicode
 import ./course { Course }
 import ./legs { Choices, Leg }
 import ./notes { Note }
-import ./route { center_of }
-import ./terrain { CellSize }
+import ./route { Route, center_of }
+import ./route_points
+import ./terrain { CellSize, Terrain }
 
 pub fn format(course: Course, legs: [Leg], notes: [Note?], cell_size: CellSize) -> Text {
   var rows: List<List<Text>> = [["leg", "straight", "route", "time", "next best"]]
@@ -36,6 +37,25 @@ pub fn format(course: Course, legs: [Leg], notes: [Note?], cell_size: CellSize) 
 
   table = unicode.format_table(rows, [:left, :right, :right, :right, :left])
   if note_lines.is_empty() { table } else { "{table}\n{note_lines}" }
+}
+
+// This follows the report, so it begins with a blank line unless it's empty.
+pub fn format_points(terrain: Terrain, course: Course, legs: [Leg]) -> Text {
+  var lines = ""
+  for i, leg in legs {
+    :runnable(choices) = leg else continue
+    name = "{course.label(i)}-{course.label(i + 1)}"
+    lines.add("{name} fastest: {points_of(terrain, choices.fastest)}\n")
+    if choices.second is some(second) {
+      lines.add("{name} next best: {points_of(terrain, second.route)}\n")
+    }
+  }
+
+  if lines.is_empty() { lines } else { "\n{lines}" }
+}
+
+fn points_of(terrain: Terrain, route: Route) -> Text {
+  route_points.along(terrain, route.cells).map(cell => "{cell.x} {cell.y}").join("  ")
 }
 
 fn word_note(note: Note, from: Str, to: Str) -> Text {
