@@ -12,6 +12,13 @@ pub spec fn meets(a: Cell, b: Cell, x: Int, y: Int, with_corners: Bool) -> Bool 
     and (a == b or aside < corner or (with_corners and aside == corner))
 }
 
+// The straight line from `a` to `b` passes exactly through a cell's southeast corner.
+pub spec fn meets_corner(a: Cell, b: Cell, x: Int, y: Int) -> Bool {
+  opaque
+  min(a.y, b.y) <= y < max(a.y, b.y)
+    and (b.y - a.y) * (2 * (x - a.x) + 1) == (b.x - a.x) * (2 * (y - a.y) + 1)
+}
+
 pub data Segment { top: Cell, bottom: Cell } where top.y <= bottom.y
 
 pub fn Segment.between(a: Cell, b: Cell) -> Segment {
@@ -46,11 +53,17 @@ pub inline fn Segment.columns_in(self, y: Int, with_corners: Bool) -> (Int, Int)
 
 // The column of the cell whose southeast corner it leaves a row by, if it leaves by a corner.
 pub fn Segment.corner_below(self, y: Int) -> Int? {
+  claim every x: Int { (result == x) == meets_corner(@top, @bottom, x, y) }
+
   if not (@top.y <= y < @bottom.y) { return none }
 
   // In these units a cell is 2 * down wide, and the top cell's east side is at 0.
   (across, down) = (@bottom.x - @top.x, @bottom.y - @top.y)
   exit = across * (2 * (y - @top.y) + 1) - down
+  prove every x: Int {
+    meets_corner(@top, @bottom, x, y) == (exit == 2 * down * (x - @top.x))
+  }
+
   if exit.floor_mod(2 * down) == 0 { @top.x + exit.floor_div(2 * down) } else { none }
 }
 
