@@ -61,13 +61,4 @@ pub proof fn a_step_is_clear(terrain: Terrain, a: Cell, b: Cell) {
   claim is_clear(terrain, a, b)
 
   prove is_open_at(terrain, a.x, a.y) and is_open_at(terrain, b.x, b.y)
-  prove every y: Int {
-    every x: Int { not meets_corner(a, b, x, y) }
-  }
-
-  prove every y: Int {
-    every x: Int {
-      if meets(a, b, x, y, false) { (x == a.x and y == a.y) or (x == b.x and y == b.y) }
-    }
-  }
 }

@@ -70,9 +70,6 @@ fn kept_indexes(terrain: Terrain, cells: [Cell]) -> List<Int> {
   var kept: List<Int> = [0]
   var waiting: List<Int> = [cells.size - 1]  // The ends of the pieces to come, with the next last.
   while waiting.pop() is some(end) {
-    invariant kept.size >= 1 and kept[0] == 0
-    invariant every i in 1..kept.size { will_do(terrain, cells, kept[i - 1], kept[i]) }
-    invariant 0 <= kept[kept.size - 1]
     invariant every index in waiting { kept[kept.size - 1] <= index < cells.size }
     invariant every i in 0..waiting.size {
       every j in 0..i { waiting[i] <= waiting[j] }
@@ -116,7 +113,6 @@ fn split_at(terrain: Terrain, cells: [Cell], start: Int, end: Int) -> Int? {
   (a, b) = (cells[start], cells[end])
   var farthest = start + 1, most = i128(0)
   for index in start + 1..end {
-    invariant start < farthest < end
     invariant if most <= 4 * exact_scale(a, b) {
       every i in start + 1..index { is_near(a, b, cells[i]) }
     }

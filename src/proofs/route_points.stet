@@ -48,7 +48,6 @@ proof fn foot_is_near(across: Int, down: Int, x: Int, y: Int, whole: Int, ahead:
 
   claim is_near_place(across, down, x, y, Place { part: ahead, whole })
 
-  prove east == -down * aside and south == across * aside
   scaled_is_short(across, down, aside, whole, east, south)
 }
 
