@@ -17,6 +17,13 @@ tail -n 1 report | grep -qx 'total   27583 m  33704 m  240:24'
 test "$(cksum < report)" = "2746563673 1381"
 test "$(cksum < routes.png)" = "1350937036 3281344"
 
+# Listing the points adds a line for each route, and changes nothing else.
+timeout 60 "$PROGRAM" plan map course --points -o listed.png > listed
+head -n "$(wc -l < report)" listed | diff - report
+cmp listed.png routes.png
+test "$(grep -c ' fastest: ' listed)" = 30
+test "$(grep -c ' next best: ' listed)" = "$(grep -c '%)$' report)"
+
 # The same course with 100 closures of 20 points: zigzag barriers, toothed areas, and a passage over
 # each barrier. This checksum only records what the program first gave.
 awk 'BEGIN {

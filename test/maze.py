@@ -86,3 +86,19 @@ assert all(cell in on_way or came_from[cell] in on_way for cell in drawn)
 
 # The start's triangle and the finish's circles hide some of the route.
 assert all(cell in drawn for cell in way if 15 < max(cell) and min(cell) < SIDE - 15)
+
+# The listed points have to lead through the maze in order, and never over a wall.
+output = subprocess.run(command + ["--points"], check=True, capture_output=True, text=True, timeout=30)
+assert output.stdout.startswith(report + "\nS-F fastest: ")
+listed = output.stdout.splitlines()[-1].split(": ")[1].split("  ")
+points = [tuple(map(int, point.split())) for point in listed]
+steps_left = {cell: steps for steps, cell in enumerate(way)}
+assert points[0] == way[-1] and points[-1] == way[0]
+for (ax, ay), (bx, by) in zip(points, points[1:]):
+    assert steps_left[ax, ay] > steps_left[bx, by]
+
+    # These places along the piece are under a hundredth of a cell apart, and none is on a side.
+    count = 128 * (abs(bx - ax) + abs(by - ay))
+    for share in (k / count + 1e-7 for k in range(count)):
+        cell = (round(ax + share * (bx - ax)), round(ay + share * (by - ay)))
+        assert cell in came_from, "a piece crosses a wall"
