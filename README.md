@@ -22,6 +22,29 @@ takes `--seed N` and `--size N`. It replaces nothing, and if it fails it leaves 
 The exit code is 1 if a control can't be reached or `check` finds a difference, and 2 if a file or
 an argument can't be used.
 
+## Points for test running
+With `--points`, `plan` ends its report with each route as a few points, for a runner to follow
+straight from one to the next:
+
+    tmp/legs plan lake.map lake.course --points
+
+    leg    straight  route  time  next best
+    S-1       171 m  217 m  0:55  +0:04 (8%)
+    1-F        40 m   40 m  0:10  none
+    total     211 m  257 m  1:05
+
+    S-1 fastest: 0 0  16 0  16 6
+    S-1 next best: 0 0  0 6  16 6
+    1-F fastest: 16 6  16 2
+
+Each point is a column and a row, and means the middle of one of the route's cells. A list begins as
+the straight piece between the controls. If one of the route's cells is more than two cells' widths
+from a piece, the farthest is added, or the earliest if several tie, and so on for the new pieces.
+
+A piece is also split if it would cross water, a cliff or closed ground, so a route gets more points
+where it winds among those. A piece may still cut across marsh or thicket that the route goes round,
+so running the points can take longer than the table says. An unreachable leg has no lines.
+
 ## Maps and courses
 Both are text, with north at the top. A semicolon begins a comment.
 
@@ -142,10 +165,13 @@ a spike of 700 m, makes every control sweep the whole map, and the 30 legs then 
 read fastest if all the elevations in a row have the same number of decimals. `check` runs the plain
 sweeps, which take a minute and a half on the maze.
 
+`--points` adds little to those times. It's slow only for a route with thousands of hairpins: one
+that winds through every other row of a 2,000 × 2,000 map takes 11 s, against 2 s without it.
+
 ## What's proved, and what's tested
-The proofs start from a map and a course that have been read, and stop at the legs and their notes,
-before those are worded. They cover the runs that finish. That a run does finish, with no error, is
-only tested.
+The proofs start from a map and a course that have been read, and stop at the legs, their notes and
+their lists of points, before those are worded. They cover the runs that finish. That a run does
+finish, with no error, is only tested.
 
 **Proved,** for every map and course:
 - There's one leg for each two controls in a row, in order (src/legs.stet).
@@ -161,6 +187,9 @@ only tested.
   no cell of a passage is closed (src/closures.stet). Filling an area is only tested.
 - A control is only said to be on impassable or closed ground if it is. Closures are only blamed for
   a leg that has a way without them (src/notes.stet).
+- A list of points is made of its route's cells, from the first to the last, and the middle of each
+  of the route's cells is within two cells' widths of its line (src/route_points.stet). That line
+  never enters water, a cliff or a closed cell, or slips between two at a corner (src/beeline.stet).
 - No slope makes a cell quicker to cross than if it were level, or makes it impassable
   (src/terrain.stet).
 
@@ -183,6 +212,8 @@ checks them, and would stop with an error if one failed. That they never fail is
   The commands put the course's closures in place.
 - No route crosses a barrier's own line, and closing ground changes no open cell's time to cross and
   never makes a leg quicker (src/closed_ground.tests). What ignoring the closures saves.
+- Which cells a list of points picks, and that it has no more than the rule calls for
+  (src/route_points.tests). `--points` prints each route's own list, and changes nothing else.
 - The speeds, and their being the same in every direction.
 - Whether a next best route is found, which one, and what it loses, and that horizons change none of
   those. On generated streets that are one cell wide and have just two ways, the slower is reported
