@@ -173,6 +173,10 @@ The proofs start from a map and a course that have been read, and stop at the le
 their lists of points, before those are worded. They cover the runs that finish. That a run does
 finish, with no error, is only tested.
 
+They also take the closed cells as given. One proof below shows that a closure's line closes its
+cells, and others that routes keep out of closed cells. That the command hands those cells to the
+planner, and that the inside of an area is among them, is only tested.
+
 **Proved,** for every map and course:
 - There's one leg for each two controls in a row, in order (src/legs.stet).
 - The vector sweeps give each cell the time that the plain version (src/plain_sweep.stet) does, to
@@ -184,12 +188,13 @@ finish, with no error, is only tested.
   None of them is closed, water, a cliff or off the map, and each shares a whole side with the one
   before, so a route never jumps a gap or slips through a corner.
 - Each cell that a barrier or an outline passes through is closed, unless a passage reopens it, and
-  no cell of a passage is closed (src/closures.stet). Filling an area is only tested.
+  no cell of a passage is closed (src/closures.stet).
 - A control is only said to be on impassable or closed ground if it is. Closures are only blamed for
   a leg that has a way without them (src/notes.stet).
-- A list of points is made of its route's cells, from the first to the last, and the middle of each
-  of the route's cells is within two cells' widths of its line (src/route_points.stet). That line
-  never enters water, a cliff or a closed cell, or slips between two at a corner (src/beeline.stet).
+- A list of points begins and ends where its route does, and each point is one of the route's cells.
+  The middle of each of the route's cells is within two cells' widths of the line through the points
+  (src/route_points.stet). That line never enters water, a cliff or a closed cell, or slips between
+  two at a corner (src/beeline.stet).
 - No slope makes a cell quicker to cross than if it were level, or makes it impassable
   (src/terrain.stet).
 
@@ -208,13 +213,13 @@ checks them, and would stop with an error if one failed. That they never fail is
 **Only tested:**
 - The plain version's times are close to the true ones, a route is close to the fastest, and running
   it takes about the reported time.
-- The inside of an area is closed, and no cell is closed that shouldn't be (src/closures.tests).
-  The commands put the course's closures in place.
-- No route crosses a barrier's own line, and closing ground changes no open cell's time to cross and
-  never makes a leg quicker (src/closed_ground.tests). What ignoring the closures saves.
-- Which cells a list of points picks, and that it has no more than the rule calls for
+- No cell is closed that shouldn't be (src/closures.tests).
+- Where there's no passage, no route or list of points crosses a barrier's own line. Closing ground
+  changes no open cell's time to cross, and never makes a leg quicker (src/closed_ground.tests).
+- A leg gets a note when ignoring the closures saves time, with the right saving (src/notes.tests).
+- A list of points has just the cells that the rule picks, in the order that they're run
   (src/route_points.tests). `--points` prints each route's own list, and changes nothing else.
-- The speeds, and their being the same in every direction.
+- Each kind of ground has the speed in the table, in every direction.
 - Whether a next best route is found, which one, and what it loses, and that horizons change none of
   those. On generated streets that are one cell wide and have just two ways, the slower is reported
   exactly when it's a choice, with its true loss (src/two_ways.tests). Other maps are compared with
