@@ -206,6 +206,69 @@ test "the two sides of a small block are no choice" with scenarios {
   })
 }
 
+// Level forest that's 101 cells wide, with a path along its north edge.
+fn plan_beside_path(cell_size: Int, rows: Int, course: Str) -> CommandResult {
+  woods = "{".".repeat(101)}\n".repeat(rows)
+  plan_on("cell {cell_size}\nground\n{"=".repeat(101)}\n{woods}", course)
+}
+
+test "going round by a path is a choice, where straight is quicker" with scenarios {
+  with_tool(() => {
+    expect plan_beside_path(10, 28, "0 24\n100 24\n") == CommandResult {
+      stdout: """
+        leg    straight   route  time  next best
+        S-F      1000 m  1000 m  5:33  +0:27 (8%)
+        total    1000 m  1000 m  5:33
+
+        """,
+    }
+  })
+}
+
+test "going straight is a choice, where the path is quicker" with scenarios {
+  with_tool(() => {
+    expect plan_beside_path(2, 18, "0 14\n100 14\n") == CommandResult {
+      stdout: """
+        leg    straight  route  time  next best
+        S-F       200 m  219 m  1:03  +0:04 (6%)
+        total     200 m  219 m  1:03
+
+        """,
+    }
+  })
+}
+
+test "a path that's too near, or that loses too much, is no choice" with scenarios {
+  with_tool(() => {
+    expect plan_beside_path(10, 42, "0 8\n100 8\n100 40\n0 40\n") == CommandResult {
+      stdout: """
+        leg    straight   route   time  next best
+        S-1      1000 m  1051 m   4:46  none
+        1-2       320 m   320 m   1:47  none
+        2-F      1000 m  1000 m   5:33  none
+        total    2320 m  2371 m  12:06
+
+        """,
+    }
+  })
+}
+
+test "a swerve round a lone boulder is no choice" with scenarios {
+  with_tool(() => {
+    (woods, half) = ("{".".repeat(61)}\n", ".".repeat(30))
+    map = "cell 10\nground\n{woods.repeat(9)}{half}#{half}\n{woods.repeat(6)}"
+    expect plan_on(map, "0 1\n60 1\n0 1\n") == CommandResult {
+      stdout: """
+        leg    straight   route  time  next best
+        S-1       600 m   600 m  3:20  none
+        1-F       600 m   600 m  3:20  none
+        total    1200 m  1200 m  6:40
+
+        """,
+    }
+  })
+}
+
 test "the legs on both sides of a river are planned" with scenarios {
   with_tool(() => {
     write_file("map", "cell 30\nground\n....~..\n....~..\n")
