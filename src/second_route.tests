@@ -1,3 +1,4 @@
+import random
 import ./elevations { Elevation }
 import ./sweep { Solver }
 import ./terrain { Ground }
@@ -32,7 +33,8 @@ fn wall(cell: Cell, north: Int, south: Int) -> Ground {
 test "even ground offers no choice" { expect second_on(_ => :forest) is none }
 
 test "nor does it on any bearing, however short the leg or near the map's edge" (recipe: Recipe) {
-  terrain = level_map(recipe.width, recipe.height, _ => :marsh)
+  ground = each(Ground.marsh, :path)
+  terrain = level_map(recipe.width, recipe.height, _ => ground)
   for number in 0..8 {
     expect second_between(terrain, recipe.cell(number), recipe.cell(number + 1)) is none
   }
@@ -58,6 +60,20 @@ test "the far side of a boulder that's off the line is just a wider bend" {
   expect second_on(cell => {
     if (cell.x - x).abs() <= 1 and (cell.y - y).abs() <= 1 { :cliff } else { :forest }
   }) is none
+}
+
+test "so is a swerve round a lone boulder anywhere, even by the map's edge" (seed: u32) {
+  var rng = random.new(seed)
+  (x, y, width, height) = (rng.below(45), rng.below(12), 1 + rng.below(4), 1 + rng.below(2))
+  ground = each(Ground.forest, :path)
+  terrain = level_map(45, 12, cell => {
+    if x <= cell.x < x + width and y <= cell.y < y + height { :cliff } else { ground }
+  })
+
+  (from, to) = (Cell { x: 0, y: rng.below(12) }, Cell { x: 44, y: rng.below(12) })
+  if terrain.is_passable(from) and terrain.is_passable(to) {
+    expect second_between(terrain, from, to) is none
+  }
 }
 
 test "an alley is a choice, though only a thin wall parts it from the better way" {
