@@ -48,6 +48,9 @@
   loses at most 20%. The whole leg is searched, and the choice that loses least is the next best.
 - A route is just a wider bend if a better one passes that cell at the same stage of the leg, and a
   runner could get across to it while staying within that same distance of the cell.
+- The best route that uses a path is no wider bend, on any ground, if it keeps to that path for a
+  tenth of the straight distance and one cell more. It's still a bend if the path leads to a better
+  cell, or to the fastest route, within twice that same distance. A street one cell wide isn't a path.
 - Where two ways tie to within the cell in which they meet, either may be drawn as the fastest. If
   that's the slower one, the other is said to lose nothing.
 - Level ground of one kind, with nothing in the way, has no choice in any direction.

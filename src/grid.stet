@@ -13,6 +13,14 @@ pub fn Cell.neighbors(self) -> [Cell; 4] {
   ]
 }
 
+// The cells that share a side or a corner with this one.
+pub fn Cell.around(self) -> [Cell; 8] {
+  [west, east, north, south] = @neighbors()
+  [west, east, north, south, @moved(-1, -1), @moved(1, -1), @moved(-1, 1), @moved(1, 1)]
+}
+
+pub fn Cell.moved(self, east: Int, south: Int) -> Cell { Cell { x: @x + east, y: @y + south } }
+
 pub fn squared_distance(a: Cell, b: Cell) -> Int {
   (east, south) = (b.x - a.x, b.y - a.y)
   east * east + south * south

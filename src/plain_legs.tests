@@ -27,24 +27,94 @@ pub fn plan_leg(terrain: Terrain, from: Cell, to: Cell) -> Leg {
 
 fn find_second(terrain: Terrain, ends: Ends, fastest: Route) -> Alternative? {
   spacing = max(0.1 * fastest.length(), 2.0)
-  for waypoint in waypoints(ends, fastest).sorted_by(waypoint => waypoint.loss) {
-    if waypoint.loss > 0.2 * F64(ends.outward.at(ends.to)) { break }
-    if fastest.cells.any(cell => is_within(cell, waypoint.cell, spacing)) { continue }
+  allowed = waypoints(ends, fastest)
+    .filter(waypoint => waypoint.loss <= 0.2 * F64(ends.outward.at(ends.to)))
+    .sorted_by(waypoint => waypoint.loss)
+  far = allowed.filter(waypoint => is_far(waypoint.cell, fastest, spacing))
+
+  var choices = List<Alternative>()
+  for waypoint in far {
     if is_wider_bend(terrain, ends, waypoint.cell, spacing) { continue }
 
-    through = route.meet(
-      terrain,
-      route.trace_route(terrain, ends.outward, ends.from, waypoint.cell),
-      route.trace_route(terrain, ends.inward, ends.to, waypoint.cell),
-    )
+    through = ends.route_through(terrain, waypoint.cell) else continue
+    choices.push(Alternative { route: through, loss: waypoint.loss })
+    break
+  }
 
-    // A trip into a dead end and back out is no choice.
-    if Set.of(through.cells).size == through.cells.size {
-      return Alternative { route: through, loss: waypoint.loss }
+  for waypoint in allowed {
+    if not is_best_on_path(terrain, ends, fastest, waypoint.cell, 2.0 * spacing) { continue }
+
+    through = ends.route_through(terrain, waypoint.cell) else continue
+    if ends.keeps_to_path(terrain, through, through.cells.find(waypoint.cell) else -1)
+        and through.cells.any(cell => is_far(cell, fastest, spacing)) {
+      choices.push(Alternative { route: through, loss: waypoint.loss })
     }
   }
 
-  none
+  copy choices.min_by(choice => choice.loss)
+}
+
+// A trip into a dead end and back out is no choice.
+fn Ends.route_through(self, terrain: Terrain, cell: Cell) -> Route? {
+  through = route.meet(
+    terrain,
+    route.trace_route(terrain, @outward, @from, cell),
+    route.trace_route(terrain, @inward, @to, cell),
+  )
+
+  if Set.of(through.cells).size == through.cells.size { through } else { none }
+}
+
+fn is_far(cell: Cell, way: Route, spacing: F64) -> Bool {
+  not way.cells.any(other => is_within(cell, other, spacing))
+}
+
+fn is_path(terrain: Terrain, cell: Cell) -> Bool {
+  terrain.is_passable(cell) and terrain.ground.at(cell) is :path
+}
+
+// Floods the path around a waypoint, in search of a better cell or the fastest route.
+fn is_best_on_path(terrain: Terrain, ends: Ends, fastest: Route, own: Cell, reach: F64) -> Bool {
+  if terrain.is_narrow(own) { return false }
+
+  var seen = Set<Cell>(), waiting = Deque<Cell>()
+  waiting.push_back(own)
+  while waiting.pop_front() is some(cell) {
+    if not is_path(terrain, cell) or not is_within(cell, own, reach) { continue }
+    if not seen.add(cell) { continue }
+    if fastest.cells.has(cell) { return false }
+    if (ends.total(cell), cell.y, cell.x) < (ends.total(own), own.y, own.x)
+        and ends.lead(ends.from) <= ends.lead(cell) < ends.lead(ends.to) {
+      return false
+    }
+
+    for other in cell.around() { waiting.push_back(other) }
+  }
+
+  seen.has(own)
+}
+
+// Whether the route's cell number `index` is in a long stretch of open path.
+fn Ends.keeps_to_path(self, terrain: Terrain, way: Route, index: Int) -> Bool {
+  var length = 0.0
+  for (start, step) in [(index, -1), (index + 1, 1)] {
+    var i = start
+    while is_on_path(terrain, way, index) and is_on_path(terrain, way, i) {
+      length += way.points[i].distance_to(way.points[i + 1])
+      i += step
+    }
+  }
+
+  length >= 0.1 * center_of(@from).distance_to(center_of(@to)) + 1.0
+}
+
+// A cell counts if the route only uses it to get round the corner between two that do.
+fn is_on_path(terrain: Terrain, way: Route, i: Int) -> Bool {
+  [before, own, after] = [i - 1, i, i + 1].map(k => {
+    way.cells.get(k) is some(cell) and is_path(terrain, cell) and not terrain.is_narrow(cell)
+  }) else panic("there are three")
+
+  own or (before and after and grid.squared_distance(way.cells[i - 1], way.cells[i + 1]) == 2)
 }
 
 // Every cell between the leg's ends where the best route doesn't turn on its heel, row by row.

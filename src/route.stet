@@ -28,9 +28,12 @@ pub data Route { cells: List<Cell>, points: List<Point> }
 // In cell widths.
 pub fn Route.length(self) -> F64 {
   var total = 0.0
-  for i in 1..@points.size { total += @points[i - 1].distance_to(@points[i]) }
+  for i in 1..@points.size { total += @length_in(i - 1) }
   total
 }
+
+// The length of the piece that crosses `cells[i]`.
+pub fn Route.length_in(self, i: Int) -> F64 { @points[i].distance_to(@points[i + 1]) }
 
 // Its line runs from the middle of one cell to the middle of the other. Each straight piece has
 // both of its ends in one cell of a walk, and so never leaves that cell.

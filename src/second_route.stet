@@ -7,7 +7,9 @@
 // A cell's lead is how many seconds farther it is from the leg's start than from its end. There's a
 // cut for every lead between the two controls' own. It's the line of cells that have at most that
 // lead, and a neighbor with more.
-part bends, sieve
+//
+// Some real choices make no such dip, and have searches of their own.
+part bends, by_path, sieve
 
 import masks
 import ./blocks { Place, Vector, greater, lanes, lesser, vector_of }
@@ -46,8 +48,12 @@ pub fn likely_horizon(seconds: F32, slowest: F32) -> F32 { 1.12 * seconds + 3.0 
 // `loss` is how many seconds longer it takes than the fastest route.
 pub data Alternative { route: Route, loss: F64 }
 
-// A cell, and the loss of the best route through it.
-data Waypoint { cell: Cell, loss: F64 }
+// A cell, the loss of the best route through it, and whether it's well away from the fastest route.
+data Waypoint { cell: Cell, loss: F64, is_far: Bool }
+
+spec fn Ends.are_joined_by(self, terrain: Terrain, choice: Alternative?) -> Bool {
+  if choice is some(found) { found.route.joins(terrain, @from, @to) }
+}
 
 pub fn find(terrain: Terrain, ends: Ends, fastest: Route) -> Alternative? {
   proved require ends.have_own_times()
@@ -56,27 +62,55 @@ pub fn find(terrain: Terrain, ends: Ends, fastest: Route) -> Alternative? {
   if ends.from == ends.to { return none }
 
   spacing = max(spacing_share * fastest.length(), min_spacing)
-  for waypoint in waypoints(ends, fastest, spacing) {
-    if is_wider_bend(ends, waypoint.cell, spacing) { continue }
+  candidates = waypoints(terrain, ends, fastest, spacing)
+  better(
+    way_through_dip(terrain, ends, candidates, spacing),
+    way_by_path(terrain, ends, fastest, candidates, spacing),
+  )
+}
 
-    through = route.meet(
-      terrain,
-      route.trace_route(terrain, ends.outward, ends.from, waypoint.cell),
-      route.trace_route(terrain, ends.inward, ends.to, waypoint.cell),
-    )
+// The one that loses less, or the first if they tie.
+fn better(take first: Alternative?, take second: Alternative?) -> Alternative? {
+  if (second?.loss else F64.infinity()) < (first?.loss else F64.infinity()) { return second }
+  first
+}
 
-    // A trip into a dead end and back out is no choice.
-    if Set.of(through.cells).size == through.cells.size {
-      return Alternative { route: through, loss: waypoint.loss }
-    }
+fn way_through_dip(
+  terrain: Terrain,
+  ends: Ends,
+  candidates: [Waypoint],
+  spacing: F64,
+) -> Alternative? {
+  proved require ends.have_own_times()
+  claim ends.are_joined_by(terrain, result)
+
+  for waypoint in candidates {
+    if not waypoint.is_far or is_wider_bend(ends, waypoint.cell, spacing) { continue }
+
+    through = route_through(terrain, ends, waypoint.cell) else continue
+    return Alternative { route: through, loss: waypoint.loss }
   }
 
   none
 }
 
-// The cells that are over `spacing` from the fastest route and lose no more than is allowed, best
-// first.
-fn waypoints(ends: Ends, fastest: Route, spacing: F64) -> List<Waypoint> {
+// Returns none for a trip into a dead end and back out, which is no choice.
+fn route_through(terrain: Terrain, ends: Ends, cell: Cell) -> Route? {
+  proved require ends.have_own_times()
+  claim if result is some(through) { through.joins(terrain, ends.from, ends.to) }
+
+  through = route.meet(
+    terrain,
+    route.trace_route(terrain, ends.outward, ends.from, cell),
+    route.trace_route(terrain, ends.inward, ends.to, cell),
+  )
+
+  if Set.of(through.cells).size == through.cells.size { through } else { none }
+}
+
+// The cells that lose no more than is allowed, best first. Each is over `spacing` from the fastest
+// route, or else on an open path, which may lead that far away.
+fn waypoints(terrain: Terrain, ends: Ends, fastest: Route, spacing: F64) -> List<Waypoint> {
   limit = max_loss * ends.outward.at(ends.to)
   first = ends.lead_at(ends.from) else fail HorizonTooNear {}
   last = ends.lead_at(ends.to) else fail HorizonTooNear {}
@@ -87,7 +121,7 @@ fn waypoints(ends: Ends, fastest: Route, spacing: F64) -> List<Waypoint> {
   most = fastest_total + limit
   if most > ends.sure_total(max(-first, last)) { fail HorizonTooNear {} }
 
-  cells = sift(ends, fastest_total, most)
+  cells = sift(terrain, ends, fastest_total, most)
   leads = fastest.cells.filter_map(cell => ends.lead_at(cell))
   var stages = Stages(leads.filter(lead => first <= lead <= last))
   for cell in fastest.cells + cells.filter(cell => ends.total_through(cell) < fastest_total) {
@@ -97,12 +131,13 @@ fn waypoints(ends: Ends, fastest: Route, spacing: F64) -> List<Waypoint> {
   var found = List<Waypoint>(), known = Clearance { cell: ends.from, distance: 0.0 }
   for cell in cells {
     lead = ends.lead_at(cell) else continue
-    if lead < first or lead >= last or passes_within(fastest, cell, spacing, edit known) {
-      continue
-    }
+    if lead < first or lead >= last { continue }
+
+    is_far = not passes_within(fastest, cell, spacing, edit known)
+    if not is_far and not is_open_path(terrain, cell) { continue }
 
     loss = ends.time_through(cell) - stages.best_totals[stages.stage_of(lead)]
-    if loss <= limit { found.push(Waypoint { cell, loss }) }
+    if loss <= limit { found.push(Waypoint { cell, loss, is_far }) }
   }
 
   found.sort_by(waypoint => (waypoint.loss, waypoint.cell.y, waypoint.cell.x))
@@ -204,6 +239,13 @@ fn Ends.lead_at(self, cell: Cell) -> F64? {
   if lead.is_finite() { lead } else { none }
 }
 
+// Whether a cell's lead is that of some cut.
+fn Ends.is_between(self, cell: Cell) -> Bool {
+  [some(first), some(own), some(last)] =
+    [@lead_at(@from), @lead_at(cell), @lead_at(@to)] else return false
+  first <= own < last
+}
+
 // A cell is on the cuts from its own lead up to this one.
 fn Ends.lead_ahead(self, cell: Cell, own: F64) -> F64 {
   var most = own
@@ -231,6 +273,16 @@ fn passes_within(way: Route, cell: Cell, distance: F64, edit known: Clearance) -
   }
 
   known.distance <= distance
+}
+
+// Whether any of a route's cells is over `distance` from all of another's.
+fn strays_from(way: Route, other: Route, distance: F64) -> Bool {
+  var known = Clearance { cell: other.cells[0], distance: 0.0 }
+  for cell in way.cells {
+    if not passes_within(other, cell, distance, edit known) { return true }
+  }
+
+  false
 }
 
 fn is_within(a: Cell, b: Cell, distance: F64) -> Bool {

@@ -159,8 +159,8 @@ test "following a cut only finds a better cell where the flood does" (recipe: Re
 }
 
 // Each waypoint, and whether it's a wider bend.
-fn verdicts(ends: Ends, fastest: Route) -> List<(Waypoint, Bool)> {
-  waypoints(ends, fastest, min_spacing)
+fn verdicts(terrain: Terrain, ends: Ends, fastest: Route) -> List<(Waypoint, Bool)> {
+  waypoints(terrain, ends, fastest, min_spacing)
     .map(waypoint => (waypoint, is_wider_bend(ends, waypoint.cell, min_spacing)))
 }
 
@@ -172,7 +172,7 @@ fn compare_cuts(terrain: Terrain, from: Cell, to: Cell) -> Int {
   if from == to or not seconds.is_finite() { return 0 }
 
   fastest = route.trace_route(terrain, outward, from, to)
-  expected = verdicts(Ends { from, to, outward, inward, crossings }, fastest)
+  expected = verdicts(terrain, Ends { from, to, outward, inward, crossings }, fastest)
   var accepted = 0
   for percent in reverse 0..=130 by 2 {
     horizon = F32(percent) / 100.0 * likely_horizon(seconds, crossings.slowest)
@@ -184,7 +184,7 @@ fn compare_cuts(terrain: Terrain, from: Cell, to: Cell) -> Int {
       Ends { from, to, outward, inward: near_inward, crossings },
       Ends { from, to, outward: near_outward, inward: near_inward, crossings },
     ] {
-      found = verdicts(ends, fastest) catch _ { continue }
+      found = verdicts(terrain, ends, fastest) catch _ { continue }
       expect found == expected
       accepted += 1
     }

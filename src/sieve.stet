@@ -1,10 +1,10 @@
 // Picks out the few cells of a leg that need a closer look, with vector instructions.
 part of second_route
 
-// Returns every cell whose total is at most `good`, every one that isn't a wider bend and whose
-// total is at most `most`, and some others. But it leaves out all those where the best route turns
-// on its heel.
-simd fn sift(ends: Ends, good: F64, most: F64) -> List<Cell> {
+// Returns every cell whose total is at most `good`, and some others. Of those whose total is at
+// most `most`, it has every one that isn't a wider bend, or is the best of the path around it. But
+// it leaves out all those where the best route turns on its heel.
+simd fn sift(terrain: Terrain, ends: Ends, good: F64, most: F64) -> List<Cell> {
   rounding = F32(1e-6 * (most + ends.crossings.slowest))  // No total that matters is off by more.
   (good_total, most_total) = (F32(good) + rounding, F32(most) + rounding)
   var found = List<Cell>(), patch = Patch {}, outward_edges = Edges {}, inward_edges = Edges {}
@@ -24,18 +24,35 @@ simd fn sift(ends: Ends, good: F64, most: F64) -> List<Cell> {
     (outward, inward) = (ends.outward.block(place), ends.inward.block(place))
     outward_edges.load(ends.outward, place)
     inward_edges.load(ends.inward, place)
+
+    // A path's best cell can only seem to be a bend if there's other ground beside it.
+    are_unsure = if is_even(ends.crossings.block(place)) { [u16(0); lanes] } else { are_near }
     for i in 0..lanes {
       are_turns = turn_back(outward_edges.neighbors(outward, i), inward_edges.neighbors(inward, i))
       are_wanted = are_good[i] | (are_near[i] & ~patch.obvious_bends(i, rounding))
-      var left = u64(are_wanted & ~are_turns)
+      var left = u64((are_wanted | are_unsure[i]) & ~are_turns)
       while left != 0 {
-        found.push(place.cell(i, masks.first_set_bit(left)))
+        lane = masks.first_set_bit(left)
+        cell = place.cell(i, lane)
+        if ((are_wanted >> lane) & 1) == 1 or is_path(terrain, cell) { found.push(cell) }
         left = masks.clear_first_set_bit(left)
       }
     }
   }
 
   found
+}
+
+// Whether all of a block's passable cells take the same time to cross.
+inline fn is_even(crossings: [Vector]) -> Bool {
+  var least = [F32.infinity(); lanes], most = [F32(0); lanes]
+  for times in crossings {
+    least = vector_of(k => lesser(times[k], least[k]))
+    most =
+      vector_of(k => if times[k] < F32.infinity() { greater(times[k], most[k]) } else { most[k] })
+  }
+
+  least.min() == most.max()
 }
 
 // The lanes in which one side's neighbor is the earliest from both ends.

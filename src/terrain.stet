@@ -56,6 +56,15 @@ pub fn Terrain.is_passable(self, cell: Cell) -> Bool {
   @has_passable_ground(cell) and not @is_closed(cell)
 }
 
+// Whether a cell is in no square of four passable ones, as in a street that's one cell wide.
+pub fn Terrain.is_narrow(self, cell: Cell) -> Bool {
+  not [(-1, -1), (1, -1), (-1, 1), (1, 1)].any(((east, south)) => {
+    @is_passable(cell.moved(east, south))
+      and @is_passable(cell.moved(east, 0))
+      and @is_passable(cell.moved(0, south))
+  })
+}
+
 fn Terrain.has_passable_ground(self, cell: Cell) -> Bool {
   claim result == @kind_at(cell.x, cell.y).is_passable()
 

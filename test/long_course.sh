@@ -1,7 +1,8 @@
 #!/bin/sh
 # Runs the built program on a course of 30 legs and a map of four million cells, which is the load
-# that it's tuned for. The checksums were confirmed with a slow version of the program, which swept
-# the whole map from every control and flooded the ground around each waypoint.
+# that it's tuned for. The report was confirmed with a slow version of the program, which swept the
+# whole map from every control and flooded the ground around each waypoint. The way by the path on
+# leg 5-6 came later, and was checked by eye.
 set -eu
 
 "$PROGRAM" sample map unused --size 2000
@@ -14,8 +15,8 @@ END
 
 timeout 60 "$PROGRAM" plan map course > report
 tail -n 1 report | grep -qx 'total   27583 m  33704 m  240:24'
-test "$(cksum < report)" = "2746563673 1381"
-test "$(cksum < routes.png)" = "1350937036 3281344"
+test "$(cksum < report)" = "436823539 1387"
+test "$(cksum < routes.png)" = "105648618 3281914"
 
 # Listing the points adds a line for each route, and changes nothing else.
 timeout 60 "$PROGRAM" plan map course --points -o listed.png > listed
@@ -43,4 +44,4 @@ awk 'BEGIN {
 status=0
 timeout 60 "$PROGRAM" plan map course > closed || status=$?
 test "$status" = 1  # Two of the controls are on closed ground.
-test "$(cksum < closed)" = "229744543 1880"
+test "$(cksum < closed)" = "1277828620 1886"

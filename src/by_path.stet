@@ -1,0 +1,95 @@
+// Finds the choice between going straight and going round by a path.
+//
+// The way by a path may be no dip in its cut, since a runner can cut in toward the straight line
+// and lose less. What marks it out is that it's the best way to use that path, and keeps to it.
+part of second_route
+
+fn way_by_path(
+  terrain: Terrain,
+  ends: Ends,
+  fastest: Route,
+  candidates: [Waypoint],
+  spacing: F64,
+) -> Alternative? {
+  proved require ends.have_own_times()
+  claim ends.are_joined_by(terrain, result)
+
+  on_fastest = Set.of(fastest.cells)
+  for waypoint in candidates {
+    if not is_best_on_path(terrain, ends, on_fastest, waypoint.cell, 2.0 * spacing) { continue }
+
+    through = route_through(terrain, ends, waypoint.cell) else continue
+    if long_stretches(terrain, ends, through).has(waypoint.cell)
+        and strays_from(through, fastest, spacing) {
+      return Alternative { route: through, loss: waypoint.loss }
+    }
+  }
+
+  none
+}
+
+// Whether a cell is on an open path that leads to no better cell, and to none of the fastest
+// route's, within `reach`. Of cells that tie, only the first is the best.
+fn is_best_on_path(
+  terrain: Terrain,
+  ends: Ends,
+  on_fastest: Set<Cell>,
+  waypoint: Cell,
+  reach: F64,
+) -> Bool {
+  if not is_open_path(terrain, waypoint) or on_fastest.has(waypoint) { return false }
+
+  rank = (ends.total_through(waypoint), waypoint.y, waypoint.x)
+  var seen = Set<Cell>(), waiting = Deque<Cell>(), cell = waypoint
+  loop {
+    for next in cell.around() {
+      if not is_path(terrain, next) or not is_within(next, waypoint, reach) { continue }
+
+      is_better = (ends.total_through(next), next.y, next.x) < rank and ends.is_between(next)
+      if is_better or on_fastest.has(next) { return false }
+      if seen.add(next) { waiting.push_back(next) }
+    }
+
+    cell = waiting.pop_front() else break
+  }
+
+  // This saves tracing a route through each scrap of path that's too small to hold a long stretch.
+  3.0 * F64(seen.size + 1) >= ends.min_stretch()
+}
+
+// In cell widths. Tracing rounds a route's corners, so one that should keep to a path for a fifth
+// of the leg may do so for little over a tenth. One that only touches it is there for about a cell.
+fn Ends.min_stretch(self) -> F64 { 0.1 * F64(squared_distance(@from, @to)).sqrt() + 1.0 }
+
+// The cells where a route keeps to an open path for long enough to count.
+fn long_stretches(terrain: Terrain, ends: Ends, way: Route) -> List<Cell> {
+  steps = List.filled_by(way.cells.size, i => i)
+  var found = List<Cell>()
+  for stretch in steps.chunks_by(i => is_on_path(terrain, way.cells, i)) {
+    if is_on_path(terrain, way.cells, stretch[0])
+        and stretch.map(i => way.length_in(i)).sum() >= ends.min_stretch() {
+      for i in stretch { found.push(way.cells[i]) }
+    }
+  }
+
+  found
+}
+
+// Where a path's cells only touch at a corner, a route has to take one that's beside them.
+fn is_on_path(terrain: Terrain, cells: [Cell], i: Int) -> Bool {
+  if is_open_path(terrain, cells[i]) { return true }
+
+  (some(before), some(after)) = (cells.get(i - 1), cells.get(i + 1)) else return false
+  squared_distance(before, after) == 2
+    and is_open_path(terrain, before)
+    and is_open_path(terrain, after)
+}
+
+// A runner could leave this path, unlike a street between walls.
+fn is_open_path(terrain: Terrain, cell: Cell) -> Bool {
+  is_path(terrain, cell) and not terrain.is_narrow(cell)
+}
+
+fn is_path(terrain: Terrain, cell: Cell) -> Bool {
+  terrain.ground.get(cell) == :path and not terrain.is_closed(cell)
+}
