@@ -32,6 +32,9 @@
 15. A route's list of points runs from its leg's first control to its second, and no cell of the
     route is more than two cells' widths from its line. Rules 2 and 11 hold for that line too.
 16. `--points` changes nothing in the table, the notes, the picture or the exit code.
+17. On level ground of one kind, beside a straight path, the slower of straight and by the path is
+    the next best whenever it's far enough away and loses little enough, provided that the way by
+    the path keeps to it for a fifth of the leg.
 
 ## Other rules
 - When a control can't be reached, the other legs are still planned, and the course gets no total.
@@ -51,6 +54,8 @@
 - The best route that uses a path is no wider bend, on any ground, if it keeps to that path for a
   tenth of the straight distance and one cell more. It's still a bend if the path leads to a better
   cell, or to the fastest route, within twice that same distance. A street one cell wide isn't a path.
+- If the fastest route keeps to a path like that, the straight line is a way too, so long as it
+  doesn't, and all its other cells take the same time. A control may be on the path, or across it.
 - Where two ways tie to within the cell in which they meet, either may be drawn as the fastest. If
   that's the slower one, the other is said to lose nothing.
 - Level ground of one kind, with nothing in the way, has no choice in any direction.

@@ -5,6 +5,7 @@ import ./course { Course }
 import ./elevations { Elevation }
 import ./grid { Cell }
 import ./legs { Choices }
+import ./plain_legs
 import ./route { Point, Route, center_of }
 import ./terrain { Ground, Terrain }
 
@@ -122,4 +123,38 @@ test "so it is at each distance from the path, on each kind of ground" {
 test "so it is where a control is on the path, or very near it" {
   (from_offset, to_offset) = each((0, 45), (1, 40), (36, 2))
   check(Layout { open: :forest, side: :west, path_width: 2, from_offset, to_offset })
+}
+
+// A path that's `width` cells wide in each column, and falls to the east by `fall` rows in 4
+// columns.
+fn beside_slanting_path(open: Ground, width: Int, fall: Int) -> Terrain {
+  ground = grid.filled_by(110, 120, cell => {
+    if 0 <= fall * cell.x / 4 - cell.y < width { Ground.path } else { open }
+  })
+
+  Terrain {
+    cell_size: 10.0,
+    ground,
+    elevations: elevations.filled_by(110, 120, _ => Elevation(0.0)),
+  }
+}
+
+test "a path that slants is a choice too, and the plain planner agrees" {
+  (open, width, fall, away) = each(
+    (Ground.forest, 4, 1, 13),
+    (Ground.forest, 4, 2, 26),
+    (Ground.field, 6, 2, 19),
+    (Ground.marsh, 2, 2, 28),
+    (Ground.thicket, 1, 4, 30),
+  )
+
+  terrain = beside_slanting_path(open, width, fall)
+  controls = [Cell { x: 0, y: away }, Cell { x: 80, y: 20 * fall + away }]
+  leg = legs.plan(terrain, Course { controls })[0]
+  expect leg == plain_legs.plan_leg(terrain, controls[0], controls[1])
+
+  :runnable(choices) = leg else panic("it's all passable")
+  second = choices.second else panic("the slower way is missed")
+  ways = [choices.fastest, second.route]
+  expect ways.count(way => way.cells.any(cell => terrain.ground.at(cell) is :path)) == 1
 }

@@ -2,6 +2,8 @@
 //
 // The way by a path may be no dip in its cut, since a runner can cut in toward the straight line
 // and lose less. What marks it out is that it's the best way to use that path, and keeps to it.
+// Where the path is the quicker, the straight way may not be the best route through any of its
+// cells, so it's drawn and timed by itself.
 part of second_route
 
 fn way_by_path(
@@ -27,6 +29,35 @@ fn way_by_path(
 
   none
 }
+
+// A straight line is only sure to be the best of its kind if the ground under it is all alike.
+fn straight_way(terrain: Terrain, ends: Ends, fastest: Route, spacing: F64) -> Alternative? {
+  claim ends.are_joined_by(terrain, result)
+
+  line = try route.straight(terrain, ends.from, ends.to)
+  off_path = line.cells.filter(cell => not is_path(terrain, cell))
+  crossing = ends.crossings.at(try off_path.first())
+  if off_path.any(cell => ends.crossings.at(cell) != crossing)
+      or long_stretches(terrain, ends, fastest).is_empty()
+      or not long_stretches(terrain, ends, line).is_empty()
+      or not strays_from(line, fastest, spacing) {
+    return none
+  }
+
+  seconds = F64(ends.outward.at(ends.to))
+  loss = max(time_straight(ends, line, crossing) - seconds, 0.0)
+  if loss <= max_loss * seconds { Alternative { route: line, loss } } else { none }
+}
+
+// Sweeps a map with nothing beside the line, so that its time runs a little long as the leg's does.
+fn time_straight(ends: Ends, line: Route, crossing: F32) -> F64 {
+  end = offset(ends.from, ends.to)
+  var bare = grid.filled_by(end.x + 1, end.y + 1, _ => crossing)
+  for cell in line.cells { bare.set(offset(ends.from, cell), ends.crossings.at(cell)) }
+  Solver(bare).arrival_times(Cell { x: 0, y: 0 }).at(end)
+}
+
+fn offset(a: Cell, b: Cell) -> Cell { Cell { x: (b.x - a.x).abs(), y: (b.y - a.y).abs() } }
 
 // Whether a cell is on an open path that leads to no better cell, and to none of the fastest
 // route's, within `reach`. Of cells that tie, only the first is the best.

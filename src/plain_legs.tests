@@ -1,6 +1,7 @@
 // Plans a leg the slow and obvious way, with times for the whole map and a look at every cell.
 import ./grid { Cell, Grid }
 import ./legs { Choices, Leg }
+import ./plain_sweep
 import ./route { Route, center_of }
 import ./second_route { Alternative }
 import ./sweep { Solver }
@@ -51,7 +52,36 @@ fn find_second(terrain: Terrain, ends: Ends, fastest: Route) -> Alternative? {
     }
   }
 
-  copy choices.min_by(choice => choice.loss)
+  best = copy choices.min_by(choice => choice.loss)
+  straight = find_straight(terrain, ends, fastest, spacing) else return best
+  other = best else return straight
+  is_new = straight.route.cells.any(cell => is_far(cell, other.route, spacing))
+  if is_new and straight.loss < other.loss { straight } else { best }
+}
+
+fn find_straight(terrain: Terrain, ends: Ends, fastest: Route, spacing: F64) -> Alternative? {
+  line = try route.straight(terrain, ends.from, ends.to)
+  paces =
+    line.cells.filter(cell => not is_path(terrain, cell)).map(cell => ends.crossing_times.at(cell))
+  pace = try paces.max()
+  if paces.min() != pace
+      or not ends.uses_path(terrain, fastest)
+      or ends.uses_path(terrain, line)
+      or not line.cells.any(cell => is_far(cell, fastest, spacing)) {
+    return none
+  }
+
+  // It's timed on a map that has the leg's first control in its northwest corner.
+  (east, south) = (ends.to.x - ends.from.x, ends.to.y - ends.from.y)
+  bare = grid.filled_by(east.abs() + 1, south.abs() + 1, cell => {
+    real = ends.from.moved(east.sign() * cell.x, south.sign() * cell.y)
+    if line.cells.has(real) { ends.crossing_times.at(real) } else { pace }
+  })
+
+  times = plain_sweep.arrival_times(bare, Cell { x: 0, y: 0 })
+  seconds = F64(ends.outward.at(ends.to))
+  loss = max(F64(times.at(Cell { x: east.abs(), y: south.abs() })) - seconds, 0.0)
+  if loss <= 0.2 * seconds { Alternative { route: line, loss } } else { none }
 }
 
 // A trip into a dead end and back out is no choice.
@@ -92,6 +122,10 @@ fn is_best_on_path(terrain: Terrain, ends: Ends, fastest: Route, own: Cell, reac
   }
 
   seen.has(own)
+}
+
+fn Ends.uses_path(self, terrain: Terrain, way: Route) -> Bool {
+  List.filled_by(way.cells.size, i => i).any(i => @keeps_to_path(terrain, way, i))
 }
 
 // Whether the route's cell number `index` is in a long stretch of open path.

@@ -120,6 +120,46 @@ pub fn trace_route(terrain: Terrain, times: Times, from: Cell, to: Cell) -> Rout
 
 proof fn center_is_inside(cell: Cell) { claim center_of(cell).is_in(cell) }
 
+// The straight line between two cells, or none if it isn't passable. Where it goes exactly through
+// a corner, it takes the cell that's in the next column.
+pub fn straight(terrain: Terrain, from: Cell, to: Cell) -> Route? {
+  claim if result is some(line) { line.joins(terrain, from, to) }
+
+  if not terrain.is_passable(from) { return none }
+
+  proof center_is_inside(from)
+  proof center_is_inside(to)
+  (start, east, south) = (center_of(from), to.x - from.x, to.y - from.y)
+  var cell = from, cells: List<Cell> = [from], points: List<Point> = [start]
+  while cell != to {
+    invariant is_walk(terrain, cells, from, cell)
+    invariant points.size == cells.size and identical(points[0], start)
+    invariant every i in 0..cells.size { points[i].is_in(cells[i]) }
+    invariant every i in 1..cells.size { points[i].is_in(cells[i - 1]) }
+
+    // The shares of the line at which it leaves this column and this row.
+    across = (F64((cell.x - from.x).abs()) + 0.5) / F64(east.abs())
+    down = (F64((cell.y - from.y).abs()) + 0.5) / F64(south.abs())
+    next = if across <= down {
+      cell.moved(if east > 0 { 1 } else { -1 }, 0)
+    } else {
+      cell.moved(0, if south > 0 { 1 } else { -1 })
+    }
+
+    if not terrain.is_passable(next) { return none }
+
+    share = min(across, down)
+    x = snap(start.x + share * F64(east), cell.x, next.x)
+    y = snap(start.y + share * F64(south), cell.y, next.y)
+    points.push(Point { x, y })
+    cells.push(next)
+    cell = next
+  }
+
+  points.push(center_of(to))
+  Route { cells, points }
+}
+
 // Runs along `first`, and then backward along `second`, which ends in the same cell.
 pub fn meet(terrain: Terrain, first: Route, second: Route) -> Route {
   spec size = first.cells.size

@@ -16,6 +16,7 @@ import ./blocks { Place, Vector, greater, lanes, lesser, vector_of }
 import ./crossings { Crossings }
 import ./grid { Cell, squared_distance }
 import ./route { Route }
+import ./sweep { Solver }
 import ./terrain { Terrain }
 import ./times { Edges, Times }
 
@@ -63,10 +64,13 @@ pub fn find(terrain: Terrain, ends: Ends, fastest: Route) -> Alternative? {
 
   spacing = max(spacing_share * fastest.length(), min_spacing)
   candidates = waypoints(terrain, ends, fastest, spacing)
-  better(
-    way_through_dip(terrain, ends, candidates, spacing),
-    way_by_path(terrain, ends, fastest, candidates, spacing),
-  )
+  var best = way_through_dip(terrain, ends, candidates, spacing)
+  best = better(best, way_by_path(terrain, ends, fastest, candidates, spacing))
+  straight = straight_way(terrain, ends, fastest, spacing) else return best
+
+  // If the sweeps have found that same way, their route and its loss stand.
+  if best is some(other) and not strays_from(straight.route, other.route, spacing) { return best }
+  better(best, straight)
 }
 
 // The one that loses less, or the first if they tie.
