@@ -269,6 +269,21 @@ test "a swerve round a lone boulder is no choice" with scenarios {
   })
 }
 
+test "there's an equally long way across 8 by 8 blocks" with scenarios {
+  with_tool(() => {
+    (street, blocks) = ("{"=".repeat(89)}\n", "{"=##########".repeat(8)}=\n".repeat(10))
+    map = "cell 5\nground\n{"{street}{blocks}".repeat(8)}{street}"
+    expect plan_on(map, "0 0\n88 88\n") == CommandResult {
+      stdout: """
+        leg    straight  route  time  next best
+        S-F       622 m  857 m  3:35  +0:00 (0%)
+        total     622 m  857 m  3:35
+
+        """,
+    }
+  })
+}
+
 test "the legs on both sides of a river are planned" with scenarios {
   with_tool(() => {
     write_file("map", "cell 30\nground\n....~..\n....~..\n")
