@@ -35,6 +35,10 @@
 17. On level ground of one kind, beside a straight path, the slower of straight and by the path is
     the next best whenever it's far enough away and loses little enough, provided that the way by
     the path keeps to it for a fifth of the leg.
+18. An equally long way through streets is a choice whenever it's far enough from the fastest route,
+    however many blocks there are.
+19. Level ground of one kind has no choice in any direction, and nor does a swerve round a lone
+    boulder.
 
 ## Other rules
 - When a control can't be reached, the other legs are still planned, and the course gets no total.
@@ -56,9 +60,10 @@
   cell, or to the fastest route, within twice that same distance. A street one cell wide isn't a path.
 - If the fastest route keeps to a path like that, the straight line is a way too, so long as it
   doesn't, and all its other cells take the same time. A control may be on the path, or across it.
+- A street is one cell wide, or no wider than that distance and between walls half as thick. Where
+  it's wider than a cell, a way that's up to 4% longer than the fastest counts as equally long.
 - Where two ways tie to within the cell in which they meet, either may be drawn as the fastest. If
   that's the slower one, the other is said to lose nothing.
-- Level ground of one kind, with nothing in the way, has no choice in any direction.
 - Lengths are measured on the level. The total is rounded once, so it may differ from the sum of the
   rounded legs.
 - A leg that can't be run is drawn as a dashed purple line. Contours are 5 m apart.

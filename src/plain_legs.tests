@@ -52,11 +52,91 @@ fn find_second(terrain: Terrain, ends: Ends, fastest: Route) -> Alternative? {
     }
   }
 
+  choices.append(find_in_streets(terrain, ends, fastest, far, spacing))
   best = copy choices.min_by(choice => choice.loss)
   straight = find_straight(terrain, ends, fastest, spacing) else return best
   other = best else return straight
   is_new = straight.route.cells.any(cell => is_far(cell, other.route, spacing))
   if is_new and straight.loss < other.loss { straight } else { best }
+}
+
+fn find_in_streets(
+  terrain: Terrain,
+  ends: Ends,
+  fastest: Route,
+  far: [Waypoint],
+  spacing: F64,
+) -> List<Alternative> {
+  var tried = List<Waypoint>()
+  for waypoint in far {
+    if waypoint.cell.around().any(cell => not terrain.is_passable(cell))
+        and not is_wider_bend(terrain, ends, waypoint.cell, 1.5)
+        and not tried.any(other => is_within(other.cell, waypoint.cell, spacing)) {
+      tried.push(waypoint)
+    }
+  }
+
+  is_too_quick = fastest.cells.any(
+    cell => terrain.is_narrow(cell) and ends.running_time(cell) > ends.total(cell)
+  )
+  tried.filter_map(waypoint => {
+    through = try ends.route_through(terrain, waypoint.cell)
+    nearby = through.cells.filter(cell => is_within(cell, waypoint.cell, 2.0 * spacing))
+    if street_length(terrain, through, 1.0) > street_length(terrain, fastest, 1.04)
+        or 2 * nearby.count(cell => is_in_street(terrain, cell, spacing)) < nearby.size {
+      return none
+    }
+
+    [own, least] = [through, fastest].map(
+      way => ends.retime(terrain, way, ends.lead(waypoint.cell))
+    ) else panic("there are two")
+    loss = if is_too_quick { max(own - least, 0.0) } else { waypoint.loss }
+    if loss <= 0.2 * F64(ends.outward.at(ends.to)) {
+      Alternative { route: through, loss }
+    } else {
+      none
+    }
+  })
+}
+
+// What it runs outside narrow cells is stretched by `factor`.
+fn street_length(terrain: Terrain, way: Route, factor: F64) -> F64 {
+  wide = List.filled_by(way.cells.size, i => i).filter(i => not terrain.is_narrow(way.cells[i]))
+  F64(way.cells.size - wide.size)
+    + factor * wide.map(i => way.points[i].distance_to(way.points[i + 1])).sum()
+}
+
+fn is_in_street(terrain: Terrain, cell: Cell, spacing: F64) -> Bool {
+  terrain.is_narrow(cell) or [(1, 0), (0, 1)].any(((east, south)) => {
+    var first = cell, last = cell
+    while terrain.is_passable(first.moved(-east, -south)) { first = first.moved(-east, -south) }
+    while terrain.is_passable(last.moved(east, south)) { last = last.moved(east, south) }
+    width = last.x - first.x + last.y - first.y + 1
+    depth = 1 + width / 2
+    F64(width) <= spacing
+      and not terrain.is_passable(first.moved(-depth * east, -depth * south))
+      and not terrain.is_passable(last.moved(depth * east, depth * south))
+  })
+}
+
+// Adds up a route's cells from each end to the one nearest this lead, with no slant in a narrow
+// one.
+fn Ends.retime(self, terrain: Terrain, way: Route, lead: F64) -> F64 {
+  middle = way.cells.find_min_by(cell => (@lead(cell) - lead).abs()) else panic("a route has cells")
+  var there = 0.0, back = 0.0
+  for i in 1..=middle {
+    there += @step(terrain, @outward, way.cells[i - 1], way.cells[i])
+  }
+
+  for i in reverse middle..way.cells.size - 1 {
+    back += @step(terrain, @inward, way.cells[i + 1], way.cells[i])
+  }
+
+  there + back - @crossing_times.at(way.cells[middle])
+}
+
+fn Ends.step(self, terrain: Terrain, times: Times, from: Cell, to: Cell) -> F64 {
+  if terrain.is_narrow(to) { @crossing_times.at(to) } else { F64(times.at(to)) - times.at(from) }
 }
 
 fn find_straight(terrain: Terrain, ends: Ends, fastest: Route, spacing: F64) -> Alternative? {

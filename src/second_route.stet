@@ -9,7 +9,7 @@
 // lead, and a neighbor with more.
 //
 // Some real choices make no such dip, and have searches of their own.
-part bends, by_path, sieve
+part bends, by_path, sieve, streets
 
 import masks
 import ./blocks { Place, Vector, greater, lanes, lesser, vector_of }
@@ -66,6 +66,7 @@ pub fn find(terrain: Terrain, ends: Ends, fastest: Route) -> Alternative? {
   candidates = waypoints(terrain, ends, fastest, spacing)
   var best = way_through_dip(terrain, ends, candidates, spacing)
   best = better(best, way_by_path(terrain, ends, fastest, candidates, spacing))
+  best = better(best, way_through_streets(terrain, ends, fastest, candidates, spacing))
   straight = straight_way(terrain, ends, fastest, spacing) else return best
 
   // If the sweeps have found that same way, their route and its loss stand.
