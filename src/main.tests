@@ -531,6 +531,26 @@ test "a passage opens a barrier that's listed after it" with scenarios {
   })
 }
 
+test "nobody gets past a gate in another barrier, or one cell of a slanting one" with scenarios {
+  with_tool(() => {
+    (course, straight) = each(
+      ("160 0\n240 20\nbarrier 0 10  1399 10\nbarrier 100 0  100 10\npassage 99 9  101 9\n", 165),
+      ("20 1\n200 1\nbarrier 93 0  107 20\npassage 100 11  100 11\n", 360),
+    )
+
+    expect plan_on("cell 2\nground\n{"{".".repeat(1400)}\n".repeat(21)}", course) == CommandResult {
+      exit_code: 1,
+      stdout: """
+        leg  straight  route         time  next best
+        S-F     {straight} m      -  unreachable
+
+        F can't be reached from S: closed ground blocks every way
+
+        """,
+    }
+  })
+}
+
 test "closures are only blamed for a leg that could be run without them" with scenarios {
   with_tool(() => {
     controls = "0 0\n0 2\n3 1\n5 1\n8 1\n6 0\n"

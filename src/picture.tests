@@ -117,6 +117,48 @@ test "a passage makes no gap in a barrier that it stops short of" {
   expect purple_rows(pixels, 53) == rows_between(0, 59)
 }
 
+// Whether the picture shows a way from one pixel to another that crosses no purple.
+fn shows_way(pixels: Grid<Pixel>, from: Cell, to: Cell) -> Bool {
+  var seen = Set.of([from]), waiting: List<Cell> = [from]
+  while waiting.pop() is some(pixel) {
+    for next in pixel.neighbors() {
+      if pixels.has(next) and pixels.at(next) != purple and seen.add(next) { waiting.push(next) }
+    }
+  }
+
+  seen.has(to)
+}
+
+fn is_clear(pixels: Grid<Pixel>, y: Int, west: Int, east: Int) -> Bool {
+  List
+    .filled_by(east - west + 1, i => pixels.at(Cell { x: west + i, y }))
+    .all(pixel => pixel == white)
+}
+
+test "a gate in one barrier makes no gap in another that it joins, or runs beside" {
+  other = each(
+    "barrier 100 0  100 10\npassage 99 9  101 9",
+    "barrier 100 0  100 10\npassage 99 7  101 7",
+    "barrier 0 9  1399 9\npassage 100 0  100 9",
+    "barrier 0 8  1399 8\npassage 100 0  100 9",
+  )
+
+  pixels = draw_small_cells("{far_controls}barrier 0 10  1399 10\n{other}")
+  expect List.filled_by(200, x => pixels.at(Cell { x, y: 10 })).all(pixel => pixel == purple)
+}
+
+test "that gate is still as wide as there's room for" {
+  pixels = draw_small_cells(
+    "{far_controls}barrier 0 10  1399 10\nbarrier 100 0  100 10\npassage 99 9  101 9"
+  )
+  for y in 6..=9 { expect is_clear(pixels, y, 98, 102) }
+}
+
+test "a passage that opens no way makes no gap" {
+  pixels = draw_small_cells("{far_controls}barrier 93 0  107 20  107 59\npassage 100 11  100 11")
+  expect not shows_way(pixels, Cell { x: 20, y: 1 }, Cell { x: 190, y: 1 })
+}
+
 test "an area is hatched over its ground, and a passage is a clear lane through it" {
   pixels = draw_small_cells("{far_controls}area 10 2  90 2  90 57  10 57\npassage 50 0  50 59")
   inside = grid.filled_by(30, 40, cell => pixels.at(Cell { x: cell.x + 15, y: cell.y + 10 })).values
