@@ -39,6 +39,8 @@
     however many blocks there are.
 19. Level ground of one kind has no choice in any direction, and nor does a swerve round a lone
     boulder.
+20. A passage shows as a gap in a barrier or an outline only where a runner can get through that
+    line.
 
 ## Other rules
 - When a control can't be reached, the other legs are still planned, and the course gets no total.
@@ -67,8 +69,12 @@
 - Lengths are measured on the level. The total is rounded once, so it may differ from the sum of the
   rounded legs.
 - A leg that can't be run is drawn as a dashed purple line. Contours are 5 m apart.
-- A barrier or an outline is drawn 5 pixels wide, and a passage's gap at least 6. In cells under 7
-  pixels wide, a line is thinner where a route or a passage runs beside it, down to its own cells.
+- A barrier or an outline is drawn 5 pixels wide, and a gate's gap at least 6. In cells under 7
+  pixels wide, a line is thinner beside a route, a passage or another line's gate, down to its own
+  cells. A gap is narrower where it would reach ground that its gate doesn't lead to.
+- A runner gets through a line by reopened cells that have passable ground on both sides of it. So a
+  passage makes no gap if water, a cliff or closed ground is right behind it, or if it only runs
+  along an outline. A line that's reopened from end to end isn't drawn.
 - A barrier's cells are hatched too, since they're closed.
 - In a list of points, a cell's distance is to the nearest place on a piece, which may be its end.
 - A piece that's split to keep off impassable ground is split like any other, at the farthest cell.

@@ -71,6 +71,8 @@ pub inline fn CellSet.add_run(edit self, y: Int, first: Int, last: Int) {
   }
 }
 
+pub fn CellSet.add(edit self, cell: Cell) { @add_run(cell.y, cell.x, cell.x) }
+
 spec fn has_bit(word: u64, k: Int) -> Bool { 0 <= k < 64 and ((word >> k) & 1) == 1 }
 
 inline fn with_bits(word: u64, low: Int, high: Int) -> u64 {
@@ -98,6 +100,13 @@ pub fn CellSet.within(take self, other: CellSet) -> CellSet {
   require other.width == @width, other.height == @height
 
   for i, word in other.words { @words[i] &= word }
+  self
+}
+
+pub fn CellSet.union(take self, other: CellSet) -> CellSet {
+  require other.width == @width, other.height == @height
+
+  for i, word in other.words { @words[i] |= word }
   self
 }
 

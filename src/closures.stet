@@ -87,6 +87,19 @@ pub fn passage_cells(closures: [Closure], width: Size, height: Size) -> CellSet 
   cells
 }
 
+// The cells that a barrier or an outline passes through, from its first point on. An outline ends
+// where it began.
+pub fn Closure.cells_in_order(self) -> List<Cell> {
+  var cells: List<Cell> = [@points[0]]
+  for i, segment in @segments() {
+    var piece = segment.cells()
+    if segment.top != @points[i] { piece.reverse() }
+    cells.extend(piece[1..])
+  }
+
+  cells
+}
+
 fn Closure.segments(self) -> List<Segment> {
   claim @is_split_into(result)
 

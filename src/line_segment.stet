@@ -51,6 +51,19 @@ pub inline fn Segment.columns_in(self, y: Int, with_corners: Bool) -> (Int, Int)
   (max(first, west), min(last, east))
 }
 
+// The cells that it passes through, in order from its top to its bottom.
+pub fn Segment.cells(self) -> List<Cell> {
+  var cells = List<Cell>()
+  for y in @top.y..@bottom.y + 1 {
+    (first, last) = @columns_in(y, false)
+    for i in 0..=last - first {
+      cells.push(Cell { x: if @top.x <= @bottom.x { first + i } else { last - i }, y })
+    }
+  }
+
+  cells
+}
+
 // The column of the cell whose southeast corner it leaves a row by, if it leaves by a corner.
 pub fn Segment.corner_below(self, y: Int) -> Int? {
   claim every x: Int { (result == x) == meets_corner(@top, @bottom, x, y) }

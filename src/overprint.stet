@@ -1,10 +1,11 @@
 // Draws a course's closures over the map, under its routes and controls.
 //
 // A cell may be just one pixel, so lines and gaps are drawn wider than they are. A line's extra
-// width gives way to routes and passages.
+// width gives way to routes, passages and other lines' gaps, but its own cells only to its gates.
 import ./base_map { View, margin }
 import ./cell_set { CellSet }
 import ./closures { Closure }
+import ./gates
 import ./grid { Cell }
 import ./legs { Leg }
 import ./png_file { Pixel }
@@ -30,12 +31,21 @@ pub fn of_course(view: View, list: [Closure], legs: [Leg]) -> Overprint? {
   closed = view.terrain.closed else return none
   passages = closures.passage_cells(list, closed.width, closed.height)
   beside_routes = cells_beside_routes(legs, closed)
-  var solid = thick_lines(list, closed, view.scale)
+  thin = thin_lines(list, closed, view.scale)
+  spread = widening(view.scale) + line_reach
+  found = gates.find(view.terrain, list, spread.ceil_div(view.scale))
+
+  var gaps = found.open.enlarged(view.scale)
+  for _ in 0..spread { gaps = gaps.grown(with_corners: true).within(thin) }
+  var solid = thickened(thin.without(gaps))
 
   // In large cells a line has room, and this would only notch it at their corners.
   if view.scale < min_gap {
     solid = solid.without(beside_routes.enlarged(view.scale)).without(passages.enlarged(view.scale))
   }
+
+  // All that may have cut a line where nobody can get through it.
+  solid = solid.union(thickened(thin).within(found.shown.enlarged(view.scale)))
 
   var lanes = passages
   for _ in 0..widening(view.scale).ceil_div(view.scale) { lanes = lanes.grown(with_corners: true) }
@@ -49,17 +59,17 @@ fn cells_beside_routes(legs: [Leg], closed: CellSet) -> CellSet {
   var cells = CellSet(closed.width, closed.height)
   for leg in legs {
     :runnable(choices) = leg else continue
-    for cell in choices.fastest.cells { cells.add_run(cell.y, cell.x, cell.x) }
+    for cell in choices.fastest.cells { cells.add(cell) }
     second = choices.second else continue
-    for cell in second.route.cells { cells.add_run(cell.y, cell.x, cell.x) }
+    for cell in second.route.cells { cells.add(cell) }
   }
 
   for _ in 0..pen_steps { cells = cells.grown(with_corners: false).without(closed) }
   cells
 }
 
-// The pixels of barriers and outlines, with a gap wherever one of their cells is reopened.
-fn thick_lines(list: [Closure], closed: CellSet, scale: Int) -> CellSet {
+// The pixels along the middles of barriers and outlines.
+fn thin_lines(list: [Closure], closed: CellSet, scale: Int) -> CellSet {
   in_pixels = list.map(closure => Closure {
     kind: closure.kind,
     points: closure.points.map(cell => Cell {
@@ -68,15 +78,12 @@ fn thick_lines(list: [Closure], closed: CellSet, scale: Int) -> CellSet {
     }),
   })
 
-  thin = closures.line_cells(in_pixels, closed.width * scale, closed.height * scale)
-  reopened = closures.line_cells(list, closed.width, closed.height).without(closed)
+  closures.line_cells(in_pixels, closed.width * scale, closed.height * scale)
+}
 
-  // A gap only spreads along its own line, so that it makes none in a barrier that's just nearby.
-  var gaps = reopened.enlarged(scale).within(thin)
-  for _ in 0..widening(scale) + line_reach { gaps = gaps.grown(with_corners: true).within(thin) }
-
+fn thickened(take thin: CellSet) -> CellSet {
   // Taking turns makes a line about as wide at any slant.
-  var thick = thin.without(gaps)
+  var thick = thin
   for step in 0..line_reach { thick = thick.grown(with_corners: step % 2 == 0) }
   thick
 }

@@ -154,6 +154,21 @@ test "that gate is still as wide as there's room for" {
   for y in 6..=9 { expect is_clear(pixels, y, 98, 102) }
 }
 
+// The barrier to the north shuts off the northeast from the gate.
+test "a gate's gap doesn't spread past a junction, even where a route thins the other barrier" {
+  (terrain, parsed) = in_forest(
+    wanted_side,
+    60,
+    "101 0\n101 9\nbarrier 0 10  1399 10\nbarrier 100 0  100 10\npassage 99 10  99 10",
+  )
+
+  overprint = draw(terrain, parsed, legs.plan(terrain, parsed)).overprint else panic("it's closed")
+  var row = List.filled(3 * (wanted_side + 2 * margin), u8(0))
+  overprint.paint(View { terrain, scale: 1 }, purple, margin + 10, edit row)
+  inked = rows_between(90, 110).filter(x => row.chunk(margin + x, 3) == purple)
+  expect inked == rows_between(90, 95) + rows_between(100, 110)
+}
+
 test "a passage that opens no way makes no gap" {
   pixels = draw_small_cells("{far_controls}barrier 93 0  107 20  107 59\npassage 100 11  100 11")
   expect not shows_way(pixels, Cell { x: 20, y: 1 }, Cell { x: 190, y: 1 })

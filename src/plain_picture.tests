@@ -7,6 +7,7 @@ import ./grid { Cell, Grid }
 import ./legs { Leg }
 import ./plain_canvas
 import ./plain_closures
+import ./plain_gates
 import ./png_file { Pixel }
 import ./route { Point, Route, center_of }
 import ./terrain { Ground, Terrain }
@@ -158,6 +159,10 @@ fn cells_beside_routes(terrain: Terrain, legs: [Leg]) -> Set<Cell> {
   spread(cells, 3, false, cell => terrain.ground.has(cell) and not terrain.is_closed(cell))
 }
 
+fn thicken(thin: Set<Cell>) -> Set<Cell> {
+  spread(spread(thin.keys(), 1, true, _ => true).keys(), 1, false, _ => true)
+}
+
 // Lines are five pixels wide, and gaps at least six.
 fn View.draw_closures(self, edit pixels: Grid<Pixel>, closures: [Closure], beside: Set<Cell>) {
   lines = closures.filter(closure => closure.kind is not :passage)
@@ -172,15 +177,11 @@ fn View.draw_closures(self, edit pixels: Grid<Pixel>, closures: [Closure], besid
   all_pixels = grid.filled_by(pixels.width, pixels.height, pixel => pixel).values
   on_map = all_pixels.filter(pixel => @terrain.ground.has(@cell_under(pixel)))
   thin = Set.of(on_map.filter(pixel => plain_closures.is_on_line(middles, pixel)))
-  reopened = thin.keys().filter(pixel => {
-    plain_closures.is_on_line(lines, @cell_under(pixel))
-      and not @terrain.is_closed(@cell_under(pixel))
-  })
-
   extra = max(7 - @scale, 0) / 2
-  gaps = spread(reopened, extra + 2, true, pixel => thin.has(pixel))
-  solid =
-    spread(spread(thin.difference(gaps).keys(), 1, true, _ => true).keys(), 1, false, _ => true)
+  (gates, shown) = plain_gates.find(@terrain, lines, (extra + 2).ceil_div(@scale))
+  in_gates = on_map.filter(pixel => gates.has(@cell_under(pixel)))
+  gaps = spread(in_gates, extra + 2, true, pixel => thin.has(pixel))
+  (solid, unbroken) = (thicken(thin.difference(gaps)), thicken(thin))
 
   all_cells = grid.filled_by(@terrain.ground.width, @terrain.ground.height, cell => cell).values
   passages = Set.of(all_cells.filter(cell => plain_closures.is_in_passage(closures, cell)))
@@ -190,7 +191,8 @@ fn View.draw_closures(self, edit pixels: Grid<Pixel>, closures: [Closure], besid
     gives_way = @scale < 7 and (beside.has(cell) or passages.has(cell))
     is_hatch =
       ((x + y) % 10 == 0 or (x - y) % 10 == 0) and @terrain.is_closed(cell) and not lanes.has(cell)
-    if is_hatch or (solid.has(pixel) and not gives_way) { pixels.set(pixel, purple) }
+    is_line = (solid.has(pixel) and not gives_way) or (unbroken.has(pixel) and shown.has(cell))
+    if is_hatch or is_line { pixels.set(pixel, purple) }
   }
 }
 
