@@ -354,6 +354,29 @@ fn refused(message: Str) -> CommandResult {
   CommandResult { exit_code: 2, stderr: "legs: {message}\n" }
 }
 
+test "each lap of a loop has its own lines in the table" with scenarios {
+  with_tool(() => {
+    lap = "12 15\n20 5\n30 15\n20 25\n"
+    map = "cell 10\nground\n{"{".".repeat(40)}\n".repeat(30)}"
+    expect plan_on(map, "2 15\n{lap}{lap}38 28\n") == CommandResult {
+      stdout: """
+        leg    straight   route  time  next best
+        S-1       100 m   100 m  0:33  none
+        1-2       128 m   129 m  0:45  none
+        2-3       141 m   141 m  0:50  none
+        3-4       141 m   141 m  0:50  none
+        4-5       128 m   129 m  0:45  none
+        5-6       128 m   129 m  0:45  none
+        6-7       141 m   141 m  0:50  none
+        7-8       141 m   141 m  0:50  none
+        8-F       182 m   185 m  1:02  none
+        total    1232 m  1238 m  7:10
+
+        """,
+    }
+  })
+}
+
 test "plan names the file and the line of a mistake" with scenarios {
   with_tool(() => {
     expect plan_on_island_map("0 0\n7 0\n")

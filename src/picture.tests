@@ -2,6 +2,7 @@ import ./course
 import ./grid { Grid }
 import ./map_file
 import ./plain_picture
+import ./read_numbers
 import ./sample
 import ./test_maps
 
@@ -205,4 +206,24 @@ test "a route that rounds a barrier's end or takes a passage isn't drawn over pu
   expect pixels.at(Cell { x: 100, y: 40 }) == red
   expect pixels.at(Cell { x: 100, y: 30 }) == purple
   for x in 97..=103 { expect not purple_rows(pixels, x).any(y => 40 <= y <= 43) }
+}
+
+fn labels_on(width: Int, height: Int, course_text: Str) -> List<Text> {
+  (terrain, parsed) = in_forest(width, height, course_text)
+  read_numbers.words_in(draw_whole(terrain, parsed)).sorted()
+}
+
+test "each control has its number" {
+  expect labels_on(9, 6, "0 0\n3 1\n7 0\n8 5\n4 4\n0 5\n") == ["1", "2", "3", "4"]
+}
+
+test "controls that share a cell share a label" {
+  set_time_limit(120s)
+  lap = "12 15\n20 5\n30 15\n20 25\n"
+  expect labels_on(40, 30, "2 15\n{lap}{lap}38 28\n") == ["1/5", "2/6", "3/7", "4/8"]
+}
+
+test "so does the middle of a butterfly" {
+  wings = "4 4\n6 1\n8 3\n4 4\n7 7\n4 8\n4 4\n1 7\n0 4\n4 4\n"
+  expect labels_on(9, 9, "0 0\n{wings}8 0\n") == ["1/4/7/10", "2", "3", "5", "6", "8", "9"]
 }
