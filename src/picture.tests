@@ -1,3 +1,4 @@
+import random
 import ./course
 import ./grid { Grid }
 import ./map_file
@@ -226,4 +227,35 @@ test "controls that share a cell share a label" {
 test "so does the middle of a butterfly" {
   wings = "4 4\n6 1\n8 3\n4 4\n7 7\n4 8\n4 4\n1 7\n0 4\n4 4\n"
   expect labels_on(9, 9, "0 0\n{wings}8 0\n") == ["1/4/7/10", "2", "3", "5", "6", "8", "9"]
+}
+
+// Each cell's numbers, in order. The start and the finish have none.
+fn expected_labels(controls: [Cell]) -> List<Text> {
+  numbers = List.filled_by(controls.size - 2, i => i + 1)
+  numbers
+    .group_by(number => controls[number])
+    .map((_, group) => group.map(number => "{number}").join("/"))
+}
+
+fn has_every_label(terrain: Terrain, controls: [Cell]) -> Bool {
+  words = read_numbers.words_in(draw_course(terrain, controls))
+  expected_labels(controls).all(label => read_numbers.spell(words, label))
+}
+
+// The controls are crowded into a corner of a small map, or of one whose cells are small.
+test "every number can be read, however the controls crowd or repeat" (seed: u32) {
+  set_time_limit(120s)
+  var rng = random.new(seed)
+  (width, height) = [(1, 1), (3, 2), (6, 5), (140, 8), (1400, 8)][rng.below(5)]
+  (columns, rows) = (1 + rng.below(min(width, 30)), 1 + rng.below(height))
+  places =
+    List.filled_by(1 + rng.below(20), _ => Cell { x: rng.below(columns), y: rng.below(rows) })
+  controls = List.filled_by(2 + rng.below(40), _ => places[rng.below(places.size)])
+  expect has_every_label(in_forest(width, height, "0 0\n0 0").0, controls)
+}
+
+test "even if there are more than the picture has room for" {
+  cells = each(1, 2, 3)
+  controls = List.filled_by(150, i => Cell { x: i % cells, y: 0 })
+  expect has_every_label(in_forest(3, 1, "0 0\n0 0").0, controls)
 }
