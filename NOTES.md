@@ -28,7 +28,7 @@
 12. Closing ground never makes a leg quicker, apart from rounding. An open cell takes as long to
     cross as it would with no closures.
 13. A passage always wins, whatever the order of the lines, but never opens water or a cliff.
-14. A course with no closures gets the report and the picture that it got before there were any.
+14. On a course with no closures, the rules for closures change nothing in the report or the picture.
 15. A route's list of points runs from its leg's first control to its second, and no cell of the
     route is more than two cells' widths from its line. Rules 2 and 11 hold for that line too.
 16. `--points` changes nothing in the table, the notes, the picture or the exit code.
@@ -41,6 +41,8 @@
     boulder.
 20. A passage shows as a gap in a barrier or an outline only where a runner can get through that
     line.
+21. Each of a control's numbers can be read, however often it's visited. Controls that share a cell
+    get one label, with their numbers in order, and no label is cut off or covers another.
 
 ## Other rules
 - When a control can't be reached, the other legs are still planned, and the course gets no total.
@@ -75,6 +77,10 @@
 - A runner gets through a line by reopened cells that have passable ground on both sides of it. So a
   passage makes no gap if water, a cliff or closed ground is right behind it, or if it only runs
   along an outline. A line that's reopened from end to end isn't drawn.
+- A label goes on its control's open side, or else as near as there's room, and is drawn over the
+  circles if they leave none within about 100 pixels. One that's too wide is broken after a slash. One that
+  has no room within 600 pixels goes under the picture, which grows to hold it.
+- The start and the finish have no numbers, even if they share a cell with a control.
 - A barrier's cells are hatched too, since they're closed.
 - In a list of points, a cell's distance is to the nearest place on a piece, which may be its end.
 - A piece that's split to keep off impassable ground is split like any other, at the farthest cell.

@@ -1,4 +1,4 @@
-// Works out which pixels a smooth line covers, and the lines that make circles and numbers.
+// Works out which pixels a smooth line covers, and the lines that make circles and labels.
 import masks
 import math { tau }
 import ./grid { Cell }
@@ -179,6 +179,8 @@ pub fn toward(from: Point, bearing: F64, distance: F64) -> Point {
   Point { x: from.x + distance * bearing.cos(), y: from.y + distance * bearing.sin() }
 }
 
+pub fn bearing(from: Cell, to: Cell) -> F64 { F64(to.y - from.y).atan2(F64(to.x - from.x)) }
+
 // Each digit is one line, through points that are written as an x from 0 to 4 and a y from 0 to 8.
 const digit_shapes: List<Text> = [
   "10 30 42 46 38 18 06 02 10",
@@ -193,12 +195,17 @@ const digit_shapes: List<Text> = [
   "18 28 46 41 30 10 01 03 14 34 43",
 ]
 
-// The lines that spell a number, centered on a point and `height` pixels tall.
-pub fn number_lines(number: Size, center: Point, height: F64) -> List<List<Point>> {
-  (digits, unit) = ("{number}", height / 8.0)
-  List.filled_by(digits.size, place => {
-    left = center.x + unit * (F64(6 * place) - F64(3 * digits.size - 1))
-    digit_shapes[digits[place] - '0'].words().map(word => {
+const slash_shape = "40 08"
+
+pub fn text_width(signs: Int, height: F64) -> F64 { F64(6 * signs - 2) * height / 8.0 }
+
+// The lines that spell some digits and slashes, centered on a point and `height` pixels tall.
+pub fn text_lines(text: Str, center: Point, height: F64) -> List<List<Point>> {
+  unit = height / 8.0
+  List.filled_by(text.size, place => {
+    left = center.x + unit * (F64(6 * place) - F64(3 * text.size - 1))
+    shape: Str = if text[place] == '/' { slash_shape } else { digit_shapes[text[place] - '0'] }
+    shape.words().map(word => {
       Point { x: left + unit * F64(word[0] - '0'), y: center.y + unit * (F64(word[1] - '0') - 4.0) }
     })
   })

@@ -18,7 +18,7 @@ expect sketch(2.0, none, pixel => pixel.x < 4) == ["++++........", "####........
 expect sketch(1.0, 6.0, _ => true)[1] == "######..+###"
 
 test "a number is centered, and has a line for each digit" {
-  lines = number_lines(1234567890, Point { x: 0.0, y: 0.0 }, 8.0)
+  lines = text_lines("1234567890", Point { x: 0.0, y: 0.0 }, 8.0)
   expect lines.size == 10
   expect lines.flatten().all(point => point.x.abs() <= 29.0 and point.y.abs() <= 4.0)
 }

@@ -1,10 +1,10 @@
 // Draws the map, the course and its routes, in the colors of an orienteering map.
-import math { tau }
 import parallel
 import ./base_map { View, margin }
-import ./canvas { Pen, Stroke }
+import ./canvas { Pen, Stroke, bearing }
 import ./course { Course }
 import ./grid { Cell }
+import ./labels
 import ./legs { Leg }
 import ./overprint { Overprint }
 import ./png_file { Pixel }
@@ -15,7 +15,6 @@ import ./terrain { Terrain }
 const wanted_side = 1400
 const max_scale = 40
 const control_radius = 15.0
-const number_height = 18.0
 
 const white: Pixel = [255, 255, 255]
 const purple: Pixel = [165, 40, 190]
@@ -35,23 +34,29 @@ pub fn draw(terrain: Terrain, course: Course, legs: [Leg]) -> Picture {
   longest = max(terrain.ground.width, terrain.ground.height)
   view = View { terrain, scale: min(wanted_side.ceil_div(longest), max_scale) }
   overprint = overprint.of_course(view, course.closures, legs)
+  centers = course.controls.map(control => place(view, center_of(control)))
+  numbers = labels.arrange(course, centers, control_radius, view.width(), view.height())
 
-  // The fastest routes go over all the other lines, and the controls over those.
-  layers = parallel.filled_by(2 * legs.size + course.controls.size, i => {
+  // The fastest routes go over all the other lines, the controls over those, and the labels on top.
+  first_label = 2 * legs.size + course.controls.size
+  layers = parallel.filled_by(first_label + numbers.size, i => {
     if i < legs.size {
       lesser_lines(view, overprint, course.controls[i], course.controls[i + 1], legs[i])
     } else if i < 2 * legs.size {
       :runnable(choices) = legs[i - legs.size] else return []
       [route_line(view, overprint, choices.fastest, Pen { color: red, width: 3.0 })]
+    } else if i < first_label {
+      outlined(control_lines(view, course, i - 2 * legs.size))
     } else {
-      control_lines(view, course, i - 2 * legs.size)
+      outlined(numbers[i - first_label].lines())
     }
   })
 
   var strokes = List<Stroke>()
   for layer in take layers { strokes.append(layer) }
 
-  Picture { width: view.width(), height: view.height(), view, overprint, strokes }
+  height = max(view.height(), numbers.map(label => label.bottom()).max() else 0)
+  Picture { width: view.width(), height, view, overprint, strokes }
 }
 
 // Adds a PNG file to `output`, in pieces.
@@ -118,33 +123,20 @@ fn straight_line(view: View, from: Cell, to: Cell, leg: Leg) -> Stroke? {
 }
 
 // The start is a triangle that points along the first leg, and the finish is two circles.
-fn control_lines(view: View, course: Course, index: Int) -> List<Stroke> {
+fn control_lines(view: View, course: Course, index: Int) -> List<List<Point>> {
   control = course.controls[index]
   center = place(view, center_of(control))
-  var lines = List<List<Point>>()
   if index == 0 {
-    lines.push(
-      canvas.polygon(center, 1.25 * control_radius, 3, bearing(control, course.controls[1]))
-    )
+    [canvas.polygon(center, 1.25 * control_radius, 3, bearing(control, course.controls[1]))]
   } else if index == course.controls.size - 1 {
-    lines.push(canvas.circle(center, 1.15 * control_radius))
-    lines.push(canvas.circle(center, 0.75 * control_radius))
+    [canvas.circle(center, 1.15 * control_radius), canvas.circle(center, 0.75 * control_radius)]
   } else {
-    side = open_side(control, course.controls[index - 1], course.controls[index + 1])
-    beside = canvas.toward(center, side, control_radius + 1.3 * number_height)
-    lines.push(canvas.circle(center, control_radius))
-    lines.append(canvas.number_lines(index, beside, number_height))
+    [canvas.circle(center, control_radius)]
   }
+}
 
-  // A white outline keeps them clear against any ground.
+// A white outline keeps them clear against any ground.
+fn outlined(lines: [List<Point>]) -> List<Stroke> {
   pens = [Pen { color: white, width: 5.5 }, Pen { color: purple, width: 2.6 }]
   pens.flat_map(pen => lines.map(line => canvas.stroke(pen, line, _ => true)))
 }
-
-// The bearing that halves the wider angle between a control's two legs.
-fn open_side(control: Cell, previous: Cell, next: Cell) -> F64 {
-  (back, ahead) = (bearing(control, previous), bearing(control, next))
-  (back + ahead) / 2.0 + if (back - ahead).abs() < tau / 2.0 { tau / 2.0 } else { 0.0 }
-}
-
-fn bearing(from: Cell, to: Cell) -> F64 { F64(to.y - from.y).atan2(F64(to.x - from.x)) }

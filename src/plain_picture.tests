@@ -1,9 +1,9 @@
 // Draws the picture the slow and obvious way, a pixel at a time.
-import math { tau }
 import ./canvas { Pen, whole_part }
 import ./closures { Closure }
 import ./course { Course }
 import ./grid { Cell, Grid }
+import ./labels
 import ./legs { Leg }
 import ./plain_canvas
 import ./plain_closures
@@ -17,7 +17,6 @@ const wanted_side = 1400
 const max_scale = 40
 const margin = 56
 const control_radius = 15.0
-const number_height = 18.0
 
 const contour_meters = 5.0
 
@@ -62,6 +61,13 @@ pub fn draw(terrain: Terrain, course: Course, legs: [Leg]) -> Grid<Pixel> {
   }
 
   for index in 0..course.controls.size { view.draw_control(edit pixels, course, index) }
+
+  // Where the labels go is tested by reading them.
+  centers = course.controls.map(control => view.place(center_of(control)))
+  for label in labels.arrange(course, centers, control_radius, pixels.width, pixels.height) {
+    draw_outlined(edit pixels, label.lines())
+  }
+
   pixels
 }
 
@@ -231,22 +237,17 @@ fn View.draw_control(self, edit pixels: Grid<Pixel>, course: Course, index: Int)
     lines.push(canvas.circle(center, 1.15 * control_radius))
     lines.push(canvas.circle(center, 0.75 * control_radius))
   } else {
-    side = open_side(control, course.controls[index - 1], course.controls[index + 1])
-    beside = canvas.toward(center, side, control_radius + 1.3 * number_height)
     lines.push(canvas.circle(center, control_radius))
-    lines.append(canvas.number_lines(index, beside, number_height))
   }
 
-  // A white outline keeps them clear against any ground.
+  draw_outlined(edit pixels, lines)
+}
+
+// A white outline keeps them clear against any ground.
+fn draw_outlined(edit pixels: Grid<Pixel>, lines: [List<Point>]) {
   for pen in [Pen { color: white, width: 5.5 }, Pen { color: purple, width: 2.6 }] {
     for line in lines { plain_canvas.stroke(edit pixels, pen, line, _ => true) }
   }
-}
-
-// The bearing that halves the wider angle between a control's two legs.
-fn open_side(control: Cell, previous: Cell, next: Cell) -> F64 {
-  (back, ahead) = (bearing(control, previous), bearing(control, next))
-  (back + ahead) / 2.0 + if (back - ahead).abs() < tau / 2.0 { tau / 2.0 } else { 0.0 }
 }
 
 fn bearing(from: Cell, to: Cell) -> F64 { F64(to.y - from.y).atan2(F64(to.x - from.x)) }

@@ -68,7 +68,8 @@ fn recognize(blot: [Point]) -> Sign? {
   fits = "0123456789/".chars.map(symbol => {
     shape = shape_of("{symbol}")
     own = middle_of(shape)
-    moved = shape.map(point => Point { x: point.x + center.x - own.x, y: point.y + center.y - own.y })
+    moved =
+      shape.map(point => Point { x: point.x + center.x - own.x, y: point.y + center.y - own.y })
     sign = Sign { symbol: "{symbol}", center: Point { x: center.x - own.x, y: center.y - own.y } }
     (max(farthest(blot, moved), farthest(moved, blot)), sign)
   })
@@ -79,18 +80,17 @@ fn recognize(blot: [Point]) -> Sign? {
 
 // Places all along a sign's line.
 fn shape_of(symbol: Str) -> List<Point> {
-  line: List<Point> = match symbol.to_int() {
-    some(digit) => canvas.number_lines(digit, Point { x: 0.0, y: 0.0 }, height)[0]
-    none => [Point { x: 4.5, y: -9.0 }, Point { x: -4.5, y: 9.0 }]
-  }
-
+  line = canvas.text_lines(symbol, Point { x: 0.0, y: 0.0 }, height)[0]
   var points: List<Point> = [line[0]]
   for to in line[1..] {
     from = points[points.size - 1]
     steps = 1 + canvas.whole_part(from.distance_to(to))
     for step in 1..=steps {
       share = F64(step) / F64(steps)
-      points.push(Point { x: from.x + share * (to.x - from.x), y: from.y + share * (to.y - from.y) })
+      points.push(Point {
+        x: from.x + share * (to.x - from.x),
+        y: from.y + share * (to.y - from.y),
+      })
     }
   }
 

@@ -2,7 +2,7 @@
 # Runs the built program on a course of 30 legs and a map of four million cells, which is the load
 # that it's tuned for. The report was confirmed with a slow version of the program, which swept the
 # whole map from every control and flooded the ground around each waypoint. The way by the path on
-# leg 5-6 came later, and was checked by eye.
+# leg 5-6 and the labels' places came later, and were checked by eye.
 set -eu
 
 "$PROGRAM" sample map unused --size 2000
@@ -16,7 +16,7 @@ END
 timeout 60 "$PROGRAM" plan map course > report
 tail -n 1 report | grep -qx 'total   27583 m  33704 m  240:24'
 test "$(cksum < report)" = "436823539 1387"
-test "$(cksum < routes.png)" = "105648618 3281914"
+test "$(cksum < routes.png)" = "1586066864 3281825"
 
 # Listing the points adds a line for each route, and changes nothing else.
 timeout 60 "$PROGRAM" plan map course --points -o listed.png > listed
