@@ -1,11 +1,5 @@
 # Notes
 
-## Open question
-- Is it right that `--points` sometimes lists more points than its ticket's two-cell rule gives? By
-  that rule alone, a runner would be sent straight over a pond, a cliff or a barrier whenever the
-  route goes round it within two cells. Rules 2 and 11 forbid that, so such a piece is split too.
-  Every other list is just as the ticket says.
-
 ## Rules that must always hold
 1. The times are exactly those of a plain version that makes the same sweeps one cell at a time,
    with or without closures.
@@ -28,7 +22,8 @@
 12. Closing ground never makes a leg quicker, apart from rounding. An open cell takes as long to
     cross as it would with no closures.
 13. A passage always wins, whatever the order of the lines, but never opens water or a cliff.
-14. On a course with no closures, the rules for closures change nothing in the report or the picture.
+14. On a course with no closures, the rules for closures change nothing in the report or the
+    picture.
 15. A route's list of points runs from its leg's first control to its second, and no cell of the
     route is more than two cells' widths from its line. Rules 2 and 11 hold for that line too.
 16. `--points` changes nothing in the table, the notes, the picture or the exit code.
@@ -54,14 +49,16 @@
 - Two controls in a row may share a cell. That leg takes no time.
 - A slope is measured only toward neighbors that aren't water or a cliff, so the foot of a cliff
   counts as level.
-- A choice is the best route through some cell that's over a tenth of the fastest route's length,
-  and over two cells, from the fastest route. It never doubles back, isn't just a wider bend, and
-  loses at most 20%. The whole leg is searched, and the choice that loses least is the next best.
+- A choice has some cell that's over a tenth of the fastest route's length, and over two cells, from
+  the fastest route. Apart from going straight, it's the best route through one of its cells. It
+  never doubles back, isn't just a wider bend, and loses at most 20%. The whole leg is searched, and
+  the choice that loses least is the next best.
 - A route is just a wider bend if a better one passes that cell at the same stage of the leg, and a
   runner could get across to it while staying within that same distance of the cell.
 - The best route that uses a path is no wider bend, on any ground, if it keeps to that path for a
   tenth of the straight distance and one cell more. It's still a bend if the path leads to a better
-  cell, or to the fastest route, within twice that same distance. A street one cell wide isn't a path.
+  cell, or to the fastest route, within twice that same distance. A street one cell wide isn't a
+  path.
 - If the fastest route keeps to a path like that, the straight line is a way too, so long as it
   doesn't, and all its other cells take the same time. A control may be on the path, or across it.
 - A street is one cell wide, or no wider than that distance and between walls half as thick. Where
@@ -78,8 +75,8 @@
   passage makes no gap if water, a cliff or closed ground is right behind it, or if it only runs
   along an outline. A line that's reopened from end to end isn't drawn.
 - A label goes on its control's open side, or else as near as there's room, and is drawn over the
-  circles if they leave none within about 100 pixels. One that's too wide is broken after a slash. One that
-  has no room within 600 pixels goes under the picture, which grows to hold it.
+  circles if they leave none within about 100 pixels. One that's too wide is broken after a slash.
+  One that has no room within 600 pixels goes under the picture, which grows to hold it.
 - The start and the finish have no numbers, even if they share a cell with a control.
 - A barrier's cells are hatched too, since they're closed.
 - In a list of points, a cell's distance is to the nearest place on a piece, which may be its end.

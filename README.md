@@ -16,8 +16,10 @@ the leg offers a real choice of routes.
 
 Times are minutes and seconds. "Next best" is what a runner loses on the best route that's really
 different, if there's one within 20% of the fastest. In the picture, the fastest routes are red, the
-next best are dashed blue, and the course is purple. `-o FILE` saves it under another name. `sample`
-takes `--seed N` and `--size N`. It replaces nothing, and if it fails it leaves neither file.
+next best are dashed blue, and the course is purple. Controls that share a cell get one label, such
+as `2/6`, and labels move to keep clear of each other. `-o FILE` saves it under another name.
+`sample` takes `--seed N` and `--size N`. It replaces nothing, and if it fails it leaves neither
+file.
 
 The exit code is 1 if a control can't be reached or `check` finds a difference, and 2 if a file or
 an argument can't be used.
@@ -42,8 +44,9 @@ the straight piece between the controls. If one of the route's cells is more tha
 from a piece, the farthest is added, or the earliest if several tie, and so on for the new pieces.
 
 A piece is also split if it would cross water, a cliff or closed ground, so a route gets more points
-where it winds among those. A piece may still cut across marsh or thicket that the route goes round,
-so running the points can take longer than the table says. An unreachable leg has no lines.
+where it winds among those. A piece may still cut across marsh, thicket or steep ground that the
+route goes round, so running the points can take longer than the table says. A leg's two routes may
+even get the same list, if both keep within two cells of it. An unreachable leg has no lines.
 
 ## Maps and courses
 Both are text, with north at the top. A semicolon begins a comment.
@@ -59,7 +62,8 @@ Both are text, with north at the top. A semicolon begins a comment.
     0 0 0 0 1 2 3
 
 A map with no elevations is level. So a file that's cut short just before its elevations is read as
-a level map, with no warning, and its times come out too short.
+a level map, with no warning, and its times come out too short. Nor is there a warning if a file
+ends without a newline, so a map or a course that's cut inside its last number is read as it stands.
 
 A course has a line for each control, from the start to the finish, with its column and row. The
 northwest cell is `0 0`.
@@ -96,13 +100,20 @@ under the table shows each leg that may need a marshal, because cheating saves 0
 
     S-1: ignoring the closures saves 0:35
 
+**A narrow passage that slants can get a false note.** Like a narrow path, it's timed too slow, and
+the difference looks like a saving. A leg of 559 m straight down a passage of 5 m cells is given
+749 m and `ignoring the closures saves 1:02`, with nothing to cut. A slanting lane between two
+barriers does the same. So look at the picture before you post a marshal, or make the passage wider
+with more lines beside it. One along a row or a column has no such error.
+
 If closures are all that keeps a leg from being run, its note says so:
 
     2 can't be reached from 1: closed ground blocks every way
 
 In the picture, closed cells are cross-hatched in purple, and barriers and outlines are thick purple
-lines. Where cells are small, those lines and a passage's gap are drawn wider than they are, so a
-narrow opening between two barriers may not show unless a route takes it.
+lines. A passage shows as a gap in a line only where a runner can get through that line. Where cells
+are small, lines and gaps are drawn wider than they are, so a real opening of a few cells between
+two barriers may be drawn shut, unless a route takes it.
 
 ## Route choices
 A choice is the best route through some cell that's well away from the fastest route: over a tenth
@@ -111,17 +122,38 @@ better route, and loses at most 20%. The whole leg is searched, from control to 
 choice that loses least is reported. So where a leg has just two ways, as in streets or on a lake's
 shore, it doesn't matter where they part and meet.
 
+Two kinds of way are never just wider bends:
+- **Straight, or round by the path.** On level ground of one kind, beside a straight path, the
+  slower of the two is a choice if it's far enough away and loses little enough, provided that the
+  way by the path keeps to it for a fifth of the leg. One that keeps to it for less may be found
+  too, and so may a way by a path on any other ground.
+- **Equally long streets,** however many blocks there are. Streets that are wider than a cell have
+  corners to cut, so there a way may be up to 4% longer.
+
+Level ground of one kind has no choice, and nor does a swerve round a lone boulder.
+
 A setter may still see a choice where the report says "none":
-- On open ground, a way is taken for a wider bend if a runner could get across to a better one
-  without going that far. That's so even if the better one is too near the fastest to be a choice.
+- Any other way is taken for a wider bend if a runner could get across to a better one without going
+  that far. That's so even if the better one is too near the fastest to be a choice. It can hide a
+  way by a field, a slightly longer way among small blocks, or streets about as wide as their
+  blocks.
+- Where a path is the quicker, going straight is only sure to be found if all the ground under the
+  straight line is alike. Even a gentle hill, or one boulder, can hide it.
+- A path that slants is timed too slow if it's only a few cells wide, so the way by it may not keep
+  to it. That's likeliest across fields, where a path gains the least.
 - A way isn't seen if none of its far cells has it as its best route. That happens when it has a
-  stretch so slow that those cells are quicker to reach, or to leave, by another way.
+  stretch so slow that those cells are quicker to reach, or to leave, by another way. One cell of
+  thicket can be enough.
+- A leg can have a choice in one direction and none in the other. About one in fifty of the choices
+  on random open maps was like that.
+- Where straight and the path nearly tie, the fastest route may be traced between the two, and then
+  neither may be far enough from it.
 - Distances are between the middles of cells, and losses have the sweeps' error. So a way that's
   very near either limit may fall on the wrong side of it.
 
 Between two streets that are one cell wide, the loss is just the difference in their cells' times.
-Elsewhere it can be off by about the time to cross a cell where the ways part or meet. The errors
-below apply to it too.
+Elsewhere it can be off by about the time to cross a cell where the ways part or meet, and by a
+little for each junction of a longer way through a town. The errors below apply to it too.
 
 ## How it works
 Arrival times solve the eikonal equation by fast sweeping. A round is four sweeps, and rounds go on
@@ -159,7 +191,10 @@ A course with closures is planned twice, with them and without, so it takes up t
 long. Long detours cost more, as they would round cliffs. The worst that was measured, where 100
 closures stretched some of the 30 legs to between 5 and 10 km, took about four times as long.
 
-Even ground is the slowest to search for a choice, since so many of its routes are nearly as good.
+Even ground is slow to search for a choice, since so many of its routes are nearly as good. A town,
+or ground that's flecked with path, takes two to four times as long again. Long rows of obstacles
+are the slowest: twelve legs across a vineyard of 2,000 × 2,000 cells have taken 43 s.
+
 The horizons have to allow for the slowest passable cell on the map. So one wild elevation, such as
 a spike of 700 m, makes every control sweep the whole map, and the 30 legs then take 1 s. A map is
 read fastest if all the elevations in a row have the same number of decimals. `check` runs the plain
@@ -222,12 +257,16 @@ checks them, and would stop with an error if one failed. That they never fail is
 - Each kind of ground has the speed in the table, in every direction.
 - Whether a next best route is found, which one, and what it loses, and that horizons change none of
   those. On generated streets that are one cell wide and have just two ways, the slower is reported
-  exactly when it's a choice, with its true loss (src/two_ways.tests). Other maps are compared with
-  a plain planner that looks at every cell (src/plain_legs.tests).
+  exactly when it's a choice, with its true loss (src/two_ways.tests). Legs beside a path are
+  compared with geometry (src/beside_path.tests), and grids of streets with a count of steps
+  (src/many_ways.tests). Other maps are compared with a plain planner that looks at every cell
+  (src/plain_legs.tests).
 - A `sample` that fails leaves neither file, and removes nobody else's, whichever call to the disk
   fails. If it's the call that inspects a hidden temporary file, that file stays until the next try.
 - Reading the files, whole or in pieces, and the line that a mistake is reported with.
 - The report, with its lengths, and the picture. Its pixels and the PNG's bytes match those of plain
-  versions (src/plain_*.tests).
+  versions (src/plain_*.tests), given the labels' places.
+- A line's gaps are where a runner can get through it (src/overprint.tests), and each control's
+  numbers can be read back from the pixels (src/picture.tests).
 - The built program's vector instructions give the plain version's times, on maps of half a million
   and five million cells (test/full_size.sh and test/long_waves.sh).
