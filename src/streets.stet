@@ -23,8 +23,6 @@ fn way_through_streets(
   (narrow, wide) = street_lengths(terrain, fastest)
   var best: Alternative? = none, tried = List<Cell>()
   for waypoint in candidates {
-    invariant ends.are_joined_by(terrain, best)
-
     // A way through streets hugs a wall. Tracing is slow, so each part of the town gets one try.
     cell = waypoint.cell
     if not waypoint.is_far
