@@ -192,7 +192,7 @@ long. Long detours cost more, as they would round cliffs. The worst that was mea
 closures stretched some of the 30 legs to between 5 and 10 km, took about four times as long.
 
 Even ground is slow to search for a choice, since so many of its routes are nearly as good. A town,
-or ground that's flecked with path, takes two to four times as long again. Long rows of obstacles
+or ground that's flecked with path, takes two or three times as long as that. Long rows of obstacles
 are the slowest: twelve legs across a vineyard of 2,000 × 2,000 cells have taken 43 s.
 
 The horizons have to allow for the slowest passable cell on the map. So one wild elevation, such as
