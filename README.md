@@ -17,7 +17,11 @@ the leg offers a real choice of routes.
 Times are minutes and seconds. "Next best" is what a runner loses on the best route that's really
 different, if there's one within 20% of the fastest. In the picture, the fastest routes are red, the
 next best are dashed blue, and the course is purple. Controls that share a cell get one label, such
-as `2/6`, and labels move to keep clear of each other. `-o FILE` saves it under another name.
+as `2/6`, and labels move to keep clear of each other. `-o FILE` saves it under another name. An old
+picture is replaced, but the map and the course never are.
+
+If a control can't be reached, the other legs are still planned, and the course gets no total.
+
 `sample` takes `--seed N` and `--size N`. It replaces nothing, and if it fails it leaves neither
 file.
 
