@@ -1,9 +1,6 @@
 import ./closures { Closure }
-import ./map_file
 import ./plain_beeline
-import ./test_maps { Recipe }
-
-fn level(rows: [Str]) -> Terrain { map_file.parse("cell 3\nground\n{rows.join("\n")}") }
+import ./test_maps { Recipe, level }
 
 // From the northwest cell to the southeast, which has to be the same backward and in a mirror.
 fn can_cross(rows: [Str]) -> Bool {

@@ -2,12 +2,12 @@
 // times, so these tests know the right answer with no sweeps and no cuts.
 import random
 import ./course { Course }
-import ./elevations { Elevation }
 import ./grid { Cell }
 import ./legs { Choices }
 import ./plain_legs
 import ./route { Point, Route, center_of }
 import ./terrain { Ground, Terrain }
+import ./test_maps { level_ground }
 
 // The controls are `span` cells apart along the path, and these many cells from its near side.
 data Layout { open: Ground, side: Side, path_width: Size, from_offset: Int, to_offset: Int }
@@ -42,8 +42,7 @@ fn Layout.plan(self) -> Choices {
     for away in 1..=max_offset { ground.set(@cell(along, away), @open) }
   }
 
-  level = elevations.filled_by(width, height, _ => Elevation(0.0))
-  terrain = Terrain { cell_size: 10.0, ground, elevations: level }
+  terrain = level_ground(10.0, ground)
   controls = [@cell(0, @from_offset), @cell(span, @to_offset)]
   :runnable(choices) = legs.plan(terrain, Course { controls })[0] else panic("it's all passable")
   choices
@@ -132,11 +131,7 @@ fn beside_slanting_path(open: Ground, width: Int, fall: Int) -> Terrain {
     if 0 <= fall * cell.x / 4 - cell.y < width { Ground.path } else { open }
   })
 
-  Terrain {
-    cell_size: 10.0,
-    ground,
-    elevations: elevations.filled_by(110, 120, _ => Elevation(0.0)),
-  }
+  level_ground(10.0, ground)
 }
 
 test "a path that slants is a choice too, and the plain planner agrees" {

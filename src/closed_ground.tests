@@ -10,10 +10,10 @@ import ./route_points
 import ./terrain { Ground, Terrain }
 import ./test_maps { Recipe }
 
-fn controls_of(recipe: Recipe) -> List<Cell> { List.filled_by(12, number => recipe.cell(number)) }
+const control_count = 12
 
 fn plan(recipe: Recipe, terrain: Terrain) -> List<Leg> {
-  legs.plan(terrain, Course { controls: controls_of(recipe) })
+  legs.plan(terrain, Course { controls: recipe.controls(control_count) })
 }
 
 test "an open cell takes as long to cross as it did before" (recipe: Recipe) {
@@ -35,7 +35,7 @@ test "on a level map, closed cells are just like cliffs" (any_recipe: Recipe) {
 }
 
 test "on any map, the legs are the plain planner's" (recipe: Recipe) {
-  (terrain, controls) = (recipe.closed_terrain(), controls_of(recipe))
+  (terrain, controls) = (recipe.closed_terrain(), recipe.controls(control_count))
   for i, leg in plan(recipe, terrain) {
     expect leg == plain_legs.plan_leg(terrain, controls[i], controls[i + 1])
     expect (leg is :runnable(_)) == test_maps.connected_to(terrain, controls[i]).at(controls[i + 1])

@@ -1,6 +1,6 @@
-import ./map_file
 import ./sweep { Solver }
-import ./test_maps { Recipe }
+import ./terrain { Ground }
+import ./test_maps { Recipe, level_ground }
 
 test "finished sweeps separate just the cells that a flood fill doesn't join" (recipe: Recipe) {
   (terrain, from) = (recipe.terrain(), recipe.cell(0))
@@ -25,15 +25,10 @@ test "sweeps that missed a gate in a fence don't show that a cell is cut off" {
 }
 
 fn fenced(gate: Cell?) -> Terrain {
-  var text = "cell 3\nground\n"
-  for y in 0..22 {
-    for x in 0..34 {
-      is_fence = 15 <= x <= 32 and 5 <= y <= 20 and (x is 15 | 32 or y is 5 | 20)
-      text.push(if is_fence and gate != Cell { x, y } { '#' } else { '.' })
-    }
+  ground = grid.filled_by(34, 22, cell => {
+    is_fence = 15 <= cell.x <= 32 and 5 <= cell.y <= 20 and (cell.x is 15 | 32 or cell.y is 5 | 20)
+    if is_fence and gate != cell { Ground.cliff } else { :forest }
+  })
 
-    text.push('\n')
-  }
-
-  map_file.parse(text)
+  level_ground(3.0, ground)
 }

@@ -7,7 +7,7 @@ import ./test_maps { Recipe, Relief }
 
 test "a leg has a route exactly when a flood fill joins its controls" (recipe: Recipe, extra: u8) {
   terrain = recipe.terrain()
-  controls = List.filled_by(2 + extra % 40, number => recipe.cell(number))
+  controls = recipe.controls(2 + extra % 40)
   for i, leg in plan(terrain, Course { controls }) {
     is_joined = test_maps.connected_to(terrain, controls[i]).at(controls[i + 1])
     expect (leg is :runnable(_)) == is_joined
@@ -15,8 +15,7 @@ test "a leg has a route exactly when a flood fill joins its controls" (recipe: R
 }
 
 test "a second route never doubles back, and loses no more than a fifth" (recipe: Recipe) {
-  controls = List.filled_by(20, number => recipe.cell(number))
-  for leg in plan(recipe.terrain(), Course { controls }) {
+  for leg in plan(recipe.terrain(), Course { controls: recipe.controls(20) }) {
     :runnable(choices) = leg else continue
     second = choices.second else continue
     expect second.route.cells.all(cell => second.route.cells.count(other => other == cell) == 1)
@@ -115,7 +114,7 @@ fn matches_plain(terrain: Terrain, controls: [Cell]) -> Bool {
 }
 
 test "legs are planned as they would be with times for the whole map" (recipe: Recipe) {
-  expect matches_plain(recipe.terrain(), List.filled_by(6, number => recipe.cell(number)))
+  expect matches_plain(recipe.terrain(), recipe.controls(6))
 }
 
 test "so are a sample's, whose sweeps stop well short of the map's edges" {
@@ -135,6 +134,6 @@ test "whatever the horizons, a leg is planned the same" (recipe: Recipe, outward
 
 test "the controls' sweeps may finish in any order" {
   recipe = Recipe { width: 6, height: 5, obstacles: :few, relief: :hilly, seed: 1 }
-  controls = List.filled_by(each(2, 3, 20), number => recipe.cell(number))
+  controls = recipe.controls(each(2, 3, 20))
   simulate(only: [], () => { expect matches_plain(recipe.terrain(), controls) })
 }

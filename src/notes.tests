@@ -23,7 +23,7 @@ fn plain_note(recipe: Recipe, from: Cell, to: Cell) -> Note? {
 }
 
 test "each leg gets the note that the rule gives it" (recipe: Recipe) {
-  (terrain, controls) = (recipe.closed_terrain(), List.filled_by(6, number => recipe.cell(number)))
+  (terrain, controls) = (recipe.closed_terrain(), recipe.controls(6))
   course = Course { controls, closures: recipe.closures() }
   expect on_legs(terrain, course, legs.plan(terrain, course))
     == List.filled_by(5, i => plain_note(recipe, controls[i], controls[i + 1]))

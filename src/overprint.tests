@@ -2,9 +2,9 @@
 // gaps that it's drawn with against the places where a runner can get through it.
 import random
 import ./course { Course }
-import ./elevations { Elevation }
 import ./plain_closures
 import ./terrain { Ground, Terrain }
+import ./test_maps { all_cells, level_ground }
 
 const side = 24
 
@@ -15,8 +15,6 @@ fn near(cell: Cell, reach: Int, edit rng: random.Rng) -> Cell {
   moved = cell.moved(rng.below(2 * reach + 1) - reach, rng.below(2 * reach + 1) - reach)
   Cell { x: moved.x.clamp(0, side - 1), y: moved.y.clamp(0, side - 1) }
 }
-
-fn all_cells() -> List<Cell> { grid.filled_by(side, side, cell => cell).values }
 
 // Passages, and the ends of any other barriers, are all close to one place on the fence.
 fn make_scene(seed: u32, is_alone: Bool) -> Scene {
@@ -31,7 +29,7 @@ fn make_scene(seed: u32, is_alone: Bool) -> Scene {
 
   // Near an area's corners, the ground to the south of the fence is just more of its outline.
   is_area = rng.below(3) == 0
-  places = all_cells().filter(cell => {
+  places = all_cells(side, side).filter(cell => {
     plain_closures.is_on_line([fence], cell) and (not is_area or 5 <= cell.x < side - 5)
   })
 
@@ -55,8 +53,7 @@ fn make_scene(seed: u32, is_alone: Bool) -> Scene {
     ground.set(near(spot, 2, edit rng), :water)
   }
 
-  level = elevations.filled_by(side, side, _ => Elevation(0.0))
-  terrain = Terrain { cell_size: 4.0, ground, elevations: level }.with_closures(list)
+  terrain = level_ground(4.0, ground).with_closures(list)
   controls = List.filled_by(4, _ => near(spot, 6, edit rng))
   Scene { terrain, closures: list, fence, legs: legs.plan(terrain, Course { controls }) }
 }
@@ -73,12 +70,12 @@ fn flood(starts: [Cell], may_enter: fn(Cell) -> Bool) -> Set<Cell> {
 }
 
 fn Scene.fence_cells(self) -> Set<Cell> {
-  Set.of(all_cells().filter(cell => plain_closures.is_on_line([@fence], cell)))
+  Set.of(all_cells(side, side).filter(cell => plain_closures.is_on_line([@fence], cell)))
 }
 
 // The cells to the north of the fence, and those to the south.
 fn Scene.halves(self) -> (Set<Cell>, Set<Cell>) {
-  off_fence = Set.of(all_cells()).difference(@fence_cells())
+  off_fence = Set.of(all_cells(side, side)).difference(@fence_cells())
   north = flood([Cell { x: 0, y: 0 }], cell => off_fence.has(cell))
   (north, off_fence.difference(north))
 }
@@ -99,8 +96,8 @@ fn Scene.crossings(self) -> List<Cell> {
 // those.
 fn Scene.shows_gap(self, scale: Int, may_enter: fn(Cell) -> Bool) -> Bool {
   drawn = of_course(View { terrain: @terrain, scale }, @closures, @legs) else panic("it's closed")
-  ((north, south), allowed) = (@halves(), Set.of(all_cells().filter(may_enter)))
-  clear = Set.of(grid.filled_by(side * scale, side * scale, pixel => pixel).values.filter(pixel => {
+  ((north, south), allowed) = (@halves(), Set.of(all_cells(side, side).filter(may_enter)))
+  clear = Set.of(all_cells(side * scale, side * scale).filter(pixel => {
     scale / 2 <= pixel.x <= (side - 1) * scale + scale / 2
       and not drawn.solid.has(pixel)
       and allowed.has(cell_of(pixel, scale))

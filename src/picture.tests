@@ -5,7 +5,7 @@ import ./map_file
 import ./plain_picture
 import ./read_numbers
 import ./sample
-import ./test_maps
+import ./test_maps { level_forest }
 
 // A lake with a way around each side, and an island that can't be reached.
 fn lake() -> Terrain {
@@ -68,8 +68,8 @@ test "the picture is the plain version's" {
 }
 
 // Level forest, with the course's closures in place.
-fn in_forest(width: Int, height: Int, course_text: Str) -> (Terrain, Course) {
-  bare = map_file.parse("cell 4\nground\n{"{".".repeat(width)}\n".repeat(height)}")
+fn forest_with_course(width: Int, height: Int, course_text: Str) -> (Terrain, Course) {
+  bare = level_forest(4.0, width, height)
   parsed = course.parse(course_text, bare)
   (bare.with_closures(parsed.closures), parsed)
 }
@@ -78,7 +78,7 @@ test "so it is with closures, in cells of 40, 3 and 2 pixels" {
   set_time_limit(120s)
   (width, height) = each((6, 5), (467, 12), (700, 12))
   closures = test_maps.make_closures(min(width, 30), height, each(u32(1), 2, 3))
-  (bare, open) = in_forest(width, height, "0 0\n{min(width - 1, 31)} 4\n1 3")
+  (bare, open) = forest_with_course(width, height, "0 0\n{min(width - 1, 31)} 4\n1 3")
   (terrain, closed) = (bare.with_closures(closures), Course { ..open, closures })
   expect draw_whole(terrain, closed)
     == plain_picture.draw(terrain, closed, legs.plan(terrain, closed))
@@ -86,7 +86,7 @@ test "so it is with closures, in cells of 40, 3 and 2 pixels" {
 
 // A map that's so wide that each cell is one pixel, without its margin.
 fn draw_small_cells(course_text: Str) -> Grid<Pixel> {
-  (terrain, parsed) = in_forest(wanted_side, 60, course_text)
+  (terrain, parsed) = forest_with_course(wanted_side, 60, course_text)
   pixels = draw_whole(terrain, parsed)
   grid.filled_by(200, 60, cell => pixels.at(Cell { x: cell.x + margin, y: cell.y + margin }))
 }
@@ -158,7 +158,7 @@ test "that gate is still as wide as there's room for" {
 
 // The barrier to the north shuts off the northeast from the gate.
 test "a gate's gap doesn't spread past a junction, even where a route thins the other barrier" {
-  (terrain, parsed) = in_forest(
+  (terrain, parsed) = forest_with_course(
     wanted_side,
     60,
     "101 0\n101 9\nbarrier 0 10  1399 10\nbarrier 100 0  100 10\npassage 99 10  99 10",
@@ -192,7 +192,7 @@ test "a route that hugs a barrier leaves no ink on it, or across it" {
     ("120 0  80 20  80 40  120 59", "116 0", "116 59"),
   )
 
-  (terrain, parsed) = in_forest(wanted_side, 60, "{from}\n{to}\nbarrier {barrier}")
+  (terrain, parsed) = forest_with_course(wanted_side, 60, "{from}\n{to}\nbarrier {barrier}")
   drawing = draw(terrain, parsed, legs.plan(terrain, parsed))
   own_side = test_maps.connected_to(terrain, parsed.controls[0])
   route_ink = drawing.strokes.first_where(stroke => stroke.color == red) else panic("there's a way")
@@ -210,7 +210,7 @@ test "a route that rounds a barrier's end or takes a passage isn't drawn over pu
 }
 
 fn labels_on(width: Int, height: Int, course_text: Str) -> List<Text> {
-  (terrain, parsed) = in_forest(width, height, course_text)
+  (terrain, parsed) = forest_with_course(width, height, course_text)
   read_numbers.words_in(draw_whole(terrain, parsed)).sorted()
 }
 
@@ -251,11 +251,11 @@ test "every number can be read, however the controls crowd or repeat" (seed: u32
   places =
     List.filled_by(1 + rng.below(20), _ => Cell { x: rng.below(columns), y: rng.below(rows) })
   controls = List.filled_by(2 + rng.below(40), _ => places[rng.below(places.size)])
-  expect has_every_label(in_forest(width, height, "0 0\n0 0").0, controls)
+  expect has_every_label(level_forest(4.0, width, height), controls)
 }
 
 test "even if there are more than the picture has room for" {
   cells = each(1, 2, 3)
   controls = List.filled_by(150, i => Cell { x: i % cells, y: 0 })
-  expect has_every_label(in_forest(3, 1, "0 0\n0 0").0, controls)
+  expect has_every_label(level_forest(4.0, 3, 1), controls)
 }

@@ -4,6 +4,7 @@ import ./closures { Closure }
 import ./grid { Cell, squared_distance }
 import ./plain_closures
 import ./terrain { Terrain }
+import ./test_maps { all_cells }
 
 // Returns the cells of the gates, and those where a line has to be seen.
 pub fn find(terrain: Terrain, lines: [Closure], reach: Int) -> (Set<Cell>, Set<Cell>) {
@@ -41,9 +42,9 @@ pub fn find(terrain: Terrain, lines: [Closure], reach: Int) -> (Set<Cell>, Set<C
 }
 
 fn cells_of(terrain: Terrain, closure: Closure) -> List<Cell> {
-  all_cells = grid.filled_by(terrain.ground.width, terrain.ground.height, cell => cell).values
+  on_map = all_cells(terrain.ground.width, terrain.ground.height)
   var cells = plain_closures.lines_of(closure).flat_map(((a, b)) => {
-    all_cells
+    on_map
       .filter(cell => plain_closures.contact(a, b, cell) is :through)
       .sorted_by(cell => squared_distance(a, cell))
   })

@@ -6,6 +6,7 @@ import ./route { Route, center_of }
 import ./second_route { Alternative }
 import ./sweep { Solver }
 import ./terrain { Terrain }
+import ./test_maps { all_cells }
 import ./times { Times }
 
 data Ends { from: Cell, to: Cell, outward: Times, inward: Times, crossing_times: Grid<F32> }
@@ -233,8 +234,8 @@ fn is_on_path(terrain: Terrain, way: Route, i: Int) -> Bool {
 
 // Every cell between the leg's ends where the best route doesn't turn on its heel, row by row.
 fn waypoints(ends: Ends, fastest: Route) -> List<Waypoint> {
-  all_cells = grid.filled_by(ends.crossing_times.width, ends.crossing_times.height, cell => cell)
-  cells = all_cells.values.filter(cell => ends.reaches(cell) and not ends.turns_back(cell))
+  cells = all_cells(ends.crossing_times.width, ends.crossing_times.height)
+    .filter(cell => ends.reaches(cell) and not ends.turns_back(cell))
   (first, last) = (ends.lead(ends.from), ends.lead(ends.to))
   starts = fastest.cells.map(cell => ends.lead(cell)).filter(lead => first <= lead < last).sorted()
 

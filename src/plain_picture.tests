@@ -11,6 +11,7 @@ import ./plain_gates
 import ./png_file { Pixel }
 import ./route { Point, Route, center_of }
 import ./terrain { Ground, Terrain }
+import ./test_maps { all_cells }
 
 // These are in pixels. The margin leaves room for a control's circle and number at the map's edge.
 const wanted_side = 1400
@@ -180,7 +181,7 @@ fn View.draw_closures(self, edit pixels: Grid<Pixel>, closures: [Closure], besid
     }),
   })
 
-  all_pixels = grid.filled_by(pixels.width, pixels.height, pixel => pixel).values
+  all_pixels = all_cells(pixels.width, pixels.height)
   on_map = all_pixels.filter(pixel => @terrain.ground.has(@cell_under(pixel)))
   thin = Set.of(on_map.filter(pixel => plain_closures.is_on_line(middles, pixel)))
   extra = max(7 - @scale, 0) / 2
@@ -189,8 +190,8 @@ fn View.draw_closures(self, edit pixels: Grid<Pixel>, closures: [Closure], besid
   gaps = spread(in_gates, extra + 2, true, pixel => thin.has(pixel))
   (solid, unbroken) = (thicken(thin.difference(gaps)), thicken(thin))
 
-  all_cells = grid.filled_by(@terrain.ground.width, @terrain.ground.height, cell => cell).values
-  passages = Set.of(all_cells.filter(cell => plain_closures.is_in_passage(closures, cell)))
+  cells = all_cells(@terrain.ground.width, @terrain.ground.height)
+  passages = Set.of(cells.filter(cell => plain_closures.is_in_passage(closures, cell)))
   lanes = spread(passages.keys(), extra.ceil_div(@scale), true, _ => true)
   for pixel in on_map {
     (cell, x, y) = (@cell_under(pixel), pixel.x - margin, pixel.y - margin)

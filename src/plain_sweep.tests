@@ -1,11 +1,8 @@
-import ./map_file
 import ./sweep { Solver }
-import ./test_maps { Patchwork, Recipe }
+import ./test_maps { Patchwork, Recipe, level }
 
-// Cells are 3 m wide, so level forest takes a second a cell.
 fn times_on(rows: [Str], x: Int, y: Int) -> Grid<F32> {
-  terrain = map_file.parse("cell 3\nground\n{rows.join("\n")}")
-  arrival_times(terrain.crossing_times(), Cell { x, y })
+  arrival_times(level(rows).crossing_times(), Cell { x, y })
 }
 
 const unreached = F32.infinity()

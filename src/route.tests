@@ -1,13 +1,10 @@
-import ./map_file
 import ./sample
 import ./sweep { Solver }
-import ./test_maps { Recipe }
+import ./test_maps { Recipe, level, level_forest }
 
 fn route_on(terrain: Terrain, from: Cell, to: Cell) -> Route {
   trace_route(terrain, Solver(terrain.crossing_times()).arrival_times(from), from, to)
 }
-
-fn level(rows: [Str]) -> Terrain { map_file.parse("cell 3\nground\n{rows.join("\n")}") }
 
 test "a route goes around a marsh if that's quicker, and through it if not" {
   (from, to) = (Cell { x: 0, y: 0 }, Cell { x: 6, y: 0 })
@@ -23,8 +20,7 @@ test "a route to the same cell has no length" {
 test "on even ground, a route is nearly straight on any bearing" {
   from = Cell { x: 30, y: 30 }
   to = Cell { x: each(0, 18, 30, 37, 60), y: each(0, 60) }
-  row = ".".repeat(61)
-  route = route_on(level(List.filled(61, row[..])), from, to)
+  route = route_on(level_forest(3.0, 61, 61), from, to)
   expect route.length() <= 1.02 * center_of(from).distance_to(center_of(to))
 }
 

@@ -1,16 +1,11 @@
 import random
-import ./elevations { Elevation }
 import ./sweep { Solver }
 import ./terrain { Ground }
-import ./test_maps { Recipe }
+import ./test_maps { Recipe, all_cells, level_ground }
 
 // Its forest takes 1 s a cell.
 fn level_map(width: Size, height: Size, ground: fn(Cell) -> Ground) -> Terrain {
-  Terrain {
-    cell_size: 3.0,
-    ground: grid.filled_by(width, height, ground),
-    elevations: elevations.filled_by(width, height, _ => Elevation(0.0)),
-  }
+  level_ground(3.0, grid.filled_by(width, height, ground))
 }
 
 // The second route from west to east along row 30 of a level map.
@@ -150,7 +145,7 @@ test "following a cut only finds a better cell where the flood does" (recipe: Re
   solver = Solver.on(terrain)
   (outward, inward) = (solver.arrival_times(from), solver.arrival_times(to))
   ends = Ends { from, to, outward, inward, crossings: solver.crossings }
-  for cell in grid.filled_by(recipe.width, recipe.height, cell => cell).values {
+  for cell in all_cells(recipe.width, recipe.height) {
     if ends.lead_at(cell) is none { continue }
 
     search = BendSearch(ends, cell, min_spacing + F64(wider) / 50.0)
@@ -209,7 +204,7 @@ test "neighbors' times differ by no more than the slowest crossing" (recipe: Rec
   terrain = recipe.terrain()
   solver = Solver.on(terrain)
   times = solver.arrival_times(recipe.cell(0))
-  for cell in grid.filled_by(recipe.width, recipe.height, cell => cell).values {
+  for cell in all_cells(recipe.width, recipe.height) {
     latest = 1.000_001 * (F64(times.at(cell)) + solver.crossings.slowest)
     expect cell.neighbors()
       .all(other => not terrain.is_passable(other) or F64(times.at(other)) <= latest)

@@ -1,9 +1,27 @@
-// Generated maps for other modules' tests, and a search of them that knows nothing about sweeps.
+// Maps for other modules' tests, and a search of them that knows nothing about sweeps.
 import random
 import ./closures { Closure, Kind }
 import ./elevations { Elevation }
 import ./grid { Cell, Grid }
-import ./terrain { Ground, Terrain }
+import ./map_file
+import ./terrain { CellSize, Ground, Terrain }
+
+// A level map, from rows of a map file's symbols. Its forest takes 1 s a cell.
+pub fn level(rows: [Str]) -> Terrain { map_file.parse("cell 3\nground\n{rows.join("\n")}") }
+
+pub fn level_ground(cell_size: CellSize, take ground: Grid<Ground>) -> Terrain {
+  heights = elevations.filled_by(ground.width, ground.height, _ => Elevation(0.0))
+  Terrain { cell_size, ground, elevations: heights }
+}
+
+pub fn level_forest(cell_size: CellSize, width: Size, height: Size) -> Terrain {
+  level_ground(cell_size, grid.filled_by(width, height, _ => Ground.forest))
+}
+
+// Row by row, from the northwest.
+pub fn all_cells(width: Size, height: Size) -> List<Cell> {
+  grid.filled_by(width, height, cell => cell).values
+}
 
 // Wide enough for diagonals of three blocks.
 pub type Side = Int where 1 <= it <= 40
@@ -47,6 +65,11 @@ pub fn Recipe.closed_terrain(self) -> Terrain { @terrain().with_closures(@closur
 pub fn Recipe.cell(self, number: Int) -> Cell {
   var rng = random.stream(@seed, number + 1)
   Cell { x: rng.below(@width), y: rng.below(@height) }
+}
+
+// The cells that have the first `count` numbers.
+pub fn Recipe.controls(self, count: Size) -> List<Cell> {
+  List.filled_by(count, number => @cell(number))
 }
 
 // A few closures of any kind, in any order. Some reach across the map, and some stay in one part.
