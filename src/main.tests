@@ -4,6 +4,39 @@ import server/scenarios { CommandResult, main_host, read_file, run_command, writ
 
 fn with_tool(scene: fn()) { scenarios.run(main, autostart: false, scene) }
 
+// Saves the two files as "map" and "course".
+fn write_inputs(map: Str, course: Str) {
+  write_file("map", map)
+  write_file("course", course)
+}
+
+fn plan_on(map: Str, course: Str) -> CommandResult {
+  write_inputs(map, course)
+  run_command("plan map course")
+}
+
+fn refused(message: Str) -> CommandResult {
+  CommandResult { exit_code: 2, stderr: "legs: {message}\n" }
+}
+
+// A level map file whose rows are all the same.
+fn striped_map(cell_size: Int, row: Str, height: Int) -> Text {
+  "cell {cell_size}\nground\n{"{row}\n".repeat(height)}"
+}
+
+fn forest_map(cell_size: Int, width: Int, height: Int) -> Text {
+  striped_map(cell_size, ".".repeat(width), height)
+}
+
+// Level forest takes 10 s a cell. There's an island in the southeast corner.
+const island_map = """
+  cell 30
+  ground
+  ..,*...
+  .####~~
+  =====~.
+  """
+
 test "the command explains itself" with scenarios {
   with_tool(() => { expect run_command("--help").stdout.contains("usage") })
 }
@@ -101,24 +134,9 @@ test "of two samples that share a name, the one that fails leaves nothing" with 
   })
 }
 
-// Level forest takes 10 s a cell. There's an island in the southeast corner.
-const island_map = """
-  cell 30
-  ground
-  ..,*...
-  .####~~
-  =====~.
-  """
-
-fn plan_on_island_map(course: Str) -> CommandResult {
-  write_file("map", island_map)
-  write_file("course", course)
-  run_command("plan map course")
-}
-
 test "plan reports each leg and the total" with scenarios {
   with_tool(() => {
-    expect plan_on_island_map("6 0\n0 0\n0 2\n0 2\n4 2\n") == CommandResult {
+    expect plan_on(island_map, "6 0\n0 0\n0 2\n0 2\n4 2\n") == CommandResult {
       stdout: """
         leg    straight  route  time  next best
         S-1       180 m  180 m  1:38  none
@@ -132,20 +150,22 @@ test "plan reports each leg and the total" with scenarios {
   })
 }
 
+// The last two columns of the first leg's line.
+fn time_and_next_best(outcome: CommandResult) -> Text {
+  outcome.stdout.lines()[1].words().list()[5..].join(" ")
+}
+
 test "plan says how much the next best route loses" with scenarios {
   with_tool(() => {
-    write_file("map", "cell 30\nground\n.....\n.~~~.\n.~~~.\n.~~~.\n..,..")
-    write_file("course", "0 2\n4 2")
-    expect run_command("plan map course").stdout.lines()[1].words().list()[5..]
-      == ["1:20", "+0:10", "(13%)"]
+    map = "cell 30\nground\n.....\n.~~~.\n.~~~.\n.~~~.\n..,.."
+    expect time_and_next_best(plan_on(map, "0 2\n4 2")) == "1:20 +0:10 (13%)"
   })
 }
 
-// The last columns of the report, for a leg across a lake with these shores to the north and south.
+// A leg across a lake that has these shores to the north and south.
 fn around_lake(north: Str, south: Str) -> Text {
-  write_file("map", "cell 30\nground\n{north}\n{".~~~~~~~~~.\n".repeat(3)}{south}")
-  write_file("course", "0 2\n10 2")
-  run_command("plan map course").stdout.lines()[1].words().list()[5..].join(" ")
+  map = "cell 30\nground\n{north}\n{".~~~~~~~~~.\n".repeat(3)}{south}"
+  time_and_next_best(plan_on(map, "0 2\n10 2"))
 }
 
 // A marsh takes 10 s more than forest, and a thicket 27.5 s more.
@@ -163,9 +183,8 @@ fn plan_in_town(west: Int, reach: Int, south: Str, east: Str, course: Str) -> Te
   sides = "{before}={block}={after}\n".repeat(reach - 1)
   north_half = "{before}{"=".repeat(south.size)}{after}\n{sides}"
   street = "{"=".repeat(west)}={block}={east}\n"
-  write_file("map", "cell 20\nground\n{north_half}{street}{sides}{before}{south}{after}\n")
-  write_file("course", course)
-  outcome = run_command("plan map course")
+  map = "cell 20\nground\n{north_half}{street}{sides}{before}{south}{after}\n"
+  outcome = plan_on(map, course)
   expect outcome.exit_code == 0
   outcome.stdout
 }
@@ -286,9 +305,7 @@ test "there's an equally long way across 8 by 8 blocks" with scenarios {
 
 test "the legs on both sides of a river are planned" with scenarios {
   with_tool(() => {
-    write_file("map", "cell 30\nground\n....~..\n....~..\n")
-    write_file("course", "0 0\n3 0\n6 0\n5 0\n")
-    expect run_command("plan map course") == CommandResult {
+    expect plan_on(striped_map(30, "....~..", 2), "0 0\n3 0\n6 0\n5 0\n") == CommandResult {
       exit_code: 1,
       stdout: """
         leg  straight  route         time  next best
@@ -305,9 +322,7 @@ test "the legs on both sides of a river are planned" with scenarios {
 
 test "a leg pays for its last cell and not its first" with scenarios {
   with_tool(() => {
-    write_file("map", "cell 30\nground\n==*\n")
-    write_file("course", "0 0\n2 0\n0 0\n")
-    expect run_command("plan map course").stdout == """
+    expect plan_on("cell 30\nground\n==*\n", "0 0\n2 0\n0 0\n").stdout == """
       leg    straight  route  time  next best
       S-1        60 m   60 m  0:45  none
       1-F        60 m   60 m  0:15  none
@@ -324,15 +339,14 @@ test "a diagonal path comes nearer to its true 3:32 the wider it's mapped" with 
       List.filled_by(201, x => if 0 <= x - y + width / 2 < width { "=" } else { "*" }).join("")
     })
 
-    write_file("map", "cell 3\nground\n{rows.join("\n")}\n")
-    write_file("course", "0 0\n200 200\n")
-    expect run_command("plan map course").stdout.ends_with("  {time}\n")
+    map = "cell 3\nground\n{rows.join("\n")}\n"
+    expect plan_on(map, "0 0\n200 200\n").stdout.ends_with("  {time}\n")
   })
 }
 
 test "plan says why a control can't be reached, and gives no total" with scenarios {
   with_tool(() => {
-    expect plan_on_island_map("6 2\n6 0\n6 1\n0 0\n1 0\n") == CommandResult {
+    expect plan_on(island_map, "6 2\n6 0\n6 1\n0 0\n1 0\n") == CommandResult {
       exit_code: 1,
       stdout: """
         leg  straight  route         time  next best
@@ -350,15 +364,10 @@ test "plan says why a control can't be reached, and gives no total" with scenari
   })
 }
 
-fn refused(message: Str) -> CommandResult {
-  CommandResult { exit_code: 2, stderr: "legs: {message}\n" }
-}
-
 test "each lap of a loop has its own lines in the table" with scenarios {
   with_tool(() => {
     lap = "12 15\n20 5\n30 15\n20 25\n"
-    map = "cell 10\nground\n{"{".".repeat(40)}\n".repeat(30)}"
-    expect plan_on(map, "2 15\n{lap}{lap}38 28\n") == CommandResult {
+    expect plan_on(forest_map(10, 40, 30), "2 15\n{lap}{lap}38 28\n") == CommandResult {
       stdout: """
         leg    straight   route  time  next best
         S-1       100 m   100 m  0:33  none
@@ -379,9 +388,9 @@ test "each lap of a loop has its own lines in the table" with scenarios {
 
 test "plan names the file and the line of a mistake" with scenarios {
   with_tool(() => {
-    expect plan_on_island_map("0 0\n7 0\n")
+    expect plan_on(island_map, "0 0\n7 0\n")
       == refused("\"course\", line 2: the map only has columns 0 to 6 and rows 0 to 2")
-    expect plan_on_island_map("0 0\n")
+    expect plan_on(island_map, "0 0\n")
       == refused("\"course\": a course needs at least a start and a finish")
     expect run_command("plan nothing course") == refused("\"nothing\": no such file or folder")
 
@@ -393,7 +402,7 @@ test "plan names the file and the line of a mistake" with scenarios {
 
 test "plan saves its picture as routes.png, or where it's told to" with scenarios {
   with_tool(() => {
-    expect plan_on_island_map("0 0\n6 2\n").exit_code == 1
+    expect plan_on(island_map, "0 0\n6 2\n").exit_code == 1
     saved = scenarios.read_file_bytes("routes.png") else panic("no picture")
     expect saved[1..4] == "PNG".bytes
     expect run_command("plan map course -o other.png").exit_code == 1
@@ -403,8 +412,7 @@ test "plan saves its picture as routes.png, or where it's told to" with scenario
 
 test "plan never saves its picture over an input" with scenarios {
   with_tool(() => {
-    write_file("map", island_map)
-    write_file("course", "0 0\n1 0\n")
+    write_inputs(island_map, "0 0\n1 0\n")
     outcome = run_command("plan map course -o {each("map", "./course")}")
     expect outcome.exit_code == 2 and outcome.stderr.contains("would replace the map or the course")
     expect read_file("map") == island_map and read_file("course") == "0 0\n1 0\n"
@@ -413,8 +421,7 @@ test "plan never saves its picture over an input" with scenarios {
 
 test "check compares every cell's time from every control" with scenarios {
   with_tool(() => {
-    write_file("map", island_map)
-    write_file("course", "0 0\n6 2\n1 1\n")
+    write_inputs(island_map, "0 0\n6 2\n1 1\n")
     expect run_command("check map course")
       == CommandResult { stdout: "0 of 63 times differ from the plain version's\n" }
   })
@@ -423,25 +430,13 @@ test "check compares every cell's time from every control" with scenarios {
 test "a map that's large enough to be read in pieces is planned and refused like any other"
     with scenarios {
   with_tool(() => {
-    expected = plan_on_island_map("6 0\n0 0\n")
+    course = "6 0\n0 0\n"
+    expected = plan_on(island_map, course)
     padding = "; {"-".repeat(map_reader.best_piece_size)}\n"
-    write_file("map", padding + island_map)
-    expect run_command("plan map course") == expected
-
-    write_file("map", "{padding}{island_map}\n..")
-    expect run_command("plan map course")
+    expect plan_on(padding + island_map, course) == expected
+    expect plan_on("{padding}{island_map}\n..", course)
       == refused("\"map\", line 7: expected 7 cells, but found 2")
   })
-}
-
-fn plan_on(map: Str, course: Str) -> CommandResult {
-  write_file("map", map)
-  write_file("course", course)
-  run_command("plan map course")
-}
-
-fn forest(width: Int, height: Int) -> Text {
-  "cell 30\nground\n{"{".".repeat(width)}\n".repeat(height)}"
 }
 
 test "tape doesn't flatten a hill" with scenarios {
@@ -461,7 +456,7 @@ test "tape doesn't flatten a hill" with scenarios {
 test "a slanting passage can be run" with scenarios {
   with_tool(() => {
     course = "0 0\n2 2\narea 0 0  2 0  2 2  0 2\npassage 0 0  2 2\n"
-    expect plan_on(forest(3, 3), course) == CommandResult {
+    expect plan_on(forest_map(30, 3, 3), course) == CommandResult {
       stdout: """
         leg    straight  route  time  next best
         S-F        85 m   85 m  0:34  none
@@ -474,15 +469,14 @@ test "a slanting passage can be run" with scenarios {
 
 test "plan names the line of a mistake in a closure" with scenarios {
   with_tool(() => {
-    expect plan_on(forest(5, 5), "0 2\n4 2\narea 1 1  3 1\n")
+    expect plan_on(forest_map(30, 5, 5), "0 2\n4 2\narea 1 1  3 1\n")
       == refused("\"course\", line 3: this area needs at least 3 points")
   })
 }
 
 test "check compares the times from the controls, with the closures in place" with scenarios {
   with_tool(() => {
-    write_file("map", forest(5, 5))
-    write_file("course", "0 2\nbarrier 2 0  2 4\n2 0\npassage 1 1  3 1\n4 2\n")
+    write_inputs(forest_map(30, 5, 5), "0 2\nbarrier 2 0  2 4\n2 0\npassage 1 1  3 1\n4 2\n")
     expect run_command("check map course")
       == CommandResult { stdout: "0 of 75 times differ from the plain version's\n" }
   })
@@ -523,24 +517,25 @@ test "a closed area makes a choice, and only its own leg gets a note" with scena
 
 test "no route slips through where a barrier's cells touch at a corner" with scenarios {
   with_tool(() => {
-    expect plan_on(forest(4, 2), "0 1\n1 1\n2 0\n3 0\nbarrier 0 0  3 1\n") == CommandResult {
-      exit_code: 1,
-      stdout: """
-        leg  straight  route         time  next best
-        S-1      30 m   30 m         0:10  none
-        1-2      42 m      -  unreachable
-        2-F      30 m   30 m         0:10  none
+    expect plan_on(forest_map(30, 4, 2), "0 1\n1 1\n2 0\n3 0\nbarrier 0 0  3 1\n")
+      == CommandResult {
+        exit_code: 1,
+        stdout: """
+          leg  straight  route         time  next best
+          S-1      30 m   30 m         0:10  none
+          1-2      42 m      -  unreachable
+          2-F      30 m   30 m         0:10  none
 
-        2 can't be reached from 1: closed ground blocks every way
+          2 can't be reached from 1: closed ground blocks every way
 
-        """,
-    }
+          """,
+      }
   })
 }
 
 test "a passage opens a barrier that's listed after it" with scenarios {
   with_tool(() => {
-    expect plan_on(forest(5, 5), "passage 1 1  3 1\nbarrier 2 0  2 4\n0 2\n4 2\n")
+    expect plan_on(forest_map(30, 5, 5), "passage 1 1  3 1\nbarrier 2 0  2 4\n0 2\n4 2\n")
       == CommandResult {
         stdout: """
           leg    straight  route  time  next best
@@ -561,7 +556,7 @@ test "nobody gets past a gate in another barrier, or one cell of a slanting one"
       ("20 1\n200 1\nbarrier 93 0  107 20\npassage 100 11  100 11\n", 360),
     )
 
-    expect plan_on("cell 2\nground\n{"{".".repeat(1400)}\n".repeat(21)}", course) == CommandResult {
+    expect plan_on(forest_map(2, 1400, 21), course) == CommandResult {
       exit_code: 1,
       stdout: """
         leg  straight  route         time  next best
@@ -578,7 +573,7 @@ test "closures are only blamed for a leg that could be run without them" with sc
   with_tool(() => {
     controls = "0 0\n0 2\n3 1\n5 1\n8 1\n6 0\n"
     course = "{controls}area 2 0  4 0  4 2  2 2\npassage 5 1  7 1\nbarrier 6 0  7 0\n"
-    expect plan_on("cell 30\nground\n{"......~..\n".repeat(3)}", course) == CommandResult {
+    expect plan_on(striped_map(30, "......~..", 3), course) == CommandResult {
       exit_code: 1,
       stdout: """
         leg  straight  route         time  next best
@@ -600,7 +595,8 @@ test "closures are only blamed for a leg that could be run without them" with sc
 
 test "notes of both kinds come in leg order" with scenarios {
   with_tool(() => {
-    outcome = plan_on(forest(5, 5), "2 4\n0 2\n4 2\n2 0\npassage 1 1  3 1\nbarrier 2 0  2 4\n")
+    outcome =
+      plan_on(forest_map(30, 5, 5), "2 4\n0 2\n4 2\n2 0\npassage 1 1  3 1\nbarrier 2 0  2 4\n")
     expect outcome.exit_code == 1 and outcome.stdout.lines()[4..].join("\n") == """
 
       1 can't be reached from S: S is on closed ground
@@ -622,9 +618,7 @@ fn plan_with_points(map: Str, course: Str) -> CommandResult {
 
 test "a straight route's points are its controls, even if they share a cell" with scenarios {
   with_tool(() => {
-    map = "cell 10\nground\n{".............\n".repeat(10)}"
-
-    expect plan_with_points(map, "0 0\n12 0\n12 0\n3 9\n") == CommandResult {
+    expect plan_with_points(forest_map(10, 13, 10), "0 0\n12 0\n12 0\n3 9\n") == CommandResult {
       stdout: """
         leg    straight  route  time  next best
         S-1       120 m  120 m  0:40  none
@@ -778,9 +772,7 @@ test "the points come after the notes" with scenarios {
 
 test "an unreachable leg has no points" with scenarios {
   with_tool(() => {
-    map = "cell 10\nground\n{"......~..\n".repeat(3)}"
-
-    expect plan_with_points(map, "0 1\n4 1\n8 1\n") == CommandResult {
+    expect plan_with_points(striped_map(10, "......~..", 3), "0 1\n4 1\n8 1\n") == CommandResult {
       exit_code: 1,
       stdout: """
         leg  straight  route         time  next best
@@ -798,9 +790,7 @@ test "an unreachable leg has no points" with scenarios {
 
 test "with no route at all, there's no blank line for the points" with scenarios {
   with_tool(() => {
-    map = "cell 10\nground\n{"......~..\n".repeat(3)}"
-
-    expect plan_with_points(map, "0 1\n8 1\n") == CommandResult {
+    expect plan_with_points(striped_map(10, "......~..", 3), "0 1\n8 1\n") == CommandResult {
       exit_code: 1,
       stdout: """
         leg  straight  route         time  next best
