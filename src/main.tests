@@ -1,10 +1,10 @@
 // These tests run the real main on a simulated machine.
-import server/scenarios { CommandResult, read_file, run_command, write_file }
+import server/scenarios { CommandResult, run_command, write_file }
 
 pub fn with_tool(scene: fn()) { scenarios.run(main, autostart: false, scene) }
 
 // Saves the two files as "map" and "course".
-fn write_inputs(map: Str, course: Str) {
+pub fn write_inputs(map: Str, course: Str) {
   write_file("map", map)
   write_file("course", course)
 }
@@ -14,21 +14,17 @@ pub fn plan_on(map: Str, course: Str) -> CommandResult {
   run_command("plan map course")
 }
 
-fn refused(message: Str) -> CommandResult {
-  CommandResult { exit_code: 2, stderr: "legs: {message}\n" }
-}
-
 // A level map file whose rows are all the same.
 fn striped_map(cell_size: Int, row: Str, height: Int) -> Text {
   "cell {cell_size}\nground\n{"{row}\n".repeat(height)}"
 }
 
-fn forest_map(cell_size: Int, width: Int, height: Int) -> Text {
+pub fn forest_map(cell_size: Int, width: Int, height: Int) -> Text {
   striped_map(cell_size, ".".repeat(width), height)
 }
 
 // Level forest takes 10 s a cell. There's an island in the southeast corner.
-const island_map = """
+pub const island_map = """
   cell 30
   ground
   ..,*...
@@ -139,20 +135,6 @@ test "each lap of a loop has its own lines in the table" with scenarios {
   })
 }
 
-test "plan names the file and the line of a mistake" with scenarios {
-  with_tool(() => {
-    expect plan_on(island_map, "0 0\n7 0\n")
-      == refused("\"course\", line 2: the map only has columns 0 to 6 and rows 0 to 2")
-    expect plan_on(island_map, "0 0\n")
-      == refused("\"course\": a course needs at least a start and a finish")
-    expect run_command("plan nothing course") == refused("\"nothing\": no such file or folder")
-
-    write_file("latin1", concat(["cell 5 ; h", [u8(0xf6)], "jd\nground\n.", [u8(0xf6)]]))
-    expect run_command("plan latin1 course")
-      == refused("\"latin1\", line 3: column 1 isn't one of the symbols = _ . , * ~ #")
-  })
-}
-
 test "plan saves its picture as routes.png, or where it's told to" with scenarios {
   with_tool(() => {
     expect plan_on(island_map, "0 0\n6 2\n").exit_code == 1
@@ -163,32 +145,11 @@ test "plan saves its picture as routes.png, or where it's told to" with scenario
   })
 }
 
-test "plan never saves its picture over an input" with scenarios {
-  with_tool(() => {
-    write_inputs(island_map, "0 0\n1 0\n")
-    outcome = run_command("plan map course -o {each("map", "./course")}")
-    expect outcome.exit_code == 2 and outcome.stderr.contains("would replace the map or the course")
-    expect read_file("map") == island_map and read_file("course") == "0 0\n1 0\n"
-  })
-}
-
 test "check compares every cell's time from every control" with scenarios {
   with_tool(() => {
     write_inputs(island_map, "0 0\n6 2\n1 1\n")
     expect run_command("check map course")
       == CommandResult { stdout: "0 of 63 times differ from the plain version's\n" }
-  })
-}
-
-test "a map that's large enough to be read in pieces is planned and refused like any other"
-    with scenarios {
-  with_tool(() => {
-    course = "6 0\n0 0\n"
-    expected = plan_on(island_map, course)
-    padding = "; {"-".repeat(map_reader.best_piece_size)}\n"
-    expect plan_on(padding + island_map, course) == expected
-    expect plan_on("{padding}{island_map}\n..", course)
-      == refused("\"map\", line 7: expected 7 cells, but found 2")
   })
 }
 
@@ -217,13 +178,6 @@ test "a slanting passage can be run" with scenarios {
 
         """,
     }
-  })
-}
-
-test "plan names the line of a mistake in a closure" with scenarios {
-  with_tool(() => {
-    expect plan_on(forest_map(30, 5, 5), "0 2\n4 2\narea 1 1  3 1\n")
-      == refused("\"course\", line 3: this area needs at least 3 points")
   })
 }
 
