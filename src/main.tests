@@ -1,4 +1,5 @@
-// These tests run the real main on a simulated machine.
+// These tests run the real main on a simulated machine. This file covers the table, saving the
+// picture and `check`. Each main_*.tests covers another subject, with the helpers from here.
 import server/scenarios { CommandResult, run_command, write_file }
 
 pub fn with_tool(scene: fn()) { scenarios.run(main, autostart: false, scene) }
@@ -46,6 +47,39 @@ test "plan reports each leg and the total" with scenarios {
         2-3         0 m    0 m  0:00  none
         3-F       120 m  120 m  0:30  none
         total     360 m  360 m  2:25
+
+        """,
+    }
+  })
+}
+
+test "each kind of ground has its speed, in files with comments and CR LF" with scenarios {
+  with_tool(() => {
+    map = "; one cell of each kind\r\ncell 84\r\n\r\nground\r\n==_.,* ; west to east\r\n"
+    expect plan_on(map, "0 0 ; start\n1 0\n2 0\n3 0\n4 0\n5 0\n") == CommandResult {
+      stdout: """
+        leg    straight  route  time  next best
+        S-1        84 m   84 m  0:21  none
+        1-2        84 m   84 m  0:24  none
+        2-3        84 m   84 m  0:28  none
+        3-4        84 m   84 m  0:56  none
+        4-F        84 m   84 m  1:45  none
+        total     420 m  420 m  3:54
+
+        """,
+    }
+  })
+}
+
+test "a slope is as slow downhill as uphill, and may be below sea level" with scenarios {
+  with_tool(() => {
+    map = "cell 30\nground\n.....\nelevations\n-15 -7.5 0 7.5 15\n"
+    expect plan_on(map, "0 0\n4 0\n0 0\n") == CommandResult {
+      stdout: """
+        leg    straight  route  time  next best
+        S-1       120 m  120 m  1:20  none
+        1-F       120 m  120 m  1:20  none
+        total     240 m  240 m  2:40
 
         """,
     }
@@ -158,5 +192,26 @@ test "check compares the times from the controls, with the closures in place" wi
     write_inputs(forest_map(30, 5, 5), "0 2\nbarrier 2 0  2 4\n2 0\npassage 1 1  3 1\n4 2\n")
     expect run_command("check map course")
       == CommandResult { stdout: "0 of 75 times differ from the plain version's\n" }
+  })
+}
+
+test "check compares them on a map with slopes, obstacles and a barrier" with scenarios {
+  with_tool(() => {
+    map = """
+      cell 30
+      ground
+      ..,,*..
+      .~~~#..
+      =======
+      elevations
+      0 0 0 0 2 5 9
+      0 0 0 0 2 4 6
+      0 0 0 0 1 2 3
+
+      """
+
+    write_inputs(map, "0 0\n6 0\n3 2\nbarrier 5 0  5 1\n")
+    expect run_command("check map course")
+      == CommandResult { stdout: "0 of 63 times differ from the plain version's\n" }
   })
 }

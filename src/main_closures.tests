@@ -127,6 +127,25 @@ test "closures are only blamed for a leg that could be run without them" with sc
   })
 }
 
+test "a control that's in a pond inside an area is said to be on impassable ground" with scenarios {
+  with_tool(() => {
+    map = "cell 30\nground\n.....\n..~..\n.....\n"
+    expect plan_on(map, "0 1\n2 1\n4 1\n4 0\narea 1 0  3 0  3 2  1 2\n") == CommandResult {
+      exit_code: 1,
+      stdout: """
+        leg  straight  route         time  next best
+        S-1      60 m      -  unreachable
+        1-2      60 m      -  unreachable
+        2-F      30 m   30 m         0:10  none
+
+        1 can't be reached from S: 1 is on impassable ground
+        2 can't be reached from 1: 1 is on impassable ground
+
+        """,
+    }
+  })
+}
+
 test "notes of both kinds come in leg order" with scenarios {
   with_tool(() => {
     outcome =

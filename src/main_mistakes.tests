@@ -21,6 +21,13 @@ test "plan names the file and the line of a mistake" with scenarios {
   })
 }
 
+test "comments and blank lines count toward the line of a mistake in a map" with scenarios {
+  with_tool(() => {
+    expect plan_on("; a wood\ncell 5\n\nground\n....\n..x.\n....\n", "0 0\n3 2\n")
+      == refused("\"map\", line 6: column 2 isn't one of the symbols = _ . , * ~ #")
+  })
+}
+
 test "plan names the line of a mistake in a closure" with scenarios {
   with_tool(() => {
     expect plan_on(forest_map(30, 5, 5), "0 2\n4 2\narea 1 1  3 1\n")
@@ -46,5 +53,14 @@ test "plan never saves its picture over an input" with scenarios {
     outcome = run_command("plan map course -o {each("map", "./course")}")
     expect outcome.exit_code == 2 and outcome.stderr.contains("would replace the map or the course")
     expect read_file("map") == island_map and read_file("course") == "0 0\n1 0\n"
+  })
+}
+
+test "nor over a course that's named the same way twice" with scenarios {
+  with_tool(() => {
+    write_inputs("cell 5\nground\n....\n", "0 0\n3 0\n")
+    outcome = run_command("plan map course -o course")
+    expect outcome.exit_code == 2 and outcome.stdout == "" and outcome.stderr.contains("replace")
+    expect read_file("course") == "0 0\n3 0\n"
   })
 }

@@ -137,6 +137,24 @@ test "a next best route's points follow the fastest's" with scenarios {
   })
 }
 
+test "a next best route that goes straight has just its controls" with scenarios {
+  with_tool(() => {
+    woods = "{".".repeat(101)}\n".repeat(18)
+    map = "cell 2\nground\n{"=".repeat(101)}\n{woods}"
+    expect plan_with_points(map, "0 14\n100 14\n") == CommandResult {
+      stdout: """
+        leg    straight  route  time  next best
+        S-F       200 m  219 m  1:03  +0:04 (6%)
+        total     200 m  219 m  1:03
+
+        S-F fastest: 0 14  19 0  85 0  100 14
+        S-F next best: 0 14  100 14
+
+        """,
+    }
+  })
+}
+
 test "the points come after the notes" with scenarios {
   with_tool(() => {
     map = """
@@ -205,5 +223,21 @@ test "the points lead round a small pond or a short barrier, and not over it" wi
     outcome =
       plan_with_points("cell 10\nground\n===={middle}====\n***===***\n", "0 0\n8 0\n{closure}")
     expect outcome.exit_code == 0 and outcome.stdout.ends_with("\n\nS-F fastest: 0 0  3 1  8 0\n")
+  })
+}
+
+test "the points keep off cliffs on one side and a pond on the other" with scenarios {
+  with_tool(() => {
+    map = "cell 12\nground\n====~====\n###===###\n"
+    expect plan_with_points(map, "0 0\n8 0\n") == CommandResult {
+      stdout: """
+        leg    straight  route  time  next best
+        S-F        96 m  104 m  0:30  none
+        total      96 m  104 m  0:30
+
+        S-F fastest: 0 0  3 0  3 1  8 0
+
+        """,
+    }
   })
 }
