@@ -14,7 +14,7 @@ fn way_by_path(
   spacing: F64,
 ) -> Alternative? {
   proved require ends.have_own_times()
-  claim ends.are_joined_by(terrain, result)
+  claim joins(terrain, ends, result)
 
   on_fastest = Set.of(fastest.cells)
   for waypoint in candidates {
@@ -32,7 +32,7 @@ fn way_by_path(
 
 // A straight line is only sure to be the best of its kind if the ground under it is all alike.
 fn straight_way(terrain: Terrain, ends: Ends, fastest: Route, spacing: F64) -> Alternative? {
-  claim ends.are_joined_by(terrain, result)
+  claim joins(terrain, ends, result)
 
   line = try route.straight(terrain, ends.from, ends.to)
   off_path = line.cells.filter(cell => not is_path(terrain, cell))
@@ -85,12 +85,12 @@ fn is_best_on_path(
   }
 
   // This saves tracing a route through each scrap of path that's too small to hold a long stretch.
-  3.0 * F64(seen.size + 1) >= ends.min_stretch()
+  3.0 * F64(seen.size + 1) >= min_stretch(ends)
 }
 
 // In cell widths. Tracing rounds a route's corners, so one that should keep to a path for a fifth
 // of the leg may do so for little over a tenth. One that only touches it is there for about a cell.
-fn Ends.min_stretch(self) -> F64 { 0.1 * F64(squared_distance(@from, @to)).sqrt() + 1.0 }
+fn min_stretch(ends: Ends) -> F64 { 0.1 * F64(squared_distance(ends.from, ends.to)).sqrt() + 1.0 }
 
 // The cells where a route keeps to an open path for long enough to count.
 fn long_stretches(terrain: Terrain, ends: Ends, way: Route) -> List<Cell> {
@@ -98,7 +98,7 @@ fn long_stretches(terrain: Terrain, ends: Ends, way: Route) -> List<Cell> {
   var found = List<Cell>()
   for stretch in steps.chunks_by(i => is_on_path(terrain, way.cells, i)) {
     if is_on_path(terrain, way.cells, stretch[0])
-        and stretch.map(i => way.length_in(i)).sum() >= ends.min_stretch() {
+        and stretch.map(i => way.length_in(i)).sum() >= min_stretch(ends) {
       for i in stretch { found.push(way.cells[i]) }
     }
   }

@@ -26,6 +26,11 @@ pub fn squared_distance(a: Cell, b: Cell) -> Int {
   east * east + south * south
 }
 
+// The distance is in cell widths, between the cells' middles.
+pub fn is_within(a: Cell, b: Cell, distance: F64) -> Bool {
+  F64(squared_distance(a, b)).sqrt() <= distance
+}
+
 // The values are stored row by row, from the north.
 pub data Grid<T> { width: Size, height: Size, values: List<T> }
   where width > 0 and height > 0 and values.size == width * height

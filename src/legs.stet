@@ -5,10 +5,11 @@ import cores
 import ./course { Course }
 import ./enclosure { is_cut_off }
 import ./grid { Cell }
+import ./leg_ends { Ends, HorizonTooNear }
 import ./plain_sweep
 import ./reach
 import ./route { Route, is_open }
-import ./second_route { Alternative, Ends, HorizonTooNear }
+import ./second_route { Alternative }
 import ./sweep { Solver }
 import ./sweep_model { Model }
 import ./terrain { Terrain }

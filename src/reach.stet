@@ -1,7 +1,7 @@
 // Decides how far to sweep from each control. This only affects speed: a leg checks that the times
 // it's given go far enough.
 import ./grid { Cell }
-import ./second_route { likely_horizon }
+import ./leg_ends { likely_horizon }
 import ./sweep { Solver }
 import ./times { Times }
 

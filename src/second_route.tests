@@ -1,4 +1,5 @@
 import random
+import ./leg_ends { likely_horizon }
 import ./sweep { Solver }
 import ./terrain { Ground }
 import ./test_maps { Recipe, all_cells, level_ground }

@@ -18,7 +18,7 @@ fn way_through_streets(
   spacing: F64,
 ) -> Alternative? {
   proved require ends.have_own_times()
-  claim ends.are_joined_by(terrain, result)
+  claim joins(terrain, ends, result)
 
   (narrow, wide) = street_lengths(terrain, fastest)
   var best: Alternative? = none, tried = List<Cell>()
