@@ -1,5 +1,19 @@
-// Tells a route choice from a wider bend in a better route.
+// Finds a way that's a valley in the cells' totals, and not a wider bend in a better route. It goes
+// through a cell that's well away from the fastest route, and is a dip in its own cut.
 part of second_route
+
+fn Search.way_through_dip(self, waypoints: [Waypoint]) -> Alternative? {
+  claim @is_joined_by(result)
+
+  for waypoint in waypoints {
+    if not waypoint.is_far or is_wider_bend(@ends, waypoint.cell, @spacing) { continue }
+
+    through = @route_through(waypoint.cell) else continue
+    return Alternative { route: through, loss: waypoint.loss }
+  }
+
+  none
+}
 
 // Whether a better cell on the waypoint's own cut can be reached without going over `spacing` from
 // the waypoint. One that's behind a boulder can, but not one that's in the next street.

@@ -6,23 +6,24 @@
 // cells, so it's drawn and timed by itself.
 part of second_route
 
-fn way_by_path(
-  terrain: Terrain,
-  ends: Ends,
-  fastest: Route,
-  candidates: [Waypoint],
-  spacing: F64,
-) -> Alternative? {
-  proved require ends.have_own_times()
-  claim joins(terrain, ends, result)
+// How many spacings to follow a path from a waypoint. A cell that's just far enough to be a choice
+// is a whole spacing from the fastest route, so one spacing wouldn't show that its path leads back
+// there, and small swerves would count. Twice that is a judgment, and a rule in NOTES.md.
+const path_reach = 2.0
 
-  on_fastest = Set.of(fastest.cells)
-  for waypoint in candidates {
-    if not is_best_on_path(terrain, ends, on_fastest, waypoint.cell, 2.0 * spacing) { continue }
+// The most that one cell of path adds to a stretch, in cell widths. A route runs at most √2 in it,
+// and as far again in the cell that takes it round a corner to the next. This is 2√2, rounded up.
+const max_stretch_per_cell = 3.0
 
-    through = route_through(terrain, ends, waypoint.cell) else continue
-    if long_stretches(terrain, ends, through).has(waypoint.cell)
-        and strays_from(through, fastest, spacing) {
+fn Search.way_by_path(self, waypoints: [Waypoint]) -> Alternative? {
+  claim @is_joined_by(result)
+
+  on_fastest = Set.of(@fastest.cells)
+  for waypoint in waypoints {
+    if not @is_best_on_path(on_fastest, waypoint.cell) { continue }
+
+    through = @route_through(waypoint.cell) else continue
+    if @long_stretches(through).has(waypoint.cell) and strays_from(through, @fastest, @spacing) {
       return Alternative { route: through, loss: waypoint.loss }
     }
   }
@@ -31,22 +32,21 @@ fn way_by_path(
 }
 
 // A straight line is only sure to be the best of its kind if the ground under it is all alike.
-fn straight_way(terrain: Terrain, ends: Ends, fastest: Route, spacing: F64) -> Alternative? {
-  claim joins(terrain, ends, result)
+fn Search.straight_way(self) -> Alternative? {
+  claim @is_joined_by(result)
 
-  line = try route.straight(terrain, ends.from, ends.to)
-  off_path = line.cells.filter(cell => not is_path(terrain, cell))
-  crossing = ends.crossings.at(try off_path.first())
-  if off_path.any(cell => ends.crossings.at(cell) != crossing)
-      or long_stretches(terrain, ends, fastest).is_empty()
-      or not long_stretches(terrain, ends, line).is_empty()
-      or not strays_from(line, fastest, spacing) {
+  line = try route.straight(@terrain, @ends.from, @ends.to)
+  off_path = line.cells.filter(cell => not is_path(@terrain, cell))
+  crossing = @ends.crossings.at(try off_path.first())
+  if off_path.any(cell => @ends.crossings.at(cell) != crossing)
+      or @long_stretches(@fastest).is_empty()
+      or not @long_stretches(line).is_empty()
+      or not strays_from(line, @fastest, @spacing) {
     return none
   }
 
-  seconds = F64(ends.outward.at(ends.to))
-  loss = max(time_straight(ends, line, crossing) - seconds, 0.0)
-  if loss <= max_loss * seconds { Alternative { route: line, loss } } else { none }
+  loss = max(time_straight(@ends, line, crossing) - @ends.outward.at(@ends.to), 0.0)
+  if loss <= @max_loss { Alternative { route: line, loss } } else { none }
 }
 
 // Sweeps a map with nothing beside the line, so that its time runs a little long as the leg's does.
@@ -60,23 +60,18 @@ fn time_straight(ends: Ends, line: Route, crossing: F32) -> F64 {
 fn offset(a: Cell, b: Cell) -> Cell { Cell { x: (b.x - a.x).abs(), y: (b.y - a.y).abs() } }
 
 // Whether a cell is on an open path that leads to no better cell, and to none of the fastest
-// route's, within `reach`. Of cells that tie, only the first is the best.
-fn is_best_on_path(
-  terrain: Terrain,
-  ends: Ends,
-  on_fastest: Set<Cell>,
-  waypoint: Cell,
-  reach: F64,
-) -> Bool {
-  if not is_open_path(terrain, waypoint) or on_fastest.has(waypoint) { return false }
+// route's, within its reach. Of cells that tie, only the first is the best.
+fn Search.is_best_on_path(self, on_fastest: Set<Cell>, waypoint: Cell) -> Bool {
+  if not is_open_path(@terrain, waypoint) or on_fastest.has(waypoint) { return false }
 
-  rank = (ends.total_through(waypoint), waypoint.y, waypoint.x)
+  reach = path_reach * @spacing
+  rank = (@ends.total_through(waypoint), waypoint.y, waypoint.x)
   var seen = Set<Cell>(), waiting = Deque<Cell>(), cell = waypoint
   loop {
     for next in cell.around() {
-      if not is_path(terrain, next) or not is_within(next, waypoint, reach) { continue }
+      if not is_path(@terrain, next) or not is_within(next, waypoint, reach) { continue }
 
-      is_better = (ends.total_through(next), next.y, next.x) < rank and ends.is_between(next)
+      is_better = (@ends.total_through(next), next.y, next.x) < rank and @ends.is_between(next)
       if is_better or on_fastest.has(next) { return false }
       if seen.add(next) { waiting.push_back(next) }
     }
@@ -85,20 +80,22 @@ fn is_best_on_path(
   }
 
   // This saves tracing a route through each scrap of path that's too small to hold a long stretch.
-  3.0 * F64(seen.size + 1) >= min_stretch(ends)
+  max_stretch_per_cell * F64(seen.size + 1) >= @min_stretch()
 }
 
 // In cell widths. Tracing rounds a route's corners, so one that should keep to a path for a fifth
 // of the leg may do so for little over a tenth. One that only touches it is there for about a cell.
-fn min_stretch(ends: Ends) -> F64 { 0.1 * F64(squared_distance(ends.from, ends.to)).sqrt() + 1.0 }
+fn Search.min_stretch(self) -> F64 {
+  0.1 * F64(squared_distance(@ends.from, @ends.to)).sqrt() + 1.0
+}
 
 // The cells where a route keeps to an open path for long enough to count.
-fn long_stretches(terrain: Terrain, ends: Ends, way: Route) -> List<Cell> {
+fn Search.long_stretches(self, way: Route) -> List<Cell> {
   steps = List.filled_by(way.cells.size, i => i)
   var found = List<Cell>()
-  for stretch in steps.chunks_by(i => is_on_path(terrain, way.cells, i)) {
-    if is_on_path(terrain, way.cells, stretch[0])
-        and stretch.map(i => way.length_in(i)).sum() >= min_stretch(ends) {
+  for stretch in steps.chunks_by(i => is_on_path(@terrain, way.cells, i)) {
+    if is_on_path(@terrain, way.cells, stretch[0])
+        and stretch.map(i => way.length_in(i)).sum() >= @min_stretch() {
       for i in stretch { found.push(way.cells[i]) }
     }
   }

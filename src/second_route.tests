@@ -156,7 +156,7 @@ test "following a cut only finds a better cell where the flood does" (recipe: Re
 
 // Each waypoint, and whether it's a wider bend.
 fn verdicts(terrain: Terrain, ends: Ends, fastest: Route) -> List<(Waypoint, Bool)> {
-  waypoints(terrain, ends, fastest, min_spacing)
+  Search { ..Search(terrain, ends, fastest), spacing: min_spacing }.waypoints()
     .map(waypoint => (waypoint, is_wider_bend(ends, waypoint.cell, min_spacing)))
 }
 

@@ -10,40 +10,36 @@ const wide_street_slack = 1.04
 // In cell widths. It takes in the cells that touch a waypoint, and no more.
 const next_door = 1.5
 
-fn way_through_streets(
-  terrain: Terrain,
-  ends: Ends,
-  fastest: Route,
-  candidates: [Waypoint],
-  spacing: F64,
-) -> Alternative? {
-  proved require ends.have_own_times()
-  claim joins(terrain, ends, result)
+// How many spacings from a waypoint its route has to keep to streets. The waypoint is over one
+// spacing from the fastest route, so two take in the way out to it and back, and not just the alley
+// that it's in. The rest of the leg may be on open ground. The exact figure is a judgment.
+const street_reach = 2.0
 
-  (narrow, wide) = street_lengths(terrain, fastest)
+fn Search.way_through_streets(self, waypoints: [Waypoint]) -> Alternative? {
+  claim @is_joined_by(result)
+
+  (narrow, wide) = street_lengths(@terrain, @fastest)
   var best: Alternative? = none, tried = List<Cell>()
-  for waypoint in candidates {
+  for waypoint in waypoints {
     // A way through streets hugs a wall. Tracing is slow, so each part of the town gets one try.
     cell = waypoint.cell
     if not waypoint.is_far
-        or cell.around().all(next => terrain.is_passable(next))
-        or tried.any(other => is_within(other, cell, spacing))
-        or is_wider_bend(ends, cell, next_door) {
+        or cell.around().all(next => @terrain.is_passable(next))
+        or tried.any(other => is_within(other, cell, @spacing))
+        or is_wider_bend(@ends, cell, next_door) {
       continue
     }
 
     tried.push(cell)
-    through = route_through(terrain, ends, cell) else continue
-    (own_narrow, own_wide) = street_lengths(terrain, through)
+    through = @route_through(cell) else continue
+    (own_narrow, own_wide) = street_lengths(@terrain, through)
     if own_narrow + own_wide > narrow + wide_street_slack * wide
-        or not keeps_to_streets(terrain, through, cell, spacing) {
+        or not @keeps_to_streets(through, cell) {
       continue
     }
 
-    loss = loss_in_streets(terrain, ends, fastest, through, waypoint)
-    if loss <= max_loss * ends.outward.at(ends.to) {
-      best = better(best, Alternative { route: through, loss })
-    }
+    loss = @loss_in_streets(through, waypoint)
+    if loss <= @max_loss { best = better(best, Alternative { route: through, loss }) }
   }
 
   best
@@ -60,13 +56,13 @@ fn street_lengths(terrain: Terrain, way: Route) -> (F64, F64) {
   (narrow, wide)
 }
 
-// Whether at least half of a route's cells that are anywhere near a waypoint are in streets.
-fn keeps_to_streets(terrain: Terrain, way: Route, waypoint: Cell, spacing: F64) -> Bool {
-  nearby = way.cells.filter(cell => is_within(cell, waypoint, 2.0 * spacing))
+// Whether at least half of a route's cells that are near a waypoint are in streets.
+fn Search.keeps_to_streets(self, way: Route, waypoint: Cell) -> Bool {
+  nearby = way.cells.filter(cell => is_within(cell, waypoint, street_reach * @spacing))
   in_streets = nearby.count(cell => {
-    terrain.is_narrow(cell)
-      or is_walled_in(terrain, cell, 1, 0, spacing)
-      or is_walled_in(terrain, cell, 0, 1, spacing)
+    @terrain.is_narrow(cell)
+      or is_walled_in(@terrain, cell, 1, 0, @spacing)
+      or is_walled_in(@terrain, cell, 0, 1, @spacing)
   })
 
   2 * in_streets >= nearby.size
@@ -91,40 +87,34 @@ fn is_walled_in(terrain: Terrain, cell: Cell, east: Int, south: Int, max_width: 
 
 // If the sweeps cut a junction on the fastest route, a waypoint's loss is too large. So both routes
 // are timed again, as a runner would take them.
-fn loss_in_streets(
-  terrain: Terrain,
-  ends: Ends,
-  fastest: Route,
-  through: Route,
-  waypoint: Waypoint,
-) -> F64 {
-  has_cut_junction = fastest.cells.any(cell => {
-    terrain.is_narrow(cell) and ends.time_through(cell) > ends.total_through(cell)
+fn Search.loss_in_streets(self, through: Route, waypoint: Waypoint) -> F64 {
+  has_cut_junction = @fastest.cells.any(cell => {
+    @terrain.is_narrow(cell) and @ends.time_through(cell) > @ends.total_through(cell)
   })
 
   if not has_cut_junction { return waypoint.loss }
 
-  own = time_to_run(terrain, ends, through, waypoint.cell)
-  max(own - time_to_run(terrain, ends, fastest, waypoint.cell), 0.0)
+  own = @time_to_run(through, waypoint.cell)
+  max(own - @time_to_run(@fastest, waypoint.cell), 0.0)
 }
 
 // A route is timed from each end to the waypoint's stage, so that the sweeps' errors mostly cancel.
-fn time_to_run(terrain: Terrain, ends: Ends, way: Route, waypoint: Cell) -> F64 {
-  lead = ends.lead_at(waypoint) else panic("a waypoint is within the horizons")
-  middle = way.cells.find_min_by(cell => ((ends.lead_at(cell) else F64.infinity()) - lead).abs())
+fn Search.time_to_run(self, way: Route, waypoint: Cell) -> F64 {
+  lead = @ends.lead_at(waypoint) else panic("a waypoint is within the horizons")
+  middle = way.cells.find_min_by(cell => ((@ends.lead_at(cell) else F64.infinity()) - lead).abs())
     else panic("a route has cells")
-  time_along(terrain, ends, ends.outward, way.cells[..middle + 1])
-    + time_along(terrain, ends, ends.inward, way.cells[middle..].reversed())
-    - ends.crossings.at(way.cells[middle])
+  @time_along(@ends.outward, way.cells[..middle + 1])
+    + @time_along(@ends.inward, way.cells[middle..].reversed())
+    - @ends.crossings.at(way.cells[middle])
 }
 
 // The cells lead away from the source of the times. A narrow one has to be crossed from side to
 // side.
-fn time_along(terrain: Terrain, ends: Ends, times: Times, cells: [Cell]) -> F64 {
+fn Search.time_along(self, times: Times, cells: [Cell]) -> F64 {
   var total = 0.0
   for i in 1..cells.size {
     swept = F64(times.at(cells[i])) - times.at(cells[i - 1])
-    total += if terrain.is_narrow(cells[i]) { F64(ends.crossings.at(cells[i])) } else { swept }
+    total += if @terrain.is_narrow(cells[i]) { F64(@ends.crossings.at(cells[i])) } else { swept }
   }
 
   total
