@@ -2,11 +2,11 @@
 // through a cell that's well away from the fastest route, and is a dip in its own cut.
 part of second_route
 
-fn Search.way_through_dip(self, waypoints: [Waypoint]) -> Alternative? {
+fn Search.way_through_dip(self, far: [Waypoint]) -> Alternative? {
   claim @is_joined_by(result)
 
-  for waypoint in waypoints {
-    if not waypoint.is_far or is_wider_bend(@ends, waypoint.cell, @spacing) { continue }
+  for waypoint in far {
+    if is_wider_bend(@ends, waypoint.cell, @spacing) { continue }
 
     through = @route_through(waypoint.cell) else continue
     return Alternative { route: through, loss: waypoint.loss }

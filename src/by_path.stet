@@ -15,11 +15,11 @@ const path_reach = 2.0
 // and as far again in the cell that takes it round a corner to the next. This is 2√2, rounded up.
 const max_stretch_per_cell = 3.0
 
-fn Search.way_by_path(self, waypoints: [Waypoint]) -> Alternative? {
+fn Search.way_by_path(self, on_paths: [Waypoint]) -> Alternative? {
   claim @is_joined_by(result)
 
   on_fastest = Set.of(@fastest.cells)
-  for waypoint in waypoints {
+  for waypoint in on_paths {
     if not @is_best_on_path(on_fastest, waypoint.cell) { continue }
 
     through = @route_through(waypoint.cell) else continue
@@ -59,20 +59,26 @@ fn time_straight(ends: Ends, line: Route, crossing: F32) -> F64 {
 
 fn offset(a: Cell, b: Cell) -> Cell { Cell { x: (b.x - a.x).abs(), y: (b.y - a.y).abs() } }
 
-// Whether a cell is on an open path that leads to no better cell, and to none of the fastest
-// route's, within its reach. Of cells that tie, only the first is the best.
+// A quick first test, which saves ranking every cell where much of the ground is path.
+fn Search.may_be_best_on_path(self, cell: Cell) -> Bool {
+  rank = @rank_of(cell)
+  not cell.around().any(next => is_path(@terrain, next) and @is_better(next, rank))
+    and is_open_path(@terrain, cell)
+}
+
+// Whether a waypoint's path leads to no better cell, and to none of the fastest route's, within its
+// reach.
 fn Search.is_best_on_path(self, on_fastest: Set<Cell>, waypoint: Cell) -> Bool {
-  if not is_open_path(@terrain, waypoint) or on_fastest.has(waypoint) { return false }
+  if on_fastest.has(waypoint) { return false }
 
   reach = path_reach * @spacing
-  rank = (@ends.total_through(waypoint), waypoint.y, waypoint.x)
+  rank = @rank_of(waypoint)
   var seen = Set<Cell>(), waiting = Deque<Cell>(), cell = waypoint
   loop {
     for next in cell.around() {
       if not is_path(@terrain, next) or not is_within(next, waypoint, reach) { continue }
 
-      is_better = (@ends.total_through(next), next.y, next.x) < rank and @ends.is_between(next)
-      if is_better or on_fastest.has(next) { return false }
+      if @is_better(next, rank) or on_fastest.has(next) { return false }
       if seen.add(next) { waiting.push_back(next) }
     }
 
@@ -81,6 +87,15 @@ fn Search.is_best_on_path(self, on_fastest: Set<Cell>, waypoint: Cell) -> Bool {
 
   // This saves tracing a route through each scrap of path that's too small to hold a long stretch.
   max_stretch_per_cell * F64(seen.size + 1) >= @min_stretch()
+}
+
+// A lower rank is better. Of cells whose totals tie, only the first is the best.
+type Rank = (F64, Int, Int)
+
+fn Search.rank_of(self, cell: Cell) -> Rank { (@ends.total_through(cell), cell.y, cell.x) }
+
+fn Search.is_better(self, cell: Cell, than: Rank) -> Bool {
+  @rank_of(cell) < than and @ends.is_between(cell)
 }
 
 // In cell widths. Tracing rounds a route's corners, so one that should keep to a path for a fifth

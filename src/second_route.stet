@@ -69,9 +69,9 @@ pub fn find(terrain: Terrain, ends: Ends, fastest: Route) -> Alternative? {
 
   search = Search(terrain, ends, fastest)
   waypoints = search.waypoints()
-  var best = search.way_through_dip(waypoints)
-  best = better(best, search.way_by_path(waypoints))
-  best = better(best, search.way_through_streets(waypoints))
+  var best = search.way_through_dip(waypoints.far)
+  best = better(best, search.way_by_path(waypoints.on_paths))
+  best = better(best, search.way_through_streets(waypoints.far))
   straight = search.straight_way() else return best
 
   // If the sweeps have found that same way, their route and its loss stand.

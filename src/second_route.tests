@@ -154,10 +154,11 @@ test "following a cut only finds a better cell where the flood does" (recipe: Re
   }
 }
 
-// Each waypoint, and whether it's a wider bend.
-fn verdicts(terrain: Terrain, ends: Ends, fastest: Route) -> List<(Waypoint, Bool)> {
-  Search { ..Search(terrain, ends, fastest), spacing: min_spacing }.waypoints()
-    .map(waypoint => (waypoint, is_wider_bend(ends, waypoint.cell, min_spacing)))
+// The waypoints, and whether each is a wider bend.
+fn verdicts(terrain: Terrain, ends: Ends, fastest: Route) -> (Waypoints, List<Bool>) {
+  found = Search { ..Search(terrain, ends, fastest), spacing: min_spacing }.waypoints()
+  are_bends = (found.far + found.on_paths).map(own => is_wider_bend(ends, own.cell, min_spacing))
+  (found, are_bends)
 }
 
 // Brings in one horizon, or both, by small steps. Returns how many of the tries were far enough.

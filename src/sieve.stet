@@ -1,46 +1,62 @@
 // Picks out the few cells of a leg that need a closer look, with vector instructions.
 part of second_route
 
-// Returns every cell whose total is at most `good`, and some others. Of those whose total is at
-// most `most`, it has every one that isn't a wider bend, or is the best of the path around it. But
-// it leaves out all those where the best route turns on its heel.
-simd fn sift(terrain: Terrain, ends: Ends, good: F64, most: F64) -> List<Cell> {
+// Each list may have some cells that it needn't. But neither has one where the best route turns on
+// its heel.
+data Sifted {
+  // Every cell whose total is good, or is allowed and no wider bend.
+  any_ground: List<Cell> = [],
+
+  // Every cell of path whose total is allowed, and the best of the path around it.
+  paths: List<Cell> = [],
+}
+
+// A total is good if it's at most `good`, and allowed if it's at most `most`.
+simd fn sift(terrain: Terrain, ends: Ends, good: F64, most: F64) -> Sifted {
   rounding = F32(1e-6 * (most + ends.crossings.slowest))  // No total that matters is off by more.
   (good_total, most_total) = (F32(good) + rounding, F32(most) + rounding)
-  var found = List<Cell>(), patch = Patch {}, outward_edges = Edges {}, inward_edges = Edges {}
+  var found = Sifted {}, patch = Patch {}, outward_edges = Edges {}, inward_edges = Edges {}
   for place in ends.outward.places {
     if ends.inward.slot_of(place) == 0 { continue }
 
     patch.load(ends, place)
-    var are_near = [u16(0); lanes], are_good = [u16(0); lanes]
+    var are_allowed = [u16(0); lanes], are_good = [u16(0); lanes]
     for i in 0..lanes {
       (_, total) = patch.beside(i, 0, 0)
-      are_near[i] = masks.bitmask_x16(k => total[k] <= most_total)
+      are_allowed[i] = masks.bitmask_x16(k => total[k] <= most_total)
       are_good[i] = masks.bitmask_x16(k => total[k] <= good_total)
     }
 
-    if are_near == [0; lanes] { continue }
+    if are_allowed == [0; lanes] { continue }
 
     (outward, inward) = (ends.outward.block(place), ends.inward.block(place))
     outward_edges.load(ends.outward, place)
     inward_edges.load(ends.inward, place)
-
-    // A path's best cell can only seem to be a bend if there's other ground beside it.
-    are_unsure = if is_even(ends.crossings.block(place)) { [u16(0); lanes] } else { are_near }
+    is_mixed = not is_even(ends.crossings.block(place))
     for i in 0..lanes {
       are_turns = turn_back(outward_edges.neighbors(outward, i), inward_edges.neighbors(inward, i))
-      are_wanted = are_good[i] | (are_near[i] & ~patch.obvious_bends(i, rounding))
-      var left = u64((are_wanted | are_unsure[i]) & ~are_turns)
-      while left != 0 {
-        lane = masks.first_set_bit(left)
-        cell = place.cell(i, lane)
-        if ((are_wanted >> lane) & 1) == 1 or is_path(terrain, cell) { found.push(cell) }
-        left = masks.clear_first_set_bit(left)
-      }
+      are_wanted = are_good[i] | (are_allowed[i] & ~patch.obvious_bends(i, rounding))
+      for_each_cell(place, i, are_wanted & ~are_turns, cell => found.any_ground.push(cell))
+
+      // Beside other ground, a bend may still be its path's best cell. On even ground it can't be,
+      // since the better cells beside it are path too.
+      may_be_best = if is_mixed { are_allowed[i] } else { are_wanted }
+      for_each_cell(place, i, may_be_best & ~are_turns, cell => {
+        if is_path(terrain, cell) { found.paths.push(cell) }
+      })
     }
   }
 
   found
+}
+
+// Visits the cells in some lanes of a block's diagonal i.
+inline fn for_each_cell(place: Place, i: Int, chosen: u16, visit: fn(Cell)) {
+  var left = u64(chosen)
+  while left != 0 {
+    visit(place.cell(i, masks.first_set_bit(left)))
+    left = masks.clear_first_set_bit(left)
+  }
 }
 
 // Whether all of a block's passable cells take the same time to cross.

@@ -19,7 +19,9 @@ pub fn Stages.add(edit self, ends: Ends, cell: Cell) {
   }
 }
 
-// The best total in the stage that has this lead.
-pub fn Stages.best_total(self, lead: F64) -> F64 { @best_totals[@stage_of(lead)] }
+// The best total in the stage that has this lead. Returns none if it's beyond the leg's ends.
+pub fn Stages.best_total(self, lead: F64) -> F64? {
+  if @bounds[0] <= lead < @bounds[@bounds.size - 1] { @best_totals[@stage_of(lead)] } else { none }
+}
 
 fn Stages.stage_of(self, lead: F64) -> Int { @bounds[1..].partition_point(end => end <= lead) }

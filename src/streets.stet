@@ -15,16 +15,15 @@ const next_door = 1.5
 // that it's in. The rest of the leg may be on open ground. The exact figure is a judgment.
 const street_reach = 2.0
 
-fn Search.way_through_streets(self, waypoints: [Waypoint]) -> Alternative? {
+fn Search.way_through_streets(self, far: [Waypoint]) -> Alternative? {
   claim @is_joined_by(result)
 
   (narrow, wide) = street_lengths(@terrain, @fastest)
   var best: Alternative? = none, tried = List<Cell>()
-  for waypoint in waypoints {
+  for waypoint in far {
     // A way through streets hugs a wall. Tracing is slow, so each part of the town gets one try.
     cell = waypoint.cell
-    if not waypoint.is_far
-        or cell.around().all(next => @terrain.is_passable(next))
+    if cell.around().all(next => @terrain.is_passable(next))
         or tried.any(other => is_within(other, cell, @spacing))
         or is_wider_bend(@ends, cell, next_door) {
       continue

@@ -1,12 +1,16 @@
 // Lists the cells that a next best route might be traced through.
 part of second_route
 
-// A cell, the loss of the best route through it, and whether it's well away from the fastest route.
-data Waypoint { cell: Cell, loss: F64, is_far: Bool }
+// A cell, and the loss of the best route through it.
+data Waypoint { cell: Cell, loss: F64 }
 
-// The cells that lose no more than is allowed, best first. Each is over `spacing` from the fastest
-// route, or else on an open path, which may lead that far away.
-fn Search.waypoints(self) -> List<Waypoint> {
+// Each list has only cells that lose no more than is allowed, best first. A cell may be in both.
+data Waypoints {
+  far: List<Waypoint>,       // over a spacing from the fastest route
+  on_paths: List<Waypoint>,  // on an open path, which may lead that far away
+}
+
+fn Search.waypoints(self) -> Waypoints {
   first = @ends.lead_at(@ends.from) else fail HorizonTooNear {}
   last = @ends.lead_at(@ends.to) else fail HorizonTooNear {}
 
@@ -16,23 +20,26 @@ fn Search.waypoints(self) -> List<Waypoint> {
   most = fastest_total + @max_loss
   if most > @ends.sure_total(max(-first, last)) { fail HorizonTooNear {} }
 
-  cells = sift(@terrain, @ends, fastest_total, most)
+  sifted = sift(@terrain, @ends, fastest_total, most)
   leads = @fastest.cells.filter_map(cell => @ends.lead_at(cell))
   var stages = Stages(leads.filter(lead => first <= lead <= last))
-  for cell in @fastest.cells + cells.filter(cell => @ends.total_through(cell) < fastest_total) {
-    stages.add(@ends, cell)
-  }
+  quicker = sifted.any_ground.filter(cell => @ends.total_through(cell) < fastest_total)
+  for cell in @fastest.cells + quicker { stages.add(@ends, cell) }
 
-  var found = List<Waypoint>(), known = Clearance { cell: @ends.from, distance: 0.0 }
+  var known = Clearance { cell: @ends.from, distance: 0.0 }
+  far = sifted.any_ground.filter(cell => not passes_within(@fastest, cell, @spacing, edit known))
+  on_paths = sifted.paths.filter(cell => @may_be_best_on_path(cell))
+  Waypoints { far: @ranked(stages, far), on_paths: @ranked(stages, on_paths) }
+}
+
+// Those of the cells that are in some stage and lose no more than is allowed, best first.
+fn Search.ranked(self, stages: Stages, cells: [Cell]) -> List<Waypoint> {
+  var found = List<Waypoint>()
   for cell in cells {
     lead = @ends.lead_at(cell) else continue
-    if lead < first or lead >= last { continue }
-
-    is_far = not passes_within(@fastest, cell, @spacing, edit known)
-    if not is_far and not is_open_path(@terrain, cell) { continue }
-
-    loss = @ends.time_through(cell) - stages.best_total(lead)
-    if loss <= @max_loss { found.push(Waypoint { cell, loss, is_far }) }
+    best_total = stages.best_total(lead) else continue
+    loss = @ends.time_through(cell) - best_total
+    if loss <= @max_loss { found.push(Waypoint { cell, loss }) }
   }
 
   found.sort_by(waypoint => (waypoint.loss, waypoint.cell.y, waypoint.cell.x))
