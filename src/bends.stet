@@ -26,11 +26,11 @@ type BendSearch { waypoint: Cell, lead: F64, total: F64, spacing: F64 }
 
 fn BendSearch.new(ends: Ends, waypoint: Cell, spacing: F64) -> BendSearch {
   lead = ends.lead_at(waypoint) else panic("a waypoint is within the horizons")
-  BendSearch { waypoint, lead, total: ends.total_through(waypoint), spacing }
+  BendSearch { waypoint, lead, total: ends.swept_total(waypoint), spacing }
 }
 
 fn BendSearch.is_better(self, ends: Ends, cell: Cell) -> Bool {
-  ends.total_through(cell) < @total and ends.is_on_cut(cell, @lead)
+  ends.swept_total(cell) < @total and ends.is_on_cut(cell, @lead)
 }
 
 // Looks for a better cell among all those that can be reached.

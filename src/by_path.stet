@@ -92,7 +92,7 @@ fn Search.is_best_on_path(self, on_fastest: Set<Cell>, waypoint: Cell) -> Bool {
 // A lower rank is better. Of cells whose totals tie, only the first is the best.
 type Rank = (F64, Int, Int)
 
-fn Search.rank_of(self, cell: Cell) -> Rank { (@ends.total_through(cell), cell.y, cell.x) }
+fn Search.rank_of(self, cell: Cell) -> Rank { (@ends.swept_total(cell), cell.y, cell.x) }
 
 fn Search.is_better(self, cell: Cell, than: Rank) -> Bool {
   @rank_of(cell) < than and @ends.is_between(cell)

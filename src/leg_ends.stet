@@ -23,21 +23,22 @@ pub data Ends {
 
 pub spec fn Ends.have_own_times(self) -> Bool { @outward.source == @from and @inward.source == @to }
 
-// The time of the best route through a cell, apart from the leg's last cell, which every route has.
+// A cell's total as the sweeps give it. It leaves out the leg's last cell, which every route has.
 // Each of the cell's two times includes crossing it, and a runner does that only once.
-pub fn Ends.total_through(self, cell: Cell) -> F64 {
+pub fn Ends.swept_total(self, cell: Cell) -> F64 {
   F64(@outward.at(cell)) + @inward.at(cell) - @crossings.at(cell)
 }
 
-// The same, but with no credit for a slant that a runner can't take. It's never less.
-pub fn Ends.time_through(self, cell: Cell) -> F64 {
-  @arrival(@outward, cell) + @arrival(@inward, cell) - @crossings.at(cell)
+// The same, but with no credit for a slant that a runner can't take. It's never less. Losses are
+// measured by this one, and wider bends are found by the other.
+pub fn Ends.runner_total(self, cell: Cell) -> F64 {
+  @runner_arrival(@outward, cell) + @runner_arrival(@inward, cell) - @crossings.at(cell)
 }
 
 // Where two ways come together round an obstacle's corner, the sweeps take them for one that
 // crosses the cell on the slant. A runner comes by just one of them, and has to cross the whole
 // cell.
-fn Ends.arrival(self, times: Times, cell: Cell) -> F64 {
+fn Ends.runner_arrival(self, times: Times, cell: Cell) -> F64 {
   [west, east, north, south] = cell.neighbors()
   (across, down) = (earlier(times, west, east), earlier(times, north, south))
   swept = F64(times.at(cell))

@@ -12,7 +12,7 @@ pub fn Stages.new(leads: [F64]) -> Stages {
 // Counts a cell in each stage where it's on a cut.
 pub fn Stages.add(edit self, ends: Ends, cell: Cell) {
   lead = ends.lead_at(cell) else return
-  (ahead, total) = (ends.lead_ahead(cell, lead), ends.time_through(cell))
+  (ahead, total) = (ends.lead_ahead(cell, lead), ends.runner_total(cell))
   starts = @bounds[..@best_totals.size]
   for stage in @stage_of(lead)..starts.partition_point(start => start <= lead or start < ahead) {
     @best_totals[stage] = min(@best_totals[stage], total)

@@ -88,28 +88,28 @@ fn is_walled_in(terrain: Terrain, cell: Cell, east: Int, south: Int, max_width: 
 // are timed again, as a runner would take them.
 fn Search.loss_in_streets(self, through: Route, waypoint: Waypoint) -> F64 {
   has_cut_junction = @fastest.cells.any(cell => {
-    @terrain.is_narrow(cell) and @ends.time_through(cell) > @ends.total_through(cell)
+    @terrain.is_narrow(cell) and @ends.runner_total(cell) > @ends.swept_total(cell)
   })
 
   if not has_cut_junction { return waypoint.loss }
 
-  own = @time_to_run(through, waypoint.cell)
-  max(own - @time_to_run(@fastest, waypoint.cell), 0.0)
+  own = @retime_route(through, waypoint.cell)
+  max(own - @retime_route(@fastest, waypoint.cell), 0.0)
 }
 
 // A route is timed from each end to the waypoint's stage, so that the sweeps' errors mostly cancel.
-fn Search.time_to_run(self, way: Route, waypoint: Cell) -> F64 {
+fn Search.retime_route(self, way: Route, waypoint: Cell) -> F64 {
   lead = @ends.lead_at(waypoint) else panic("a waypoint is within the horizons")
   middle = way.cells.find_min_by(cell => ((@ends.lead_at(cell) else F64.infinity()) - lead).abs())
     else panic("a route has cells")
-  @time_along(@ends.outward, way.cells[..middle + 1])
-    + @time_along(@ends.inward, way.cells[middle..].reversed())
+  @retime_from_end(@ends.outward, way.cells[..middle + 1])
+    + @retime_from_end(@ends.inward, way.cells[middle..].reversed())
     - @ends.crossings.at(way.cells[middle])
 }
 
 // The cells lead away from the source of the times. A narrow one has to be crossed from side to
 // side.
-fn Search.time_along(self, times: Times, cells: [Cell]) -> F64 {
+fn Search.retime_from_end(self, times: Times, cells: [Cell]) -> F64 {
   var total = 0.0
   for i in 1..cells.size {
     swept = F64(times.at(cells[i])) - times.at(cells[i - 1])

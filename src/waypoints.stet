@@ -16,14 +16,14 @@ fn Search.waypoints(self) -> Waypoints {
 
   // The fastest route crosses every cut, so no cut's best total is more than this.
   fastest_total =
-    @fastest.cells.map(cell => @ends.time_through(cell)).max() else panic("a route has cells")
+    @fastest.cells.map(cell => @ends.runner_total(cell)).max() else panic("a route has cells")
   most = fastest_total + @max_loss
   if most > @ends.sure_total(max(-first, last)) { fail HorizonTooNear {} }
 
   sifted = sift(@terrain, @ends, fastest_total, most)
   leads = @fastest.cells.filter_map(cell => @ends.lead_at(cell))
   var stages = Stages(leads.filter(lead => first <= lead <= last))
-  quicker = sifted.any_ground.filter(cell => @ends.total_through(cell) < fastest_total)
+  quicker = sifted.any_ground.filter(cell => @ends.swept_total(cell) < fastest_total)
   for cell in @fastest.cells + quicker { stages.add(@ends, cell) }
 
   var known = Clearance { cell: @ends.from, distance: 0.0 }
@@ -38,7 +38,7 @@ fn Search.ranked(self, stages: Stages, cells: [Cell]) -> List<Waypoint> {
   for cell in cells {
     lead = @ends.lead_at(cell) else continue
     best_total = stages.best_total(lead) else continue
-    loss = @ends.time_through(cell) - best_total
+    loss = @ends.runner_total(cell) - best_total
     if loss <= @max_loss { found.push(Waypoint { cell, loss }) }
   }
 
