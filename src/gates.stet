@@ -6,14 +6,14 @@ import ./grid { Cell }
 import ./terrain { Terrain }
 
 pub data Gates {
-  open: CellSet,   // the cells by which a runner gets from one side of a line to the other
-  shown: CellSet,  // the cells where some line has to be seen, however wide a gap is drawn
+  open: CellSet,      // the cells by which a runner gets from one side of a line to the other
+  unbroken: CellSet,  // the cells where some line has no gap of its own, and so has to be seen
 }
 
 // A gate's gap may spread `reach` cells along its own line.
 pub fn find(terrain: Terrain, list: [Closure], reach: Int) -> Gates {
   empty = CellSet(terrain.ground.width, terrain.ground.height)
-  var gates = Gates { open: empty, shown: empty }
+  var gates = Gates { open: empty, unbroken: empty }
   for closure in list {
     if closure.kind is not :passage { gates.add(terrain, Line(closure), reach) }
   }
@@ -40,7 +40,7 @@ fn Gates.add(edit self, terrain: Terrain, line: Line, reach: Int) {
   }
 
   for i, cell in line.cells {
-    if not is_gap[i] { @shown.add(cell) }
+    if not is_gap[i] { @unbroken.add(cell) }
   }
 }
 

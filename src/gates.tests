@@ -8,6 +8,6 @@ test "the gates are the plain version's" (recipe: Recipe, passages: u32) {
   gates = find(terrain, list, reach)
   (open, shown) = plain_gates.find(terrain, list.filter(own => own.kind is not :passage), reach)
   for cell in all_cells(recipe.width, recipe.height) {
-    expect gates.open.has(cell) == open.has(cell) and gates.shown.has(cell) == shown.has(cell)
+    expect gates.open.has(cell) == open.has(cell) and gates.unbroken.has(cell) == shown.has(cell)
   }
 }

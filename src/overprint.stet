@@ -1,7 +1,11 @@
 // Draws a course's closures over the map, under its routes and controls.
 //
-// A cell may be just one pixel, so lines and gaps are drawn wider than they are. A line's extra
-// width gives way to routes, passages and other lines' gaps, but its own cells only to its gates.
+// A cell may be just one pixel, so lines and gaps are drawn wider than they are. That mustn't hide
+// a way that's there, or show one that isn't. So a line's ink is the union of two parts:
+// - Its core is the ink on its own cells, apart from those in the gaps of its own gates. Nothing
+//   else breaks the core, so a line that can't be crossed looks that way.
+// - Its body is its whole width, which spills onto other cells. That gives way to any line's gates,
+//   and in small cells to routes and passages too.
 import ./base_map { View, margin }
 import ./cell_set { CellSet }
 import ./closures { Closure }
@@ -12,7 +16,8 @@ import ./png_file { Pixel }
 
 // These are in pixels.
 const line_reach = 2  // how far a line spreads to each side of its middle
-const min_gap = 7
+const min_gap = 6     // how wide a gate is drawn, if there's room
+const large_cell = 7  // a cell this wide has room for a line, and a pixel to each side
 const hatch_spacing = 10
 
 // A route's pen can ink a cell that's this many steps from the route.
@@ -31,29 +36,38 @@ pub fn of_course(view: View, list: [Closure], legs: [Leg]) -> Overprint? {
   closed = view.terrain.closed else return none
   passages = closures.passage_cells(list, closed.width, closed.height)
   beside_routes = cells_beside_routes(legs, closed)
-  thin = thin_lines(list, closed, view.scale)
-  spread = widening(view.scale) + line_reach
-  found = gates.find(view.terrain, list, spread.ceil_div(view.scale))
+  middles = middles_of_lines(list, closed, view.scale)
+  found = gates.find(view.terrain, list, gap_reach(view.scale).ceil_div(view.scale))
 
-  var gaps = found.open.enlarged(view.scale)
-  for _ in 0..spread { gaps = gaps.grown(with_corners: true).within(thin) }
-  var solid = thickened(thin.without(gaps))
-
-  // In large cells a line has room, and this would only notch it at their corners.
-  if view.scale < min_gap {
-    solid = solid.without(beside_routes.enlarged(view.scale)).without(passages.enlarged(view.scale))
-  }
-
-  // All that may have cut a line where nobody can get through it.
-  solid = solid.union(thickened(thin).within(found.shown.enlarged(view.scale)))
-
-  var lanes = passages
-  for _ in 0..widening(view.scale).ceil_div(view.scale) { lanes = lanes.grown(with_corners: true) }
-  Overprint { solid, hatched: closed.without(lanes), beside_routes }
+  core = thickened(middles).within(found.unbroken.enlarged(view.scale))
+  body = body_of_lines(middles, found.open, beside_routes.union(passages), view.scale)
+  hatched = closed.without(lanes_along(passages, view.scale))
+  Overprint { solid: core.union(body), hatched, beside_routes }
 }
 
-// How many pixels a gap of one cell needs on each side, to be seen.
-fn widening(scale: Int) -> Int { max(min_gap - scale, 0) / 2 }
+// `open` and `keep_clear` are cells, and the rest are pixels.
+fn body_of_lines(middles: CellSet, open: CellSet, take keep_clear: CellSet, scale: Int) -> CellSet {
+  var gaps = open.enlarged(scale)
+  for _ in 0..gap_reach(scale) { gaps = gaps.grown(with_corners: true).within(middles) }
+  body = thickened(middles.without(gaps))
+
+  // In large cells a line has room, and giving way would only notch it at their corners.
+  if scale >= large_cell { body } else { body.without(keep_clear.enlarged(scale)) }
+}
+
+// The cells that get no hatching, so that a passage looks as wide as a gate.
+fn lanes_along(take passages: CellSet, scale: Int) -> CellSet {
+  var lanes = passages
+  for _ in 0..widening(scale).ceil_div(scale) { lanes = lanes.grown(with_corners: true) }
+  lanes
+}
+
+// How many pixels a gap of one cell needs on each side, to be `min_gap` wide.
+fn widening(scale: Int) -> Int { max(min_gap - scale, 0).ceil_div(2) }
+
+// How many pixels of a line's middle to leave out on each side of a gate. Thickening it then takes
+// back `line_reach` of them.
+fn gap_reach(scale: Int) -> Int { widening(scale) + line_reach }
 
 fn cells_beside_routes(legs: [Leg], closed: CellSet) -> CellSet {
   var cells = CellSet(closed.width, closed.height)
@@ -69,7 +83,7 @@ fn cells_beside_routes(legs: [Leg], closed: CellSet) -> CellSet {
 }
 
 // The pixels along the middles of barriers and outlines.
-fn thin_lines(list: [Closure], closed: CellSet, scale: Int) -> CellSet {
+fn middles_of_lines(list: [Closure], closed: CellSet, scale: Int) -> CellSet {
   in_pixels = list.map(closure => Closure {
     kind: closure.kind,
     points: closure.points.map(cell => Cell {
@@ -81,9 +95,9 @@ fn thin_lines(list: [Closure], closed: CellSet, scale: Int) -> CellSet {
   closures.line_cells(in_pixels, closed.width * scale, closed.height * scale)
 }
 
-fn thickened(take thin: CellSet) -> CellSet {
+fn thickened(take middles: CellSet) -> CellSet {
   // Taking turns makes a line about as wide at any slant.
-  var thick = thin
+  var thick = middles
   for step in 0..line_reach { thick = thick.grown(with_corners: step % 2 == 0) }
   thick
 }
