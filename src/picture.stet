@@ -37,19 +37,12 @@ pub fn draw(terrain: Terrain, course: Course, legs: [Leg]) -> Picture {
   centers = course.controls.map(control => place(view, center_of(control)))
   numbers = labels.arrange(course, centers, control_radius, view.width(), view.height())
 
-  // The fastest routes go over all the other lines, the controls over those, and the labels on top.
-  first_label = 2 * legs.size + course.controls.size
-  layers = parallel.filled_by(first_label + numbers.size, i => {
-    if i < legs.size {
+  layers = parallel.map(layers_from_bottom(course, legs, numbers.size), layer => match layer {
+    :lesser_lines(i) =>
       lesser_lines(view, overprint, course.controls[i], course.controls[i + 1], legs[i])
-    } else if i < 2 * legs.size {
-      :runnable(choices) = legs[i - legs.size] else return []
-      [route_line(view, overprint, choices.fastest, Pen { color: red, width: 3.0 })]
-    } else if i < first_label {
-      outlined(control_lines(view, course, i - 2 * legs.size))
-    } else {
-      outlined(numbers[i - first_label].lines())
-    }
+    :fastest_route(i) => fastest_line(view, overprint, legs[i])
+    :control(i) => outlined(control_lines(view, course, i))
+    :label(i) => outlined(numbers[i].lines())
   })
 
   var strokes = List<Stroke>()
@@ -57,6 +50,18 @@ pub fn draw(terrain: Terrain, course: Course, legs: [Leg]) -> Picture {
 
   height = max(view.height(), numbers.map(label => label.bottom()).max() else 0)
   Picture { width: view.width(), height, view, overprint, strokes }
+}
+
+// Some strokes that can be worked out by themselves. A leg's lesser lines are the straight one and
+// its next best route.
+type Layer = lesser_lines(leg: Int) | fastest_route(leg: Int) | control(Int) | label(Int)
+
+// The fastest routes go over all the other lines, the controls over those, and the labels on top.
+fn layers_from_bottom(course: Course, legs: [Leg], label_count: Size) -> List<Layer> {
+  List.filled_by(legs.size, i => Layer.lesser_lines(i))
+    + List.filled_by(legs.size, i => Layer.fastest_route(i))
+    + List.filled_by(course.controls.size, i => Layer.control(i))
+    + List.filled_by(label_count, i => Layer.label(i))
 }
 
 // Adds a PNG file to `output`, in pieces.
@@ -86,6 +91,11 @@ fn route_line(view: View, overprint: read Overprint?, route: Route, pen: Pen) ->
     cell = view.cell_under(pixel)
     view.terrain.is_passable(cell) and (overprint?.beside_routes.has(cell) else true)
   })
+}
+
+fn fastest_line(view: View, overprint: read Overprint?, leg: Leg) -> List<Stroke> {
+  :runnable(choices) = leg else return []
+  [route_line(view, overprint, choices.fastest, Pen { color: red, width: 3.0 })]
 }
 
 fn lesser_lines(
