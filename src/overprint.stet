@@ -1,7 +1,7 @@
 // Draws a course's closures over the map, under its routes and controls.
 //
 // A cell may be just one pixel, so lines and gaps are drawn wider than they are. That mustn't hide
-// a way that's there, or show one that isn't. So a line's ink is the union of two parts:
+// a gate or a route, or show a way that isn't there. So a line's ink is the union of two parts:
 // - Its core is the ink on its own cells, apart from those in the gaps of its own gates. Nothing
 //   else breaks the core, so a line that can't be crossed looks that way.
 // - Its body is its whole width, which spills onto other cells. That gives way to any line's gates,
@@ -45,7 +45,7 @@ pub fn of_course(view: View, list: [Closure], legs: [Leg]) -> Overprint? {
   Overprint { solid: core.union(body), hatched, beside_routes }
 }
 
-// `open` and `keep_clear` are cells, and the rest are pixels.
+// `middles` and the result are pixels, and the other two sets are cells.
 fn body_of_lines(middles: CellSet, open: CellSet, take keep_clear: CellSet, scale: Int) -> CellSet {
   var gaps = open.enlarged(scale)
   for _ in 0..gap_reach(scale) { gaps = gaps.grown(with_corners: true).within(middles) }
