@@ -17,8 +17,8 @@ import ./times { Times }
 
 pub data Choices { fastest: Route, seconds: F64, second: Alternative? }
 
-// Closed ground counts as impassable here. A leg's note tells the two apart.
-pub type Leg = runnable(Choices) | starts_on_impassable | ends_on_impassable | cut_off
+// Water, a cliff and closed ground all block a leg alike. Its note says which is to blame.
+pub type Leg = runnable(Choices) | start_is_blocked | end_is_blocked | no_way_between
 
 // Leg i runs from control i to the next.
 pub fn plan(terrain: Terrain, course: Course) -> List<Leg> {
@@ -42,9 +42,10 @@ pub spec fn is_right(terrain: Terrain, solver: Solver, controls: [Cell], i: Int,
 spec fn has_true_reason(terrain: Terrain, leg: Leg, from: Cell, to: Cell) -> Bool {
   match leg {
     :runnable(_) => is_open(terrain, from) and is_open(terrain, to)
-    :ends_on_impassable => not is_open(terrain, to)
-    :starts_on_impassable => not is_open(terrain, from) and is_open(terrain, to)
-    :cut_off => is_open(terrain, from) and is_open(terrain, to) and is_cut_off(terrain, from, to)
+    :end_is_blocked => not is_open(terrain, to)
+    :start_is_blocked => not is_open(terrain, from) and is_open(terrain, to)
+    :no_way_between =>
+      is_open(terrain, from) and is_open(terrain, to) and is_cut_off(terrain, from, to)
   }
 }
 
@@ -171,19 +172,19 @@ fn try_leg(terrain: Terrain, ends: Ends) -> Leg {
 
   // A leg between passable controls gets a route, unless sweeps with no horizon from one of them
   // never reached the other.
-  claim if succeeds and result is :cut_off {
+  claim if succeeds and result is :no_way_between {
     never_reached(ends.outward, ends.to) or never_reached(ends.inward, ends.from)
   }
 
-  if not terrain.is_passable(ends.to) { return :ends_on_impassable }
-  if not terrain.is_passable(ends.from) { return :starts_on_impassable }
+  if not terrain.is_passable(ends.to) { return :end_is_blocked }
+  if not terrain.is_passable(ends.from) { return :start_is_blocked }
   seconds = ends.outward.at(ends.to)
   if not seconds.is_finite() {
     is_shut_in = ends.outward.rules_out(ends.to)
     if not is_shut_in and not ends.inward.rules_out(ends.from) { fail HorizonTooNear {} }
 
     enclosed = if is_shut_in { ends.outward } else { ends.inward }
-    if enclosure.separates(terrain, enclosed, ends.from, ends.to) { return :cut_off }
+    if enclosure.separates(terrain, enclosed, ends.from, ends.to) { return :no_way_between }
     panic("sweeps with no horizon reach every cell that there's a way to")
   }
 

@@ -7,6 +7,7 @@ import ./route { is_open }
 import ./sweep { Solver }
 import ./terrain { Terrain }
 
+// Impassable ground is water or a cliff here, and never ground that's only closed.
 pub type Note =
   | saves(seconds: F64)
   | ends_on_impassable
@@ -28,7 +29,7 @@ pub fn on_legs(terrain: Terrain, course: Course, planned: [Leg]) -> List<Note?> 
   claim result.size == planned.size
   claim every i, note in result { is_true(terrain, note, controls[i], controls[i + 1]) }
 
-  if terrain.closed is none { return planned.map(leg => note_on(leg, leg)) }
+  if terrain.closed is none { return planned.map(note_without_closures) }
 
   unclosed = legs.plan(Terrain { ..terrain, closed: none }, course)
   List.filled_by(planned.size, i => note_on(planned[i], unclosed[i]))
@@ -57,17 +58,25 @@ spec fn is_true(terrain: Terrain, note: Note?, from: Cell, to: Cell) -> Bool {
 // A saving that rounds to fewer seconds than this isn't worth a note.
 const min_saving = 5.0
 
+// For a leg that was planned with no closures, so only the map itself can block it.
+fn note_without_closures(leg: Leg) -> Note? {
+  match leg {
+    :end_is_blocked => :ends_on_impassable
+    :start_is_blocked => :starts_on_impassable
+    :no_way_between => :cut_off
+    :runnable(_) => none
+  }
+}
+
 // `unclosed` is the same leg with no closures at all. Closures only get the blame if that can be
 // run.
 fn note_on(leg: Leg, unclosed: Leg) -> Note? {
-  match (unclosed, leg) {
-    (:ends_on_impassable, _) => :ends_on_impassable
-    (:starts_on_impassable, _) => :starts_on_impassable
-    (:cut_off, _) => :cut_off
-    (:runnable(_), :ends_on_impassable) => :ends_on_closed
-    (:runnable(_), :starts_on_impassable) => :starts_on_closed
-    (:runnable(_), :cut_off) => :closed_off
-    (:runnable(cheating), :runnable(fair)) => {
+  :runnable(cheating) = unclosed else return note_without_closures(unclosed)
+  match leg {
+    :end_is_blocked => :ends_on_closed
+    :start_is_blocked => :starts_on_closed
+    :no_way_between => :closed_off
+    :runnable(fair) => {
       saving = (fair.seconds - cheating.seconds).round()
       if saving >= min_saving { :saves(saving) } else { none }
     }

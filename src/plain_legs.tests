@@ -13,15 +13,15 @@ data Ends { from: Cell, to: Cell, outward: Times, inward: Times, crossing_times:
 data Waypoint { cell: Cell, loss: F64 }
 
 pub fn plan_leg(terrain: Terrain, from: Cell, to: Cell) -> Leg {
-  if not terrain.is_passable(to) { return :ends_on_impassable }
-  if not terrain.is_passable(from) { return :starts_on_impassable }
+  if not terrain.is_passable(to) { return :end_is_blocked }
+  if not terrain.is_passable(from) { return :start_is_blocked }
 
   crossing_times = terrain.crossing_times()
   solver = Solver(crossing_times)
   (outward, inward) = (solver.arrival_times(from), solver.arrival_times(to))
   ends = Ends { from, to, outward, inward, crossing_times }
   seconds = ends.outward.at(to)
-  if not seconds.is_finite() { return :cut_off }
+  if not seconds.is_finite() { return :no_way_between }
 
   fastest = route.trace_route(terrain, ends.outward, from, to)
   :runnable(Choices { fastest, seconds, second: find_second(terrain, ends, fastest) })
