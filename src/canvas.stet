@@ -179,6 +179,7 @@ pub fn toward(from: Point, bearing: F64, distance: F64) -> Point {
   Point { x: from.x + distance * bearing.cos(), y: from.y + distance * bearing.sin() }
 }
 
+// In radians, clockwise from east.
 pub fn bearing(from: Cell, to: Cell) -> F64 { F64(to.y - from.y).atan2(F64(to.x - from.x)) }
 
 // Each digit is one line, through points that are written as an x from 0 to 4 and a y from 0 to 8.

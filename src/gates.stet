@@ -80,11 +80,12 @@ fn Line.leads_on(self, terrain: Terrain, i: Int) -> Bool {
 fn Line.lets_through(self, terrain: Terrain, first: Int, last: Int) -> Bool {
   var has_left = false, has_right = false
   for i in first..=last {
-    (cell, (behind, ahead)) = (@cell(i), @bearings_at(i))
+    (cell, (behind, ahead)) = (@cell(i), @eighths_at(i))
     for next in cell.neighbors() {
       if not terrain.is_passable(next) { continue }
 
-      (turn, about) = ((bearing(cell, next) - ahead).floor_mod(8), (behind - ahead).floor_mod(8))
+      (turn, about) =
+        ((eighths_toward(cell, next) - ahead).floor_mod(8), (behind - ahead).floor_mod(8))
       if 0 < turn < about { has_right = true }
       if about < turn { has_left = true }
     }
@@ -93,21 +94,21 @@ fn Line.lets_through(self, terrain: Terrain, first: Int, last: Int) -> Bool {
   has_left and has_right
 }
 
-// The bearings back along the line and on along it. Where it ends or doubles back, it's taken to go
-// straight on.
-fn Line.bearings_at(self, i: Int) -> (Int, Int) {
+// The directions back along the line and on along it. Where it ends or doubles back, it's taken to
+// go straight on.
+fn Line.eighths_at(self, i: Int) -> (Int, Int) {
   if not @has(i - 1) {
-    ahead = bearing(@cell(i), @cell(i + 1))
+    ahead = eighths_toward(@cell(i), @cell(i + 1))
     return (ahead + 4, ahead)
   }
 
-  behind = bearing(@cell(i), @cell(i - 1))
+  behind = eighths_toward(@cell(i), @cell(i - 1))
   goes_on = @has(i + 1) and @cell(i + 1) != @cell(i - 1)
-  (behind, if goes_on { bearing(@cell(i), @cell(i + 1)) } else { behind + 4 })
+  (behind, if goes_on { eighths_toward(@cell(i), @cell(i + 1)) } else { behind + 4 })
 }
 
-// In eighths of a turn, clockwise from east, to a cell that touches this one.
-fn bearing(from: Cell, to: Cell) -> Int {
+// The direction of a cell that touches this one, in eighths of a turn clockwise from east.
+fn eighths_toward(from: Cell, to: Cell) -> Int {
   [(1, 0), (1, 1), (0, 1), (-1, 1), (-1, 0), (-1, -1), (0, -1), (1, -1)].find(
     (to.x - from.x, to.y - from.y)
   ) else panic("the cells touch")
