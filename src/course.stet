@@ -7,7 +7,7 @@ import ./terrain { Terrain }
 
 pub data Course { controls: List<Cell>, closures: List<Closure> = [] } where controls.size >= 2
 
-// The name that the report and the picture give to a control.
+// The name that the report, and a sample's course file, give to a control.
 pub fn Course.label(self, index: Int) -> Text {
   if index == 0 { "S" } else if index == @controls.size - 1 { "F" } else { "{index}" }
 }
@@ -53,13 +53,4 @@ fn parse_point(line: Line, words: [Str], terrain: Terrain) -> Cell {
   }
 
   point
-}
-
-// This is for samples, which have no closures.
-pub fn Course.format(self) -> Text {
-  require @closures.is_empty()
-
-  var text = "; column row\n"
-  for index, control in @controls { text.add("{control.x} {control.y} ; {@label(index)}\n") }
-  text
 }

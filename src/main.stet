@@ -130,7 +130,7 @@ fn save_sample(map_path: Path, course_path: Path, options: SampleOptions) -> u8 
 
   terrain = sample.make_terrain(options.size, options.seed)
   save_new_or_nothing(map_path, map_file.format(terrain))
-  save_new_or_nothing(course_path, sample.make_course(terrain, options.seed).format()) catch e {
+  save_new_or_nothing(course_path, sample.course_text(terrain, options.seed)) catch e {
     take_back(map_path)
     fail e
   }

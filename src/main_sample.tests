@@ -10,7 +10,7 @@ test "sample saves a map and a course" with scenarios {
     expect run_command("sample map course --size 5 --seed 3") == CommandResult {}
     terrain = sample.make_terrain(5, 3)
     expect read_file("map") == map_file.format(terrain)
-    expect read_file("course") == sample.make_course(terrain, 3).format()
+    expect read_file("course") == sample.course_text(terrain, 3)
   })
 }
 

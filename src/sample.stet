@@ -44,6 +44,17 @@ pub fn make_course(terrain: Terrain, seed: u16) -> Course {
   Course { controls }
 }
 
+// The file for the course that `make_course` gives.
+pub fn course_text(terrain: Terrain, seed: u16) -> Text {
+  made = make_course(terrain, seed)
+  var text = "; column row\n"
+  for index, control in made.controls {
+    text.add("{control.x} {control.y} ; {made.label(index)}\n")
+  }
+
+  text
+}
+
 // Returns `wanted` itself if the whole map is impassable.
 fn nearest_passable(terrain: Terrain, wanted: Cell) -> Cell {
   for reach in 0..terrain.ground.width {

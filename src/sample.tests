@@ -2,9 +2,8 @@ import ./map_file
 
 test "a sample reads back as it was saved" (size: u8, seed: u16) {
   terrain = make_terrain(1 + size % 24, seed)
-  made = make_course(terrain, seed)
   expect map_file.parse(map_file.format(terrain)) == terrain
-  expect course.parse(made.format(), terrain) == made
+  expect course.parse(course_text(terrain, seed), terrain) == make_course(terrain, seed)
 }
 
 test "the default sample has every kind of ground, and a dozen legs between passable controls" {
