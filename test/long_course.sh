@@ -1,8 +1,6 @@
 #!/bin/sh
 # Runs the built program on a course of 30 legs and a map of four million cells, which is the load
-# that it's tuned for. The report was confirmed with a slow version of the program, which swept the
-# whole map from every control and flooded the ground around each waypoint. The way by the path on
-# leg 5-6 and the labels' places came later, and were checked by eye.
+# that it's tuned for.
 set -eu
 
 "$PROGRAM" sample map unused --size 2000
@@ -15,7 +13,12 @@ END
 
 timeout 60 "$PROGRAM" plan map course > report
 tail -n 1 report | grep -qx 'total   27583 m  33704 m  240:24'
+
+# This report agrees with a slow planner's, which sweeps the whole map from every control and floods
+# the ground around each waypoint. The way by the path on leg 5-6 is only checked by eye.
 test "$(cksum < report)" = "436823539 1387"
+
+# The picture's routes rest on the same checks. The labels' places are only checked by eye.
 test "$(cksum < routes.png)" = "1586066864 3281825"
 
 # Listing the points adds a line for each route, and changes nothing else.
@@ -26,7 +29,7 @@ test "$(grep -c ' fastest: ' listed)" = 30
 test "$(grep -c ' next best: ' listed)" = "$(grep -c '%)$' report)"
 
 # The same course with 100 closures of 20 points: zigzag barriers, toothed areas, and a passage over
-# each barrier. This checksum only records what the program first gave.
+# each barrier.
 awk 'BEGIN {
   for (i = 0; i < 100; i++) {
     x = 60 + int(i / 3) % 3 * 170 + int(i / 27) * 420
@@ -44,4 +47,6 @@ awk 'BEGIN {
 status=0
 timeout 60 "$PROGRAM" plan map course > closed || status=$?
 test "$status" = 1  # Two of the controls are on closed ground.
+
+# This is the program's own answer, with no separate check, so it only shows that nothing changed.
 test "$(cksum < closed)" = "1277828620 1886"
