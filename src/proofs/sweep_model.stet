@@ -68,11 +68,6 @@ pub proof fn has_a_time(model: Model, n: Int, x: Int, y: Int) {
   }
 }
 
-pub proof fn ends_after(model: Model, n: Int, x: Int, y: Int, time: F32, horizon: F32) {
-  require model.is_final(n, horizon), agree(time, model.time(n, x, y), horizon)
-  claim model.ends_with(x, y, time, horizon)
-}
-
 proof fn obstacle_has_no_time(across: F32, down: F32) {
   require is_time(across), is_time(down)
   claim identical(relaxed(F32.infinity(), across, down, F32.infinity()), F32.infinity())
