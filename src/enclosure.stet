@@ -119,10 +119,6 @@ simd fn has_leak(terrain: Terrain, times: Times, place: Place) -> Bool {
   spec x = place.strip * lanes
   spec y = place.level * lanes
   for i in 0..lanes {
-    invariant every done in 0..i {
-      every k in 0..lanes { is_sealed(terrain, times, x + k, y + done - k) }
-    }
-
     [west, east, north, south] = edges.neighbors(block, i)
     for k in 0..lanes {
       prove identical(block[i][k], times.time_at(x + k, y + i - k))

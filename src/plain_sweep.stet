@@ -37,6 +37,7 @@ pub fn arrival_times(crossing_times: Grid<F32>, source: Cell) -> Grid<F32> {
   // With no tolerance and no limit on rounds, a cell that's left infinite really is cut off.
   spec var rounds = 0
   loop {
+    // The times so far are the model's, after four sweeps for each round.
     invariant rounds >= 0 and are_times_after(model, 4 * rounds, times)
 
     var has_changed = false
@@ -77,8 +78,6 @@ fn run_sweep(
 
   var has_changed = false
   for row in 0..times.height {
-    invariant has_changed or identical(times, old times)
-
     for column in 0..times.width {
       // The cells so far have the model's new times, and the rest have its old ones.
       invariant is_swept_to(model, n, times, row, column)

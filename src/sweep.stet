@@ -183,8 +183,6 @@ inline fn Solver.run_wave(
   var was_stale = false
   proof skips(run, Front { wave, strip: 0 }, Front { wave, strip: first }, times, stale)
   while first < end {
-    invariant was_stale or identical(times, old times)
-
     strips = min(end - first, 64)
     var found = stale.find(wave, first, strips)
     spec var front = Front { wave, strip: first }

@@ -199,7 +199,6 @@ inline fn take_turns_in_place(
   for step in 0..lanes {
     i = direction.diagonal(step)
     for turn, edit tile in batch {
-      invariant every n in 0..batch.size { batch[n].is_set_like((old batch)[n]) }
       invariant every n in 0..turn { pass.is_done_in_place(batch[n], all_times, step + 1) }
       invariant every n in turn..batch.size { pass.is_done_in_place(batch[n], all_times, step) }
 

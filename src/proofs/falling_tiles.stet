@@ -229,20 +229,5 @@ proof fn one_more_tile(pass: Pass, earlier: Times, times: Times, batch: [Tile], 
     prove every i in 0..lanes {
       every k in 0..lanes { not has_cell(tile.changes.lowered, i, k) }
     }
-  } else {
-    prove every place: Place {
-      if -1 <= place.strip <= pass.before.layout.strips and place != tile.place {
-        pass.has_swept(times, place) == pass.has_swept(earlier, place)
-          and pass.has_kept(times, place) == pass.has_kept(earlier, place)
-      }
-    } by {
-      prove every i in 0..lanes {
-        every k in 0..lanes {
-          identical(time_in(times, :falling, place, i, k), time_in(earlier, :falling, place, i, k))
-        }
-      }
-    }
-
-    prove pass.has_swept(times, tile.place)
   }
 }

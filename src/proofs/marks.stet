@@ -89,13 +89,7 @@ proof fn finds_cells_beside(cells: Cells) {
     prove has_bit(beside_lower_level[i], k) == (2 * k - i <= 0)
     prove has_bit(beside_middle[i], k) == (-1 <= 2 * k - i <= lanes)
     prove has_bit(beside_higher_level[i], k) == (2 * k - i >= lanes - 1)
-    share_a_bit(cells[i], beside_lower_level[i], k)
   }
-}
-
-proof fn share_a_bit(first: u16, second: u16, k: Int) {
-  require 0 <= k < lanes
-  claim if has_bit(first, k) and has_bit(second, k) { first & second != 0 }
 }
 
 spec fn Stale.index_at(self, strip: Int, level: Int) -> Int {

@@ -140,10 +140,6 @@ proof fn begins(run: Run, times: Times, stale: Stale) {
 
   prove every x in -1..run.layout.strips * lanes + 1 {
     every y in -lanes..run.layout.levels * lanes + 1 { run.has_time(front, times, x, y) }
-  } by {
-    lies_between(run, x, y)
-    sweep_model.never_rises(run.model, run.n, x, y, run.horizon)
-    prove agree(times.time_at(x, y), run.model.time(run.n, x, y), run.horizon)
   }
 
   prove every x in 0..run.layout.width {
@@ -171,7 +167,6 @@ proof fn finishes(run: Run, times: Times, stale: Stale) {
       agree(times.time_at(x, y), run.model.time(run.n + 1, x, y), run.horizon)
     }
   } by {
-    prove run.has_time(front, times, x, y)
     lies_between(run, x, y)
   }
 

@@ -142,8 +142,6 @@ pub proof fn stays_settled(model: Model, n: Int, x: Int, y: Int, horizon: F32) {
 
   (east, south) = (eastward(n), southward(n))
   one_step(model, n, x, y)
-  never_rises(model, n, x - east, y, horizon)
-  never_rises(model, n, x, y - south, horizon)
   settled_in_any_order(model, n, x, y, east, south, horizon)
   (own, beside, below) =
     (model.time(n, x, y), model.time(n, x + east, y), model.time(n, x, y + south))

@@ -260,7 +260,6 @@ proof fn batch_follows_the_model(
     } else {
       cell_is_kept(run, pass, place, times, x, y)
       prove run.has_time(front, pass.before, x, y)
-      prove if run.lowers(x, y) { run.has_passed(front, x, y) == run.has_passed(next, x, y) }
     }
   }
 }
