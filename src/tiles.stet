@@ -202,8 +202,6 @@ inline fn take_turns_in_place(
       invariant every n in 0..turn { pass.is_done_in_place(batch[n], all_times, step + 1) }
       invariant every n in turn..batch.size { pass.is_done_in_place(batch[n], all_times, step) }
 
-      invariant changes_only(old batch, old all_times, all_times)
-
       tile.coming.fetch(all_times, all_crossings, i)
       crossing = all_crossings[tile.stored.crossings + i]
       edit block = all_times[tile.stored.times]

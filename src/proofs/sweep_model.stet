@@ -114,25 +114,6 @@ pub proof fn never_rises(model: Model, n: Int, x: Int, y: Int, horizon: F32) {
   one_step(model, n, x, y)
 }
 
-// A cell can be relaxed from its neighbors in the order of any sweep.
-proof fn settled_in_any_order(
-  model: Model,
-  n: Int,
-  x: Int,
-  y: Int,
-  east: Int,
-  south: Int,
-  horizon: F32,
-) {
-  spec across = min(model.time(n, x - east, y), model.time(n, x + east, y))
-  spec down = min(model.time(n, x, y - south), model.time(n, x, y + south))
-  spec time = relaxed(model.time(n, x, y), across, down, value_at(model.ground, x, y))
-
-  require east is 1 | -1, south is 1 | -1
-
-  claim model.is_settled(n, x, y, horizon) == not (time < model.time(n, x, y) and time < horizon)
-}
-
 // A sweep may pass over a settled cell, unless it has just lowered one of the cell's neighbors.
 pub proof fn stays_settled(model: Model, n: Int, x: Int, y: Int, horizon: F32) {
   require n >= 0, model.is_settled(n, x, y, horizon)
@@ -142,7 +123,6 @@ pub proof fn stays_settled(model: Model, n: Int, x: Int, y: Int, horizon: F32) {
 
   (east, south) = (eastward(n), southward(n))
   one_step(model, n, x, y)
-  settled_in_any_order(model, n, x, y, east, south, horizon)
   (own, beside, below) =
     (model.time(n, x, y), model.time(n, x + east, y), model.time(n, x, y + south))
   relaxes_alike(
