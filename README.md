@@ -1,97 +1,154 @@
-# legs
+# Orienteering Leg Planner
 
-Finds the fastest route and the likely time for each leg of an orienteering course, and says whether
-the leg offers a real choice of routes.
+This command, `legs`, is for someone who sets orienteering courses. It reads a map and a list of
+controls, and finds the fastest route and the likely time for each leg. It also says whether the leg
+offers a real choice of routes, so that you know before anyone hangs a flag.
 
-    stet build -o tmp/legs
-    tmp/legs sample tmp/demo.map tmp/demo.course    # makes up a map of 708 × 708 cells and 12 legs
-    tmp/legs plan tmp/demo.map tmp/demo.course      # prints the legs, and draws routes.png
-    tmp/legs check tmp/demo.map tmp/demo.course     # compares the vector sweeps with plain ones
+Some of what it does is proved for every map and course. The times exactly match those of a simple,
+slow version of the same calculation, and no route crosses water, a cliff or closed ground. That the
+times are close to the true ones, and which choices it finds, are only tested.
+[The last section](#whats-proved-and-whats-tested) has the full list.
 
-`plan` takes about 0.04 s for that map on four cores, and its report begins:
+## Plan a small course
+Run the examples in order, from the project's top folder. First build the program:
 
-    leg    straight    route   time  next best
-    S-1       819 m   1235 m   9:31  none
-    1-2       683 m   1234 m   8:38  +1:24 (16%)
+```sh
+stet build -o tmp/legs
+```
 
-Times are minutes and seconds. "Next best" is what a runner loses on the best route that's really
-different, if there's one within 20% of the fastest. In the picture, the fastest routes are red, the
-next best are dashed blue, and the course is purple. Controls that share a cell get one label, such
-as `2/6`, and labels move to keep clear of each other. `-o FILE` saves it under another name. An old
+A map is a text file with one symbol for each square cell of ground, and north at the top. This one
+has cells that are 10 m wide. It shows a lake (`~`) with a path (`=`) round it, and one cell of
+marsh (`,`) on the south shore.
+
+```sh
+cat > tmp/lake.map <<END
+cell 10
+ground
+=================
+=~~~~~~~~~~~~~~~=
+=~~~~~~~~~~~~~~~=
+=~~~~~~~~~~~~~~~=
+=~~~~~~~~~~~~~~~=
+=~~~~~~~~~~~~~~~=
+========,========
+END
+```
+
+A course has a line for each control, from the start to the finish, with its column and then its
+row. The northwest cell is `0 0`. Save this course, and plan it:
+
+```sh
+cat > tmp/lake.course <<END
+0 0
+16 6
+16 2
+END
+tmp/legs plan tmp/lake.map tmp/lake.course
+```
+
+```text
+leg    straight  route  time  next best
+S-1       171 m  217 m  0:55  +0:04 (8%)
+1-F        40 m   40 m  0:10  none
+total     211 m  257 m  1:05
+```
+
+Each line is a leg, where S is the start and F is the finish. It gives the straight distance, the
+length of the fastest route, and that route's time in minutes and seconds. "Next best" is what a
+runner loses on the best route that's really different, if there's one within 20% of the fastest.
+So the first leg here has a choice, and the south shore costs 4 seconds. If a control can't be
+reached, a note says why. The other legs are still planned, and the course gets no total.
+
+`plan` also draws the course in routes.png. The fastest routes are red, the next best are dashed
+blue, and the course is purple. Controls that share a cell get one label, such as `2/6`, and labels
+move to keep clear of each other. Add `-o FILE` to save the picture under another name. An old
 picture is replaced, but the map and the course never are.
 
-If a control can't be reached, the other legs are still planned, and the course gets no total.
-
-`sample` takes `--seed N` and `--size N`. It replaces nothing, and if it fails it leaves neither
-file.
-
-The exit code is 1 if a control can't be reached or `check` finds a difference, and 2 if a file or
-an argument can't be used.
-
-## Points for test running
-With `--points`, `plan` ends its report with each route as a few points, for a runner to follow
-straight from one to the next:
-
-    tmp/legs plan lake.map lake.course --points
-
-    leg    straight  route  time  next best
-    S-1       171 m  217 m  0:55  +0:04 (8%)
-    1-F        40 m   40 m  0:10  none
-    total     211 m  257 m  1:05
-
-    S-1 fastest: 0 0  16 0  16 6
-    S-1 next best: 0 0  0 6  16 6
-    1-F fastest: 16 6  16 2
-
-Each point is a column and a row, and means the middle of one of the route's cells. A list begins as
-the straight piece between the controls. If one of the route's cells is more than two cells' widths
-from a piece, the farthest is added, or the earliest if several tie, and so on for the new pieces.
-
-A piece is also split if it would cross water, a cliff or closed ground, so a route gets more points
-where it winds among those. A piece may still cut across marsh, thicket or steep ground that the
-route goes round, so running the points can take longer than the table says. A leg's two routes may
-even get the same list, if both keep within two cells of it. An unreachable leg has no lines.
-
-## Maps and courses
-Both are text, with north at the top. A semicolon begins a comment.
-
-    cell 30        ; each cell's width, from 0.1 to 1000 meters
-    ground
-    ..,,*..
-    .~~~#..
-    =======
-    elevations     ; from -10000 to 10000 meters. Leave this part out for a level map.
-    0 0 0 0 2 5 9
-    0 0 0 0 2 4 6
-    0 0 0 0 1 2 3
-
-A map with no elevations is level. So a file that's cut short just before its elevations is read as
-a level map, with no warning, and its times come out too short. Nor is there a warning if a file
-ends without a newline, so a map or a course that's cut inside its last number is read as it stands.
-
-A course has a line for each control, from the start to the finish, with its column and row. The
-northwest cell is `0 0`.
-
-    0 0
-    6 0
-    3 2
+## Make your own map
+A map begins with the width of its cells, and its ground is drawn with these symbols:
 
 | Ground | `=` path | `_` field | `.` forest | `,` marsh | `*` thicket | `~` water | `#` cliff |
 |-|-|-|-|-|-|-|-|
 | Meters a second | 4 | 3.5 | 3 | 1.5 | 0.8 | impassable | impassable |
 
-Ground that rises s meters in each meter takes 1 + 2s + 8s² times as long, in any direction.
+For hills, add an elevation in meters for each cell. Ground that rises s meters in each meter takes
+1 + 2s + 8s² times as long, in any direction. In a map or a course, a semicolon begins a comment,
+and a mistake is reported with its line.
 
-## Closing ground
-A course may have these lines anywhere among its controls, in any order. Each point is a column and
-a row, and means that cell's middle. Straight lines join the points.
+```sh
+cat > tmp/hill.map <<END
+cell 30        ; each cell's width, from 0.1 to 1000 meters
+ground
+..,,*..
+.~~~#..
+=======
+elevations     ; from -10000 to 10000 meters. Leave this part out for a level map.
+0 0 0 0 2 5 9
+0 0 0 0 2 4 6
+0 0 0 0 1 2 3
+END
+cat > tmp/hill.course <<END
+0 0
+6 0
+3 2
+END
+tmp/legs plan tmp/hill.map tmp/hill.course
+```
 
-    0 6
-    area 6 2  14 2  14 9  6 9   ; out of bounds, with three or more points
-    barrier 17 0  17 9          ; not to be crossed, with two or more
-    passage 16 4  18 4          ; a way through either, with two or more
-    20 6
+```text
+leg    straight  route  time  next best
+S-1       180 m  251 m  1:31  none
+1-F       108 m  123 m  0:45  none
+total     288 m  374 m  2:16
+```
 
+## Close some ground
+A course can put ground out of bounds, with lines that begin `area`, `barrier` or `passage`. They
+may stand anywhere among its controls, in any order. Each point is a column and a row, and means
+that cell's middle. Straight lines join the points. This course closes a field, and has a fence with
+one gate.
+
+```sh
+cat > tmp/farm.map <<END
+cell 20
+ground
+.....................
+.....................
+......_________......
+......_________......
+......_________......
+......_________......
+......_________......
+......_________......
+......_________......
+......_________......
+.....................
+.....................
+.....................
+END
+cat > tmp/farm.course <<END
+0 6
+area 6 2  14 2  14 9  6 9   ; out of bounds, with three or more points
+barrier 17 0  17 9          ; not to be crossed, with two or more
+passage 16 4  18 4          ; a way through either, with two or more
+20 6
+END
+tmp/legs plan tmp/farm.map tmp/farm.course
+```
+
+```text
+leg    straight  route  time  next best
+S-F       400 m  472 m  2:46  +0:08 (5%)
+total     400 m  472 m  2:46
+
+S-F: ignoring the closures saves 0:41
+```
+
+The note under the table shows each leg that may need a marshal, because cheating saves 0:05 or
+more. If closures are all that keeps a leg from being run, its note says so, as in
+`2 can't be reached from 1: closed ground blocks every way`.
+
+Routes keep out of closed cells as they do cliffs, but a slope is still measured toward them.
 - A barrier closes each cell that its line passes through, but not one that it only touches at a
   corner.
 - An area closes its outline in the same way, back to its first point, and each cell whose middle is
@@ -99,27 +156,61 @@ a row, and means that cell's middle. Straight lines join the points.
 - A passage reopens each cell that its line passes through or touches at a corner. It always wins,
   but never makes water or a cliff passable.
 
-Routes keep out of closed cells as they do cliffs, but a slope is still measured toward them. A note
-under the table shows each leg that may need a marshal, because cheating saves 0:05 or more:
-
-    S-1: ignoring the closures saves 0:35
-
-**A narrow passage that slants can get a false note.** Like a narrow path, it's timed too slow, and
-the difference looks like a saving. A leg of 559 m straight down a passage of 5 m cells is given
-749 m and `ignoring the closures saves 1:02`, with nothing to cut. A slanting lane between two
-barriers does the same. So look at the picture before you post a marshal, or make the passage wider
-with more lines beside it. One along a row or a column has no such error.
-
-If closures are all that keeps a leg from being run, its note says so:
-
-    2 can't be reached from 1: closed ground blocks every way
-
 In the picture, closed cells are cross-hatched in purple, and barriers and outlines are thick purple
-lines. A passage shows as a gap in a line only where a runner can get through that line. Where cells
-are small, lines and gaps are drawn wider than they are, so a real opening of a few cells between
-two barriers may be drawn shut, unless a route takes it.
+lines. A passage shows as a gap in a line only where a runner can get through that line. Before you
+post a marshal, see [the limits of closures](#closures).
 
-## Route choices
+## List points for test running
+With `--points`, `plan` ends its report with each route as a few points, for a runner to follow
+straight from one to the next. Each point is a column and a row, and means the middle of one of the
+route's cells. An unreachable leg has no lines.
+
+```sh
+tmp/legs plan tmp/lake.map tmp/lake.course --points
+```
+
+```text
+leg    straight  route  time  next best
+S-1       171 m  217 m  0:55  +0:04 (8%)
+1-F        40 m   40 m  0:10  none
+total     211 m  257 m  1:05
+
+S-1 fastest: 0 0  16 0  16 6
+S-1 next best: 0 0  0 6  16 6
+1-F fastest: 16 6  16 2
+```
+
+## Try a large map
+`sample` makes up a map of 708 × 708 cells and a course of 12 legs. It takes `--seed N` for another
+map, and `--size N` for another width. It replaces nothing, and if it fails it leaves neither file.
+
+```sh
+tmp/legs sample tmp/demo.map tmp/demo.course
+tmp/legs plan tmp/demo.map tmp/demo.course | head -n 3
+```
+
+```text
+leg    straight    route   time  next best
+S-1       819 m   1235 m   9:31  none
+1-2       683 m   1234 m   8:38  +1:24 (16%)
+```
+
+`check` works out every time again by the *plain version*, which is the simple, slow one, and
+compares the two.
+
+```sh
+tmp/legs check tmp/demo.map tmp/demo.course
+```
+
+```text
+0 of 6,516,432 times differ from the plain version's
+```
+
+The exit code is 1 if a control can't be reached or `check` finds a difference, and 2 if a file or
+an argument can't be used.
+
+## The fine print
+### Route choices
 A choice is the best route through some cell that's well away from the fastest route: over a tenth
 of that route's length, and over two cells. It never doubles back, isn't just a wider bend in a
 better route, and loses at most 20%. The whole leg is searched, from control to control, and the
@@ -157,7 +248,44 @@ A setter may still see a choice where the report says "none":
 
 Between two streets that are one cell wide, the loss is just the difference in their cells' times.
 Elsewhere it can be off by about the time to cross a cell where the ways part or meet, and by a
-little for each junction of a longer way through a town. The errors below apply to it too.
+little for each junction of a longer way through a town. The errors in the times apply to it too.
+
+### Errors in the times
+The times come from sweeping back and forth across the cells until nothing changes. That method is
+first-order, so times mostly run a little long: on the sample map by 1 to 6% against cells a fifth
+as wide. They're rougher where the cells are large for what they show:
+- A narrow path that slants can take 40% too long, or more if its cells only touch at corners. It
+  helps to map it more cells wide, by using smaller cells or by drawing it wider. On 3 m cells
+  through thicket, a diagonal path that should take 3:32 takes 5:00 with two cells of path in each
+  row, 4:16 with three and 3:52 with five.
+- A leg pays for its last cell and not its first. So a control in a slow cell makes the leg to it
+  too long, and the leg from it too short. On `==*` with 30 m cells, a leg takes 0:45 eastward and
+  0:15 westward.
+
+### Closures
+**A narrow passage that slants can get a false note.** Like a narrow path, it's timed too slow, and
+the difference looks like a saving. A leg of 559 m straight down a passage of 5 m cells is given
+749 m and `ignoring the closures saves 1:02`, with nothing to cut. A slanting lane between two
+barriers does the same. So look at the picture before you post a marshal, or make the passage wider
+with more lines beside it. One along a row or a column has no such error.
+
+Where cells are small, lines and gaps are drawn wider than they are. So a real opening of a few
+cells between two barriers may be drawn shut, unless a route takes it.
+
+### Lists of points
+A list begins as the straight piece between the controls. If one of the route's cells is more than
+two cells' widths from a piece, the farthest is added, or the earliest if several tie, and so on for
+the new pieces.
+
+A piece is also split if it would cross water, a cliff or closed ground, so a route gets more points
+where it winds among those. A piece may still cut across marsh, thicket or steep ground that the
+route goes round, so running the points can take longer than the table says. A leg's two routes may
+even get the same list, if both keep within two cells of it.
+
+### Files that are cut short
+A map with no elevations is level. So a file that's cut short just before its elevations is read as
+a level map, with no warning, and its times come out too short. Nor is there a warning if a file
+ends without a newline, so a map or a course that's cut inside its last number is read as it stands.
 
 ## How it works
 Arrival times solve the eikonal equation by fast sweeping. A round is four sweeps, and rounds go on
@@ -167,19 +295,13 @@ the sweeps from each control at a horizon, about as far off as its legs take to 
 (src/reach.stet). A leg whose horizons turn out too near is swept again over the whole map, so they
 change no answer.
 
-The method is first-order, so times mostly run a little long: on the sample map by 1 to 6% against
-cells a fifth as wide. They're rougher where the cells are large for what they show:
-- A narrow path that slants can take 40% too long, or more if its cells only touch at corners. It
-  helps to map it more cells wide, by using smaller cells or by drawing it wider. On 3 m cells
-  through thicket, a diagonal path that should take 3:32 takes 5:00 with two cells of path in each
-  row, 4:16 with three and 3:52 with five.
-- A leg pays for its last cell and not its first. So a control in a slow cell makes the leg to it
-  too long, and the leg from it too short. On `==*` with 30 m cells, a leg takes 0:45 eastward and
-  0:15 westward.
+src/second_route.stet begins with a guide to the searches for a next best route. NOTES.md has the
+rules that a change has to keep. To check a change, run `stet prove --thorough` and then
+`stet test --thorough --scripts`.
 
 ## Speed
-These are for `plan` on four cores with AVX-512, from reading the files to saving the picture. AVX2
-takes about a quarter longer.
+These times are for `plan` on four cores with AVX-512, from reading the files to saving the picture.
+AVX2 takes about a quarter longer.
 
 | Map | Course | Time | Memory |
 |-|-|-|-|
