@@ -61,9 +61,10 @@ fn offset(a: Cell, b: Cell) -> Cell { Cell { x: (b.x - a.x).abs(), y: (b.y - a.y
 
 // A quick first test, which saves ranking every cell where much of the ground is path.
 fn Search.may_be_best_on_path(self, cell: Cell) -> Bool {
+  if not is_open_path(@terrain, cell) { return false }
+
   rank = @rank_of(cell)
   not cell.around().any(next => is_path(@terrain, next) and @is_better(next, rank))
-    and is_open_path(@terrain, cell)
 }
 
 // Whether a waypoint's path leads to no better cell, and to none of the fastest route's, within its
